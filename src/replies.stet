@@ -1,0 +1,23 @@
+// The tables that managers read.
+import ./geo
+import ./setup { Setup }
+import ./state { State }
+
+// The count includes the line of headings.
+fn listing(headings: Str, rows: [Text]) -> Text {
+  var reply = "OK {rows.size + 1}\n{headings}\n"
+  for row in rows { reply.add("{row}\n") }
+  reply
+}
+
+pub fn fleet(setup: Setup, state: State) -> Text {
+  rows = setup.vessels.map(vessel => {
+    fix = state.tracks.get(vessel.mmsi) else return "{vessel.name} {vessel.mmsi} - - - -"
+    latitude = geo.degrees(fix.position.latitude).to_fixed(5)
+    longitude = geo.degrees(fix.position.longitude).to_fixed(5)
+    knots = "{fix.speed / 10}.{fix.speed % 10}"
+    "{vessel.name} {vessel.mmsi} {fix.at} {latitude} {longitude} {knots}"
+  })
+
+  listing("vessel mmsi heard latitude longitude knots", rows)
+}
