@@ -8,4 +8,7 @@ pub type Speed = Int where 0 <= it <= 1022  // In tenths of a knot.
 
 pub data Position { latitude: Latitude, longitude: Longitude }
 
+// Where a vessel was at one moment.
+pub data Fix { at: Moment, position: Position, speed: Speed }
+
 pub fn degrees(units: Int) -> F64 { F64(units) / F64(units_per_degree) }

@@ -1,10 +1,6 @@
-const sample = "!AIVDM,1,1,,B,177KQJ5000G?tO`K>RA1wUbN0TKH,0*5C"
+import ./transmitter { sealed }
 
-fn sealed(body: Str) -> Text {
-  var sum = u8(0)
-  for byte in body.bytes { sum ^= byte }
-  "{body}*{sum.hex(2)}"
-}
+const sample = "!AIVDM,1,1,,B,177KQJ5000G?tO`K>RA1wUbN0TKH,0*5C"
 
 fn tagged(tags: Str) -> Text { "\\{sealed(tags)}\\{sample}" }
 

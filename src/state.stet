@@ -2,10 +2,7 @@
 import server/saved_state
 import server/store
 import ./fleet { Mmsi }
-import ./geo { Position, Speed }
-
-// Where a vessel was at one moment.
-pub data Fix { at: Moment, position: Position, speed: Speed }
+import ./geo { Fix }
 
 pub type State { pub readonly tracks: store.Table<Mmsi, Fix> = store.Table() }
 
