@@ -6,13 +6,16 @@ import system
 import tasks
 import server/listener
 import server/saved_state
+import ./collector
 import ./setup { Setup }
 import ./state { database }
 import ./talk
+import ./tally { Counts, Tally }
 
 data Options is cli.Cli {
   config: cli.File,     // the JSON file that lists the receivers, fleet, piers and timetable
   data: cli.File,       // the folder that holds the call log
+  ais: net.Address,     // where receivers send sentences, over UDP
   listen: net.Address,  // where managers connect, over TCP
 }
 
@@ -40,7 +43,11 @@ fn main() {
   system.private_file_modes()  // so that this machine's other users can't read what it saves
   options = cli.read<Options>("ferry-log")
   setup = load_setup(options.config.path())
-  with saved_state.Store = database.open_in(options.data.path(), saved_state.Options {}) {
-    database.upkeep().run(() => serve_managers(options.listen, setup))
+  with saved_state.Store = database.open_in(options.data.path(), saved_state.Options {}),
+      Tally = Counts.new() {
+    socket = net.listen_udp(options.ais.host, options.ais.port)
+    database.upkeep().run(() => {
+      collector.run_beside(socket, setup, () => serve_managers(options.listen, setup))
+    })
   }
 }

@@ -2,6 +2,7 @@
 import ./geo
 import ./setup { Setup }
 import ./state { State }
+import ./tally { Fate, Tally }
 
 // The count includes the line of headings.
 fn listing(headings: Str, rows: [Text]) -> Text {
@@ -12,7 +13,7 @@ fn listing(headings: Str, rows: [Text]) -> Text {
 
 pub fn fleet(setup: Setup, state: State) -> Text {
   rows = setup.vessels.map(vessel => {
-    fix = state.tracks.get(vessel.mmsi) else return "{vessel.name} {vessel.mmsi} - - - -"
+    fix = state.track(vessel.mmsi).latest else return "{vessel.name} {vessel.mmsi} - - - -"
     latitude = geo.degrees(fix.position.latitude).to_fixed(5)
     longitude = geo.degrees(fix.position.longitude).to_fixed(5)
     knots = "{fix.speed / 10}.{fix.speed % 10}"
@@ -20,4 +21,8 @@ pub fn fleet(setup: Setup, state: State) -> Text {
   })
 
   listing("vessel mmsi heard latitude longitude knots", rows)
+}
+
+pub fn stats() -> Text {
+  listing("fate lines", Fate.all.map(fate => "{fate.name} {Tally.count(fate)}"))
 }

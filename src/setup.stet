@@ -1,8 +1,13 @@
 // The operator's config file. README.md describes it.
+import addr
 import json { Json }
 import ./fleet { Mmsi, Name, Vessel }
 
-pub data Setup is Json { vessels: List<Vessel> }
+pub data Setup is Json { receivers: List<addr.Net>, vessels: List<Vessel> }
+
+pub fn Setup.is_receiver(self, sender: addr.Addr) -> Bool {
+  @receivers.any(network => network.contains(sender))
+}
 
 // Returns the first mistake that the types alone don't catch.
 pub fn Setup.mistake(self) -> Text? {

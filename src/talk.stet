@@ -18,9 +18,14 @@ pub fn handle_connection(edit connection: listener.Connection, setup: Setup) {
     connection.mark_idle()  // A shutdown doesn't wait for a connection that is between requests.
     line = connection.read_line(max_line_size)
 
-    // A bad line closes the connection, since the client may be speaking some other protocol.
-    if line != "FLEET" { return connection.send("ERR unknown command\n") }
-    connection.send(replies.fleet(setup, database.state()))
+    reply = match line.utf8_lossy() {
+      "FLEET" => replies.fleet(setup, database.state())
+      "STATS" => replies.stats()
+      // This closes the connection, since the client may be speaking some other protocol.
+      else => return connection.send("ERR unknown command\n")
+    }
+
+    connection.send(reply)
   }
 }
 
