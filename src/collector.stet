@@ -21,7 +21,9 @@ const time_to_save_at_shutdown = 4s
 pub fn run_beside(socket: net.Socket, setup: Setup, work: concurrent fn()) {
   Queue<Report>.new(max_waiting_reports).with_handle(waiting => {
     tasks.cancel_when(
-      () => while queue.pop_many(waiting, max_reports_per_change) is :ok(reports) { save(reports) },
+      () => while queue.pop_many(waiting, max_reports_per_change) is :ok(reports) {
+        save(reports, setup)
+      },
       () => {
         tasks.cancel_when(
           work,
@@ -75,12 +77,12 @@ fn receive(socket: net.Socket, setup: Setup, enqueue: fn(Report) -> Bool) {
 }
 
 // Tries until the disk takes them. A try that was saved after all makes the next one's duplicates.
-fn save(reports: [Report]) {
+fn save(reports: [Report], setup: Setup) {
   var retries = backoff.Backoff.new(max_attempts: Int.max_value(), max_delay: 5s)
   loop {
     verdicts = database.change(
       rules.no_caller(),
-      (state, _) => reports.map(report => state.hear(report)),
+      (state, _) => reports.map(report => state.hear(report, setup.piers)),
     ) catch e {
       Log.line("can't save {reports.size} reports: {e}")
       if not e.was_rejected() and retries.wait() { continue }

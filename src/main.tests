@@ -11,7 +11,13 @@ with scenarios
 const moda = 271_000_001
 const kadikoy = Position { latitude: 24_595_800, longitude: 17_413_800 }
 
-const config = `{"receivers": ["127.0.0.1"], "vessels": [{"name": "Moda", "mmsi": 271000001}]}`
+const config = """
+  \{
+    "receivers": ["127.0.0.1"],
+    "vessels": [\{"name": "Moda", "mmsi": 271000001}],
+    "piers": [\{"name": "Kadıköy", "latitude": 40.993, "longitude": 29.023}]
+  }
+  """
 
 fn with_config(text: Str, scenario: fn()) {
   scenarios.run(
@@ -46,7 +52,7 @@ fn ask(command: Str) -> List<Text> {
 test "the fleet is listed before any of it has been heard" {
   with_server(() => {
     expect ask("FLEET")
-      == ["OK 2", "vessel mmsi heard latitude longitude knots", "Moda 271000001 - - - -"]
+      == ["OK 2", "vessel mmsi heard latitude longitude knots pier", "Moda 271000001 - - - - -"]
   })
 }
 
@@ -70,8 +76,8 @@ test "a shutdown doesn't wait for an idle manager" {
 // Returns the lines of STATS that aren't zero.
 fn stats() -> List<Text> { ask("STATS")[2..].filter(line => not line.ends_with(" 0")) }
 
-const unheard = "Moda 271000001 - - - -"
-const heard_at_noon = "Moda 271000001 2027-03-01T09:00:00.000Z 40.99300 29.02300 0.3"
+const unheard = "Moda 271000001 - - - - -"
+const heard_at_noon = "Moda 271000001 2027-03-01T09:00:00.000Z 40.99300 29.02300 0.3 -"
 
 test "a broadcast that several receivers forward at once counts once" {
   with_server(() => {
@@ -141,5 +147,12 @@ test "a shutdown saves the reports that are waiting" {
     set_disk_fault(:ok)
     start([])
     expect ask("FLEET")[2] == heard_at_noon
+  })
+}
+
+test "the fleet list shows where a ferry is moored" {
+  with_server(() => {
+    for at in [noon - 20s, noon] { forward("receiver", at_kadikoy(moda, at)) }
+    expect ask("FLEET")[2].ends_with(" Kadıköy")
   })
 }

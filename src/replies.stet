@@ -3,6 +3,7 @@ import ./geo
 import ./setup { Setup }
 import ./state { State }
 import ./tally { Fate, Tally }
+import ./track { Track }
 
 // The count includes the line of headings.
 fn listing(headings: Str, rows: [Text]) -> Text {
@@ -12,15 +13,19 @@ fn listing(headings: Str, rows: [Text]) -> Text {
 }
 
 pub fn fleet(setup: Setup, state: State) -> Text {
-  rows = setup.vessels.map(vessel => {
-    fix = state.track(vessel.mmsi).latest else return "{vessel.name} {vessel.mmsi} - - - -"
-    latitude = geo.degrees(fix.position.latitude).to_fixed(5)
-    longitude = geo.degrees(fix.position.longitude).to_fixed(5)
-    knots = "{fix.speed / 10}.{fix.speed % 10}"
-    "{vessel.name} {vessel.mmsi} {fix.at} {latitude} {longitude} {knots}"
-  })
+  rows = setup.vessels.map(
+    vessel => "{vessel.name} {vessel.mmsi} {whereabouts(state.track(vessel.mmsi))}"
+  )
+  listing("vessel mmsi heard latitude longitude knots pier", rows)
+}
 
-  listing("vessel mmsi heard latitude longitude knots", rows)
+fn whereabouts(track: Track) -> Text {
+  fix = track.latest else return "- - - - -"
+  latitude = geo.degrees(fix.position.latitude).to_fixed(5)
+  longitude = geo.degrees(fix.position.longitude).to_fixed(5)
+  knots = "{fix.speed / 10}.{fix.speed % 10}"
+  pier: Text = if track.berth is some(berth) { berth.pier.name } else { "-" }
+  "{fix.at} {latitude} {longitude} {knots} {pier}"
 }
 
 pub fn stats() -> Text {

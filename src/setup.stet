@@ -2,8 +2,9 @@
 import addr
 import json { Json }
 import ./fleet { Mmsi, Name, Vessel }
+import ./piers { Pier }
 
-pub data Setup is Json { receivers: List<addr.Net>, vessels: List<Vessel> }
+pub data Setup is Json { receivers: List<addr.Net>, vessels: List<Vessel>, piers: List<Pier> }
 
 pub fn Setup.is_receiver(self, sender: addr.Addr) -> Bool {
   @receivers.any(network => network.contains(sender))
@@ -17,6 +18,13 @@ pub fn Setup.mistake(self) -> Text? {
 
   if repeated(@vessels.map(vessel => vessel.mmsi)) is some(mmsi) {
     return "two vessels have the MMSI {mmsi}"
+  }
+
+  if repeated(@piers.map(pier => pier.name)) is some(name) { return "two piers are named {name}" }
+  for at, pier in @piers {
+    if @piers[..at].first_where(other => other.crowds(pier)) is some(other) {
+      return "the circles of {other.name} and {pier.name} must be over {piers.margin} m apart"
+    }
   }
 
   none

@@ -4,6 +4,7 @@ import server/store
 import ./ais { Report }
 import ./fleet { Mmsi }
 import ./hearings { Hearings, Verdict }
+import ./piers { Pier }
 import ./track { Track }
 
 data Vessel { hearings: Hearings, track: Track }
@@ -25,11 +26,11 @@ fn State.vessel(self, mmsi: Mmsi) -> Vessel {
 pub fn State.track(self, mmsi: Mmsi) -> Track { @vessel(mmsi).track }
 
 // This is the only way to move a vessel.
-pub fn State.hear(edit self, report: Report) -> Verdict {
+pub fn State.hear(edit self, report: Report, piers: [Pier]) -> Verdict {
   var vessel = @vessel(report.mmsi)
   verdict = vessel.hearings.admit(report.fix.at, report.fingerprint)
   if verdict is not :counted { return verdict }
-  vessel.track.advance(report.fix)
+  _ = vessel.track.advance(report.fix, piers)
   @vessels.put(report.mmsi, vessel)
   verdict
 }

@@ -1,13 +1,115 @@
-// Follows one vessel from report to report.
-must not panic
-
+// Follows one vessel from report to report, and recognizes its arrivals and departures.
 import server/store
+import ./calls { Call, Timing }
 import ./geo { Fix }
+import ./piers { Pier }
 
-pub type Track { pub readonly latest: Fix? = none }
+const max_stopped_speed = 10  // One knot.
+const min_stop = 20s
+const min_absence = 30s
+
+// A vessel that says it's stopped has left its pier only if it's this many metres away.
+const beyond_jitter = 1_000
+
+// A vessel counts as unheard after these gaps. A moored one reports only every three minutes.
+const max_gap_stopped = 4m
+const max_gap_moving = 90s
+
+// A stop that hasn't lasted long enough to be a call.
+pub data Stop { pier: Pier, began: Timing }
+
+// A spell outside the pier's margin, which may yet turn out to be jitter.
+pub data Absence { since: Moment, is_credible: Bool }
+
+// A call in progress. It keeps its own pier, so it can end even if the config no longer has that.
+pub data Berth {
+  pier: Pier,
+  call: Call,
+  cast_off: Timing? = none,  // The departure, unless the vessel is heard alongside again.
+  absence: Absence? = none,
+}
+
+pub type Track {
+  pub readonly latest: Fix? = none,
+  pub readonly berth: Berth? = none,
+  stop: Stop? = none,
+  went_unheard: Bool = false,  // Since it was last heard alongside a pier.
+}
 
 pub Track is store.Row
 
+// The calls that one report ended and began.
+pub data News { departure: Call?, arrival: Call? }
+
 pub fn Track.new() -> Track { Track {} }
 
-pub fn Track.advance(edit self, fix: Fix) { @latest = fix }
+fn is_stopped(fix: Fix) -> Bool { fix.speed <= max_stopped_speed }
+
+fn is_near(pier: Pier, fix: Fix) -> Bool {
+  pier.metres_to(fix.position) <= pier.radius + piers.margin
+}
+
+fn timing_of(fix: Fix, previous: Fix?) -> Timing {
+  before = previous else return Timing { at: fix.at, unheard_since: Moment.epoch() }
+  max_gap = if is_stopped(before) { max_gap_stopped } else { max_gap_moving }
+  Timing { at: fix.at, unheard_since: if fix.at - before.at > max_gap { before.at } else { none } }
+}
+
+// Takes the vessel's next report, which has to be later than the one before.
+pub fn Track.advance(edit self, fix: Fix, all_piers: [Pier]) -> News {
+  timing = timing_of(fix, @latest)
+  @latest = fix
+  if timing.unheard_since is not none { @went_unheard = true }
+
+  var departure: Call? = none
+  if edit @berth is some(berth) {
+    departure = berth.follow(fix, timing)
+    if berth.cast_off is none { @went_unheard = false }
+    if berth.absence is none {
+      @stop = none
+      return News { departure: none, arrival: none }
+    }
+  }
+
+  if departure is not none { @berth = none }
+
+  // A stop at the next pier may begin while the departure from this one is still in doubt.
+  @stop = next_stop(@stop, fix, timing, all_piers)
+  if @berth is none and @stop is some(stop) and fix.at - stop.began.at >= min_stop {
+    call = Call { pier: stop.pier.name, arrived: stop.began, follows_silence: @went_unheard }
+    @berth = Berth { pier: stop.pier, call }
+    @stop = none
+    @went_unheard = false
+    return News { departure, arrival: call }
+  }
+
+  News { departure, arrival: none }
+}
+
+// Returns the finished call, once it's sure that the vessel has left.
+fn Berth.follow(edit self, fix: Fix, timing: Timing) -> Call? {
+  if is_near(@pier, fix) {
+    @cast_off = if is_stopped(fix) { none } else { @cast_off else timing }
+    @absence = none
+    return none
+  }
+
+  @cast_off = @cast_off else timing
+  since = @absence?.since else fix.at
+  is_credible = (@absence?.is_credible else false)
+    or not is_stopped(fix)
+    or @pier.metres_to(fix.position) > beyond_jitter
+  @absence = Absence { since, is_credible }
+  if is_credible and fix.at - since >= min_absence {
+    Call { ..@call, departed: @cast_off }
+  } else {
+    none
+  }
+}
+
+fn next_stop(current: Stop?, fix: Fix, timing: Timing, all_piers: [Pier]) -> Stop? {
+  if not is_stopped(fix) { return none }
+  if current is some(stop) and is_near(stop.pier, fix) { return stop }
+  pier = try all_piers.first_where(each => each.metres_to(fix.position) <= each.radius)
+  Stop { pier, began: timing }
+}
