@@ -1,5 +1,5 @@
 // A call is one stay of one vessel at one pier.
-import ./fleet { Name }
+import ./fleet { Mmsi, Name }
 
 // When something happened. `at` is the first report that shows it. If the vessel had gone unheard,
 // it may have happened at any time since the report before.
@@ -12,3 +12,11 @@ pub data Call {
   // It went unheard on its way here, so a call may have been missed.
   follows_silence: Bool = false,
 }
+
+// Whether any of the call falls in this period.
+pub fn Call.overlaps(self, from: Moment, until: Moment) -> Bool {
+  @arrived.at < until and (@departed?.at else from) >= from
+}
+
+// Some of a vessel's calls, in order and with none left out between them.
+pub data Logbook { mmsi: Mmsi, calls: List<Call> }

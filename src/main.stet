@@ -6,6 +6,7 @@ import system
 import tasks
 import server/listener
 import server/saved_state
+import server/saved_state_disk
 import ./collector
 import ./setup { Setup }
 import ./state { database }
@@ -43,7 +44,7 @@ fn main() {
   system.private_file_modes()  // so that this machine's other users can't read what it saves
   options = cli.read<Options>("ferry-log")
   setup = load_setup(options.config.path())
-  with saved_state.Store = database.open_in(options.data.path(), saved_state.Options {}),
+  with saved_state.Store = saved_state_disk.open_in(database, options.data.path()),
       Tally = Counts.new() {
     socket = net.listen_udp(options.ais.host, options.ais.port)
     database.upkeep().run(() => {

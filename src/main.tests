@@ -11,11 +11,19 @@ with scenarios
 const moda = 271_000_001
 const kadikoy = Position { latitude: 24_595_800, longitude: 17_413_800 }
 
+// To keep voyages simple, the other piers are put due north of it.
+const haydarpasa = Position { ..kadikoy, latitude: 24_601_800 }
+const karakoy = Position { ..kadikoy, latitude: 24_613_800 }
+
 const config = """
   \{
     "receivers": ["127.0.0.1"],
     "vessels": [\{"name": "Moda", "mmsi": 271000001}],
-    "piers": [\{"name": "Kadıköy", "latitude": 40.993, "longitude": 29.023}]
+    "piers": [
+      \{"name": "Kadıköy", "latitude": 40.993, "longitude": 29.023},
+      \{"name": "Haydarpaşa", "latitude": 41.003, "longitude": 29.023},
+      \{"name": "Karaköy", "latitude": 41.023, "longitude": 29.023}
+    ]
   }
   """
 
@@ -45,8 +53,8 @@ fn at_kadikoy(mmsi: Int, at: Moment) -> Text {
 }
 
 // Sends a command as a manager, and returns the lines of the reply.
-fn ask(command: Str) -> List<Text> {
-  write_bytes("manager", "{command}\n", 10s).bytes().utf8_lossy().lines().map(line => "{line}")
+fn ask(command: Str, manager: Str = "manager") -> List<Text> {
+  write_bytes(manager, "{command}\n", 10s).bytes().utf8_lossy().lines().map(line => "{line}")
 }
 
 test "the fleet is listed before any of it has been heard" {
@@ -77,7 +85,7 @@ test "a shutdown doesn't wait for an idle manager" {
 fn stats() -> List<Text> { ask("STATS")[2..].filter(line => not line.ends_with(" 0")) }
 
 const unheard = "Moda 271000001 - - - - -"
-const heard_at_noon = "Moda 271000001 2027-03-01T09:00:00.000Z 40.99300 29.02300 0.3 -"
+const heard_at_noon = "Moda 271000001 2027-03-01T12:00:00 40.99300 29.02300 0.3 -"
 
 test "a broadcast that several receivers forward at once counts once" {
   with_server(() => {
@@ -154,5 +162,94 @@ test "the fleet list shows where a ferry is moored" {
   with_server(() => {
     for at in [noon - 20s, noon] { forward("receiver", at_kadikoy(moda, at)) }
     expect ask("FLEET")[2].ends_with(" Kadıköy")
+  })
+}
+
+// The tagged sentences of a ferry that reports every ten seconds, and stops at each place between
+// the two times, which are in minutes after noon.
+fn voyage(mmsi: Int, stops: [(Position, Int, Int)]) -> List<Text> {
+  var lines = List<Text>()
+  for index, (place, from, until) in stops {
+    (next_place, next_from, _) = stops.get(index + 1) else (place, until, until)
+    for step in 6 * from..6 * next_from {
+      sailed = step - 6 * until
+      way = next_place.latitude - place.latitude
+      northing = if sailed < 0 { 0 } else { way * sailed / (6 * (next_from - until)) }
+      fix = Fix {
+        at: noon + 10s * step,
+        position: Position { ..place, latitude: place.latitude + northing },
+        speed: if sailed < 0 { 0 } else { 100 },
+      }
+
+      lines.push(transmitter.tagged(transmitter.sentence(mmsi, fix), fix.at))
+    }
+  }
+
+  lines
+}
+
+fn forward_all(receiver: Str, lines: [Text]) {
+  for some_lines in lines.chunks(15) { forward(receiver, some_lines.join("\r\n")) }
+}
+
+fn crossing() -> List<Text> { voyage(moda, [(kadikoy, -30, -28), (karakoy, -20, -19)]) }
+
+const crossing_calls: List<Text> = [
+  "OK 3",
+  "vessel pier arrived departed",
+  "Moda Kadıköy <11:30:00 11:32:00",
+  "Moda Karaköy 11:40:00 -",
+]
+
+test "a crossing that three receivers hear is two calls, and the pier that it passes isn't one" {
+  with_server(() => {
+    simulate(only: [], () => {
+      _ = tasks.map_index(3, i => forward_all("receiver-{i}", crossing()))
+    })
+
+    expect ask("CALLS 2027-03-01") == crossing_calls
+    expect ask("CALLS 2027-02-28") == ["OK 1", crossing_calls[1]]
+  })
+}
+
+test "a restart while a ferry is moored makes no second arrival" {
+  with_server(() => {
+    lines = crossing()
+    forward_all("receiver", lines[..6])
+    expect ask("CALLS 2027-03-01")[2] == "Moda Kadıköy <11:30:00 -"
+    power_loss()
+    start([])
+    forward_all("receiver", lines[6..])
+    expect ask("CALLS 2027-03-01", manager: "next") == crossing_calls
+  })
+}
+
+test "whatever fails, a call that was read is kept, and sending again doubles nothing" {
+  with_server(() => {
+    lines = crossing()
+    forward_all("receiver", lines[..6])
+    expect ask("CALLS 2027-03-01").size == 3
+    simulate(() => forward("receiver", lines[6..].join("\n")))
+
+    expect ask("CALLS 2027-03-01", manager: "next")[2].starts_with("Moda Kadıköy <11:30:00 ")
+    forward_all("receiver-again", lines)
+    wait(10s)
+    expect ask("CALLS 2027-03-01", manager: "next") == crossing_calls
+  })
+}
+
+test "a call that lasts overnight is listed on both days" {
+  with_server(() => {
+    forward_all("receiver", voyage(moda, [(kadikoy, -722, -719), (karakoy, -710, -709)]))
+    expect ask("CALLS 2027-02-28")[2..] == ["Moda Kadıköy <23:58:00 2027-03-01T00:01:00"]
+    expect ask("CALLS 2027-03-01")[2] == "Moda Kadıköy <2027-02-28T23:58:00 00:01:00"
+  })
+}
+
+test "a mistake in a command leaves the connection open" {
+  with_server(() => {
+    expect ask("CALLS") == ["ERR wrong arguments"]
+    expect ask("CALLS 2027-02-30") == ["ERR a date is written as 2027-03-01"]
+    expect write_bytes("manager", "QUIT\r\n", 1s).is_closed()
   })
 }

@@ -10,6 +10,12 @@ pub fn Setup.is_receiver(self, sender: addr.Addr) -> Bool {
   @receivers.any(network => network.contains(sender))
 }
 
+// A vessel that has left the fleet goes by its MMSI.
+pub fn Setup.vessel_name(self, mmsi: Mmsi) -> Text {
+  vessel = @vessels.first_where(each => each.mmsi == mmsi) else return "{mmsi}"
+  vessel.name
+}
+
 // Returns the first mistake that the types alone don't catch.
 pub fn Setup.mistake(self) -> Text? {
   if repeated(@vessels.map(vessel => vessel.name)) is some(name) {

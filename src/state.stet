@@ -2,6 +2,7 @@
 import server/saved_state
 import server/store
 import ./ais { Report }
+import ./calls { Call, Logbook }
 import ./fleet { Mmsi }
 import ./hearings { Hearings, Verdict }
 import ./piers { Pier }
@@ -9,14 +10,29 @@ import ./track { Track }
 
 data Vessel { hearings: Hearings, track: Track }
 
-pub type State { vessels: store.Table<Mmsi, Vessel> = store.Table() }
+pub type State {
+  vessels: store.Table<Mmsi, Vessel> = store.Table(),
+
+  // By vessel and time of arrival. It only grows, so it isn't kept in memory.
+  calls: store.Table<(Mmsi, Moment), Call, store.OnDisk> = store.Table(),
+}
 
 pub State is store.Tables
 
 pub const database = saved_state.Database<State>.new()
 
 pub State is saved_state.Stored {
-  fn rules(_before: State, _after: State, edit _tx: saved_state.Tx) {}
+  // This runs after every change, and nothing is saved if a rule is broken.
+  fn rules(before: State, after: State, edit tx: saved_state.Tx) {
+    only_departures = after.calls.all_changes(before.calls, (_, was, now) => {
+      earlier = was else return true
+      now is some(later)
+        and earlier.departed is none
+        and Call { ..later, departed: none } == earlier
+    })
+
+    tx.guard_rule("a logged call changes only by gaining its departure", only_departures)
+  }
 }
 
 fn State.vessel(self, mmsi: Mmsi) -> Vessel {
@@ -30,7 +46,19 @@ pub fn State.hear(edit self, report: Report, piers: [Pier]) -> Verdict {
   var vessel = @vessel(report.mmsi)
   verdict = vessel.hearings.admit(report.fix.at, report.fingerprint)
   if verdict is not :counted { return verdict }
-  _ = vessel.track.advance(report.fix, piers)
+  news = vessel.track.advance(report.fix, piers)
+  if news.departure is some(call) { @calls.put((report.mmsi, call.arrived.at), call) }
+  if news.arrival is some(call) { @calls.insert((report.mmsi, call.arrived.at), call) }
   @vessels.put(report.mmsi, vessel)
   verdict
+}
+
+// Returns the calls that began in this period, and each vessel's last one before it, which may have
+// lasted into it. That includes vessels that have since left the fleet.
+pub fn State.logbooks(self, from: Moment, until: Moment) -> List<Logbook> {
+  @vessels.all().keys().map(mmsi => {
+    earlier = @calls.all().under(mmsi).before((mmsi, from)).reversed().limit(1).values()
+    during = @calls.all().from((mmsi, from)).before((mmsi, until)).values()
+    Logbook { mmsi, calls: earlier + during }
+  })
 }

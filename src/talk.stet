@@ -1,6 +1,9 @@
 // Handles a manager's connection: reads each line, parses it, and sends the reply.
 import net
 import server/listener
+import server/store
+import ./istanbul
+import ./protocol { Request }
 import ./replies
 import ./setup { Setup }
 import ./state { database }
@@ -18,14 +21,35 @@ pub fn handle_connection(edit connection: listener.Connection, setup: Setup) {
     connection.mark_idle()  // A shutdown doesn't wait for a connection that is between requests.
     line = connection.read_line(max_line_size)
 
-    reply = match line.utf8_lossy() {
-      "FLEET" => replies.fleet(setup, database.state())
-      "STATS" => replies.stats()
-      // This closes the connection, since the client may be speaking some other protocol.
-      else => return connection.send("ERR unknown command\n")
+    request = protocol.parse(line) catch refusal {
+      connection.send("ERR {refusal.message}\n")
+
+      // The client may be speaking another protocol, so its later lines mustn't run as commands.
+      if refusal is :unknown_command { return }
+      continue
+    }
+
+    reply = respond(request, setup) catch e {
+      Log.line("can't read the call log: {e}")
+      "ERR try later\n"
     }
 
     connection.send(reply)
+    if request is :quit { return }
+  }
+}
+
+fn respond(request: Request, setup: Setup) -> Text {
+  match request {
+    :fleet => replies.fleet(setup, database.state())
+    :stats => replies.stats()
+    :calls(day) => {
+      midnight = istanbul.midnight(day)
+      logbooks =
+        store.read_state(database.state(), state => state.logbooks(midnight, midnight + 24h))
+      replies.calls_on(day, setup, logbooks)
+    }
+    :quit => "OK 0\n"
   }
 }
 
