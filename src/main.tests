@@ -23,7 +23,8 @@ const config = """
       \{"name": "Kadıköy", "latitude": 40.993, "longitude": 29.023},
       \{"name": "Haydarpaşa", "latitude": 41.003, "longitude": 29.023},
       \{"name": "Karaköy", "latitude": 41.023, "longitude": 29.023}
-    ]
+    ],
+    "timetable": []
   }
   """
 

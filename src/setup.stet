@@ -1,10 +1,17 @@
 // The operator's config file. README.md describes it.
 import addr
 import json { Json }
+import time
 import ./fleet { Mmsi, Name, Vessel }
 import ./piers { Pier }
+import ./timetable { Sailing, Service }
 
-pub data Setup is Json { receivers: List<addr.Net>, vessels: List<Vessel>, piers: List<Pier> }
+pub data Setup is Json {
+  receivers: List<addr.Net>,
+  vessels: List<Vessel>,
+  piers: List<Pier>,
+  timetable: List<Service>,
+}
 
 pub fn Setup.is_receiver(self, sender: addr.Addr) -> Bool {
   @receivers.any(network => network.contains(sender))
@@ -14,6 +21,20 @@ pub fn Setup.is_receiver(self, sender: addr.Addr) -> Bool {
 pub fn Setup.vessel_name(self, mmsi: Mmsi) -> Text {
   vessel = @vessels.first_where(each => each.mmsi == mmsi) else return "{mmsi}"
   vessel.name
+}
+
+// In order of departure.
+pub fn Setup.sailings_on(self, day: time.Date) -> List<Sailing> {
+  var sailings = List<Sailing>()
+  for service in @timetable {
+    if not service.runs_on(day) { continue }
+    vessel = @vessels.first_where(each => each.name == service.vessel)
+      else panic("the timetable was checked at startup")
+    sailings.push(service.on(day, vessel.mmsi))
+  }
+
+  sailings.sort_by(sailing => sailing.stops[0].due)
+  sailings
 }
 
 // Returns the first mistake that the types alone don't catch.
@@ -33,7 +54,29 @@ pub fn Setup.mistake(self) -> Text? {
     }
   }
 
+  for at, service in @timetable {
+    if @mistake_in(service, @timetable[..at]) is some(mistake) {
+      return "sailing {service.name} {mistake}"
+    }
+  }
+
   none
+}
+
+fn Setup.mistake_in(self, service: Service, earlier: [Service]) -> Text? {
+  if not @vessels.any(vessel => vessel.name == service.vessel) {
+    return "has the unknown vessel {service.vessel}"
+  }
+
+  for stop in service.stops {
+    if not @piers.any(pier => pier.name == stop.pier) { return "has the unknown pier {stop.pier}" }
+  }
+
+  if earlier.any(other => other.name == service.name and other.shares_days_with(service)) {
+    return "is listed twice for the same days"
+  }
+
+  service.mistake()
 }
 
 fn repeated<T: Key + Copy + Owned>(items: [T]) -> T? {
