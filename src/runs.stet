@@ -1,0 +1,121 @@
+// Finds the runs of one vessel's calls that could be one sailing, and says how well each fits.
+import ./calls { Call, Logbook, Timing }
+import ./credits { Credits, Run, Visit }
+import ./timetable { PlannedStop, Sailing }
+
+// A run leaves its first pier within these limits, and reaches each later one within `max_drift`.
+const max_early_start = 15m
+const max_late_start = 60m
+pub const max_drift = 2h
+
+// A ferry is often late and seldom leaves early, so a minute early counts as this many late.
+const weight_of_earliness = 4
+const cost_of_missed_stop = 5m
+const cost_of_substitute = 10m
+
+// After this, no call can be part of the sailing.
+pub fn deadline(sailing: Sailing) -> Moment {
+  sailing.stops[sailing.stops.size - 1].due + max_drift
+}
+
+// Each run is as long as it can be, and uses no trip that's credited to another sailing.
+pub fn find(sailing: Sailing, logbook: Logbook, credits: Credits, now: Moment) -> List<Run> {
+  earliest = sailing.stops[0].due - max_early_start
+  latest = sailing.stops[sailing.stops.size - 2].due + max_late_start
+  var found = List<Run>()
+  var start =
+    logbook.calls.partition_point(call => call.departed is some(left) and left.at < earliest)
+  while logbook.calls.get(start) is some(call) and call.arrived.at <= latest {
+    if run_from(start, sailing, logbook, credits, now) is some(run) {
+      start = max(run.last().call, start + 1)
+      found.push(run)
+    } else {
+      start += 1
+    }
+  }
+
+  found
+}
+
+fn run_from(
+  start: Size,
+  sailing: Sailing,
+  logbook: Logbook,
+  credits: Credits,
+  now: Moment,
+) -> Run? {
+  Logbook { mmsi, calls } = logbook
+  stops = sailing.stops
+  var last = Visit { stop: try stop_left(stops, calls[start]), call: start }
+  var visits: List<Visit> = [last]
+  for at in start + 1..calls.size {
+    call = calls[at]
+    if last.stop == stops.size - 1 or credits.is_taken(mmsi, at - 1) { break }
+    if call.arrived.at > deadline(sailing) { break }
+    if stops[last.stop + 1..].find_where(stop => is_reached(stop, call)) is some(skipped) {
+      last = Visit { stop: last.stop + 1 + skipped, call: at }
+      visits.push(last)
+    } else if has_turned_back(stops, last, call) {
+      break
+    }
+  }
+
+  is_open = last.stop < stops.size - 1
+    and last.call == calls.size - 1
+    and now <= deadline(sailing)
+    and not credits.is_taken(mmsi, last.call)
+
+  // One call is enough only for a boat that has just set out.
+  if visits.size == 1 and not (is_open and last.stop == 0) { return none }
+  Run { mmsi, visits, is_open }
+}
+
+// Returns the stop that this call's departure could be. A route may come to one pier twice.
+fn stop_left(stops: [PlannedStop], call: Call) -> Size? {
+  left = try call.departed
+  var best: Size? = none
+  for at, stop in stops[..stops.size - 1] {
+    fits = stop.pier == call.pier
+      and left.at >= stop.due - max_early_start
+      and (left.unheard_since else left.at) <= stop.due + max_late_start
+    if fits and (best is not some(other) or misfit(left, stop) < misfit(left, stops[other])) {
+      best = at
+    }
+  }
+
+  best
+}
+
+fn is_reached(stop: PlannedStop, call: Call) -> Bool {
+  stop.pier == call.pier and stop.due - max_drift <= call.arrived.at <= stop.due + max_drift
+}
+
+// An extra call at a pier that's off the route doesn't end a run, and nor does a second try at
+// mooring. But a boat that's back where it began is starting again.
+fn has_turned_back(stops: [PlannedStop], last: Visit, call: Call) -> Bool {
+  is_second_try = last.stop > 0 and stops[last.stop].pier == call.pier
+  not is_second_try and stops.any(stop => stop.pier == call.pier)
+}
+
+fn misfit(timing: Timing, stop: PlannedStop) -> Duration {
+  if timing.at < stop.due {
+    (stop.due - timing.at) * weight_of_earliness
+  } else {
+    timing.at - stop.due
+  }
+}
+
+// How unlikely it is that the run was this sailing, as a delay that would be just as unlikely.
+pub fn cost(run: Run, sailing: Sailing, logbook: Logbook) -> Duration {
+  first = run.visits[0]
+  left = logbook.calls[first.call].departed else panic("a run begins with a departure")
+  timing_cost = if left.unheard_since is not none and run.visits.get(1) is some(second) {
+    misfit(logbook.calls[second.call].arrived, sailing.stops[second.stop])
+  } else {
+    misfit(left, sailing.stops[first.stop])
+  }
+
+  stops_so_far = if run.is_open { run.last().stop + 1 } else { sailing.stops.size }
+  vessel_cost = if run.mmsi == sailing.rostered { 0s } else { cost_of_substitute }
+  timing_cost + cost_of_missed_stop * (stops_so_far - run.visits.size) + vessel_cost
+}

@@ -1,0 +1,58 @@
+import ./sketch { noon }
+
+// Each run is written as the calls that serve the stops, with - for a stop that none does.
+fn found(route: Str, calls: Str, now: Moment = noon + 24h) -> List<Text> {
+  sailing = sketch.sailing(1, route)
+  find(sailing, sketch.logbook(1, calls), Credits.new(), now).map(run => {
+    var marks: List<Text> = List.filled(sailing.stops.size, "-")
+    for visit in run.visits { marks[visit.stop] = "{visit.call}" }
+    "{marks.join("")}{if run.is_open { " open" } else { "" }}"
+  })
+}
+
+const line = "a:0 b:10 c:20"
+
+test "a run may miss any stop, but needs two" {
+  expect found(line, "a:-5:0 b:9:10 c:20") == ["012"]
+  expect found(line, "a:-5:0 c:20") == ["0-1"]
+  expect found(line, "b:5:10 c:20") == ["-01"]
+  expect found(line, "a:-5:0 b:10") == ["01-"]
+  expect found(line, "a:-5:0 x:10").is_empty()
+}
+
+test "a boat that goes the other way makes no run" {
+  expect found(line, "c:-5:0 b:9:10 a:20").is_empty()
+}
+
+test "an extra call or a second try at mooring doesn't end a run" {
+  expect found(line, "a:-5:0 x:4:5 b:9:10 b:12:13 c:20") == ["024"]
+}
+
+test "a boat that turns back starts again" {
+  expect found(line, "a:-5:0 a:3:5 b:14:15 c:25") == ["123"]
+  expect found(line, "a:-5:0 b:9:10 a:19:20 b:29:30 c:40") == ["01-", "234"]
+}
+
+test "a route may come to a pier twice" {
+  ring = "a:0 b:10 c:20 b:30 a:40"
+  expect found(ring, "a:0:15 b:24:25 c:34:35 b:44:45 a:55") == ["01234"]
+  expect found(ring, "b:25:30 a:40") == ["---01"]
+}
+
+test "a run starts from 15 minutes early to an hour late, and may then lose another hour" {
+  expect found("a:0 b:10", "a:-30:{each(-15, 60)} b:130") == ["01"]
+  expect found("a:0 b:10", "a:-30:{each(-16, 61)} b:70").is_empty()
+  expect found("a:0 b:10", "a:-30:0 b:131").is_empty()
+}
+
+test "a departure that nobody heard may have been on time" {
+  expect found("a:0 b:70", "a:-600:-500<65 b:70") == ["01"]
+}
+
+test "a run is open until its last stop or its deadline" {
+  expect found(line, "a:-5", noon).is_empty()
+  expect found(line, "a:-5:0", noon + 5m) == ["0-- open"]
+  expect found(line, "a:-5:0 b:9", noon + 140m) == ["01- open"]
+  expect found(line, "a:-5:0 b:9", noon + 141m) == ["01-"]
+  expect found(line, "a:-5:0 b:9:10 c:20", noon + 21m) == ["012"]
+}
