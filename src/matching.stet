@@ -1,0 +1,75 @@
+// Decides which vessel ran each sailing. The likeliest pairing is settled first, then the likeliest
+// of what's left, and so on.
+import ./calls { Logbook }
+import ./credits { Credits, Run }
+import ./fleet { Mmsi }
+import ./runs
+import ./timetable { Sailing }
+
+data Candidate { sailing: Size, run: Run, cost: Duration }
+
+// Ties go to the earlier sailing, so that the answer is always the same.
+fn is_likelier(a: Candidate, b: Candidate) -> Bool { (a.cost, a.sailing) < (b.cost, b.sailing) }
+
+type Matcher {
+  sailings: [Sailing],
+  logbooks: [Logbook],
+  now: Moment,
+  credits: Credits = Credits.new(),
+
+  // Each vessel's best runs of the sailings that it's rostered for.
+  own_runs: Map<Mmsi, List<Candidate>> = Map(),
+}
+
+pub fn assign(sailings: [Sailing], logbooks: [Logbook], now: Moment) -> Credits {
+  var matcher = Matcher { sailings, logbooks, now }
+  for at, sailing in sailings {
+    logbook = logbooks.first_where(each => each.mmsi == sailing.rostered) else continue
+    own = matcher.best_by(logbook, at) else continue
+    matcher.own_runs.get_or_insert(sailing.rostered, []).push(own)
+  }
+
+  var waiting = Heap<Candidate>()
+  for at in 0..sailings.size {
+    if matcher.best(at) is some(candidate) { waiting.push(candidate, is_likelier) }
+  }
+
+  while waiting.pop(is_likelier) is some(candidate) {
+    if matcher.credits.grant(candidate.sailing, candidate.run) { continue }
+    if matcher.best(candidate.sailing) is some(next) { waiting.push(next, is_likelier) }
+  }
+
+  matcher.credits
+}
+
+fn Matcher.best(self, at: Size) -> Candidate? {
+  @logbooks.filter_map(logbook => @best_by(logbook, at)).min_by(candidate => candidate.cost)
+}
+
+fn Matcher.best_by(self, logbook: Logbook, at: Size) -> Candidate? {
+  sailing = @sailings[at]
+  candidates = runs.find(sailing, logbook, @credits, @now).map(run => {
+    cost = runs.cost(run, sailing, logbook)
+    Candidate {
+      sailing: at,
+      run,
+      cost: if run.mmsi == sailing.rostered { cost } else { @behind_own_runs(run, cost) },
+    }
+  })
+
+  candidates.min_by(candidate => candidate.cost)
+}
+
+// A boat that's late on a long sailing of its own may happen to keep a shorter one's times for part
+// of the way. That's no reason to break up the long one, which therefore gets to go first.
+fn Matcher.behind_own_runs(self, run: Run, cost: Duration) -> Duration {
+  var raised = cost
+  for own in @own_runs.get(run.mmsi) else return cost {
+    is_part = own.run.first_trip() <= run.first_trip()
+      and run.end_trip() <= own.run.end_trip()
+      and run.visits.size < own.run.visits.size
+    if is_part { raised = max(raised, own.cost + 1s) }
+  }
+
+  raised
+}

@@ -1,0 +1,162 @@
+import ./calls { Call, Timing }
+import ./sketch { logbook, noon, sailing }
+import ./timetable { PlannedStop }
+
+// For each sailing, the vessel that ran it and the calls that it made.
+fn matched(sailings: [Sailing], logbooks: [Logbook], now: Moment = noon + 24h) -> List<Text> {
+  credits = assign(sailings, logbooks, now)
+  List.filled_by(sailings.size, at => {
+    run = credits.runs.get(at) else return "-"
+    "{run.mmsi}: {run.visits.map(visit => visit.call)}"
+  })
+}
+
+test "the call that ends one sailing begins the next" {
+  expect matched(
+    [sailing(1, "a:0 b:10"), sailing(1, "b:15 a:25")],
+    [logbook(1, "a:-5:0 b:10:15 a:25")],
+  ) == ["1: [0, 1]", "1: [1, 2]"]
+}
+
+test "a spare boat covers for one that stays at the pier" {
+  expect matched([sailing(1, "a:0 b:10")], [logbook(1, "a:-5"), logbook(2, "a:-5:4 b:14")])
+    == ["2: [0, 1]"]
+}
+
+test "a late boat keeps its sailing, unless another fits over ten minutes better" {
+  spare = logbook(2, "a:-5:0 b:10")
+  expect matched([sailing(1, "a:0 b:10")], [logbook(1, "a:-5:9 b:19"), spare]) == ["1: [0, 1]"]
+  expect matched([sailing(1, "a:0 b:10")], [logbook(1, "a:-5:11 b:21"), spare]) == ["2: [0, 1]"]
+}
+
+test "a boat on its own sailing doesn't also cover one that was canceled" {
+  expect matched([sailing(2, "a:0 b:10"), sailing(1, "a:5 b:15")], [logbook(1, "a:-5:5 b:15")])
+    == ["-", "1: [0, 1]"]
+}
+
+test "two boats that swap duties are each other's substitutes" {
+  expect matched(
+    [sailing(1, "a:0 b:10"), sailing(2, "a:15 b:25")],
+    [logbook(1, "a:-5:15 b:25"), logbook(2, "a:-5:0 b:10")],
+  ) == ["2: [0, 1]", "1: [0, 1]"]
+}
+
+test "a shuttle that's late all day isn't taken to be early for the next sailing" {
+  expect matched(
+    [sailing(1, "a:0 b:8"), sailing(1, "a:20 b:28"), sailing(1, "a:40 b:48")],
+    [logbook(1, "a:0:13 b:21:23 a:31:33 b:41:43 a:51:53 b:61")],
+  ) == ["1: [0, 1]", "1: [2, 3]", "1: [4, 5]"]
+}
+
+test "a shuttle that drops one round is on time for the others" {
+  expect matched(
+    [sailing(1, "a:0 b:8"), sailing(1, "a:20 b:28"), sailing(1, "a:40 b:48")],
+    [logbook(1, "a:-5:0 b:8:10 a:18:40 b:48")],
+  ) == ["1: [0, 1]", "-", "1: [2, 3]"]
+}
+
+test "a late long sailing isn't broken up to cover a short one" {
+  expect matched(
+    [sailing(1, "a:0 b:10 c:20 d:30"), sailing(2, "b:25 c:35")],
+    [logbook(1, "a:0:15 b:24:25 c:34:35 d:45")],
+  ) == ["1: [0, 1, 2, 3]", "-"]
+}
+
+test "a canceled long sailing doesn't take a boat's own short ones" {
+  expect matched(
+    [sailing(2, "a:0 b:10 c:20"), sailing(1, "a:0 b:10"), sailing(1, "b:10 c:20")],
+    [logbook(1, "a:-5:0 b:9:10 c:20")],
+  ) == ["-", "1: [0, 1]", "1: [1, 2]"]
+}
+
+test "a departure that nobody heard goes to the sailing that its arrival fits" {
+  expect matched(
+    [sailing(1, "a:0 b:10"), sailing(1, "a:30 b:40")],
+    [logbook(1, "a:-600:-500<39 ?b:-500<39")],
+  ) == ["-", "1: [0, 1]"]
+}
+
+test "a boat that has just left is on one sailing only" {
+  expect matched(
+    [sailing(1, "a:-20 b:-10"), sailing(1, "a:0 c:10")],
+    [logbook(1, "a:-25:1")],
+    noon + 3m,
+  ) == ["-", "1: [0]"]
+}
+
+type Place = a | b | c | d
+type Boat = Int where 1 <= it <= 2
+type Gap = Int where 1 <= it <= 20
+
+// Lays the steps end to end from noon, without repeating a pier.
+fn stops_of(steps: [(Place, Gap)]) -> List<PlannedStop> {
+  var stops = List<PlannedStop>(), due = noon
+  for (place, gap) in steps {
+    due = due + 1m * (gap + 1)
+    if stops.last() is some(last) and last.pier == place.name { continue }
+    stops.push(PlannedStop { pier: place.name, due })
+  }
+
+  stops
+}
+
+// The logbook of a boat that leaves each stop exactly when it's due, and stays at the last.
+fn keeping_to(mmsi: Mmsi, stops: [PlannedStop]) -> Logbook {
+  calls = List.filled_by(stops.size, at => Call {
+    pier: stops[at].pier,
+    arrived: Timing { at: stops[at].due - 1m },
+    departed: if at < stops.size - 1 { Timing { at: stops[at].due } } else { none },
+  })
+
+  Logbook { mmsi, calls }
+}
+
+test "a fleet that keeps to its timetable has every sailing whole, by its own boat" (
+  first: List<(Place, Gap)>,
+  second: List<(Place, Gap)>,
+  length: Boat,
+) {
+  var sailings = List<Sailing>(), logbooks = List<Logbook>()
+  for (mmsi, duty) in [(1, stops_of(first)), (2, stops_of(second))] {
+    logbooks.push(keeping_to(mmsi, duty))
+    for at in 0..duty.size - length by length {
+      sailings.push(Sailing {
+        day: sketch.day,
+        name: "s",
+        rostered: mmsi,
+        stops: duty[at..=at + length],
+      })
+    }
+  }
+
+  credits = assign(sailings, logbooks, noon + 1000h)
+  for at, planned in sailings {
+    expect credits.runs.get(at) is some(run)
+      and run.mmsi == planned.rostered
+      and run.visits.size == planned.stops.size
+  }
+}
+
+test "whatever the boats do, runs follow their routes and no departure is used twice" (
+  routes: List<(Boat, [(Place, Gap); 3])>,
+  first: List<(Place, Gap)>,
+  second: List<(Place, Gap)>,
+  minutes: u8,
+) {
+  sailings = routes.filter_map(((rostered, steps)) => {
+    stops = stops_of(steps)
+    if stops.size < 2 { none } else { Sailing { day: sketch.day, name: "s", rostered, stops } }
+  })
+
+  logbooks = [keeping_to(1, stops_of(first)), keeping_to(2, stops_of(second))]
+  var departures = Set<(Mmsi, Int)>()
+  for at, run in assign(sailings, logbooks, noon + 1m * minutes).runs {
+    for index, visit in run.visits {
+      expect logbooks[run.mmsi - 1].calls[visit.call].pier == sailings[at].stops[visit.stop].pier
+      if run.visits.get(index + 1) is some(next) {
+        expect visit.stop < next.stop and visit.call < next.call
+        expect departures.add((run.mmsi, visit.call))
+      }
+    }
+  }
+}
