@@ -1,0 +1,107 @@
+// Says how a sailing went, stop by stop.
+import ./calls { Call, Logbook, Timing }
+import ./credits { Run }
+import ./fleet { Mmsi }
+import ./runs
+import ./timetable { PlannedStop, Sailing }
+
+const max_early = 1m
+const max_late = 5m
+
+pub type Status =
+  | completed  // A boat ran it from its first pier to its last, though it may have skipped others.
+  | partial    // A boat ran it, but not from its first pier, or not to its last.
+  | not_seen   // No boat was heard to run it.
+  | running
+  | pending
+
+pub type Mark =
+  | on_time
+  | early
+  | late
+  | untimed   // The boat called, but hasn't left yet, or was unheard at the moment that counts.
+  | skipped   // The boat was heard all the way, and didn't stop here.
+  | not_seen  // No call was heard, but one may have been missed.
+  | pending
+
+pub data StopOutcome {
+  planned: PlannedStop,
+  mark: Mark,
+  call: Call? = none,
+  delay: Duration? = none,
+}
+
+pub data Outcome { sailing: Sailing, status: Status, vessel: Mmsi?, stops: List<StopOutcome> }
+
+pub fn Outcome.is_substituted(self) -> Bool { @vessel is some(mmsi) and mmsi != @sailing.rostered }
+
+pub fn without_run(sailing: Sailing, now: Moment) -> Outcome {
+  is_over = now > runs.deadline(sailing)
+  stops = sailing.stops.map(planned => StopOutcome {
+    planned,
+    mark: if is_over { :not_seen } else { :pending },
+  })
+
+  Outcome { sailing, status: if is_over { :not_seen } else { :pending }, vessel: none, stops }
+}
+
+pub fn of_run(sailing: Sailing, run: Run, logbook: Logbook, now: Moment) -> Outcome {
+  is_over = now > runs.deadline(sailing)
+  stops = List.filled_by(sailing.stops.size, at => {
+    planned = sailing.stops[at]
+    if run.visits.first_where(visit => visit.stop == at) is some(visit) {
+      return served(
+        planned,
+        logbook.calls[visit.call],
+        is_end: visit == run.last() and not run.is_open,
+      )
+    }
+
+    mark: Mark = if at > run.last().stop and not is_over {
+      :pending
+    } else if was_heard_around(at, run, logbook.calls) {
+      :skipped
+    } else {
+      :not_seen
+    }
+
+    StopOutcome { planned, mark }
+  })
+
+  status: Status = if run.last().stop < sailing.stops.size - 1 {
+    if is_over { :partial } else { :running }
+  } else {
+    if run.visits[0].stop == 0 { :completed } else { :partial }
+  }
+
+  Outcome { sailing, status, vessel: run.mmsi, stops }
+}
+
+// A stop is timed by its departure, except where the run ends.
+fn served(planned: PlannedStop, call: Call, is_end: Bool) -> StopOutcome {
+  timing: Timing? = if is_end { call.arrived } else { call.departed }
+  if timing is some(known) and known.unheard_since is none {
+    delay = known.at - planned.due
+    return StopOutcome { planned, mark: mark_for(delay, is_end), call, delay }
+  }
+
+  StopOutcome { planned, mark: :untimed, call }
+}
+
+// Nobody is left behind by a boat that arrives early.
+fn mark_for(delay: Duration, is_arrival: Bool) -> Mark {
+  if delay > max_late { return :late }
+  if delay < -max_early and not is_arrival { :early } else { :on_time }
+}
+
+// Whether the boat was heard throughout the part of its day in which it would have made this stop.
+fn was_heard_around(stop: Size, run: Run, calls: [Call]) -> Bool {
+  before = run.visits.last_where(visit => visit.stop < stop)
+    else return not calls[run.visits[0].call].follows_silence
+  if run.visits.first_where(visit => visit.stop > stop) is some(after) {
+    return calls[before.call + 1..=after.call].all(call => not call.follows_silence)
+  }
+
+  next = calls.get(before.call + 1) else return calls[before.call].departed is none
+  not next.follows_silence
+}

@@ -1,0 +1,54 @@
+import ./matching
+import ./sketch { noon }
+
+// The status and then each stop's mark, for a boat that's rostered for a, b and c.
+fn outcome(calls: Str, now: Moment = noon + 24h) -> Text {
+  sailing = sketch.sailing(1, "a:0 b:10 c:20")
+  logbook = sketch.logbook(1, calls)
+  credits = matching.assign([sailing], [logbook], now)
+  judged = if credits.runs.get(0) is some(run) {
+    of_run(sailing, run, logbook, now)
+  } else {
+    without_run(sailing, now)
+  }
+
+  "{judged.status.name}: {judged.stops.map(stop => stop.mark.name).join(" ")}"
+}
+
+test "a stop is on time from a minute early to five minutes late" {
+  expect mark_for(each(-60s, 0s, 300s), is_arrival: false) == :on_time
+  expect mark_for(-61s, is_arrival: false) == :early
+  expect mark_for(301s, is_arrival: each(false, true)) == :late
+  expect mark_for(-1h, is_arrival: true) == :on_time
+}
+
+test "stops are timed by their departures, and the last by its arrival" {
+  expect outcome("a:-30:0 b:5:10 c:15:90") == "completed: on_time on_time on_time"
+  expect outcome("a:-30:-2 b:10:16 c:26") == "completed: early late late"
+}
+
+test "a pier is skipped only if the boat was heard all the way" {
+  expect outcome("a:-5:0 c:20") == "completed: on_time skipped on_time"
+  expect outcome("a:-5:0 ?c:20") == "completed: on_time not_seen on_time"
+  expect outcome("a:-5:0 ?x:10:11 c:20") == "completed: on_time not_seen on_time"
+}
+
+test "a sailing that misses an end is partial" {
+  expect outcome("b:5:10 c:20") == "partial: skipped on_time on_time"
+  expect outcome("?b:5:10 c:20") == "partial: not_seen on_time on_time"
+  expect outcome("a:-5:0 b:9") == "partial: on_time on_time skipped"
+  expect outcome("a:-5:0 b:9:40 a:50") == "partial: on_time on_time skipped"
+  expect outcome("a:-5:0 b:9:10") == "partial: on_time on_time not_seen"
+  expect outcome("a:-5:0 b:9:10 ?a:50") == "partial: on_time on_time not_seen"
+}
+
+test "a time that nobody heard is neither late nor on time" {
+  expect outcome("a:-30:-20<8 ?b:-20<8:10 ?c:12<30") == "completed: untimed on_time untimed"
+}
+
+test "nothing is held against a sailing while it can still happen" {
+  expect outcome("a:-5", noon + 140m) == "pending: pending pending pending"
+  expect outcome("a:-5", noon + 141m) == "not_seen: not_seen not_seen not_seen"
+  expect outcome("a:-5:0", noon + 5m) == "running: on_time pending pending"
+  expect outcome("a:-5:0 b:9", noon + 10m) == "running: on_time untimed pending"
+}
