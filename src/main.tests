@@ -9,6 +9,7 @@ import ./transmitter
 with scenarios
 
 const moda = 271_000_001
+const suadiye = 271_000_002
 const kadikoy = Position { latitude: 24_595_800, longitude: 17_413_800 }
 
 // To keep voyages simple, the other piers are put due north of it.
@@ -18,13 +19,31 @@ const karakoy = Position { ..kadikoy, latitude: 24_613_800 }
 const config = """
   \{
     "receivers": ["127.0.0.1"],
-    "vessels": [\{"name": "Moda", "mmsi": 271000001}],
+    "vessels": [\{"name": "Moda", "mmsi": 271000001}, \{"name": "Suadiye", "mmsi": 271000002}],
     "piers": [
       \{"name": "Kadıköy", "latitude": 40.993, "longitude": 29.023},
       \{"name": "Haydarpaşa", "latitude": 41.003, "longitude": 29.023},
       \{"name": "Karaköy", "latitude": 41.023, "longitude": 29.023}
     ],
-    "timetable": []
+    "timetable": [
+      \{"name": "K1", "vessel": "Moda", "stops": [
+        \{"pier": "Kadıköy", "time": "11:30"},
+        \{"pier": "Haydarpaşa", "time": "11:35"},
+        \{"pier": "Karaköy", "time": "11:42"}
+      ]},
+      \{"name": "K2", "vessel": "Moda", "stops": [
+        \{"pier": "Karaköy", "time": "11:45"},
+        \{"pier": "Kadıköy", "time": "11:53"}
+      ]},
+      \{"name": "N1", "vessel": "Moda", "stops": [
+        \{"pier": "Kadıköy", "time": "23:55"},
+        \{"pier": "Karaköy", "time": "24:05"}
+      ]},
+      \{"name": "N2", "vessel": "Suadiye", "stops": [
+        \{"pier": "Kadıköy", "time": "00:05"},
+        \{"pier": "Karaköy", "time": "00:15"}
+      ]}
+    ]
   }
   """
 
@@ -60,8 +79,12 @@ fn ask(command: Str, manager: Str = "manager") -> List<Text> {
 
 test "the fleet is listed before any of it has been heard" {
   with_server(() => {
-    expect ask("FLEET")
-      == ["OK 2", "vessel mmsi heard latitude longitude knots pier", "Moda 271000001 - - - - -"]
+    expect ask("FLEET") == [
+      "OK 3",
+      "vessel mmsi heard latitude longitude knots pier",
+      "Moda 271000001 - - - - -",
+      "Suadiye 271000002 - - - - -",
+    ]
   })
 }
 
@@ -197,9 +220,9 @@ fn crossing() -> List<Text> { voyage(moda, [(kadikoy, -30, -28), (karakoy, -20, 
 
 const crossing_calls: List<Text> = [
   "OK 3",
-  "vessel pier arrived departed",
-  "Moda Kadıköy <11:30:00 11:32:00",
-  "Moda Karaköy 11:40:00 -",
+  "vessel pier arrived departed arrived_on departed_on",
+  "Moda Kadıköy <11:30:00 11:32:00 - K1",
+  "Moda Karaköy 11:40:00 - K1 -",
 ]
 
 test "a crossing that three receivers hear is two calls, and the pier that it passes isn't one" {
@@ -217,7 +240,7 @@ test "a restart while a ferry is moored makes no second arrival" {
   with_server(() => {
     lines = crossing()
     forward_all("receiver", lines[..6])
-    expect ask("CALLS 2027-03-01")[2] == "Moda Kadıköy <11:30:00 -"
+    expect ask("CALLS 2027-03-01")[2] == "Moda Kadıköy <11:30:00 - - -"
     power_loss()
     start([])
     forward_all("receiver", lines[6..])
@@ -242,8 +265,8 @@ test "whatever fails, a call that was read is kept, and sending again doubles no
 test "a call that lasts overnight is listed on both days" {
   with_server(() => {
     forward_all("receiver", voyage(moda, [(kadikoy, -722, -719), (karakoy, -710, -709)]))
-    expect ask("CALLS 2027-02-28")[2..] == ["Moda Kadıköy <23:58:00 2027-03-01T00:01:00"]
-    expect ask("CALLS 2027-03-01")[2] == "Moda Kadıköy <2027-02-28T23:58:00 00:01:00"
+    expect ask("CALLS 2027-02-28")[2..] == ["Moda Kadıköy <23:58:00 2027-03-01T00:01:00 - N1"]
+    expect ask("CALLS 2027-03-01")[2] == "Moda Kadıköy <2027-02-28T23:58:00 00:01:00 - N1"
   })
 }
 
@@ -252,5 +275,52 @@ test "a mistake in a command leaves the connection open" {
     expect ask("CALLS") == ["ERR wrong arguments"]
     expect ask("CALLS 2027-02-30") == ["ERR a date is written as 2027-03-01"]
     expect write_bytes("manager", "QUIT\r\n", 1s).is_closed()
+  })
+}
+
+test "managers read a skipped pier and a substitute boat" {
+  with_server(() => {
+    forward_all("receiver", crossing())
+    forward_all("receiver", voyage(suadiye, [(karakoy, -12, -9), (kadikoy, -1, 0)]))
+    expect ask("SAILINGS 2027-03-01") == [
+      "OK 5",
+      "sailing due status vessel substitute_for departure_delay arrival_delay skipped",
+      "N2 00:05:00 not_seen - - - - -",
+      "K1 11:30:00 completed Moda - +2:00 -2:00 Haydarpaşa",
+      "K2 11:45:00 completed Suadiye Moda +6:00 +6:00 -",
+      "N1 23:55:00 pending - - - - -",
+    ]
+    expect ask("STOPS 2027-03-01 K1") == [
+      "OK 4",
+      "pier due arrived departed delay mark",
+      "Kadıköy 11:30:00 <11:30:00 11:32:00 +2:00 on_time",
+      "Haydarpaşa 11:35:00 - - - skipped",
+      "Karaköy 11:42:00 11:40:00 - -2:00 on_time",
+    ]
+    expect ask("STOPS 2027-03-01 K9") == ["ERR no such sailing on that day"]
+  })
+}
+
+test "a sailing is running between its piers" {
+  with_server(() => {
+    lines = voyage(moda, [(kadikoy, -32, -30), (haydarpasa, -26, -25), (karakoy, -18, -17)])
+    forward_all("receiver", lines[..60])
+    expect ask("SAILINGS 2027-03-01")[3] == "K1 11:30:00 running Moda - +0:00 - -"
+    forward_all("receiver", lines[60..])
+    expect ask("SAILINGS 2027-03-01")[3] == "K1 11:30:00 completed Moda - +0:00 +0:00 -"
+  })
+}
+
+test "a trip at midnight is credited to one day's sailing only" {
+  with_server(() => {
+    forward_all("receiver", voyage(moda, [(kadikoy, -722, -719), (karakoy, -710, -709)]))
+    expect ask("SAILINGS 2027-02-28")[5] == "N1 23:55:00 completed Moda - +6:00 +5:00 -"
+    expect ask("SAILINGS 2027-03-01")[2] == "N2 00:05:00 not_seen - - - - -"
+  })
+}
+
+test "the first and last dates can be asked about" {
+  with_server(() => {
+    expect ask("SAILINGS {each("0000-01-01", "9999-12-31")}")[0] == "OK 5"
   })
 }

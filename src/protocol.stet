@@ -1,7 +1,13 @@
 // Parses a manager's line into a request. README.md lists the commands.
 import time
 
-pub type Request = fleet | stats | calls(time.Date) | quit
+pub type Request =
+  | fleet
+  | stats
+  | calls(time.Date)
+  | sailings(time.Date)
+  | stops(day: time.Date, sailing: Text)
+  | quit
 
 pub table Refusal | message: Str {
   unknown_command | "unknown command"
@@ -15,8 +21,10 @@ pub fn parse(line: [u8]) -> Request fails Refusal {
     ["FLEET"] => :fleet
     ["STATS"] => :stats
     ["CALLS", day] => :calls(parse_date(day))
+    ["SAILINGS", day] => :sailings(parse_date(day))
+    ["STOPS", day, sailing] => :stops(parse_date(day), sailing)
     ["QUIT"] => :quit
-    ["FLEET" | "STATS" | "CALLS" | "QUIT", ..] => fail :wrong_arguments
+    ["FLEET" | "STATS" | "CALLS" | "SAILINGS" | "STOPS" | "QUIT", ..] => fail :wrong_arguments
     else => fail :unknown_command
   }
 }

@@ -1,8 +1,11 @@
 // The tables that managers read.
 import time
-import ./calls { Logbook, Timing }
+import ./calls { Timing }
+import ./days { DayReport, MatchedCall }
+import ./fleet { Name }
 import ./geo
 import ./istanbul
+import ./outcomes { Outcome }
 import ./setup { Setup }
 import ./state { State }
 import ./tally { Fate, Tally }
@@ -15,7 +18,7 @@ fn listing(headings: Str, rows: [Text]) -> Text {
   reply
 }
 
-pub fn fleet(setup: Setup, state: State) -> Text {
+pub fn positions(setup: Setup, state: State) -> Text {
   rows = setup.vessels.map(
     vessel => "{vessel.name} {vessel.mmsi} {whereabouts(state.track(vessel.mmsi))}"
   )
@@ -41,18 +44,56 @@ fn timing_text(day: time.Date, timing: Timing?) -> Text {
   "{if known.unheard_since is none { "" } else { "<" }}{istanbul.time_on(day, known.at)}"
 }
 
-pub fn calls_on(day: time.Date, setup: Setup, logbooks: [Logbook]) -> Text {
-  midnight = istanbul.midnight(day)
-  var rows = List<(Moment, Text)>()
-  for logbook in logbooks {
-    vessel = setup.vessel_name(logbook.mmsi)
-    for call in logbook.calls {
-      if not call.overlaps(midnight, midnight + 24h) { continue }
-      times = "{timing_text(day, call.arrived)} {timing_text(day, call.departed)}"
-      rows.push((call.arrived.at, "{vessel} {call.pier} {times}"))
-    }
-  }
+fn or_dash(name: Name?) -> Text {
+  known = name else return "-"
+  known
+}
 
-  rows.sort_by(row => row.0)
-  listing("vessel pier arrived departed", rows.map(row => row.1))
+// In minutes and seconds, as in +2:05.
+fn delay_text(delay: Duration?) -> Text {
+  seconds = (delay else return "-").seconds()
+  "{if seconds < 0 { "-" } else { "+" }}{seconds.abs() / 60}:{(seconds.abs() % 60).zero_pad(2)}"
+}
+
+pub fn calls_of(report: DayReport, setup: Setup) -> Text {
+  rows = report.calls.map(matched => {
+    MatchedCall { mmsi, call, arrived_on, departed_on } = matched
+    times = "{timing_text(report.day, call.arrived)} {timing_text(report.day, call.departed)}"
+    "{setup.vessel_name(mmsi)} {call.pier} {times} {or_dash(arrived_on)} {or_dash(departed_on)}"
+  })
+
+  listing("vessel pier arrived departed arrived_on departed_on", rows)
+}
+
+pub fn sailings_of(report: DayReport, setup: Setup) -> Text {
+  rows = report.sailings.map(outcome => {
+    Outcome { sailing, status, stops, .. } = outcome
+    vessel: Text = if outcome.vessel is some(mmsi) { setup.vessel_name(mmsi) } else { "-" }
+    replaced: Text = if outcome.is_substituted() {
+      setup.vessel_name(sailing.rostered)
+    } else {
+      "-"
+    }
+
+    due = istanbul.time_on(report.day, sailing.stops[0].due)
+    delays = "{delay_text(stops[0].delay)} {delay_text(stops[stops.size - 1].delay)}"
+    skipped = stops.filter(stop => stop.mark is :skipped).map(stop => stop.planned.pier)
+    skipped_text: Text = if skipped.is_empty() { "-" } else { skipped.join(",") }
+    "{sailing.name} {due} {status.name} {vessel} {replaced} {delays} {skipped_text}"
+  })
+
+  listing("sailing due status vessel substitute_for departure_delay arrival_delay skipped", rows)
+}
+
+pub fn stops_of(report: DayReport, name: Str) -> Text {
+  outcome = report.sailings.first_where(each => each.sailing.name == name)
+    else return "ERR no such sailing on that day\n"
+  rows = outcome.stops.map(stop => {
+    due = istanbul.time_on(report.day, stop.planned.due)
+    arrived = timing_text(report.day, stop.call?.arrived)
+    departed = timing_text(report.day, stop.call?.departed)
+    "{stop.planned.pier} {due} {arrived} {departed} {delay_text(stop.delay)} {stop.mark.name}"
+  })
+
+  listing("pier due arrived departed delay mark", rows)
 }

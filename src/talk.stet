@@ -1,8 +1,10 @@
 // Handles a manager's connection: reads each line, parses it, and sends the reply.
+import cores
 import net
+import time
 import server/listener
 import server/store
-import ./istanbul
+import ./days { DayReport }
 import ./protocol { Request }
 import ./replies
 import ./setup { Setup }
@@ -41,16 +43,21 @@ pub fn handle_connection(edit connection: listener.Connection, setup: Setup) {
 
 fn respond(request: Request, setup: Setup) -> Text {
   match request {
-    :fleet => replies.fleet(setup, database.state())
+    :fleet => replies.positions(setup, database.state())
     :stats => replies.stats()
-    :calls(day) => {
-      midnight = istanbul.midnight(day)
-      logbooks =
-        store.read_state(database.state(), state => state.logbooks(midnight, midnight + 24h))
-      replies.calls_on(day, setup, logbooks)
-    }
+    :calls(day) => replies.calls_of(report_on(day, setup), setup)
+    :sailings(day) => replies.sailings_of(report_on(day, setup), setup)
+    :stops(day, sailing) => replies.stops_of(report_on(day, setup), sailing)
     :quit => "OK 0\n"
   }
+}
+
+// The matching runs on another thread, so that datagrams are still received meanwhile.
+fn report_on(day: time.Date, setup: Setup) -> DayReport {
+  (from, until) = days.period(day)
+  now = Clock.now()
+  logbooks = store.read_state(database.state(), state => state.logbooks(from, until))
+  cores.compute(() => days.report(day, setup, logbooks, now)) else fail NoAnswer {}
 }
 
 pub fn send_goodbye(socket: net.Conn, reason: listener.EndReason) {
