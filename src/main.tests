@@ -324,3 +324,20 @@ test "the first and last dates can be asked about" {
     expect ask("SAILINGS {each("0000-01-01", "9999-12-31")}")[0] == "OK 5"
   })
 }
+
+test "punctuality is added up by day and in total" {
+  with_server(() => {
+    forward_all("receiver", voyage(moda, [(kadikoy, -1472, -1468), (haydarpasa, -1464, -1463)]))
+    forward_all("receiver", voyage(moda, [(kadikoy, -722, -719), (karakoy, -710, -709)]))
+    forward_all("receiver", crossing())
+    forward_all("receiver", voyage(suadiye, [(karakoy, -12, -9), (kadikoy, -1, 0)]))
+    expect ask("PUNCTUALITY 2027-02-28 2027-03-02") == [
+      "OK 5",
+      "day completed partial not_seen open substituted skipped on_time early late percent",
+      "2027-02-28 1 1 2 0 0 0 3 0 1 75.0",
+      "2027-03-01 2 0 1 1 1 1 2 0 2 50.0",
+      "2027-03-02 0 0 0 4 0 0 0 0 0 -",
+      "total 3 1 3 5 1 1 5 0 3 62.5",
+    ]
+  })
+}

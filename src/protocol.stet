@@ -1,18 +1,22 @@
 // Parses a manager's line into a request. README.md lists the commands.
 import time
 
+const max_days = 366
+
 pub type Request =
   | fleet
   | stats
   | calls(time.Date)
   | sailings(time.Date)
   | stops(day: time.Date, sailing: Text)
+  | punctuality(first: time.Date, last: time.Date)
   | quit
 
 pub table Refusal | message: Str {
   unknown_command | "unknown command"
   wrong_arguments | "wrong arguments"
   bad_date        | "a date is written as 2027-03-01"
+  bad_period      | "a period runs forward, for 366 days at most"
 }
 
 pub fn parse(line: [u8]) -> Request fails Refusal {
@@ -23,10 +27,21 @@ pub fn parse(line: [u8]) -> Request fails Refusal {
     ["CALLS", day] => :calls(parse_date(day))
     ["SAILINGS", day] => :sailings(parse_date(day))
     ["STOPS", day, sailing] => :stops(parse_date(day), sailing)
+    ["PUNCTUALITY", first, last] => punctuality_over(parse_date(first), parse_date(last))
     ["QUIT"] => :quit
-    ["FLEET" | "STATS" | "CALLS" | "SAILINGS" | "STOPS" | "QUIT", ..] => fail :wrong_arguments
+    ["FLEET" | "STATS" | "CALLS" | "SAILINGS" | "STOPS" | "PUNCTUALITY" | "QUIT", ..] =>
+      fail :wrong_arguments
     else => fail :unknown_command
   }
 }
 
 fn parse_date(word: Str) -> time.Date fails Refusal { time.Date.parse(word) else fail :bad_date }
+
+fn punctuality_over(first: time.Date, last: time.Date) -> Request fails Refusal {
+  if not (0 <= time.days_between(first, last) < max_days) { fail :bad_period }
+  :punctuality(first, last)
+}
+
+expect parse("PUNCTUALITY 2028-01-01 2028-12-31") is :punctuality(_, _)
+expect parse("PUNCTUALITY 2028-01-01 2029-01-01") fails :bad_period
+expect parse("PUNCTUALITY 2027-03-02 2027-03-01") fails :bad_period

@@ -2,6 +2,7 @@
 import time
 import ./calls { Timing }
 import ./days { DayReport, MatchedCall }
+import ./figures { Figures }
 import ./fleet { Name }
 import ./geo
 import ./istanbul
@@ -29,9 +30,8 @@ fn whereabouts(track: Track) -> Text {
   fix = track.latest else return "- - - - -"
   latitude = geo.degrees(fix.position.latitude).to_fixed(5)
   longitude = geo.degrees(fix.position.longitude).to_fixed(5)
-  knots = "{fix.speed / 10}.{fix.speed % 10}"
   pier: Text = if track.berth is some(berth) { berth.pier.name } else { "-" }
-  "{istanbul.date_and_time(fix.at)} {latitude} {longitude} {knots} {pier}"
+  "{istanbul.date_and_time(fix.at)} {latitude} {longitude} {tenths(fix.speed)} {pier}"
 }
 
 pub fn stats() -> Text {
@@ -97,3 +97,21 @@ pub fn stops_of(report: DayReport, name: Str) -> Text {
 
   listing("pier due arrived departed delay mark", rows)
 }
+
+// Each row is a label, which is a date or "total", and its figures.
+pub fn punctuality(labeled: [(Text, Figures)]) -> Text {
+  rows = labeled.map(((label, figures)) => {
+    Figures { completed, partial, not_seen, open, substituted, skipped, on_time, early, late } =
+      figures
+    percent: Text = if figures.on_time_per_mille() is some(share) { tenths(share) } else { "-" }
+    sailings = "{completed} {partial} {not_seen} {open} {substituted}"
+    "{label} {sailings} {skipped} {on_time} {early} {late} {percent}"
+  })
+
+  listing(
+    "day completed partial not_seen open substituted skipped on_time early late percent",
+    rows,
+  )
+}
+
+fn tenths(count: Int) -> Text { "{count / 10}.{count % 10}" }

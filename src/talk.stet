@@ -5,6 +5,7 @@ import time
 import server/listener
 import server/store
 import ./days { DayReport }
+import ./figures { Figures }
 import ./protocol { Request }
 import ./replies
 import ./setup { Setup }
@@ -48,8 +49,25 @@ fn respond(request: Request, setup: Setup) -> Text {
     :calls(day) => replies.calls_of(report_on(day, setup), setup)
     :sailings(day) => replies.sailings_of(report_on(day, setup), setup)
     :stops(day, sailing) => replies.stops_of(report_on(day, setup), sailing)
+    :punctuality(first, last) => replies.punctuality(figures_by_day(first, last, setup))
     :quit => "OK 0\n"
   }
+}
+
+fn figures_by_day(first: time.Date, last: time.Date, setup: Setup) -> List<(Text, Figures)> {
+  var rows = List<(Text, Figures)>(), total = Figures {}
+  for day in first.through(last) {
+    var figures = Figures {}
+    for outcome in report_on(day, setup).sailings {
+      figures.add(outcome)
+      total.add(outcome)
+    }
+
+    rows.push(("{day}", figures))
+  }
+
+  rows.push(("total", total))
+  rows
 }
 
 // The matching runs on another thread, so that datagrams are still received meanwhile.

@@ -1,0 +1,47 @@
+// Adds sailings up into punctuality figures.
+import ./outcomes { Outcome }
+
+pub data Figures {
+  // These count sailings. Each is in one of the first four.
+  completed: Int = 0,
+  partial: Int = 0,
+  not_seen: Int = 0,
+  open: Int = 0,  // Running or pending.
+  substituted: Int = 0,
+
+  // These count stops.
+  skipped: Int = 0,
+  on_time: Int = 0,
+  early: Int = 0,
+  late: Int = 0,
+}
+
+pub fn Figures.add(edit self, outcome: Outcome) {
+  match outcome.status {
+    :completed => @completed += 1
+    :partial => @partial += 1
+    :not_seen => @not_seen += 1
+    :running | :pending => @open += 1
+  }
+
+  if outcome.is_substituted() { @substituted += 1 }
+  for stop in outcome.stops {
+    match stop.mark {
+      :skipped => @skipped += 1
+      :on_time => @on_time += 1
+      :early => @early += 1
+      :late => @late += 1
+      :untimed | :not_seen | :pending => {}
+    }
+  }
+}
+
+// The share of timed stops that were on time, in tenths of a percent. It's rounded down, so that
+// only a perfect record reads 100.0.
+pub fn Figures.on_time_per_mille(self) -> Int? {
+  timed = @on_time + @early + @late
+  if timed == 0 { none } else { 1000 * @on_time / timed }
+}
+
+expect Figures { on_time: 9_999, early: 1 }.on_time_per_mille() == 999
+expect Figures { skipped: 1 }.on_time_per_mille() is none
