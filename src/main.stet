@@ -4,6 +4,7 @@ import net
 import settings
 import system
 import tasks
+import server/config
 import server/listener
 import server/saved_state
 import server/saved_state_disk
@@ -26,13 +27,13 @@ fn load_setup(file: Path) -> Setup {
   setup
 }
 
-fn serve_managers(address: net.Address, setup: Setup) {
+fn serve_managers(address: net.Address, setup: Setup, tokens: config.Tokens) {
   has_listened = listener.serve(
     address.host,
     address.port,
     talk.options,
     port => Console.line("listening on {address.line_with_port(port)}"),
-    connection => talk.handle_connection(edit connection, setup),
+    connection => talk.handle_connection(edit connection, setup, tokens),
     talk.send_goodbye,
   )
   if not has_listened { tasks.quit(1) }
@@ -44,11 +45,12 @@ fn main() {
   system.private_file_modes()  // so that this machine's other users can't read what it saves
   options = cli.read<Options>("ferry-log")
   setup = load_setup(options.config.path())
+  tokens = config.tokens_from_env("TOKENS")
   with saved_state.Store = saved_state_disk.open_in(database, options.data.path()),
       Tally = Counts.new() {
     socket = net.listen_udp(options.ais.host, options.ais.port)
     database.upkeep().run(() => {
-      collector.run_beside(socket, setup, () => serve_managers(options.listen, setup))
+      collector.run_beside(socket, setup, () => serve_managers(options.listen, setup, tokens))
     })
   }
 }

@@ -1,7 +1,8 @@
 // These tests run the real main on a simulated network, disk and clock.
 import tasks
 import server/scenarios {
-  checkpoint, power_loss, send_sigterm, set_disk_fault, start, udp_connect_to, wait, write_bytes,
+  checkpoint, close, power_loss, send_sigterm, set_disk_fault, start, udp_connect_to, wait,
+  write_bytes, write_bytes_until,
 }
 import ./geo { Fix, Position }
 import ./transmitter
@@ -16,7 +17,9 @@ const kadikoy = Position { latitude: 24_595_800, longitude: 17_413_800 }
 const haydarpasa = Position { ..kadikoy, latitude: 24_601_800 }
 const karakoy = Position { ..kadikoy, latitude: 24_613_800 }
 
-const config = """
+const token = "0123456789abcdef0123456789abcdef"
+
+const config_json = """
   \{
     "receivers": ["127.0.0.1"],
     "vessels": [\{"name": "Moda", "mmsi": 271000001}, \{"name": "Suadiye", "mmsi": 271000002}],
@@ -50,14 +53,23 @@ const config = """
 fn with_config(text: Str, scenario: fn()) {
   scenarios.run(
     main,
-    settings: "--config config.json --data data --ais 127.0.0.1:10110 --listen 127.0.0.1:8090".words()
-      .list(),
+    settings: [
+      "TOKENS=ayse:{token}",
+      "--config",
+      "config.json",
+      "--data",
+      "data",
+      "--ais",
+      "127.0.0.1:10110",
+      "--listen",
+      "127.0.0.1:8090",
+    ],
     files: [("config.json", text)],
     scenario,
   )
 }
 
-fn with_server(scenario: fn()) { with_config(config, scenario) }
+fn with_server(scenario: fn()) { with_config(config_json, scenario) }
 
 // The scene's clock starts just after this, which is 12:00 in Istanbul on Monday 2027-03-01.
 const noon = Moment.from_seconds(1_803_891_600)
@@ -72,9 +84,16 @@ fn at_kadikoy(mmsi: Int, at: Moment) -> Text {
   transmitter.sentence(mmsi, Fix { at, position: kadikoy, speed: 3 })
 }
 
-// Sends a command as a manager, and returns the lines of the reply.
-fn ask(command: Str, manager: Str = "manager") -> List<Text> {
-  write_bytes(manager, "{command}\n", 10s).bytes().utf8_lossy().lines().map(line => "{line}")
+// Logs in on a new connection, sends the lines, and returns those that come back after the login's.
+fn ask(commands: Str) -> List<Text> {
+  reply =
+    write_bytes_until("manager", "LOGIN {token}\n{commands}\nQUIT\n", 10s, sent => sent.is_closed())
+  expect reply.is_closed()
+  close("manager")
+  text = reply.bytes().utf8_lossy()
+  expect text.starts_with("OK 0\n") and text.ends_with("\nOK 0\n")
+  lines = text.lines()
+  lines[1..lines.size - 1].map(line => "{line}")
 }
 
 test "the fleet is listed before any of it has been heard" {
@@ -90,15 +109,15 @@ test "the fleet is listed before any of it has been heard" {
 
 test "a line that isn't a command closes the connection" {
   with_server(() => {
-    reply = write_bytes("manager", "HELLO\nFLEET\n", 1s)
-    expect reply.bytes() == "ERR unknown command\n"
+    reply = write_bytes("manager", "LOGIN {token}\nHELLO\nFLEET\n", 1s)
+    expect reply.bytes() == "OK 0\nERR unknown command\n"
     expect reply.is_closed()
   })
 }
 
 test "a shutdown doesn't wait for an idle manager" {
   with_server(() => {
-    _ = ask("FLEET")
+    expect write_bytes("manager", "LOGIN {token}\n", 1s).bytes() == "OK 0\n"
     since = checkpoint()
     send_sigterm()
     expect since.exit_codes() == [0] and checkpoint().at - since.at < 1000
@@ -148,7 +167,7 @@ test "a bad checksum moves no vessel, and doesn't spoil the rest of its datagram
 }
 
 test "only the operator's receivers are believed" {
-  with_config(config.replace("127.0.0.1", "10.0.0.0/8"), () => {
+  with_config(config_json.replace("127.0.0.1", "10.0.0.0/8"), () => {
     forward("stranger", at_kadikoy(moda, noon))
     expect ask("FLEET")[2] == unheard
     expect stats() == ["unknown_sender 1"]
@@ -244,7 +263,7 @@ test "a restart while a ferry is moored makes no second arrival" {
     power_loss()
     start([])
     forward_all("receiver", lines[6..])
-    expect ask("CALLS 2027-03-01", manager: "next") == crossing_calls
+    expect ask("CALLS 2027-03-01") == crossing_calls
   })
 }
 
@@ -255,10 +274,10 @@ test "whatever fails, a call that was read is kept, and sending again doubles no
     expect ask("CALLS 2027-03-01").size == 3
     simulate(() => forward("receiver", lines[6..].join("\n")))
 
-    expect ask("CALLS 2027-03-01", manager: "next")[2].starts_with("Moda Kadıköy <11:30:00 ")
+    expect ask("CALLS 2027-03-01")[2].starts_with("Moda Kadıköy <11:30:00 ")
     forward_all("receiver-again", lines)
     wait(10s)
-    expect ask("CALLS 2027-03-01", manager: "next") == crossing_calls
+    expect ask("CALLS 2027-03-01") == crossing_calls
   })
 }
 
@@ -272,9 +291,8 @@ test "a call that lasts overnight is listed on both days" {
 
 test "a mistake in a command leaves the connection open" {
   with_server(() => {
-    expect ask("CALLS") == ["ERR wrong arguments"]
-    expect ask("CALLS 2027-02-30") == ["ERR a date is written as 2027-03-01"]
-    expect write_bytes("manager", "QUIT\r\n", 1s).is_closed()
+    expect ask("CALLS\r\nCALLS 2027-02-30")
+      == ["ERR wrong arguments", "ERR a date is written as 2027-03-01"]
   })
 }
 
@@ -339,5 +357,17 @@ test "punctuality is added up by day and in total" {
       "2027-03-02 0 0 0 4 0 0 0 0 0 -",
       "total 3 1 3 5 1 1 5 0 3 62.5",
     ]
+  })
+}
+
+test "nothing is shown without the right token" {
+  with_server(() => {
+    (opening, refusal) = each(
+      ("FLEET", "ERR log in first\n"),
+      ("LOGIN", "ERR log in first\n"),
+      ("LOGIN {token}0", "ERR wrong token\n"),
+    )
+    reply = write_bytes("stranger", "{opening}\nFLEET\n", 1s)
+    expect reply.bytes() == refusal and reply.is_closed()
   })
 }

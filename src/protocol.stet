@@ -19,6 +19,12 @@ pub table Refusal | message: Str {
   bad_period      | "a period runs forward, for 366 days at most"
 }
 
+// A connection's first line has to be this one. Returns its token.
+pub fn parse_login(line: [u8]) -> Text? {
+  ["LOGIN", token] = (try line.utf8()).words().list()[..] else return none
+  token
+}
+
 pub fn parse(line: [u8]) -> Request fails Refusal {
   text = line.utf8() else fail :unknown_command
   match text.words().list()[..] {

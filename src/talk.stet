@@ -2,6 +2,8 @@
 import cores
 import net
 import time
+import server/auth_throttle
+import server/config
 import server/listener
 import server/store
 import ./days { DayReport }
@@ -19,7 +21,27 @@ pub const options: listener.Options = listener.Options {
   shutdown_timeout: 4s,
 }
 
-pub fn handle_connection(edit connection: listener.Connection, setup: Setup) {
+pub fn handle_connection(
+  edit connection: listener.Connection,
+  setup: Setup,
+  tokens: config.Tokens,
+) {
+  // Nothing is answered until a token has been accepted.
+  claim before respond(_, _) { auth_throttle.verify_token_text returned :valid(_) }
+
+  connection.mark_idle()
+  token = protocol.parse_login(connection.read_line(max_line_size))
+    else return connection.send("ERR log in first\n")
+  match auth_throttle.verify_token_text(connection.socket, token, tokens) {
+    :valid(_) => connection.send("OK 0\n")
+    :invalid => return connection.send("ERR wrong token\n")
+    :try_later => return connection.send("ERR try later\n")
+  }
+
+  answer_requests(edit connection, setup)
+}
+
+fn answer_requests(edit connection: listener.Connection, setup: Setup) {
   loop {
     connection.mark_idle()  // A shutdown doesn't wait for a connection that is between requests.
     line = connection.read_line(max_line_size)
