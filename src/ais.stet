@@ -79,6 +79,8 @@ fn broadcast_time(heard_at: Moment, second: Int) -> Moment {
 
 // Reads one line from a receiver, which reached this server at `received_at`.
 pub fn read(line: [u8], received_at: Moment) -> Report fails Unread {
+  claim if succeeds { nmea.ends_with_sound_sentence(line) }
+
   sentence = nmea.parse(line)
   bits = unpack(sentence)
   if bits.size < 6 { fail :malformed }

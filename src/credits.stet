@@ -23,20 +23,47 @@ pub fn Run.end_trip(self) -> Int {
 
 pub type Credits {
   pub readonly runs: Map<Int, Run> = Map(),  // By the number of the sailing.
-  taken: Set<(Mmsi, Int)> = Set(),
+  owners: Map<(Mmsi, Int), Int> = Map(),     // The sailing that has each trip.
+}
+  // **One sailing for each trip.** Each trip of each run is down to that run's sailing alone.
+  claim every sailing, run in @runs {
+    every trip in run.first_trip()..run.end_trip() { @owners.get((run.mmsi, trip)) == sailing }
+  }
+
+pub proof fn no_trip_is_shared(credits: Credits, one: Int, another: Int, trip: Int) {
+  require one != another
+
+  claim if credits.runs.get(one) is some(a) and credits.runs.get(another) is some(b) {
+    not (a.mmsi == b.mmsi
+      and a.first_trip() <= trip < a.end_trip()
+      and b.first_trip() <= trip < b.end_trip())
+  }
 }
 
 pub fn Credits.new() -> Credits { Credits {} }
 
-pub fn Credits.is_taken(self, mmsi: Mmsi, trip: Int) -> Bool { @taken.has((mmsi, trip)) }
+pub fn Credits.is_taken(self, mmsi: Mmsi, trip: Int) -> Bool { @owners.has((mmsi, trip)) }
 
 // Returns false, and changes nothing, if one of the run's trips is taken.
 pub fn Credits.grant(edit self, sailing: Int, run: Run) -> Bool {
-  for trip in run.first_trip()..run.end_trip() {
-    if @taken.has((run.mmsi, trip)) { return false }
+  claim result
+    == every trip in run.first_trip()..run.end_trip() { not (old self).is_taken(run.mmsi, trip) }
+  claim if result { @runs.get(sailing) == run } else { identical(self, old self) }
+
+  (first, end) = (run.first_trip(), run.end_trip())
+  for trip in first..end {
+    invariant every done in first..trip { not @owners.has((run.mmsi, done)) }
+
+    if @owners.has((run.mmsi, trip)) { return false }
   }
 
-  for trip in run.first_trip()..run.end_trip() { @taken.add((run.mmsi, trip)) }
+  for trip in first..end {
+    invariant every done in first..trip { @owners.get((run.mmsi, done)) == sailing }
+    invariant every key, owner in old @owners { @owners.get(key) == owner }
+
+    @owners[(run.mmsi, trip)] = sailing
+  }
+
   @runs[sailing] = run
   true
 }

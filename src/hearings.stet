@@ -15,6 +15,14 @@ data Broadcast { at: Moment, fingerprint: u64 }
 
 // The broadcasts that were counted lately, oldest first.
 pub type Hearings { recent: List<Broadcast> = [] }
+  // **Once.** No two have the same time or the same bits.
+  // allow(slow-guard): it holds one for each second of three minutes, at most.
+  claim every later in 0..@recent.size {
+    every earlier in 0..later {
+      @recent[earlier].at < @recent[later].at
+        and @recent[earlier].fingerprint != @recent[later].fingerprint
+    }
+  }
 
 pub Hearings is store.Row
 
@@ -27,6 +35,20 @@ fn Broadcast.is_same(self, at: Moment, fingerprint: u64) -> Bool {
 }
 
 pub fn Hearings.admit(edit self, at: Moment, fingerprint: u64) -> Verdict {
+  // A hearing is counted exactly when it's the newest, and isn't a copy from the last three
+  // minutes.
+  claim (result is :counted) == every earlier in old @recent {
+    earlier.at < at and (earlier.fingerprint != fingerprint or at - earlier.at >= 3m)
+  }
+
+  // What's counted is remembered for those three minutes.
+  claim if result is :counted {
+    @recent.last() == Broadcast { at, fingerprint }
+      and every earlier in old @recent { at - earlier.at >= 3m or @recent.has(earlier) }
+  } else {
+    @recent == old @recent
+  }
+
   if @recent.any(earlier => earlier.is_same(at, fingerprint)) { return :duplicate }
   if @recent.last() is some(latest) and at < latest.at { return :late }
   @recent.retain(earlier => at - earlier.at < memory)

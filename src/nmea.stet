@@ -35,6 +35,10 @@ spec fn has_right_checksum(text: [u8]) -> Bool {
     and 16 * high + low == xor_of(text[..text.size - 3])
 }
 
+pub spec fn ends_with_sound_sentence(line: [u8]) -> Bool {
+  any start in 0..line.size { line[start] == '!' and has_right_checksum(line[start + 1..]) }
+}
+
 // Returns the text without its checksum, or none if that's wrong.
 fn verified(text: [u8]) -> [u8]? {
   claim (result is not none) == has_right_checksum(text)
@@ -53,10 +57,8 @@ fn verified(text: [u8]) -> [u8]? {
 }
 
 pub fn parse(line: [u8]) -> Sentence fails Unread {
-  // **Checksums.** Whatever is read ends with a sentence whose checksum is right.
-  claim if succeeds {
-    any start in 0..line.size { line[start] == '!' and has_right_checksum(line[start + 1..]) }
-  }
+  // **Checksums.** A line isn't read unless its sentence's checksum is right.
+  claim if succeeds { ends_with_sound_sentence(line) }
 
   var start = 0, tagged_at: Moment? = none
   if line.starts_with("\\") {

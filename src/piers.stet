@@ -19,7 +19,7 @@ pub data Pier is Json {
 }
 
 pub fn Pier.metres_to(self, position: Position) -> Int {
-  geo.metres_between(
+  metres_between(
     @latitude,
     @longitude,
     geo.degrees(position.latitude),
@@ -29,6 +29,19 @@ pub fn Pier.metres_to(self, position: Position) -> Int {
 
 // Whether a ferry could arrive at one pier without having left the other.
 pub fn Pier.crowds(self, other: Pier) -> Bool {
-  geo.metres_between(@latitude, @longitude, other.latitude, other.longitude)
+  metres_between(@latitude, @longitude, other.latitude, other.longitude)
     <= @radius + other.radius + margin
 }
+
+const metres_per_degree = 111_195.0
+
+// Takes degrees. It treats the earth as flat, which is right to a metre over a few kilometres.
+fn metres_between(latitude: F64, longitude: F64, other_latitude: F64, other_longitude: F64) -> Int {
+  north = other_latitude - latitude
+  east = (other_longitude - longitude) * latitude.to_radians().cos()
+  metres = (north * north + east * east).sqrt() * metres_per_degree
+  metres.round().to_int() else panic("the earth is small")
+}
+
+// From Kadıköy to Karaköy is 5,218 m along a great circle.
+expect (metres_between(40.993, 29.023, 41.0217, 28.9738) - 5_218).abs() <= 1

@@ -43,6 +43,8 @@ pub fn State.track(self, mmsi: Mmsi) -> Track { @vessel(mmsi).track }
 
 // This is the only way to move a vessel.
 pub fn State.hear(edit self, report: Report, piers: [Pier]) -> Verdict {
+  claim if result is not :counted { identical(self, old self) }
+
   var vessel = @vessel(report.mmsi)
   verdict = vessel.hearings.admit(report.fix.at, report.fingerprint)
   if verdict is not :counted { return verdict }

@@ -1,4 +1,6 @@
 // Follows one vessel from report to report, and recognizes its arrivals and departures.
+must only panic explicitly
+
 import server/store
 import ./calls { Call, Timing }
 import ./geo { Fix }
@@ -55,8 +57,69 @@ fn timing_of(fix: Fix, previous: Fix?) -> Timing {
   Timing { at: fix.at, unheard_since: if fix.at - before.at > max_gap { before.at } else { none } }
 }
 
+spec fn is_within(pier: Pier, fix: Fix, metres: Int) -> Bool {
+  pier.metres_to(fix.position) <= metres
+}
+
+spec fn is_credible_absence(pier: Pier, fix: Fix) -> Bool {
+  fix.speed > 10 or not is_within(pier, fix, 1_000)
+}
+
 // Takes the vessel's next report, which has to be later than the one before.
 pub fn Track.advance(edit self, fix: Fix, all_piers: [Pier]) -> News {
+  // **Passing.** A report of over one knot is no arrival, and wipes out a stop that had begun.
+  claim if fix.speed > 10 { result.arrival is none and @stop is none }
+
+  // A stop begins with a report inside a pier's radius, and becomes a call after 20 seconds.
+  claim if @stop is some(stop) and @stop != old @stop {
+    stop.began.at == fix.at and stop.pier.metres_to(fix.position) <= stop.pier.radius
+  }
+
+  claim if result.arrival is some(call) {
+    old @stop is some(stop)
+      and call.pier == stop.pier.name
+      and call.arrived == stop.began
+      and fix.at - stop.began.at >= 20s
+      and @berth is some(berth)
+      and berth.call == call
+  }
+
+  // A vessel that stays stopped there does get its call.
+  claim if old @berth is none and fix.speed <= 10 {
+    if old @stop is some(stop) {
+      if is_within(stop.pier, fix, stop.pier.radius + 100) and fix.at - stop.began.at >= 20s {
+        result.arrival is not none
+      }
+    } else if all_piers.any(pier => is_within(pier, fix, pier.radius)) {
+      @stop is not none
+    }
+  }
+
+  // **Jitter.** Until a moored vessel departs, it stays in the same call and makes no other.
+  claim if old @berth is some(was) and result.departure is none {
+    result.arrival is none
+      and @berth is some(berth)
+      and berth.call == was.call
+      and berth.pier == was.pier
+  }
+
+  // It departs only after 30 seconds outside the margin, with a credible report among them.
+  claim if result.departure is not none {
+    old @berth is some(was)
+      and was.absence is some(absence)
+      and fix.at - absence.since >= 30s
+      and not is_within(was.pier, fix, was.pier.radius + 100)
+      and (absence.is_credible or is_credible_absence(was.pier, fix))
+  }
+
+  claim if @berth is some(berth) and berth.absence is some(absence) {
+    old @berth is some(was)
+      and not is_within(was.pier, fix, was.pier.radius + 100)
+      and absence.since == (was.absence?.since else fix.at)
+      and absence.is_credible
+        == ((was.absence?.is_credible else false) or is_credible_absence(was.pier, fix))
+  }
+
   timing = timing_of(fix, @latest)
   @latest = fix
   if timing.unheard_since is not none { @went_unheard = true }
