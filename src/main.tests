@@ -50,23 +50,20 @@ const config_json = """
   }
   """
 
+const server_settings: [Str] = [
+  "TOKENS=ayse:{token}",
+  "--config",
+  "config.json",
+  "--data",
+  "data",
+  "--ais",
+  "127.0.0.1:10110",
+  "--listen",
+  "127.0.0.1:8090",
+]
+
 fn with_config(text: Str, scenario: fn()) {
-  scenarios.run(
-    main,
-    settings: [
-      "TOKENS=ayse:{token}",
-      "--config",
-      "config.json",
-      "--data",
-      "data",
-      "--ais",
-      "127.0.0.1:10110",
-      "--listen",
-      "127.0.0.1:8090",
-    ],
-    files: [("config.json", text)],
-    scenario,
-  )
+  scenarios.run(main, settings: server_settings, files: [("config.json", text)], scenario)
 }
 
 fn with_server(scenario: fn()) { with_config(config_json, scenario) }
@@ -370,4 +367,19 @@ test "nothing is shown without the right token" {
     reply = write_bytes("stranger", "{opening}\nFLEET\n", 1s)
     expect reply.bytes() == refusal and reply.is_closed()
   })
+}
+
+test "a mistake in the config stops the server from starting" {
+  broken = config_json.replace("11:35", "11:25")
+  scenarios.run(
+    main,
+    autostart: false,
+    settings: server_settings,
+    files: [("config.json", broken)],
+    () => {
+      since = checkpoint()
+      start([])
+      expect since.exit_codes() == [2] and since.was_logged("sailing K1 has 11:25 after 11:30")
+    },
+  )
 }

@@ -57,6 +57,7 @@ test "a value that's out of range isn't read" {
     ("24:15", "24:60"),
     ("08:00", "8:00"),
     ("41.003", "91"),
+    ("night", "a,b"),
     ("Suadiye", "Barış Manço"),
   )
   expect json.decode<Setup>(sample.replace(right, wrong)) fails _
