@@ -13,3 +13,26 @@ SPEC.md is a brief. These are the choices that the operator should confirm.
 4. Position jitter while a ferry is moored never creates a second arrival.
 5. One trip of one boat is never credited to two sailings.
 6. A call that a manager has read is never lost, and once its departure is logged it never changes.
+
+## Other rules
+Reports:
+- A report is dated by the second that it carries, within the 55 seconds before it was heard or the 5 after. So the server and any receiver that tags times need correct clocks. A tag from the future is ignored.
+- A report that's older than the vessel's latest is dropped as `late`. So a receiver's backlog helps only if nobody has heard the vessel since, and if the server's clock is set back, reports are dropped until it catches up.
+- A copy without a time tag that's held up for three minutes or more can't be told from a new broadcast.
+- A report without a speed or a measured position is ignored.
+- While the disk is full, up to 500,000 reports wait in memory. A crash loses those that are waiting.
+
+Calls:
+- An arrival is timed by the first stopped report, and a departure by the first report after the last stopped one at the pier.
+- A boat is unheard after a gap of over 90 seconds, or over 4 minutes if it was stopped.
+- A boat that goes silent at a pier, and is next heard at the same one, has made one call. Until it's heard to leave, that call is listed on every day.
+- A boat that says it's stopped stays at its pier even if its position is at another, within a kilometre.
+- A change to the piers applies only to later calls.
+
+Sailings:
+- A boat can be matched to a sailing if it calls at two of its piers in order, or has just left the first. It has to leave from 15 minutes early to an hour late, and reach each later pier within two hours of its time.
+- Among the boats that could have run a sailing, the least delayed wins. A minute early counts as four late, and a missed pier as five.
+- A sailing has one boat, so one that changes boats partway is `partial`. Where it stops short, its last stop is timed by the arrival.
+- An extra call at a pier that's off the route doesn't spoil a sailing, and is listed with no sailing.
+- The matching may change while a sailing is running.
+- Istanbul's time is taken to be UTC+3 all year.
