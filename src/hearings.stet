@@ -45,6 +45,7 @@ pub fn Hearings.admit(edit self, at: Moment, fingerprint: u64) -> Verdict {
   claim if result is :counted {
     @recent.last() == Broadcast { at, fingerprint }
       and every earlier in old @recent { at - earlier.at >= 3m or @recent.has(earlier) }
+      and every kept in @recent { kept.at == at or (old @recent).has(kept) }
   } else {
     @recent == old @recent
   }

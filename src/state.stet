@@ -43,6 +43,13 @@ pub fn State.track(self, mmsi: Mmsi) -> Track { @vessel(mmsi).track }
 
 // This is the only way to move a vessel.
 pub fn State.hear(edit self, report: Report, piers: [Pier]) -> Verdict {
+  claim before Track.advance(_, _, _) { Hearings.admit returned :counted }
+  claim if result is :counted {
+    Hearings.admit returned :counted
+  } else {
+    Hearings.admit never returned :counted
+  }
+
   claim if result is not :counted { identical(self, old self) }
 
   var vessel = @vessel(report.mmsi)

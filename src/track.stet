@@ -87,8 +87,8 @@ pub fn Track.advance(edit self, fix: Fix, all_piers: [Pier]) -> News {
   // A vessel that stays stopped there does get its call.
   claim if old @berth is none and fix.speed <= 10 {
     if old @stop is some(stop) {
-      if is_within(stop.pier, fix, stop.pier.radius + 100) and fix.at - stop.began.at >= 20s {
-        result.arrival is not none
+      if is_within(stop.pier, fix, stop.pier.radius + 100) {
+        if fix.at - stop.began.at >= 20s { result.arrival is not none } else { @stop == stop }
       }
     } else if all_piers.any(pier => is_within(pier, fix, pier.radius)) {
       @stop is not none
