@@ -1,10 +1,11 @@
 // These tests run the real main on a simulated network, disk and clock.
 import tasks
+import time
 import server/scenarios {
   checkpoint, close, power_loss, send_sigterm, set_disk_fault, start, udp_connect_to, wait,
   write_bytes, write_bytes_until,
 }
-import ./geo { Fix, Position }
+import ./geo { Fix, Position, Speed }
 import ./transmitter
 
 with scenarios
@@ -382,4 +383,166 @@ test "a mistake in the config stops the server from starting" {
       expect since.exit_codes() == [2] and since.was_logged("sailing K1 has 11:25 after 11:30")
     },
   )
+}
+
+// The tests below are about boats that slow down at a pier without making a call there. They use
+// the README's example, in which K1 is due at Kadıköy at 08:00, Haydarpaşa at 08:04 and Karaköy at
+// 08:20.
+const example_bytes: [u8] = embed "../example/config.json"
+
+fn example_config() -> Text { example_bytes.utf8_lossy() }
+
+const kadikoy_pier = Position { latitude: 24_595_680, longitude: 17_413_800 }
+const haydarpasa_pier = Position { latitude: 24_598_020, longitude: 17_410_800 }
+const karakoy_pier = Position { latitude: 24_613_020, longitude: 17_385_000 }
+
+fn october_5(clock: Str) -> Moment {
+  time.parse("2026-10-05T{clock}+03:00") else panic("not a time")
+}
+
+fn heard(clock: Str, position: Position, speed: Speed) -> List<Fix> {
+  [Fix { at: october_5(clock), position, speed }]
+}
+
+// A report every ten seconds, up to but not including `until`.
+fn under_way(from: Str, until: Str, origin: Position, goal: Position) -> List<Fix> {
+  count = (october_5(until) - october_5(from)).seconds() / 10
+  List.filled_by(count, step => Fix {
+    at: october_5(from) + 10s * step,
+    position: Position {
+      latitude: origin.latitude + (goal.latitude - origin.latitude) * step / count,
+      longitude: origin.longitude + (goal.longitude - origin.longitude) * step / count,
+    },
+    speed: 100,
+  })
+}
+
+fn lying(from: Str, until: Str, place: Position) -> List<Fix> {
+  under_way(from, until, place, place).map(fix => Fix { ..fix, speed: 0 })
+}
+
+fn to_haydarpasa() -> List<Fix> {
+  lying("07:55:00", "08:00:00", kadikoy_pier)
+    + under_way("08:00:00", "08:03:00", kadikoy_pier, haydarpasa_pier)
+}
+
+fn on_to_karakoy(from: Str) -> List<Fix> {
+  under_way(from, "08:20:00", haydarpasa_pier, karakoy_pier)
+    + lying("08:20:00", "08:22:00", karakoy_pier)
+}
+
+fn broadcast(fixes: [Fix]) {
+  lines = fixes.map(fix => transmitter.tagged(transmitter.sentence(moda, fix), fix.at))
+  forward_all("receiver", lines)
+}
+
+fn k1_row() -> Text { ask("SAILINGS 2026-10-05")[2] }
+
+fn k1_marks() -> Text {
+  ask("STOPS 2026-10-05 K1")[2..].map(row => "{row.cut_last(' ').1 else ""}").join(" ")
+}
+
+fn expect_haydarpasa_not_seen() {
+  expect ask("STOPS 2026-10-05 K1")[3] == "Haydarpaşa 08:04:00 - - - not_seen"
+  expect k1_row() == "K1 08:00:00 completed Moda - +0:00 +0:00 -"
+  expect ask("PUNCTUALITY 2026-10-05 2026-10-05")[2] == "2026-10-05 1 0 1 0 0 0 2 0 0 100.0"
+  expect ask("CALLS 2026-10-05")[2..]
+    == ["Moda Kadıköy <07:55:00 08:00:00 - K1", "Moda Karaköy 08:20:00 - K1 -"]
+}
+
+test "a pier where a boat was once heard stopped isn't skipped, even across a restart" {
+  with_config(example_config(), () => {
+    broadcast(to_haydarpasa() + heard("08:03:00", haydarpasa_pier, 0))
+    if each(false, true) {
+      power_loss()
+      start([])
+    }
+
+    broadcast(on_to_karakoy("08:06:00"))
+    expect_haydarpasa_not_seen()
+    power_loss()
+    start([])
+    expect_haydarpasa_not_seen()
+  })
+}
+
+test "a pier where a boat lay in a swell isn't skipped" {
+  with_config(example_config(), () => {
+    var swell = lying("08:03:00", "08:05:00", haydarpasa_pier)
+    for at, edit fix in swell {
+      fix.speed = if at % 2 == 0 { 3 } else { 12 }
+    }
+
+    broadcast(to_haydarpasa() + swell + on_to_karakoy("08:05:00"))
+    expect_haydarpasa_not_seen()
+  })
+}
+
+test "it takes two knots or less, inside the pier's radius, to put a skip in doubt" {
+  (metres_north, speed, mark) =
+    each((0, 20, "not_seen"), (0, 21, "skipped"), (100, 0, "not_seen"), (110, 0, "skipped"))
+  place = Position {
+    ..haydarpasa_pier,
+    latitude: haydarpasa_pier.latitude + metres_north * 54 / 10,
+  }
+
+  with_config(example_config(), () => {
+    broadcast(to_haydarpasa() + heard("08:03:00", place, speed) + on_to_karakoy("08:03:10"))
+    expect k1_marks() == "on_time {mark} on_time"
+  })
+}
+
+test "a last pier where a boat was heard stopped isn't skipped" {
+  with_config(example_config(), () => {
+    broadcast(
+      to_haydarpasa()
+        + lying("08:03:00", "08:04:00", haydarpasa_pier)
+        + under_way("08:04:00", "08:20:00", haydarpasa_pier, karakoy_pier)
+        + heard("08:20:00", karakoy_pier, 0)
+        + under_way("08:23:00", "08:43:00", karakoy_pier, kadikoy_pier)
+        + lying("08:43:00", "08:45:00", kadikoy_pier)
+    )
+    expect k1_marks() == "on_time on_time not_seen"
+    expect k1_row() == "K1 08:00:00 partial Moda - +0:00 - -"
+  })
+}
+
+test "a first pier where a boat was heard stopped isn't skipped" {
+  with_config(example_config(), () => {
+    broadcast(
+      lying("07:30:00", "07:35:00", karakoy_pier)
+        + under_way("07:35:00", "07:57:00", karakoy_pier, kadikoy_pier)
+        + heard("07:57:00", kadikoy_pier, 0)
+        + under_way("08:00:00", "08:03:00", kadikoy_pier, haydarpasa_pier)
+        + lying("08:03:00", "08:04:00", haydarpasa_pier)
+        + on_to_karakoy("08:04:00")
+    )
+    expect k1_marks() == "not_seen on_time on_time"
+    expect k1_row() == "K1 08:00:00 partial Moda - - +0:00 -"
+  })
+}
+
+test "a wild report from before a boat left doesn't excuse a skip" {
+  with_config(example_config(), () => {
+    fixes = to_haydarpasa().map(fix => {
+      if fix.at == october_5("07:57:00") { Fix { ..fix, position: haydarpasa_pier } } else { fix }
+    })
+
+    broadcast(fixes + on_to_karakoy("08:03:00"))
+    expect k1_marks() == "on_time skipped on_time"
+  })
+}
+
+test "slowing at one pier doesn't excuse skipping another" {
+  with_harem = example_config()
+    .replace(
+      `{"name": "Karaköy"`,
+      `{"name": "Harem", "latitude": 41.0100, "longitude": 29.0100}, {"name": "Karaköy"`,
+    )
+    .replace(`"08:04"},`, `"08:04"}, {"pier": "Harem", "time": "08:12"},`)
+  with_config(with_harem, () => {
+    broadcast(to_haydarpasa() + heard("08:03:00", haydarpasa_pier, 0) + on_to_karakoy("08:06:00"))
+    expect k1_marks() == "on_time not_seen skipped on_time"
+    expect k1_row() == "K1 08:00:00 completed Moda - +0:00 +0:00 Harem"
+  })
 }
