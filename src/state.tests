@@ -1,6 +1,15 @@
-// These tests break the rule in `State.rules` on purpose, which the collector never does.
+import ./ais
 import ./calls { Timing }
+import ./days { DayReport }
+import ./fleet
+import ./geo { Fix, Position }
+import ./outcomes
+import ./setup { Setup }
+import ./sketch { day, noon }
+import ./timetable
+import ./transmitter
 
+// The first test breaks the rule in `State.rules` on purpose, which the collector never does.
 const key: (Mmsi, Moment) = (1, Moment.epoch())
 const moored = Call { pier: "a", arrived: Timing { at: Moment.epoch() } }
 const finished = Call { ..moored, departed: Timing { at: Moment.from_seconds(60) } }
@@ -20,4 +29,176 @@ test "a call may be logged, and then gain its departure, and nothing else" {
   expect not is_allowed(moored, Call { ..finished, pier: "b" })
   expect not is_allowed(finished, moored)
   expect not is_allowed(finished, Call { ..finished, departed: moored.arrived })
+}
+
+// The rest of this file draws a boat's day, report by report, and checks the marks of the stops
+// that it missed against those reports.
+
+// The piers lie on a line that runs north. Each has a radius of 100 m, and x is on no route.
+table Place | metres: Int {
+  a         | 0
+  b         | 600
+  x         | 1_200
+  c         | 2_400
+  d         | 4_000
+}
+
+table Spot | metres: Int {
+  centre   | 0
+  edge     | 100
+  outside  | 101
+  offshore | 300
+}
+
+table Pace | tenths: Int {
+  still    | 0
+  swell    | 12
+  two      | 20
+  over_two | 21
+  full     | 100
+}
+
+type Step = call(Place) | report(Place, Spot, Pace) | report_stopped(Place) | sail | silence
+
+// What a boat does before, at and after one pier of its route.
+data Leg { before: Steps, calls: Bool, after: Steps }
+type Steps = List<Step> where it.size <= 4
+
+data Heard { at: Moment, metres: Int, tenths: Int }
+
+fn reports_of(steps: [Step]) -> List<Heard> {
+  var reports = List<Heard>(), at = noon
+  for step in steps {
+    (metres, tenths, count) = match step {
+      :call(place) => (place.metres, 0, 4)
+      :report(place, spot, pace) => (place.metres + spot.metres, pace.tenths, 1)
+      :report_stopped(place) => (place.metres, 0, 1)
+      :sail => (3_200, 100, 4)
+      :silence => {
+        at += 170s
+        continue
+      }
+    }
+
+    for _ in 0..count {
+      reports.push(Heard { at, metres, tenths })
+      at += 10s
+    }
+  }
+
+  reports
+}
+
+fn setup_for(route: [Place]) -> Setup {
+  stops = List.filled_by(route.size, at => timetable.Stop {
+    pier: route[at].name,
+    time: timetable.ServiceTime { minutes: 12 * 60 + 3 * at },
+  })
+
+  Setup {
+    receivers: [],
+    vessels: [fleet.Vessel { name: "boat", mmsi: 1 }],
+    piers: Place.all.map(place => Pier {
+      name: place.name,
+      latitude: 41.0 + F64(place.metres) / 111_195.0,
+      longitude: 29.0,
+    }),
+    timetable: [timetable.Service { name: "s", vessel: "boat", stops }],
+  }
+}
+
+// What managers are shown once the sailing is over.
+fn shown(reports: [Heard], setup: Setup) -> DayReport {
+  var state = State {}
+  for index, heard in reports {
+    // It sways a little to the east, so that no report repeats the bits of another.
+    position = Position {
+      latitude: 24_600_000 + heard.metres * 600_000 / 111_195,
+      longitude: 17_400_000 + index % 19,
+    }
+
+    line = transmitter.sentence(1, Fix { at: heard.at, position, speed: heard.tenths })
+    expect state.hear(ais.read(line, heard.at), setup.piers) is :counted
+  }
+
+  (from, until) = days.period(day)
+  days.report(day, setup, state.logbooks(from, until), noon + 12h)
+}
+
+// When the boat left a call. If no departure is logged, that's its first report since it was last
+// heard stopped by the pier.
+fn left(call: Call, reports: [Heard]) -> Moment? {
+  if call.departed is some(departure) { return departure.at }
+  place = Place.from_name(call.pier) else panic("not a pier")
+  alongside = try reports.find_last_where(
+    heard => heard.tenths <= 10 and (heard.metres - place.metres).abs() <= 200
+  )
+  reports.get(alongside + 1)?.at
+}
+
+// The calls on either side of the way on which the boat would have made this stop.
+fn ends_of_way(stop: Size, stops: [outcomes.StopOutcome], calls: [Call]) -> (Call?, Call?) {
+  earlier = stops[..stop].filter_map(each => each.call).last()
+  later = stops[stop..].filter_map(each => each.call).first()
+  match (earlier, later) {
+    (none, some(first)) => (calls.last_where(call => call.arrived.at < first.arrived.at), later)
+    (some(last), none) => (earlier, calls.first_where(call => call.arrived.at > last.arrived.at))
+    else => (earlier, later)
+  }
+}
+
+// Whether the boat went over 90 seconds unheard on that way, or in the 20 that make a call.
+fn has_gap(reports: [Heard], from: Moment, until: Moment) -> Bool {
+  for at in 1..reports.size {
+    (last, next) = (reports[at - 1].at, reports[at].at)
+    if next - last > 90s and next >= from and last < until + 20s { return true }
+  }
+
+  false
+}
+
+fn check_missed_stops(route: [Place], steps: [Step]) {
+  reports = reports_of(steps)
+  DayReport { sailings, calls, .. } = shown(reports, setup_for(route))
+  if sailings[0].vessel is none { return }
+  for at, stop in sailings[0].stops {
+    if stop.call is not none { continue }
+    (start, end) = ends_of_way(at, sailings[0].stops, calls.map(each => each.call))
+    from = if start is some(call) {
+      left(call, reports) else Moment.from_seconds(2_000_000_000)
+    } else {
+      noon
+    }
+
+    until = end?.arrived.at else noon + 12h
+    was_slow_there = reports.any(heard => {
+      from <= heard.at <= until
+        and heard.tenths <= 20
+        and (heard.metres - route[at].metres).abs() <= 100
+    })
+
+    // It can't have been heard all the way if the way runs off either end of its reports.
+    is_cut_off = start is none or (end is none and start?.departed is not none)
+    if was_slow_there or is_cut_off {
+      expect stop.mark == :not_seen
+    } else if not has_gap(reports, from, until) {
+      expect stop.mark == :skipped
+    }
+  }
+}
+
+test "a missed pier is skipped if the boat was heard all the way, and never slow there" (
+  legs: [Leg; 5],
+  comes_back: Bool,
+) {
+  route: List<Place> = if comes_back { [:a, :b, :c, :b, :a] } else { [:a, :b, :c, :d] }
+  var steps: List<Step> = [:call(:x), :sail]
+  for at, place in route {
+    steps += legs[at].before
+    if legs[at].calls { steps.push(:call(place)) }
+    steps += legs[at].after
+    if at < route.size - 1 { steps.push(:sail) }
+  }
+
+  check_missed_stops(route, steps)
 }
