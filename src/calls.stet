@@ -11,6 +11,10 @@ pub data Call {
   departed: Timing? = none,
   // It went unheard on its way here, so a call may have been missed.
   follows_silence: Bool = false,
+  // The piers where it was heard slow, from leaving its previous call to reaching this one.
+  slowed_at: List<Name> = [],
+  // The piers where it was heard slow before leaving its previous call. They may be jitter.
+  strayed_to: List<Name> = [],
 }
 
 // Whether any of the call falls in this period.
@@ -18,5 +22,15 @@ pub fn Call.overlaps(self, from: Moment, until: Moment) -> Bool {
   @arrived.at < until and (@departed?.at else from) >= from
 }
 
+// Whether the vessel may have made a call that wasn't logged, at this pier, on its way here.
+pub fn Call.may_follow_call_at(self, pier: Name) -> Bool {
+  @follows_silence or @slowed_at.has(pier)
+}
+
 // Some of a vessel's calls, in order and with none left out between them.
-pub data Logbook { mmsi: Mmsi, calls: List<Call> }
+pub data Logbook {
+  mmsi: Mmsi,
+  calls: List<Call>,
+  // The piers where it has been heard slow since it was last alongside, which no call records yet.
+  slowed_at: List<Name> = [],
+}

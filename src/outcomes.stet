@@ -1,7 +1,7 @@
 // Says how a sailing went, stop by stop.
 import ./calls { Call, Logbook, Timing }
 import ./credits { Run }
-import ./fleet { Mmsi }
+import ./fleet { Mmsi, Name }
 import ./runs
 import ./timetable { PlannedStop, Sailing }
 
@@ -20,7 +20,7 @@ pub type Mark =
   | early
   | late
   | untimed   // The boat called, but hasn't left yet, or was unheard at the moment that counts.
-  | skipped   // The boat was heard all the way, and didn't stop here.
+  | skipped   // The boat was heard all the way, and was never slow here.
   | not_seen  // No call was heard, but one may have been missed.
   | pending
 
@@ -59,10 +59,10 @@ pub fn of_run(sailing: Sailing, run: Run, logbook: Logbook, now: Moment) -> Outc
 
     mark: Mark = if at > run.last().stop and not is_over {
       :pending
-    } else if was_heard_around(at, run, logbook.calls) {
-      :skipped
-    } else {
+    } else if may_have_called(at, planned.pier, run, logbook) {
       :not_seen
+    } else {
+      :skipped
     }
 
     StopOutcome { planned, mark }
@@ -94,14 +94,19 @@ fn mark_for(delay: Duration, is_arrival: Bool) -> Mark {
   if delay < -max_early and not is_arrival { :early } else { :on_time }
 }
 
-// Whether the boat was heard throughout the part of its day in which it would have made this stop.
-fn was_heard_around(stop: Size, run: Run, calls: [Call]) -> Bool {
+// Whether the boat went unheard, or was heard slow at the pier, on the part of its way where it
+// would have made this stop.
+fn may_have_called(stop: Size, pier: Name, run: Run, logbook: Logbook) -> Bool {
+  calls = logbook.calls
   before = run.visits.last_where(visit => visit.stop < stop)
-    else return not calls[run.visits[0].call].follows_silence
+    else return calls[run.visits[0].call].may_follow_call_at(pier)
   if run.visits.first_where(visit => visit.stop > stop) is some(after) {
-    return calls[before.call + 1..=after.call].all(call => not call.follows_silence)
+    // This way includes the time that it spent at any extra calls.
+    way = calls[before.call + 1..=after.call]
+    return way.any(call => call.may_follow_call_at(pier))
+      or way[1..].any(call => call.strayed_to.has(pier))
   }
 
-  next = calls.get(before.call + 1) else return calls[before.call].departed is none
-  not next.follows_silence
+  if calls.get(before.call + 1) is some(next) { return next.may_follow_call_at(pier) }
+  calls[before.call].departed is not none or logbook.slowed_at.has(pier)
 }

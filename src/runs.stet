@@ -44,7 +44,7 @@ fn run_from(
   credits: Credits,
   now: Moment,
 ) -> Run? {
-  Logbook { mmsi, calls } = logbook
+  Logbook { mmsi, calls, .. } = logbook
   stops = sailing.stops
   var last = Visit { stop: try stop_left(stops, calls[start]), call: start }
   var visits: List<Visit> = [last]

@@ -202,3 +202,34 @@ test "a missed pier is skipped if the boat was heard all the way, and never slow
 
   check_missed_stops(route, steps)
 }
+
+// The marks of a sailing from a to d, by way of b and c.
+fn marks(steps: [Step]) -> Text {
+  stops = shown(reports_of(steps), setup_for([:a, :b, :c, :d])).sailings[0].stops
+  stops.map(stop => if stop.call is none { stop.mark.name } else { "called" }).join(" ")
+}
+
+test "the way begins with the report that times the departure" {
+  expect marks([:call(:a), :report_stopped(:b), :sail, :call(:d)])
+    == "called not_seen skipped called"
+  expect marks([:call(:a), :report_stopped(:b), :call(:a), :sail, :call(:d)])
+    == "called skipped skipped called"
+}
+
+test "being slow at a pier on another part of the way excuses nothing" {
+  expect marks([:call(:a), :report_stopped(:c), :sail, :call(:b), :sail, :call(:d)])
+    == "called called skipped called"
+  expect marks([:call(:a), :sail, :call(:c), :sail, :report_stopped(:b), :call(:d)])
+    == "called skipped called called"
+}
+
+test "the way between two stops includes an extra call" {
+  expect marks([:call(:a), :sail, :call(:x), :report_stopped(:b), :call(:x), :sail, :call(:d)])
+    == "called not_seen skipped called"
+}
+
+test "a boat that was last heard stopped at a pier hasn't skipped it, unless it's back alongside" {
+  steps: List<Step> = [:call(:a), :sail, :call(:b), :report_stopped(:d)]
+  expect marks(steps) == "called called skipped not_seen"
+  expect marks(steps + [:report_stopped(:b)]) == "called called skipped skipped"
+}

@@ -3,10 +3,12 @@ must only panic explicitly
 
 import server/store
 import ./calls { Call, Timing }
+import ./fleet { Name }
 import ./geo { Fix }
 import ./piers { Pier }
 
 const max_stopped_speed = 10  // One knot.
+const max_slow_speed = 20     // Two knots. A vessel that's this slow at a pier may have called.
 const min_stop = 20s
 const min_absence = 30s
 
@@ -36,6 +38,10 @@ pub type Track {
   pub readonly berth: Berth? = none,
   stop: Stop? = none,
   went_unheard: Bool = false,  // Since it was last heard alongside a pier.
+
+  // The piers where it has been heard slow since then, and before then. Its next call takes both.
+  pub readonly slowed_at: List<Name> = [],
+  strayed_to: List<Name> = [],
 }
 
 pub Track is store.Row
@@ -122,16 +128,18 @@ pub fn Track.advance(edit self, fix: Fix, all_piers: [Pier]) -> News {
 
   timing = timing_of(fix, @latest)
   @latest = fix
-  if timing.unheard_since is not none { @went_unheard = true }
 
   var departure: Call? = none
-  if edit @berth is some(berth) {
-    departure = berth.follow(fix, timing)
-    if berth.cast_off is none { @went_unheard = false }
-    if berth.absence is none {
-      @stop = none
-      return News { departure: none, arrival: none }
-    }
+  if edit @berth is some(berth) { departure = berth.follow(fix, timing) }
+  if @berth is some(berth) and berth.cast_off is none {
+    @restart_way()
+  } else {
+    @note_way(fix, timing, all_piers)
+  }
+
+  if @berth is some(berth) and berth.absence is none {
+    @stop = none
+    return News { departure: none, arrival: none }
   }
 
   if departure is not none { @berth = none }
@@ -139,7 +147,14 @@ pub fn Track.advance(edit self, fix: Fix, all_piers: [Pier]) -> News {
   // A stop at the next pier may begin while the departure from this one is still in doubt.
   @stop = next_stop(@stop, fix, timing, all_piers)
   if @berth is none and @stop is some(stop) and fix.at - stop.began.at >= min_stop {
-    call = Call { pier: stop.pier.name, arrived: stop.began, follows_silence: @went_unheard }
+    call = Call {
+      pier: stop.pier.name,
+      arrived: stop.began,
+      follows_silence: @went_unheard,
+      slowed_at: replace(edit @slowed_at, []),
+      strayed_to: replace(edit @strayed_to, []),
+    }
+
     @berth = Berth { pier: stop.pier, call }
     @stop = none
     @went_unheard = false
@@ -147,6 +162,20 @@ pub fn Track.advance(edit self, fix: Fix, all_piers: [Pier]) -> News {
   }
 
   News { departure, arrival: none }
+}
+
+// Notes any sign that the vessel has made a call that won't be logged.
+fn Track.note_way(edit self, fix: Fix, timing: Timing, all_piers: [Pier]) {
+  if timing.unheard_since is not none { @went_unheard = true }
+  if fix.speed <= max_slow_speed and pier_at(fix, all_piers) is some(pier) {
+    @slowed_at.push_unique(pier.name)
+  }
+}
+
+// The vessel is alongside, so it hadn't set out after all.
+fn Track.restart_way(edit self) {
+  @went_unheard = false
+  for pier in replace(edit @slowed_at, []) { @strayed_to.push_unique(pier) }
 }
 
 // Returns the finished call, once it's sure that the vessel has left.
@@ -173,6 +202,9 @@ fn Berth.follow(edit self, fix: Fix, timing: Timing) -> Call? {
 fn next_stop(current: Stop?, fix: Fix, timing: Timing, all_piers: [Pier]) -> Stop? {
   if not is_stopped(fix) { return none }
   if current is some(stop) and is_near(stop.pier, fix) { return stop }
-  pier = try all_piers.first_where(each => each.metres_to(fix.position) <= each.radius)
-  Stop { pier, began: timing }
+  Stop { pier: try pier_at(fix, all_piers), began: timing }
+}
+
+fn pier_at(fix: Fix, all_piers: [Pier]) -> read Pier? {
+  all_piers.first_where(pier => pier.metres_to(fix.position) <= pier.radius)
 }
