@@ -71,6 +71,17 @@ spec fn is_credible_absence(pier: Pier, fix: Fix) -> Bool {
   fix.speed > 10 or not is_within(pier, fix, 1_000)
 }
 
+spec fn is_alongside(berth: Berth?, fix: Fix) -> Bool {
+  fix.speed <= 10 and berth is some(at) and is_within(at.pier, fix, at.pier.radius + 100)
+}
+
+// The config's circles never overlap, so the first that holds the vessel is the only one.
+spec fn is_slow_at(name: Name, fix: Fix, all_piers: [Pier]) -> Bool {
+  fix.speed <= 20
+    and all_piers.first_where(pier => is_within(pier, fix, pier.radius)) is some(pier)
+    and pier.name == name
+}
+
 // Takes the vessel's next report, which has to be later than the one before.
 pub fn Track.advance(edit self, fix: Fix, all_piers: [Pier]) -> News {
   // **Passing.** A report of over one knot is no arrival, and wipes out a stop that had begun.
@@ -124,6 +135,14 @@ pub fn Track.advance(edit self, fix: Fix, all_piers: [Pier]) -> News {
       and absence.since == (was.absence?.since else fix.at)
       and absence.is_credible
         == ((was.absence?.is_credible else false) or is_credible_absence(was.pier, fix))
+  }
+
+  // **Slowing.** Unless the vessel is alongside, a report of two knots or less inside a pier's
+  // radius is noted. A note is kept for the next call, and no other report makes one.
+  claim every name: Name {
+    (result.arrival?.slowed_at else @slowed_at).has(name)
+      == (not is_alongside(old @berth, fix)
+        and ((old @slowed_at).has(name) or is_slow_at(name, fix, all_piers)))
   }
 
   timing = timing_of(fix, @latest)
