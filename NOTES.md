@@ -5,6 +5,7 @@ SPEC.md is a brief. These are the choices that the operator should confirm.
 - **What is a stop?** Here, one knot or less at a pier, in reports that span 20 seconds. A shorter touch isn't a call.
 - **What is on time?** Here, leaving from one minute early to five minutes late, or arriving at the last pier no more than five minutes late.
 - **Late, or a substitute?** AIS doesn't say which sailing a boat is running. Here the rostered boat is believed unless another fits the timetable over ten minutes better. So on a line with a boat every ten minutes or less, two boats that swap duties can be read as running late.
+- **Where does a boat's way begin and end,** for telling `skipped` from `not_seen`? Here it includes the reports that time the departure and the arrival. So a pier isn't skipped if the boat's next call is there, though too late for the sailing. And a boat that was last heard slow at a later pier hasn't skipped it, even while its departure is in doubt, unless it's then heard back at its berth.
 
 ## Rules that must always hold
 1. A broadcast heard by several receivers counts once.
@@ -13,6 +14,8 @@ SPEC.md is a brief. These are the choices that the operator should confirm.
 4. Position jitter while a ferry is moored never creates a second arrival.
 5. One trip of one boat is never credited to two sailings.
 6. A call that a manager has read is never lost, and once its departure is logged it never changes.
+7. A pier is never shown as skipped if the boat was heard there at two knots or less on that part of its way.
+8. A pier that a boat passed at speed, while heard all the way, is still shown as skipped.
 
 ## Other rules
 Reports:
@@ -27,12 +30,13 @@ Calls:
 - A boat is unheard after a gap of over 90 seconds, or over 4 minutes if it was stopped.
 - A boat that goes silent at a pier, and is next heard at the same one, has made one call. Until it's heard to leave, that call is listed on every day.
 - A boat that says it's stopped stays at its pier even if its position is at another, within a kilometre.
-- A change to the piers applies only to later calls.
+- A change to the piers applies only to later calls and reports.
 
 Sailings:
 - A boat can be matched to a sailing if it calls at two of its piers in order, or has just left the first. It has to leave from 15 minutes early to an hour late, and reach each later pier within two hours of its time.
 - Among the boats that could have run a sailing, the least delayed wins. A minute early counts as four late, and a missed pier as five.
 - A sailing has one boat, so one that changes boats partway is `partial`. Where it stops short, its last stop is timed by the arrival.
 - An extra call at a pier that's off the route doesn't spoil a sailing, and is listed with no sailing.
+- Slow reports that were counted by a build that didn't note them leave a pier `skipped`.
 - The matching may change while a sailing is running.
 - Istanbul's time is taken to be UTC+3 all year.
