@@ -138,12 +138,14 @@ pub fn Track.advance(edit self, fix: Fix, all_piers: [Pier]) -> News {
   }
 
   // **Slowing.** Unless the vessel is alongside, a report of two knots or less inside a pier's
-  // radius is noted. A note is kept for the next call, and no other report makes one.
+  // radius is noted. No other report makes a note, and the next call takes them all.
   claim every name: Name {
     (result.arrival?.slowed_at else @slowed_at).has(name)
       == (not is_alongside(old @berth, fix)
         and ((old @slowed_at).has(name) or is_slow_at(name, fix, all_piers)))
   }
+
+  claim if result.arrival is not none { @slowed_at.is_empty() }
 
   timing = timing_of(fix, @latest)
   @latest = fix
