@@ -67,12 +67,14 @@ spec fn is_within(pier: Pier, fix: Fix, metres: Int) -> Bool {
   pier.metres_to(fix.position) <= metres
 }
 
+spec fn is_in_margin(pier: Pier, fix: Fix) -> Bool { is_within(pier, fix, pier.radius + 100) }
+
 spec fn is_credible_absence(pier: Pier, fix: Fix) -> Bool {
   fix.speed > 10 or not is_within(pier, fix, 1_000)
 }
 
 spec fn is_alongside(berth: Berth?, fix: Fix) -> Bool {
-  fix.speed <= 10 and berth is some(at) and is_within(at.pier, fix, at.pier.radius + 100)
+  fix.speed <= 10 and berth is some(at) and is_in_margin(at.pier, fix)
 }
 
 // The config's circles never overlap, so the first that holds the vessel is the only one.
@@ -87,30 +89,47 @@ pub fn Track.advance(edit self, fix: Fix, all_piers: [Pier]) -> News {
   // **Passing.** A report of over one knot is no arrival, and wipes out a stop that had begun.
   claim if fix.speed > 10 { result.arrival is none and @stop is none }
 
-  // A stop begins with a report inside a pier's radius, and becomes a call after 20 seconds.
+  // A stop begins with a report inside a pier's radius, and is dropped if one is outside its
+  // margin.
   claim if @stop is some(stop) and @stop != old @stop {
-    stop.began.at == fix.at and stop.pier.metres_to(fix.position) <= stop.pier.radius
+    stop.began.at == fix.at
+      and all_piers.has(stop.pier)
+      and is_within(stop.pier, fix, stop.pier.radius)
   }
 
+  claim if @stop is some(stop) { is_in_margin(stop.pier, fix) }
+
+  // It becomes a call after 20 seconds, with a report that's still at that pier.
   claim if result.arrival is some(call) {
     old @stop is some(stop)
+      and is_in_margin(stop.pier, fix)
       and call.pier == stop.pier.name
       and call.arrived == stop.began
+      and call.departed is none
       and fix.at - stop.began.at >= 20s
-      and @berth is some(berth)
-      and berth.call == call
+      and @berth == Berth { pier: stop.pier, call }
+      and @stop is none
   }
 
-  // A vessel that stays stopped there does get its call.
-  claim if old @berth is none and fix.speed <= 10 {
-    if old @stop is some(stop) {
-      if is_within(stop.pier, fix, stop.pier.radius + 100) {
-        if fix.at - stop.began.at >= 20s { result.arrival is not none } else { @stop == stop }
+  // A vessel that stays stopped there does get its call, once it has departed from its last one.
+  claim if fix.speed <= 10 and not is_alongside(old @berth, fix) {
+    if old @stop is some(stop) and is_in_margin(stop.pier, fix) {
+      if fix.at - stop.began.at >= 20s and (old @berth is none or result.departure is not none) {
+        result.arrival is not none
+      } else {
+        @stop == stop
       }
     } else if all_piers.any(pier => is_within(pier, fix, pier.radius)) {
       @stop is not none
     }
   }
+
+  // Only an arrival moors a vessel, and a stop elsewhere was jitter if it's then alongside again.
+  claim if result.arrival is none and (old @berth is none or result.departure is not none) {
+    @berth is none
+  }
+
+  claim if is_alongside(old @berth, fix) { @stop is none }
 
   // **Jitter.** Until a moored vessel departs, it stays in the same call and makes no other.
   claim if old @berth is some(was) and result.departure is none {
@@ -125,13 +144,13 @@ pub fn Track.advance(edit self, fix: Fix, all_piers: [Pier]) -> News {
     old @berth is some(was)
       and was.absence is some(absence)
       and fix.at - absence.since >= 30s
-      and not is_within(was.pier, fix, was.pier.radius + 100)
+      and not is_in_margin(was.pier, fix)
       and (absence.is_credible or is_credible_absence(was.pier, fix))
   }
 
   claim if @berth is some(berth) and berth.absence is some(absence) {
     old @berth is some(was)
-      and not is_within(was.pier, fix, was.pier.radius + 100)
+      and not is_in_margin(was.pier, fix)
       and absence.since == (was.absence?.since else fix.at)
       and absence.is_credible
         == ((was.absence?.is_credible else false) or is_credible_absence(was.pier, fix))

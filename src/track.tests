@@ -70,6 +70,14 @@ test "waiting off a pier is no call, but a stop that began inside its radius may
   expect log_of([(0, -95, 0), (20, -110, 0)]).size == 1
 }
 
+test "a stop that had begun is dropped when the boat is heard elsewhere" {
+  expect log_of([(0, 0, 0), (20, 200, 0)]).size == 1
+  expect log_of([(0, 0, 0), (20, 201, 0)]).is_empty()
+  expect log_of([(0, 0, 0), (10, 201, 0), (20, 0, 0), (30, 0, 0)]).is_empty()
+  expect log_of([(0, 0, 0), (20, 400, 0), (30, 400, 0), (40, 400, 0)])
+    == ["at next_door 20 unheard"]
+}
+
 test "a wild report doesn't end a call, or change its departure" {
   expect after_mooring([
     (10, each(250, 3_000, 50_000), each(0, 300)),
