@@ -77,6 +77,22 @@ spec fn is_alongside(berth: Berth?, fix: Fix) -> Bool {
   fix.speed <= 10 and berth is some(at) and is_in_margin(at.pier, fix)
 }
 
+// Whether the vessel went unheard between these two reports.
+spec fn is_after_silence(previous: Fix?, fix: Fix) -> Bool {
+  before = previous else return true
+  fix.at - before.at > if before.speed <= 10 { 4m } else { 90s }
+}
+
+// The time is the report's own. After a silence, it also says when that began.
+spec fn is_timed_by(timing: Timing, previous: Fix?, fix: Fix) -> Bool {
+  timing.at == fix.at
+    and if is_after_silence(previous, fix) {
+      timing.unheard_since == (previous?.at else Moment.epoch())
+    } else {
+      timing.unheard_since is none
+    }
+}
+
 // The config's circles never overlap, so the first that holds the vessel is the only one.
 spec fn is_slow_at(name: Name, fix: Fix, all_piers: [Pier]) -> Bool {
   fix.speed <= 20
@@ -86,13 +102,15 @@ spec fn is_slow_at(name: Name, fix: Fix, all_piers: [Pier]) -> Bool {
 
 // Takes the vessel's next report, which has to be later than the one before.
 pub fn Track.advance(edit self, fix: Fix, all_piers: [Pier]) -> News {
+  claim @latest == fix
+
   // **Passing.** A report of over one knot is no arrival, and wipes out a stop that had begun.
   claim if fix.speed > 10 { result.arrival is none and @stop is none }
 
   // A stop begins with a report inside a pier's radius, and is dropped if one is outside its
   // margin.
   claim if @stop is some(stop) and @stop != old @stop {
-    stop.began.at == fix.at
+    is_timed_by(stop.began, old @latest, fix)
       and all_piers.has(stop.pier)
       and is_within(stop.pier, fix, stop.pier.radius)
   }
@@ -139,21 +157,41 @@ pub fn Track.advance(edit self, fix: Fix, all_piers: [Pier]) -> News {
       and berth.pier == was.pier
   }
 
-  // It departs only after 30 seconds outside the margin, with a credible report among them.
-  claim if result.departure is not none {
-    old @berth is some(was)
+  // **Leaving.** It departs exactly when it has been outside the margin for 30 seconds, with a
+  // credible report among them.
+  claim (result.departure is not none)
+    == (old @berth is some(was)
       and was.absence is some(absence)
       and fix.at - absence.since >= 30s
       and not is_in_margin(was.pier, fix)
-      and (absence.is_credible or is_credible_absence(was.pier, fix))
+      and (absence.is_credible or is_credible_absence(was.pier, fix)))
+
+  claim if old @berth is some(was) and result.departure is none and @berth is some(berth) {
+    if is_in_margin(was.pier, fix) {
+      berth.absence is none
+    } else {
+      berth.absence is some(absence)
+        and absence.since == (was.absence?.since else fix.at)
+        and absence.is_credible
+          == ((was.absence?.is_credible else false) or is_credible_absence(was.pier, fix))
+    }
   }
 
-  claim if @berth is some(berth) and berth.absence is some(absence) {
-    old @berth is some(was)
-      and not is_in_margin(was.pier, fix)
-      and absence.since == (was.absence?.since else fix.at)
-      and absence.is_credible
-        == ((was.absence?.is_credible else false) or is_credible_absence(was.pier, fix))
+  // The departure is timed by the first report after the last one that was alongside.
+  claim if old @berth is some(was) {
+    cast_off = if result.departure is some(call) { call.departed } else { @berth?.cast_off }
+    if is_alongside(was, fix) {
+      cast_off is none
+    } else if was.cast_off is not none {
+      cast_off == was.cast_off
+    } else {
+      cast_off is some(timing) and is_timed_by(timing, old @latest, fix)
+    }
+  }
+
+  // Departing changes nothing else about the call.
+  claim if result.departure is some(call) {
+    old @berth is some(was) and call == Call { ..was.call, departed: call.departed }
   }
 
   // **Slowing.** Unless the vessel is alongside, a report of two knots or less inside a pier's

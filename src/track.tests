@@ -8,7 +8,7 @@ const next_door = Pier { name: "next_door", latitude: 41.0036, longitude: 29.0 }
 const north = Pier { name: "north", latitude: 41.027, longitude: 29.0 }  // At 3,000 m.
 
 fn along(metres: Int) -> Position {
-  Position { latitude: 24_600_000 + metres * 54 / 10, longitude: 17_400_000 }
+  Position { latitude: 24_600_000 + metres * 600_000 / 111_195, longitude: 17_400_000 }
 }
 
 fn seconds(timing: Timing) -> Text {
@@ -115,6 +115,20 @@ test "no jitter makes a second arrival" (jitter: List<(u8, Jitter)>) {
 test "a short hop to the next pier is timed from its first stopped report" {
   expect after_mooring([(10, 30, 50), (40, 300, 50), (45, 390, 5), (65, 400, 0), (75, 400, 0)])
     == ["left south 10", "at next_door 45"]
+}
+
+test "a departure is logged after 30 seconds outside the margin, if a report was credible" {
+  expect after_mooring([(10, 201, 11), (40, 201, 0)]) == ["left south 10"]
+  expect after_mooring([(10, 201, 11), (39, 600, 90)]).is_empty()
+  expect after_mooring([(10, 200, 90), (40, 600, 90)]).is_empty()
+  expect after_mooring([(10, 1_001, 0), (40, 800, 0)]) == ["left south 10"]
+  expect after_mooring([(10, 1_000, 10), (40, 1_000, 10)]).is_empty()
+}
+
+test "a ferry that moves inside the margin has left when it first moved, unless it stops again" {
+  away: List<(Int, Int, Int)> = [(100, 250, 90), (130, 600, 90)]
+  expect after_mooring([(10, 20, 11), (50, 150, 30)] + away) == ["left south 10"]
+  expect after_mooring([(10, 20, 11), (50, 150, 10)] + away) == ["left south 100"]
 }
 
 test "a ferry that leaves and comes back calls again" {
