@@ -202,7 +202,21 @@ pub fn Track.advance(edit self, fix: Fix, all_piers: [Pier]) -> News {
         and ((old @slowed_at).has(name) or is_slow_at(name, fix, all_piers)))
   }
 
-  claim if result.arrival is not none { @slowed_at.is_empty() }
+  // A vessel that's alongside again hadn't set out, but its next call still keeps those notes.
+  claim every name: Name {
+    (result.arrival?.strayed_to else @strayed_to).has(name)
+      == ((old @strayed_to).has(name)
+        or (is_alongside(old @berth, fix) and (old @slowed_at).has(name)))
+  }
+
+  // **Silence.** A gap in its reports counts from when it was last alongside, until its next call.
+  claim (result.arrival?.follows_silence else @went_unheard)
+    == (not is_alongside(old @berth, fix)
+      and (old @went_unheard or is_after_silence(old @latest, fix)))
+
+  claim if result.arrival is not none {
+    @slowed_at.is_empty() and @strayed_to.is_empty() and not @went_unheard
+  }
 
   timing = timing_of(fix, @latest)
   @latest = fix

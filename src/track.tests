@@ -162,6 +162,18 @@ test "a silence on the way is noted, though the times are exact" {
   ]) == ["left south 10", "at north 160 unheard"]
 }
 
+test "a boat is unheard after 90 seconds, or four minutes if it was stopped" {
+  (speed, gap, mark) =
+    each((11, 90, ""), (11, 91, " unheard"), (10, 240, ""), (10, 241, " unheard"))
+  expect after_mooring([
+    (10, 250, 90),
+    (40, 600, speed),
+    (40 + gap, 2_800, 90),
+    (60 + gap, 3_000, 0),
+    (80 + gap, 3_000, 0),
+  ]) == ["left south 10", "at north {60 + gap}{mark}"]
+}
+
 test "a call ends even if its pier has been taken out of the config" {
   var track = Track.new()
   for at in [noon, noon + 20s] {
