@@ -28,7 +28,7 @@ Reports:
 Calls:
 - An arrival is timed by the first stopped report, and a departure by the first report after the last stopped one at the pier.
 - A boat is unheard after a gap of over 90 seconds, or over 4 minutes if it was stopped.
-- A boat that goes silent at a pier, and is next heard at the same one, has made one call. Until it's heard to leave, that call is listed on every day.
+- A boat that goes silent at a pier, and is next heard at the same one, has made one call, and that silence puts no skipped pier in doubt. Until it's heard to leave, that call is listed on every day.
 - A boat that says it's stopped stays at its pier even if its position is at another, within a kilometre.
 - A change to the piers applies only to later calls and reports.
 

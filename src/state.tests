@@ -64,6 +64,8 @@ type Step = call(Place) | report(Place, Spot, Pace) | report_stopped(Place) | sa
 data Leg { before: Steps, calls: Bool, after: Steps }
 type Steps = List<Step> where it.size <= 4
 
+const far_future = noon + 1_000h
+
 data Heard { at: Moment, metres: Int, tenths: Int }
 
 fn reports_of(steps: [Step]) -> List<Heard> {
@@ -147,11 +149,13 @@ fn ends_of_way(stop: Size, stops: [outcomes.StopOutcome], calls: [Call]) -> (Cal
   }
 }
 
-// Whether the boat went over 90 seconds unheard on that way, or in the 20 that make a call.
-fn has_gap(reports: [Heard], from: Moment, until: Moment) -> Bool {
+// Whether the boat went unheard on that way. A silence in the middle of a call doesn't count.
+fn has_gap(reports: [Heard], calls: [Call], from: Moment, until: Moment) -> Bool {
   for at in 1..reports.size {
-    (last, next) = (reports[at - 1].at, reports[at].at)
-    if next - last > 90s and next >= from and last < until + 20s { return true }
+    (last, next) = (reports[at - 1], reports[at].at)
+    max_gap = if last.tenths <= 10 { 4m } else { 90s }
+    is_in_call = calls.any(call => call.arrived.at < next < (left(call, reports) else far_future))
+    if next - last.at > max_gap and from <= next <= until and not is_in_call { return true }
   }
 
   false
@@ -159,18 +163,15 @@ fn has_gap(reports: [Heard], from: Moment, until: Moment) -> Bool {
 
 fn check_missed_stops(route: [Place], steps: [Step]) {
   reports = reports_of(steps)
-  DayReport { sailings, calls, .. } = shown(reports, setup_for(route))
+  report = shown(reports, setup_for(route))
+  sailings = report.sailings
+  calls = report.calls.map(each => each.call)
   if sailings[0].vessel is none { return }
   for at, stop in sailings[0].stops {
     if stop.call is not none { continue }
-    (start, end) = ends_of_way(at, sailings[0].stops, calls.map(each => each.call))
-    from = if start is some(call) {
-      left(call, reports) else Moment.from_seconds(2_000_000_000)
-    } else {
-      noon
-    }
-
-    until = end?.arrived.at else noon + 12h
+    (start, end) = ends_of_way(at, sailings[0].stops, calls)
+    from = if start is some(call) { left(call, reports) else far_future } else { noon }
+    until = end?.arrived.at else far_future
     was_slow_there = reports.any(heard => {
       from <= heard.at <= until
         and heard.tenths <= 20
@@ -181,7 +182,7 @@ fn check_missed_stops(route: [Place], steps: [Step]) {
     is_cut_off = start is none or (end is none and start?.departed is not none)
     if was_slow_there or is_cut_off {
       expect stop.mark == :not_seen
-    } else if not has_gap(reports, from, until) {
+    } else if not has_gap(reports, calls, from, until) {
       expect stop.mark == :skipped
     }
   }
@@ -232,4 +233,12 @@ test "a boat that was last heard stopped at a pier hasn't skipped it, unless it'
   steps: List<Step> = [:call(:a), :sail, :call(:b), :report_stopped(:d)]
   expect marks(steps) == "called called skipped not_seen"
   expect marks(steps + [:report_stopped(:b)]) == "called called skipped skipped"
+}
+
+test "a silence that begins once the boat has arrived excuses nothing" {
+  steps: List<Step> = [:call(:a), :sail, :report_stopped(:d), :silence, :silence]
+  expect marks(steps + [:call(:d)]) == "called skipped skipped called"
+
+  // Here that stop came to nothing, so the silence was on its way.
+  expect marks(steps + [:sail, :call(:d)]) == "called not_seen not_seen called"
 }

@@ -209,10 +209,15 @@ pub fn Track.advance(edit self, fix: Fix, all_piers: [Pier]) -> News {
         or (is_alongside(old @berth, fix) and (old @slowed_at).has(name)))
   }
 
-  // **Silence.** A gap in its reports counts from when it was last alongside, until its next call.
-  claim (result.arrival?.follows_silence else @went_unheard)
-    == (not is_alongside(old @berth, fix)
-      and (old @went_unheard or is_after_silence(old @latest, fix)))
+  // **Silence.** A gap in its reports counts from when it was last alongside. The next call takes
+  // the note, but not for a gap that ends with this report, since the vessel had arrived by then.
+  claim if result.arrival is some(call) {
+    call.follows_silence == old @went_unheard
+  } else {
+    @went_unheard
+      == (not is_alongside(old @berth, fix)
+        and (old @went_unheard or is_after_silence(old @latest, fix)))
+  }
 
   claim if result.arrival is not none {
     @slowed_at.is_empty() and @strayed_to.is_empty() and not @went_unheard
@@ -220,6 +225,7 @@ pub fn Track.advance(edit self, fix: Fix, all_piers: [Pier]) -> News {
 
   timing = timing_of(fix, @latest)
   @latest = fix
+  had_gone_unheard = @went_unheard
 
   var departure: Call? = none
   if edit @berth is some(berth) { departure = berth.follow(fix, timing) }
@@ -242,7 +248,7 @@ pub fn Track.advance(edit self, fix: Fix, all_piers: [Pier]) -> News {
     call = Call {
       pier: stop.pier.name,
       arrived: stop.began,
-      follows_silence: @went_unheard,
+      follows_silence: had_gone_unheard,
       slowed_at: replace(edit @slowed_at, []),
       strayed_to: replace(edit @strayed_to, []),
     }
