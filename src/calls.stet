@@ -31,6 +31,8 @@ pub fn Call.may_follow_call_at(self, pier: Name) -> Bool {
 pub data Logbook {
   mmsi: Mmsi,
   calls: List<Call>,
-  // The piers where it has been heard slow since it was last alongside, which no call records yet.
+  // Since it was last alongside: whether it has gone unheard, and the piers where it has been heard
+  // slow. No call records these yet.
+  went_unheard: Bool = false,
   slowed_at: List<Name> = [],
 }

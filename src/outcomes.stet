@@ -108,5 +108,5 @@ fn may_have_called(stop: Size, pier: Name, run: Run, logbook: Logbook) -> Bool {
   }
 
   if calls.get(before.call + 1) is some(next) { return next.may_follow_call_at(pier) }
-  calls[before.call].departed is not none or logbook.slowed_at.has(pier)
+  calls[before.call].departed is not none or logbook.went_unheard or logbook.slowed_at.has(pier)
 }

@@ -68,6 +68,12 @@ pub fn State.logbooks(self, from: Moment, until: Moment) -> List<Logbook> {
   @vessels.all().keys().map(mmsi => {
     earlier = @calls.all().under(mmsi).before((mmsi, from)).reversed().limit(1).values()
     during = @calls.all().from((mmsi, from)).before((mmsi, until)).values()
-    Logbook { mmsi, calls: earlier + during, slowed_at: @track(mmsi).slowed_at }
+    track = @track(mmsi)
+    Logbook {
+      mmsi,
+      calls: earlier + during,
+      went_unheard: track.went_unheard,
+      slowed_at: track.slowed_at,
+    }
   })
 }

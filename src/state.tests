@@ -180,15 +180,12 @@ fn check_missed_stops(route: [Place], steps: [Step]) {
 
     // It can't have been heard all the way if the way runs off either end of its reports.
     is_cut_off = start is none or (end is none and start?.departed is not none)
-    if was_slow_there or is_cut_off {
-      expect stop.mark == :not_seen
-    } else if not has_gap(reports, calls, from, until) {
-      expect stop.mark == :skipped
-    }
+    is_in_doubt = was_slow_there or is_cut_off or has_gap(reports, calls, from, until)
+    expect stop.mark == if is_in_doubt { :not_seen } else { :skipped }
   }
 }
 
-test "a missed pier is skipped if the boat was heard all the way, and never slow there" (
+test "a missed pier is skipped exactly if the boat was heard all the way, and never slow there" (
   legs: [Leg; 5],
   comes_back: Bool,
 ) {
@@ -202,6 +199,23 @@ test "a missed pier is skipped if the boat was heard all the way, and never slow
   }
 
   check_missed_stops(route, steps)
+}
+
+const few_steps: List<Step> = [
+  :call(:x),
+  :call(:d),
+  :report_stopped(:b),
+  :report_stopped(:c),
+  :report_stopped(:x),
+  :report(:d, :offshore, :full),
+  :sail,
+  :silence,
+]
+
+test "missed piers are marked rightly whichever four of a few steps follow a call" {
+  ending = List.filled_by(4, _ => few_steps[each(0..few_steps.size)])
+  start: List<Step> = [:call(:x), :sail, :call(:a), :sail, :call(:b)]
+  check_missed_stops([:a, :b, :c, :d], start + ending)
 }
 
 // The marks of a sailing from a to d, by way of b and c.
@@ -241,4 +255,17 @@ test "a silence that begins once the boat has arrived excuses nothing" {
 
   // Here that stop came to nothing, so the silence was on its way.
   expect marks(steps + [:sail, :call(:d)]) == "called not_seen not_seen called"
+}
+
+test "a boat that has gone unheard since it was alongside hasn't skipped a pier, unless it's back" {
+  steps: List<Step> = [
+    :call(:a),
+    :sail,
+    :call(:b),
+    :silence,
+    :silence,
+    :report(:d, :offshore, :full),
+  ]
+  expect marks(steps) == "called called not_seen not_seen"
+  expect marks(steps + [:report_stopped(:b)]) == "called called skipped skipped"
 }

@@ -37,7 +37,7 @@ pub type Track {
   pub readonly latest: Fix? = none,
   pub readonly berth: Berth? = none,
   stop: Stop? = none,
-  went_unheard: Bool = false,  // Since it was last heard alongside a pier.
+  pub readonly went_unheard: Bool = false,  // Since it was last heard alongside a pier.
 
   // The piers where it has been heard slow since then, and before then. Its next call takes both.
   pub readonly slowed_at: List<Name> = [],
