@@ -10,7 +10,15 @@ pub data Run {
   mmsi: Mmsi,
   visits: List<Visit>,
   is_open: Bool,  // It's still under way, so the trip from its last call is its own.
-} where visits.size >= 1
+} where visits.size >= 1 and is_in_order(visits)
+
+fn is_in_order(visits: [Visit]) -> Bool {
+  every later in 0..visits.size {
+    every earlier in 0..later {
+      visits[earlier].stop < visits[later].stop and visits[earlier].call < visits[later].call
+    }
+  }
+}
 
 pub fn Run.last(self) -> Visit { @visits[@visits.size - 1] }
 

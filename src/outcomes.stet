@@ -36,6 +36,9 @@ pub data Outcome { sailing: Sailing, status: Status, vessel: Mmsi?, stops: List<
 pub fn Outcome.is_substituted(self) -> Bool { @vessel is some(mmsi) and mmsi != @sailing.rostered }
 
 pub fn without_run(sailing: Sailing, now: Moment) -> Outcome {
+  // No pier is skipped by a boat that nobody heard.
+  claim every stop in result.stops { stop.mark is :not_seen | :pending }
+
   is_over = now > runs.deadline(sailing)
   stops = sailing.stops.map(planned => StopOutcome {
     planned,
@@ -45,7 +48,64 @@ pub fn without_run(sailing: Sailing, now: Moment) -> Outcome {
   Outcome { sailing, status: if is_over { :not_seen } else { :pending }, vessel: none, stops }
 }
 
+// Whether the boat went unheard, or was heard slow at the pier, on its way to this call.
+spec fn has_doubt_before(call: Call, pier: Name) -> Bool {
+  call.follows_silence or call.slowed_at.has(pier)
+}
+
+// The same from leaving one call to reaching a later one, with any extra calls between them.
+spec fn has_doubt_between(calls: [Call], from: Int, to: Int, pier: Name) -> Bool {
+  any at in 0..calls.size {
+    from < at <= to
+      and (has_doubt_before(calls[at], pier) or (at - 1 > from and calls[at].strayed_to.has(pier)))
+  }
+}
+
+// The same from leaving a call to reaching the next. A way that has no end wasn't all heard.
+spec fn has_doubt_after(logbook: Logbook, at: Int, pier: Name) -> Bool {
+  if logbook.calls.get(at + 1) is some(next) { return has_doubt_before(next, pier) }
+  logbook.calls.get(at)?.departed is not none or logbook.went_unheard or logbook.slowed_at.has(pier)
+}
+
+spec fn missed(has_doubt: Bool) -> Mark {
+  if has_doubt { :not_seen } else { :skipped }
+}
+
 pub fn of_run(sailing: Sailing, run: Run, logbook: Logbook, now: Moment) -> Outcome {
+  require run.last().stop < sailing.stops.size and run.last().call < logbook.calls.size
+
+  claim result.stops.size == sailing.stops.size
+
+  // **Skipping.** A stop with no call is skipped exactly if nothing on that part of the way puts it
+  // in doubt: before the first stop that was served, between two, or after the last.
+  claim every at in 0..run.visits[0].stop {
+    result.stops[at].mark
+      == missed(has_doubt_before(logbook.calls[run.visits[0].call], sailing.stops[at].pier))
+  }
+
+  claim every next in 1..run.visits.size {
+    (from, to) = (run.visits[next - 1], run.visits[next])
+    every at in from.stop + 1..to.stop {
+      result.stops[at].mark
+        == missed(has_doubt_between(logbook.calls, from.call, to.call, sailing.stops[at].pier))
+    }
+  }
+
+  claim every at in run.last().stop + 1..sailing.stops.size {
+    result.stops[at].mark
+      == if now <= sailing.stops[sailing.stops.size - 1].due + 2h {
+        :pending
+      } else {
+        missed(has_doubt_after(logbook, run.last().call, sailing.stops[at].pier))
+      }
+  }
+
+  // A stop that was served is never shown as missed.
+  claim every visit in run.visits {
+    result.stops[visit.stop].call == logbook.calls[visit.call]
+      and result.stops[visit.stop].mark is :on_time | :early | :late | :untimed
+  }
+
   is_over = now > runs.deadline(sailing)
   stops = List.filled_by(sailing.stops.size, at => {
     planned = sailing.stops[at]
