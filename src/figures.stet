@@ -1,5 +1,5 @@
 // Adds sailings up into punctuality figures.
-import ./outcomes { Outcome }
+import ./outcomes { Mark, Outcome, StopOutcome }
 
 pub data Figures {
   // These count sailings. Each is in one of the first four.
@@ -16,7 +16,15 @@ pub data Figures {
   late: Int = 0,
 }
 
+spec fn marked(stops: [StopOutcome], mark: Mark) -> Int { stops.count(stop => stop.mark == mark) }
+
 pub fn Figures.add(edit self, outcome: Outcome) {
+  // Each stop is counted under its own mark, so one that's `not_seen` never counts as skipped.
+  claim @skipped == old @skipped + marked(outcome.stops, :skipped)
+  claim @on_time == old @on_time + marked(outcome.stops, :on_time)
+  claim @early == old @early + marked(outcome.stops, :early)
+  claim @late == old @late + marked(outcome.stops, :late)
+
   match outcome.status {
     :completed => @completed += 1
     :partial => @partial += 1

@@ -71,10 +71,24 @@ spec fn missed(has_doubt: Bool) -> Mark {
   if has_doubt { :not_seen } else { :skipped }
 }
 
+// A time that nobody heard is held neither for the boat nor against it.
+spec fn is_judged_by(stop: StopOutcome, timing: Timing?, is_arrival: Bool) -> Bool {
+  if timing is some(known) and known.unheard_since is none {
+    delay = known.at - stop.planned.due
+    stop.delay == delay
+      and stop.mark
+        == if delay > 5m { :late } else if delay >= -1m or is_arrival { :on_time } else { :early }
+  } else {
+    stop.delay is none and stop.mark is :untimed
+  }
+}
+
 pub fn of_run(sailing: Sailing, run: Run, logbook: Logbook, now: Moment) -> Outcome {
   require run.last().stop < sailing.stops.size and run.last().call < logbook.calls.size
 
+  claim result.sailing == sailing and result.vessel == run.mmsi
   claim result.stops.size == sailing.stops.size
+  claim every at, planned in sailing.stops { result.stops[at].planned == planned }
 
   // **Skipping.** A stop with no call is skipped exactly if nothing on that part of the way puts it
   // in doubt: before the first stop that was served, between two, or after the last.
@@ -100,11 +114,21 @@ pub fn of_run(sailing: Sailing, run: Run, logbook: Logbook, now: Moment) -> Outc
       }
   }
 
-  // A stop that was served is never shown as missed.
-  claim every visit in run.visits {
-    result.stops[visit.stop].call == logbook.calls[visit.call]
-      and result.stops[visit.stop].mark is :on_time | :early | :late | :untimed
+  // **Delays.** A stop that was served is judged by its call's departure, or where the run has
+  // ended, by its arrival.
+  claim every index, visit in run.visits {
+    (stop, call) = (result.stops[visit.stop], logbook.calls[visit.call])
+    is_end = index == run.visits.size - 1 and not run.is_open
+    stop.call == call
+      and is_judged_by(stop, if is_end { call.arrived } else { call.departed }, is_end)
   }
+
+  claim every stop in result.stops {
+    if stop.call is none { stop.delay is none }
+  }
+
+  claim (result.status is :completed)
+    == (run.visits[0].stop == 0 and run.last().stop == sailing.stops.size - 1)
 
   is_over = now > runs.deadline(sailing)
   stops = List.filled_by(sailing.stops.size, at => {
