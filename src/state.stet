@@ -6,7 +6,8 @@ import ./calls { Call, Logbook }
 import ./fleet { Mmsi }
 import ./hearings { Hearings, Verdict }
 import ./piers { Pier }
-import ./track { Track }
+import ./geo { Fix }
+import ./track { News, Track }
 
 data Vessel { hearings: Hearings, track: Track }
 
@@ -41,6 +42,17 @@ fn State.vessel(self, mmsi: Mmsi) -> Vessel {
 
 pub fn State.track(self, mmsi: Mmsi) -> Track { @vessel(mmsi).track }
 
+// These two are for the claims below, which can't make a call that edits its argument.
+fn admitted(take hearings: Hearings, report: Report) -> (Hearings, Verdict) {
+  verdict = hearings.admit(report.fix.at, report.fingerprint)
+  (hearings, verdict)
+}
+
+fn advanced(take track: Track, fix: Fix, piers: [Pier]) -> (Track, News) {
+  news = track.advance(fix, piers)
+  (track, news)
+}
+
 // This is the only way to move a vessel.
 pub fn State.hear(edit self, report: Report, piers: [Pier]) -> Verdict {
   claim before Track.advance(_, _, _) { Hearings.admit returned :counted }
@@ -51,6 +63,32 @@ pub fn State.hear(edit self, report: Report, piers: [Pier]) -> Verdict {
   }
 
   claim if result is not :counted { identical(self, old self) }
+
+  // The verdict comes from what was saved for this vessel, and what a counted report does to it is
+  // saved in turn.
+  claim result == admitted((old self).vessel(report.mmsi).hearings, report).1
+  claim if result is :counted {
+    was = (old self).vessel(report.mmsi)
+    @vessel(report.mmsi).hearings == admitted(was.hearings, report).0
+      and @track(report.mmsi) == advanced(was.track, report.fix, piers).0
+  }
+
+  claim @vessels.differs_only_at(old @vessels, report.mmsi)
+
+  // Its arrival and its departure are logged, and no other call is touched.
+  claim if result is :counted {
+    news = advanced((old self).track(report.mmsi), report.fix, piers).1
+    every key: (Mmsi, Moment) {
+      @calls.row(key)
+        == if news.arrival is some(call) and key == (report.mmsi, call.arrived.at) {
+          call
+        } else if news.departure is some(call) and key == (report.mmsi, call.arrived.at) {
+          call
+        } else {
+          (old @calls).row(key)
+        }
+    }
+  }
 
   var vessel = @vessel(report.mmsi)
   verdict = vessel.hearings.admit(report.fix.at, report.fingerprint)
