@@ -5,3 +5,4 @@ limits src/main.stet
   may listen on $--listen, $--ais
   may read $--config, $BACKUP_SENT
   may edit $--data
+  nobody may use saved_state.Tx.skip_proof

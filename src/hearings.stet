@@ -28,6 +28,8 @@ pub Hearings is store.Row
 
 pub fn Hearings.new() -> Hearings { Hearings {} }
 
+pub spec fn Hearings.latest(self) -> Moment? { @recent.last()?.at }
+
 // A copy that's heard promptly, or is tagged, has the same time as the first. One that was held up
 // on its way is dated to a later minute, so it has to be known by its fingerprint.
 fn Broadcast.is_same(self, at: Moment, fingerprint: u64) -> Bool {

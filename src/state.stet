@@ -1,12 +1,14 @@
 // The saved data.
+part validity
+
 import server/saved_state
 import server/store
 import ./ais { Report }
 import ./calls { Call, Logbook }
 import ./fleet { Mmsi }
+import ./geo { Fix }
 import ./hearings { Hearings, Verdict }
 import ./piers { Pier }
-import ./geo { Fix }
 import ./track { News, Track }
 
 data Vessel { hearings: Hearings, track: Track }
@@ -33,6 +35,12 @@ pub State is saved_state.Stored {
     })
 
     tx.guard_rule("a logged call changes only by gaining its departure", only_departures)
+
+    // No change ever trips that guard, which would cost a whole batch of reports.
+    if not tx.skips_proof {
+      proved require if before.is_valid() { after.is_valid() }
+      proved require if before.is_valid() { only_departures }
+    }
   }
 }
 
@@ -90,14 +98,34 @@ pub fn State.hear(edit self, report: Report, piers: [Pier]) -> Verdict {
     }
   }
 
+  claim if (old self).is_valid() { @is_valid() and @keeps_calls_of(old self) }
+
   var vessel = @vessel(report.mmsi)
   verdict = vessel.hearings.admit(report.fix.at, report.fingerprint)
   if verdict is not :counted { return verdict }
   news = vessel.track.advance(report.fix, piers)
   if news.departure is some(call) { @calls.put((report.mmsi, call.arrived.at), call) }
-  if news.arrival is some(call) { @calls.insert((report.mmsi, call.arrived.at), call) }
+  if news.arrival is some(call) {
+    // Otherwise `insert` would panic.
+    prove if (old self).is_valid() { @calls.row((report.mmsi, call.arrived.at)) is none }
+    @calls.insert((report.mmsi, call.arrived.at), call)
+  }
+
   @vessels.put(report.mmsi, vessel)
   verdict
+}
+
+pub fn State.hear_all(edit self, reports: [Report], piers: [Pier]) -> List<Verdict> {
+  claim if (old self).is_valid() { @is_valid() and @keeps_calls_of(old self) }
+
+  var verdicts = List<Verdict>()
+  for report in reports {
+    invariant if (old self).is_valid() { @is_valid() and @keeps_calls_of(old self) }
+
+    verdicts.push(@hear(report, piers))
+  }
+
+  verdicts
 }
 
 // Returns the calls that began in this period, and each vessel's last one before it, which may have

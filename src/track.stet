@@ -100,6 +100,25 @@ spec fn is_slow_at(name: Name, fix: Fix, all_piers: [Pier]) -> Bool {
     and pier.name == name
 }
 
+// The times that it holds follow one another: arrival, casting off, the next stop, the last report.
+pub spec fn Track.is_in_order(self) -> Bool {
+  last = @latest else return @berth is none and @stop is none
+  if @stop is some(stop) and stop.began.at > last.at { return false }
+  berth = @berth else return true
+  berth.call.departed is none
+    and berth.call.arrived.at <= last.at
+    and if berth.cast_off is some(left) {
+      berth.call.arrived.at < left.at <= (@stop?.began.at else last.at)
+    } else {
+      @stop is none
+    }
+}
+
+// Whether this is no later than the arrival of the call in progress, or of any call to come.
+pub spec fn Track.is_past(self, at: Moment) -> Bool {
+  @latest is some(last) and at <= (@berth?.call.arrived.at else @stop?.began.at else last.at)
+}
+
 // Takes the vessel's next report, which has to be later than the one before.
 pub fn Track.advance(edit self, fix: Fix, all_piers: [Pier]) -> News {
   claim @latest == fix
@@ -221,6 +240,17 @@ pub fn Track.advance(edit self, fix: Fix, all_piers: [Pier]) -> News {
 
   claim if result.arrival is not none {
     @slowed_at.is_empty() and @strayed_to.is_empty() and not @went_unheard
+  }
+
+  // **Order.** A vessel never departs before it has arrived, or arrives before it has departed.
+  claim if (old self).is_in_order() and (old @latest is not some(last) or last.at < fix.at) {
+    @is_in_order()
+      and every at: Moment {
+        if (old self).is_past(at) { @is_past(at) }
+      }
+      and if result.departure is some(call) {
+        call.departed is some(left) and call.arrived.at < left.at and @is_past(left.at)
+      }
   }
 
   timing = timing_of(fix, @latest)
