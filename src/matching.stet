@@ -2,7 +2,7 @@
 // of what's left, and so on.
 import ./calls { Logbook }
 import ./credits { Credits, Run }
-import ./fleet { Mmsi }
+import ./fleet { Mmsi, Name }
 import ./runs
 import ./timetable { Sailing }
 
@@ -15,6 +15,7 @@ type Matcher {
   sailings: [Sailing],
   logbooks: [Logbook],
   now: Moment,
+  callers: Map<Name, List<Size>>,  // The logbooks that have a call at each pier.
   credits: Credits = Credits.new(),
 
   // Each vessel's best runs of the sailings that it's rostered for.
@@ -22,7 +23,7 @@ type Matcher {
 }
 
 pub fn assign(sailings: [Sailing], logbooks: [Logbook], now: Moment) -> Credits {
-  var matcher = Matcher { sailings, logbooks, now }
+  var matcher = Matcher { sailings, logbooks, now, callers: callers_by_pier(logbooks) }
   for at, sailing in sailings {
     logbook = logbooks.first_where(each => each.mmsi == sailing.rostered) else continue
     own = matcher.best_by(logbook, at) else continue
@@ -42,8 +43,25 @@ pub fn assign(sailings: [Sailing], logbooks: [Logbook], now: Moment) -> Credits 
   matcher.credits
 }
 
+fn callers_by_pier(logbooks: [Logbook]) -> Map<Name, List<Size>> {
+  var callers = Map<Name, List<Size>>()
+  for at, logbook in logbooks {
+    for call in logbook.calls {
+      edit at_pier = callers.get_or_insert(call.pier, [])
+      if at_pier.last() != at { at_pier.push(at) }
+    }
+  }
+
+  callers
+}
+
+// Only a vessel that called at one of the sailing's piers can have run it. Ties go to the first.
 fn Matcher.best(self, at: Size) -> Candidate? {
-  @logbooks.filter_map(logbook => @best_by(logbook, at)).min_by(candidate => candidate.cost)
+  var tried = List<Size>()
+  for stop in @sailings[at].stops { tried.extend(@callers.get(stop.pier) else continue) }
+  tried.sort()
+  tried.dedup()
+  tried.filter_map(each => @best_by(@logbooks[each], at)).min_by(candidate => candidate.cost)
 }
 
 fn Matcher.best_by(self, logbook: Logbook, at: Size) -> Candidate? {

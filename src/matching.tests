@@ -23,6 +23,11 @@ test "a spare boat covers for one that stays at the pier" {
     == ["2: [0, 1]"]
 }
 
+test "a spare that joins partway is found, and a tie between spares goes to the first" {
+  spares = [logbook(2, "x:-5:0 y:9"), logbook(3, "b:5:10 c:20"), logbook(4, "a:-5:0 b:10")]
+  expect matched([sailing(1, "a:0 b:10 c:20")], spares) == ["3: [0, 1]"]
+}
+
 test "a late boat keeps its sailing, unless another fits over ten minutes better" {
   spare = logbook(2, "a:-5:0 b:10")
   expect matched([sailing(1, "a:0 b:10")], [logbook(1, "a:-5:9 b:19"), spare]) == ["1: [0, 1]"]
