@@ -27,6 +27,10 @@ pub fn Call.may_follow_call_at(self, pier: Name) -> Bool {
   @follows_silence or @slowed_at.has(pier)
 }
 
+// A vessel's passage from one call to the next. It's known by when the first of them began, which
+// is the same in any logbook that has it.
+pub data Trip { mmsi: Mmsi, from_call: Moment }
+
 // Some of a vessel's calls, in order and with none left out between them.
 pub data Logbook {
   mmsi: Mmsi,

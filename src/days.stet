@@ -1,23 +1,20 @@
 // Sets one day's calls beside its timetable. This is worked out afresh for each request, so that a
 // correction to the timetable also corrects the figures.
 import time
-import ./calls { Call, Logbook }
-import ./credits { Credits }
+import ./calls { Call, Logbook, Trip }
 import ./fleet { Mmsi, Name }
 import ./istanbul
 import ./matching
 import ./outcomes { Outcome }
 import ./runs
 import ./setup { Setup }
-import ./timetable { Sailing }
+import ./timetable
 
-// A call, with the sailings that the vessel came and went on.
-pub data MatchedCall { mmsi: Mmsi, call: Call, arrived_on: Name?, departed_on: Name? }
+// How a day's sailings went, by that day's own matching. The only way to read one is to settle it.
+pub type Draft { day: time.Date, now: Moment, sailings: List<Outcome> }
 
-pub data DayReport { day: time.Date, sailings: List<Outcome>, calls: List<MatchedCall> }
-
-// The period whose calls `report` needs. The days on either side are matched too, or a trip near
-// midnight could be credited to a sailing on each.
+// The period whose calls `draft` needs. The days on either side are matched too, so that a trip
+// near midnight goes to the sailing that it fits best.
 pub fn period(day: time.Date) -> (Moment, Moment) {
   midnight = istanbul.midnight(day)
   (
@@ -26,7 +23,7 @@ pub fn period(day: time.Date) -> (Moment, Moment) {
   )
 }
 
-pub fn report(day: time.Date, setup: Setup, logbooks: [Logbook], now: Moment) -> DayReport {
+pub fn draft(day: time.Date, setup: Setup, logbooks: [Logbook], now: Moment) -> Draft {
   sailings =
     [-1, 0, 1].filter_map(offset => day.plus_days(offset)).flat_map(each => setup.sailings_on(each))
   credits = matching.assign(sailings, logbooks, now)
@@ -42,34 +39,53 @@ pub fn report(day: time.Date, setup: Setup, logbooks: [Logbook], now: Moment) ->
     }
   }
 
-  DayReport { day, sailings: judged, calls: matched_calls(day, sailings, logbooks, credits) }
+  Draft { day, now, sailings: judged }
 }
 
-// In order of arrival.
-fn matched_calls(
-  day: time.Date,
-  sailings: [Sailing],
-  logbooks: [Logbook],
-  credits: Credits,
-) -> List<MatchedCall> {
-  var arrivals = Map<(Mmsi, Int), Name>(), departures = Map<(Mmsi, Int), Name>()
-  for at, run in credits.runs {
-    for index, visit in run.visits {
-      if index > 0 { arrivals[(run.mmsi, visit.call)] = sailings[at].name }
-      if visit.call < run.end_trip() { departures[(run.mmsi, visit.call)] = sailings[at].name }
+// On a line that runs all night, each choice of a trip can force the next, so the matchings of two
+// days may disagree about one. The earlier day then keeps it.
+pub fn Draft.settle(self, day_before: Draft?) -> List<Outcome> {
+  require day_before?.day == @day.plus_days(-1)
+
+  earlier = day_before else return @sailings
+  taken = Set.of(earlier.sailings.flat_map(outcome => outcome.trips))
+  @sailings.map(outcome => {
+    if outcome.trips.any(trip => taken.has(trip)) {
+      outcomes.without_run(outcome.sailing, @now)
+    } else {
+      outcome
+    }
+  })
+}
+
+// A call, with the sailings that the vessel came and went on.
+pub data MatchedCall { mmsi: Mmsi, call: Call, arrived_on: Name?, departed_on: Name? }
+
+// Returns the day's calls in order of arrival. `settled` has the sailings of the days on either
+// side too, since a call may last overnight.
+pub fn matched_calls(day: time.Date, logbooks: [Logbook], settled: [Outcome]) -> List<MatchedCall> {
+  // Here a call is known by the trip that leaves it.
+  var arrivals = Map<Trip, Name>(), departures = Map<Trip, Name>()
+  for outcome in settled {
+    mmsi = outcome.vessel else continue
+    for index, call in outcome.stops.filter_map(stop => stop.call) {
+      onward = Trip { mmsi, from_call: call.arrived.at }
+      if index > 0 { arrivals[onward] = outcome.sailing.name }
+      if outcome.trips.has(onward) { departures[onward] = outcome.sailing.name }
     }
   }
 
   midnight = istanbul.midnight(day)
   var matched = List<MatchedCall>()
   for logbook in logbooks {
-    for at, call in logbook.calls {
+    for call in logbook.calls {
       if not call.overlaps(midnight, midnight + 24h) { continue }
+      onward = Trip { mmsi: logbook.mmsi, from_call: call.arrived.at }
       matched.push(MatchedCall {
         mmsi: logbook.mmsi,
         call,
-        arrived_on: arrivals.get((logbook.mmsi, at)),
-        departed_on: if call.departed is none { none } else { departures.get((logbook.mmsi, at)) },
+        arrived_on: arrivals.get(onward),
+        departed_on: if call.departed is none { none } else { departures.get(onward) },
       })
     }
   }

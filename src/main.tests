@@ -1,4 +1,5 @@
 // These tests run the real main on a simulated network, disk and clock.
+import json
 import tasks
 import time
 import server/scenarios {
@@ -332,6 +333,44 @@ test "a trip at midnight is credited to one day's sailing only" {
     forward_all("receiver", voyage(moda, [(kadikoy, -722, -719), (karakoy, -710, -709)]))
     expect ask("SAILINGS 2027-02-28")[5] == "N1 23:55:00 completed Moda - +6:00 +5:00 -"
     expect ask("SAILINGS 2027-03-01")[2] == "N2 00:05:00 not_seen - - - - -"
+  })
+}
+
+// The reports of a ferry that moors at a place, and is heard to leave at the given time.
+fn brief_stay(place: Position, leaves: Moment) -> List<Text> {
+  [(-30, 0, 0), (-10, 1, 0), (0, 1_500, 100), (30, 3_000, 100)].map(((second, northing, speed)) => {
+    position = Position { ..place, latitude: place.latitude + northing }
+    fix = Fix { at: leaves + 1s * second, position, speed }
+    transmitter.tagged(transmitter.sentence(moda, fix), fix.at)
+  })
+}
+
+test "a trip isn't credited on two days, even if their matchings differ all night" {
+  // Each trip is 48 minutes late for one hourly sailing, or 12 early for the next, and those fit
+  // equally well. So the trips all go one way or the other, depending on where a matching begins.
+  services = List.filled_by(24, hour => {
+    stops = [("Kadıköy", "00"), ("Karaköy", "20")].map(((pier, minute)) => {
+      json.object().put("pier", pier).put("time", "{hour.zero_pad(2)}:{minute}").finish()
+    })
+
+    "\{\"name\": \"H{hour}\", \"vessel\": \"Moda\", \"stops\": [{stops.join(",")}]}"
+  })
+
+  hourly = "{config_json.cut_text(`"timetable"`).0}\"timetable\": [{services.join(",")}]}"
+  with_config(hourly, () => {
+    for hour in 0..60 {
+      leaves = noon - 84h + 1h * hour + 48m  // From the start of 26 February.
+      forward_all("receiver", brief_stay(kadikoy, leaves) + brief_stay(karakoy, leaves + 20m))
+    }
+
+    expect ask("STOPS 2027-02-27 H23")[2] == "Kadıköy 23:00:00 <23:47:30 23:48:00 +48:00 late"
+    expect ask("STOPS 2027-02-28 H0")[2] == "Kadıköy 00:00:00 - - - not_seen"
+    expect ask("STOPS 2027-02-28 H1")[2] == "Kadıköy 01:00:00 <00:47:30 00:48:00 -12:00 early"
+
+    // CALLS and PUNCTUALITY agree with those, for each of the boat's 60 trips.
+    expect ask("CALLS 2027-02-27").last() == "Moda Kadıköy <23:47:30 23:48:00 - H23"
+    expect ask("CALLS 2027-02-28")[2] == "Moda Karaköy <00:07:30 00:08:00 H23 -"
+    expect ask("PUNCTUALITY 2027-02-26 2027-02-28")[5].starts_with("total 60 0 12 ")
   })
 }
 

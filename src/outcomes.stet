@@ -1,5 +1,5 @@
 // Says how a sailing went, stop by stop.
-import ./calls { Call, Logbook, Timing }
+import ./calls { Call, Logbook, Timing, Trip }
 import ./credits { Run }
 import ./fleet { Mmsi, Name }
 import ./runs
@@ -31,7 +31,13 @@ pub data StopOutcome {
   delay: Duration? = none,
 }
 
-pub data Outcome { sailing: Sailing, status: Status, vessel: Mmsi?, stops: List<StopOutcome> }
+pub data Outcome {
+  sailing: Sailing,
+  status: Status,
+  vessel: Mmsi?,
+  stops: List<StopOutcome>,
+  trips: List<Trip> = [],  // The ones that are credited to it.
+}
 
 pub fn Outcome.is_substituted(self) -> Bool { @vessel is some(mmsi) and mmsi != @sailing.rostered }
 
@@ -158,7 +164,12 @@ pub fn of_run(sailing: Sailing, run: Run, logbook: Logbook, now: Moment) -> Outc
     if run.visits[0].stop == 0 { :completed } else { :partial }
   }
 
-  Outcome { sailing, status, vessel: run.mmsi, stops }
+  trips = logbook.calls[run.first_trip()..run.end_trip()].map(call => Trip {
+    mmsi: run.mmsi,
+    from_call: call.arrived.at,
+  })
+
+  Outcome { sailing, status, vessel: run.mmsi, stops, trips }
 }
 
 // A stop is timed by its departure, except where the run ends.

@@ -1,7 +1,7 @@
 // The tables that managers read.
 import time
 import ./calls { Timing }
-import ./days { DayReport, MatchedCall }
+import ./days { MatchedCall }
 import ./figures { Figures }
 import ./fleet { Name }
 import ./geo
@@ -55,18 +55,18 @@ fn delay_text(delay: Duration?) -> Text {
   "{if seconds < 0 { "-" } else { "+" }}{seconds.abs() / 60}:{(seconds.abs() % 60).zero_pad(2)}"
 }
 
-pub fn calls_of(report: DayReport, setup: Setup) -> Text {
-  rows = report.calls.map(matched => {
+pub fn calls_of(day: time.Date, calls: [MatchedCall], setup: Setup) -> Text {
+  rows = calls.map(matched => {
     MatchedCall { mmsi, call, arrived_on, departed_on } = matched
-    times = "{timing_text(report.day, call.arrived)} {timing_text(report.day, call.departed)}"
+    times = "{timing_text(day, call.arrived)} {timing_text(day, call.departed)}"
     "{setup.vessel_name(mmsi)} {call.pier} {times} {or_dash(arrived_on)} {or_dash(departed_on)}"
   })
 
   listing("vessel pier arrived departed arrived_on departed_on", rows)
 }
 
-pub fn sailings_of(report: DayReport, setup: Setup) -> Text {
-  rows = report.sailings.map(outcome => {
+pub fn sailings_of(day: time.Date, sailings: [Outcome], setup: Setup) -> Text {
+  rows = sailings.map(outcome => {
     Outcome { sailing, status, stops, .. } = outcome
     vessel: Text = if outcome.vessel is some(mmsi) { setup.vessel_name(mmsi) } else { "-" }
     replaced: Text = if outcome.is_substituted() {
@@ -75,7 +75,7 @@ pub fn sailings_of(report: DayReport, setup: Setup) -> Text {
       "-"
     }
 
-    due = istanbul.time_on(report.day, sailing.stops[0].due)
+    due = istanbul.time_on(day, sailing.stops[0].due)
     delays = "{delay_text(stops[0].delay)} {delay_text(stops[stops.size - 1].delay)}"
     skipped = stops.filter(stop => stop.mark is :skipped).map(stop => stop.planned.pier)
     skipped_text: Text = if skipped.is_empty() { "-" } else { skipped.join(",") }
@@ -85,13 +85,13 @@ pub fn sailings_of(report: DayReport, setup: Setup) -> Text {
   listing("sailing due status vessel substitute_for departure_delay arrival_delay skipped", rows)
 }
 
-pub fn stops_of(report: DayReport, name: Str) -> Text {
-  outcome = report.sailings.first_where(each => each.sailing.name == name)
+pub fn stops_of(day: time.Date, sailings: [Outcome], name: Str) -> Text {
+  outcome = sailings.first_where(each => each.sailing.name == name)
     else return "ERR no such sailing on that day\n"
   rows = outcome.stops.map(stop => {
-    due = istanbul.time_on(report.day, stop.planned.due)
-    arrived = timing_text(report.day, stop.call?.arrived)
-    departed = timing_text(report.day, stop.call?.departed)
+    due = istanbul.time_on(day, stop.planned.due)
+    arrived = timing_text(day, stop.call?.arrived)
+    departed = timing_text(day, stop.call?.departed)
     "{stop.planned.pier} {due} {arrived} {departed} {delay_text(stop.delay)} {stop.mark.name}"
   })
 

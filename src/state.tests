@@ -1,9 +1,9 @@
 import ./ais
 import ./calls { Timing }
-import ./days { DayReport }
+import ./days
 import ./fleet
 import ./geo { Fix, Position }
-import ./outcomes
+import ./outcomes { Outcome }
 import ./setup { Setup }
 import ./sketch { day, noon }
 import ./timetable
@@ -109,8 +109,8 @@ fn setup_for(route: [Place]) -> Setup {
   }
 }
 
-// What managers are shown once the sailing is over.
-fn shown(reports: [Heard], setup: Setup) -> DayReport {
+// What managers are shown once the sailing is over, and the boat's calls.
+fn shown(reports: [Heard], setup: Setup) -> (Outcome, List<Call>) {
   var state = State {}
   for index, heard in reports {
     // It sways a little to the east, so that no report repeats the bits of another.
@@ -124,7 +124,10 @@ fn shown(reports: [Heard], setup: Setup) -> DayReport {
   }
 
   (from, until) = days.period(day)
-  days.report(day, setup, state.logbooks(from, until), noon + 12h)
+  logbooks = state.logbooks(from, until)
+  day_before = day.plus_days(-1).map(each => days.draft(each, setup, logbooks, noon + 12h))
+  sailings = days.draft(day, setup, logbooks, noon + 12h).settle(day_before)
+  (sailings[0], days.matched_calls(day, logbooks, sailings).map(each => each.call))
 }
 
 // When the boat left a call. If no departure is logged, that's its first report since it was last
@@ -163,13 +166,11 @@ fn has_gap(reports: [Heard], calls: [Call], from: Moment, until: Moment) -> Bool
 
 fn check_missed_stops(route: [Place], steps: [Step]) {
   reports = reports_of(steps)
-  report = shown(reports, setup_for(route))
-  sailings = report.sailings
-  calls = report.calls.map(each => each.call)
-  if sailings[0].vessel is none { return }
-  for at, stop in sailings[0].stops {
+  (outcome, calls) = shown(reports, setup_for(route))
+  if outcome.vessel is none { return }
+  for at, stop in outcome.stops {
     if stop.call is not none { continue }
-    (start, end) = ends_of_way(at, sailings[0].stops, calls)
+    (start, end) = ends_of_way(at, outcome.stops, calls)
     from = if start is some(call) { left(call, reports) else far_future } else { noon }
     until = end?.arrived.at else far_future
     was_slow_there = reports.any(heard => {
@@ -220,7 +221,7 @@ test "missed piers are marked rightly whichever four of a few steps follow a cal
 
 // The marks of a sailing from a to d, by way of b and c.
 fn marks(steps: [Step]) -> Text {
-  stops = shown(reports_of(steps), setup_for([:a, :b, :c, :d])).sailings[0].stops
+  stops = shown(reports_of(steps), setup_for([:a, :b, :c, :d])).0.stops
   stops.map(stop => if stop.call is none { stop.mark.name } else { "called" }).join(" ")
 }
 

@@ -6,8 +6,11 @@ import server/auth_throttle
 import server/config
 import server/listener
 import server/store
-import ./days { DayReport }
+import ./calls { Logbook }
+import ./days { Draft, MatchedCall }
 import ./figures { Figures }
+import ./istanbul
+import ./outcomes { Outcome }
 import ./protocol { Request }
 import ./replies
 import ./setup { Setup }
@@ -68,36 +71,68 @@ fn respond(request: Request, setup: Setup) -> Text {
   match request {
     :fleet => replies.positions(setup, database.state())
     :stats => replies.stats()
-    :calls(day) => replies.calls_of(report_on(day, setup), setup)
-    :sailings(day) => replies.sailings_of(report_on(day, setup), setup)
-    :stops(day, sailing) => replies.stops_of(report_on(day, setup), sailing)
+    :calls(day) => replies.calls_of(day, calls_on(day, setup), setup)
+    :sailings(day) => replies.sailings_of(day, sailings_in(day, day, setup), setup)
+    :stops(day, sailing) => replies.stops_of(day, sailings_in(day, day, setup), sailing)
     :punctuality(first, last) => replies.punctuality(figures_by_day(first, last, setup))
     :quit => "OK 0\n"
   }
 }
 
+fn calls_on(day: time.Date, setup: Setup) -> List<MatchedCall> {
+  midnight = istanbul.midnight(day)
+  logbooks = read_logbooks(midnight, midnight + 24h)
+  settled = sailings_in(day.plus_days(-1) else day, day.plus_days(1) else day, setup)
+  cores.compute(() => days.matched_calls(day, logbooks, settled)) else fail NoAnswer {}
+}
+
+fn sailings_in(first: time.Date, last: time.Date, setup: Setup) -> List<Outcome> {
+  var all = List<Outcome>()
+  settle_each_day(first, last, setup, (_, sailings) => all.extend(sailings))
+  all
+}
+
 fn figures_by_day(first: time.Date, last: time.Date, setup: Setup) -> List<(Text, Figures)> {
   var rows = List<(Text, Figures)>(), total = Figures {}
-  for day in first.through(last) {
+  settle_each_day(first, last, setup, (day, sailings) => {
     var figures = Figures {}
-    for outcome in report_on(day, setup).sailings {
+    for outcome in sailings {
       figures.add(outcome)
       total.add(outcome)
     }
 
     rows.push(("{day}", figures))
-  }
+  })
 
   rows.push(("total", total))
   rows
 }
 
+// Every command gets its sailings from here, so they all tell one story about a trip.
+fn settle_each_day(
+  first: time.Date,
+  last: time.Date,
+  setup: Setup,
+  visit: fn(time.Date, [Outcome]),
+) {
+  var day_before = first.plus_days(-1).map(day => draft_of(day, setup))
+  for day in first.through(last) {
+    draft = draft_of(day, setup)
+    visit(day, draft.settle(day_before))
+    day_before = draft
+  }
+}
+
 // The matching runs on another thread, so that datagrams are still received meanwhile.
-fn report_on(day: time.Date, setup: Setup) -> DayReport {
+fn draft_of(day: time.Date, setup: Setup) -> Draft {
   (from, until) = days.period(day)
   now = Clock.now()
-  logbooks = store.read_state(database.state(), state => state.logbooks(from, until))
-  cores.compute(() => days.report(day, setup, logbooks, now)) else fail NoAnswer {}
+  logbooks = read_logbooks(from, until)
+  cores.compute(() => days.draft(day, setup, logbooks, now)) else fail NoAnswer {}
+}
+
+fn read_logbooks(from: Moment, until: Moment) -> List<Logbook> {
+  store.read_state(database.state(), state => state.logbooks(from, until))
 }
 
 pub fn send_goodbye(socket: net.Conn, reason: listener.EndReason) {
