@@ -38,13 +38,17 @@ pub type Credits {
     every trip in run.first_trip()..run.end_trip() { @owners.get((run.mmsi, trip)) == sailing }
   }
 
+// Whether the run takes the vessel from this call to its next.
+spec fn Run.includes(self, trip: Int) -> Bool {
+  last = @visits[@visits.size - 1].call
+  @visits[0].call <= trip and (trip < last or (trip == last and @is_open))
+}
+
 pub proof fn no_trip_is_shared(credits: Credits, one: Int, another: Int, trip: Int) {
   require one != another
 
   claim if credits.runs.get(one) is some(a) and credits.runs.get(another) is some(b) {
-    not (a.mmsi == b.mmsi
-      and a.first_trip() <= trip < a.end_trip()
-      and b.first_trip() <= trip < b.end_trip())
+    not (a.mmsi == b.mmsi and a.includes(trip) and b.includes(trip))
   }
 }
 

@@ -42,10 +42,28 @@ pub fn draft(day: time.Date, setup: Setup, logbooks: [Logbook], now: Moment) -> 
   Draft { day, now, sailings: judged }
 }
 
+spec fn shares_a_trip(one: Outcome, others: [Outcome]) -> Bool {
+  any other in others {
+    any trip in one.trips { other.trips.has(trip) }
+  }
+}
+
 // On a line that runs all night, each choice of a trip can force the next, so the matchings of two
 // days may disagree about one. The earlier day then keeps it.
 pub fn Draft.settle(self, day_before: Draft?) -> List<Outcome> {
   require day_before?.day == @day.plus_days(-1)
+
+  // A sailing loses its run exactly if the day before has one of its trips.
+  claim result.size == @sailings.size
+  claim every at, drafted in @sailings {
+    if day_before is some(earlier) and shares_a_trip(drafted, earlier.sailings) {
+      result[at].sailing == drafted.sailing
+        and result[at].vessel is none
+        and result[at].trips.is_empty()
+    } else {
+      result[at] == drafted
+    }
+  }
 
   earlier = day_before else return @sailings
   taken = Set.of(earlier.sailings.flat_map(outcome => outcome.trips))
@@ -56,6 +74,15 @@ pub fn Draft.settle(self, day_before: Draft?) -> List<Outcome> {
       outcome
     }
   })
+}
+
+// **One sailing for each trip,** across the replies for one day and the next.
+pub proof fn no_trip_is_on_both_days(day_before: Draft?, first: Draft, second: Draft) {
+  require day_before?.day == first.day.plus_days(-1) and second.day.plus_days(-1) == first.day
+
+  claim every outcome in second.settle(first) {
+    not shares_a_trip(outcome, first.settle(day_before))
+  }
 }
 
 // A call, with the sailings that the vessel came and went on.

@@ -43,7 +43,8 @@ pub fn Outcome.is_substituted(self) -> Bool { @vessel is some(mmsi) and mmsi != 
 
 pub fn without_run(sailing: Sailing, now: Moment) -> Outcome {
   // No pier is skipped by a boat that nobody heard.
-  claim every stop in result.stops { stop.mark is :not_seen | :pending }
+  claim every stop in result.stops { stop.mark is :not_seen | :pending and stop.call is none }
+  claim result.sailing == sailing and result.vessel is none and result.trips.is_empty()
 
   is_over = now > runs.deadline(sailing)
   stops = sailing.stops.map(planned => StopOutcome {
@@ -131,6 +132,12 @@ pub fn of_run(sailing: Sailing, run: Run, logbook: Logbook, now: Moment) -> Outc
 
   claim every stop in result.stops {
     if stop.call is none { stop.delay is none }
+  }
+
+  // Its trips leave from each call of the run but the last, and from that too while it's open.
+  claim result.trips.size == run.last().call - run.visits[0].call + if run.is_open { 1 } else { 0 }
+  claim every index, trip in result.trips {
+    trip.mmsi == run.mmsi and trip.from_call == logbook.calls[run.visits[0].call + index].arrived.at
   }
 
   claim (result.status is :completed)
