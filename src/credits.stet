@@ -61,6 +61,9 @@ pub fn Credits.grant(edit self, sailing: Int, run: Run) -> Bool {
   claim result
     == every trip in run.first_trip()..run.end_trip() { not (old self).is_taken(run.mmsi, trip) }
   claim if result { @runs.get(sailing) == run } else { identical(self, old self) }
+  claim every other: Int {
+    other == sailing or @runs.get(other) == (old @runs).get(other)
+  }
 
   (first, end) = (run.first_trip(), run.end_trip())
   for trip in first..end {

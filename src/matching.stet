@@ -22,7 +22,21 @@ type Matcher {
   own_runs: Map<Mmsi, List<Candidate>> = Map(),
 }
 
+spec fn is_possible(
+  at: Int,
+  run: Run,
+  sailings: [Sailing],
+  logbooks: [Logbook],
+  now: Moment,
+) -> Bool {
+  0 <= at < sailings.size
+    and any logbook in logbooks { runs.could_be(run, sailings[at], logbook, now) }
+}
+
 pub fn assign(sailings: [Sailing], logbooks: [Logbook], now: Moment) -> Credits {
+  // A sailing is credited only with calls at its own piers, within the limits on its times.
+  claim every at, run in result.runs { is_possible(at, run, sailings, logbooks, now) }
+
   var matcher = Matcher { sailings, logbooks, now, callers: callers_by_pier(logbooks) }
   for at, sailing in sailings {
     logbook = logbooks.first_where(each => each.mmsi == sailing.rostered) else continue
@@ -32,10 +46,22 @@ pub fn assign(sailings: [Sailing], logbooks: [Logbook], now: Moment) -> Credits 
 
   var waiting = Heap<Candidate>()
   for at in 0..sailings.size {
+    invariant every each in waiting.items() {
+      is_possible(each.sailing, each.run, sailings, logbooks, now)
+    }
+
     if matcher.best(at) is some(candidate) { waiting.push(candidate, is_likelier) }
   }
 
   while waiting.pop(is_likelier) is some(candidate) {
+    invariant every each in waiting.items() {
+      is_possible(each.sailing, each.run, sailings, logbooks, now)
+    }
+
+    invariant every at, run in matcher.credits.runs {
+      is_possible(at, run, sailings, logbooks, now)
+    }
+
     if matcher.credits.grant(candidate.sailing, candidate.run) { continue }
     if matcher.best(candidate.sailing) is some(next) { waiting.push(next, is_likelier) }
   }
@@ -57,6 +83,10 @@ fn callers_by_pier(logbooks: [Logbook]) -> Map<Name, List<Size>> {
 
 // Only a vessel that called at one of the sailing's piers can have run it. Ties go to the first.
 fn Matcher.best(self, at: Size) -> Candidate? {
+  claim if result is some(best) {
+    is_possible(best.sailing, best.run, @sailings, @logbooks, @now)
+  }
+
   var tried = List<Size>()
   for stop in @sailings[at].stops { tried.extend(@callers.get(stop.pier) else continue) }
   tried.sort()
@@ -65,6 +95,12 @@ fn Matcher.best(self, at: Size) -> Candidate? {
 }
 
 fn Matcher.best_by(self, logbook: Logbook, at: Size) -> Candidate? {
+  claim if result is some(best) {
+    best.sailing == at
+      and at < @sailings.size
+      and runs.could_be(best.run, @sailings[at], logbook, @now)
+  }
+
   sailing = @sailings[at]
   candidates = runs.find(sailing, logbook, @credits, @now).map(run => {
     cost = runs.cost(run, sailing, logbook)

@@ -18,14 +18,52 @@ pub fn deadline(sailing: Sailing) -> Moment {
   sailing.stops[sailing.stops.size - 1].due + max_drift
 }
 
+spec fn leaves_in_time(call: Call, stop: PlannedStop) -> Bool {
+  call.pier == stop.pier
+    and call.departed is some(left)
+    and left.at >= stop.due - 15m
+    and (left.unheard_since else left.at) <= stop.due + 60m
+}
+
+spec fn arrives_in_time(call: Call, stop: PlannedStop) -> Bool {
+  call.pier == stop.pier and stop.due - 2h <= call.arrived.at <= stop.due + 2h
+}
+
+spec fn keeps_to(visits: [Visit], stops: [PlannedStop], calls: [Call]) -> Bool {
+  every index, visit in visits {
+    visit.stop < stops.size
+      and visit.call < calls.size
+      and if index == 0 {
+        leaves_in_time(calls[visit.call], stops[visit.stop])
+      } else {
+        arrives_in_time(calls[visit.call], stops[visit.stop])
+      }
+  }
+}
+
+// The boat called at two of the sailing's piers, or has just left the first.
+pub spec fn could_be(run: Run, sailing: Sailing, logbook: Logbook, now: Moment) -> Bool {
+  run.mmsi == logbook.mmsi
+    and keeps_to(run.visits, sailing.stops, logbook.calls)
+    and (run.visits.size >= 2 or (run.is_open and run.visits[0].stop == 0))
+    and if run.is_open {
+      now <= sailing.stops[sailing.stops.size - 1].due + 2h
+        and run.visits[run.visits.size - 1].call == logbook.calls.size - 1
+    }
+}
+
 // Each run is as long as it can be, and uses no trip that's credited to another sailing.
 pub fn find(sailing: Sailing, logbook: Logbook, credits: Credits, now: Moment) -> List<Run> {
+  claim every run in result { could_be(run, sailing, logbook, now) }
+
   earliest = sailing.stops[0].due - max_early_start
   latest = sailing.stops[sailing.stops.size - 2].due + max_late_start
   var found = List<Run>()
   var start =
     logbook.calls.partition_point(call => call.departed is some(left) and left.at < earliest)
   while logbook.calls.get(start) is some(call) and call.arrived.at <= latest {
+    invariant every run in found { could_be(run, sailing, logbook, now) }
+
     if run_from(start, sailing, logbook, credits, now) is some(run) {
       start = max(run.last().call, start + 1)
       found.push(run)
@@ -44,11 +82,15 @@ fn run_from(
   credits: Credits,
   now: Moment,
 ) -> Run? {
+  claim if result is some(run) { could_be(run, sailing, logbook, now) }
+
   Logbook { mmsi, calls, .. } = logbook
   stops = sailing.stops
   var last = Visit { stop: try stop_left(stops, calls[start]), call: start }
   var visits: List<Visit> = [last]
   for at in start + 1..calls.size {
+    invariant visits.last() == last and keeps_to(visits, stops, calls)
+
     call = calls[at]
     if last.stop == stops.size - 1 or credits.is_taken(mmsi, at - 1) { break }
     if call.arrived.at > deadline(sailing) { break }
@@ -72,9 +114,13 @@ fn run_from(
 
 // Returns the stop that this call's departure could be. A route may come to one pier twice.
 fn stop_left(stops: [PlannedStop], call: Call) -> Size? {
+  claim if result is some(at) { at < stops.size and leaves_in_time(call, stops[at]) }
+
   left = try call.departed
   var best: Size? = none
   for at, stop in stops[..stops.size - 1] {
+    invariant if best is some(other) { other < stops.size and leaves_in_time(call, stops[other]) }
+
     fits = stop.pier == call.pier
       and left.at >= stop.due - max_early_start
       and (left.unheard_since else left.at) <= stop.due + max_late_start
