@@ -288,6 +288,14 @@ test "a call that lasts overnight is listed on both days" {
   })
 }
 
+test "a call that lasts overnight shows the next day's sailing on both days" {
+  with_server(() => {
+    forward_all("receiver", voyage(suadiye, [(kadikoy, -722, -715), (karakoy, -705, -704)]))
+    expect ask("CALLS 2027-02-28")[2..] == ["Suadiye Kadıköy <23:58:00 2027-03-01T00:05:00 - N2"]
+    expect ask("CALLS 2027-03-01")[2] == "Suadiye Kadıköy <2027-02-28T23:58:00 00:05:00 - N2"
+  })
+}
+
 test "a mistake in a command leaves the connection open" {
   with_server(() => {
     expect ask("CALLS\r\nCALLS 2027-02-30")

@@ -31,6 +31,33 @@ test "a call may be logged, and then gain its departure, and nothing else" {
   expect not is_allowed(finished, Call { ..finished, departed: moored.arrived })
 }
 
+type Boat = Int where 1 <= it <= 3
+type Minute = Int where 0 <= it <= 9
+
+test "a logbook has its vessel's calls in the period, and the last one before it" (
+  logged: List<(Boat, Minute)>,
+  first: Minute,
+  length: Minute,
+) {
+  var state = State {}
+  for (mmsi, minute) in logged {
+    call = Call { pier: "p{mmsi}", arrived: Timing { at: noon + 1m * minute } }
+    state.calls.put((mmsi, call.arrived.at), call)
+    state.vessels.put(mmsi, state.vessel(mmsi))
+  }
+
+  logbooks = state.logbooks(noon + 1m * first, noon + 1m * (first + length))
+  expect logbooks.map(each => each.mmsi)
+    == [1, 2, 3].filter(mmsi => logged.any(row => row.0 == mmsi))
+  for logbook in logbooks {
+    own = List.filled_by(10, minute => minute).filter(minute => logged.has((logbook.mmsi, minute)))
+    last_before = own.last_where(minute => minute < first)
+    wanted = own.filter(minute => minute == last_before or first <= minute < first + length)
+    expect logbook.calls.map(call => "{call.pier} {(call.arrived.at - noon).seconds() / 60}")
+      == wanted.map(minute => "p{logbook.mmsi} {minute}")
+  }
+}
+
 // The rest of this file draws a boat's day, report by report, and checks the marks of the stops
 // that it missed against those reports.
 

@@ -1,0 +1,119 @@
+import ./fleet
+import ./sketch { day, logbook, noon }
+import ./timetable { Service, ServiceTime, Stop }
+
+// A daily sailing of vessel 1 or 2. Its times are minutes after midnight.
+fn service(name: Str, vessel: Mmsi, route: [(Str, Int)]) -> Service {
+  stops = route.map(((pier, minutes)) => Stop { pier, time: ServiceTime { minutes } })
+  Service { name, vessel: "boat{vessel}", stops }
+}
+
+fn setup_of(services: [Service]) -> Setup {
+  vessels = [1, 2].map(mmsi => fleet.Vessel { name: "boat{mmsi}", mmsi })
+  Setup { receivers: [], vessels, piers: [], timetable: services }
+}
+
+fn day_at(offset: Int) -> time.Date { day.plus_days(offset) else panic("it's near 2027") }
+
+// Each draft sees only the calls of its own period, as it does in the server.
+fn draft_on(offset: Int, setup: Setup, logbooks: [Logbook]) -> Draft {
+  (from, until) = period(day_at(offset))
+  seen = logbooks.map(whole => {
+    first = max(whole.calls.count(call => call.arrived.at < from) - 1, 0)
+    Logbook { ..whole, calls: whole.calls[first..].filter(call => call.arrived.at < until) }
+  })
+
+  draft(day_at(offset), setup, seen, noon + 1_000h)
+}
+
+fn settled_on(offset: Int, setup: Setup, logbooks: [Logbook]) -> List<Outcome> {
+  draft_on(offset, setup, logbooks).settle(draft_on(offset - 1, setup, logbooks))
+}
+
+fn statuses(offset: Int, services: [Service], calls: Str) -> Text {
+  settled = settled_on(offset, setup_of(services), [logbook(1, calls)])
+  settled.map(outcome => "{outcome.sailing.name} {outcome.status.name}").join(", ")
+}
+
+test "a trip near midnight goes to the sailing that it fits best, on either day" {
+  services = [
+    service("first", 1, [("a", 5), ("b", 15)]),
+    service("last", 1, [("a", 1_435), ("b", 1_445)]),
+  ]
+  expect statuses(0, services, "a:700:716 b:726") == "first not_seen, last completed"
+  expect statuses(1, services, "a:700:716 b:726") == "first not_seen, last not_seen"
+  expect statuses(0, services, "a:700:725 b:735") == "first not_seen, last not_seen"
+  expect statuses(1, services, "a:700:725 b:735") == "first completed, last not_seen"
+}
+
+test "the day's latest sailing may end two hours late" {
+  services = [service("night", 1, [("a", 29 * 60), ("b", 29 * 60 + 59)])]
+  expect statuses(0, services, "a:1000:1020 b:1199") == "night completed"
+}
+
+fn listed(logbooks: [Logbook], settled: [Outcome] = []) -> List<Text> {
+  matched_calls(day, logbooks, settled)
+    .map(each => "{each.call.pier} {each.arrived_on else "-"} {each.departed_on else "-"}")
+}
+
+test "a day lists the calls that fall in it, in order of arrival" {
+  expect listed([logbook(1, "a:-800:-721 b:-720:0 d:719:730"), logbook(2, "c:5:6 e:720")])
+    == ["b - -", "c - -", "d - -"]
+  expect listed([logbook(1, "a:-5000"), logbook(2, "b:-800:-720")]) == ["a - -", "b - -"]
+}
+
+test "a boat that's still at a pier hasn't departed on its sailing" {
+  setup = setup_of([service("s", 1, [("a", 720), ("b", 730), ("c", 740)])])
+  logbooks = [logbook(1, "a:-5:0 b:9")]
+  settled = draft(day, setup, logbooks, noon + 10m).settle(draft_on(-1, setup, logbooks))
+  expect listed(logbooks, settled) == ["a - s", "b s -"]
+}
+
+type Lateness = Int where 44 <= it <= 50  // At 48 minutes, it fits the next sailing just as well.
+type Hour = Int where 0 <= it < 96
+
+// A boat's hourly round trips, from some hour until the end of the fourth day.
+data Duty { first_hour: Hour, lateness: Lateness, missed: List<Hour> }
+
+fn logbook_of(mmsi: Mmsi, duty: Duty) -> Logbook {
+  hours = List
+    .filled_by(96, hour => hour)
+    .filter(hour => hour >= duty.first_hour and not duty.missed.has(hour))
+  calls = hours.map(hour => {
+    left = 60 * hour - 720 + duty.lateness
+    "a:{left - 5}:{left} b:{left + 20}:{left + 25}"
+  })
+
+  logbook(mmsi, calls.join(" "))
+}
+
+fn check_days(duties: [Duty], first_hour: Int) {
+  services = List.filled_by(24, at => {
+    leaves = 60 * (first_hour + at)
+    service("s{at}", 1, [("a", leaves), ("b", leaves + 20)])
+  })
+
+  logbooks = List.filled_by(duties.size, at => logbook_of(at + 1, duties[at]))
+  var departures = Set<(Mmsi, Moment)>()
+  for offset in -1..=4 {
+    for outcome in settled_on(offset, setup_of(services), logbooks) {
+      if outcome.vessel is some(mmsi) and outcome.stops[0].call?.departed is some(left) {
+        expect departures.add((mmsi, left.at))
+      }
+    }
+  }
+}
+
+test "on a line that never stops, no departure is credited twice, on whatever days" (
+  duties: [Duty; 2],
+  runs_past_midnight: Bool,
+) {
+  check_days(duties, first_hour: if runs_past_midnight { 6 } else { 0 })
+}
+
+test "nor is one when every trip fits two sailings equally well" {
+  check_days(
+    [Duty { first_hour: each(0, 10, 30), lateness: 48, missed: [] }],
+    first_hour: each(0, 6),
+  )
+}
