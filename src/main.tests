@@ -4,7 +4,7 @@ import tasks
 import time
 import server/scenarios {
   checkpoint, close, power_loss, send_sigterm, set_disk_fault, start, udp_connect_to, wait,
-  write_bytes, write_bytes_until,
+  write_bytes, write_bytes_until, write_file,
 }
 import ./geo { Fix, Position, Speed }
 import ./transmitter
@@ -110,6 +110,14 @@ test "a line that isn't a command closes the connection" {
   with_server(() => {
     reply = write_bytes("manager", "LOGIN {token}\nHELLO\nFLEET\n", 1s)
     expect reply.bytes() == "OK 0\nERR unknown command\n"
+    expect reply.is_closed()
+  })
+}
+
+test "a line that's too long is refused, and closes the connection" {
+  with_server(() => {
+    reply = write_bytes("manager", "LOGIN {token}\nFLEET{" ".repeat(1_024)}\nFLEET\n", 1s)
+    expect reply.bytes() == "OK 0\nERR line too long\n"
     expect reply.is_closed()
   })
 }
@@ -333,6 +341,28 @@ test "a sailing is running between its piers" {
     expect ask("SAILINGS 2027-03-01")[3] == "K1 11:30:00 running Moda - +0:00 - -"
     forward_all("receiver", lines[60..])
     expect ask("SAILINGS 2027-03-01")[3] == "K1 11:30:00 completed Moda - +0:00 +0:00 -"
+  })
+}
+
+test "a pier where a boat is still lying isn't listed as skipped" {
+  with_server(() => {
+    forward_all("receiver", voyage(moda, [(kadikoy, -32, -30), (haydarpasa, -26, -25)]))
+    expect ask("STOPS 2027-03-01 K1")[3] == "Haydarpaşa 11:35:00 11:34:00 - - untimed"
+    expect ask("SAILINGS 2027-03-01")[3] == "K1 11:30:00 running Moda - +0:00 - -"
+  })
+}
+
+test "a vessel's calls are kept when it leaves the fleet, or its pier is renamed" {
+  with_server(() => {
+    forward_all("receiver", crossing())
+    send_sigterm()
+    write_file(
+      "config.json",
+      config_json.replace("271000001", "271000003").replace("Karaköy", "Galata"),
+    )
+    start([])
+    expect ask("CALLS 2027-03-01")[2..]
+      == ["271000001 Kadıköy <11:30:00 11:32:00 - -", "271000001 Karaköy 11:40:00 - - -"]
   })
 }
 

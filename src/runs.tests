@@ -56,3 +56,20 @@ test "a run is open until its last stop or its deadline" {
   expect found(line, "a:-5:0 b:9", noon + 141m) == ["01-"]
   expect found(line, "a:-5:0 b:9:10 c:20", noon + 21m) == ["012"]
 }
+
+test "a boat may join a long sailing hours after it began" {
+  expect found("a:0 b:120 c:130", "b:170:180 c:190") == ["-01"]
+}
+
+fn minutes_of_cost(calls: Str, now: Moment = noon + 24h) -> Int {
+  (sailing, logbook) = (sketch.sailing(1, line), sketch.logbook(1, calls))
+  cost(find(sailing, logbook, Credits.new(), now)[0], sailing, logbook).seconds() / 60
+}
+
+test "a minute early costs four late, and a missed pier five, but not one that's still ahead" {
+  expect minutes_of_cost("a:-5:3 b:9:10 c:20") == 3
+  expect minutes_of_cost("a:-5:-3 b:9:10 c:20") == 12
+  expect minutes_of_cost("a:-5:0 c:20") == 5
+  expect minutes_of_cost("a:-5:0 b:9") == 5
+  expect minutes_of_cost("a:-5:0 b:9", noon + 10m) == 0
+}
