@@ -22,14 +22,14 @@ SPEC.md is a brief. These are the choices that the operator should confirm.
 Reports:
 - A report is dated by the second that it carries, within the 55 seconds before it was heard or the 5 after. So the server and any receiver that tags times need correct clocks. A tag from the future is ignored.
 - A report that's older than the vessel's latest is dropped as `late`. So a receiver's backlog helps only if nobody has heard the vessel since, and if the server's clock is set back, reports are dropped until it catches up.
-- A copy without a time tag that's held up for three minutes or more can't be told from a new broadcast.
+- A copy without a time tag that's held up for 2 minutes 55 seconds or more can't be told from a new broadcast.
 - A report without a speed or a measured position is ignored.
 - While the disk is full, up to 500,000 reports wait in memory. A crash loses those that are waiting.
 
 Calls:
 - An arrival is timed by the first stopped report, and a departure by the first report after the last stopped one at the pier.
 - A boat is unheard after a gap of over 90 seconds, or over 4 minutes if it was stopped.
-- A boat that goes silent at a pier, and is next heard at the same one, has made one call, and that silence puts no skipped pier in doubt. Until it's heard to leave, that call is listed on every day.
+- A boat that goes silent at a pier, and is next heard at the same one, has made one call. Until it's heard to leave, that call is listed on every day.
 - A boat that says it's stopped stays at its pier even if its position is at another, within a kilometre.
 - A change to the piers applies only to later calls and reports.
 
