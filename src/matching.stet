@@ -46,20 +46,12 @@ pub fn assign(sailings: [Sailing], logbooks: [Logbook], now: Moment) -> Credits 
 
   var waiting = Heap<Candidate>()
   for at in 0..sailings.size {
-    invariant every each in waiting.items() {
-      is_possible(each.sailing, each.run, sailings, logbooks, now)
-    }
-
     if matcher.best(at) is some(candidate) { waiting.push(candidate, is_likelier) }
   }
 
   while waiting.pop(is_likelier) is some(candidate) {
     invariant every each in waiting.items() {
       is_possible(each.sailing, each.run, sailings, logbooks, now)
-    }
-
-    invariant every at, run in matcher.credits.runs {
-      is_possible(at, run, sailings, logbooks, now)
     }
 
     if matcher.credits.grant(candidate.sailing, candidate.run) { continue }

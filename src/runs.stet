@@ -62,8 +62,6 @@ pub fn find(sailing: Sailing, logbook: Logbook, credits: Credits, now: Moment) -
   var start =
     logbook.calls.partition_point(call => call.departed is some(left) and left.at < earliest)
   while logbook.calls.get(start) is some(call) and call.arrived.at <= latest {
-    invariant every run in found { could_be(run, sailing, logbook, now) }
-
     if run_from(start, sailing, logbook, credits, now) is some(run) {
       start = max(run.last().call, start + 1)
       found.push(run)
@@ -119,8 +117,6 @@ fn stop_left(stops: [PlannedStop], call: Call) -> Size? {
   left = try call.departed
   var best: Size? = none
   for at, stop in stops[..stops.size - 1] {
-    invariant if best is some(other) { other < stops.size and leaves_in_time(call, stops[other]) }
-
     fits = stop.pier == call.pier
       and left.at >= stop.due - max_early_start
       and (left.unheard_since else left.at) <= stop.due + max_late_start

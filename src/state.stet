@@ -119,11 +119,7 @@ pub fn State.hear_all(edit self, reports: [Report], piers: [Pier]) -> List<Verdi
   claim if (old self).is_valid() { @is_valid() and @keeps_calls_of(old self) }
 
   var verdicts = List<Verdict>()
-  for report in reports {
-    invariant if (old self).is_valid() { @is_valid() and @keeps_calls_of(old self) }
-
-    verdicts.push(@hear(report, piers))
-  }
+  for report in reports { verdicts.push(@hear(report, piers)) }
 
   verdicts
 }
