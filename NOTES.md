@@ -39,6 +39,6 @@ Sailings:
 - A sailing has one boat, so one that changes boats partway is `partial`. Where it stops short, its last stop is timed by the arrival.
 - An extra call at a pier that's off the route doesn't spoil a sailing, and is listed with no sailing.
 - Slow reports that were counted by a build that didn't note them leave a pier `skipped`.
-- Each day is matched separately. If two days' matchings both take a trip, which needs a line that runs through the night, the earlier day's sailing keeps it and the other is `not_seen`.
+- Each day is matched separately. If two days' matchings both take a trip, which needs a line that runs day and night, the earlier day's sailing keeps it and the other is `not_seen`.
 - The matching may change while a sailing is running.
 - Istanbul's time is taken to be UTC+3 all year.

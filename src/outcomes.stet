@@ -130,8 +130,8 @@ pub fn of_run(sailing: Sailing, run: Run, logbook: Logbook, now: Moment) -> Outc
       and is_judged_by(stop, if is_end { call.arrived } else { call.departed }, is_end)
   }
 
-  claim every stop in result.stops {
-    if stop.call is none { stop.delay is none }
+  claim every at, stop in result.stops {
+    if not run.visits.any(visit => visit.stop == at) { stop.call is none and stop.delay is none }
   }
 
   // Its trips leave from each call of the run but the last, and from that too while it's open.
