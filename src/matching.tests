@@ -46,6 +46,13 @@ test "two boats that swap duties are each other's substitutes" {
   ) == ["2: [0, 1]", "1: [0, 1]"]
 }
 
+test "so are two that swap round trips from one pier" {
+  expect matched(
+    [sailing(1, "a:0 b:10 a:20"), sailing(2, "a:0 c:10 a:20")],
+    [logbook(1, "a:-5:0 c:9:10 a:20"), logbook(2, "a:-5:0 b:9:10 a:20")],
+  ) == ["2: [0, 1, 2]", "1: [0, 1, 2]"]
+}
+
 test "a shuttle that's late all day isn't taken to be early for the next sailing" {
   expect matched(
     [sailing(1, "a:0 b:8"), sailing(1, "a:20 b:28"), sailing(1, "a:40 b:48")],

@@ -1,9 +1,9 @@
 import ./matching
 import ./sketch { noon }
 
-// The status and then each stop's mark, for a boat that's rostered for a, b and c.
-fn outcome(calls: Str, now: Moment = noon + 24h) -> Text {
-  sailing = sketch.sailing(1, "a:0 b:10 c:20")
+// The status and then each stop's mark, for a boat that's rostered for the route.
+fn outcome(calls: Str, now: Moment = noon + 24h, route: Str = "a:0 b:10 c:20") -> Text {
+  sailing = sketch.sailing(1, route)
   logbook = sketch.logbook(1, calls)
   credits = matching.assign([sailing], [logbook], now)
   judged = if credits.runs.get(0) is some(run) {
@@ -51,4 +51,14 @@ test "nothing is held against a sailing while it can still happen" {
   expect outcome("a:-5", noon + 141m) == "not_seen: not_seen not_seen not_seen"
   expect outcome("a:-5:0", noon + 5m) == "running: on_time pending pending"
   expect outcome("a:-5:0 b:9", noon + 10m) == "running: on_time untimed pending"
+}
+
+const ring = "a:0 b:10 c:20 a:30"
+
+test "a boat that turns back hasn't completed a round trip" {
+  expect outcome("a:-5:0 a:{each(4, 30)}", route: ring)
+    == "not_seen: not_seen not_seen not_seen not_seen"
+  expect outcome("a:-5:0 a:4:12 b:21:22 c:31:32 a:42", route: ring)
+    == "completed: late late late late"
+  expect outcome("a:-5:0 b:9:10 a:20", route: ring) == "completed: on_time on_time skipped on_time"
 }
