@@ -41,11 +41,19 @@ spec fn keeps_to(visits: [Visit], stops: [PlannedStop], calls: [Call]) -> Bool {
   }
 }
 
-// The boat called at two of the sailing's piers, or has just left the first.
+spec fn is_at_two_piers(visits: [Visit], calls: [Call]) -> Bool {
+  any visit in visits { calls[visit.call].pier != calls[visits[0].call].pier }
+}
+
+spec fn has_just_set_out(run: Run) -> Bool {
+  run.is_open and run.visits.size == 1 and run.visits[0].stop == 0
+}
+
+// The boat called at two different piers of the sailing, or has just left the first.
 pub spec fn could_be(run: Run, sailing: Sailing, logbook: Logbook, now: Moment) -> Bool {
   run.mmsi == logbook.mmsi
     and keeps_to(run.visits, sailing.stops, logbook.calls)
-    and (run.visits.size >= 2 or (run.is_open and run.visits[0].stop == 0))
+    and (is_at_two_piers(run.visits, logbook.calls) or has_just_set_out(run))
     and if run.is_open {
       now <= sailing.stops[sailing.stops.size - 1].due + 2h
         and run.visits[run.visits.size - 1].call == logbook.calls.size - 1
