@@ -34,7 +34,7 @@ Calls:
 - A change to the piers applies only to later calls and reports.
 
 Sailings:
-- A boat can be matched to a sailing if it calls at two of its piers in order, or has just left the first. It has to leave from 15 minutes early to an hour late, and reach each later pier within two hours of its time.
+- A boat can be matched to a sailing if it calls at two different piers of it in order, or has just left the first. It has to leave from 15 minutes early to an hour late, and reach each later pier within two hours of its time.
 - Among the boats that could have run a sailing, the least delayed wins. A minute early counts as four late, and a missed pier as five.
 - A sailing has one boat, so one that changes boats partway is `partial`. Where it stops short, its last stop is timed by the arrival.
 - An extra call at a pier that's off the route doesn't spoil a sailing, and is listed with no sailing.

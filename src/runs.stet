@@ -113,9 +113,11 @@ fn run_from(
     and now <= deadline(sailing)
     and not credits.is_taken(mmsi, last.call)
 
-  // One call is enough only for a boat that has just set out.
-  if visits.size == 1 and not (is_open and last.stop == 0) { return none }
-  Run { mmsi, visits, is_open }
+  // One pier is enough only for a boat that has just set out. On a round trip, one that's back with
+  // no other stop served has turned back, or was on another line.
+  is_setting_out = is_open and visits.size == 1 and last.stop == 0
+  has_served_another = visits.any(visit => calls[visit.call].pier != calls[visits[0].call].pier)
+  if is_setting_out or has_served_another { Run { mmsi, visits, is_open } } else { none }
 }
 
 // Returns the stop that this call's departure could be. A route may come to one pier twice.
