@@ -62,3 +62,24 @@ test "a boat that turns back hasn't completed a round trip" {
     == "completed: late late late late"
   expect outcome("a:-5:0 b:9:10 a:20", route: ring) == "completed: on_time on_time skipped on_time"
 }
+
+const there_and_back = "a:0 b:10 c:20 b:30 a:40"
+
+test "a second try at mooring isn't taken for the route's return to that pier" {
+  expect outcome("a:-5:0 b:8:9 b:{each(12, 19)}:20 c:22:23 b:30:31 a:40", route: there_and_back)
+    == "completed: on_time on_time on_time on_time on_time"
+  expect outcome("a:-5:0 b:8:9 b:12", noon + 13m, there_and_back)
+    == "running: on_time on_time pending pending pending"
+
+  // These boats did pass c.
+  expect outcome("a:-5:0 b:9:10 b:27:30 a:40", route: there_and_back)
+    == "completed: on_time on_time skipped on_time on_time"
+  expect outcome("a:-5:0 b:9:10 b:27", route: "a:0 b:10 c:20 b:30")
+    == "completed: on_time on_time skipped on_time"
+}
+
+test "a late boat isn't taken to have joined where the route returns to its first pier" {
+  route = "a:0 b:10 a:20 c:30"
+  expect outcome("a:-5:18 b:27:28 a:37:38 c:48", route: route) == "completed: late late late late"
+  expect outcome("a:-5:20 c:30", route: route) == "partial: skipped skipped on_time on_time"
+}
