@@ -172,3 +172,50 @@ test "whatever the boats do, runs follow their routes and no departure is used t
     }
   }
 }
+
+type Lateness = Int where 0 <= it <= 60
+type Away = Int where 1 <= it <= 8
+
+// What a boat does on leaving a stop, before it goes on to the next.
+type Detour = straight | off_route | second_try(Away)
+
+// The calls of a boat that makes every stop, as `logbook` reads them.
+fn making_every_stop(stops: [PlannedStop], lateness: Lateness, detours: [Detour]) -> Text {
+  var calls = "", delay: Int = lateness
+  for at, stop in stops {
+    leaves = (stop.due - noon).seconds() / 60 + delay
+    call = " {stop.pier}:{leaves}:{leaves}"
+    match detours[at] {
+      :straight => calls += call
+      :off_route => calls += "{call} x:{leaves + 1}:{leaves + 1}"
+      :second_try(away) if at == 0 => calls += " {stop.pier}:-30:{leaves - away}{call}"
+      :second_try(away) => {
+        calls += "{call} {stop.pier}:{leaves + away}:{leaves + away}"
+        delay += away
+      }
+    }
+  }
+
+  calls
+}
+
+test "a boat that makes every stop is credited with them all, whatever its route and detours" (
+  steps: [(Place, Gap); 7],
+  lateness: Lateness,
+  drawn: [Detour; 7],
+) {
+  stops = stops_of(steps)
+  if stops.size < 2 { return }
+
+  // Where the route next comes to a pier as its last stop, only a quick second try can be told from
+  // the boat's having finished.
+  detours: List<Detour> = List.filled_by(stops.size, at => {
+    is_ending =
+      stops[at + 1..].find_where(stop => stop.pier == stops[at].pier) == stops.size - at - 2
+    if at > 0 and is_ending and drawn[at] is :second_try(_) { :second_try(1) } else { drawn[at] }
+  })
+
+  planned = Sailing { day: sketch.day, name: "s", rostered: 1, stops }
+  credits = assign([planned], [logbook(1, making_every_stop(stops, lateness, detours))], noon + 24h)
+  expect credits.runs.get(0)?.visits.size == stops.size
+}
