@@ -67,6 +67,13 @@ test "a shuttle that drops one round is on time for the others" {
   ) == ["1: [0, 1]", "-", "1: [2, 3]"]
 }
 
+test "a sailing of several laps isn't cut short by the laps before it" {
+  expect matched(
+    [sailing(1, "c:0 a:2 c:4 a:6"), sailing(1, "a:6 c:8 a:10 c:12")],
+    [logbook(1, "c:-1:0 a:1:2 c:3:4 a:5:6 c:7:8 a:9:10 c:11")],
+  ) == ["1: [0, 1, 2, 3]", "1: [3, 4, 5, 6]"]
+}
+
 test "a late long sailing isn't broken up to cover a short one" {
   expect matched(
     [sailing(1, "a:0 b:10 c:20 d:30"), sailing(2, "b:25 c:35")],
@@ -99,6 +106,7 @@ test "a boat that has just left is on one sailing only" {
 type Place = a | b | c | d
 type Boat = Int where 1 <= it <= 2
 type Gap = Int where 1 <= it <= 20
+type Legs = Int where 1 <= it <= 5
 
 // Lays the steps end to end from noon, without repeating a pier.
 fn stops_of(steps: [(Place, Gap)]) -> List<PlannedStop> {
@@ -126,7 +134,7 @@ fn keeping_to(mmsi: Mmsi, stops: [PlannedStop]) -> Logbook {
 test "a fleet that keeps to its timetable has every sailing whole, by its own boat" (
   first: List<(Place, Gap)>,
   second: List<(Place, Gap)>,
-  length: Boat,
+  length: Legs,
 ) {
   var sailings = List<Sailing>(), logbooks = List<Logbook>()
   for (mmsi, duty) in [(1, stops_of(first)), (2, stops_of(second))] {

@@ -82,4 +82,6 @@ test "a late boat isn't taken to have joined where the route returns to its firs
   route = "a:0 b:10 a:20 c:30"
   expect outcome("a:-5:18 b:27:28 a:37:38 c:48", route: route) == "completed: late late late late"
   expect outcome("a:-5:20 c:30", route: route) == "partial: skipped skipped on_time on_time"
+  expect outcome("b:25:30 a:40", route: there_and_back)
+    == "partial: skipped skipped skipped on_time on_time"
 }

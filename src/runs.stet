@@ -67,41 +67,60 @@ pub fn find(sailing: Sailing, logbook: Logbook, credits: Credits, now: Moment) -
   earliest = sailing.stops[0].due - max_early_start
   latest = sailing.stops[sailing.stops.size - 2].due + max_late_start
   var found = List<Run>()
-  var start =
+  first_call =
     logbook.calls.partition_point(call => call.departed is some(left) and left.at < earliest)
-  while logbook.calls.get(start) is some(call) and call.arrived.at <= latest {
-    if run_from(start, sailing, logbook, credits, now) is some(run) {
-      start = max(run.last().call, start + 1)
-      found.push(run)
-    } else {
-      start += 1
+  for at in first_call..logbook.calls.size {
+    invariant every run in found { could_be(run, sailing, logbook, now) }
+
+    call = logbook.calls[at]
+    if call.arrived.at > latest { break }
+
+    // A route may come to one pier twice, so a departure may fit several stops.
+    for stop in 0..sailing.stops.size - 1 {
+      invariant every run in found { could_be(run, sailing, logbook, now) }
+
+      first = Visit { stop, call: at }
+      if not is_left(sailing.stops[stop], call) or found.any(run => run.visits.has(first)) {
+        continue
+      }
+
+      if run_from(first, sailing, logbook, credits, now) is some(run) { found.push(run) }
     }
   }
 
-  found
+  found.filter(run => not found.any(other => explains_more(other, run)))
+}
+
+// Of two ways to read one trip, the one that serves more stops is believed.
+fn explains_more(run: Run, other: Run) -> Bool {
+  run.visits.size > other.visits.size
+    and run.first_trip() < other.end_trip()
+    and other.first_trip() < run.end_trip()
 }
 
 fn run_from(
-  start: Size,
+  first: Visit,
   sailing: Sailing,
   logbook: Logbook,
   credits: Credits,
   now: Moment,
 ) -> Run? {
+  require is_left(sailing.stops[first.stop], logbook.calls[first.call])
+
   claim if result is some(run) { could_be(run, sailing, logbook, now) }
 
   Logbook { mmsi, calls, .. } = logbook
   stops = sailing.stops
-  var last = Visit { stop: try stop_left(stops, calls[start]), call: start }
+  var last = first
   var visits: List<Visit> = [last]
-  for at in start + 1..calls.size {
+  for at in first.call + 1..calls.size {
     invariant visits.last() == last and keeps_to(visits, stops, calls)
 
     call = calls[at]
     if last.stop == stops.size - 1 or credits.is_taken(mmsi, at - 1) { break }
     if call.arrived.at > deadline(sailing) { break }
-    if stops[last.stop + 1..].find_where(stop => is_reached(stop, call)) is some(skipped) {
-      last = Visit { stop: last.stop + 1 + skipped, call: at }
+    if next_visit(stops, calls, last, at) is some(next) {
+      last = next
       visits.push(last)
     } else if has_turned_back(stops, last, call) {
       break
@@ -120,33 +139,45 @@ fn run_from(
   if is_setting_out or has_served_another { Run { mmsi, visits, is_open } } else { none }
 }
 
-// Returns the stop that this call's departure could be. A route may come to one pier twice.
-fn stop_left(stops: [PlannedStop], call: Call) -> Size? {
-  claim if result is some(at) { at < stops.size and leaves_in_time(call, stops[at]) }
-
-  left = try call.departed
-  var best: Size? = none
-  for at, stop in stops[..stops.size - 1] {
-    fits = stop.pier == call.pier
-      and left.at >= stop.due - max_early_start
-      and (left.unheard_since else left.at) <= stop.due + max_late_start
-    if fits and (best is not some(other) or misfit(left, stop) < misfit(left, stops[other])) {
-      best = at
-    }
-  }
-
-  best
+fn is_left(stop: PlannedStop, call: Call) -> Bool {
+  stop.pier == call.pier
+    and call.departed is some(left)
+    and left.at >= stop.due - max_early_start
+    and (left.unheard_since else left.at) <= stop.due + max_late_start
 }
 
 fn is_reached(stop: PlannedStop, call: Call) -> Bool {
   stop.pier == call.pier and stop.due - max_drift <= call.arrived.at <= stop.due + max_drift
 }
 
+// The stop after `last` that the call at this position serves, if any.
+fn next_visit(stops: [PlannedStop], calls: [Call], last: Visit, at: Size) -> Visit? {
+  skipped = try stops[last.stop + 1..].find_where(stop => is_reached(stop, calls[at]))
+  next = Visit { stop: last.stop + 1 + skipped, call: at }
+  if is_second_try(stops, calls, last, next) { none } else { next }
+}
+
+// A boat that's back at the pier it has just served may seem to have passed every stop until the
+// route's return there. But it's only mooring again if it was away for under half the planned time,
+// or if it goes on to one of those stops. At the route's end, where it goes next is no evidence.
+fn is_second_try(stops: [PlannedStop], calls: [Call], last: Visit, next: Visit) -> Bool {
+  call = calls[next.call]
+  if call.pier != stops[last.stop].pier { return false }
+  left = calls[last.call].departed else panic("only a vessel's latest call has no departure")
+  if (call.arrived.at - left.at) * 2 < stops[next.stop].due - stops[last.stop].due { return true }
+  if next.stop == stops.size - 1 { return false }
+  onward = calls[next.call..].first_where(later => {
+    later.pier != call.pier and stops.any(stop => is_reached(stop, later))
+  }) else return false
+
+  stops[last.stop..next.stop].any(stop => stop.pier == onward.pier)
+}
+
 // An extra call at a pier that's off the route doesn't end a run, and nor does a second try at
 // mooring. But a boat that's back where it began is starting again.
 fn has_turned_back(stops: [PlannedStop], last: Visit, call: Call) -> Bool {
-  is_second_try = last.stop > 0 and stops[last.stop].pier == call.pier
-  not is_second_try and stops.any(stop => stop.pier == call.pier)
+  is_mooring_again = last.stop > 0 and stops[last.stop].pier == call.pier
+  not is_mooring_again and stops.any(stop => stop.pier == call.pier)
 }
 
 fn misfit(timing: Timing, stop: PlannedStop) -> Duration {

@@ -36,7 +36,9 @@ test "a boat that turns back starts again" {
 test "a route may come to a pier twice" {
   ring = "a:0 b:10 c:20 b:30 a:40"
   expect found(ring, "a:0:15 b:24:25 c:34:35 b:44:45 a:55") == ["01234"]
-  expect found(ring, "b:25:30 a:40") == ["---01"]
+
+  // These serve as many stops, so it's left to their costs to choose.
+  expect found(ring, "b:25:30 a:40") == ["-0--1", "---01"]
 }
 
 test "a run starts from 15 minutes early to an hour late, and may then lose another hour" {
