@@ -85,3 +85,13 @@ test "a late boat isn't taken to have joined where the route returns to its firs
   expect outcome("b:25:30 a:40", route: there_and_back)
     == "partial: skipped skipped skipped on_time on_time"
 }
+
+test "a boat that takes two piers in the wrong order still completes its sailing" {
+  route = "a:0 b:10 c:15 d:30"
+  expect outcome("a:-5:0 c:9:15 b:19:20 d:30", route: route)
+    == "completed: on_time skipped on_time on_time"
+
+  // This one went back to where it began.
+  expect outcome("a:-5:0 c:9:15 b:19:20 a:30:35 d:60", route: route)
+    == "partial: on_time skipped on_time skipped"
+}
