@@ -227,3 +227,21 @@ test "a boat that makes every stop is credited with them all, whatever its route
   credits = assign([planned], [logbook(1, making_every_stop(stops, lateness, detours))], noon + 24h)
   expect credits.runs.get(0)?.visits.size == stops.size
 }
+
+test "a boat runs a sailing from end to end, whichever piers it takes between, in any order" (
+  drawn: List<Place>,
+  lateness: Lateness,
+) {
+  var piers: List<Text> = ["first"]
+  for place in drawn { piers.push_unique(place.name) }
+  piers.push("last")
+  calls = List.filled_by(piers.size, at => {
+    leaves = lateness + 10 * at
+    "{piers[at]}:{leaves - 1}:{leaves}"
+  })
+
+  planned = sailing(1, "first:0 a:10 b:20 c:30 d:40 last:50")
+  expect assign([planned], [logbook(1, calls.join(" "))], noon + 24h).runs.get(0) is some(run)
+    and run.visits[0].stop == 0
+    and run.last().stop == 5
+}
