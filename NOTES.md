@@ -38,6 +38,7 @@ Sailings:
 - Among the boats that could have run a sailing, the least delayed wins. A minute early counts as four late, and a missed pier as five.
 - A sailing has one boat, so one that changes boats partway is `partial`. Where it stops short, its last stop is timed by the arrival.
 - An extra call at a pier that's off the route doesn't spoil a sailing, and is listed with no sailing. Nor does a second try at mooring. The first pier is timed by the last try, and any other by the first.
+- A boat that goes back for a pier that it passed can still complete its sailing. That call is an extra one, and the stop stays `skipped`.
 - Where a route comes back to a pier, a second call in a row there is a second try if the boat was away for under half the planned time, or if it goes on to a pier in between. At the route's last stop, only the time counts.
 - Slow reports that were counted by a build that didn't note them leave a pier `skipped`.
 - Each day is matched separately. If two days' matchings both take a trip, which needs a line that runs day and night, the earlier day's sailing keeps it and the other is `not_seen`.

@@ -29,6 +29,11 @@ pub fn Run.end_trip(self) -> Int {
   @last().call + if @is_open { 1 } else { 0 }
 }
 
+// Whether it has every trip of another run by the same vessel.
+pub fn Run.spans(self, other: Run) -> Bool {
+  @first_trip() <= other.first_trip() and other.end_trip() <= @end_trip()
+}
+
 pub type Credits {
   pub readonly runs: Map<Int, Run> = Map(),  // By the number of the sailing.
   owners: Map<(Mmsi, Int), Int> = Map(),     // The sailing that has each trip.

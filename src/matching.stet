@@ -111,9 +111,7 @@ fn Matcher.best_by(self, logbook: Logbook, at: Size) -> Candidate? {
 fn Matcher.behind_own_runs(self, run: Run, cost: Duration) -> Duration {
   var raised = cost
   for own in @own_runs.get(run.mmsi) else return cost {
-    is_part = own.run.first_trip() <= run.first_trip()
-      and run.end_trip() <= own.run.end_trip()
-      and run.visits.size < own.run.visits.size
+    is_part = own.run.spans(run) and run.visits.size < own.run.visits.size
     if is_part { raised = max(raised, own.cost + 1s) }
   }
 

@@ -91,11 +91,12 @@ pub fn find(sailing: Sailing, logbook: Logbook, credits: Credits, now: Moment) -
   found.filter(run => not found.any(other => explains_more(other, run)))
 }
 
-// Of two ways to read one trip, the one that serves more stops is believed.
+// Of two runs that share a trip, one that includes the other is believed, or else the one that
+// serves more stops.
 fn explains_more(run: Run, other: Run) -> Bool {
+  if run.end_trip() <= other.first_trip() or other.end_trip() <= run.first_trip() { return false }
+  if run.spans(other) != other.spans(run) { return run.spans(other) }
   run.visits.size > other.visits.size
-    and run.first_trip() < other.end_trip()
-    and other.first_trip() < run.end_trip()
 }
 
 fn run_from(
@@ -122,7 +123,7 @@ fn run_from(
     if next_visit(stops, calls, last, at) is some(next) {
       last = next
       visits.push(last)
-    } else if has_turned_back(stops, last, call) {
+    } else if has_turned_back(stops, visits, call) {
       break
     }
   }
@@ -173,11 +174,14 @@ fn is_second_try(stops: [PlannedStop], calls: [Call], last: Visit, next: Visit) 
   stops[last.stop..next.stop].any(stop => stop.pier == onward.pier)
 }
 
-// An extra call at a pier that's off the route doesn't end a run, and nor does a second try at
-// mooring. But a boat that's back where it began is starting again.
-fn has_turned_back(stops: [PlannedStop], last: Visit, call: Call) -> Bool {
+// An extra call at a pier that's off the route doesn't end a run. Nor does a second try at mooring,
+// or going back for a pier that it passed. But a boat that's back where it began is starting again.
+fn has_turned_back(stops: [PlannedStop], visits: [Visit], call: Call) -> Bool {
+  (first, last) = (visits[0], visits[visits.size - 1])
   is_mooring_again = last.stop > 0 and stops[last.stop].pier == call.pier
-  not is_mooring_again and stops.any(stop => stop.pier == call.pier)
+  was_passed = stops[first.stop..last.stop].any(stop => stop.pier == call.pier)
+    and not visits.any(visit => stops[visit.stop].pier == call.pier)
+  not is_mooring_again and not was_passed and stops.any(stop => stop.pier == call.pier)
 }
 
 fn misfit(timing: Timing, stop: PlannedStop) -> Duration {
