@@ -623,3 +623,30 @@ test "slowing at one pier doesn't excuse skipping another" {
     expect k1_row() == "K1 08:00:00 completed Moda - +0:00 +0:00 Harem"
   })
 }
+
+// Moda calls at Haydarpaşa, passes Karaköy at speed, and lies at anchor off it until this time.
+fn past_karakoy_until(clock: Str) -> List<Fix> {
+  anchorage = Position { ..karakoy_pier, latitude: karakoy_pier.latitude + 6_000 }
+  to_haydarpasa()
+    + lying("08:03:00", "08:04:00", haydarpasa_pier)
+    + under_way("08:04:00", "08:20:00", haydarpasa_pier, karakoy_pier)
+    + under_way("08:20:00", "08:24:00", karakoy_pier, anchorage)
+    + lying("08:24:00", clock, anchorage)
+}
+
+test "a last pier that a boat was heard to pass is skipped, though it makes no next call" {
+  (heard_until, mark) = each(("10:22:00", "skipped"), ("10:19:00", "not_seen"))
+  with_config(example_config(), () => {
+    broadcast(past_karakoy_until(heard_until))
+    expect k1_marks() == "on_time on_time {mark}"
+  })
+}
+
+test "a boat that falls silent at a pier hasn't skipped the rest, unless it's heard there later" {
+  with_config(example_config(), () => {
+    broadcast(to_haydarpasa() + lying("08:03:00", "08:04:00", haydarpasa_pier))
+    expect k1_marks() == "on_time on_time not_seen"
+    broadcast(heard("10:21:00", haydarpasa_pier, 0))
+    expect k1_marks() == "on_time on_time skipped"
+  })
+}

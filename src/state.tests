@@ -297,3 +297,15 @@ test "a boat that has gone unheard since it was alongside hasn't skipped a pier,
   expect marks(steps) == "called called not_seen not_seen"
   expect marks(steps + [:report_stopped(:b)]) == "called called skipped skipped"
 }
+
+test "a pier that was passed is skipped even if the boat's next call is days later" {
+  passing = reports_of([:call(:a), :sail, :call(:b), :sail])
+  set_out = passing[passing.size - 1].at
+  at_anchor =
+    List.filled_by(1_500, step => Heard { at: set_out + 1m + 3m * step, metres: 3_200, tenths: 0 })
+
+  back =
+    reports_of([:call(:x)]).map(heard => Heard { ..heard, at: set_out + 75h + (heard.at - noon) })
+  stops = shown(passing + at_anchor + back, setup_for([:a, :b, :c])).0.stops
+  expect stops[2].mark is :skipped
+}
