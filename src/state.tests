@@ -191,8 +191,19 @@ fn has_gap(reports: [Heard], calls: [Call], from: Moment, until: Moment) -> Bool
   false
 }
 
-fn check_missed_stops(route: [Place], steps: [Step]) {
-  reports = reports_of(steps)
+// The boat repeats its last report, with no silence, until any of these sailings is over.
+fn lingering(take reports: List<Heard>) -> List<Heard> {
+  var last = reports[reports.size - 1]
+  while last.at <= noon + 132m {
+    last.at += if last.tenths <= 10 { 4m } else { 90s }
+    reports.push(last)
+  }
+
+  reports
+}
+
+fn check_missed_stops(route: [Place], steps: [Step], lingers: Bool) {
+  reports = if lingers { lingering(reports_of(steps)) } else { reports_of(steps) }
   (outcome, calls) = shown(reports, setup_for(route))
   if outcome.vessel is none { return }
   for at, stop in outcome.stops {
@@ -206,8 +217,9 @@ fn check_missed_stops(route: [Place], steps: [Step]) {
         and (heard.metres - route[at].metres).abs() <= 100
     })
 
-    // It can't have been heard all the way if the way runs off either end of its reports.
-    is_cut_off = start is none or (end is none and start?.departed is not none)
+    // It can't have been heard all the way if its reports begin on that way, or if they end on it
+    // while the boat could still have made the stop.
+    is_cut_off = start is none or (end is none and not lingers)
     is_in_doubt = was_slow_there or is_cut_off or has_gap(reports, calls, from, until)
     expect stop.mark == if is_in_doubt { :not_seen } else { :skipped }
   }
@@ -216,6 +228,7 @@ fn check_missed_stops(route: [Place], steps: [Step]) {
 test "a missed pier is skipped exactly if the boat was heard all the way, and never slow there" (
   legs: [Leg; 5],
   comes_back: Bool,
+  lingers: Bool,
 ) {
   route: List<Place> = if comes_back { [:a, :b, :c, :b, :a] } else { [:a, :b, :c, :d] }
   var steps: List<Step> = [:call(:x), :sail]
@@ -226,7 +239,7 @@ test "a missed pier is skipped exactly if the boat was heard all the way, and ne
     if at < route.size - 1 { steps.push(:sail) }
   }
 
-  check_missed_stops(route, steps)
+  check_missed_stops(route, steps, lingers)
 }
 
 const few_steps: List<Step> = [
@@ -243,12 +256,12 @@ const few_steps: List<Step> = [
 test "missed piers are marked rightly whichever four of a few steps follow a call" {
   ending = List.filled_by(4, _ => few_steps[each(0..few_steps.size)])
   start: List<Step> = [:call(:x), :sail, :call(:a), :sail, :call(:b)]
-  check_missed_stops([:a, :b, :c, :d], start + ending)
+  check_missed_stops([:a, :b, :c, :d], start + ending, lingers: each(false, true))
 }
 
-// The marks of a sailing from a to d, by way of b and c.
+// The marks of a sailing from a to d, by way of b and c, whose boat is heard until it's over.
 fn marks(steps: [Step]) -> Text {
-  stops = shown(reports_of(steps), setup_for([:a, :b, :c, :d])).0.stops
+  stops = shown(lingering(reports_of(steps)), setup_for([:a, :b, :c, :d])).0.stops
   stops.map(stop => if stop.call is none { stop.mark.name } else { "called" }).join(" ")
 }
 
@@ -271,8 +284,8 @@ test "the way between two stops includes an extra call" {
     == "called not_seen skipped called"
 }
 
-test "a boat that was last heard stopped at a pier hasn't skipped it, unless it's back alongside" {
-  steps: List<Step> = [:call(:a), :sail, :call(:b), :report_stopped(:d)]
+test "a boat that was last heard slow at a pier hasn't skipped it, unless it's back alongside" {
+  steps: List<Step> = [:call(:a), :sail, :call(:b), :report(:d, :centre, :swell)]
   expect marks(steps) == "called called skipped not_seen"
   expect marks(steps + [:report_stopped(:b)]) == "called called skipped skipped"
 }
