@@ -6,7 +6,7 @@ SPEC.md is a brief. These are the choices that the operator should confirm.
 - **What is on time?** Here, leaving from one minute early to five minutes late, or arriving at the last pier no more than five minutes late.
 - **Late, or a substitute?** AIS doesn't say which sailing a boat is running. Here the rostered boat is believed unless another fits the timetable over ten minutes better. So on a line with a boat every ten minutes or less, two boats that swap duties can be read as running late.
 - **Where does a boat's way begin and end,** for telling `skipped` from `not_seen`? Here it includes the reports that time the departure and the arrival. So a pier isn't skipped if the boat's next call is there, though too late for the sailing. And a boat that was last heard slow at a later pier hasn't skipped it, even while its departure is in doubt, unless it's then heard back at its berth.
-- **Has a boat that falls silent at a pier stayed there?** Here it has, until it's heard somewhere else. So once the sailing is over, the piers that it never reached are `skipped`, and they become `not_seen` when it's heard away from its berth. If its departure is logged and no call follows within a day or so, its way has no end, and they're `not_seen` even if it was heard passing them.
+- **Has a boat that falls silent at a pier stayed there?** Here only if it's next heard at that pier. The piers that it never reached are `not_seen` during the silence, and `skipped` once it's heard at its berth after the sailing is over.
 
 ## Rules that must always hold
 1. A broadcast heard by several receivers counts once.

@@ -35,6 +35,7 @@ pub data Trip { mmsi: Mmsi, from_call: Moment }
 pub data Logbook {
   mmsi: Mmsi,
   calls: List<Call>,
+  last_heard: Moment?,
   // Since it was last alongside: whether it has gone unheard, and the piers where it has been heard
   // slow. No call records these yet.
   went_unheard: Bool = false,

@@ -20,7 +20,8 @@ fn draft_on(offset: Int, setup: Setup, logbooks: [Logbook]) -> Draft {
   (from, until) = period(day_at(offset))
   seen = logbooks.map(whole => {
     first = max(whole.calls.count(call => call.arrived.at < from) - 1, 0)
-    Logbook { ..whole, calls: whole.calls[first..].filter(call => call.arrived.at < until) }
+    end = min(whole.calls.count(call => call.arrived.at < until) + 1, whole.calls.size)
+    Logbook { ..whole, calls: whole.calls[first..end] }
   })
 
   draft(day_at(offset), setup, seen, noon + 1_000h)

@@ -128,7 +128,7 @@ fn keeping_to(mmsi: Mmsi, stops: [PlannedStop]) -> Logbook {
     departed: if at < stops.size - 1 { Timing { at: stops[at].due } } else { none },
   })
 
-  Logbook { mmsi, calls }
+  Logbook { mmsi, calls, last_heard: stops.last()?.due }
 }
 
 test "a fleet that keeps to its timetable has every sailing whole, by its own boat" (

@@ -68,10 +68,12 @@ spec fn has_doubt_between(calls: [Call], from: Int, to: Int, pier: Name) -> Bool
   }
 }
 
-// The same from leaving a call to reaching the next. A way that has no end wasn't all heard.
-spec fn has_doubt_after(logbook: Logbook, at: Int, pier: Name) -> Bool {
+// The same from leaving a call to reaching the next. A boat with no next call also has to have been
+// heard after the sailing's deadline.
+spec fn has_doubt_after(logbook: Logbook, at: Int, pier: Name, deadline: Moment) -> Bool {
   if logbook.calls.get(at + 1) is some(next) { return has_doubt_before(next, pier) }
-  logbook.calls.get(at)?.departed is not none or logbook.went_unheard or logbook.slowed_at.has(pier)
+  is_heard_out = logbook.last_heard is some(heard) and heard > deadline
+  not is_heard_out or logbook.went_unheard or logbook.slowed_at.has(pier)
 }
 
 spec fn missed(has_doubt: Bool) -> Mark {
@@ -113,11 +115,12 @@ pub fn of_run(sailing: Sailing, run: Run, logbook: Logbook, now: Moment) -> Outc
   }
 
   claim every at in run.last().stop + 1..sailing.stops.size {
+    deadline = sailing.stops[sailing.stops.size - 1].due + 2h
     result.stops[at].mark
-      == if now <= sailing.stops[sailing.stops.size - 1].due + 2h {
+      == if now <= deadline {
         :pending
       } else {
-        missed(has_doubt_after(logbook, run.last().call, sailing.stops[at].pier))
+        missed(has_doubt_after(logbook, run.last().call, sailing.stops[at].pier, deadline))
       }
   }
 
@@ -156,7 +159,7 @@ pub fn of_run(sailing: Sailing, run: Run, logbook: Logbook, now: Moment) -> Outc
 
     mark: Mark = if at > run.last().stop and not is_over {
       :pending
-    } else if may_have_called(at, planned.pier, run, logbook) {
+    } else if may_have_called(at, sailing, run, logbook) {
       :not_seen
     } else {
       :skipped
@@ -198,8 +201,8 @@ fn mark_for(delay: Duration, is_arrival: Bool) -> Mark {
 
 // Whether the boat went unheard, or was heard slow at the pier, on the part of its way where it
 // would have made this stop.
-fn may_have_called(stop: Size, pier: Name, run: Run, logbook: Logbook) -> Bool {
-  calls = logbook.calls
+fn may_have_called(stop: Size, sailing: Sailing, run: Run, logbook: Logbook) -> Bool {
+  (pier, calls) = (sailing.stops[stop].pier, logbook.calls)
   before = run.visits.last_where(visit => visit.stop < stop)
     else return calls[run.visits[0].call].may_follow_call_at(pier)
   if run.visits.first_where(visit => visit.stop > stop) is some(after) {
@@ -210,5 +213,6 @@ fn may_have_called(stop: Size, pier: Name, run: Run, logbook: Logbook) -> Bool {
   }
 
   if calls.get(before.call + 1) is some(next) { return next.may_follow_call_at(pier) }
-  calls[before.call].departed is not none or logbook.went_unheard or logbook.slowed_at.has(pier)
+  last_heard = logbook.last_heard else panic("a vessel that has called was heard")
+  last_heard <= runs.deadline(sailing) or logbook.went_unheard or logbook.slowed_at.has(pier)
 }

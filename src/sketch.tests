@@ -27,7 +27,8 @@ pub fn sailing(rostered: Mmsi, route: Str, name: Str = "s") -> Sailing {
 }
 
 // Each call is a pier, an arrival and perhaps a departure, as in "a:-5:0 b:10". A ? before the pier
-// means that the boat went unheard on its way there.
+// means that the boat went unheard on its way there. A boat is still heard at its last pier, but
+// isn't heard after leaving it.
 pub fn logbook(mmsi: Mmsi, text: Str) -> Logbook {
   calls = text.words().map(word => {
     parts = word.trim_prefix("?").split(':').list()
@@ -39,5 +40,9 @@ pub fn logbook(mmsi: Mmsi, text: Str) -> Logbook {
     }
   })
 
-  Logbook { mmsi, calls }
+  Logbook {
+    mmsi,
+    calls,
+    last_heard: calls.last().map(call => call.departed?.at else noon + 1_000h),
+  }
 }

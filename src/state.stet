@@ -124,16 +124,19 @@ pub fn State.hear_all(edit self, reports: [Report], piers: [Pier]) -> List<Verdi
   verdicts
 }
 
-// Returns the calls that began in this period, and each vessel's last one before it, which may have
-// lasted into it. That includes vessels that have since left the fleet.
+// Returns the calls that began in this period, with each vessel's last one before it, which may
+// have lasted into it, and its first one after, which has the notes on the way there. That includes
+// vessels that have since left the fleet.
 pub fn State.logbooks(self, from: Moment, until: Moment) -> List<Logbook> {
   @vessels.all().keys().map(mmsi => {
     earlier = @calls.all().under(mmsi).before((mmsi, from)).reversed().limit(1).values()
     during = @calls.all().from((mmsi, from)).before((mmsi, until)).values()
+    later = @calls.all().under(mmsi).from((mmsi, until)).limit(1).values()
     track = @track(mmsi)
     Logbook {
       mmsi,
-      calls: earlier + during,
+      calls: earlier + during + later,
+      last_heard: track.latest?.at,
       went_unheard: track.went_unheard,
       slowed_at: track.slowed_at,
     }

@@ -34,7 +34,7 @@ test "a call may be logged, and then gain its departure, and nothing else" {
 type Boat = Int where 1 <= it <= 3
 type Minute = Int where 0 <= it <= 9
 
-test "a logbook has its vessel's calls in the period, and the last one before it" (
+test "a logbook has its vessel's calls in the period, and the nearest on either side" (
   logged: List<(Boat, Minute)>,
   first: Minute,
   length: Minute,
@@ -52,7 +52,10 @@ test "a logbook has its vessel's calls in the period, and the last one before it
   for logbook in logbooks {
     own = List.filled_by(10, minute => minute).filter(minute => logged.has((logbook.mmsi, minute)))
     last_before = own.last_where(minute => minute < first)
-    wanted = own.filter(minute => minute == last_before or first <= minute < first + length)
+    first_after = own.first_where(minute => minute >= first + length)
+    wanted = own.filter(
+      minute => minute == last_before or minute == first_after or first <= minute < first + length
+    )
     expect logbook.calls.map(call => "{call.pier} {(call.arrived.at - noon).seconds() / 60}")
       == wanted.map(minute => "p{logbook.mmsi} {minute}")
   }
