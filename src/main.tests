@@ -650,3 +650,15 @@ test "a boat that falls silent at a pier hasn't skipped the rest, unless it's he
     expect k1_marks() == "on_time on_time skipped"
   })
 }
+
+test "a call that lasts for days shows both of its sailings on each of them" {
+  with_server(() => {
+    // K1 on 24 February, and K2 five days later.
+    forward_all("receiver", voyage(moda, [(kadikoy, -7_232, -7_230), (karakoy, -7_218, -7_217)]))
+    forward_all("receiver", voyage(moda, [(karakoy, -17, -15), (kadikoy, -7, -6)]))
+    for day in ["2027-02-24", "2027-02-26", "2027-03-01"] {
+      expect ask("CALLS {day}")
+        .any(row => row.starts_with("Moda Karaköy ") and row.ends_with(" K1 K2"))
+    }
+  })
+}
