@@ -7,6 +7,7 @@ import server/scenarios {
   write_bytes, write_bytes_until, write_file,
 }
 import ./geo { Fix, Position, Speed }
+import ./istanbul
 import ./transmitter
 
 with scenarios
@@ -383,19 +384,25 @@ fn brief_stay(place: Position, leaves: Moment) -> List<Text> {
   })
 }
 
+// A daily crossing by Moda, which leaves this many minutes after midnight and takes 20.
+fn service(name: Str, origin: Str, goal: Str, leaves: Int) -> Text {
+  stops = [(origin, leaves), (goal, leaves + 20)].map(((pier, minutes)) => {
+    clock = "{(minutes / 60).zero_pad(2)}:{(minutes % 60).zero_pad(2)}"
+    json.object().put("pier", pier).put("time", clock).finish()
+  })
+
+  "\{\"name\": \"{name}\", \"vessel\": \"Moda\", \"stops\": [{stops.join(",")}]}"
+}
+
+fn config_with(services: [Text]) -> Text {
+  "{config_json.cut_text(`"timetable"`).0}\"timetable\": [{services.join(",")}]}"
+}
+
 test "a trip isn't credited on two days, even if their matchings differ all night" {
   // Each trip is 48 minutes late for one hourly sailing, or 12 early for the next, and those fit
   // equally well. So the trips all go one way or the other, depending on where a matching begins.
-  services = List.filled_by(24, hour => {
-    stops = [("Kadıköy", "00"), ("Karaköy", "20")].map(((pier, minute)) => {
-      json.object().put("pier", pier).put("time", "{hour.zero_pad(2)}:{minute}").finish()
-    })
-
-    "\{\"name\": \"H{hour}\", \"vessel\": \"Moda\", \"stops\": [{stops.join(",")}]}"
-  })
-
-  hourly = "{config_json.cut_text(`"timetable"`).0}\"timetable\": [{services.join(",")}]}"
-  with_config(hourly, () => {
+  services = List.filled_by(24, hour => service("H{hour}", "Kadıköy", "Karaköy", 60 * hour))
+  with_config(config_with(services), () => {
     for hour in 0..60 {
       leaves = noon - 84h + 1h * hour + 48m  // From the start of 26 February.
       forward_all("receiver", brief_stay(kadikoy, leaves) + brief_stay(karakoy, leaves + 20m))
@@ -659,6 +666,41 @@ test "a call that lasts for days shows both of its sailings on each of them" {
     for day in ["2027-02-24", "2027-02-26", "2027-03-01"] {
       expect ask("CALLS {day}")
         .any(row => row.starts_with("Moda Karaköy ") and row.ends_with(" K1 K2"))
+    }
+  })
+}
+
+type Departure = Int where 0 <= it < 29 * 60 + 40  // In minutes after midnight.
+type Lateness = Int where -15 <= it <= 60
+type Nights = Int where 2 <= it <= 4
+
+test "CALLS gives a call's sailings on every day of it, whenever they run and however long it is" (
+  inward: Departure,
+  inward_late: Lateness,
+  outward: Departure,
+  outward_late: Lateness,
+  nights: Nights,
+) {
+  midnight = noon - 12h - 24h * 7
+  set_out = midnight + 1m * (inward + inward_late)
+  leaves = midnight + 24h * nights + 1m * (outward + outward_late)
+  arrives = set_out + 20m
+  services = [
+    service("In", "Kadıköy", "Karaköy", inward),
+    service("Out", "Karaköy", "Kadıköy", outward),
+  ]
+  with_config(config_with(services), () => {
+    mooring = brief_stay(karakoy, arrives + 30s).first_items(2)
+    forward_all(
+      "receiver",
+      brief_stay(kadikoy, set_out)
+        + mooring
+        + brief_stay(karakoy, leaves)
+        + brief_stay(kadikoy, leaves + 20m),
+    )
+    for day in istanbul.date(arrives).through(istanbul.date(leaves)) {
+      expect ask("CALLS {day}")
+        .any(row => row.starts_with("Moda Karaköy ") and row.ends_with(" In Out"))
     }
   })
 }
