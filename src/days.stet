@@ -11,7 +11,7 @@ import ./setup { Setup }
 import ./timetable
 
 // How a day's sailings went, by that day's own matching. The only way to read one is to settle it.
-pub type Draft { day: time.Date, now: Moment, sailings: List<Outcome> }
+pub type Draft { pub readonly day: time.Date, now: Moment, sailings: List<Outcome> }
 
 // The period whose calls `draft` needs. The days on either side are matched too, so that a trip
 // near midnight goes to the sailing that it fits best.
@@ -88,8 +88,27 @@ pub proof fn no_trip_is_on_both_days(day_before: Draft?, first: Draft, second: D
 // A call, with the sailings that the vessel came and went on.
 pub data MatchedCall { mmsi: Mmsi, call: Call, arrived_on: Name?, departed_on: Name? }
 
-// Returns the day's calls in order of arrival. `settled` has the sailings of the days on either
-// side too, since a call may last overnight.
+// Returns, in order, each day whose sailings may have begun or ended one of this day's calls. A
+// boat that's laid up may have come weeks before, and may go weeks after.
+pub fn reached_by_calls(day: time.Date, logbooks: [Logbook]) -> List<time.Date> {
+  midnight = istanbul.midnight(day)
+  overrun = 1h * (timetable.service_day_hours - 24) + runs.max_drift
+  var reached = Set<time.Date>()
+  for logbook in logbooks {
+    for call in logbook.calls {
+      if not call.overlaps(midnight, midnight + 24h) { continue }
+      for at in [call.arrived.at, call.departed?.at else call.arrived.at] {
+        reached.add(istanbul.date(at - overrun))
+        reached.add(istanbul.date(at + runs.max_drift))
+      }
+    }
+  }
+
+  reached.keys().sorted()
+}
+
+// Returns the day's calls in order of arrival. `settled` has the sailings of the days that
+// `reached_by_calls` gives.
 pub fn matched_calls(day: time.Date, logbooks: [Logbook], settled: [Outcome]) -> List<MatchedCall> {
   // Here a call is known by the trip that leaves it.
   var arrivals = Map<Trip, Name>(), departures = Map<Trip, Name>()

@@ -72,8 +72,8 @@ fn respond(request: Request, setup: Setup) -> Text {
     :fleet => replies.positions(setup, database.state())
     :stats => replies.stats()
     :calls(day) => replies.calls_of(day, calls_on(day, setup), setup)
-    :sailings(day) => replies.sailings_of(day, sailings_in(day, day, setup), setup)
-    :stops(day, sailing) => replies.stops_of(day, sailings_in(day, day, setup), sailing)
+    :sailings(day) => replies.sailings_of(day, sailings_in([day], setup), setup)
+    :stops(day, sailing) => replies.stops_of(day, sailings_in([day], setup), sailing)
     :punctuality(first, last) => replies.punctuality(figures_by_day(first, last, setup))
     :quit => "OK 0\n"
   }
@@ -82,19 +82,19 @@ fn respond(request: Request, setup: Setup) -> Text {
 fn calls_on(day: time.Date, setup: Setup) -> List<MatchedCall> {
   midnight = istanbul.midnight(day)
   logbooks = read_logbooks(midnight, midnight + 24h)
-  settled = sailings_in(day.plus_days(-1) else day, day.plus_days(1) else day, setup)
+  settled = sailings_in(days.reached_by_calls(day, logbooks), setup)
   cores.compute(() => days.matched_calls(day, logbooks, settled)) else fail NoAnswer {}
 }
 
-fn sailings_in(first: time.Date, last: time.Date, setup: Setup) -> List<Outcome> {
+fn sailings_in(dates: [time.Date], setup: Setup) -> List<Outcome> {
   var all = List<Outcome>()
-  settle_each_day(first, last, setup, (_, sailings) => all.extend(sailings))
+  settle_each_day(dates, setup, (_, sailings) => all.extend(sailings))
   all
 }
 
 fn figures_by_day(first: time.Date, last: time.Date, setup: Setup) -> List<(Text, Figures)> {
   var rows = List<(Text, Figures)>(), total = Figures {}
-  settle_each_day(first, last, setup, (day, sailings) => {
+  settle_each_day(first.through(last).list(), setup, (day, sailings) => {
     var figures = Figures {}
     for outcome in sailings {
       figures.add(outcome)
@@ -109,14 +109,11 @@ fn figures_by_day(first: time.Date, last: time.Date, setup: Setup) -> List<(Text
 }
 
 // Every command gets its sailings from here, so they all tell one story about a trip.
-fn settle_each_day(
-  first: time.Date,
-  last: time.Date,
-  setup: Setup,
-  visit: fn(time.Date, [Outcome]),
-) {
-  var day_before = first.plus_days(-1).map(day => draft_of(day, setup))
-  for day in first.through(last) {
+fn settle_each_day(dates: [time.Date], setup: Setup, visit: fn(time.Date, [Outcome])) {
+  var day_before: Draft? = none
+  for day in dates {
+    eve = day.plus_days(-1)
+    if day_before?.day != eve { day_before = eve.map(each => draft_of(each, setup)) }
     draft = draft_of(day, setup)
     visit(day, draft.settle(day_before))
     day_before = draft
