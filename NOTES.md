@@ -6,7 +6,14 @@ SPEC.md is a brief. These are the choices that the operator should confirm.
 - **What is on time?** Here, leaving from one minute early to five minutes late, or arriving at the last pier no more than five minutes late.
 - **Late, or a substitute?** AIS doesn't say which sailing a boat is running. Here the rostered boat is believed unless another fits the timetable over ten minutes better. So on a line with a boat every ten minutes or less, two boats that swap duties can be read as running late.
 - **Where does a boat's way begin and end,** for telling `skipped` from `not_seen`? Here it includes the reports that time the departure and the arrival. So a pier isn't skipped if the boat's next call is there, though too late for the sailing. And a boat that was last heard slow at a later pier hasn't skipped it, even while its departure is in doubt, unless it's then heard back at its berth.
-- **Has a boat that falls silent at a pier stayed there?** Here only if it's next heard at that pier. The piers that it never reached are `not_seen` during the silence, and `skipped` once it's heard at its berth after the sailing is over.
+- **What did a boat do in a long silence?** Here, as little as possible. If it's next heard at the same pier, it stayed there, and if it's next heard on its way, it's on the same sailing. So an outage that hides a whole round trip makes one sailing 50 minutes late, say, and the next two `not_seen`. Or else, times after a long silence could be `untimed`.
+- **Where does jitter end?** Here, at 30 seconds of reports that are over 100 m outside the pier's radius, with one of them over one knot. A moored boat reports every three minutes, so two such reports in a row give it a departure and a second arrival, against rule 4. Asking for more would lose real short trips.
+- **Must receivers tag their times?** Here they needn't. But an untagged copy that's held up for 2 minutes 55 seconds or more is taken as new, against rule 1, and a flushed backlog can give a moored boat a second arrival. A repeater's copy has other bits, so it's taken as new after 55 seconds, or within seconds if the report gives no time. Refusing untagged lines would end the trouble with delays.
+- **What if the server's clock is wrong?** Here, once it has run ahead, each vessel that was heard meanwhile has its reports dropped as `late` until that time comes, even after a restart. Only STATS shows it. If it's over five seconds slow, reports are dated a minute early. Or else, the server could check its clock against base stations' broadcasts.
+- **Should an extra call count against a boat?** Here it doesn't, and nor does arriving late. So if two boats swap routes that have the same ends, each is shown on its own sailing, skipping a pier. And a boat that's moved to another line can be credited with its own canceled sailing, while those that it covered are `not_seen`. Or else, an extra call could count as ten minutes late.
+- **Is a pier skipped if the boat called there, but not as planned?** Here it is, if that call was out of order, or if it was the first pier and the boat left over 15 minutes early or an hour late. Or else, those could be `not_seen`.
+- **Did a boat that called at only one pier run the sailing?** Here it didn't, even on a round trip. So the piers that it passed are `not_seen`, which is an exception to rule 8.
+- **Should a pier keep its past when it's renamed?** Here it doesn't, since calls are logged by name. Past sailings then show it as `skipped`, against rule 7, until it has its old name back. Or else, a pier could list its former names.
 
 ## Rules that must always hold
 1. A broadcast heard by several receivers counts once.
@@ -21,8 +28,7 @@ SPEC.md is a brief. These are the choices that the operator should confirm.
 ## Other rules
 Reports:
 - A report is dated by the second that it carries, within the 55 seconds before it was heard or the 5 after. So the server and any receiver that tags times need correct clocks. A tag from the future is ignored.
-- A report that's older than the vessel's latest is dropped as `late`. So a receiver's backlog helps only if nobody has heard the vessel since, and if the server's clock is set back, reports are dropped until it catches up.
-- A copy without a time tag that's held up for 2 minutes 55 seconds or more can't be told from a new broadcast.
+- A report that's older than the vessel's latest is dropped as `late`. So a receiver's backlog helps only if nobody has heard the vessel since.
 - A report without a speed or a measured position is ignored.
 - While the disk is full, up to 500,000 reports wait in memory. A crash loses those that are waiting.
 
@@ -30,6 +36,7 @@ Calls:
 - An arrival is timed by the first stopped report, and a departure by the first report after the last stopped one at the pier.
 - A boat is unheard after a gap of over 90 seconds, or over 4 minutes if it was stopped.
 - A boat that goes silent at a pier, and is next heard at the same one, has made one call. Until it's heard to leave, that call is listed on every day.
+- A departure isn't marked as uncertain by a silence that comes after it. So if a boat's last report before it's switched off is over one knot, and it's next heard under way, it left at that report.
 - A boat that says it's stopped stays at its pier even if its position is at another, within a kilometre.
 - A change to the piers applies only to later calls and reports.
 
