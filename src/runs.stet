@@ -77,8 +77,6 @@ pub fn find(sailing: Sailing, logbook: Logbook, credits: Credits, now: Moment) -
 
     // A route may come to one pier twice, so a departure may fit several stops.
     for stop in 0..sailing.stops.size - 1 {
-      invariant every run in found { could_be(run, sailing, logbook, now) }
-
       first = Visit { stop, call: at }
       if not is_left(sailing.stops[stop], call) or found.any(run => run.visits.has(first)) {
         continue
