@@ -469,9 +469,8 @@ test "a mistake in the config stops the server from starting" {
   )
 }
 
-// The tests below are about boats that slow down at a pier without making a call there. They use
-// the README's example, in which K1 is due at Kadıköy at 08:00, Haydarpaşa at 08:04 and Karaköy at
-// 08:20.
+// The tests below use the README's example, in which K1 is due at Kadıköy at 08:00, Haydarpaşa at
+// 08:04 and Karaköy at 08:20.
 const example_bytes: [u8] = embed "../example/config.json"
 
 fn example_config() -> Text { example_bytes.utf8_lossy() }
@@ -479,6 +478,10 @@ fn example_config() -> Text { example_bytes.utf8_lossy() }
 const kadikoy_pier = Position { latitude: 24_595_680, longitude: 17_413_800 }
 const haydarpasa_pier = Position { latitude: 24_598_020, longitude: 17_410_800 }
 const karakoy_pier = Position { latitude: 24_613_020, longitude: 17_385_000 }
+
+fn north_of(pier: Position, metres: Int) -> Position {
+  Position { ..pier, latitude: pier.latitude + metres * 54 / 10 }
+}
 
 fn october_5(clock: Str) -> Moment {
   time.parse("2026-10-05T{clock}+03:00") else panic("not a time")
@@ -565,11 +568,7 @@ test "a pier where a boat lay in a swell isn't skipped" {
 test "it takes two knots or less, inside the pier's radius, to put a skip in doubt" {
   (metres_north, speed, mark) =
     each((0, 20, "not_seen"), (0, 21, "skipped"), (100, 0, "not_seen"), (110, 0, "skipped"))
-  place = Position {
-    ..haydarpasa_pier,
-    latitude: haydarpasa_pier.latitude + metres_north * 54 / 10,
-  }
-
+  place = north_of(haydarpasa_pier, metres_north)
   with_config(example_config(), () => {
     broadcast(to_haydarpasa() + heard("08:03:00", place, speed) + on_to_karakoy("08:03:10"))
     expect k1_marks() == "on_time {mark} on_time"
@@ -702,5 +701,44 @@ test "CALLS gives a call's sailings on every day of it, whenever they run and ho
       expect ask("CALLS {day}")
         .any(row => row.starts_with("Moda Karaköy ") and row.ends_with(" In Out"))
     }
+  })
+}
+
+fn october_calls() -> List<Text> { copy ask("CALLS 2026-10-05")[2..] }
+
+// Moda reports from Kadıköy every three minutes, but twice from 250 m off, first at this speed.
+fn moored_with_strays(speed: Speed) -> List<Fix> {
+  List.filled_by(9, step => Fix {
+    at: october_5("07:30:00") + 3m * step,
+    position: north_of(kadikoy_pier, if step is 4 | 5 { 250 } else { 0 }),
+    speed: if step == 4 { speed } else { 0 },
+  })
+}
+
+test "stray reports of three knots or less don't give a moored boat a second arrival" {
+  with_config(example_config(), () => {
+    broadcast(moored_with_strays(each(12, 30)))
+    expect october_calls() == ["Moda Kadıköy <07:30:00 - - -"]
+  })
+}
+
+test "a boat that's heard off its pier at over three knots has left it" {
+  with_config(example_config(), () => {
+    broadcast(moored_with_strays(31))
+    expect october_calls() == ["Moda Kadıköy <07:30:00 07:42:00 - -", "Moda Kadıköy 07:48:00 - - -"]
+  })
+}
+
+test "a boat that creeps to the next pier departs and arrives" {
+  creeping = under_way("08:00:00", "08:08:00", kadikoy_pier, haydarpasa_pier)
+    .map(fix => Fix { ..fix, speed: 25 })
+  with_config(example_config(), () => {
+    broadcast(
+      lying("07:55:00", "08:00:00", kadikoy_pier)
+        + creeping
+        + lying("08:08:00", "08:08:50", haydarpasa_pier)
+    )
+    expect october_calls()
+      == ["Moda Kadıköy <07:55:00 08:00:00 - K1", "Moda Haydarpaşa 08:08:00 - K1 -"]
   })
 }
