@@ -112,6 +112,59 @@ test "no jitter makes a second arrival" (jitter: List<(u8, Jitter)>) {
   expect after_mooring(reports).is_empty()
 }
 
+type Stray = Int where -1_000 <= it <= 299  // Within a kilometre, and short of the next pier.
+type Slow = Speed where it <= 30
+
+test "nor do any reports of three knots or less, within a kilometre and inside no other pier" (
+  strays: List<(u8, Stray, Slow)>,
+) {
+  var reports = List<(Int, Int, Int)>(), second = 0
+  for (gap, metres, speed) in strays {
+    second += 1 + Int(gap)
+    reports.push((second, metres, speed))
+  }
+
+  expect after_mooring(reports).is_empty()
+}
+
+// Whether a boat that was moored at `south` has departed, going by all of its reports since.
+fn has_departed(reports: [(Int, Int, Int)]) -> Bool {
+  away = reports[(reports.find_last_where(report => report.1.abs() <= 200) else -1) + 1..]
+  if away.is_empty() or away[away.size - 1].0 - away[0].0 < 30 { return false }
+  has_stopped_next_door = away
+    .split_where(((_, metres, speed)) => speed > 10 or (metres - 400).abs() > 200)
+    .any(spell => {
+      spell.first_where(report => (report.1 - 400).abs() <= 100) is some(first)
+        and spell[spell.size - 1].0 - first.0 >= 20
+    })
+
+  away.any(((_, metres, speed)) => speed > 10 or metres.abs() > 1_000)
+    and (has_stopped_next_door
+      or away.any(((_, metres, speed)) => speed > 30 or metres.abs() > 1_000))
+}
+
+test "a boat departs exactly when the rule says, whichever four of a few reports it sends" {
+  few: List<(Int, Int)> = [
+    (150, 90),
+    (250, 0),
+    (250, 30),
+    (250, 31),
+    (400, 10),
+    (400, 11),
+    (-1_000, 30),
+    (-1_001, 0),
+  ]
+  gap = each(10, 19, 20)
+  var reports = List<(Int, Int, Int)>()
+  for step in 1..=4 {
+    (metres, speed) = few[each(0..few.size)]
+    reports.push((gap * step, metres, speed))
+    expect after_mooring(reports).any(line => line.starts_with("left south"))
+      == has_departed(reports)
+    if has_departed(reports) { return }
+  }
+}
+
 test "a short hop to the next pier is timed from its first stopped report" {
   expect after_mooring([(10, 30, 50), (40, 300, 50), (45, 390, 5), (65, 400, 0), (75, 400, 0)])
     == ["left south 10", "at next_door 45"]
