@@ -7,7 +7,6 @@ SPEC.md is a brief. These are the choices that the operator should confirm.
 - **Late, or a substitute?** AIS doesn't say which sailing a boat is running. Here the rostered boat is believed unless another fits the timetable over ten minutes better. So on a line with a boat every ten minutes or less, two boats that swap duties can be read as running late.
 - **Where does a boat's way begin and end,** for telling `skipped` from `not_seen`? Here it includes the reports that time the departure and the arrival. So a pier isn't skipped if the boat's next call is there, though too late for the sailing. And a boat that was last heard slow at a later pier hasn't skipped it, even while its departure is in doubt, unless it's then heard back at its berth.
 - **What did a boat do in a long silence?** Here, as little as possible. If it's next heard at the same pier, it stayed there, and if it's next heard on its way, it's on the same sailing. So an outage that hides a whole round trip makes one sailing 50 minutes late, say, and the next two `not_seen`. Or else, times after a long silence could be `untimed`.
-- **Where does jitter end?** Here, at 30 seconds of reports that are over 100 m outside the pier's radius, with one of them over one knot. A moored boat reports every three minutes, so two such reports in a row give it a departure and a second arrival, against rule 4. Asking for more would lose real short trips.
 - **Must receivers tag their times?** Here they needn't. But an untagged copy that's held up for 2 minutes 55 seconds or more is taken as new, against rule 1, and a flushed backlog can give a moored boat a second arrival. A repeater's copy has other bits, so it's taken as new after 55 seconds, or within seconds if the report gives no time. Refusing untagged lines would end the trouble with delays.
 - **What if the server's clock is wrong?** Here, once it has run ahead, each vessel that was heard meanwhile has its reports dropped as `late` until that time comes, even after a restart. Only STATS shows it. If it's over five seconds slow, reports are dated a minute early. Or else, the server could check its clock against base stations' broadcasts.
 - **Should an extra call count against a boat?** Here it doesn't, and nor does arriving late. So if two boats swap routes that have the same ends, each is shown on its own sailing, skipping a pier. And a boat that's moved to another line can be credited with its own canceled sailing, while those that it covered are `not_seen`. Or else, an extra call could count as ten minutes late.
@@ -19,7 +18,7 @@ SPEC.md is a brief. These are the choices that the operator should confirm.
 1. A broadcast heard by several receivers counts once.
 2. A sentence with a bad checksum moves no vessel.
 3. Passing a pier at speed is never a call.
-4. Position jitter while a ferry is moored never creates a second arrival.
+4. Position jitter while a ferry is moored never creates a second arrival. Jitter is any reports of three knots or less, within a kilometre of her pier and inside no other.
 5. One trip of one boat is never credited to two sailings.
 6. A call that a manager has read is never lost, and once its departure is logged it never changes.
 7. A pier is never shown as skipped if the boat was heard there at two knots or less on that part of its way.

@@ -12,8 +12,9 @@ const max_slow_speed = 20     // Two knots. A vessel that's this slow at a pier 
 const min_stop = 20s
 const min_absence = 30s
 
-// A vessel that says it's stopped has left its pier only if it's this many metres away.
-const beyond_jitter = 1_000
+// Jitter may put a moored vessel this many metres from its pier, and at three knots.
+const max_jitter_distance = 1_000
+const max_jitter_speed = 30
 
 // A vessel counts as unheard after these gaps. A moored one reports only every three minutes.
 const max_gap_stopped = 4m
@@ -23,7 +24,11 @@ const max_gap_moving = 90s
 pub data Stop { pier: Pier, began: Timing }
 
 // A spell outside the pier's margin, which may yet turn out to be jitter.
-pub data Absence { since: Moment, is_credible: Bool }
+pub data Absence {
+  since: Moment,
+  is_credible: Bool,               // It has been heard moving, or far away.
+  is_beyond_jitter: Bool = false,  // It has been heard fast, far away, or stopped at another pier.
+}
 
 // A call in progress. It keeps its own pier, so it can end even if the config no longer has that.
 pub data Berth {
@@ -73,6 +78,19 @@ spec fn is_credible_absence(pier: Pier, fix: Fix) -> Bool {
   fix.speed > 10 or not is_within(pier, fix, 1_000)
 }
 
+spec fn is_fast_or_far(pier: Pier, fix: Fix) -> Bool {
+  fix.speed > 30 or not is_within(pier, fix, 1_000)
+}
+
+// With this report, the vessel has been stopped for 20 seconds at another pier.
+spec fn has_stopped_elsewhere(pier: Pier, current: Stop?, fix: Fix) -> Bool {
+  current is some(stop)
+    and stop.pier.name != pier.name
+    and fix.speed <= 10
+    and is_in_margin(stop.pier, fix)
+    and fix.at - stop.began.at >= 20s
+}
+
 spec fn is_alongside(berth: Berth?, fix: Fix) -> Bool {
   fix.speed <= 10 and berth is some(at) and is_in_margin(at.pier, fix)
 }
@@ -117,6 +135,14 @@ pub spec fn Track.is_in_order(self) -> Bool {
 // Whether this is no later than the arrival of the call in progress, or of any call to come.
 pub spec fn Track.is_past(self, at: Moment) -> Bool {
   @latest is some(last) and at <= (@berth?.call.arrived.at else @stop?.began.at else last.at)
+}
+
+// The vessel is moored, and nothing since it was last in the pier's margin says that it has left.
+spec fn Track.lies_at(self, pier: Pier) -> Bool {
+  @berth is some(berth)
+    and berth.pier == pier
+    and not (berth.absence?.is_beyond_jitter else false)
+    and (@stop is not some(stop) or stop.pier.name == pier.name)
 }
 
 // Takes the vessel's next report, which has to be later than the one before.
@@ -176,14 +202,27 @@ pub fn Track.advance(edit self, fix: Fix, all_piers: [Pier]) -> News {
       and berth.pier == was.pier
   }
 
+  // However many reports of three knots or less it sends, within a kilometre of its pier and inside
+  // no other, it still lies there.
+  claim if old @berth is some(was) and (old self).lies_at(was.pier) {
+    is_at_another =
+      all_piers.any(pier => pier.name != was.pier.name and is_within(pier, fix, pier.radius))
+    if fix.speed <= 30 and is_within(was.pier, fix, 1_000) and not is_at_another {
+      result.departure is none and result.arrival is none and @lies_at(was.pier)
+    }
+  }
+
   // **Leaving.** It departs exactly when it has been outside the margin for 30 seconds, with a
-  // credible report among them.
+  // credible report among them, and has meanwhile been fast, far away or stopped at another pier.
   claim (result.departure is not none)
     == (old @berth is some(was)
       and was.absence is some(absence)
       and fix.at - absence.since >= 30s
       and not is_in_margin(was.pier, fix)
-      and (absence.is_credible or is_credible_absence(was.pier, fix)))
+      and (absence.is_credible or is_credible_absence(was.pier, fix))
+      and (absence.is_beyond_jitter
+        or is_fast_or_far(was.pier, fix)
+        or has_stopped_elsewhere(was.pier, old @stop, fix)))
 
   claim if old @berth is some(was) and result.departure is none and @berth is some(berth) {
     if is_in_margin(was.pier, fix) {
@@ -193,6 +232,10 @@ pub fn Track.advance(edit self, fix: Fix, all_piers: [Pier]) -> News {
         and absence.since == (was.absence?.since else fix.at)
         and absence.is_credible
           == ((was.absence?.is_credible else false) or is_credible_absence(was.pier, fix))
+        and absence.is_beyond_jitter
+          == ((was.absence?.is_beyond_jitter else false)
+            or is_fast_or_far(was.pier, fix)
+            or has_stopped_elsewhere(was.pier, old @stop, fix))
     }
   }
 
@@ -258,7 +301,7 @@ pub fn Track.advance(edit self, fix: Fix, all_piers: [Pier]) -> News {
   had_gone_unheard = @went_unheard
 
   var departure: Call? = none
-  if edit @berth is some(berth) { departure = berth.follow(fix, timing) }
+  if edit @berth is some(berth) { departure = berth.follow(fix, timing, @stop) }
   if @berth is some(berth) and berth.cast_off is none {
     @restart_way()
   } else {
@@ -274,7 +317,7 @@ pub fn Track.advance(edit self, fix: Fix, all_piers: [Pier]) -> News {
 
   // A stop at the next pier may begin while the departure from this one is still in doubt.
   @stop = next_stop(@stop, fix, timing, all_piers)
-  if @berth is none and @stop is some(stop) and fix.at - stop.began.at >= min_stop {
+  if @berth is none and @stop is some(stop) and stop.is_confirmed_by(fix) {
     call = Call {
       pier: stop.pier.name,
       arrived: stop.began,
@@ -307,7 +350,7 @@ fn Track.restart_way(edit self) {
 }
 
 // Returns the finished call, once it's sure that the vessel has left.
-fn Berth.follow(edit self, fix: Fix, timing: Timing) -> Call? {
+fn Berth.follow(edit self, fix: Fix, timing: Timing, current: Stop?) -> Call? {
   if is_near(@pier, fix) {
     @cast_off = if is_stopped(fix) { none } else { @cast_off else timing }
     @absence = none
@@ -316,15 +359,25 @@ fn Berth.follow(edit self, fix: Fix, timing: Timing) -> Call? {
 
   @cast_off = @cast_off else timing
   since = @absence?.since else fix.at
-  is_credible = (@absence?.is_credible else false)
-    or not is_stopped(fix)
-    or @pier.metres_to(fix.position) > beyond_jitter
-  @absence = Absence { since, is_credible }
-  if is_credible and fix.at - since >= min_absence {
+  is_far = @pier.metres_to(fix.position) > max_jitter_distance
+  is_credible = (@absence?.is_credible else false) or not is_stopped(fix) or is_far
+
+  // The stop may be at this same pier, if the config has moved or widened its circle.
+  is_beyond_jitter = (@absence?.is_beyond_jitter else false)
+    or fix.speed > max_jitter_speed
+    or is_far
+    or (current is some(stop) and stop.pier.name != @pier.name and stop.is_confirmed_by(fix))
+  @absence = Absence { since, is_credible, is_beyond_jitter }
+  if is_credible and is_beyond_jitter and fix.at - since >= min_absence {
     Call { ..@call, departed: @cast_off }
   } else {
     none
   }
+}
+
+// Whether this report finds the vessel still stopped there, and for long enough to be a call.
+fn Stop.is_confirmed_by(self, fix: Fix) -> Bool {
+  is_stopped(fix) and is_near(@pier, fix) and fix.at - @began.at >= min_stop
 }
 
 fn next_stop(current: Stop?, fix: Fix, timing: Timing, all_piers: [Pier]) -> Stop? {

@@ -170,9 +170,10 @@ test "a short hop to the next pier is timed from its first stopped report" {
     == ["left south 10", "at next_door 45"]
 }
 
-test "a departure is logged after 30 seconds outside the margin, if a report was credible" {
-  expect after_mooring([(10, 201, 11), (40, 201, 0)]) == ["left south 10"]
-  expect after_mooring([(10, 201, 11), (39, 600, 90)]).is_empty()
+test "a departure is logged after 30 seconds outside the margin, if a report was fast or far" {
+  expect after_mooring([(10, 201, 31), (40, 201, 0)]) == ["left south 10"]
+  expect after_mooring([(10, 201, each(11, 30)), (40, 201, 0)]).is_empty()
+  expect after_mooring([(10, 201, 31), (39, 600, 90)]).is_empty()
   expect after_mooring([(10, 200, 90), (40, 600, 90)]).is_empty()
   expect after_mooring([(10, 1_001, 0), (40, 800, 0)]) == ["left south 10"]
   expect after_mooring([(10, 1_000, 10), (40, 1_000, 10)]).is_empty()
@@ -236,4 +237,17 @@ test "a call ends even if its pier has been taken out of the config" {
   _ = track.advance(Fix { at: noon + 60s, position: along(300), speed: 90 }, [])
   news = track.advance(Fix { at: noon + 90s, position: along(600), speed: 90 }, [])
   expect news.departure is some(call) and call.pier == "south"
+}
+
+test "a boat's own pier isn't another, even if the config has widened it since she moored" {
+  var track = Track.new()
+  for at in [noon, noon + 20s] {
+    _ = track.advance(Fix { at, position: along(0), speed: 0 }, [south])
+  }
+
+  for step, speed in [12, 0, 0, 0] {
+    fix = Fix { at: noon + 3m * (step + 1), position: along(250), speed }
+    news = track.advance(fix, [Pier { ..south, radius: 300 }])
+    expect news == News { departure: none, arrival: none }
+  }
 }
