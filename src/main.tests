@@ -616,14 +616,20 @@ test "a wild report from before a boat left doesn't excuse a skip" {
   })
 }
 
-test "slowing at one pier doesn't excuse skipping another" {
-  with_harem = example_config()
+const harem_pier = Position { latitude: 24_606_000, longitude: 17_406_000 }
+
+// K1 also stops at Harem, at 08:12.
+fn config_with_harem() -> Text {
+  example_config()
     .replace(
       `{"name": "Karaköy"`,
       `{"name": "Harem", "latitude": 41.0100, "longitude": 29.0100}, {"name": "Karaköy"`,
     )
     .replace(`"08:04"},`, `"08:04"}, {"pier": "Harem", "time": "08:12"},`)
-  with_config(with_harem, () => {
+}
+
+test "slowing at one pier doesn't excuse skipping another" {
+  with_config(config_with_harem(), () => {
     broadcast(to_haydarpasa() + heard("08:03:00", haydarpasa_pier, 0) + on_to_karakoy("08:06:00"))
     expect k1_marks() == "on_time not_seen skipped on_time"
     expect k1_row() == "K1 08:00:00 completed Moda - +0:00 +0:00 Harem"
@@ -740,5 +746,54 @@ test "a boat that creeps to the next pier departs and arrives" {
     )
     expect october_calls()
       == ["Moda Kadıköy <07:55:00 08:00:00 - K1", "Moda Haydarpaşa 08:08:00 - K1 -"]
+  })
+}
+
+// Moda lies at each pier between the two times, and is heard all the way from one to the next.
+fn calling_at(stays: [(Position, Str, Str)]) -> List<Fix> {
+  var fixes = List<Fix>()
+  for index, (pier, from, until) in stays {
+    fixes += lying("{from}:00", "{until}:00", pier)
+    if stays.get(index + 1) is some((next, arrives, _)) {
+      fixes += under_way("{until}:00", "{arrives}:00", pier, next)
+    }
+  }
+
+  fixes
+}
+
+test "a first pier that a boat left 61 minutes late isn't skipped" {
+  with_config(example_config(), () => {
+    broadcast(calling_at([
+      (kadikoy_pier, "07:55", "09:01"),
+      (haydarpasa_pier, "09:03", "09:04"),
+      (karakoy_pier, "09:20", "09:22"),
+    ]))
+    expect k1_marks() == "not_seen late late"
+    expect k1_row() == "K1 08:00:00 partial Moda - - +60:00 -"
+  })
+}
+
+test "a first pier that a boat left 16 minutes early is skipped" {
+  with_config(example_config(), () => {
+    broadcast(calling_at([
+      (kadikoy_pier, "07:40", "07:44"),
+      (haydarpasa_pier, "07:50", "08:04"),
+      (karakoy_pier, "08:20", "08:22"),
+    ]))
+    expect k1_marks() == "skipped on_time on_time"
+  })
+}
+
+test "a pier that a boat took out of order isn't skipped" {
+  with_config(config_with_harem(), () => {
+    broadcast(calling_at([
+      (kadikoy_pier, "07:55", "08:00"),
+      (harem_pier, "08:06", "08:07"),
+      (haydarpasa_pier, "08:11", "08:12"),
+      (karakoy_pier, "08:24", "08:26"),
+    ]))
+    expect k1_marks() == "on_time not_seen early on_time"
+    expect k1_row() == "K1 08:00:00 completed Moda - +0:00 +4:00 -"
   })
 }
