@@ -76,8 +76,19 @@ spec fn has_doubt_after(logbook: Logbook, at: Int, pier: Name, deadline: Moment)
   not is_heard_out or logbook.went_unheard or logbook.slowed_at.has(pier)
 }
 
-spec fn missed(has_doubt: Bool) -> Mark {
-  if has_doubt { :not_seen } else { :skipped }
+// Whether a call that serves no stop had the boat at this one's pier, at any time from when it was
+// due until the boat reached the last stop that it served.
+spec fn has_spare_call(stop: PlannedStop, run: Run, calls: [Call]) -> Bool {
+  reached = calls[run.last().call].arrived.at
+  any at, call in calls {
+    call.pier == stop.pier
+      and (every visit in run.visits { visit.call != at })
+      and max(call.arrived.at, stop.due) <= min(call.departed?.at else reached, reached)
+  }
+}
+
+spec fn missed(stop: PlannedStop, run: Run, calls: [Call], has_doubt: Bool) -> Mark {
+  if has_doubt or has_spare_call(stop, run, calls) { :not_seen } else { :skipped }
 }
 
 // A time that nobody heard is held neither for the boat nor against it.
@@ -99,28 +110,30 @@ pub fn of_run(sailing: Sailing, run: Run, logbook: Logbook, now: Moment) -> Outc
   claim result.stops.size == sailing.stops.size
   claim every at, planned in sailing.stops { result.stops[at].planned == planned }
 
-  // **Skipping.** A stop with no call is skipped exactly if nothing on that part of the way puts it
-  // in doubt: before the first stop that was served, between two, or after the last.
+  // **Skipping.** A stop with no call is skipped exactly if the boat has no spare call there, and
+  // nothing on that part of the way puts it in doubt: before the first stop that was served,
+  // between two, or after the last.
   claim every at in 0..run.visits[0].stop {
-    result.stops[at].mark
-      == missed(has_doubt_before(logbook.calls[run.visits[0].call], sailing.stops[at].pier))
+    has_doubt = has_doubt_before(logbook.calls[run.visits[0].call], sailing.stops[at].pier)
+    result.stops[at].mark == missed(sailing.stops[at], run, logbook.calls, has_doubt)
   }
 
   claim every next in 1..run.visits.size {
     (from, to) = (run.visits[next - 1], run.visits[next])
     every at in from.stop + 1..to.stop {
-      result.stops[at].mark
-        == missed(has_doubt_between(logbook.calls, from.call, to.call, sailing.stops[at].pier))
+      has_doubt = has_doubt_between(logbook.calls, from.call, to.call, sailing.stops[at].pier)
+      result.stops[at].mark == missed(sailing.stops[at], run, logbook.calls, has_doubt)
     }
   }
 
   claim every at in run.last().stop + 1..sailing.stops.size {
     deadline = sailing.stops[sailing.stops.size - 1].due + 2h
+    has_doubt = has_doubt_after(logbook, run.last().call, sailing.stops[at].pier, deadline)
     result.stops[at].mark
       == if now <= deadline {
         :pending
       } else {
-        missed(has_doubt_after(logbook, run.last().call, sailing.stops[at].pier, deadline))
+        missed(sailing.stops[at], run, logbook.calls, has_doubt)
       }
   }
 

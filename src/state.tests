@@ -194,6 +194,21 @@ fn has_gap(reports: [Heard], calls: [Call], from: Moment, until: Moment) -> Bool
   false
 }
 
+// Whether a call that no stop shows had the boat at this one's pier, in any second from when it was
+// due until the boat reached the last stop that it served.
+fn was_there(stop: outcomes.StopOutcome, outcome: Outcome, calls: [Call]) -> Bool {
+  served = outcome.stops.filter_map(each => each.call)
+  spare = calls.filter(call => call.pier == stop.planned.pier and not served.has(call))
+  for second in 0..=(served[served.size - 1].arrived.at - stop.planned.due).seconds() {
+    at = stop.planned.due + 1s * second
+    if spare.any(call => call.arrived.at <= at <= (call.departed?.at else far_future)) {
+      return true
+    }
+  }
+
+  false
+}
+
 // The boat repeats its last report, with no silence, until any of these sailings is over.
 fn lingering(take reports: List<Heard>) -> List<Heard> {
   var last = reports[reports.size - 1]
@@ -224,11 +239,12 @@ fn check_missed_stops(route: [Place], steps: [Step], lingers: Bool) {
     // while the boat could still have made the stop.
     is_cut_off = start is none or (end is none and not lingers)
     is_in_doubt = was_slow_there or is_cut_off or has_gap(reports, calls, from, until)
-    expect stop.mark == if is_in_doubt { :not_seen } else { :skipped }
+    expect stop.mark
+      == if is_in_doubt or was_there(stop, outcome, calls) { :not_seen } else { :skipped }
   }
 }
 
-test "a missed pier is skipped exactly if the boat was heard all the way, and never slow there" (
+test "a missed pier is skipped exactly if the boat was heard all the way, and never slow or calling there" (
   legs: [Leg; 5],
   comes_back: Bool,
   lingers: Bool,
@@ -243,6 +259,12 @@ test "a missed pier is skipped exactly if the boat was heard all the way, and ne
   }
 
   check_missed_stops(route, steps, lingers)
+}
+
+test "missed piers are marked rightly whichever piers a boat calls at, in whatever order" {
+  var steps: List<Step> = [:call(:x), :sail, :call(:a), :sail]
+  for _ in 0..4 { steps += [:call(each(Place.all)), :sail] }
+  check_missed_stops([:a, :b, :c, :d], steps + [:call(:d)], lingers: true)
 }
 
 const few_steps: List<Step> = [
