@@ -10,7 +10,6 @@ SPEC.md is a brief. These are the choices that the operator should confirm.
 - **Must receivers tag their times?** Here they needn't. But an untagged copy that's held up for 2 minutes 55 seconds or more is taken as new, against rule 1, and a flushed backlog can give a moored boat a second arrival. A repeater's copy has other bits, so it's taken as new after 55 seconds, or within seconds if the report gives no time. Refusing untagged lines would end the trouble with delays.
 - **What if the server's clock is wrong?** Here, once it has run ahead, each vessel that was heard meanwhile has its reports dropped as `late` until that time comes, even after a restart. Only STATS shows it. If it's over five seconds slow, reports are dated a minute early. Or else, the server could check its clock against base stations' broadcasts.
 - **Should an extra call count against a boat?** Here it doesn't, and nor does arriving late. So if two boats swap routes that have the same ends, each is shown on its own sailing, skipping a pier. And a boat that's moved to another line can be credited with its own canceled sailing, while those that it covered are `not_seen`. Or else, an extra call could count as ten minutes late.
-- **Is a pier skipped if the boat called there, but not as planned?** Here it is, if that call was out of order, or if it was the first pier and the boat left over 15 minutes early or an hour late. Or else, those could be `not_seen`.
 - **Did a boat that called at only one pier run the sailing?** Here it didn't, even on a round trip. So the piers that it passed are `not_seen`, which is an exception to rule 8.
 - **Should a pier keep its past when it's renamed?** Here it doesn't, since calls are logged by name. Past sailings then show it as `skipped`, against rule 7, until it has its old name back. Or else, a pier could list its former names.
 
@@ -22,7 +21,7 @@ SPEC.md is a brief. These are the choices that the operator should confirm.
 5. One trip of one boat is never credited to two sailings.
 6. A call that a manager has read is never lost, and once its departure is logged it never changes.
 7. A pier is never shown as skipped if the boat was heard there at two knots or less on that part of its way.
-8. A pier that a boat passed at speed, while heard all the way, is still shown as skipped.
+8. On a sailing that has a boat, a pier that she passed at speed and didn't call at, while heard all the way, is still shown as skipped.
 
 ## Other rules
 Reports:
@@ -44,7 +43,8 @@ Sailings:
 - Among the boats that could have run a sailing, the least delayed wins. A minute early counts as four late, and a missed pier as five.
 - A sailing has one boat, so one that changes boats partway is `partial`. Where it stops short, its last stop is timed by the arrival.
 - An extra call at a pier that's off the route doesn't spoil a sailing, and is listed with no sailing. Nor does a second try at mooring. The first pier is timed by the last try, and any other by the first.
-- A boat that goes back for a pier that it passed can still complete its sailing. That call is an extra one, and the stop stays `skipped`.
+- A boat that goes back for a pier that it passed can still complete its sailing. That call is an extra one, and doesn't time the stop.
+- A boat that leaves its first pier over 15 minutes early has skipped it.
 - Where a route comes back to a pier, a second call in a row there is a second try if the boat was away for under half the planned time, or if it goes on to a pier in between. At the route's last stop, only the time counts.
 - Slow reports that were counted by a build that didn't note them leave a pier `skipped`.
 - Each day is matched separately. If two days' matchings both take a trip, which needs a line that runs day and night, the earlier day's sailing keeps it and the other is `not_seen`.

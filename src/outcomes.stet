@@ -21,7 +21,7 @@ pub type Mark =
   | late
   | untimed   // The boat called, but hasn't left yet, or was unheard at the moment that counts.
   | skipped   // The boat was heard all the way, and was never slow here.
-  | not_seen  // No call was heard, but one may have been missed.
+  | not_seen  // A call may have been missed, or was too late or out of order to be matched.
   | pending
 
 pub data StopOutcome {
@@ -172,7 +172,8 @@ pub fn of_run(sailing: Sailing, run: Run, logbook: Logbook, now: Moment) -> Outc
 
     mark: Mark = if at > run.last().stop and not is_over {
       :pending
-    } else if may_have_called(at, sailing, run, logbook) {
+    } else if may_have_called(at, sailing, run, logbook)
+        or has_called(planned, run, logbook.calls) {
       :not_seen
     } else {
       :skipped
@@ -228,4 +229,19 @@ fn may_have_called(stop: Size, sailing: Sailing, run: Run, logbook: Logbook) -> 
   if calls.get(before.call + 1) is some(next) { return next.may_follow_call_at(pier) }
   last_heard = logbook.last_heard else panic("a vessel that has called was heard")
   last_heard <= runs.deadline(sailing) or logbook.went_unheard or logbook.slowed_at.has(pier)
+}
+
+// Whether the boat was at this stop's pier, between its due time and the run's last arrival, in a
+// call that the matching left over.
+fn has_called(stop: PlannedStop, run: Run, calls: [Call]) -> Bool {
+  claim result == has_spare_call(stop, run, calls)
+
+  reached = calls[run.last().call].arrived.at
+  for at, call in calls {
+    if call.pier != stop.pier or run.visits.any(visit => visit.call == at) { continue }
+    from = max(call.arrived.at, stop.due)
+    if from <= reached and from <= (call.departed?.at else from) { return true }
+  }
+
+  false
 }

@@ -89,9 +89,19 @@ test "a late boat isn't taken to have joined where the route returns to its firs
 test "a boat that takes two piers in the wrong order still completes its sailing" {
   route = "a:0 b:10 c:15 d:30"
   expect outcome("a:-5:0 c:9:15 b:19:20 d:30", route: route)
-    == "completed: on_time skipped on_time on_time"
+    == "completed: on_time not_seen on_time on_time"
 
   // This one went back to where it began.
   expect outcome("a:-5:0 c:9:15 b:19:20 a:30:35 d:60", route: route)
     == "partial: on_time skipped on_time skipped"
+}
+
+test "a spare call counts from the moment that its stop is due, until the run's last arrival" {
+  route = "a:0 b:10 c:15 d:30"
+  expect outcome("a:-5:0 c:5:6 b:8:10 d:30", route: route)
+    == "completed: on_time not_seen early on_time"
+  expect outcome("a:-5:0 c:5:6 b:8:9 d:30", route: route)
+    == "completed: on_time skipped early on_time"
+  expect outcome("a:-5:0 c:14:15 d:30:31 b:40", route: route)
+    == "completed: on_time skipped on_time on_time"
 }
