@@ -797,3 +797,31 @@ test "a pier that a boat took out of order isn't skipped" {
     expect k1_row() == "K1 08:00:00 completed Moda - +0:00 +4:00 -"
   })
 }
+
+// Moda leaves Haydarpaşa on time, and is unheard after 08:08:50 until `heard_again`.
+fn slow_to_karakoy(heard_again: Str, arrives: Str) -> List<Fix> {
+  fixes = calling_at([
+    (kadikoy_pier, "07:55", "08:00"),
+    (haydarpasa_pier, "08:03", "08:04"),
+    (karakoy_pier, arrives, "09:12"),
+  ])
+  fixes.filter(fix => fix.at <= october_5("08:08:50") or fix.at >= october_5(heard_again))
+}
+
+test "an outage that may hide a round trip doesn't make a sailing late" {
+  with_config(example_config(), () => {
+    broadcast(slow_to_karakoy("09:05:00", "09:10"))
+    expect ask("STOPS 2026-10-05 K1")[4] == "Karaköy 08:20:00 09:10:00 - - untimed"
+    expect k1_row() == "K1 08:00:00 completed Moda - +0:00 - -"
+    expect ask("PUNCTUALITY 2026-10-05 2026-10-05")[2] == "2026-10-05 1 0 1 0 0 0 2 0 0 100.0"
+  })
+}
+
+test "a boat is still late if she was heard all the way, or lost only 15 minutes" {
+  (heard_again, arrives, delay) =
+    each(("08:09:00", "09:10", "+50:00"), ("08:30:00", "08:35", "+15:00"))
+  with_config(example_config(), () => {
+    broadcast(slow_to_karakoy(heard_again, arrives))
+    expect ask("STOPS 2026-10-05 K1")[4] == "Karaköy 08:20:00 {arrives}:00 - {delay} late"
+  })
+}
