@@ -1,6 +1,6 @@
 // Says how a sailing went, stop by stop.
 import ./calls { Call, Logbook, Timing, Trip }
-import ./credits { Run }
+import ./credits { Run, Visit }
 import ./fleet { Mmsi, Name }
 import ./runs
 import ./timetable { PlannedStop, Sailing }
@@ -91,6 +91,15 @@ spec fn missed(stop: PlannedStop, run: Run, calls: [Call], has_doubt: Bool) -> M
   if has_doubt or has_spare_call(stop, run, calls) { :not_seen } else { :skipped }
 }
 
+// Whether the boat went unheard between serving these two stops, and took over 15 minutes longer
+// than the timetable allows.
+spec fn is_long_and_unheard(from: Visit, to: Visit, sailing: Sailing, calls: [Call]) -> Bool {
+  (any at in from.call + 1..=to.call { calls[at].follows_silence })
+    and calls[from.call].departed is some(left)
+    and calls[to.call].arrived.at - left.at
+      > sailing.stops[to.stop].due - sailing.stops[from.stop].due + 15m
+}
+
 // A time that nobody heard is held neither for the boat nor against it.
 spec fn is_judged_by(stop: StopOutcome, timing: Timing?, is_arrival: Bool) -> Bool {
   if timing is some(known) and known.unheard_since is none {
@@ -138,12 +147,20 @@ pub fn of_run(sailing: Sailing, run: Run, logbook: Logbook, now: Moment) -> Outc
   }
 
   // **Delays.** A stop that was served is judged by its call's departure, or where the run has
-  // ended, by its arrival.
+  // ended, by its arrival. After a long leg with a silence in it, none is judged.
   claim every index, visit in run.visits {
     (stop, call) = (result.stops[visit.stop], logbook.calls[visit.call])
     is_end = index == run.visits.size - 1 and not run.is_open
+    follows_outage = any leg in 0..index {
+      is_long_and_unheard(run.visits[leg], run.visits[leg + 1], sailing, logbook.calls)
+    }
+
     stop.call == call
-      and is_judged_by(stop, if is_end { call.arrived } else { call.departed }, is_end)
+      and if follows_outage {
+        stop.delay is none and stop.mark is :untimed
+      } else {
+        is_judged_by(stop, if is_end { call.arrived } else { call.departed }, is_end)
+      }
   }
 
   claim every at, stop in result.stops {

@@ -347,3 +347,36 @@ test "a pier that was passed is skipped even if the boat's next call is days lat
   stops = shown(passing + at_anchor + back, setup_for([:a, :b, :c])).0.stops
   expect stops[2].mark is :skipped
 }
+
+// A boat that leaves a, b, c and d just when `setup_for` has them due, and again each half hour.
+fn punctual_laps() -> List<Heard> {
+  route: List<Place> = [:a, :b, :c, :d]
+  List.filled_by(4 * 180, step => {
+    at = noon - 40s + 10s * step
+    if route.get(step % 180 / 18) is some(place) and step % 18 < 4 {
+      Heard { at, metres: place.metres, tenths: 0 }
+    } else {
+      Heard { at, metres: 3_200, tenths: 100 }
+    }
+  })
+}
+
+type Onset = Int where 4 <= it <= 60  // In reports. The fourth is the last one at a.
+type Outage = Int where 1 <= it <= 500
+
+test "no outage that begins under way makes a punctual boat late" (onset: Onset, outage: Outage) {
+  reports = punctual_laps()
+  if reports[onset].tenths == 0 { return }
+  var setup = setup_for([:a, :b, :c, :d])
+  for lap in 1..4 {
+    stops = setup.timetable[0].stops.map(stop => timetable.Stop {
+      ..stop,
+      time: timetable.ServiceTime { minutes: stop.time.minutes + 30 * lap },
+    })
+
+    setup.timetable.push(timetable.Service { name: "s{lap}", vessel: "boat", stops })
+  }
+
+  outcome = shown(reports[..=onset] + reports[onset + 1 + outage..], setup).0
+  expect outcome.stops.all(stop => stop.mark is not :late)
+}
