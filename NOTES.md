@@ -6,7 +6,7 @@ SPEC.md is a brief. These are the choices that the operator should confirm.
 - **What is on time?** Here, leaving from one minute early to five minutes late, or arriving at the last pier no more than five minutes late.
 - **Late, or a substitute?** AIS doesn't say which sailing a boat is running. Here the rostered boat is believed unless another fits the timetable over ten minutes better. So on a line with a boat every ten minutes or less, two boats that swap duties can be read as running late.
 - **Where does a boat's way begin and end,** for telling `skipped` from `not_seen`? Here it includes the reports that time the departure and the arrival. So a pier isn't skipped if the boat's next call is there, though too late for the sailing. And a boat that was last heard slow at a later pier hasn't skipped it, even while its departure is in doubt, unless it's then heard back at its berth.
-- **What did a boat do in a long silence?** Here, as little as possible. If it's next heard at the same pier, it stayed there, and if it's next heard on its way, it's on the same sailing. So an outage that hides a whole round trip makes one sailing 50 minutes late, say, and the next two `not_seen`. Or else, times after a long silence could be `untimed`.
+- **When did a boat leave, if the outage began at the pier?** Here a leg is measured from the logged departure, which is when she was next heard. So an outage that begins while she's alongside, and hides a round trip, can still make the sailing late. Or else, it could be measured from her last report there, but a boat that's switched off overnight and first heard under way would then have a whole sailing `untimed`.
 - **Must receivers tag their times?** Here they needn't. But an untagged copy that's held up for 2 minutes 55 seconds or more is taken as new, against rule 1, and a flushed backlog can give a moored boat a second arrival. A repeater's copy has other bits, so it's taken as new after 55 seconds, or within seconds if the report gives no time. Refusing untagged lines would end the trouble with delays.
 - **What if the server's clock is wrong?** Here, once it has run ahead, each vessel that was heard meanwhile has its reports dropped as `late` until that time comes, even after a restart. Only STATS shows it. If it's over five seconds slow, reports are dated a minute early. Or else, the server could check its clock against base stations' broadcasts.
 - **Should an extra call count against a boat?** Here it doesn't, and nor does arriving late. So if two boats swap routes that have the same ends, each is shown on its own sailing, skipping a pier. And a boat that's moved to another line can be credited with its own canceled sailing, while those that it covered are `not_seen`. Or else, an extra call could count as ten minutes late.
@@ -33,7 +33,7 @@ Reports:
 Calls:
 - An arrival is timed by the first stopped report, and a departure by the first report after the last stopped one at the pier.
 - A boat is unheard after a gap of over 90 seconds, or over 4 minutes if it was stopped.
-- A boat that goes silent at a pier, and is next heard at the same one, has made one call. Until it's heard to leave, that call is listed on every day.
+- A boat that goes silent at a pier, and is next heard at the same one, stayed there and has made one call. Until it's heard to leave, that call is listed on every day.
 - A departure isn't marked as uncertain by a silence that comes after it. So if a boat's last report before it's switched off is over one knot, and it's next heard under way, it left at that report.
 - A boat that says it's stopped stays at its pier even if its position is at another, within a kilometre.
 - A change to the piers applies only to later calls and reports.

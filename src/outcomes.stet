@@ -8,6 +8,9 @@ import ./timetable { PlannedStop, Sailing }
 const max_early = 1m
 const max_late = 5m
 
+// A boat that goes unheard on a leg, and loses more than this, may have made other trips meanwhile.
+const max_unheard_loss = 15m
+
 pub type Status =
   | completed  // A boat ran it from its first pier to its last, though it may have skipped others.
   | partial    // A boat ran it, but not from its first pier, or not to its last.
@@ -19,7 +22,7 @@ pub type Mark =
   | on_time
   | early
   | late
-  | untimed   // The boat called, but hasn't left yet, or was unheard at the moment that counts.
+  | untimed   // The boat called, but hasn't left yet, or a silence puts the time in doubt.
   | skipped   // The boat was heard all the way, and was never slow here.
   | not_seen  // A call may have been missed, or was too late or out of order to be matched.
   | pending
@@ -177,14 +180,16 @@ pub fn of_run(sailing: Sailing, run: Run, logbook: Logbook, now: Moment) -> Outc
     == (run.visits[0].stop == 0 and run.last().stop == sailing.stops.size - 1)
 
   is_over = now > runs.deadline(sailing)
+  untimed_from = first_stop_after_outage(sailing, run, logbook.calls)
   stops = List.filled_by(sailing.stops.size, at => {
     planned = sailing.stops[at]
     if run.visits.first_where(visit => visit.stop == at) is some(visit) {
-      return served(
-        planned,
-        logbook.calls[visit.call],
-        is_end: visit == run.last() and not run.is_open,
-      )
+      call = logbook.calls[visit.call]
+      if untimed_from is some(first) and at >= first {
+        return StopOutcome { planned, mark: :untimed, call }
+      }
+
+      return served(planned, call, is_end: visit == run.last() and not run.is_open)
     }
 
     mark: Mark = if at > run.last().stop and not is_over {
@@ -211,6 +216,34 @@ pub fn of_run(sailing: Sailing, run: Run, logbook: Logbook, now: Moment) -> Outc
   })
 
   Outcome { sailing, status, vessel: run.mmsi, stops, trips }
+}
+
+// From this stop on, the boat may have been on a later sailing.
+fn first_stop_after_outage(sailing: Sailing, run: Run, calls: [Call]) -> Size? {
+  require run.last().stop < sailing.stops.size and run.last().call < calls.size
+
+  claim every leg in 0..run.visits.size - 1 {
+    if is_long_and_unheard(run.visits[leg], run.visits[leg + 1], sailing, calls) {
+      result is some(first) and first <= run.visits[leg + 1].stop
+    }
+  }
+
+  claim if result is some(first) {
+    any leg in 0..run.visits.size - 1 {
+      first == run.visits[leg + 1].stop
+        and is_long_and_unheard(run.visits[leg], run.visits[leg + 1], sailing, calls)
+    }
+  }
+
+  for leg in 0..run.visits.size - 1 {
+    (from, to) = (run.visits[leg], run.visits[leg + 1])
+    if not calls[from.call + 1..=to.call].any(call => call.follows_silence) { continue }
+    left = calls[from.call].departed else panic("only a vessel's latest call has no departure")
+    planned = sailing.stops[to.stop].due - sailing.stops[from.stop].due
+    if calls[to.call].arrived.at - left.at > planned + max_unheard_loss { return to.stop }
+  }
+
+  none
 }
 
 // A stop is timed by its departure, except where the run ends.

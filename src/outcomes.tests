@@ -46,6 +46,23 @@ test "a time that nobody heard is neither late nor on time" {
   expect outcome("a:-30:-20<8 ?b:-20<8:10 ?c:12<30") == "completed: untimed on_time untimed"
 }
 
+test "a leg with a silence that loses over 15 minutes leaves every later stop untimed" {
+  expect outcome("a:-5:0 ?b:26:27 c:37") == "completed: on_time untimed untimed"
+  expect outcome("a:-5:0 ?b:25:27 c:37") == "completed: on_time late late"
+
+  // The leg may pass a stop, and include an extra call.
+  expect outcome("a:-5:0 ?x:10:11 c:36") == "completed: on_time not_seen untimed"
+  expect outcome("a:-5:0 ?x:10:11 c:35") == "completed: on_time not_seen late"
+
+  // These boats lost their time elsewhere.
+  expect outcome("a:-5:30 ?b:39:40 c:50") == "completed: late late late"
+  expect outcome("a:-5:0 ?b:9:10 c:50") == "completed: on_time on_time late"
+}
+
+test "a leg is measured from the logged departure, even if that was in the silence" {
+  expect outcome("a:-600:-500<10 ?b:19:20 c:30") == "completed: untimed late late"
+}
+
 test "nothing is held against a sailing while it can still happen" {
   expect outcome("a:-5", noon + 140m) == "pending: pending pending pending"
   expect outcome("a:-5", noon + 141m) == "not_seen: not_seen not_seen not_seen"

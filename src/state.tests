@@ -367,6 +367,13 @@ type Outage = Int where 1 <= it <= 500
 test "no outage that begins under way makes a punctual boat late" (onset: Onset, outage: Outage) {
   reports = punctual_laps()
   if reports[onset].tenths == 0 { return }
+
+  // A boat that's next heard at the same pier, with no departure logged yet, stayed there.
+  (before, after) = (reports[..=onset], reports[onset + 1 + outage..])
+  if after[0].tenths == 0 and before.last_items(4).any(heard => heard.metres == after[0].metres) {
+    return
+  }
+
   var setup = setup_for([:a, :b, :c, :d])
   for lap in 1..4 {
     stops = setup.timetable[0].stops.map(stop => timetable.Stop {
@@ -377,6 +384,11 @@ test "no outage that begins under way makes a punctual boat late" (onset: Onset,
     setup.timetable.push(timetable.Service { name: "s{lap}", vessel: "boat", stops })
   }
 
-  outcome = shown(reports[..=onset] + reports[onset + 1 + outage..], setup).0
-  expect outcome.stops.all(stop => stop.mark is not :late)
+  expect shown(before + after, setup).0.stops.all(stop => stop.mark is not :late)
+}
+
+test "a boat that goes unheard as she casts off, and is next heard at that pier, left it late" {
+  reports = punctual_laps()
+  stop = shown(reports[..=22] + reports[198..], setup_for([:a, :b, :c, :d])).0.stops[1]
+  expect stop.mark is :late and stop.delay == 30m
 }
