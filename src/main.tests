@@ -825,3 +825,32 @@ test "a boat is still late if she was heard all the way, or lost only 15 minutes
     expect ask("STOPS 2026-10-05 K1")[4] == "Karaköy 08:20:00 {arrives}:00 - {delay} late"
   })
 }
+
+// Moda's broadcast from Haydarpaşa at 08:03:00, as it's heard at this time.
+fn hear_haydarpasa(clock: Str, repeats: Int) {
+  fix = Fix { at: october_5("08:03:00"), position: haydarpasa_pier, speed: 0 }
+  line = transmitter.sentence(moda, fix, repeats, radio: 7 * repeats)
+  forward("receiver", transmitter.tagged(line, october_5(clock)))
+}
+
+test "a repeater's late copy doesn't count again, even across a restart" {
+  with_config(example_config(), () => {
+    hear_haydarpasa("08:03:00", repeats: 0)
+    hear_haydarpasa(each("08:04:00", "08:05:59"), repeats: 1)
+    expect stats() == ["counted 1", "duplicate 1"]
+    power_loss()
+    start([])
+    hear_haydarpasa("08:05:00", repeats: 3)
+    expect stats() == ["duplicate 1"]
+    expect october_calls().is_empty()
+  })
+}
+
+test "a repeater's copy counts if it's the only one in three minutes" {
+  with_config(example_config(), () => {
+    hear_haydarpasa("08:04:00", repeats: 1)
+    expect stats() == ["counted 1"]
+    hear_haydarpasa("08:07:00", repeats: 2)
+    expect stats() == ["counted 2"]
+  })
+}

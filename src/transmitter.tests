@@ -24,11 +24,20 @@ fn payload(fields: [(Int, Int)]) -> Text {
   text
 }
 
-// A message of type 1, with any values at all.
-pub fn raw_sentence(mmsi: Int, speed: Int, latitude: Int, longitude: Int, second: Int) -> Text {
+// A message of type 1, with any values at all. A repeater raises `repeats`, and sends its own
+// radio state.
+pub fn raw_sentence(
+  mmsi: Int,
+  speed: Int,
+  latitude: Int,
+  longitude: Int,
+  second: Int,
+  repeats: Int = 0,
+  radio: Int = 0,
+) -> Text {
   packed = payload([
     (1, 6),
-    (0, 2),
+    (repeats, 2),
     (mmsi, 30),
     (0, 4),
     (0, 8),
@@ -39,14 +48,17 @@ pub fn raw_sentence(mmsi: Int, speed: Int, latitude: Int, longitude: Int, second
     (3600, 12),
     (511, 9),
     (second, 6),
-    (0, 25),
+    (0, 6),
+    (radio, 19),
   ])
   "!{sealed("AIVDM,1,1,,A,{packed},0")}"
 }
 
-pub fn sentence(mmsi: Int, fix: Fix) -> Text {
+pub fn sentence(mmsi: Int, fix: Fix, repeats: Int = 0, radio: Int = 0) -> Text {
   second = time.time_of_day(fix.at).second
-  raw_sentence(mmsi, fix.speed, fix.position.latitude, fix.position.longitude, second)
+  raw_sentence(
+    mmsi, fix.speed, fix.position.latitude, fix.position.longitude, second, repeats, radio,
+  )
 }
 
 // Adds the tag block of a receiver that heard the sentence at that time.
