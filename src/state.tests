@@ -392,3 +392,45 @@ test "a boat that goes unheard as she casts off, and is next heard at that pier,
   stop = shown(reports[..=22] + reports[198..], setup_for([:a, :b, :c, :d])).0.stops[1]
   expect stop.mark is :late and stop.delay == 30m
 }
+
+type Choice = Int where 0 <= it <= 1
+type Repeats = Int where 0 <= it <= 3
+type Wait = Int where 0 <= it <= 190  // In seconds.
+
+table Stamp | second: Int {
+  first     | 0
+  half_past | 30
+  not_given | 60
+}
+
+// One hearing, some time after the one before. Few values are drawn, so that they often recur.
+data Relayed {
+  wait: Wait,
+  north: Choice,
+  east: Choice,
+  speed: Choice,
+  stamp: Stamp,
+  repeats: Repeats,
+}
+
+fn says_the_same(one: Relayed, other: Relayed) -> Bool {
+  Relayed { ..one, wait: other.wait, repeats: other.repeats } == other
+}
+
+test "a repeater's report is dropped if the same was counted in three minutes, and no other is" (
+  hearings: List<Relayed>,
+) {
+  var state = State {}, now = noon, counted = List<(Moment, Relayed)>()
+  for radio, heard in hearings {
+    now += 1s * heard.wait
+    Relayed { north, east, speed, stamp, repeats, .. } = heard
+    report =
+      ais.read(transmitter.raw_sentence(1, speed, north, east, stamp.second, repeats, radio), now)
+    is_newest = state.track(1).latest is not some(last) or last.at < report.fix.at
+    is_copy = repeats > 0
+      and counted.any(((at, earlier)) => now - at < 3m and says_the_same(earlier, heard))
+    is_counted = state.hear(report, []) is :counted
+    expect is_counted == (is_newest and not is_copy)
+    if is_counted { counted.push((now, heard)) }
+  }
+}
