@@ -10,8 +10,14 @@ import ./nmea { Unread }
 pub type Report {
   pub readonly mmsi: Mmsi,
   pub readonly fix: Fix,
-  pub readonly fingerprint: u64,  // The same for every hearing of the broadcast.
+  pub readonly fingerprint: u64,  // The same for every receiver, but not for a repeater's copy.
+  pub readonly content: Content,
+  pub readonly is_repeated: Bool,
+  pub readonly heard_at: Moment,
 }
+
+// The fields by which a repeater's copy is known, since it changes others.
+pub data Content { position: Position, speed: Speed, second: u32 }
 
 // The size of a message, and the first bit of each field that's read.
 table Layout       | size: Int | speed: Int | longitude: Int | latitude: Int | second: Int {
@@ -100,5 +106,13 @@ pub fn read(line: [u8], received_at: Moment) -> Report fails Unread {
   heard_at = min(sentence.tagged_at else received_at, received_at)
   at = broadcast_time(heard_at, second)
   fingerprint = sha256.sha256(sentence.payload).be64(0) else panic("a hash has 32 bytes")
-  Report { mmsi, fix: Fix { at, position: Position { latitude, longitude }, speed }, fingerprint }
+  position = Position { latitude, longitude }
+  Report {
+    mmsi,
+    fix: Fix { at, position, speed },
+    fingerprint,
+    content: Content { position, speed, second },
+    is_repeated: bits.unsigned(6, 2) > 0,
+    heard_at,
+  }
 }

@@ -52,7 +52,7 @@ pub fn State.track(self, mmsi: Mmsi) -> Track { @vessel(mmsi).track }
 
 // These two are for the claims below, which can't make a call that edits its argument.
 fn admitted(take hearings: Hearings, report: Report) -> (Hearings, Verdict) {
-  verdict = hearings.admit(report.fix.at, report.fingerprint)
+  verdict = hearings.admit(report)
   (hearings, verdict)
 }
 
@@ -101,7 +101,7 @@ pub fn State.hear(edit self, report: Report, piers: [Pier]) -> Verdict {
   claim if (old self).is_valid() { @is_valid() and @keeps_calls_of(old self) }
 
   var vessel = @vessel(report.mmsi)
-  verdict = vessel.hearings.admit(report.fix.at, report.fingerprint)
+  verdict = vessel.hearings.admit(report)
   if verdict is not :counted { return verdict }
   news = vessel.track.advance(report.fix, piers)
   if news.departure is some(call) { @calls.put((report.mmsi, call.arrived.at), call) }
