@@ -854,3 +854,45 @@ test "a repeater's copy counts if it's the only one in three minutes" {
     expect stats() == ["counted 2"]
   })
 }
+
+fn requiring_tags(config: Str) -> Text {
+  config.replace(`"receivers"`, `"require_tags": true, "receivers"`)
+}
+
+test "with require_tags, an untagged receiver's backlog gives a moored boat no second arrival" {
+  with_config(requiring_tags(config_json), () => {
+    forward_all("tagging", voyage(moda, [(kadikoy, -2, 0)]))
+
+    // Her approach, ten minutes ago.
+    for step in 0..5 {
+      position = north_of(kadikoy, 900 - 50 * step)
+      fix = Fix { at: noon - 10m + 10s * step, position, speed: 100 }
+      forward("untagged", transmitter.sentence(moda, fix))
+      wait(10s)
+    }
+
+    wait(1m)
+    forward_all("tagging", voyage(moda, [(kadikoy, 1, 2)]).first_items(4))
+    expect ask("CALLS 2027-03-01")[2..] == ["Moda Kadıköy <11:58:00 - - -"]
+  })
+}
+
+fn untagged_at_kadikoy() -> Text {
+  transmitter.sentence(moda, Fix { at: noon, position: kadikoy_pier, speed: 0 })
+}
+
+test "with require_tags, an untagged report doesn't make an earlier tagged one late" {
+  with_config(requiring_tags(example_config()), () => {
+    forward("receiver", untagged_at_kadikoy())
+    broadcast(heard("08:03:00", haydarpasa_pier, 0))
+    expect stats() == ["counted 1", "untagged 1"]
+  })
+}
+
+test "without require_tags an untagged report is counted, and STATS still ends with that row" {
+  with_config(example_config(), () => {
+    forward("receiver", untagged_at_kadikoy())
+    expect stats() == ["counted 1"]
+    expect ask("STATS").last() == "untagged 0"
+  })
+}
