@@ -896,3 +896,35 @@ test "without require_tags an untagged report is counted, and STATS still ends w
     expect ask("STATS").last() == "untagged 0"
   })
 }
+
+type Northing = Int where -500 <= it <= 4_000  // In metres from Kadıköy.
+
+// A report with no time tag, though it may have a tag block that names its receiver.
+data Untagged { is_ours: Bool, north: Northing, speed: Speed, second: u8, has_block: Bool }
+
+test "with require_tags, no untagged reports change what managers read" (
+  noise: [List<Untagged>; 3],
+) {
+  with_config(requiring_tags(config_json), () => {
+    lines = crossing()
+    for index, part in [lines[..6], lines[6..40], lines[40..]] {
+      forward_all("receiver", part)
+      fleet = ask("FLEET")
+      forward_all("untagged", noise[index].map(each => {
+        fix = Fix {
+          at: noon + 1s * each.second,
+          position: north_of(kadikoy, each.north),
+          speed: each.speed,
+        }
+
+        line = transmitter.sentence(if each.is_ours { moda } else { 271_999_999 }, fix)
+        if each.has_block { "\\{transmitter.sealed("s:moda")}\\{line}" } else { line }
+      }))
+
+      expect ask("FLEET") == fleet
+    }
+
+    expect ask("CALLS 2027-03-01") == crossing_calls
+    expect ask("STATS").last() == "untagged {noise.sum(part => part.count(each => each.is_ours))}"
+  })
+}
