@@ -7,7 +7,6 @@ SPEC.md is a brief. These are the choices that the operator should confirm.
 - **Late, or a substitute?** AIS doesn't say which sailing a boat is running. Here the rostered boat is believed unless another fits the timetable over ten minutes better. So on a line with a boat every ten minutes or less, two boats that swap duties can be read as running late.
 - **Where does a boat's way begin and end,** for telling `skipped` from `not_seen`? Here it includes the reports that time the departure and the arrival. So a pier isn't skipped if the boat's next call is there, though too late for the sailing. And a boat that was last heard slow at a later pier hasn't skipped it, even while its departure is in doubt, unless it's then heard back at its berth.
 - **When did a boat leave, if the outage began at the pier?** Here a leg is measured from the logged departure, which is when she was next heard. So an outage that begins while she's alongside, and hides a round trip, can still make the sailing late. Or else, it could be measured from her last report there, but a boat that's switched off overnight and first heard under way would then have a whole sailing `untimed`.
-- **Must receivers tag their times?** Here they needn't. But an untagged copy that's held up for 2 minutes 55 seconds or more is taken as new, against rule 1, and a flushed backlog can give a moored boat a second arrival. Refusing untagged lines would end the trouble with delays.
 - **What if the server's clock is wrong?** Here, once it has run ahead, each vessel that was heard meanwhile has its reports dropped as `late` until that time comes, even after a restart. Only STATS shows it. If it's over five seconds slow, reports are dated a minute early. Or else, the server could check its clock against base stations' broadcasts.
 - **Should an extra call count against a boat?** Here it doesn't, and nor does arriving late. So if two boats swap routes that have the same ends, each is shown on its own sailing, skipping a pier. And a boat that's moved to another line can be credited with its own canceled sailing, while those that it covered are `not_seen`. Or else, an extra call could count as ten minutes late.
 - **Did a boat that called at only one pier run the sailing?** Here it didn't, even on a round trip. So the piers that it passed are `not_seen`, which is an exception to rule 8.
@@ -26,7 +25,8 @@ SPEC.md is a brief. These are the choices that the operator should confirm.
 
 ## Other rules
 Reports:
-- A report is dated by the second that it carries, within the 55 seconds before it was heard or the 5 after. So the server and any receiver that tags times need correct clocks. A tag from the future is ignored.
+- A report is dated by the second that it carries, within the 55 seconds before it was heard or the 5 after. So the server and any receiver that tags times need correct clocks. A tag from the future is ignored for dating, but still meets `require_tags`.
+- Only a report that gives a fleet vessel's position can be `untagged`. One with no fix is still `no_fix`.
 - A report that's older than the vessel's latest is dropped as `late`. So a receiver's backlog helps only if nobody has heard the vessel since.
 - A repeater's three minutes run from when the counted report was heard to when the copy is. If the vessel's latest report is dated three minutes or more after the one that's copied, the copy is dropped as `late`, and not as a `duplicate`.
 - A report that was counted by a build that didn't look for repeaters is known only by its time and its bits.

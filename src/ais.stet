@@ -14,6 +14,7 @@ pub type Report {
   pub readonly content: Content,
   pub readonly is_repeated: Bool,
   pub readonly heard_at: Moment,
+  pub readonly is_tagged: Bool,  // The receiver gave a time.
 }
 
 // The fields by which a repeater's copy is known, since it changes others.
@@ -114,5 +115,6 @@ pub fn read(line: [u8], received_at: Moment) -> Report fails Unread {
     content: Content { position, speed, second },
     is_repeated: bits.unsigned(6, 2) > 0,
     heard_at,
+    is_tagged: sentence.tagged_at is not none,
   }
 }

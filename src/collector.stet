@@ -69,6 +69,8 @@ fn receive(socket: net.Socket, setup: Setup, enqueue: fn(Report) -> Bool) {
 
       if not fleet.has(report.mmsi) {
         Tally.add(:not_in_fleet)
+      } else if setup.require_tags and not report.is_tagged {
+        Tally.add(:untagged)
       } else if not enqueue(report) {
         Tally.add(:lost)
       }

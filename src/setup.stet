@@ -8,6 +8,7 @@ import ./timetable { Sailing, Service }
 
 pub data Setup is Json {
   receivers: List<addr.Net>,
+  require_tags: Bool = false,
   vessels: List<Vessel>,
   piers: List<Pier>,
   timetable: List<Service>,

@@ -11,6 +11,7 @@ pub type Fate =
   | bad_checksum
   | unknown_sender  // This counts whole datagrams, which aren't read.
   | lost            // It couldn't be saved.
+  | untagged        // It has no time tag, and the config requires one.
 
 pub shared port Tally = Counts { add, count }
 
