@@ -928,3 +928,51 @@ test "with require_tags, no untagged reports change what managers read" (
     expect ask("STATS").last() == "untagged {noise.sum(part => part.count(each => each.is_ours))}"
   })
 }
+
+// Gives a pier a new name, in the timetable too, and lists the old one.
+fn renaming(config: Str, former: Str, current: Str) -> Text {
+  config
+    .replace(former, current)
+    .replace("\"name\": \"{current}\"", "\"name\": \"{current}\", \"former_names\": [\"{former}\"]")
+}
+
+fn restart_with(config: Str) {
+  send_sigterm()
+  write_file("config.json", config)
+  start([])
+}
+
+fn config_with_gar() -> Text { renaming(example_config(), "Haydarpaşa", "Gar") }
+
+test "a renamed pier keeps its calls, whether they're over, in progress or just beginning" {
+  fixes =
+    to_haydarpasa() + lying("08:03:00", "08:04:00", haydarpasa_pier) + on_to_karakoy("08:04:00")
+  renamed_at = october_5(each("08:30:00", "08:03:30", "08:03:00"))
+  with_config(example_config(), () => {
+    broadcast(fixes.filter(fix => fix.at <= renamed_at))
+    restart_with(config_with_gar())
+    broadcast(fixes.filter(fix => fix.at > renamed_at))
+    expect ask("STOPS 2026-10-05 K1")[3] == "Gar 08:04:00 08:03:00 08:04:00 +0:00 on_time"
+    expect october_calls()[1] == "Moda Gar 08:03:00 08:04:00 K1 K1"
+
+    // The log itself is as it was.
+    restart_with(example_config())
+    expect october_calls()[1] == "Moda Haydarpaşa 08:03:00 08:04:00 K1 K1"
+  })
+}
+
+test "a renamed pier keeps the note that a boat slowed there" {
+  with_config(example_config(), () => {
+    broadcast(to_haydarpasa() + heard("08:03:00", haydarpasa_pier, 0) + on_to_karakoy("08:06:00"))
+    restart_with(config_with_gar())
+    expect ask("STOPS 2026-10-05 K1")[3] == "Gar 08:04:00 - - - not_seen"
+  })
+}
+
+test "a former name that's another pier's stops the server from starting" {
+  with_config(example_config(), () => {
+    since = checkpoint()
+    restart_with(config_with_gar().replace("Haydarpaşa", "Karaköy"))
+    expect since.exit_codes() == [0, 2] and since.was_logged("Karaköy")
+  })
+}
