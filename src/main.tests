@@ -976,3 +976,68 @@ test "a former name that's another pier's stops the server from starting" {
     expect since.exit_codes() == [0, 2] and since.was_logged("Karaköy")
   })
 }
+
+table Landing | former: Str  | current: Str {
+  first       | "Kadıköy"    | "Rıhtım"
+  second      | "Haydarpaşa" | "Gar"
+  third       | "Harem"      | "Salacak"
+  last        | "Karaköy"    | "Galata"
+}
+
+// Each takes a minute, or ten seconds to touch a pier.
+type Move = call(Landing) | touch(Landing) | sail
+
+// Moda's reports from 07:59. She then lies at anchor until K1 is over.
+fn moving(moves: [Move]) -> List<Fix> {
+  piers = [kadikoy_pier, haydarpasa_pier, harem_pier, karakoy_pier]
+  anchorage = north_of(karakoy_pier, 2_000)
+  var fixes = List<Fix>(), at = october_5("07:59:00")
+  for move in moves {
+    (position, speed, count) = match move {
+      :call(landing) => (piers[Int(landing)], 0, 6)
+      :touch(landing) => (piers[Int(landing)], 0, 1)
+      :sail => (anchorage, 100, 6)
+    }
+
+    for _ in 0..count {
+      fixes.push(Fix { at, position, speed })
+      at += 10s
+    }
+  }
+
+  fixes + List.filled_by(48, step => Fix { at: at + 3m * step, position: anchorage, speed: 0 })
+}
+
+// What managers read after a restart that comes between these reports, and again at the end.
+fn replies_across(first: Str, earlier: [Fix], second: Str, later: [Fix]) -> List<Text> {
+  commands = ["FLEET", "CALLS 2026-10-05", "SAILINGS 2026-10-05", "STOPS 2026-10-05 K1"].join("\n")
+  var replies = List<Text>()
+  with_config(first, () => {
+    broadcast(earlier)
+    restart_with(second)
+    replies += ask(commands)
+    broadcast(later)
+    replies += ask(commands)
+  })
+
+  replies
+}
+
+test "after any renaming, at any time, the replies are as if the piers had always had those names" (
+  moves: [Move; 8],
+  cut: u8,
+  is_renamed: [Bool; 4],
+) {
+  var renamed = config_with_harem(), always = config_with_harem()
+  for at, landing in Landing.all {
+    if not is_renamed[at] { continue }
+    renamed = renaming(renamed, landing.former, landing.current)
+    always = always.replace(landing.former, landing.current)
+  }
+
+  start: List<Move> = [:call(:first), :sail]
+  fixes = moving(start + moves)
+  (earlier, later) = (fixes.first_items(cut), fixes[min(Int(cut), fixes.size)..])
+  expect replies_across(config_with_harem(), earlier, renamed, later)
+    == replies_across(always, earlier, always, later)
+}
