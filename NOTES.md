@@ -10,7 +10,6 @@ SPEC.md is a brief. These are the choices that the operator should confirm.
 - **What if the server's clock is wrong?** Here, once it has run ahead, each vessel that was heard meanwhile has its reports dropped as `late` until that time comes, even after a restart. Only STATS shows it. If it's over five seconds slow, reports are dated a minute early. Or else, the server could check its clock against base stations' broadcasts.
 - **Should an extra call count against a boat?** Here it doesn't, and nor does arriving late. So if two boats swap routes that have the same ends, each is shown on its own sailing, skipping a pier. And a boat that's moved to another line can be credited with its own canceled sailing, while those that it covered are `not_seen`. Or else, an extra call could count as ten minutes late.
 - **Did a boat that called at only one pier run the sailing?** Here it didn't, even on a round trip. So the piers that it passed are `not_seen`, which is an exception to rule 8.
-- **Should a pier keep its past when it's renamed?** Here it doesn't, since calls are logged by name. Past sailings then show it as `skipped`, against rule 7, until it has its old name back. Or else, a pier could list its former names.
 
 ## Rules that must always hold
 1. A broadcast heard by several receivers counts once.
@@ -39,7 +38,7 @@ Calls:
 - A boat that goes silent at a pier, and is next heard at the same one, stayed there and has made one call. Until it's heard to leave, that call is listed on every day.
 - A departure isn't marked as uncertain by a silence that comes after it. So if a boat's last report before it's switched off is over one knot, and it's next heard under way, it left at that report.
 - A boat that says it's stopped stays at its pier even if its position is at another, within a kilometre.
-- A change to the piers applies only to later calls and reports.
+- A change to a pier's circle applies only to later calls and reports.
 
 Sailings:
 - A boat can be matched to a sailing if it calls at two different piers of it in order, or has just left the first. It has to leave from 15 minutes early to an hour late, and reach each later pier within two hours of its time.

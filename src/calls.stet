@@ -1,5 +1,6 @@
 // A call is one stay of one vessel at one pier.
 import ./fleet { Mmsi, Name }
+import ./piers { Renamings }
 
 // When something happened. `at` is the first report that shows it. If the vessel had gone unheard,
 // it may have happened at any time since the report before.
@@ -40,4 +41,13 @@ pub data Logbook {
   // slow. No call records these yet.
   went_unheard: Bool = false,
   slowed_at: List<Name> = [],
+}
+
+pub fn Logbook.update_names(edit self, renamings: Renamings) {
+  for edit pier in @slowed_at { renamings.update(edit pier) }
+  for edit call in @calls {
+    renamings.update(edit call.pier)
+    for edit pier in call.slowed_at { renamings.update(edit pier) }
+    for edit pier in call.strayed_to { renamings.update(edit pier) }
+  }
 }

@@ -16,6 +16,26 @@ pub data Pier is Json {
   latitude: DegreesNorth,
   longitude: DegreesEast,
   radius: Radius = 100,
+  former_names: List<Name> = [],
+}
+
+// Whether this is its name, or once was.
+pub fn Pier.goes_by(self, name: Name) -> Bool { @name == name or @former_names.has(name) }
+
+// The log keeps the name that a pier had at the time. This says what that pier is called now.
+pub type Renamings { current: Map<Name, Name> }
+
+pub fn Renamings.new(piers: [Pier]) -> Renamings {
+  var current = Map<Name, Name>()
+  for pier in piers {
+    for former in pier.former_names { current[former] = pier.name }
+  }
+
+  Renamings { current }
+}
+
+pub fn Renamings.update(self, edit name: Name) {
+  if @current.get(name) is some(current) { name = current }
 }
 
 pub fn Pier.metres_to(self, position: Position) -> Int {

@@ -7,6 +7,7 @@ import ./fleet { Name }
 import ./geo
 import ./istanbul
 import ./outcomes { Outcome }
+import ./piers { Renamings }
 import ./setup { Setup }
 import ./state { State }
 import ./tally { Fate, Tally }
@@ -20,18 +21,20 @@ fn listing(headings: Str, rows: [Text]) -> Text {
 }
 
 pub fn positions(setup: Setup, state: State) -> Text {
+  renamings = Renamings.new(setup.piers)
   rows = setup.vessels.map(
-    vessel => "{vessel.name} {vessel.mmsi} {whereabouts(state.track(vessel.mmsi))}"
+    vessel => "{vessel.name} {vessel.mmsi} {whereabouts(state.track(vessel.mmsi), renamings)}"
   )
   listing("vessel mmsi heard latitude longitude knots pier", rows)
 }
 
-fn whereabouts(track: Track) -> Text {
+fn whereabouts(track: Track, renamings: Renamings) -> Text {
   fix = track.latest else return "- - - - -"
   latitude = geo.degrees(fix.position.latitude).to_fixed(5)
   longitude = geo.degrees(fix.position.longitude).to_fixed(5)
-  pier: Text = if track.berth is some(berth) { berth.pier.name } else { "-" }
-  "{istanbul.date_and_time(fix.at)} {latitude} {longitude} {tenths(fix.speed)} {pier}"
+  var pier: Name? = track.berth?.pier.name
+  if edit pier is some(name) { renamings.update(edit name) }
+  "{istanbul.date_and_time(fix.at)} {latitude} {longitude} {tenths(fix.speed)} {or_dash(pier)}"
 }
 
 pub fn stats() -> Text {

@@ -49,6 +49,12 @@ pub fn Setup.mistake(self) -> Text? {
   }
 
   if repeated(@piers.map(pier => pier.name)) is some(name) { return "two piers are named {name}" }
+  former_names = @piers.flat_map(pier => pier.former_names)
+  if repeated(former_names) is some(name) { return "the former name {name} is listed twice" }
+  if @piers.first_where(pier => former_names.has(pier.name)) is some(pier) {
+    return "the former name {pier.name} is a pier's current name"
+  }
+
   for at, pier in @piers {
     if @piers[..at].first_where(other => other.crowds(pier)) is some(other) {
       return "the circles of {other.name} and {pier.name} must be over {piers.margin} m apart"

@@ -51,6 +51,22 @@ test "a mistake in the config is named" {
   }
 }
 
+test "a former name is listed once, isn't a current one, and can't be used in the timetable" {
+  for (of_a, of_b, mistake) in [
+    (`"x", "x"`, "", "the former name x is listed twice"),
+    (`"x"`, `"y", "x"`, "the former name x is listed twice"),
+    (`"a"`, "", "the former name a is a pier's current name"),
+    (`"b"`, "", "the former name b is a pier's current name"),
+    (`"x", "y"`, `"z"`, "sailing night has the unknown pier x"),
+  ] {
+    config = sample
+      .replace(`"name": "a"`, "\"name\": \"a\", \"former_names\": [{of_a}]")
+      .replace(`"name": "b"`, "\"name\": \"b\", \"former_names\": [{of_b}]")
+      .replace(`"a", "time": "24:15"`, `"x", "time": "24:15"`)
+    expect json.decode<Setup>(config).mistake() == mistake
+  }
+}
+
 test "a value that's out of range isn't read" {
   (right, wrong) = each(
     ("24:15", "30:00"),

@@ -11,6 +11,7 @@ import ./days { Draft, MatchedCall }
 import ./figures { Figures }
 import ./istanbul
 import ./outcomes { Outcome }
+import ./piers { Renamings }
 import ./protocol { Request }
 import ./replies
 import ./setup { Setup }
@@ -81,7 +82,7 @@ fn respond(request: Request, setup: Setup) -> Text {
 
 fn calls_on(day: time.Date, setup: Setup) -> List<MatchedCall> {
   midnight = istanbul.midnight(day)
-  logbooks = read_logbooks(midnight, midnight + 24h)
+  logbooks = read_logbooks(midnight, midnight + 24h, setup)
   settled = sailings_in(days.reached_by_calls(day, logbooks), setup)
   cores.compute(() => days.matched_calls(day, logbooks, settled)) else fail NoAnswer {}
 }
@@ -124,12 +125,16 @@ fn settle_each_day(dates: [time.Date], setup: Setup, visit: fn(time.Date, [Outco
 fn draft_of(day: time.Date, setup: Setup) -> Draft {
   (from, until) = days.period(day)
   now = Clock.now()
-  logbooks = read_logbooks(from, until)
+  logbooks = read_logbooks(from, until, setup)
   cores.compute(() => days.draft(day, setup, logbooks, now)) else fail NoAnswer {}
 }
 
-fn read_logbooks(from: Moment, until: Moment) -> List<Logbook> {
-  store.read_state(database.state(), state => state.logbooks(from, until))
+// Each pier in them has its current name.
+fn read_logbooks(from: Moment, until: Moment, setup: Setup) -> List<Logbook> {
+  var logbooks = store.read_state(database.state(), state => state.logbooks(from, until))
+  renamings = Renamings.new(setup.piers)
+  for edit logbook in logbooks { logbook.update_names(renamings) }
+  logbooks
 }
 
 pub fn send_goodbye(socket: net.Conn, reason: listener.EndReason) {

@@ -82,10 +82,15 @@ spec fn is_fast_or_far(pier: Pier, fix: Fix) -> Bool {
   fix.speed > 30 or not is_within(pier, fix, 1_000)
 }
 
+// A berth keeps its pier as it was, and the config may have renamed that since.
+spec fn is_another(pier: Pier, berthed_at: Pier) -> Bool {
+  pier.name != berthed_at.name and not pier.former_names.has(berthed_at.name)
+}
+
 // With this report, the vessel has been stopped for 20 seconds at another pier.
 spec fn has_stopped_elsewhere(pier: Pier, current: Stop?, fix: Fix) -> Bool {
   current is some(stop)
-    and stop.pier.name != pier.name
+    and is_another(stop.pier, pier)
     and fix.speed <= 10
     and is_in_margin(stop.pier, fix)
     and fix.at - stop.began.at >= 20s
@@ -142,7 +147,7 @@ spec fn Track.lies_at(self, pier: Pier) -> Bool {
   @berth is some(berth)
     and berth.pier == pier
     and not (berth.absence?.is_beyond_jitter else false)
-    and (@stop is not some(stop) or stop.pier.name == pier.name)
+    and (@stop is not some(stop) or not is_another(stop.pier, pier))
 }
 
 // Takes the vessel's next report, which has to be later than the one before.
@@ -206,7 +211,7 @@ pub fn Track.advance(edit self, fix: Fix, all_piers: [Pier]) -> News {
   // no other, it still lies there.
   claim if old @berth is some(was) and (old self).lies_at(was.pier) {
     is_at_another =
-      all_piers.any(pier => pier.name != was.pier.name and is_within(pier, fix, pier.radius))
+      all_piers.any(pier => is_another(pier, was.pier) and is_within(pier, fix, pier.radius))
     if fix.speed <= 30 and is_within(was.pier, fix, 1_000) and not is_at_another {
       result.departure is none and result.arrival is none and @lies_at(was.pier)
     }
@@ -366,7 +371,7 @@ fn Berth.follow(edit self, fix: Fix, timing: Timing, current: Stop?) -> Call? {
   is_beyond_jitter = (@absence?.is_beyond_jitter else false)
     or fix.speed > max_jitter_speed
     or is_far
-    or (current is some(stop) and stop.pier.name != @pier.name and stop.is_confirmed_by(fix))
+    or (current is some(stop) and not stop.pier.goes_by(@pier.name) and stop.is_confirmed_by(fix))
   @absence = Absence { since, is_credible, is_beyond_jitter }
   if is_credible and is_beyond_jitter and fix.at - since >= min_absence {
     Call { ..@call, departed: @cast_off }

@@ -239,7 +239,9 @@ test "a call ends even if its pier has been taken out of the config" {
   expect news.departure is some(call) and call.pier == "south"
 }
 
-test "a boat's own pier isn't another, even if the config has widened it since she moored" {
+test "a boat's own pier isn't another, even if the config has widened or renamed it" {
+  widened = Pier { ..south, radius: 300 }
+  now = each(widened, Pier { ..widened, name: "new", former_names: ["south"] })
   var track = Track.new()
   for at in [noon, noon + 20s] {
     _ = track.advance(Fix { at, position: along(0), speed: 0 }, [south])
@@ -247,7 +249,7 @@ test "a boat's own pier isn't another, even if the config has widened it since s
 
   for step, speed in [12, 0, 0, 0] {
     fix = Fix { at: noon + 3m * (step + 1), position: along(250), speed }
-    news = track.advance(fix, [Pier { ..south, radius: 300 }])
+    news = track.advance(fix, [now])
     expect news == News { departure: none, arrival: none }
   }
 }
