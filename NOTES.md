@@ -1,15 +1,7 @@
 # Notes
 
 ## Open questions
-SPEC.md is a brief. These are the choices that the operator should confirm.
-- **What is a stop?** Here, one knot or less at a pier, in reports that span 20 seconds. A shorter touch isn't a call.
-- **What is on time?** Here, leaving from one minute early to five minutes late, or arriving at the last pier no more than five minutes late.
-- **Late, or a substitute?** AIS doesn't say which sailing a boat is running. Here the rostered boat is believed unless another fits the timetable over ten minutes better. So on a line with a boat every ten minutes or less, two boats that swap duties can be read as running late.
-- **Where does a boat's way begin and end,** for telling `skipped` from `not_seen`? Here it includes the reports that time the departure and the arrival. So a pier isn't skipped if the boat's next call is there, though too late for the sailing. And a boat that was last heard slow at a later pier hasn't skipped it, even while its departure is in doubt, unless it's then heard back at its berth.
 - **When did a boat leave, if the outage began at the pier?** Here a leg is measured from the logged departure, which is when she was next heard. So an outage that begins while she's alongside, and hides a round trip, can still make the sailing late. Or else, it could be measured from her last report there, but a boat that's switched off overnight and first heard under way would then have a whole sailing `untimed`.
-- **What if the server's clock is wrong?** Here, once it has run ahead, each vessel that was heard meanwhile has its reports dropped as `late` until that time comes, even after a restart. Only STATS shows it. If it's over five seconds slow, reports are dated a minute early. Or else, the server could check its clock against base stations' broadcasts.
-- **Should an extra call count against a boat?** Here it doesn't, and nor does arriving late. So if two boats swap routes that have the same ends, each is shown on its own sailing, skipping a pier. And a boat that's moved to another line can be credited with its own canceled sailing, while those that it covered are `not_seen`. Or else, an extra call could count as ten minutes late.
-- **Did a boat that called at only one pier run the sailing?** Here it didn't, even on a round trip. So the piers that it passed are `not_seen`, which is an exception to rule 8.
 
 ## Rules that must always hold
 1. A broadcast heard by several receivers counts once.
@@ -24,7 +16,7 @@ SPEC.md is a brief. These are the choices that the operator should confirm.
 
 ## Other rules
 Reports:
-- A report is dated by the second that it carries, within the 55 seconds before it was heard or the 5 after. So the server and any receiver that tags times need correct clocks. A tag from the future is ignored for dating, but still meets `require_tags`.
+- A report is dated by the second that it carries, within the 55 seconds before it was heard or the 5 after. A tag from the future is ignored for dating, but still meets `require_tags`.
 - Only a report that gives a fleet vessel's position can be `untagged`. One with no fix is still `no_fix`.
 - A report that's older than the vessel's latest is dropped as `late`. So a receiver's backlog helps only if nobody has heard the vessel since.
 - A repeater's three minutes run from when the counted report was heard to when the copy is. If the vessel's latest report is dated three minutes or more after the one that's copied, the copy is dropped as `late`, and not as a `duplicate`.
@@ -33,6 +25,7 @@ Reports:
 - While the disk is full, up to 500,000 reports wait in memory. A crash loses those that are waiting.
 
 Calls:
+- A stop is one knot or less at a pier, in reports that span 20 seconds. A shorter touch isn't a call.
 - An arrival is timed by the first stopped report, and a departure by the first report after the last stopped one at the pier.
 - A boat is unheard after a gap of over 90 seconds, or over 4 minutes if it was stopped.
 - A boat that goes silent at a pier, and is next heard at the same one, stayed there and has made one call. Until it's heard to leave, that call is listed on every day.
@@ -41,12 +34,18 @@ Calls:
 - A change to a pier's circle applies only to later calls and reports.
 
 Sailings:
+- On time is leaving from one minute early to five minutes late, or arriving at the last pier no more than five minutes late.
 - A boat can be matched to a sailing if it calls at two different piers of it in order, or has just left the first. It has to leave from 15 minutes early to an hour late, and reach each later pier within two hours of its time.
+- A call at one pier alone isn't a sailing, even on a round trip. The sailing then has no boat, and its piers are `not_seen`.
 - Among the boats that could have run a sailing, the least delayed wins. A minute early counts as four late, and a missed pier as five.
+- The rostered boat is preferred unless another fits the timetable over ten minutes better. So on a line with a boat every ten minutes or less, two boats that swap duties can be read as running late.
+- An extra call costs a boat nothing in that choice, and nor does arriving late. So if two boats swap routes that have the same ends, each is shown on its own sailing, skipping a pier. And a boat that's moved to another line can be credited with its own canceled sailing, while those that it covered are `not_seen`.
+- A boat's way, for telling `skipped` from `not_seen`, includes the reports that time the departure and the arrival. So a pier isn't skipped if the boat's next call is there, though too late for the sailing. And a boat that was last heard slow at a later pier hasn't skipped it, even while its departure is in doubt, unless it's then heard back at its berth.
 - A sailing has one boat, so one that changes boats partway is `partial`. Where it stops short, its last stop is timed by the arrival.
 - An extra call at a pier that's off the route doesn't spoil a sailing, and is listed with no sailing. Nor does a second try at mooring. The first pier is timed by the last try, and any other by the first.
 - A boat that goes back for a pier that it passed can still complete its sailing. That call is an extra one, and doesn't time the stop.
 - A boat that leaves its first pier over 15 minutes early has skipped it.
+- A second try at mooring serves no stop, so it can be the spare call that makes another stop at that pier `not_seen`.
 - Where a route comes back to a pier, a second call in a row there is a second try if the boat was away for under half the planned time, or if it goes on to a pier in between. At the route's last stop, only the time counts.
 - Slow reports that were counted by a build that didn't note them leave a pier `skipped`.
 - Each day is matched separately. If two days' matchings both take a trip, which needs a line that runs day and night, the earlier day's sailing keeps it and the other is `not_seen`.
