@@ -1,18 +1,21 @@
 # Notes
 
 ## Open questions
-- **When did a boat leave, if the outage began at the pier?** Here a leg is measured from the logged departure, which is when she was next heard. So an outage that begins while she's alongside, and hides a round trip, can still make the sailing late. Or else, it could be measured from her last report there, but a boat that's switched off overnight and first heard under way would then have a whole sailing `untimed`.
+- **Has a boat skipped the rest of a sailing, if a manager gave her next departure to another?** Here marks are worked out as ever, so her way after the last stop that she served runs only to her next call. A pier of the first sailing that she calls at later than that is `skipped`, and counts against `delivered`. Or else it could be `not_seen`.
 
 ## Rules that must always hold
 1. A broadcast heard by several receivers counts once.
 2. A sentence with a bad checksum moves no vessel.
 3. Passing a pier at speed is never a call.
 4. Position jitter while a ferry is moored never creates a second arrival. Jitter is any reports of three knots or less, within a kilometre of her pier and inside no other.
-5. One trip of one boat is never credited to two sailings.
+5. One trip of one boat is never credited to two sailings, whatever managers correct.
 6. A call that a manager has read is never lost, and once its departure is logged it never changes.
 7. A pier is never shown as skipped if the boat was heard there at two knots or less on that part of its way.
 8. On a sailing that has a boat, a pier that she passed at speed and didn't call at, while heard all the way, is still shown as skipped.
 9. A repeater's copy never counts again within three minutes.
+10. A correction that was answered `OK` is never lost, even in a crash, and stays listed with who made it.
+11. No correction changes a logged call.
+12. Once every correction is restored, every reply but CORRECTIONS is as if none had been made.
 
 ## Other rules
 Reports:
@@ -35,19 +38,31 @@ Calls:
 
 Sailings:
 - On time is leaving from one minute early to five minutes late, or arriving at the last pier no more than five minutes late.
-- A boat can be matched to a sailing if it calls at two different piers of it in order, or has just left the first. It has to leave from 15 minutes early to an hour late, and reach each later pier within two hours of its time.
+- A boat can be matched to a sailing if it calls at two different piers of it in order, or has just left the first. It has to leave from 15 minutes early to an hour late, unless a manager assigned that departure, and reach each later pier within two hours of its time.
 - A call at one pier alone isn't a sailing, even on a round trip. The sailing then has no boat, and its piers are `not_seen`.
 - Among the boats that could have run a sailing, the least delayed wins. A minute early counts as four late, and a missed pier as five.
 - The rostered boat is preferred unless another fits the timetable over ten minutes better. So on a line with a boat every ten minutes or less, two boats that swap duties can be read as running late.
-- An extra call costs a boat nothing in that choice, and nor does arriving late. So if two boats swap routes that have the same ends, each is shown on its own sailing, skipping a pier. And a boat that's moved to another line can be credited with its own canceled sailing, while those that it covered are `not_seen`.
+- An extra call costs a boat nothing in that choice, and nor does arriving late. So if two boats swap routes that have the same ends, each is shown on its own sailing, skipping a pier. And a boat that's moved to another line can be credited with its own sailing that didn't run, while those that it covered are `not_seen`, until a manager corrects them.
 - A boat's way, for telling `skipped` from `not_seen`, includes the reports that time the departure and the arrival. So a pier isn't skipped if the boat's next call is there, though too late for the sailing. And a boat that was last heard slow at a later pier hasn't skipped it, even while its departure is in doubt, unless it's then heard back at its berth.
 - A sailing has one boat, so one that changes boats partway is `partial`. Where it stops short, its last stop is timed by the arrival.
 - An extra call at a pier that's off the route doesn't spoil a sailing, and is listed with no sailing. Nor does a second try at mooring. The first pier is timed by the last try, and any other by the first.
 - A boat that goes back for a pier that it passed can still complete its sailing. That call is an extra one, and doesn't time the stop.
-- A boat that leaves its first pier over 15 minutes early has skipped it.
+- A boat that leaves its first pier over 15 minutes early has skipped it, unless a manager assigned that departure.
+- A leg is measured from the logged departure, even if that's only when she was next heard. So an outage that begins while she's alongside, and hides a round trip, can make the sailing late.
 - A second try at mooring serves no stop, so it can be the spare call that makes another stop at that pier `not_seen`.
 - Where a route comes back to a pier, a second call in a row there is a second try if the boat was away for under half the planned time, or if it goes on to a pier in between. At the route's last stop, only the time counts.
 - Slow reports that were counted by a build that didn't note them leave a pier `skipped`.
 - Each day is matched separately. If two days' matchings both take a trip, which needs a line that runs day and night, the earlier day's sailing keeps it and the other is `not_seen`.
 - The matching may change while a sailing is running.
 - Istanbul's time is taken to be UTC+3 all year.
+
+Corrections:
+- Any manager may cancel one sailing on one date, assign it a logged departure, or restore it. A sailing's new correction replaces its old one.
+- A canceled sailing has no boat and is left out of the matching, so other sailings may take its trips. PUNCTUALITY counts it only as `canceled`, and its stops count against `delivered`.
+- An assigned departure is from one of the sailing's stops but the last, within two hours of its due time either way, inclusive. It serves the nearest such stop in time, or the earlier on a tie. One that's marked with `<` goes by the time that's shown.
+- Her later calls serve later stops by the usual rules, but the run ends at her next assigned departure at the latest. So if she tried twice to leave her first pier, it's the last try that has to be assigned.
+- Assigned sailings get their trips before all others, of any day. No other sailing gets the trip from an assigned departure, and no other boat gets its sailing, even if she serves no second pier and so it has no boat.
+- A departure is assigned to one sailing at most. Assigning it to that sailing again is accepted and listed, and so is canceling a sailing twice.
+- The matching ignores a correction while the config lacks its sailing on that day or its vessel, or its departure no longer fits. It's still listed, still holds its departure against other ASSIGNs, and can be restored.
+- ASSIGN's time has a date exactly when it's on another day than the sailing's, as in replies. Any other form is `wrong arguments`.
+- In CORRECTIONS, a space or a control character in a manager's name is written as `_`, so that the columns stay apart.
