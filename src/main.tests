@@ -1041,3 +1041,90 @@ test "after any renaming, at any time, the replies are as if the piers had alway
   expect replies_across(config_with_harem(), earlier, renamed, later)
     == replies_across(always, earlier, always, later)
 }
+
+fn says(commands: Str) -> Text { ask(commands).join("\n") }
+
+// The rows of CORRECTIONS, without the times at which they were made.
+fn corrected(day: Str = "2026-10-05") -> List<Text> {
+  ask("CORRECTIONS {day}")[2..].map(row => "{row.cut(' ').1 else ""}")
+}
+
+test "corrections are listed under their sailings' date, oldest first, and survive a power loss" {
+  with_config(example_config(), () => {
+    expect says("CANCEL 2026-10-05 K2 fog") == "OK 0"
+    wait(1m)
+    expect ask("CANCEL 2026-10-05 K1 fog\nCANCEL 2030-01-01 K2 works\nRESTORE 2026-10-05 K2")
+      == ["OK 0", "OK 0", "OK 0"]
+    power_loss()
+    start([])
+    expect ask("CORRECTIONS 2026-10-05") == [
+      "OK 4",
+      "made manager sailing action reason vessel departed",
+      "2027-03-01T12:00:00 ayse K2 cancel fog - -",
+      "2027-03-01T12:01:00 ayse K1 cancel fog - -",
+      "2027-03-01T12:01:00 ayse K2 restore - - -",
+    ]
+    expect corrected("2030-01-01") == ["ayse K2 cancel works - -"]
+    expect corrected("2026-10-06").is_empty()
+  })
+}
+
+test "one RESTORE withdraws a sailing's correction, however many that replaced" {
+  with_config(example_config(), () => {
+    expect ask("CANCEL 2026-10-05 K1 fog\nCANCEL 2026-10-05 K1 wind") == ["OK 0", "OK 0"]
+    expect says("RESTORE {each("2026-10-05 K2", "2026-10-06 K1")}") == "ERR nothing to restore"
+    expect ask("RESTORE 2026-10-05 K1\nRESTORE 2026-10-05 K1") == ["OK 0", "ERR nothing to restore"]
+  })
+}
+
+test "a refused CANCEL or RESTORE isn't listed, and leaves the connection open" {
+  (command, refusal) = each(
+    ("CANCEL 2026-10-04 K1 fog", "no such sailing on that day"),
+    ("CANCEL 2026-10-04 K,2 fog", "no such sailing on that day"),
+    ("CANCEL 2026-10-04 K2", "wrong arguments"),
+    ("CANCEL 2026-10-04 K2 thick fog", "wrong arguments"),
+    ("CANCEL 2026-10-04 K1 fog,wind", "wrong arguments"),
+    ("CANCEL 2026-10-04 K2 -", "wrong arguments"),
+    ("CANCEL 2026-10-04 K2 {"f".repeat(65)}", "wrong arguments"),
+    ("CANCEL 2026-10-32 K2 fog", "a date is written as 2027-03-01"),
+    ("RESTORE 2026-10-04 K1", "nothing to restore"),
+    ("RESTORE 2026-10-04 {"K".repeat(1_000)}", "nothing to restore"),
+    ("RESTORE 2026-10-04", "wrong arguments"),
+    ("CORRECTIONS", "wrong arguments"),
+  )
+  with_config(example_config(), () => {
+    expect says(command) == "ERR {refusal}"
+    expect corrected("2026-10-04").is_empty()
+  })
+}
+
+test "a correction that can't be saved is refused, and can be made later" {
+  with_config(example_config(), () => {
+    set_disk_fault(:full)
+    expect says("CANCEL 2026-10-05 K1 fog") == "ERR try later"
+    expect says("CANCEL 2026-10-04 K1 fog") == "ERR no such sailing on that day"
+    expect corrected().is_empty()
+    set_disk_fault(:ok)
+    wait(1m)
+    expect says("CANCEL 2026-10-05 K1 wind") == "OK 0"
+    expect corrected() == ["ayse K1 cancel wind - -"]
+  })
+}
+
+test "a correction keeps its maker's name, as one word, when the token has passed to another" {
+  with_config(example_config(), () => {
+    expect says("CANCEL 2026-10-05 K1 fog") == "OK 0"
+    send_sigterm()
+    start(["TOKENS=Can Öz:{token}"])
+    expect says("RESTORE 2026-10-05 K1") == "OK 0"
+    expect corrected() == ["ayse K1 cancel fog - -", "Can_Öz K1 restore - - -"]
+  })
+}
+
+test "sailings on the first and last dates can be corrected" {
+  day = each("0000-01-01", "9999-12-31")
+  with_server(() => {
+    expect says("CANCEL {day} N1 fog") == "OK 0"
+    expect corrected(day) == ["ayse N1 cancel fog - -"]
+  })
+}

@@ -1,5 +1,7 @@
 // Parses a manager's line into a request. README.md lists the commands.
 import time
+import ./corrections { Command, Wish }
+import ./fleet { Name }
 
 const max_days = 366
 
@@ -10,6 +12,8 @@ pub type Request =
   | sailings(time.Date)
   | stops(day: time.Date, sailing: Text)
   | punctuality(first: time.Date, last: time.Date)
+  | correct(Command)
+  | corrections(time.Date)
   | quit
 
 pub table Refusal | message: Str {
@@ -34,14 +38,23 @@ pub fn parse(line: [u8]) -> Request fails Refusal {
     ["SAILINGS", day] => :sailings(parse_date(day))
     ["STOPS", day, sailing] => :stops(parse_date(day), sailing)
     ["PUNCTUALITY", first, last] => punctuality_over(parse_date(first), parse_date(last))
+    ["CANCEL", day, sailing, reason] =>
+      correcting(parse_date(day), sailing, :cancel(Name.of(reason) else fail :wrong_arguments))
+    ["RESTORE", day, sailing] => correcting(parse_date(day), sailing, :restore)
+    ["CORRECTIONS", day] => :corrections(parse_date(day))
     ["QUIT"] => :quit
     ["FLEET" | "STATS" | "CALLS" | "SAILINGS" | "STOPS" | "PUNCTUALITY" | "QUIT", ..] =>
       fail :wrong_arguments
+    ["CANCEL" | "RESTORE" | "CORRECTIONS", ..] => fail :wrong_arguments
     else => fail :unknown_command
   }
 }
 
 fn parse_date(word: Str) -> time.Date fails Refusal { time.Date.parse(word) else fail :bad_date }
+
+fn correcting(day: time.Date, sailing: Str, wish: Wish) -> Request {
+  :correct(Command { day, sailing, wish })
+}
 
 fn punctuality_over(first: time.Date, last: time.Date) -> Request fails Refusal {
   if not (0 <= time.days_between(first, last) < max_days) { fail :bad_period }

@@ -1,6 +1,7 @@
 // The tables that managers read.
 import time
 import ./calls { Timing }
+import ./corrections { Correction, Refusal }
 import ./days { MatchedCall }
 import ./figures { Figures }
 import ./fleet { Name }
@@ -89,8 +90,7 @@ pub fn sailings_of(day: time.Date, sailings: [Outcome], setup: Setup) -> Text {
 }
 
 pub fn stops_of(day: time.Date, sailings: [Outcome], name: Str) -> Text {
-  outcome = sailings.first_where(each => each.sailing.name == name)
-    else return "ERR no such sailing on that day\n"
+  outcome = sailings.first_where(each => each.sailing.name == name) else return refused(:no_sailing)
   rows = outcome.stops.map(stop => {
     due = istanbul.time_on(day, stop.planned.due)
     arrived = timing_text(day, stop.call?.arrived)
@@ -115,6 +115,37 @@ pub fn punctuality(labeled: [(Text, Figures)]) -> Text {
     "day completed partial not_seen open substituted skipped on_time early late percent",
     rows,
   )
+}
+
+pub fn corrections_of(listed: [Correction]) -> Text {
+  rows = listed.map(correction => {
+    Correction { made, manager, sailing, action } = correction
+    details: Text = match action {
+      :cancel(reason) => "cancel {reason} - -"
+      :restore => "restore - - -"
+    }
+
+    "{istanbul.date_and_time(made)} {one_word(manager)} {sailing} {details}"
+  })
+
+  listing("made manager sailing action reason vessel departed", rows)
+}
+
+// A token's name may have spaces, unlike the names in the config.
+fn one_word(name: Str) -> Text {
+  var word = ""
+  for char in name.chars {
+    word.push_char(if char <= ' ' or Int(char) == 127 { '_' } else { char })
+  }
+
+  word
+}
+
+pub fn refused(refusal: Refusal) -> Text {
+  match refusal {
+    :nothing_to_restore => "ERR nothing to restore\n"
+    :no_sailing => "ERR no such sailing on that day\n"
+  }
 }
 
 fn tenths(count: Int) -> Text { "{count / 10}.{count % 10}" }

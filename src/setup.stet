@@ -24,18 +24,25 @@ pub fn Setup.vessel_name(self, mmsi: Mmsi) -> Text {
   vessel.name
 }
 
+pub fn Setup.sailing(self, day: time.Date, name: Str) -> Sailing? {
+  @sailing_of(try @timetable.first_where(each => each.name == name and each.runs_on(day)), day)
+}
+
 // In order of departure.
 pub fn Setup.sailings_on(self, day: time.Date) -> List<Sailing> {
   var sailings = List<Sailing>()
   for service in @timetable {
-    if not service.runs_on(day) { continue }
-    vessel = @vessels.first_where(each => each.name == service.vessel)
-      else panic("the timetable was checked at startup")
-    sailings.push(service.on(day, vessel.mmsi))
+    if service.runs_on(day) { sailings.push(@sailing_of(service, day)) }
   }
 
   sailings.sort_by(sailing => sailing.stops[0].due)
   sailings
+}
+
+fn Setup.sailing_of(self, service: Service, day: time.Date) -> Sailing {
+  vessel = @vessels.first_where(each => each.name == service.vessel)
+    else panic("the timetable was checked at startup")
+  service.on(day, vessel.mmsi)
 }
 
 // Returns the first mistake that the types alone don't catch.

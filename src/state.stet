@@ -1,14 +1,17 @@
 // The saved data.
-part validity
+part correcting, validity
 
+import time
 import server/saved_state
 import server/store
 import ./ais { Report }
 import ./calls { Call, Logbook }
-import ./fleet { Mmsi }
+import ./corrections { Action, Command, Correction, Refusal }
+import ./fleet { Mmsi, Name }
 import ./geo { Fix }
 import ./hearings { Hearings, Verdict }
 import ./piers { Pier }
+import ./setup { Setup }
 import ./track { News, Track }
 
 data Vessel { hearings: Hearings, track: Track }
@@ -18,6 +21,12 @@ pub type State {
 
   // By vessel and time of arrival. It only grows, so it isn't kept in memory.
   calls: store.Table<(Mmsi, Moment), Call, store.OnDisk> = store.Table(),
+
+  // Every accepted command, by its sailing's day and then in order.
+  corrections: store.Table<(time.Date, Int), Correction, store.OnDisk> = store.Table(),
+
+  // Each sailing's latest one, unless that restored it.
+  standing: store.Table<(time.Date, Name), Action, store.OnDisk> = store.Table(),
 }
 
 pub State is store.Tables
@@ -36,7 +45,11 @@ pub State is saved_state.Stored {
 
     tx.guard_rule("a logged call changes only by gaining its departure", only_departures)
 
-    // No change ever trips that guard, which would cost a whole batch of reports.
+    only_additions = after.corrections.all_old_rows(before.corrections, _ => false)
+    kept_corrections = tx.keeps_rule("a listed correction never changes", only_additions)
+    proved require kept_corrections
+
+    // No change ever trips the first guard, which would cost a whole batch of reports.
     if not tx.skips_proof {
       proved require if before.is_valid() { after.is_valid() }
       proved require if before.is_valid() { only_departures }

@@ -9,7 +9,7 @@ import ./sketch { day, noon }
 import ./timetable
 import ./transmitter
 
-// The first test breaks the rule in `State.rules` on purpose, which the collector never does.
+// The first two tests break the rules in `State.rules` on purpose, which the server never does.
 const key: (Mmsi, Moment) = (1, Moment.epoch())
 const moored = Call { pier: "a", arrived: Timing { at: Moment.epoch() } }
 const finished = Call { ..moored, departed: Timing { at: Moment.from_seconds(60) } }
@@ -29,6 +29,24 @@ test "a call may be logged, and then gain its departure, and nothing else" {
   expect not is_allowed(moored, Call { ..finished, pier: "b" })
   expect not is_allowed(finished, moored)
   expect not is_allowed(finished, Call { ..finished, departed: moored.arrived })
+}
+
+test "a correction may be listed, and is then never changed or removed" {
+  listed = Correction { made: noon, manager: "ayse", sailing: "s", action: :restore }
+  var first = State {}
+  first.corrections.put((day, 0), listed)
+  var second = copy first, tx = saved_state.fake_tx("", noon)
+  saved_state.run_rules(State {}, first, edit tx)
+  expect tx.broken_rule is none
+
+  if each(false, true) {
+    second.corrections.remove((day, 0))
+  } else {
+    second.corrections.put((day, 0), Correction { ..listed, manager: "can" })
+  }
+
+  saved_state.run_rules(first, second, edit tx)
+  expect tx.broken_rule is not none
 }
 
 type Boat = Int where 1 <= it <= 3

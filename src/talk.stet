@@ -5,8 +5,10 @@ import time
 import server/auth_throttle
 import server/config
 import server/listener
+import server/rules
 import server/store
 import ./calls { Logbook }
+import ./corrections { Command }
 import ./days { Draft, MatchedCall }
 import ./figures { Figures }
 import ./istanbul
@@ -31,21 +33,22 @@ pub fn handle_connection(
   tokens: config.Tokens,
 ) {
   // Nothing is answered until a token has been accepted.
-  claim before respond(_, _) { auth_throttle.verify_token_text returned :valid(_) }
+  claim before respond(_, _, _) { auth_throttle.verify_token_text returned :valid(_) }
 
   connection.mark_idle()
   token = protocol.parse_login(connection.read_line(max_line_size))
     else return connection.send("ERR log in first\n")
-  match auth_throttle.verify_token_text(connection.socket, token, tokens) {
-    :valid(_) => connection.send("OK 0\n")
+  manager = match auth_throttle.verify_token_text(connection.socket, token, tokens) {
+    :valid(name) => name
     :invalid => return connection.send("ERR wrong token\n")
     :try_later => return connection.send("ERR try later\n")
   }
 
-  answer_requests(edit connection, setup)
+  connection.send("OK 0\n")
+  answer_requests(edit connection, manager, setup)
 }
 
-fn answer_requests(edit connection: listener.Connection, setup: Setup) {
+fn answer_requests(edit connection: listener.Connection, manager: Str, setup: Setup) {
   loop {
     connection.mark_idle()  // A shutdown doesn't wait for a connection that is between requests.
     line = connection.read_line(max_line_size)
@@ -58,8 +61,8 @@ fn answer_requests(edit connection: listener.Connection, setup: Setup) {
       continue
     }
 
-    reply = respond(request, setup) catch e {
-      Log.line("can't read the call log: {e}")
+    reply = respond(request, manager, setup) catch e {
+      Log.line("can't use the saved data: {e}")
       "ERR try later\n"
     }
 
@@ -68,7 +71,7 @@ fn answer_requests(edit connection: listener.Connection, setup: Setup) {
   }
 }
 
-fn respond(request: Request, setup: Setup) -> Text {
+fn respond(request: Request, manager: Str, setup: Setup) -> Text {
   match request {
     :fleet => replies.positions(setup, database.state())
     :stats => replies.stats()
@@ -76,8 +79,22 @@ fn respond(request: Request, setup: Setup) -> Text {
     :sailings(day) => replies.sailings_of(day, sailings_in([day], setup), setup)
     :stops(day, sailing) => replies.stops_of(day, sailings_in([day], setup), sailing)
     :punctuality(first, last) => replies.punctuality(figures_by_day(first, last, setup))
+    :correct(command) => correct(command, manager, setup)
+    :corrections(day) =>
+      replies.corrections_of(store.read_state(database.state(), state => state.corrections_on(day)))
     :quit => "OK 0\n"
   }
+}
+
+fn correct(command: Command, manager: Str, setup: Setup) -> Text {
+  database.change(
+    rules.no_caller(),
+    (state, tx) => state.correct(command, manager, tx.now, setup),
+  ) catch corrections.Refusal(refusal) {
+    return replies.refused(refusal)
+  }
+
+  "OK 0\n"
 }
 
 fn calls_on(day: time.Date, setup: Setup) -> List<MatchedCall> {

@@ -1,0 +1,36 @@
+// Checks and saves managers' corrections.
+part of state
+
+// This is the only way to correct a sailing.
+pub fn State.correct(edit self, command: Command, manager: Str, now: Moment, setup: Setup) {
+  day = command.day
+  (sailing, action) = @check(command, setup)
+  latest = @corrections.all().under(day).reversed().limit(1).keys().first()
+  number = if latest is some((_, previous)) { previous + 1 } else { 0 }
+  @corrections.insert((day, number), Correction { made: now, manager, sailing, action })
+  if action is :restore {
+    @standing.remove((day, sailing))
+  } else {
+    @standing.put((day, sailing), action)
+  }
+}
+
+// Returns the sailing's name and what's done to it, or fails with the first refusal that applies.
+fn State.check(self, command: Command, setup: Setup) -> (Name, Action) fails Refusal {
+  match command.wish {
+    :restore => {
+      name = Name.of(command.sailing) else fail :nothing_to_restore
+      if not @standing.has((command.day, name)) { fail :nothing_to_restore }
+      (name, :restore)
+    }
+    :cancel(reason) => {
+      sailing = setup.sailing(command.day, command.sailing) else fail :no_sailing
+      (sailing.name, :cancel(reason))
+    }
+  }
+}
+
+// Oldest first.
+pub fn State.corrections_on(self, day: time.Date) -> List<Correction> {
+  @corrections.all().under(day).values()
+}

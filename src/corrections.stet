@@ -1,0 +1,14 @@
+// What managers say about a sailing, where the matching alone can't know.
+import time
+import ./fleet { Name }
+
+pub type Action = cancel(reason: Name) | restore
+
+// An accepted command, as it's listed.
+pub data Correction { made: Moment, manager: Text, sailing: Name, action: Action }
+
+// A manager's command, before its names have been looked up.
+pub data Command { day: time.Date, sailing: Text, wish: Wish }
+pub type Wish = cancel(reason: Name) | restore
+
+pub type Refusal = nothing_to_restore | no_sailing
