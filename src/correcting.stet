@@ -34,3 +34,7 @@ fn State.check(self, command: Command, setup: Setup) -> (Name, Action) fails Ref
 pub fn State.corrections_on(self, day: time.Date) -> List<Correction> {
   @corrections.all().under(day).values()
 }
+
+pub fn State.standing_on(self, dates: [time.Date]) -> Standing {
+  Map.of_pairs(dates.flat_map(day => @standing.all().under(day).to_list()))
+}

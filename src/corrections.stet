@@ -7,6 +7,9 @@ pub type Action = cancel(reason: Name) | restore
 // An accepted command, as it's listed.
 pub data Correction { made: Moment, manager: Text, sailing: Name, action: Action }
 
+// The latest action on each sailing, by its day and name. A restored sailing has none.
+pub type Standing = Map<(time.Date, Name), Action>
+
 // A manager's command, before its names have been looked up.
 pub data Command { day: time.Date, sailing: Text, wish: Wish }
 pub type Wish = cancel(reason: Name) | restore

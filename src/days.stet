@@ -2,19 +2,25 @@
 // correction to the timetable also corrects the figures.
 import time
 import ./calls { Call, Logbook, Trip }
+import ./corrections { Standing }
 import ./fleet { Mmsi, Name }
 import ./istanbul
-import ./matching
+import ./matching { Ruling }
 import ./outcomes { Outcome }
 import ./runs
 import ./setup { Setup }
-import ./timetable
+import ./timetable { Sailing }
 
 // How a day's sailings went, by that day's own matching. The only way to read one is to settle it.
 pub type Draft { pub readonly day: time.Date, now: Moment, sailings: List<Outcome> }
 
-// The period whose calls `draft` needs. The days on either side are matched too, so that a trip
-// near midnight goes to the sailing that it fits best.
+// The days on either side are matched too, so that a trip near midnight goes to the sailing that it
+// fits best.
+pub fn matched_with(day: time.Date) -> List<time.Date> {
+  [-1, 0, 1].filter_map(offset => day.plus_days(offset))
+}
+
+// The period whose calls `draft` needs.
 pub fn period(day: time.Date) -> (Moment, Moment) {
   midnight = istanbul.midnight(day)
   (
@@ -23,14 +29,26 @@ pub fn period(day: time.Date) -> (Moment, Moment) {
   )
 }
 
-pub fn draft(day: time.Date, setup: Setup, logbooks: [Logbook], now: Moment) -> Draft {
-  sailings =
-    [-1, 0, 1].filter_map(offset => day.plus_days(offset)).flat_map(each => setup.sailings_on(each))
-  credits = matching.assign(sailings, logbooks, now)
+pub fn draft(
+  day: time.Date,
+  setup: Setup,
+  logbooks: [Logbook],
+  standing: Standing,
+  now: Moment,
+) -> Draft {
+  sailings = matched_with(day).flat_map(each => setup.sailings_on(each))
+  var rulings = Map<Int, Ruling>()
+  for at, sailing in sailings {
+    if ruling_on(sailing, standing) is some(ruling) { rulings[at] = ruling }
+  }
+
+  credits = matching.assign(sailings, logbooks, now, rulings)
   var judged = List<Outcome>()
   for at, sailing in sailings {
     if sailing.day != day { continue }
-    if credits.runs.get(at) is some(run) {
+    if rulings.get(at) is some(:canceled) {
+      judged.push(outcomes.canceled(sailing))
+    } else if credits.runs.get(at) is some(run) {
       logbook =
         logbooks.first_where(each => each.mmsi == run.mmsi) else panic("a run comes from a logbook")
       judged.push(outcomes.of_run(sailing, run, logbook, now))
@@ -40,6 +58,13 @@ pub fn draft(day: time.Date, setup: Setup, logbooks: [Logbook], now: Moment) -> 
   }
 
   Draft { day, now, sailings: judged }
+}
+
+fn ruling_on(sailing: Sailing, standing: Standing) -> Ruling? {
+  match try standing.get((sailing.day, sailing.name)) {
+    :cancel(_) => :canceled
+    :restore => none
+  }
 }
 
 spec fn shares_a_trip(one: Outcome, others: [Outcome]) -> Bool {

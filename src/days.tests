@@ -24,7 +24,7 @@ fn draft_on(offset: Int, setup: Setup, logbooks: [Logbook]) -> Draft {
     Logbook { ..whole, calls: whole.calls[first..end] }
   })
 
-  draft(day_at(offset), setup, seen, noon + 1_000h)
+  draft(day_at(offset), setup, seen, Map(), noon + 1_000h)
 }
 
 fn settled_on(offset: Int, setup: Setup, logbooks: [Logbook]) -> List<Outcome> {
@@ -66,7 +66,7 @@ test "a day lists the calls that fall in it, in order of arrival" {
 test "a boat that's still at a pier hasn't departed on its sailing" {
   setup = setup_of([service("s", 1, [("a", 720), ("b", 730), ("c", 740)])])
   logbooks = [logbook(1, "a:-5:0 b:9")]
-  settled = draft(day, setup, logbooks, noon + 10m).settle(draft_on(-1, setup, logbooks))
+  settled = draft(day, setup, logbooks, Map(), noon + 10m).settle(draft_on(-1, setup, logbooks))
   expect listed(logbooks, settled) == ["a - s", "b s -"]
 }
 

@@ -3,7 +3,7 @@ import json
 import tasks
 import time
 import server/scenarios {
-  checkpoint, close, power_loss, send_sigterm, set_disk_fault, start, udp_connect_to, wait,
+  checkpoint, close, kill, power_loss, send_sigterm, set_disk_fault, start, udp_connect_to, wait,
   write_bytes, write_bytes_until, write_file,
 }
 import ./geo { Fix, Position, Speed }
@@ -433,11 +433,11 @@ test "punctuality is added up by day and in total" {
     forward_all("receiver", voyage(suadiye, [(karakoy, -12, -9), (kadikoy, -1, 0)]))
     expect ask("PUNCTUALITY 2027-02-28 2027-03-02") == [
       "OK 5",
-      "day completed partial not_seen open substituted skipped on_time early late percent",
-      "2027-02-28 1 1 2 0 0 0 3 0 1 75.0",
-      "2027-03-01 2 0 1 1 1 1 2 0 2 50.0",
-      "2027-03-02 0 0 0 4 0 0 0 0 0 -",
-      "total 3 1 3 5 1 1 5 0 3 62.5",
+      "day completed partial not_seen open substituted skipped on_time early late percent canceled delivered",
+      "2027-02-28 1 1 2 0 0 0 3 0 1 75.0 0 75.0",
+      "2027-03-01 2 0 1 1 1 1 2 0 2 50.0 0 40.0",
+      "2027-03-02 0 0 0 4 0 0 0 0 0 - 0 -",
+      "total 3 1 3 5 1 1 5 0 3 62.5 0 55.5",
     ]
   })
 }
@@ -518,8 +518,8 @@ fn on_to_karakoy(from: Str) -> List<Fix> {
     + lying("08:20:00", "08:22:00", karakoy_pier)
 }
 
-fn broadcast(fixes: [Fix]) {
-  lines = fixes.map(fix => transmitter.tagged(transmitter.sentence(moda, fix), fix.at))
+fn broadcast(fixes: [Fix], mmsi: Int = moda) {
+  lines = fixes.map(fix => transmitter.tagged(transmitter.sentence(mmsi, fix), fix.at))
   forward_all("receiver", lines)
 }
 
@@ -532,7 +532,7 @@ fn k1_marks() -> Text {
 fn expect_haydarpasa_not_seen() {
   expect ask("STOPS 2026-10-05 K1")[3] == "Haydarpaşa 08:04:00 - - - not_seen"
   expect k1_row() == "K1 08:00:00 completed Moda - +0:00 +0:00 -"
-  expect ask("PUNCTUALITY 2026-10-05 2026-10-05")[2] == "2026-10-05 1 0 1 0 0 0 2 0 0 100.0"
+  expect ask("PUNCTUALITY 2026-10-05 2026-10-05")[2] == "2026-10-05 1 0 1 0 0 0 2 0 0 100.0 0 100.0"
   expect ask("CALLS 2026-10-05")[2..]
     == ["Moda Kadıköy <07:55:00 08:00:00 - K1", "Moda Karaköy 08:20:00 - K1 -"]
 }
@@ -813,7 +813,8 @@ test "an outage that may hide a round trip doesn't make a sailing late" {
     broadcast(slow_to_karakoy("09:05:00", "09:10"))
     expect ask("STOPS 2026-10-05 K1")[4] == "Karaköy 08:20:00 09:10:00 - - untimed"
     expect k1_row() == "K1 08:00:00 completed Moda - +0:00 - -"
-    expect ask("PUNCTUALITY 2026-10-05 2026-10-05")[2] == "2026-10-05 1 0 1 0 0 0 2 0 0 100.0"
+    expect ask("PUNCTUALITY 2026-10-05 2026-10-05")[2]
+      == "2026-10-05 1 0 1 0 0 0 2 0 0 100.0 0 100.0"
   })
 }
 
@@ -1126,5 +1127,84 @@ test "sailings on the first and last dates can be corrected" {
   with_server(() => {
     expect says("CANCEL {day} N1 fog") == "OK 0"
     expect corrected(day) == ["ayse N1 cancel fog - -"]
+  })
+}
+
+// Kadıköy for the five minutes until she leaves, Haydarpaşa from 3 to 4 minutes after that, and
+// Karaköy from 20 minutes after it.
+fn k1_way(leaves: Str) -> List<Fix> {
+  fixes = calling_at([
+    (kadikoy_pier, "07:55", "08:00"),
+    (haydarpasa_pier, "08:03", "08:04"),
+    (karakoy_pier, "08:20", "08:22"),
+  ])
+  fixes.map(fix => Fix { ..fix, at: october_5("{leaves}:00") + (fix.at - october_5("08:00:00")) })
+}
+
+// Adds a daily sailing, whose route is written as "Kadıköy 08:08 Karaköy 08:28".
+fn with_sailing(config: Str, name: Str, vessel: Str, route: Str) -> Text {
+  stops = route.words().list().chunks(2).map(pair => {
+    json.object().put("pier", pair[0]).put("time", pair[1]).finish()
+  })
+
+  added = "\{\"name\": \"{name}\", \"vessel\": \"{vessel}\", \"stops\": [{stops.join(",")}]}"
+  config.replace(`"timetable": [`, "\"timetable\": [{added},")
+}
+
+fn config_with_k3() -> Text {
+  with_sailing(example_config(), "K3", "Suadiye", "Kadıköy 08:08 Haydarpaşa 08:12 Karaköy 08:28")
+}
+
+fn row_of(sailing: Str, day: Str = "2026-10-05") -> Text {
+  ask("SAILINGS {day}").first_where(row => row.starts_with("{sailing} ")) else panic("not listed")
+}
+
+fn october_figures() -> Text { ask("PUNCTUALITY 2026-10-05 2026-10-05")[2] }
+
+test "a canceled sailing counts against what was delivered, until it's restored" {
+  with_config(example_config(), () => {
+    broadcast(k1_way("08:00"))
+    expect october_figures() == "2026-10-05 1 0 1 0 0 0 3 0 0 100.0 0 100.0"
+    expect says("CANCEL 2026-10-05 K2 fog") == "OK 0"
+    kill()
+    start([])
+    expect october_figures() == "2026-10-05 1 0 0 0 0 0 3 0 0 100.0 1 60.0"
+    expect row_of("K2") == "K2 08:30:00 canceled - - - - -"
+    expect ask("STOPS 2026-10-05 K2")[2..]
+      == ["Karaköy 08:30:00 - - - canceled", "Kadıköy 08:50:00 - - - canceled"]
+    expect row_of("K2", "2026-10-06") == "K2 08:30:00 not_seen - - - - -"
+    expect says("RESTORE 2026-10-05 K2") == "OK 0"
+    expect october_figures() == "2026-10-05 1 0 1 0 0 0 3 0 0 100.0 0 100.0"
+    expect corrected() == ["ayse K2 cancel fog - -", "ayse K2 restore - - -"]
+  })
+}
+
+test "another sailing may take a canceled one's trips" {
+  with_config(config_with_k3(), () => {
+    broadcast(k1_way("08:09"))
+    expect row_of("K1") == "K1 08:00:00 completed Moda - +9:00 +9:00 -"
+    expect says("CANCEL 2026-10-05 K1 engine") == "OK 0"
+    expect row_of("K1") == "K1 08:00:00 canceled - - - - -"
+    expect row_of("K3") == "K3 08:08:00 completed Moda Suadiye +1:00 +1:00 -"
+    expect october_calls()[1] == "Moda Haydarpaşa 08:12:00 08:13:00 K3 K3"
+  })
+}
+
+test "so may the next day's" {
+  with_server(() => {
+    forward_all("receiver", voyage(moda, [(kadikoy, -722, -719), (karakoy, -710, -709)]))
+    expect says("CANCEL 2027-02-28 N1 fog") == "OK 0"
+    expect row_of("N2", "2027-03-01") == "N2 00:05:00 completed Moda Suadiye -4:00 -5:00 -"
+  })
+}
+
+test "a future sailing that's canceled isn't open, and is in the total" {
+  with_config(example_config(), () => {
+    expect says("CANCEL 2030-01-01 K1 works") == "OK 0"
+    expect ask("PUNCTUALITY 2030-01-01 2030-01-02")[2..] == [
+      "2030-01-01 0 0 0 1 0 0 0 0 0 - 1 0.0",
+      "2030-01-02 0 0 0 2 0 0 0 0 0 - 0 -",
+      "total 0 0 0 3 0 0 0 0 0 - 1 0.0",
+    ]
   })
 }

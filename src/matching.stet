@@ -6,6 +6,9 @@ import ./fleet { Mmsi, Name }
 import ./runs
 import ./timetable { Sailing }
 
+// What a manager has decided about a sailing, which is then left out of that contest.
+pub type Ruling = canceled
+
 data Candidate { sailing: Size, run: Run, cost: Duration }
 
 // Ties go to the earlier sailing, so that the answer is always the same.
@@ -33,12 +36,19 @@ spec fn is_possible(
     and any logbook in logbooks { runs.could_be(run, sailings[at], logbook, now) }
 }
 
-pub fn assign(sailings: [Sailing], logbooks: [Logbook], now: Moment) -> Credits {
+// The rulings go by the number of the sailing.
+pub fn assign(
+  sailings: [Sailing],
+  logbooks: [Logbook],
+  now: Moment,
+  rulings: Map<Int, Ruling> = Map(),
+) -> Credits {
   // A sailing is credited only with calls at its own piers, within the limits on its times.
   claim every at, run in result.runs { is_possible(at, run, sailings, logbooks, now) }
 
   var matcher = Matcher { sailings, logbooks, now, callers: callers_by_pier(logbooks) }
   for at, sailing in sailings {
+    if rulings.has(at) { continue }
     logbook = logbooks.first_where(each => each.mmsi == sailing.rostered) else continue
     own = matcher.best_by(logbook, at) else continue
     matcher.own_runs.get_or_insert(sailing.rostered, []).push(own)
@@ -46,6 +56,7 @@ pub fn assign(sailings: [Sailing], logbooks: [Logbook], now: Moment) -> Credits 
 
   var waiting = Heap<Candidate>()
   for at in 0..sailings.size {
+    if rulings.has(at) { continue }
     if matcher.best(at) is some(candidate) { waiting.push(candidate, is_likelier) }
   }
 

@@ -103,6 +103,14 @@ test "a boat that has just left is on one sailing only" {
   ) == ["-", "1: [0]"]
 }
 
+test "a long sailing that a manager canceled doesn't hold its boat back from a short one" {
+  sailings = [sailing(1, "a:0 b:10 c:20"), sailing(2, "b:40 c:50")]
+  logbooks = [logbook(1, "a:0:30 b:39:40 c:50"), logbook(3, "b:39:45 c:55")]
+  expect assign(sailings, logbooks, noon + 24h, Map.of_pairs([(0, Ruling.canceled)])).runs
+      .get(1)?.mmsi
+    == 1
+}
+
 type Place = a | b | c | d
 type Boat = Int where 1 <= it <= 2
 type Gap = Int where 1 <= it <= 20

@@ -17,6 +17,7 @@ pub type Status =
   | not_seen   // No boat was heard to run it.
   | running
   | pending
+  | canceled  // By a manager.
 
 pub type Mark =
   | on_time
@@ -26,6 +27,7 @@ pub type Mark =
   | skipped   // The boat was heard all the way, and was never slow here.
   | not_seen  // A call may have been missed, or was too late or out of order to be matched.
   | pending
+  | canceled
 
 pub data StopOutcome {
   planned: PlannedStop,
@@ -56,6 +58,11 @@ pub fn without_run(sailing: Sailing, now: Moment) -> Outcome {
   })
 
   Outcome { sailing, status: if is_over { :not_seen } else { :pending }, vessel: none, stops }
+}
+
+pub fn canceled(sailing: Sailing) -> Outcome {
+  stops = sailing.stops.map(planned => StopOutcome { planned, mark: :canceled })
+  Outcome { sailing, status: :canceled, vessel: none, stops }
 }
 
 // Whether the boat went unheard, or was heard slow at the pier, on its way to this call.

@@ -104,18 +104,21 @@ pub fn stops_of(day: time.Date, sailings: [Outcome], name: Str) -> Text {
 // Each row is a label, which is a date or "total", and its figures.
 pub fn punctuality(labeled: [(Text, Figures)]) -> Text {
   rows = labeled.map(((label, figures)) => {
-    Figures { completed, partial, not_seen, open, substituted, skipped, on_time, early, late } =
+    Figures { completed, partial, not_seen, open, substituted, skipped, on_time, early, late, .. } =
       figures
-    percent: Text = if figures.on_time_per_mille() is some(share) { tenths(share) } else { "-" }
+    percent = share_text(figures.on_time_per_mille())
+    delivered = share_text(figures.delivered_per_mille())
     sailings = "{completed} {partial} {not_seen} {open} {substituted}"
-    "{label} {sailings} {skipped} {on_time} {early} {late} {percent}"
+    "{label} {sailings} {skipped} {on_time} {early} {late} {percent} {figures.canceled} {delivered}"
   })
 
   listing(
-    "day completed partial not_seen open substituted skipped on_time early late percent",
+    "day completed partial not_seen open substituted skipped on_time early late percent canceled delivered",
     rows,
   )
 }
+
+fn share_text(per_mille: Int?) -> Text { tenths(per_mille else return "-") }
 
 pub fn corrections_of(listed: [Correction]) -> Text {
   rows = listed.map(correction => {

@@ -173,8 +173,8 @@ fn shown(reports: [Heard], setup: Setup) -> (Outcome, List<Call>) {
 
   (from, until) = days.period(day)
   logbooks = state.logbooks(from, until)
-  day_before = day.plus_days(-1).map(each => days.draft(each, setup, logbooks, noon + 12h))
-  sailings = days.draft(day, setup, logbooks, noon + 12h).settle(day_before)
+  day_before = day.plus_days(-1).map(each => days.draft(each, setup, logbooks, Map(), noon + 12h))
+  sailings = days.draft(day, setup, logbooks, Map(), noon + 12h).settle(day_before)
   (sailings[0], days.matched_calls(day, logbooks, sailings).map(each => each.call))
 }
 

@@ -17,7 +17,7 @@ import ./piers { Renamings }
 import ./protocol { Request }
 import ./replies
 import ./setup { Setup }
-import ./state { database }
+import ./state { State, database }
 
 const max_line_size = 1024
 
@@ -99,7 +99,7 @@ fn correct(command: Command, manager: Str, setup: Setup) -> Text {
 
 fn calls_on(day: time.Date, setup: Setup) -> List<MatchedCall> {
   midnight = istanbul.midnight(day)
-  logbooks = read_logbooks(midnight, midnight + 24h, setup)
+  logbooks = read_logbooks(database.state(), midnight, midnight + 24h, setup)
   settled = sailings_in(days.reached_by_calls(day, logbooks), setup)
   cores.compute(() => days.matched_calls(day, logbooks, settled)) else fail NoAnswer {}
 }
@@ -128,27 +128,32 @@ fn figures_by_day(first: time.Date, last: time.Date, setup: Setup) -> List<(Text
 
 // Every command gets its sailings from here, so they all tell one story about a trip.
 fn settle_each_day(dates: [time.Date], setup: Setup, visit: fn(time.Date, [Outcome])) {
+  // A correction that comes meanwhile mustn't reach one day's matching and miss its neighbour's.
+  (saved, now) = (database.state(), Clock.now())
   var day_before: Draft? = none
   for day in dates {
     eve = day.plus_days(-1)
-    if day_before?.day != eve { day_before = eve.map(each => draft_of(each, setup)) }
-    draft = draft_of(day, setup)
+    if day_before?.day != eve {
+      day_before = eve.map(each => draft_of(each, saved, now, setup))
+    }
+
+    draft = draft_of(day, saved, now, setup)
     visit(day, draft.settle(day_before))
     day_before = draft
   }
 }
 
 // The matching runs on another thread, so that datagrams are still received meanwhile.
-fn draft_of(day: time.Date, setup: Setup) -> Draft {
+fn draft_of(day: time.Date, saved: Frozen<State>, now: Moment, setup: Setup) -> Draft {
   (from, until) = days.period(day)
-  now = Clock.now()
-  logbooks = read_logbooks(from, until, setup)
-  cores.compute(() => days.draft(day, setup, logbooks, now)) else fail NoAnswer {}
+  logbooks = read_logbooks(saved, from, until, setup)
+  standing = store.read_state(saved, state => state.standing_on(days.matched_with(day)))
+  cores.compute(() => days.draft(day, setup, logbooks, standing, now)) else fail NoAnswer {}
 }
 
 // Each pier in them has its current name.
-fn read_logbooks(from: Moment, until: Moment, setup: Setup) -> List<Logbook> {
-  var logbooks = store.read_state(database.state(), state => state.logbooks(from, until))
+fn read_logbooks(saved: Frozen<State>, from: Moment, until: Moment, setup: Setup) -> List<Logbook> {
+  var logbooks = store.read_state(saved, state => state.logbooks(from, until))
   renamings = Renamings.new(setup.piers)
   for edit logbook in logbooks { logbook.update_names(renamings) }
   logbooks
