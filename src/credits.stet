@@ -61,10 +61,20 @@ pub fn Credits.new() -> Credits { Credits {} }
 
 pub fn Credits.is_taken(self, mmsi: Mmsi, trip: Int) -> Bool { @owners.has((mmsi, trip)) }
 
-// Returns false, and changes nothing, if one of the run's trips is taken.
+pub fn Credits.owner(self, mmsi: Mmsi, trip: Int) -> Int? { @owners.get((mmsi, trip)) }
+
+// Keeps a trip from every other sailing, whether or not this one gets a run. It does nothing if the
+// trip is taken.
+pub fn Credits.reserve(edit self, sailing: Int, mmsi: Mmsi, trip: Int) {
+  if not @owners.has((mmsi, trip)) { @owners[(mmsi, trip)] = sailing }
+}
+
+// Returns false, and changes nothing, if another sailing has one of the run's trips.
 pub fn Credits.grant(edit self, sailing: Int, run: Run) -> Bool {
-  claim result
-    == every trip in run.first_trip()..run.end_trip() { not (old self).is_taken(run.mmsi, trip) }
+  claim result == every trip in run.first_trip()..run.end_trip() {
+    ((old self).owner(run.mmsi, trip) else sailing) == sailing
+  }
+
   claim if result { @runs.get(sailing) == run } else { identical(self, old self) }
   claim every other: Int {
     other == sailing or @runs.get(other) == (old @runs).get(other)
@@ -72,9 +82,9 @@ pub fn Credits.grant(edit self, sailing: Int, run: Run) -> Bool {
 
   (first, end) = (run.first_trip(), run.end_trip())
   for trip in first..end {
-    invariant every done in first..trip { not @owners.has((run.mmsi, done)) }
+    invariant every done in first..trip { (@owner(run.mmsi, done) else sailing) == sailing }
 
-    if @owners.has((run.mmsi, trip)) { return false }
+    if @owner(run.mmsi, trip) is some(owner) and owner != sailing { return false }
   }
 
   for trip in first..end {

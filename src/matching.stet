@@ -1,13 +1,16 @@
 // Decides which vessel ran each sailing. The likeliest pairing is settled first, then the likeliest
 // of what's left, and so on.
 import ./calls { Logbook }
-import ./credits { Credits, Run }
+import ./credits { Credits, Run, Visit }
 import ./fleet { Mmsi, Name }
 import ./runs
 import ./timetable { Sailing }
 
 // What a manager has decided about a sailing, which is then left out of that contest.
-pub type Ruling = canceled
+pub type Ruling = canceled | assigned(Start)
+
+// The logbook of a sailing's boat, and the call in it whose departure began the sailing.
+pub data Start { logbook: Size, visit: Visit }
 
 data Candidate { sailing: Size, run: Run, cost: Duration }
 
@@ -19,7 +22,7 @@ type Matcher {
   logbooks: [Logbook],
   now: Moment,
   callers: Map<Name, List<Size>>,  // The logbooks that have a call at each pier.
-  credits: Credits = Credits.new(),
+  credits: Credits,
 
   // Each vessel's best runs of the sailings that it's rostered for.
   own_runs: Map<Mmsi, List<Candidate>> = Map(),
@@ -46,7 +49,8 @@ pub fn assign(
   // A sailing is credited only with calls at its own piers, within the limits on its times.
   claim every at, run in result.runs { is_possible(at, run, sailings, logbooks, now) }
 
-  var matcher = Matcher { sailings, logbooks, now, callers: callers_by_pier(logbooks) }
+  credits = assigned_runs(sailings, logbooks, now, rulings)
+  var matcher = Matcher { sailings, logbooks, now, callers: callers_by_pier(logbooks), credits }
   for at, sailing in sailings {
     if rulings.has(at) { continue }
     logbook = logbooks.first_where(each => each.mmsi == sailing.rostered) else continue
@@ -70,6 +74,28 @@ pub fn assign(
   }
 
   matcher.credits
+}
+
+// Every assigned departure is reserved first, so that no run goes on past one.
+fn assigned_runs(
+  sailings: [Sailing],
+  logbooks: [Logbook],
+  now: Moment,
+  rulings: Map<Int, Ruling>,
+) -> Credits {
+  var credits = Credits.new()
+  for at in 0..sailings.size {
+    some(:assigned(start)) = rulings.get(at) else continue
+    credits.reserve(at, logbooks[start.logbook].mmsi, start.visit.call)
+  }
+
+  for at, sailing in sailings {
+    some(:assigned(start)) = rulings.get(at) else continue
+    run = runs.run_from(start.visit, sailing, logbooks[start.logbook], credits, now) else continue
+    if not credits.grant(at, run) { panic("a departure is assigned to one sailing at most") }
+  }
+
+  credits
 }
 
 fn callers_by_pier(logbooks: [Logbook]) -> Map<Name, List<Size>> {

@@ -3,8 +3,13 @@ import ./sketch { logbook, noon, sailing }
 import ./timetable { PlannedStop }
 
 // For each sailing, the vessel that ran it and the calls that it made.
-fn matched(sailings: [Sailing], logbooks: [Logbook], now: Moment = noon + 24h) -> List<Text> {
-  credits = assign(sailings, logbooks, now)
+fn matched(
+  sailings: [Sailing],
+  logbooks: [Logbook],
+  now: Moment = noon + 24h,
+  rulings: [(Int, Ruling)] = [],
+) -> List<Text> {
+  credits = assign(sailings, logbooks, now, Map.of_pairs(rulings))
   List.filled_by(sailings.size, at => {
     run = credits.runs.get(at) else return "-"
     "{run.mmsi}: {run.visits.map(visit => visit.call)}"
@@ -106,9 +111,46 @@ test "a boat that has just left is on one sailing only" {
 test "a long sailing that a manager canceled doesn't hold its boat back from a short one" {
   sailings = [sailing(1, "a:0 b:10 c:20"), sailing(2, "b:40 c:50")]
   logbooks = [logbook(1, "a:0:30 b:39:40 c:50"), logbook(3, "b:39:45 c:55")]
-  expect assign(sailings, logbooks, noon + 24h, Map.of_pairs([(0, Ruling.canceled)])).runs
-      .get(1)?.mmsi
-    == 1
+  expect matched(sailings, logbooks, rulings: [(0, :canceled)]) == ["-", "1: [1, 2]"]
+}
+
+// The first logbook's departure from this call began the sailing, at this stop.
+fn begun_by(call: Size, stop: Size = 0) -> Ruling {
+  :assigned(Start { logbook: 0, visit: Visit { stop, call } })
+}
+
+test "an assigned sailing gets all its trips, though others fit them better" {
+  expect matched(
+    [sailing(1, "a:90 b:100"), sailing(1, "b:100 c:110"), sailing(2, "a:0 b:10 c:20")],
+    [logbook(1, "a:0:90 b:99:100 c:110"), logbook(2, "a:-5:0 b:9:10 c:20")],
+    rulings: [(2, begun_by(0))],
+  ) == ["-", "-", "1: [0, 1, 2]"]
+}
+
+test "an assigned run ends at the boat's next assigned departure, even one that leads nowhere" {
+  (route, second_run) = each(("b:10 c:20", "1: [1, 2]"), ("b:10 d:20", "-"))
+  expect matched(
+    [sailing(1, "a:0 b:10 c:20"), sailing(2, route)],
+    [logbook(1, "a:-5:0 b:9:10 c:20")],
+    rulings: [(0, begun_by(0)), (1, begun_by(1))],
+  ) == ["1: [0, 1]", second_run]
+}
+
+test "if she serves no second pier, no other boat gets the sailing and no other sailing her trip" {
+  expect matched(
+    [sailing(2, "a:0 b:10"), sailing(1, "a:0 c:10"), sailing(1, "c:15 a:25")],
+    [logbook(1, "a:-5:0 c:10:15 a:25"), logbook(2, "a:-5:0 b:10")],
+    rulings: [(0, begun_by(0))],
+  ) == ["-", "-", "1: [1, 2]"]
+}
+
+test "a boat that has just left on an assigned departure is running that sailing" {
+  expect matched(
+    [sailing(1, "a:0 b:10"), sailing(2, "a:100 c:110")],
+    [logbook(1, "a:-5:0")],
+    noon + 3m,
+    [(1, begun_by(0))],
+  ) == ["-", "1: [0]"]
 }
 
 type Place = a | b | c | d

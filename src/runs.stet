@@ -1,6 +1,7 @@
 // Finds the runs of one vessel's calls that could be one sailing, and says how well each fits.
 import ./calls { Call, Logbook, Timing }
 import ./credits { Credits, Run, Visit }
+import ./fleet { Name }
 import ./timetable { PlannedStop, Sailing }
 
 // A run leaves its first pier within these limits, and reaches each later one within `max_drift`.
@@ -74,6 +75,7 @@ pub fn find(sailing: Sailing, logbook: Logbook, credits: Credits, now: Moment) -
 
     call = logbook.calls[at]
     if call.arrived.at > latest { break }
+    if credits.is_taken(logbook.mmsi, at) { continue }
 
     // A route may come to one pier twice, so a departure may fit several stops.
     for stop in 0..sailing.stops.size - 1 {
@@ -97,15 +99,30 @@ fn explains_more(run: Run, other: Run) -> Bool {
   run.visits.size > other.visits.size
 }
 
-fn run_from(
+// The stop that a departure serves if a manager assigns it to this sailing, or none if it doesn't
+// fit.
+pub fn assigned_stop(sailing: Sailing, pier: Name, left: Moment) -> Size? {
+  var nearest: Size? = none
+  for at, stop in sailing.stops[..sailing.stops.size - 1] {
+    if stop.pier != pier or gap(stop, left) > max_drift { continue }
+    if nearest is some(best) and gap(sailing.stops[best], left) <= gap(stop, left) { continue }
+    nearest = at
+  }
+
+  nearest
+}
+
+fn gap(stop: PlannedStop, at: Moment) -> Duration { max(at - stop.due, stop.due - at) }
+
+// The trip from the first call has to be this sailing's to take. The run ends before any later one
+// that's taken.
+pub fn run_from(
   first: Visit,
   sailing: Sailing,
   logbook: Logbook,
   credits: Credits,
   now: Moment,
 ) -> Run? {
-  require is_left(sailing.stops[first.stop], logbook.calls[first.call])
-
   claim if result is some(run) { could_be(run, sailing, logbook, now) }
 
   Logbook { mmsi, calls, .. } = logbook
@@ -116,8 +133,8 @@ fn run_from(
     invariant visits.last() == last and keeps_to(visits, stops, calls)
 
     call = calls[at]
-    if last.stop == stops.size - 1 or credits.is_taken(mmsi, at - 1) { break }
-    if call.arrived.at > deadline(sailing) { break }
+    if last.stop == stops.size - 1 or call.arrived.at > deadline(sailing) { break }
+    if at - 1 > first.call and credits.is_taken(mmsi, at - 1) { break }
     if next_visit(stops, calls, last, at) is some(next) {
       last = next
       visits.push(last)
@@ -129,7 +146,7 @@ fn run_from(
   is_open = last.stop < stops.size - 1
     and last.call == calls.size - 1
     and now <= deadline(sailing)
-    and not credits.is_taken(mmsi, last.call)
+    and (last == first or not credits.is_taken(mmsi, last.call))
 
   // One pier is enough only for a boat that has just set out. On a round trip, one that's back with
   // no other stop served has turned back, or was on another line.

@@ -75,3 +75,20 @@ test "a minute early costs four late, and a missed pier five, but not one that's
   expect minutes_of_cost("a:-5:0 b:9") == 5
   expect minutes_of_cost("a:-5:0 b:9", noon + 10m) == 0
 }
+
+fn stop_served(route: Str, pier: Name, left: Duration) -> Int? {
+  assigned_stop(sketch.sailing(1, route), pier, noon + left)
+}
+
+test "an assigned departure is from any stop but the last, within two hours either way" {
+  expect stop_served(line, "a", each(-2h, 0s, 2h)) == 0
+  expect stop_served(line, "a", each(-2h - 1s, 2h + 1s)) is none
+  expect stop_served(line, "b", 130m) == 1
+  expect stop_served(line, each("c", "x"), 20m) is none
+}
+
+test "of several stops that fit, it serves the nearest in time, or the earlier on a tie" {
+  laps = "a:0 b:10 a:20 b:30 a:40"
+  expect stop_served(laps, "a", 10m) == 0
+  expect stop_served(laps, "a", each(10m + 1s, 40m, 140m)) == 2
+}
