@@ -1,6 +1,14 @@
 // Checks and saves managers' corrections.
 part of state
 
+data StandingIndexes { departure: store.Index<(Mmsi, Moment)> }
+
+StandingIndexes is store.Indexes<(time.Date, Name), Action> {
+  fn add_keys(edit self, _sailing: (time.Date, Name), action: Action) {
+    if action is :assign(departure) { @departure.add_unique((departure.mmsi, departure.at)) }
+  }
+}
+
 // This is the only way to correct a sailing.
 pub fn State.correct(edit self, command: Command, manager: Str, now: Moment, setup: Setup) {
   day = command.day
@@ -27,7 +35,28 @@ fn State.check(self, command: Command, setup: Setup) -> (Name, Action) fails Ref
       sailing = setup.sailing(command.day, command.sailing) else fail :no_sailing
       (sailing.name, :cancel(reason))
     }
+    :assign(name, left) => {
+      sailing = setup.sailing(command.day, command.sailing) else fail :no_sailing
+      vessel = setup.vessels.first_where(each => each.name == name) else fail :no_vessel
+      departure = Departure { mmsi: vessel.mmsi, at: left }
+      var pier: Name = @pier_left(departure) else fail :no_departure
+      Renamings.new(setup.piers).update(edit pier)
+      if runs.assigned_stop(sailing, pier, left) is none { fail :misfit }
+      if @standing.find(it => it.departure, (vessel.mmsi, left)) is some((holder, _))
+          and holder != (command.day, sailing.name) {
+        fail :held_by(holder.0, holder.1)
+      }
+
+      (sailing.name, :assign(departure))
+    }
   }
+}
+
+// Returns none if no such departure is logged.
+fn State.pier_left(self, departure: Departure) -> Name? {
+  Departure { mmsi, at } = departure
+  call = try @calls.all().under(mmsi).before((mmsi, at)).reversed().limit(1).values().first()
+  if call.departed?.at == at { call.pier } else { none }
 }
 
 // Oldest first.

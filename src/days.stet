@@ -2,10 +2,11 @@
 // correction to the timetable also corrects the figures.
 import time
 import ./calls { Call, Logbook, Trip }
-import ./corrections { Standing }
+import ./corrections { Departure, Standing }
+import ./credits { Visit }
 import ./fleet { Mmsi, Name }
 import ./istanbul
-import ./matching { Ruling }
+import ./matching { Ruling, Start }
 import ./outcomes { Outcome }
 import ./runs
 import ./setup { Setup }
@@ -39,7 +40,7 @@ pub fn draft(
   sailings = matched_with(day).flat_map(each => setup.sailings_on(each))
   var rulings = Map<Int, Ruling>()
   for at, sailing in sailings {
-    if ruling_on(sailing, standing) is some(ruling) { rulings[at] = ruling }
+    if ruling_on(sailing, standing, setup, logbooks) is some(ruling) { rulings[at] = ruling }
   }
 
   credits = matching.assign(sailings, logbooks, now, rulings)
@@ -60,11 +61,23 @@ pub fn draft(
   Draft { day, now, sailings: judged }
 }
 
-fn ruling_on(sailing: Sailing, standing: Standing) -> Ruling? {
+fn ruling_on(sailing: Sailing, standing: Standing, setup: Setup, logbooks: [Logbook]) -> Ruling? {
   match try standing.get((sailing.day, sailing.name)) {
     :cancel(_) => :canceled
+    :assign(departure) => :assigned(try start_of(sailing, departure, setup, logbooks))
     :restore => none
   }
+}
+
+// Returns none if the config has changed, so that it lacks the vessel or the departure doesn't fit.
+// One that fits is always in the period of the logbooks.
+fn start_of(sailing: Sailing, departure: Departure, setup: Setup, logbooks: [Logbook]) -> Start? {
+  if not setup.vessels.any(vessel => vessel.mmsi == departure.mmsi) { return none }
+  logbook = try logbooks.find_where(each => each.mmsi == departure.mmsi)
+  calls = logbooks[logbook].calls
+  call = try calls.find_where(each => each.departed?.at == departure.at)
+  stop = try runs.assigned_stop(sailing, calls[call].pier, departure.at)
+  Start { logbook, visit: Visit { stop, call } }
 }
 
 spec fn shares_a_trip(one: Outcome, others: [Outcome]) -> Bool {

@@ -2,6 +2,7 @@
 import time
 import ./corrections { Command, Wish }
 import ./fleet { Name }
+import ./istanbul
 
 const max_days = 366
 
@@ -40,12 +41,13 @@ pub fn parse(line: [u8]) -> Request fails Refusal {
     ["PUNCTUALITY", first, last] => punctuality_over(parse_date(first), parse_date(last))
     ["CANCEL", day, sailing, reason] =>
       correcting(parse_date(day), sailing, :cancel(Name.of(reason) else fail :wrong_arguments))
+    ["ASSIGN", day, sailing, vessel, left] => assigning(parse_date(day), sailing, vessel, left)
     ["RESTORE", day, sailing] => correcting(parse_date(day), sailing, :restore)
     ["CORRECTIONS", day] => :corrections(parse_date(day))
     ["QUIT"] => :quit
     ["FLEET" | "STATS" | "CALLS" | "SAILINGS" | "STOPS" | "PUNCTUALITY" | "QUIT", ..] =>
       fail :wrong_arguments
-    ["CANCEL" | "RESTORE" | "CORRECTIONS", ..] => fail :wrong_arguments
+    ["CANCEL" | "ASSIGN" | "RESTORE" | "CORRECTIONS", ..] => fail :wrong_arguments
     else => fail :unknown_command
   }
 }
@@ -54,6 +56,11 @@ fn parse_date(word: Str) -> time.Date fails Refusal { time.Date.parse(word) else
 
 fn correcting(day: time.Date, sailing: Str, wish: Wish) -> Request {
   :correct(Command { day, sailing, wish })
+}
+
+fn assigning(day: time.Date, sailing: Str, vessel: Str, left: Str) -> Request fails Refusal {
+  at = istanbul.parse_time_on(day, left.trim_prefix("<")) else fail :wrong_arguments
+  correcting(day, sailing, :assign(vessel, at))
 }
 
 fn punctuality_over(first: time.Date, last: time.Date) -> Request fails Refusal {

@@ -120,11 +120,12 @@ pub fn punctuality(labeled: [(Text, Figures)]) -> Text {
 
 fn share_text(per_mille: Int?) -> Text { tenths(per_mille else return "-") }
 
-pub fn corrections_of(listed: [Correction]) -> Text {
+pub fn corrections_of(day: time.Date, listed: [Correction], setup: Setup) -> Text {
   rows = listed.map(correction => {
     Correction { made, manager, sailing, action } = correction
     details: Text = match action {
       :cancel(reason) => "cancel {reason} - -"
+      :assign(left) => "assign - {setup.vessel_name(left.mmsi)} {istanbul.time_on(day, left.at)}"
       :restore => "restore - - -"
     }
 
@@ -148,6 +149,10 @@ pub fn refused(refusal: Refusal) -> Text {
   match refusal {
     :nothing_to_restore => "ERR nothing to restore\n"
     :no_sailing => "ERR no such sailing on that day\n"
+    :no_vessel => "ERR no such vessel\n"
+    :no_departure => "ERR no such departure\n"
+    :misfit => "ERR departure doesn't fit\n"
+    :held_by(day, sailing) => "ERR departure assigned to {sailing} on {day}\n"
   }
 }
 

@@ -6,11 +6,12 @@ import server/saved_state
 import server/store
 import ./ais { Report }
 import ./calls { Call, Logbook }
-import ./corrections { Action, Command, Correction, Refusal, Standing }
+import ./corrections { Action, Command, Correction, Departure, Refusal, Standing }
 import ./fleet { Mmsi, Name }
 import ./geo { Fix }
 import ./hearings { Hearings, Verdict }
-import ./piers { Pier }
+import ./piers { Pier, Renamings }
+import ./runs
 import ./setup { Setup }
 import ./track { News, Track }
 
@@ -26,7 +27,7 @@ pub type State {
   corrections: store.Table<(time.Date, Int), Correction, store.OnDisk> = store.Table(),
 
   // Each sailing's latest one, unless that restored it.
-  standing: store.Table<(time.Date, Name), Action, store.OnDisk> = store.Table(),
+  standing: store.Table<(time.Date, Name), Action, store.OnDisk, StandingIndexes> = store.Table(),
 }
 
 pub State is store.Tables

@@ -80,8 +80,10 @@ fn respond(request: Request, manager: Str, setup: Setup) -> Text {
     :stops(day, sailing) => replies.stops_of(day, sailings_in([day], setup), sailing)
     :punctuality(first, last) => replies.punctuality(figures_by_day(first, last, setup))
     :correct(command) => correct(command, manager, setup)
-    :corrections(day) =>
-      replies.corrections_of(store.read_state(database.state(), state => state.corrections_on(day)))
+    :corrections(day) => {
+      listed = store.read_state(database.state(), state => state.corrections_on(day))
+      replies.corrections_of(day, listed, setup)
+    }
     :quit => "OK 0\n"
   }
 }
