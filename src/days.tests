@@ -1,3 +1,4 @@
+import ./corrections { Action }
 import ./fleet
 import ./sketch { day, logbook, noon }
 import ./timetable { Service, ServiceTime, Stop }
@@ -16,7 +17,7 @@ fn setup_of(services: [Service]) -> Setup {
 fn day_at(offset: Int) -> time.Date { day.plus_days(offset) else panic("it's near 2027") }
 
 // Each draft sees only the calls of its own period, as it does in the server.
-fn draft_on(offset: Int, setup: Setup, logbooks: [Logbook]) -> Draft {
+fn draft_on(offset: Int, setup: Setup, logbooks: [Logbook], standing: Standing = Map()) -> Draft {
   (from, until) = period(day_at(offset))
   seen = logbooks.map(whole => {
     first = max(whole.calls.count(call => call.arrived.at < from) - 1, 0)
@@ -24,11 +25,17 @@ fn draft_on(offset: Int, setup: Setup, logbooks: [Logbook]) -> Draft {
     Logbook { ..whole, calls: whole.calls[first..end] }
   })
 
-  draft(day_at(offset), setup, seen, Map(), noon + 1_000h)
+  draft(day_at(offset), setup, seen, standing, noon + 1_000h)
 }
 
-fn settled_on(offset: Int, setup: Setup, logbooks: [Logbook]) -> List<Outcome> {
-  draft_on(offset, setup, logbooks).settle(draft_on(offset - 1, setup, logbooks))
+fn settled_on(
+  offset: Int,
+  setup: Setup,
+  logbooks: [Logbook],
+  standing: Standing = Map(),
+) -> List<Outcome> {
+  draft_on(offset, setup, logbooks, standing)
+    .settle(draft_on(offset - 1, setup, logbooks, standing))
 }
 
 fn statuses(offset: Int, services: [Service], calls: Str) -> Text {
@@ -117,4 +124,64 @@ test "nor is one when every trip fits two sailings equally well" {
     [Duty { first_hour: each(0, 10, 30), lateness: 48, missed: [] }],
     first_hour: each(0, 6),
   )
+}
+
+test "an assigned departure is found at either end of its day's reach" {
+  (leaves, left, calls) =
+    each((0, -840, "a:-5000:-840 b:-839"), (29 * 60 + 58, 1_198, "a:0:1198 b:1199"))
+  setup = setup_of([service("s", 2, [("a", leaves), ("b", leaves + 1)])])
+  standing: Standing =
+    Map.of_pairs([((day, "s"), :assign(Departure { mmsi: 1, at: noon + 1m * left }))])
+  logbooks = [logbook(1, calls)]
+  expect settled_on(0, setup, logbooks, standing)[0].status is :completed
+  expect reached_by_calls(istanbul.date(noon + 1m * left), logbooks).has(day)
+}
+
+type Night = Int where 1 <= it <= 3
+type NearMidnight = Int where -3 <= it <= 2  // In hours.
+type Boat = Int where 1 <= it <= 2
+type Shift = Int where -2 <= it <= 1  // From the sailing's hour to the departure's.
+
+// It cancels the sailing unless it names a departure.
+data Drawn { night: Night, hour: NearMidnight, departure: (Boat, Shift)? }
+
+test "whatever is corrected around midnight, each day's replies follow it and share no trip" (
+  duties: [Duty; 2],
+  drawn: List<Drawn>,
+  runs_past_midnight: Bool,
+) {
+  first_hour = if runs_past_midnight { 6 } else { 0 }
+  setup = setup_of(List.filled_by(24, at => {
+    leaves = 60 * (first_hour + at)
+    service("s{at}", 1, [("a", leaves), ("b", leaves + 20)])
+  }))
+
+  logbooks = List.filled_by(2, at => logbook_of(at + 1, duties[at]))
+  var standing: Standing = Map()
+  for each in drawn {
+    hour = 24 * each.night + each.hour
+    key: (time.Date, Name) = (day_at((hour - first_hour) / 24), "s{(hour - first_hour) % 24}")
+    (mmsi, shift) = each.departure else {
+      standing[key] = :cancel("fog")
+      continue
+    }
+
+    at = noon - 12h + 1h * (hour + shift) + 1m * duties[mmsi - 1].lateness
+    action = Action.assign(Departure { mmsi, at })
+    is_logged = logbooks[mmsi - 1].calls.any(call => call.departed?.at == at)
+    if is_logged and not standing.values().has(action) { standing[key] = action }
+  }
+
+  var trips = Set<Trip>()
+  for offset in 0..=3 {
+    for outcome in settled_on(offset, setup, logbooks, standing) {
+      for trip in outcome.trips { expect trips.add(trip) }
+      action = standing.get((outcome.sailing.day, outcome.sailing.name))
+      expect (outcome.status is :canceled) == (action is some(:cancel(_)))
+      if action is some(:assign(departure)) {
+        expect outcome.status is :completed and outcome.vessel == departure.mmsi
+        expect outcome.stops[0].call?.departed?.at == departure.at
+      }
+    }
+  }
 }

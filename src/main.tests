@@ -1373,3 +1373,150 @@ test "a correction is ignored while its vessel is out of the fleet" {
     expect row_of("K1") == "K1 08:00:00 completed Suadiye Moda +1:00 +1:00 -"
   })
 }
+
+// As `ask`, but the server may fail meanwhile. Returns its reply to the one command, if it gave
+// one.
+fn try_asking(connection: Str, command: Str) -> Text? {
+  lines = "LOGIN {token}\n{command}\nQUIT\n"
+  reply = write_bytes_until(connection, lines, 10s, sent => sent.is_closed())
+  close(connection)
+  "{try reply.bytes().utf8_lossy().lines().get(1)}"
+}
+
+test "of managers who assign one departure at once, one gets it and the other is told so" {
+  with_config(config_with_k3(), () => {
+    broadcast(k1_way("08:09"))
+    var replies = List<Text?>()
+    simulate(only: [], () => {
+      replies =
+        tasks.map(["K1", "K3"], name => try_asking(name, "ASSIGN 2026-10-05 {name} Moda 08:09:00"))
+    })
+
+    winner = if replies[0] == "OK 0" { "K1" } else { "K3" }
+    expect replies.has("OK 0") and replies.has("ERR departure assigned to {winner} on 2026-10-05")
+    expect corrected() == ["ayse {winner} assign - Moda 08:09:00"]
+  })
+}
+
+test "whatever fails, a correction that was answered OK is kept, and one that's listed is followed" {
+  with_config(config_with_k3(), () => {
+    broadcast(k1_way("08:09"))
+    expect says("CANCEL 2026-10-05 K2 fog") == "OK 0"
+    commands: List<Text> = ["ASSIGN 2026-10-05 K3 Moda 08:09:00", "RESTORE 2026-10-05 K2"]
+    var replies = List<Text?>()
+    simulate(() => {
+      replies = tasks.map_index(2, at => try_asking("m{at}", commands[at]))
+    })
+
+    expect says("CANCEL 2026-10-06 K2 fog") == "OK 0"
+    power_loss()
+    start([])
+
+    listed = corrected()
+    is_assigned = listed.has("ayse K3 assign - Moda 08:09:00")
+    is_restored = listed.has("ayse K2 restore - - -")
+    expect listed[0] == "ayse K2 cancel fog - -"
+      and listed.size == 1 + [is_assigned, is_restored].count(is_so => is_so)
+    expect (is_assigned or replies[0] != "OK 0") and (is_restored or replies[1] != "OK 0")
+    expect row_of("K3").contains(" completed ") == is_assigned
+    expect row_of("K2").contains(" canceled ") != is_restored
+  })
+}
+
+table Listed | title: Str {
+  k1         | "K1"
+  k2         | "K2"
+  k3         | "K3"
+  h1         | "H1"
+}
+
+// The departures of the two boats below, and the sailings that each fits.
+table Leaving   | words: Str         | fits: Str {
+  suadiye_first | "Suadiye 08:01:00" | "K1 K3"
+  moda_first    | "Moda 08:09:00"    | "K1 K3"
+  moda_second   | "Moda 08:13:00"    | "K1 K3 H1"
+}
+
+type Order = cancel(Listed) | assign(Listed, Leaving) | restore(Listed) | crash
+type Orders = List<Order> where it.size <= 12
+
+// Every reply but CORRECTIONS. STATS is left out too, since it starts again after a crash.
+fn october_replies() -> List<Text> {
+  stops = Listed.all.map(sailing => "STOPS 2026-10-05 {sailing.title}").join("\n")
+  ask("FLEET\nCALLS 2026-10-05\nSAILINGS 2026-10-05\nPUNCTUALITY 2026-10-04 2026-10-06\n{stops}")
+}
+
+fn calls_without_sailings() -> List<Text> {
+  october_calls().map(row => row.words().list()[..4].join(" "))
+}
+
+test "corrections agree with a plain list, change no call, and leave no trace once restored" (
+  orders: Orders,
+) {
+  with_config(
+    with_sailing(config_with_k3(), "H1", "Moda", "Haydarpaşa 08:04 Karaköy 08:20"),
+    () => {
+      broadcast(k1_way("08:01"), suadiye)
+      broadcast(k1_way("08:09"))
+      (replies, calls) = (october_replies(), calls_without_sailings())
+      var accepted = List<(Listed, Text)>()
+      for order in orders {
+        (sailing, command, row, refusal): (Listed, Text, Text, Text?) = match order {
+          :cancel(sailing) =>
+            (sailing, "CANCEL 2026-10-05 {sailing.title} fog", "cancel fog - -", none)
+          :restore(sailing) => {
+            is_corrected = latest_for(sailing, accepted) != restored
+            (
+              sailing,
+              "RESTORE 2026-10-05 {sailing.title}",
+              restored,
+              if is_corrected { none } else { "nothing to restore" },
+            )
+          }
+          :assign(sailing, left) => {
+            command = "ASSIGN 2026-10-05 {sailing.title} {left.words}"
+            (sailing, command, "assign - {left.words}", refusal_to_assign(sailing, left, accepted))
+          }
+          :crash => {
+            power_loss()
+            start([])
+            continue
+          }
+        }
+
+        expect says(command) == if refusal is some(reason) { "ERR {reason}" } else { "OK 0" }
+        if refusal is none { accepted.push((sailing, row)) }
+      }
+
+      expect corrected() == accepted.map(((sailing, row)) => "ayse {sailing.title} {row}")
+      expect calls_without_sailings() == calls
+      for sailing in Listed.all {
+        latest = latest_for(sailing, accepted)
+        expect row_of(sailing.title).contains(" canceled ") == latest.starts_with("cancel ")
+        if latest.words().list()[..] is ["assign", _, vessel, left] {
+          expect october_calls().any(
+            row => row.words().list()[..] is [boat, _, _, departed, _, departed_on]
+              and (boat, departed, departed_on) == (vessel, left, sailing.title)
+          )
+        }
+      }
+
+      _ = ask(Listed.all.map(sailing => "RESTORE 2026-10-05 {sailing.title}").join("\n"))
+      expect october_replies() == replies
+    },
+  )
+}
+
+const restored = "restore - - -"
+
+fn latest_for(sailing: Listed, accepted: [(Listed, Text)]) -> Text {
+  accepted.last_where(each => each.0 == sailing)?.1 else restored
+}
+
+fn refusal_to_assign(sailing: Listed, left: Leaving, accepted: [(Listed, Text)]) -> Text? {
+  if not left.fits.contains(sailing.title) { return "departure doesn't fit" }
+  holder = try Listed.all.first_where(
+    other => other != sailing and latest_for(other, accepted).ends_with(left.words)
+  )
+  "departure assigned to {holder.title} on 2026-10-05"
+}

@@ -295,3 +295,61 @@ test "a boat runs a sailing from end to end, whichever piers it takes between, i
     and run.visits[0].stop == 0
     and run.last().stop == 5
 }
+
+type Nth = Int where 0 <= it <= 5
+
+// A sailing, and whether it's canceled or else which call's departure it's assigned, if that fits.
+data Corrected { rostered: Boat, steps: [(Place, Gap); 4], is_canceled: Bool, call: Nth? }
+
+test "assigned runs owe nothing to other sailings, and a canceled one may as well not be listed" (
+  drawn: List<Corrected>,
+  first: [(Place, Gap); 7],
+  second: [(Place, Gap); 7],
+  minutes: u8,
+) {
+  logbooks = [keeping_to(1, stops_of(first)), keeping_to(2, stops_of(second))]
+  now = noon + 1m * minutes
+  var all = List<(Sailing, Ruling?)>(), held = Set<Size>()
+  for each in drawn {
+    stops = stops_of(each.steps)
+    if stops.size < 2 { continue }
+    planned = Sailing { day: sketch.day, name: "s", rostered: each.rostered, stops }
+    var ruling: Ruling? = if each.is_canceled { :canceled } else { none }
+    if each.call is some(at)
+        and logbooks[0].calls.get(at) is some(call)
+        and call.departed is some(left)
+        and runs.assigned_stop(planned, call.pier, left.at) is some(stop)
+        and held.add(at) {
+      ruling = begun_by(at, stop)
+    }
+
+    all.push((planned, ruling))
+  }
+
+  found = runs_of(all, logbooks, now)
+  for is_kept in [is_assigned, is_not_canceled] {
+    kept = List.filled_by(all.size, at => at).filter(at => is_kept(all[at].1))
+    expect runs_of(kept.map(at => all[at]), logbooks, now) == kept.map(at => found[at])
+  }
+
+  for at, (_, ruling) in all {
+    run = found[at] else continue
+    own: Size? = if ruling is some(:assigned(start)) { start.visit.call } else { none }
+    expect ruling is not some(:canceled)
+    expect own is none or (run.mmsi == 1 and run.visits[0].call == own)
+    for trip in run.first_trip()..run.end_trip() {
+      expect run.mmsi == 2 or not held.has(trip) or trip == own
+    }
+  }
+}
+
+fn is_assigned(ruling: Ruling?) -> Bool { ruling is some(:assigned(_)) }
+
+fn is_not_canceled(ruling: Ruling?) -> Bool { ruling is not some(:canceled) }
+
+fn runs_of(listed: [(Sailing, Ruling?)], logbooks: [Logbook], now: Moment) -> List<Run?> {
+  var rulings = Map<Int, Ruling>()
+  for at, (_, ruling) in listed { rulings[at] = ruling else continue }
+  credits = assign(listed.map(each => each.0), logbooks, now, rulings)
+  List.filled_by(listed.size, at => credits.runs.get(at))
+}
