@@ -9,8 +9,40 @@ StandingIndexes is store.Indexes<(time.Date, Name), Action> {
   }
 }
 
+spec fn is_as_wished(action: Action, wish: Wish, setup: Setup) -> Bool {
+  match wish {
+    :cancel(reason) => action == :cancel(reason)
+    :assign(name, left) => action is :assign(departure)
+      and departure.at == left
+      and any vessel in setup.vessels { vessel.name == name and vessel.mmsi == departure.mmsi }
+    :restore => action is :restore
+  }
+}
+
 // This is the only way to correct a sailing.
 pub fn State.correct(edit self, command: Command, manager: Str, now: Moment, setup: Setup) {
+  // A refusal changes nothing, and no correction touches a call or a vessel.
+  claim if fails { identical(self, old self) }
+  claim identical(@calls, old @calls) and identical(@vessels, old @vessels)
+
+  // An accepted command is listed with its maker, and nothing that was listed is touched.
+  claim if succeeds {
+    any number: Int {
+      key = (command.day, number)
+      (old @corrections).row(key) is none
+        and @corrections.differs_only_at(old @corrections, key)
+        and @corrections.row(key) is some(listed)
+        and listed.manager == manager
+        and listed.made == now
+        and listed.sailing == command.sailing
+        and is_as_wished(listed.action, command.wish, setup)
+        // It replaces that sailing's correction alone, and a restored sailing has none.
+        and @standing.differs_only_at(old @standing, (command.day, listed.sailing))
+        and @standing.row((command.day, listed.sailing))
+          == if command.wish is :restore { none } else { listed.action }
+    }
+  }
+
   day = command.day
   (sailing, action) = @check(command, setup)
   latest = @corrections.all().under(day).reversed().limit(1).keys().first()

@@ -63,10 +63,11 @@ pub fn Credits.is_taken(self, mmsi: Mmsi, trip: Int) -> Bool { @owners.has((mmsi
 
 pub fn Credits.owner(self, mmsi: Mmsi, trip: Int) -> Int? { @owners.get((mmsi, trip)) }
 
-// Keeps a trip from every other sailing, whether or not this one gets a run. It does nothing if the
-// trip is taken.
+// Keeps a trip from every other sailing, whether or not this one gets a run.
 pub fn Credits.reserve(edit self, sailing: Int, mmsi: Mmsi, trip: Int) {
-  if not @owners.has((mmsi, trip)) { @owners[(mmsi, trip)] = sailing }
+  require not @is_taken(mmsi, trip)
+
+  @owners[(mmsi, trip)] = sailing
 }
 
 // Returns false, and changes nothing, if another sailing has one of the run's trips.
@@ -79,6 +80,8 @@ pub fn Credits.grant(edit self, sailing: Int, run: Run) -> Bool {
   claim every other: Int {
     other == sailing or @runs.get(other) == (old @runs).get(other)
   }
+
+  claim every key, owner in old @owners { @owners.get(key) == owner }
 
   (first, end) = (run.first_trip(), run.end_trip())
   for trip in first..end {

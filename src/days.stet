@@ -30,6 +30,18 @@ pub fn period(day: time.Date) -> (Moment, Moment) {
   )
 }
 
+spec fn is_canceled(sailing: Sailing, standing: Standing) -> Bool {
+  standing.get((sailing.day, sailing.name)) is some(:cancel(_))
+}
+
+spec fn follows_cancellation(outcome: Outcome, standing: Standing) -> Bool {
+  if is_canceled(outcome.sailing, standing) {
+    outcome.is_canceled()
+  } else {
+    outcome.status is not :canceled
+  }
+}
+
 pub fn draft(
   day: time.Date,
   setup: Setup,
@@ -37,15 +49,25 @@ pub fn draft(
   standing: Standing,
   now: Moment,
 ) -> Draft {
+  // A sailing is canceled exactly if that's its standing correction.
+  claim every outcome in result.sailings { follows_cancellation(outcome, standing) }
+
   sailings = matched_with(day).flat_map(each => setup.sailings_on(each))
   var rulings = Map<Int, Ruling>()
   for at, sailing in sailings {
+    invariant every done in 0..sailings.size {
+      (rulings.get(done) is some(:canceled))
+        == (done < at and is_canceled(sailings[done], standing))
+    }
+
     if ruling_on(sailing, standing, setup, logbooks) is some(ruling) { rulings[at] = ruling }
   }
 
   credits = matching.assign(sailings, logbooks, now, rulings)
   var judged = List<Outcome>()
   for at, sailing in sailings {
+    invariant every outcome in judged { follows_cancellation(outcome, standing) }
+
     if sailing.day != day { continue }
     if rulings.get(at) is some(:canceled) {
       judged.push(outcomes.canceled(sailing))
@@ -72,6 +94,14 @@ fn ruling_on(sailing: Sailing, standing: Standing, setup: Setup, logbooks: [Logb
 // Returns none if the config has changed, so that it lacks the vessel or the departure doesn't fit.
 // One that fits is always in the period of the logbooks.
 fn start_of(sailing: Sailing, departure: Departure, setup: Setup, logbooks: [Logbook]) -> Start? {
+  claim if result is some(start) {
+    logbook = logbooks[start.logbook]
+    call = logbook.calls[start.visit.call]
+    logbook.mmsi == departure.mmsi
+      and call.departed?.at == departure.at
+      and start.visit.stop == runs.assigned_stop(sailing, call.pier, departure.at)
+  }
+
   if not setup.vessels.any(vessel => vessel.mmsi == departure.mmsi) { return none }
   logbook = try logbooks.find_where(each => each.mmsi == departure.mmsi)
   calls = logbooks[logbook].calls

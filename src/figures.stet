@@ -28,6 +28,12 @@ pub fn Figures.add(edit self, outcome: Outcome) {
   claim @late == old @late + marked(outcome.stops, :late)
   claim @canceled_stops == old @canceled_stops + marked(outcome.stops, :canceled)
 
+  // A canceled sailing is counted as that, and as nothing else.
+  claim @canceled == old @canceled + if outcome.status is :canceled { 1 } else { 0 }
+  claim if outcome.is_canceled() {
+    self == Figures { ..old self, canceled: @canceled, canceled_stops: @canceled_stops }
+  }
+
   match outcome.status {
     :completed => @completed += 1
     :partial => @partial += 1

@@ -39,6 +39,36 @@ spec fn is_possible(
     and any logbook in logbooks { runs.could_be(run, sailings[at], logbook, now) }
 }
 
+spec fn is_as_assigned(
+  at: Int,
+  run: Run,
+  sailings: [Sailing],
+  logbooks: [Logbook],
+  now: Moment,
+  rulings: Map<Int, Ruling>,
+) -> Bool {
+  0 <= at < sailings.size
+    and rulings.get(at) is some(:assigned(start))
+    and start.logbook < logbooks.size
+    and run.visits[0] == start.visit
+    and runs.goes_on(run, sailings[at], logbooks[start.logbook], now)
+}
+
+// Whether each of the first sailings has the trip from its assigned departure, if it has one.
+spec fn are_reserved(
+  credits: Credits,
+  count: Int,
+  logbooks: [Logbook],
+  rulings: Map<Int, Ruling>,
+) -> Bool {
+  every at in 0..count {
+    if rulings.get(at) is some(:assigned(start)) {
+      start.logbook < logbooks.size
+        and credits.owner(logbooks[start.logbook].mmsi, start.visit.call) == at
+    }
+  }
+}
+
 // The rulings go by the number of the sailing.
 pub fn assign(
   sailings: [Sailing],
@@ -46,8 +76,31 @@ pub fn assign(
   now: Moment,
   rulings: Map<Int, Ruling> = Map(),
 ) -> Credits {
-  // A sailing is credited only with calls at its own piers, within the limits on its times.
-  claim every at, run in result.runs { is_possible(at, run, sailings, logbooks, now) }
+  // A sailing is credited only with calls at its own piers, within the limits on its times. If a
+  // manager has ruled on it, it has no run but one that begins with its assigned departure.
+  claim every at, run in result.runs {
+    if rulings.has(at) {
+      is_as_assigned(at, run, sailings, logbooks, now, rulings)
+    } else {
+      is_possible(at, run, sailings, logbooks, now)
+    }
+  }
+
+  // No other sailing gets the trip from an assigned departure.
+  claim every at in 0..sailings.size {
+    if rulings.get(at) is some(:assigned(start)) {
+      every other, run in result.runs {
+        other == at
+          or run.mmsi != logbooks[start.logbook].mmsi
+          or not (run.first_trip() <= start.visit.call < run.end_trip())
+      }
+    }
+  }
+
+  // Nor does it cost an assigned sailing any of its later trips.
+  claim every at, run in assigned_runs(sailings, logbooks, now, rulings).runs {
+    result.runs.get(at) == run
+  }
 
   credits = assigned_runs(sailings, logbooks, now, rulings)
   var matcher = Matcher { sailings, logbooks, now, callers: callers_by_pier(logbooks), credits }
@@ -66,8 +119,10 @@ pub fn assign(
 
   while waiting.pop(is_likelier) is some(candidate) {
     invariant every each in waiting.items() {
-      is_possible(each.sailing, each.run, sailings, logbooks, now)
+      not rulings.has(each.sailing) and is_possible(each.sailing, each.run, sailings, logbooks, now)
     }
+
+    invariant are_reserved(matcher.credits, sailings.size, logbooks, rulings)
 
     if matcher.credits.grant(candidate.sailing, candidate.run) { continue }
     if matcher.best(candidate.sailing) is some(next) { waiting.push(next, is_likelier) }
@@ -83,8 +138,13 @@ fn assigned_runs(
   now: Moment,
   rulings: Map<Int, Ruling>,
 ) -> Credits {
+  claim every at, run in result.runs { is_as_assigned(at, run, sailings, logbooks, now, rulings) }
+  claim are_reserved(result, sailings.size, logbooks, rulings)
+
   var credits = Credits.new()
   for at in 0..sailings.size {
+    invariant credits.runs.is_empty() and are_reserved(credits, at, logbooks, rulings)
+
     some(:assigned(start)) = rulings.get(at) else continue
     credits.reserve(at, logbooks[start.logbook].mmsi, start.visit.call)
   }
@@ -92,7 +152,7 @@ fn assigned_runs(
   for at, sailing in sailings {
     some(:assigned(start)) = rulings.get(at) else continue
     run = runs.run_from(start.visit, sailing, logbooks[start.logbook], credits, now) else continue
-    if not credits.grant(at, run) { panic("a departure is assigned to one sailing at most") }
+    if not credits.grant(at, run) { panic("a run ends before any trip that's taken") }
   }
 
   credits
@@ -113,7 +173,7 @@ fn callers_by_pier(logbooks: [Logbook]) -> Map<Name, List<Size>> {
 // Only a vessel that called at one of the sailing's piers can have run it. Ties go to the first.
 fn Matcher.best(self, at: Size) -> Candidate? {
   claim if result is some(best) {
-    is_possible(best.sailing, best.run, @sailings, @logbooks, @now)
+    best.sailing == at and is_possible(best.sailing, best.run, @sailings, @logbooks, @now)
   }
 
   var tried = List<Size>()

@@ -50,6 +50,7 @@ pub fn without_run(sailing: Sailing, now: Moment) -> Outcome {
   // No pier is skipped by a boat that nobody heard.
   claim every stop in result.stops { stop.mark is :not_seen | :pending and stop.call is none }
   claim result.sailing == sailing and result.vessel is none and result.trips.is_empty()
+  claim result.status is :not_seen | :pending
 
   is_over = now > runs.deadline(sailing)
   stops = sailing.stops.map(planned => StopOutcome {
@@ -60,7 +61,17 @@ pub fn without_run(sailing: Sailing, now: Moment) -> Outcome {
   Outcome { sailing, status: if is_over { :not_seen } else { :pending }, vessel: none, stops }
 }
 
+pub spec fn Outcome.is_canceled(self) -> Bool {
+  @status is :canceled
+    and @vessel is none
+    and @trips.is_empty()
+    and @stops.size == @sailing.stops.size
+    and every stop in @stops { stop.mark is :canceled }
+}
+
 pub fn canceled(sailing: Sailing) -> Outcome {
+  claim result.sailing == sailing and result.is_canceled()
+
   stops = sailing.stops.map(planned => StopOutcome { planned, mark: :canceled })
   Outcome { sailing, status: :canceled, vessel: none, stops }
 }
@@ -183,6 +194,7 @@ pub fn of_run(sailing: Sailing, run: Run, logbook: Logbook, now: Moment) -> Outc
     trip.mmsi == run.mmsi and trip.from_call == logbook.calls[run.visits[0].call + index].arrived.at
   }
 
+  claim result.status is not :canceled
   claim (result.status is :completed)
     == (run.visits[0].stop == 0 and run.last().stop == sailing.stops.size - 1)
 

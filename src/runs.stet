@@ -34,11 +34,7 @@ spec fn keeps_to(visits: [Visit], stops: [PlannedStop], calls: [Call]) -> Bool {
   every index, visit in visits {
     visit.stop < stops.size
       and visit.call < calls.size
-      and if index == 0 {
-        leaves_in_time(calls[visit.call], stops[visit.stop])
-      } else {
-        arrives_in_time(calls[visit.call], stops[visit.stop])
-      }
+      and if index > 0 { arrives_in_time(calls[visit.call], stops[visit.stop]) }
   }
 }
 
@@ -50,8 +46,8 @@ spec fn has_just_set_out(run: Run) -> Bool {
   run.is_open and run.visits.size == 1 and run.visits[0].stop == 0
 }
 
-// The boat called at two different piers of the sailing, or has just left the first.
-pub spec fn could_be(run: Run, sailing: Sailing, logbook: Logbook, now: Moment) -> Bool {
+// However it began, the boat called at a second pier of the sailing, or has just left the first.
+pub spec fn goes_on(run: Run, sailing: Sailing, logbook: Logbook, now: Moment) -> Bool {
   run.mmsi == logbook.mmsi
     and keeps_to(run.visits, sailing.stops, logbook.calls)
     and (is_at_two_piers(run.visits, logbook.calls) or has_just_set_out(run))
@@ -59,6 +55,11 @@ pub spec fn could_be(run: Run, sailing: Sailing, logbook: Logbook, now: Moment) 
       now <= sailing.stops[sailing.stops.size - 1].due + 2h
         and run.visits[run.visits.size - 1].call == logbook.calls.size - 1
     }
+}
+
+pub spec fn could_be(run: Run, sailing: Sailing, logbook: Logbook, now: Moment) -> Bool {
+  goes_on(run, sailing, logbook, now)
+    and leaves_in_time(logbook.calls[run.visits[0].call], sailing.stops[run.visits[0].stop])
 }
 
 // Each run is as long as it can be, and uses no trip that's credited to another sailing.
@@ -99,11 +100,38 @@ fn explains_more(run: Run, other: Run) -> Bool {
   run.visits.size > other.visits.size
 }
 
+spec fn time_off(stop: PlannedStop, left: Moment) -> Duration {
+  if left < stop.due { stop.due - left } else { left - stop.due }
+}
+
+spec fn fits(stop: PlannedStop, pier: Name, left: Moment) -> Bool {
+  stop.pier == pier and stop.due - 2h <= left <= stop.due + 2h
+}
+
+// Whether it's the nearest that fits of the stops before `end`, and the earlier on a tie.
+spec fn is_nearest(
+  chosen: Size?,
+  stops: [PlannedStop],
+  end: Int,
+  pier: Name,
+  left: Moment,
+) -> Bool {
+  best = chosen else return every at in 0..end { not fits(stops[at], pier, left) }
+  best < end and fits(stops[best], pier, left) and every at in 0..end {
+    (own, other) = (time_off(stops[best], left), time_off(stops[at], left))
+    if fits(stops[at], pier, left) { own < other or (own == other and best <= at) }
+  }
+}
+
 // The stop that a departure serves if a manager assigns it to this sailing, or none if it doesn't
 // fit.
 pub fn assigned_stop(sailing: Sailing, pier: Name, left: Moment) -> Size? {
+  claim is_nearest(result, sailing.stops, sailing.stops.size - 1, pier, left)
+
   var nearest: Size? = none
   for at, stop in sailing.stops[..sailing.stops.size - 1] {
+    invariant is_nearest(nearest, sailing.stops, at, pier, left)
+
     if stop.pier != pier or gap(stop, left) > max_drift { continue }
     if nearest is some(best) and gap(sailing.stops[best], left) <= gap(stop, left) { continue }
     nearest = at
@@ -123,14 +151,18 @@ pub fn run_from(
   credits: Credits,
   now: Moment,
 ) -> Run? {
-  claim if result is some(run) { could_be(run, sailing, logbook, now) }
+  require first.stop < sailing.stops.size and first.call < logbook.calls.size
+
+  claim if result is some(run) {
+    run.visits[0] == first and goes_on(run, sailing, logbook, now)
+  }
 
   Logbook { mmsi, calls, .. } = logbook
   stops = sailing.stops
   var last = first
   var visits: List<Visit> = [last]
   for at in first.call + 1..calls.size {
-    invariant visits.last() == last and keeps_to(visits, stops, calls)
+    invariant visits.first() == first and visits.last() == last and keeps_to(visits, stops, calls)
 
     call = calls[at]
     if last.stop == stops.size - 1 or call.arrived.at > deadline(sailing) { break }

@@ -6,7 +6,7 @@ import server/saved_state
 import server/store
 import ./ais { Report }
 import ./calls { Call, Logbook }
-import ./corrections { Action, Command, Correction, Departure, Refusal, Standing }
+import ./corrections { Action, Command, Correction, Departure, Refusal, Standing, Wish }
 import ./fleet { Mmsi, Name }
 import ./geo { Fix }
 import ./hearings { Hearings, Verdict }
