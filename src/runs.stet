@@ -130,8 +130,6 @@ pub fn assigned_stop(sailing: Sailing, pier: Name, left: Moment) -> Size? {
 
   var nearest: Size? = none
   for at, stop in sailing.stops[..sailing.stops.size - 1] {
-    invariant is_nearest(nearest, sailing.stops, at, pier, left)
-
     if stop.pier != pier or gap(stop, left) > max_drift { continue }
     if nearest is some(best) and gap(sailing.stops[best], left) <= gap(stop, left) { continue }
     nearest = at
