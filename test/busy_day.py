@@ -2,7 +2,8 @@
 """Plays a day of a large fleet to the built server, and compares its log with what really happened.
 
 Three receivers forward each broadcast, and one of them damages some. Positions jitter, and boats run
-late, skip piers and are replaced. HOURS and ROUTES make the day longer and the fleet larger.
+late, skip piers and are replaced. Managers then correct every sailing, and restore them all. HOURS
+and ROUTES make the day longer and the fleet larger.
 """
 import functools, itertools, json, operator, os, random, socket, subprocess, time
 from concurrent.futures import ThreadPoolExecutor
@@ -44,7 +45,7 @@ def signed(seconds):
 
 
 config = {"receivers": ["127.0.0.1"], "vessels": [], "piers": [], "timetable": []}
-expected, broadcasts, call_count = {}, [], 0
+expected, departures, broadcasts, call_count = {}, {}, [], 0
 
 
 def sail(name, line, stays):
@@ -81,6 +82,7 @@ for line in range(ROUTES):
             config["timetable"].append({"name": name, "vessel": rostered, "stops": stops})
             delay, skips = 10 * rng.randrange(-3, 30), rng.random() < 0.2
             stays.append((route[0], arrived, due + delay))
+            departures[name] = f"{boat} {clock(due + delay)}:{(due + delay) % 60:02}"
             if not skips:
                 stays.append((1, due + delay + 360, due + delay + 420))
             arrived = due + delay + 780
@@ -128,12 +130,27 @@ class Manager:
         return {fate: n for fate, n in stats.items() if n}
 
 
-def check_log():
+def check_log(canceled=()):
     manager = Manager()
     sailings = {name: rest for name, *rest in manager.ask(f"SAILINGS {DAY}")}
     for name, row in expected.items():
+        if name in canceled:
+            row = [row[0], "canceled"] + ["-"] * 5
         assert sailings[name] == row, f"{name} is {sailings[name]} and not {row}"
     assert len(manager.ask(f"CALLS {DAY}")) == call_count
+
+
+def correct(commands):
+    """Eight managers share the commands."""
+    def send(share):
+        manager = Manager()
+        for command in commands[share::8]:
+            manager.ask(command)
+
+    began = time.time()
+    with ThreadPoolExecutor(8) as pool:
+        list(pool.map(send, range(8)))
+    print(f"{len(commands)} corrections in {time.time() - began:.1f} s")
 
 
 server = start()
@@ -163,9 +180,17 @@ try:
     assert len(year) == 367 and year[-1][:2] == ["total", str(len(expected))], year[-1]
     print(f"a year of {len(expected)} sailings a day in {time.time() - began:.1f} s")
 
+    canceled = set(list(expected)[::2])
+    correct([f"ASSIGN {DAY} {name} {departure}" for name, departure in departures.items()])
+    correct([f"CANCEL {DAY} {name} {'x' * 64}" for name in sorted(canceled)])
+
     server.kill()
     server.wait()
     server = start()
+    check_log(canceled)
+    assert Manager().ask(f"PUNCTUALITY {DAY} {DAY}")[0][-2] == str(len(canceled))
+    correct([f"RESTORE {DAY} {name}" for name in expected])
+    assert len(Manager().ask(f"CORRECTIONS {DAY}")) == 2 * len(expected) + len(canceled)
     check_log()
     server.terminate()
     assert server.wait(15) == 0, "the server didn't stop cleanly"
