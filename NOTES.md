@@ -1,7 +1,7 @@
 # Notes
 
 ## Open questions
-- **Has a boat skipped the rest of a sailing, if a manager gave her next departure to another?** Here marks are worked out as ever, so her way after the last stop that she served runs only to her next call. A pier of the first sailing that she calls at later than that is `skipped`, and counts against `delivered`. Or else it could be `not_seen`.
+- **Is it one call, if a boat was renumbered at a pier and the old number was only listed later?** The log then has a call with no departure under the old number, and a second under the new. Here replies show them as one, if the second's arrival is marked with `<`, since a boat that's next heard at the same pier stayed there. Neither changes in the log, but a manager who read two rows now reads one. Or else rule 6 could keep both rows, which would show a departure that she never made.
 
 ## Rules that must always hold
 1. A broadcast heard by several receivers counts once.
@@ -16,6 +16,8 @@
 10. A correction that was answered `OK` is never lost, even in a crash, and stays listed with who made it.
 11. No correction changes a logged call.
 12. Once every correction is restored, every reply but CORRECTIONS is as if none had been made.
+13. Giving a boat a new number, with the old one listed, changes no reply about her past.
+14. A new report under a former number moves no vessel.
 
 ## Other rules
 Reports:
@@ -61,8 +63,19 @@ Corrections:
 - A canceled sailing has no boat and is left out of the matching, so other sailings may take its trips. PUNCTUALITY counts it only as `canceled`, and its stops count against `delivered`.
 - An assigned departure is from one of the sailing's stops but the last, within two hours of its due time either way, inclusive. It serves the nearest such stop in time, or the earlier on a tie. One that's marked with `<` goes by the time that's shown.
 - Her later calls serve later stops by the usual rules, but the run ends at her next assigned departure at the latest. So if she tried twice to leave her first pier, it's the last try that has to be assigned.
+- Where her next assigned departure cuts a run short, a later pier of it may read `skipped`, although she called there on the other sailing.
 - Assigned sailings get their trips before all others, of any day. No other sailing gets the trip from an assigned departure, and no other boat gets its sailing, even if she serves no second pier and so it has no boat.
 - A departure is assigned to one sailing at most. Assigning it to that sailing again is accepted and listed, and so is canceling a sailing twice.
 - The matching ignores a correction while the config lacks its sailing on that day or its vessel, or its departure no longer fits. It's still listed, still holds its departure against other ASSIGNs, and can be restored.
 - ASSIGN's time has a date exactly when it's on another day than the sailing's, as in replies. Any other form is `wrong arguments`.
 - In CORRECTIONS, a space or a control character in a manager's name is written as `_`, so that the columns stay apart.
+
+Former numbers:
+- While a vessel lists a number in `former_mmsis`, whatever was logged under it is hers, in every reply and for every correction, whenever it was listed.
+- A new report under a former number is `not_in_fleet`.
+- The server doesn't start if a former number is any vessel's current one, or is listed twice.
+- Her reports under the new number go on from her last under any listed one. So a call or a crossing carries on through the change, and a report that's older than that last one is `late`.
+- Until she's next heard away from a pier, her calls are still logged under the old number. That shows only if it's taken off the list.
+- If the old number wasn't listed at the change, she counts as unheard across it. A call that was left open under it ends when her next begins, marked with `<`, unless the two are one call.
+- Calls that overlap under two of her numbers are all listed, and the sailings around them may be misread. If two sailings were assigned her departures of the same second, under different numbers, the matching ignores the later sailing's correction.
+- Ties between boats, in CALLS' order and in the matching, go to the lower number, which for a renumbered boat is that of her first call.
