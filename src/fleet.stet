@@ -14,4 +14,4 @@ fn is_name(text: Str) -> Bool {
     and text.bytes.all(byte => byte > ' ' and byte != 127 and byte != ',')
 }
 
-pub data Vessel is Json { name: Name, mmsi: Mmsi }
+pub data Vessel is Json { name: Name, mmsi: Mmsi, former_mmsis: List<Mmsi> = [] }

@@ -1520,3 +1520,32 @@ fn refusal_to_assign(sailing: Listed, left: Leaving, accepted: [(Listed, Text)])
   )
   "departure assigned to {holder.title} on 2026-10-05"
 }
+
+// Gives the vessel that the config first had under `first` this number, and these former ones.
+fn numbering(config: Str, first: Int, current: Int, former: [Int]) -> Text {
+  config.replace("\"mmsi\": {first}", "\"mmsi\": {current}, \"former_mmsis\": {former}")
+}
+
+const new_moda = 271_000_008
+
+fn renumbered(config: Str) -> Text { numbering(config, moda, new_moda, [moda]) }
+
+test "a former number that's in use, listed twice or no MMSI stops the server from starting" {
+  (of_moda, of_suadiye, complaint) = each(
+    ("271000002", "", "the former MMSI 271000002 is Suadiye's current one"),
+    ("271000008", "", "the former MMSI 271000008 is Moda's current one"),
+    ("271000001, 271000001", "", "the former MMSI 271000001 is listed twice"),
+    ("271000001", "271000001", "the former MMSI 271000001 is listed twice"),
+    (`"Moda"`, "", "former_mmsis"),
+    ("0", "", "former_mmsis"),
+    ("1000000000", "", "former_mmsis"),
+  )
+  config = example_config()
+    .replace("271000002}", "271000002, \"former_mmsis\": [{of_suadiye}]}")
+    .replace("271000001}", "271000008, \"former_mmsis\": [{of_moda}]}")
+  with_config(renumbered(example_config()), () => {
+    since = checkpoint()
+    restart_with(config)
+    expect since.exit_codes() == [0, 2] and since.was_logged(complaint)
+  })
+}

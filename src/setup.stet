@@ -55,6 +55,12 @@ pub fn Setup.mistake(self) -> Text? {
     return "two vessels have the MMSI {mmsi}"
   }
 
+  former_mmsis = @vessels.flat_map(vessel => vessel.former_mmsis)
+  if repeated(former_mmsis) is some(mmsi) { return "the former MMSI {mmsi} is listed twice" }
+  if @vessels.first_where(vessel => former_mmsis.has(vessel.mmsi)) is some(vessel) {
+    return "the former MMSI {vessel.mmsi} is {vessel.name}'s current one"
+  }
+
   if repeated(@piers.map(pier => pier.name)) is some(name) { return "two piers are named {name}" }
   former_names = @piers.flat_map(pier => pier.former_names)
   if repeated(former_names) is some(name) { return "the former name {name} is listed twice" }
