@@ -32,7 +32,8 @@ pub fn Call.may_follow_call_at(self, pier: Name) -> Bool {
 // is the same in any logbook that has it.
 pub data Trip { mmsi: Mmsi, from_call: Moment }
 
-// Some of a vessel's calls, in order and with none left out between them.
+// A vessel's calls in and around some period, in order. None is left out between the last one
+// before that period and the first one after it.
 pub data Logbook {
   mmsi: Mmsi,
   calls: List<Call>,
@@ -50,4 +51,12 @@ pub fn Logbook.update_names(edit self, renamings: Renamings) {
     for edit pier in call.slowed_at { renamings.update(edit pier) }
     for edit pier in call.strayed_to { renamings.update(edit pier) }
   }
+}
+
+// Makes one logbook of those that a boat has under her different numbers.
+pub fn Logbook.joined(mmsi: Mmsi, parts: [Logbook]) -> Logbook {
+  latest = parts.max_by(part => part.last_heard else Moment.epoch())
+    else return Logbook { mmsi, calls: [], last_heard: none }
+  calls = parts.flat_map(part => part.calls).sorted_by(call => call.arrived.at)
+  Logbook { ..latest, mmsi, calls }
 }

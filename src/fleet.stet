@@ -15,3 +15,9 @@ fn is_name(text: Str) -> Bool {
 }
 
 pub data Vessel is Json { name: Name, mmsi: Mmsi, former_mmsis: List<Mmsi> = [] }
+
+// Her current number, and then her former ones.
+pub fn Vessel.mmsis(self) -> List<Mmsi> { [@mmsi] + @former_mmsis }
+
+// Whether this is her number, or once was.
+pub fn Vessel.goes_by(self, mmsi: Mmsi) -> Bool { @mmsi == mmsi or @former_mmsis.has(mmsi) }

@@ -1549,3 +1549,82 @@ test "a former number that's in use, listed twice or no MMSI stops the server fr
     expect since.exit_codes() == [0, 2] and since.was_logged(complaint)
   })
 }
+
+// She's heard heading south for two minutes after `k1_way`, so her last call has its departure.
+fn morning(leaves: Str, days_later: Int = 0) -> List<Fix> {
+  south = List.filled_by(13, step => Fix {
+    at: october_5("{leaves}:00") + 22m + 10s * step,
+    position: north_of(karakoy_pier, -50 * (step + 1)),
+    speed: 100,
+  })
+
+  (k1_way(leaves) + south).map(fix => Fix { ..fix, at: fix.at + 24h * days_later })
+}
+
+// What managers read about a day, apart from its corrections.
+fn history(day: Str = "2026-10-05") -> List<Text> {
+  ask("CALLS {day}\nSAILINGS {day}\nSTOPS {day} K1\nSTOPS {day} K2\nPUNCTUALITY {day} {day}")
+}
+
+fn total_until(day: Str) -> Text { ask("PUNCTUALITY 2026-10-05 {day}").last() else "" }
+
+test "a boat keeps her past through two new numbers, and her old one is another ship's" {
+  with_config(example_config(), () => {
+    broadcast(morning("08:00"))
+    past = history()
+    restart_with(renumbered(example_config()))
+    expect history() == past
+    expect row_of("K1") == "K1 08:00:00 completed Moda - +0:00 +0:00 -"
+    expect october_calls()[2] == "Moda Karaköy 08:20:00 08:22:00 K1 -"
+    fleet = ask("FLEET")
+    expect fleet[2].starts_with("Moda 271000008 2026-10-05T08:24:00 ")
+
+    broadcast(lying("12:00:00", "12:01:00", haydarpasa_pier), moda)
+    expect stats() == ["not_in_fleet 6"]
+    expect history() == past and ask("FLEET") == fleet
+
+    broadcast(morning("08:02", days_later: 1), new_moda)
+    expect row_of("K1", "2026-10-06") == "K1 08:00:00 completed Moda - +2:00 +2:00 -"
+    expect ask("FLEET")[2].starts_with("Moda 271000008 2026-10-06T08:26:00 ")
+
+    former: List<Int> = each([moda, new_moda], [new_moda, moda])
+    restart_with(numbering(example_config(), moda, 271_000_009, former))
+    expect ask("FLEET")[2].starts_with("Moda 271000009 2026-10-06T08:26:00 ")
+    broadcast(morning("08:00", days_later: 2), 271_000_009)
+    expect total_until("2026-10-07") == "total 3 0 3 0 0 0 9 0 0 100.0 0 100.0"
+    expect history() == past
+  })
+}
+
+test "a former number is hers while it's listed, even from some days after the change" {
+  unlisted = numbering(example_config(), moda, new_moda, [])
+  with_config(example_config(), () => {
+    broadcast(morning("08:00"))
+    restart_with(unlisted)
+    broadcast(morning("08:02", days_later: 1), new_moda)
+    expect row_of("K1") == "K1 08:00:00 completed 271000001 Moda +0:00 +0:00 -"
+    apart = history() + history("2026-10-06")
+
+    restart_with(renumbered(example_config()))
+    expect total_until("2026-10-06") == "total 2 0 2 0 0 0 6 0 0 100.0 0 100.0"
+    restart_with(unlisted)
+    expect history() + history("2026-10-06") == apart
+  })
+}
+
+test "a new number doesn't change which of two boats wins a tie" {
+  // Both are substitutes on K1, and keep the same times.
+  config = example_config()
+    .replace(`"vessel": "Moda"`, `"vessel": "Fener"`)
+    .replace(`"vessels": [`, `"vessels": [{"name": "Fener", "mmsi": 271000003},`)
+  (first, current) = each((moda, new_moda), (suadiye, 271_000_000))
+  with_config(config, () => {
+    broadcast(morning("08:00"), moda)
+    broadcast(morning("08:00"), suadiye)
+    past = history()
+    restart_with(numbering(config, first, current, [first]))
+    expect history() == past
+    broadcast(morning("08:00", days_later: 1), current)
+    expect history() == past
+  })
+}

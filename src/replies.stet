@@ -23,9 +23,11 @@ fn listing(headings: Str, rows: [Text]) -> Text {
 
 pub fn positions(setup: Setup, state: State) -> Text {
   renamings = Renamings.new(setup.piers)
-  rows = setup.vessels.map(
-    vessel => "{vessel.name} {vessel.mmsi} {whereabouts(state.track(vessel.mmsi), renamings)}"
-  )
+  rows = setup.vessels.map(vessel => {
+    track = state.track(state.latest_number(vessel))
+    "{vessel.name} {vessel.mmsi} {whereabouts(track, renamings)}"
+  })
+
   listing("vessel mmsi heard latitude longitude knots pier", rows)
 }
 

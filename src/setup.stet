@@ -20,7 +20,7 @@ pub fn Setup.is_receiver(self, sender: addr.Addr) -> Bool {
 
 // A vessel that has left the fleet goes by its MMSI.
 pub fn Setup.vessel_name(self, mmsi: Mmsi) -> Text {
-  vessel = @vessels.first_where(each => each.mmsi == mmsi) else return "{mmsi}"
+  vessel = @vessels.first_where(each => each.goes_by(mmsi)) else return "{mmsi}"
   vessel.name
 }
 

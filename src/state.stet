@@ -1,5 +1,5 @@
 // The saved data.
-part correcting, validity
+part correcting, numbers, validity
 
 import time
 import server/saved_state
@@ -140,19 +140,35 @@ pub fn State.hear_all(edit self, reports: [Report], piers: [Pier]) -> List<Verdi
 
 // Returns the calls that began in this period, with each vessel's last one before it, which may
 // have lasted into it, and its first one after, which has the notes on the way there. That includes
-// vessels that have since left the fleet.
-pub fn State.logbooks(self, from: Moment, until: Moment) -> List<Logbook> {
-  @vessels.all().keys().map(mmsi => {
-    earlier = @calls.all().under(mmsi).before((mmsi, from)).reversed().limit(1).values()
-    during = @calls.all().from((mmsi, from)).before((mmsi, until)).values()
-    later = @calls.all().under(mmsi).from((mmsi, until)).limit(1).values()
-    track = @track(mmsi)
-    Logbook {
-      mmsi,
-      calls: earlier + during + later,
-      last_heard: track.latest?.at,
-      went_unheard: track.went_unheard,
-      slowed_at: track.slowed_at,
-    }
+// vessels that have since left the fleet. Each vessel in them has its current number, and each pier
+// its current name.
+pub fn State.logbooks(self, from: Moment, until: Moment, setup: Setup) -> List<Logbook> {
+  renamings = Renamings.new(setup.piers)
+  renumbered = setup.vessels.filter(vessel => not vessel.former_mmsis.is_empty())
+  @vessels.all().keys().filter_map(mmsi => {
+    vessel = renumbered.first_where(each => each.goes_by(mmsi))
+      else return @logbook(mmsi, from, until, renamings)
+
+    // Ties between boats go by this order, so a new number mustn't change her place in it.
+    if @first_number(vessel) != mmsi { return none }
+    @joined_logbook(vessel, from, until, renamings)
   })
+}
+
+// What was logged under one number.
+fn State.logbook(self, mmsi: Mmsi, from: Moment, until: Moment, renamings: Renamings) -> Logbook {
+  earlier = @calls.all().under(mmsi).before((mmsi, from)).reversed().limit(1).values()
+  during = @calls.all().from((mmsi, from)).before((mmsi, until)).values()
+  later = @calls.all().under(mmsi).from((mmsi, until)).limit(1).values()
+  track = @track(mmsi)
+  var logbook = Logbook {
+    mmsi,
+    calls: earlier + during + later,
+    last_heard: track.latest?.at,
+    went_unheard: track.went_unheard,
+    slowed_at: track.slowed_at,
+  }
+
+  logbook.update_names(renamings)
+  logbook
 }

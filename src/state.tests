@@ -64,7 +64,7 @@ test "a logbook has its vessel's calls in the period, and the nearest on either 
     state.vessels.put(mmsi, state.vessel(mmsi))
   }
 
-  logbooks = state.logbooks(noon + 1m * first, noon + 1m * (first + length))
+  logbooks = state.logbooks(noon + 1m * first, noon + 1m * (first + length), setup_for([:a, :b]))
   expect logbooks.map(each => each.mmsi)
     == [1, 2, 3].filter(mmsi => logged.any(row => row.0 == mmsi))
   for logbook in logbooks {
@@ -172,7 +172,7 @@ fn shown(reports: [Heard], setup: Setup) -> (Outcome, List<Call>) {
   }
 
   (from, until) = days.period(day)
-  logbooks = state.logbooks(from, until)
+  logbooks = state.logbooks(from, until, setup)
   day_before = day.plus_days(-1).map(each => days.draft(each, setup, logbooks, Map(), noon + 12h))
   sailings = days.draft(day, setup, logbooks, Map(), noon + 12h).settle(day_before)
   (sailings[0], days.matched_calls(day, logbooks, sailings).map(each => each.call))

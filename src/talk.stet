@@ -13,7 +13,6 @@ import ./days { Draft, MatchedCall }
 import ./figures { Figures }
 import ./istanbul
 import ./outcomes { Outcome }
-import ./piers { Renamings }
 import ./protocol { Request }
 import ./replies
 import ./setup { Setup }
@@ -153,12 +152,8 @@ fn draft_of(day: time.Date, saved: Frozen<State>, now: Moment, setup: Setup) -> 
   cores.compute(() => days.draft(day, setup, logbooks, standing, now)) else fail NoAnswer {}
 }
 
-// Each pier in them has its current name.
 fn read_logbooks(saved: Frozen<State>, from: Moment, until: Moment, setup: Setup) -> List<Logbook> {
-  var logbooks = store.read_state(saved, state => state.logbooks(from, until))
-  renamings = Renamings.new(setup.piers)
-  for edit logbook in logbooks { logbook.update_names(renamings) }
-  logbooks
+  store.read_state(saved, state => state.logbooks(from, until, setup))
 }
 
 pub fn send_goodbye(socket: net.Conn, reason: listener.EndReason) {
