@@ -57,6 +57,41 @@ pub fn Logbook.update_names(edit self, renamings: Renamings) {
 pub fn Logbook.joined(mmsi: Mmsi, parts: [Logbook]) -> Logbook {
   latest = parts.max_by(part => part.last_heard else Moment.epoch())
     else return Logbook { mmsi, calls: [], last_heard: none }
-  calls = parts.flat_map(part => part.calls).sorted_by(call => call.arrived.at)
+  logged = parts
+    .flat_map(part => part.calls.map(call => (call, part.last_heard else call.arrived.at)))
+    .sorted_by(((call, _)) => call.arrived.at)
+
+  var ended = logged.map(((call, _)) => call)
+  for at, (call, last_heard) in reverse logged {
+    if call.departed is none {
+      ended[at].departed = end_of(call, last_heard, ended[..at], ended.get(at + 1))
+    }
+  }
+
+  var calls = List<Call>()
+  for call in take ended {
+    is_same_stay =
+      calls.last() is some(last) and last.departed == call.departed and call.may_continue(last)
+    if not is_same_stay { calls.push(call) }
+  }
+
   Logbook { ..latest, mmsi, calls }
+}
+
+// A boat that's next heard at the same pier stayed there.
+fn Call.may_continue(self, earlier: Call) -> Bool {
+  @pier == earlier.pier and @arrived.unheard_since is not none
+}
+
+// When she left a call that has no departure under its own number, if she has.
+fn end_of(open: Call, last_heard: Moment, earlier: [Call], next: Call?) -> Timing? {
+  // She went back to an earlier number there, whose own call had seemed to go on meanwhile.
+  resumed = earlier.last_where(call => {
+    call.pier == open.pier and call.departed is some(left) and left.at > last_heard
+  })
+
+  if resumed?.departed is some(left) and left.at <= (next?.arrived.at else left.at) { return left }
+  following = try next
+  if following.may_continue(open) { return following.departed }
+  Timing { at: max(following.arrived.at, last_heard), unheard_since: last_heard }
 }

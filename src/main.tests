@@ -1628,3 +1628,36 @@ test "a new number doesn't change which of two boats wins a tie" {
     expect history() == past
   })
 }
+
+// Moda's number changes between these reports, and the old one is only listed after them.
+fn listing_late(earlier: [Fix], later: [Fix]) {
+  broadcast(earlier)
+  restart_with(numbering(example_config(), moda, new_moda, []))
+  broadcast(later, new_moda)
+  restart_with(renumbered(example_config()))
+}
+
+test "a boat that was renumbered at a pier has made one call there, once the old number is listed" {
+  cut = october_5(each("07:58:00", "08:03:30", "08:21:00"))
+  var always = List<Text>()
+  fixes = morning("08:00") + morning("08:00", days_later: 3)
+  with_config(example_config(), () => {
+    broadcast(fixes)
+    always = history() + history("2026-10-06") + history("2026-10-08")
+  })
+
+  with_config(example_config(), () => {
+    listing_late(fixes.filter(fix => fix.at < cut), fixes.filter(fix => fix.at >= cut))
+    expect history() + history("2026-10-06") + history("2026-10-08") == always
+  })
+}
+
+test "a call that was left open under her old number ends by her next, and is listed no longer" {
+  with_config(example_config(), () => {
+    listing_late(k1_way("08:00"), morning("08:00", days_later: 1) + morning("08:00", days_later: 2))
+    expect october_calls()[2] == "Moda Karaköy 08:20:00 <2026-10-06T07:55:00 K1 -"
+    expect ask("CALLS 2026-10-07")[2..].all(row => not row.contains("2026-10-05"))
+    expect ask("CALLS 2026-10-09").size == 2
+    expect total_until("2026-10-07").starts_with("total 3 0 3 0 0 0 ")
+  })
+}

@@ -25,6 +25,8 @@ fn State.joined_logbook(
   until: Moment,
   renamings: Renamings,
 ) -> Logbook {
-  parts = @numbers_of(vessel).map(mmsi => @logbook(mmsi, from, until, renamings))
+  // Past the period, a number may have the rest of her stay, her next call and the one that ends
+  // it.
+  parts = @numbers_of(vessel).map(mmsi => @logbook(mmsi, from, until, renamings, margin: 3))
   Logbook.joined(vessel.mmsi, parts)
 }

@@ -155,15 +155,22 @@ pub fn State.logbooks(self, from: Moment, until: Moment, setup: Setup) -> List<L
   })
 }
 
-// What was logged under one number.
-fn State.logbook(self, mmsi: Mmsi, from: Moment, until: Moment, renamings: Renamings) -> Logbook {
-  earlier = @calls.all().under(mmsi).before((mmsi, from)).reversed().limit(1).values()
+// What was logged under one number, with `margin` calls on either side of the period.
+fn State.logbook(
+  self,
+  mmsi: Mmsi,
+  from: Moment,
+  until: Moment,
+  renamings: Renamings,
+  margin: Size = 1,
+) -> Logbook {
+  earlier = @calls.all().under(mmsi).before((mmsi, from)).reversed().limit(margin).values()
   during = @calls.all().from((mmsi, from)).before((mmsi, until)).values()
-  later = @calls.all().under(mmsi).from((mmsi, until)).limit(1).values()
+  later = @calls.all().under(mmsi).from((mmsi, until)).limit(margin).values()
   track = @track(mmsi)
   var logbook = Logbook {
     mmsi,
-    calls: earlier + during + later,
+    calls: earlier.reversed() + during + later,
     last_heard: track.latest?.at,
     went_unheard: track.went_unheard,
     slowed_at: track.slowed_at,
