@@ -14,7 +14,7 @@ spec fn is_as_wished(action: Action, wish: Wish, setup: Setup) -> Bool {
     :cancel(reason) => action == :cancel(reason)
     :assign(name, left) => action is :assign(departure)
       and departure.at == left
-      and any vessel in setup.vessels { vessel.name == name and vessel.mmsi == departure.mmsi }
+      and any vessel in setup.vessels { vessel.name == name and vessel.goes_by(departure.mmsi) }
     :restore => action is :restore
   }
 }
@@ -70,25 +70,26 @@ fn State.check(self, command: Command, setup: Setup) -> (Name, Action) fails Ref
     :assign(name, left) => {
       sailing = setup.sailing(command.day, command.sailing) else fail :no_sailing
       vessel = setup.vessels.first_where(each => each.name == name) else fail :no_vessel
-      departure = Departure { mmsi: vessel.mmsi, at: left }
-      var pier: Name = @pier_left(departure) else fail :no_departure
-      Renamings.new(setup.piers).update(edit pier)
-      if runs.assigned_stop(sailing, pier, left) is none { fail :misfit }
-      if @standing.find(it => it.departure, (vessel.mmsi, left)) is some((holder, _))
-          and holder != (command.day, sailing.name) {
-        fail :held_by(holder.0, holder.1)
+      logbook = @joined_logbook(vessel, left, left, Renamings.new(setup.piers))
+      call = logbook.calls.last_where(each => each.departed?.at == left) else fail :no_departure
+      if runs.assigned_stop(sailing, call.pier, left) is none { fail :misfit }
+      for mmsi in vessel.mmsis() {
+        if @standing.find(it => it.departure, (mmsi, left)) is some((holder, _))
+            and holder != (command.day, sailing.name) {
+          fail :held_by(holder.0, holder.1)
+        }
       }
 
-      (sailing.name, :assign(departure))
+      // It stays with the number that logged it, even if that's taken off her list.
+      mmsi = vessel.former_mmsis.first_where(each => @has_logged(each, left)) else vessel.mmsi
+      (sailing.name, :assign(Departure { mmsi, at: left }))
     }
   }
 }
 
-// Returns none if no such departure is logged.
-fn State.pier_left(self, departure: Departure) -> Name? {
-  Departure { mmsi, at } = departure
-  call = try @calls.all().under(mmsi).before((mmsi, at)).reversed().limit(1).values().first()
-  if call.departed?.at == at { call.pier } else { none }
+fn State.has_logged(self, mmsi: Mmsi, left: Moment) -> Bool {
+  before = @calls.all().under(mmsi).before((mmsi, left)).reversed().limit(1).values()
+  before.any(call => call.departed?.at == left)
 }
 
 // Oldest first.

@@ -53,14 +53,21 @@ pub fn draft(
   claim every outcome in result.sailings { follows_cancellation(outcome, standing) }
 
   sailings = matched_with(day).flat_map(each => setup.sailings_on(each))
-  var rulings = Map<Int, Ruling>()
+  var rulings = Map<Int, Ruling>(), assigned = Set<(Size, Size)>()
   for at, sailing in sailings {
     invariant every done in 0..sailings.size {
       (rulings.get(done) is some(:canceled))
         == (done < at and is_canceled(sailings[done], standing))
     }
 
-    if ruling_on(sailing, standing, setup, logbooks) is some(ruling) { rulings[at] = ruling }
+    ruling = ruling_on(sailing, standing, setup, logbooks) else continue
+
+    // One departure may have been assigned under each of two numbers, before both were hers.
+    if ruling is :assigned(start) and not assigned.add((start.logbook, start.visit.call)) {
+      continue
+    }
+
+    rulings[at] = ruling
   }
 
   credits = matching.assign(sailings, logbooks, now, rulings)
@@ -97,15 +104,15 @@ fn start_of(sailing: Sailing, departure: Departure, setup: Setup, logbooks: [Log
   claim if result is some(start) {
     logbook = logbooks[start.logbook]
     call = logbook.calls[start.visit.call]
-    logbook.mmsi == departure.mmsi
+    setup.vessels.any(vessel => vessel.mmsi == logbook.mmsi and vessel.goes_by(departure.mmsi))
       and call.departed?.at == departure.at
       and start.visit.stop == runs.assigned_stop(sailing, call.pier, departure.at)
   }
 
-  if not setup.vessels.any(vessel => vessel.mmsi == departure.mmsi) { return none }
-  logbook = try logbooks.find_where(each => each.mmsi == departure.mmsi)
+  vessel = try setup.vessels.first_where(each => each.goes_by(departure.mmsi))
+  logbook = try logbooks.find_where(each => each.mmsi == vessel.mmsi)
   calls = logbooks[logbook].calls
-  call = try calls.find_where(each => each.departed?.at == departure.at)
+  call = try calls.find_last_where(each => each.departed?.at == departure.at)
   stop = try runs.assigned_stop(sailing, calls[call].pier, departure.at)
   Start { logbook, visit: Visit { stop, call } }
 }

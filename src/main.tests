@@ -1661,3 +1661,61 @@ test "a call that was left open under her old number ends by her next, and is li
     expect total_until("2026-10-07").starts_with("total 3 0 3 0 0 0 ")
   })
 }
+
+test "a departure under a former number stays assigned, and can be assigned under her name" {
+  with_config(config_with_k3(), () => {
+    broadcast(morning("09:01"))
+    expect says("ASSIGN 2026-10-05 K1 Moda 09:01:00") == "OK 0"
+    restart_with(renumbered(config_with_k3()))
+    expect row_of("K1") == "K1 08:00:00 completed Moda - +61:00 +61:00 -"
+    expect corrected() == ["ayse K1 assign - Moda 09:01:00"]
+
+    to_k3 = "ASSIGN 2026-10-05 K3 Moda 09:01:00"
+    expect says(to_k3) == "ERR departure assigned to K1 on 2026-10-05"
+    expect ask("RESTORE 2026-10-05 K1\n{to_k3}") == ["OK 0", "OK 0"]
+    assigned = "K3 08:08:00 completed Moda Suadiye +53:00 +53:00 -"
+    expect row_of("K3") == assigned
+
+    // That correction goes with the number that logged the departure.
+    restart_with(config_with_k3())
+    expect row_of("K3") == assigned
+  })
+}
+
+test "the departure that's shown for a call left open under a former number can be assigned" {
+  // She's next heard at Haydarpaşa, or still at Kadıköy.
+  (heard_again, left, row) = each(
+    ("09:04:00", "<09:04:00", "completed Moda Suadiye - +53:00 -"),
+    ("09:00:00", "09:01:00", "completed Moda Suadiye +53:00 +53:00 -"),
+  )
+  fixes = morning("09:01")
+  with_config(example_config(), () => {
+    listing_late(
+      fixes.filter(fix => fix.at < october_5("08:58:00")),
+      fixes.filter(fix => fix.at >= october_5(heard_again)),
+    )
+    restart_with(renumbered(config_with_k3()))
+    expect says("ASSIGN 2026-10-05 K3 Moda {left}") == "OK 0"
+    expect row_of("K3") == "K3 08:08:00 {row}"
+    restart_with(numbering(config_with_k3(), moda, 271_000_009, [moda, new_moda]))
+    expect row_of("K3") == "K3 08:08:00 {row}"
+    expect says("ASSIGN 2026-10-05 K1 Moda {left}") == "ERR departure assigned to K3 on 2026-10-05"
+  })
+}
+
+test "a trip that was logged and assigned under two of her numbers is credited once" {
+  spare =
+    config_with_k3().replace(`"vessels": [`, `"vessels": [{"name": "Spare", "mmsi": 271000008},`)
+  with_config(spare, () => {
+    broadcast(morning("08:05"), moda)
+    broadcast(morning("08:05"), new_moda)
+    expect ask("ASSIGN 2026-10-05 K3 Moda 08:05:00\nASSIGN 2026-10-05 K1 Spare 08:05:00")
+      == ["OK 0", "OK 0"]
+    restart_with(renumbered(config_with_k3()))
+    for _ in ["assigned", "restored"] {
+      expect row_of("K1").starts_with("K1 08:00:00 completed Moda - +5:00 ")
+      expect row_of("K3") == "K3 08:08:00 not_seen - - - - -"
+      _ = ask("RESTORE 2026-10-05 K1\nRESTORE 2026-10-05 K3")
+    }
+  })
+}
