@@ -84,7 +84,7 @@ fn save(reports: [Report], setup: Setup) {
   loop {
     verdicts = database.change(
       rules.no_caller(),
-      (state, _) => state.hear_all(reports, setup.piers),
+      (state, _) => state.hear_all(reports, setup),
     ) catch e {
       Log.line("can't save {reports.size} reports: {e}")
       if not e.was_rejected() and retries.wait() { continue }

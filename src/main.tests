@@ -1719,3 +1719,129 @@ test "a trip that was logged and assigned under two of her numbers is credited o
     }
   })
 }
+
+test "a boat that's renumbered at a pier makes no second arrival, though her first reports stray" {
+  fixes = moored_with_strays(30)
+  with_config(example_config(), () => {
+    broadcast(fixes[..4])
+    restart_with(renumbered(example_config()))
+    broadcast(fixes[4..], new_moda)
+    expect october_calls() == ["Moda Kadıköy <07:30:00 - - -"]
+
+    power_loss()
+    start([])
+    broadcast(morning("08:00"), new_moda)
+    expect october_calls()[0] == "Moda Kadıköy <07:30:00 08:00:00 - K1"
+    expect row_of("K1") == "K1 08:00:00 completed Moda - +0:00 +0:00 -"
+
+    // Her calls have been logged under the new number since she left.
+    restart_with(numbering(example_config(), moda, new_moda, []))
+    expect october_calls().map(row => "{row.cut(' ').0}") == ["271000001", "Moda", "Moda"]
+  })
+}
+
+test "a pier that she passed is skipped, though she was renumbered on the way" {
+  with_config(example_config(), () => {
+    broadcast(to_haydarpasa())
+    restart_with(renumbered(example_config()))
+    broadcast(on_to_karakoy("08:03:00"), new_moda)
+    expect k1_marks() == "on_time skipped on_time"
+  })
+}
+
+test "a report under her new number is late if she has been heard since under the old" {
+  with_config(example_config(), () => {
+    broadcast(morning("08:00"))
+    past = history()
+    restart_with(renumbered(example_config()))
+    broadcast(lying("08:10:00", "08:11:00", kadikoy_pier), new_moda)
+    expect stats() == ["late 6"] and history() == past
+  })
+}
+
+test "a boat can go back to a number that was left with an open call" {
+  // The lent set is first heard at that pier, or at the next.
+  heard_again = october_5(each("07:58:00", "08:03:00"))
+  with_config(example_config(), () => {
+    listing_late(
+      lying("07:50:00", "07:55:00", kadikoy_pier),
+      morning("08:00").filter(fix => fix.at >= heard_again),
+    )
+    past = history()
+    restart_with(numbering(example_config(), moda, moda, [new_moda]))
+    broadcast(morning("08:00", days_later: 1), moda)
+    expect history() == past
+
+    // The lent set goes to another boat.
+    restart_with(numbering(example_config(), suadiye, new_moda, [suadiye]))
+    expect row_of("K1", "2026-10-06") == "K1 08:00:00 completed Moda - +0:00 +0:00 -"
+    expect ask("CALLS 2026-10-06").size == 5
+  })
+}
+
+test "whatever fails as her track passes to her new number, sending again doubles nothing" {
+  with_server(() => {
+    lines = crossing()
+    forward_all("receiver", lines[..6])
+    restart_with(renumbered(config_json))
+    later = voyage(new_moda, [(kadikoy, -30, -28), (karakoy, -20, -19)])[6..]
+    simulate(() => forward("receiver", later.join("\n")))
+
+    forward_all("receiver-again", later)
+    wait(10s)
+    expect ask("CALLS 2027-03-01") == crossing_calls
+  })
+}
+
+// After some more of her reports, Moda takes one of three numbers, and lists the other two.
+data Change { reports: Reports, number: Which }
+type Reports = Int where 0 <= it <= 30
+type Which = Int where 0 <= it <= 2
+
+// Every reply about the day, with FLEET's numbers left out.
+fn replies_without_numbers() -> List<Text> {
+  history() + ask("FLEET")[2..].map(row => row.words().list()[2..].join(" "))
+}
+
+test "after any changes of number, at any time, the replies are as if she had always had one" (
+  moves: [Move; 8],
+  changes: [Change; 3],
+) {
+  numbers: List<Int> = [moda, new_moda, 271_000_000]
+  opening: List<Move> = [:call(:first), :sail]
+  var rest = moving(opening + moves), spells = List<List<Fix>>()
+
+  // She sways a little, since the same bits again would be a duplicate only under the same number.
+  for at, edit fix in rest { fix.position.longitude += at % 19 }
+  for change in changes {
+    later = rest.split_off(min(change.reports, rest.size))
+    spells.push(replace(edit rest, later))
+  }
+
+  spells.push(rest)
+  var always = List<List<Text>>()
+  with_config(config_with_harem(), () => {
+    for spell in spells {
+      broadcast(spell)
+      always.push(replies_without_numbers())
+    }
+  })
+
+  with_config(config_with_harem(), () => {
+    broadcast(spells[0])
+    for at, change in changes {
+      current = numbers[change.number]
+      former = numbers.filter(number => number != current)
+      restart_with(numbering(config_with_harem(), moda, current, former))
+
+      // Other ships have her former numbers.
+      for number in former {
+        broadcast(lying("11:00:00", "11:00:30", karakoy_pier), number)
+      }
+
+      expect replies_without_numbers() == always[at]
+      broadcast(spells[at + 1], current)
+      expect replies_without_numbers() == always[at + 1]
+    }
+  })
+}

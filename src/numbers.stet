@@ -30,3 +30,43 @@ fn State.joined_logbook(
   parts = @numbers_of(vessel).map(mmsi => @logbook(mmsi, from, until, renamings, margin: 3))
   Logbook.joined(vessel.mmsi, parts)
 }
+
+// Returns the number to log her new report under. That's the one she was last heard under, so that
+// a call ends where it began, until her track can pass to her current one.
+fn State.number_for(edit self, report: Report, vessel: fleet.Vessel, piers: [Pier]) -> Mmsi {
+  latest = @latest_number(vessel)
+  if latest == vessel.mmsi { return latest }
+  var hearings = copy @vessel(latest).hearings
+  if hearings.admit(report) is not :counted or not @track(latest).is_between_piers() {
+    return latest
+  }
+
+  // She may be going back to a number that was left with an open call. That ends as replies show.
+  var left: Timing? = none
+  if @track(vessel.mmsi).berth?.call.arrived.at is some(arrived) {
+    calls = @joined_logbook(vessel, arrived, arrived, Renamings.new(piers)).calls
+    left = calls.last_where(call => call.arrived.at <= arrived)?.departed
+  }
+
+  if @pass_track(latest, vessel.mmsi, left) { vessel.mmsi } else { latest }
+}
+
+// Has one number go on from where another was last heard, and ends any call that it had open at
+// `left`. Returns false, and changes nothing, if that would put its log out of order.
+fn State.pass_track(edit self, from: Mmsi, to: Mmsi, left: Timing?) -> Bool {
+  require @track(from).is_between_piers()
+
+  claim if (old self).is_valid() { @is_valid() and @keeps_calls_of(old self) }
+
+  vessel = @vessel(from)
+  heard = vessel.track.latest?.at else return false
+  own = @track(to)
+  if (own.latest?.at else heard) > heard { return false }
+  if own.berth?.call is some(call) {
+    if not (left is some(timing) and call.arrived.at < timing.at <= heard) { return false }
+    @calls.put((to, call.arrived.at), Call { ..call, departed: left })
+  }
+
+  @vessels.put(to, vessel)
+  true
+}

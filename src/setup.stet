@@ -24,6 +24,10 @@ pub fn Setup.vessel_name(self, mmsi: Mmsi) -> Text {
   vessel.name
 }
 
+pub fn Setup.renumbered(self) -> List<Vessel> {
+  @vessels.filter(vessel => not vessel.former_mmsis.is_empty())
+}
+
 pub fn Setup.sailing(self, day: time.Date, name: Str) -> Sailing? {
   @sailing_of(try @timetable.first_where(each => each.name == name and each.runs_on(day)), day)
 }

@@ -5,7 +5,7 @@ import time
 import server/saved_state
 import server/store
 import ./ais { Report }
-import ./calls { Call, Logbook }
+import ./calls { Call, Logbook, Timing }
 import ./corrections { Action, Command, Correction, Departure, Refusal, Standing, Wish }
 import ./fleet { Mmsi, Name }
 import ./geo { Fix }
@@ -75,8 +75,8 @@ fn advanced(take track: Track, fix: Fix, piers: [Pier]) -> (Track, News) {
   (track, news)
 }
 
-// This is the only way to move a vessel.
-pub fn State.hear(edit self, report: Report, piers: [Pier]) -> Verdict {
+// This is the only way to move a vessel. `mmsi` is the number that its track is kept under.
+pub fn State.hear(edit self, mmsi: Mmsi, report: Report, piers: [Pier]) -> Verdict {
   claim before Track.advance(_, _, _) { Hearings.admit returned :counted }
   claim if result is :counted {
     Hearings.admit returned :counted
@@ -88,23 +88,23 @@ pub fn State.hear(edit self, report: Report, piers: [Pier]) -> Verdict {
 
   // The verdict comes from what was saved for this vessel, and what a counted report does to it is
   // saved in turn.
-  claim result == admitted((old self).vessel(report.mmsi).hearings, report).1
+  claim result == admitted((old self).vessel(mmsi).hearings, report).1
   claim if result is :counted {
-    was = (old self).vessel(report.mmsi)
-    @vessel(report.mmsi).hearings == admitted(was.hearings, report).0
-      and @track(report.mmsi) == advanced(was.track, report.fix, piers).0
+    was = (old self).vessel(mmsi)
+    @vessel(mmsi).hearings == admitted(was.hearings, report).0
+      and @track(mmsi) == advanced(was.track, report.fix, piers).0
   }
 
-  claim @vessels.differs_only_at(old @vessels, report.mmsi)
+  claim @vessels.differs_only_at(old @vessels, mmsi)
 
   // Its arrival and its departure are logged, and no other call is touched.
   claim if result is :counted {
-    news = advanced((old self).track(report.mmsi), report.fix, piers).1
+    news = advanced((old self).track(mmsi), report.fix, piers).1
     every key: (Mmsi, Moment) {
       @calls.row(key)
-        == if news.arrival is some(call) and key == (report.mmsi, call.arrived.at) {
+        == if news.arrival is some(call) and key == (mmsi, call.arrived.at) {
           call
-        } else if news.departure is some(call) and key == (report.mmsi, call.arrived.at) {
+        } else if news.departure is some(call) and key == (mmsi, call.arrived.at) {
           call
         } else {
           (old @calls).row(key)
@@ -114,26 +114,31 @@ pub fn State.hear(edit self, report: Report, piers: [Pier]) -> Verdict {
 
   claim if (old self).is_valid() { @is_valid() and @keeps_calls_of(old self) }
 
-  var vessel = @vessel(report.mmsi)
+  var vessel = @vessel(mmsi)
   verdict = vessel.hearings.admit(report)
   if verdict is not :counted { return verdict }
   news = vessel.track.advance(report.fix, piers)
-  if news.departure is some(call) { @calls.put((report.mmsi, call.arrived.at), call) }
+  if news.departure is some(call) { @calls.put((mmsi, call.arrived.at), call) }
   if news.arrival is some(call) {
     // Otherwise `insert` would panic.
-    prove if (old self).is_valid() { @calls.row((report.mmsi, call.arrived.at)) is none }
-    @calls.insert((report.mmsi, call.arrived.at), call)
+    prove if (old self).is_valid() { @calls.row((mmsi, call.arrived.at)) is none }
+    @calls.insert((mmsi, call.arrived.at), call)
   }
 
-  @vessels.put(report.mmsi, vessel)
+  @vessels.put(mmsi, vessel)
   verdict
 }
 
-pub fn State.hear_all(edit self, reports: [Report], piers: [Pier]) -> List<Verdict> {
+pub fn State.hear_all(edit self, reports: [Report], setup: Setup) -> List<Verdict> {
   claim if (old self).is_valid() { @is_valid() and @keeps_calls_of(old self) }
 
+  renumbered = Map.of(setup.renumbered(), vessel => (vessel.mmsi, vessel))
   var verdicts = List<Verdict>()
-  for report in reports { verdicts.push(@hear(report, piers)) }
+  for report in reports {
+    var mmsi = report.mmsi
+    if renumbered.get(mmsi) is some(vessel) { mmsi = @number_for(report, vessel, setup.piers) }
+    verdicts.push(@hear(mmsi, report, setup.piers))
+  }
 
   verdicts
 }
@@ -144,7 +149,7 @@ pub fn State.hear_all(edit self, reports: [Report], piers: [Pier]) -> List<Verdi
 // its current name.
 pub fn State.logbooks(self, from: Moment, until: Moment, setup: Setup) -> List<Logbook> {
   renamings = Renamings.new(setup.piers)
-  renumbered = setup.vessels.filter(vessel => not vessel.former_mmsis.is_empty())
+  renumbered = setup.renumbered()
   @vessels.all().keys().filter_map(mmsi => {
     vessel = renumbered.first_where(each => each.goes_by(mmsi))
       else return @logbook(mmsi, from, until, renamings)

@@ -1,5 +1,4 @@
 import ./ais
-import ./calls { Timing }
 import ./days
 import ./fleet
 import ./geo { Fix, Position }
@@ -168,7 +167,7 @@ fn shown(reports: [Heard], setup: Setup) -> (Outcome, List<Call>) {
     }
 
     line = transmitter.sentence(1, Fix { at: heard.at, position, speed: heard.tenths })
-    expect state.hear(ais.read(line, heard.at), setup.piers) is :counted
+    expect state.hear(1, ais.read(line, heard.at), setup.piers) is :counted
   }
 
   (from, until) = days.period(day)
@@ -447,7 +446,7 @@ test "a repeater's report is dropped if the same was counted in three minutes, a
     is_newest = state.track(1).latest is not some(last) or last.at < report.fix.at
     is_copy = repeats > 0
       and counted.any(((at, earlier)) => now - at < 3m and says_the_same(earlier, heard))
-    is_counted = state.hear(report, []) is :counted
+    is_counted = state.hear(1, report, []) is :counted
     expect is_counted == (is_newest and not is_copy)
     if is_counted { counted.push((now, heard)) }
   }

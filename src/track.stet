@@ -56,6 +56,9 @@ pub data News { departure: Call?, arrival: Call? }
 
 pub fn Track.new() -> Track { Track {} }
 
+// Whether it has neither a call in progress, nor a stop that may become one.
+pub fn Track.is_between_piers(self) -> Bool { @berth is none and @stop is none }
+
 fn is_stopped(fix: Fix) -> Bool { fix.speed <= max_stopped_speed }
 
 fn is_near(pier: Pier, fix: Fix) -> Bool {
