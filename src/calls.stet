@@ -53,29 +53,90 @@ pub fn Logbook.update_names(edit self, renamings: Renamings) {
   }
 }
 
+// A call, and when its number was last heard.
+data Logged { call: Call, last_heard: Moment }
+
+spec fn has_departure(calls: [Call], call: Call) -> Bool {
+  any shown in calls { shown.pier == call.pier and shown.departed == call.departed }
+}
+
 // Makes one logbook of those that a boat has under her different numbers.
 pub fn Logbook.joined(mmsi: Mmsi, parts: [Logbook]) -> Logbook {
+  // No logged departure is lost or changed, and only her latest call can be without one.
+  claim every part in parts {
+    every call in part.calls { call.departed is none or has_departure(result.calls, call) }
+  }
+
+  claim every at in 0..result.calls.size - 1 { result.calls[at].departed is not none }
+
   latest = parts.max_by(part => part.last_heard else Moment.epoch())
     else return Logbook { mmsi, calls: [], last_heard: none }
-  logged = parts
-    .flat_map(part => part.calls.map(call => (call, part.last_heard else call.arrived.at)))
-    .sorted_by(((call, _)) => call.arrived.at)
+  Logbook { ..latest, mmsi, calls: one_for_each_stay(with_ends(in_order(parts))) }
+}
 
-  var ended = logged.map(((call, _)) => call)
-  for at, (call, last_heard) in reverse logged {
-    if call.departed is none {
-      ended[at].departed = end_of(call, last_heard, ended[..at], ended.get(at + 1))
+fn in_order(parts: [Logbook]) -> List<Logged> {
+  claim every part in parts {
+    every call in part.calls { result.any(each => each.call == call) }
+  }
+
+  parts
+    .flat_map(part => part.calls.map(call => Logged {
+      call,
+      last_heard: part.last_heard else call.arrived.at,
+    }))
+    .sorted_by(each => each.call.arrived.at)
+}
+
+// A call is open at the end only if all that follow it go on with it.
+spec fn is_ended_or_continued(calls: [Call], at: Int) -> Bool {
+  calls[at].departed is not none
+    or at == calls.size - 1
+    or (calls[at + 1].departed is none and calls[at + 1].may_continue(calls[at]))
+}
+
+fn with_ends(logged: [Logged]) -> List<Call> {
+  claim result.size == logged.size
+  claim every at, each in logged { each.call.departed is none or result[at] == each.call }
+  claim every at in 0..result.size { is_ended_or_continued(result, at) }
+
+  var calls = logged.map(each => each.call)
+  for at in reverse 0..logged.size {
+    invariant calls.size == logged.size
+    invariant every any_at, each in logged {
+      each.call.departed is none or calls[any_at] == each.call
+    }
+
+    invariant every done in at..calls.size { is_ended_or_continued(calls, done) }
+
+    if calls[at].departed is none {
+      calls[at].departed = end_of(calls[at], logged[at].last_heard, calls[..at], calls.get(at + 1))
     }
   }
 
-  var calls = List<Call>()
-  for call in take ended {
-    is_same_stay =
-      calls.last() is some(last) and last.departed == call.departed and call.may_continue(last)
-    if not is_same_stay { calls.push(call) }
+  calls
+}
+
+fn one_for_each_stay(calls: [Call]) -> List<Call> {
+  claim every call in calls { has_departure(result, call) }
+  claim if every at in 0..calls.size { is_ended_or_continued(calls, at) } {
+    every at in 0..result.size - 1 { result[at].departed is not none }
   }
 
-  Logbook { ..latest, mmsi, calls }
+  var stays = List<Call>()
+  for at, call in calls {
+    invariant every done in 0..at { has_departure(stays, calls[done]) }
+    invariant stays.last()?.pier == calls[..at].last()?.pier
+      and stays.last()?.departed == calls[..at].last()?.departed
+    invariant if every each in 0..calls.size { is_ended_or_continued(calls, each) } {
+      every kept in 0..stays.size - 1 { stays[kept].departed is not none }
+    }
+
+    is_same_stay =
+      stays.last() is some(last) and last.departed == call.departed and call.may_continue(last)
+    if not is_same_stay { stays.push(call) }
+  }
+
+  stays
 }
 
 // A boat that's next heard at the same pier stayed there.

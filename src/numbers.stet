@@ -34,6 +34,16 @@ fn State.joined_logbook(
 // Returns the number to log her new report under. That's the one she was last heard under, so that
 // a call ends where it began, until her track can pass to her current one.
 fn State.number_for(edit self, report: Report, vessel: fleet.Vessel, piers: [Pier]) -> Mmsi {
+  claim if (old self).is_valid() { @is_valid() and @keeps_calls_of(old self) }
+
+  // The report is judged by all that was last heard of her, under one of her own numbers.
+  claim vessel.goes_by(result)
+  claim @vessel(result) == (old self).vessel((old self).latest_number(vessel))
+  claim @vessels.differs_only_at(old @vessels, vessel.mmsi)
+  claim if admitted(@vessel(result).hearings, report).1 is not :counted {
+    identical(self, old self)
+  }
+
   latest = @latest_number(vessel)
   if latest == vessel.mmsi { return latest }
   var hearings = copy @vessel(latest).hearings
@@ -57,6 +67,11 @@ fn State.pass_track(edit self, from: Mmsi, to: Mmsi, left: Timing?) -> Bool {
   require @track(from).is_between_piers()
 
   claim if (old self).is_valid() { @is_valid() and @keeps_calls_of(old self) }
+  claim if result {
+    @vessel(to) == (old self).vessel(from) and @vessels.differs_only_at(old @vessels, to)
+  } else {
+    identical(self, old self)
+  }
 
   vessel = @vessel(from)
   heard = vessel.track.latest?.at else return false

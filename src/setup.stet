@@ -51,6 +51,13 @@ fn Setup.sailing_of(self, service: Service, day: time.Date) -> Sailing {
 
 // Returns the first mistake that the types alone don't catch.
 pub fn Setup.mistake(self) -> Text? {
+  // No former number is one that reports are accepted under.
+  claim if result is none {
+    every one in @vessels {
+      every other in @vessels { not one.former_mmsis.has(other.mmsi) }
+    }
+  }
+
   if repeated(@vessels.map(vessel => vessel.name)) is some(name) {
     return "two vessels are named {name}"
   }
