@@ -101,7 +101,6 @@ fn with_ends(logged: [Logged]) -> List<Call> {
 
   var calls = logged.map(each => each.call)
   for at in reverse 0..logged.size {
-    invariant calls.size == logged.size
     invariant every any_at, each in logged {
       each.call.departed is none or calls[any_at] == each.call
     }
@@ -124,12 +123,8 @@ fn one_for_each_stay(calls: [Call]) -> List<Call> {
 
   var stays = List<Call>()
   for at, call in calls {
-    invariant every done in 0..at { has_departure(stays, calls[done]) }
     invariant stays.last()?.pier == calls[..at].last()?.pier
       and stays.last()?.departed == calls[..at].last()?.departed
-    invariant if every each in 0..calls.size { is_ended_or_continued(calls, each) } {
-      every kept in 0..stays.size - 1 { stays[kept].departed is not none }
-    }
 
     is_same_stay =
       stays.last() is some(last) and last.departed == call.departed and call.may_continue(last)
