@@ -150,13 +150,13 @@ pub fn State.hear_all(edit self, reports: [Report], setup: Setup) -> List<Verdic
 pub fn State.logbooks(self, from: Moment, until: Moment, setup: Setup) -> List<Logbook> {
   renamings = Renamings.new(setup.piers)
   renumbered = setup.renumbered()
-  @vessels.all().keys().filter_map(mmsi => {
-    vessel = renumbered.first_where(each => each.goes_by(mmsi))
-      else return @logbook(mmsi, from, until, renamings)
+  to_join = Set.of(renumbered.flat_map(vessel => vessel.mmsis()))
 
-    // Ties between boats go by this order, so a new number mustn't change her place in it.
-    if @first_number(vessel) != mmsi { return none }
-    @joined_logbook(vessel, from, until, renamings)
+  // Ties between boats go by their order here, so a new number mustn't change a boat's place.
+  by_first = Map.of_pairs(renumbered.filter_map(vessel => (try @first_number(vessel), vessel)))
+  @vessels.all().keys().filter_map(mmsi => {
+    if not to_join.has(mmsi) { return @logbook(mmsi, from, until, renamings) }
+    @joined_logbook(try by_first.get(mmsi), from, until, renamings)
   })
 }
 

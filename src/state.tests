@@ -78,6 +78,45 @@ test "a logbook has its vessel's calls in the period, and the nearest on either 
   }
 }
 
+// A boat makes a call each minute. The last under each of her numbers may have no departure.
+data Stay { number: Boat, is_at_a: Bool, is_unheard: Bool }
+
+test "a period's calls, and the nearest on either side, are joined as they are in the whole log" (
+  stays: [Stay; 10],
+  is_left_open: [Bool; 3],
+  first: Minute,
+  length: Minute,
+) {
+  var state = State {}, setup = setup_for([:a, :b])
+  setup.vessels[0].former_mmsis = [2, 3]
+  for minute, stay in stays {
+    at = noon + 1m * minute
+    is_last = not stays[minute + 1..].any(later => later.number == stay.number)
+    state.calls.put((stay.number, at), Call {
+      pier: if stay.is_at_a { "a" } else { "b" },
+      arrived: Timing { at, unheard_since: if stay.is_unheard { Moment.epoch() } else { none } },
+      departed: if is_last and is_left_open[stay.number - 1] {
+        none
+      } else {
+        Timing { at: at + 30s }
+      },
+    })
+
+    state.vessels.put(stay.number, state.vessel(stay.number))
+  }
+
+  (from, until) = (noon + 1m * first, noon + 1m * (first + length))
+  whole = state.logbooks(noon, noon + 1h, setup)[0].calls
+  expect around(state.logbooks(from, until, setup)[0].calls, from, until)
+    == around(whole, from, until)
+}
+
+fn around(calls: [Call], from: Moment, until: Moment) -> List<Call> {
+  first = max(calls.count(call => call.arrived.at < from) - 1, 0)
+  end = min(calls.count(call => call.arrived.at < until) + 1, calls.size)
+  copy calls[first..end]
+}
+
 // The rest of this file draws a boat's day, report by report, and checks the marks of the stops
 // that it missed against those reports.
 

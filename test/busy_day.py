@@ -2,8 +2,8 @@
 """Plays a day of a large fleet to the built server, and compares its log with what really happened.
 
 Three receivers forward each broadcast, and one of them damages some. Positions jitter, and boats run
-late, skip piers and are replaced. Managers then correct every sailing, and restore them all. HOURS
-and ROUTES make the day longer and the fleet larger.
+late, skip piers and are replaced. Managers then correct every sailing, every boat gets a new
+number, and they restore them all. HOURS and ROUTES make the day longer and the fleet larger.
 """
 import functools, itertools, json, operator, os, random, socket, subprocess, time
 from concurrent.futures import ThreadPoolExecutor
@@ -90,9 +90,14 @@ for line in range(ROUTES):
                               signed(delay), signed(delay - 60), f"p{line}-1" if skips else "-"]
         sail(boat, line, stays + [(route[2], arrived, arrived + 60)])
 
+
+def write_config():
+    with open("config.json", "w") as file:
+        json.dump(config, file)
+
+
 broadcasts.sort()
-with open("config.json", "w") as file:
-    json.dump(config, file)
+write_config()
 
 
 def batches():
@@ -189,6 +194,16 @@ try:
     server = start()
     check_log(canceled)
     assert Manager().ask(f"PUNCTUALITY {DAY} {DAY}")[0][-2] == str(len(canceled))
+
+    calls = Manager().ask(f"CALLS {DAY}")
+    server.kill()
+    server.wait()
+    for vessel in config["vessels"]:  # The new numbers are in the opposite order.
+        vessel.update(mmsi=543000000 - vessel["mmsi"], former_mmsis=[vessel["mmsi"]])
+    write_config()
+    server = start()
+    check_log(canceled)
+    assert Manager().ask(f"CALLS {DAY}") == calls
     correct([f"RESTORE {DAY} {name}" for name in expected])
     assert len(Manager().ask(f"CORRECTIONS {DAY}")) == 2 * len(expected) + len(canceled)
     check_log()
