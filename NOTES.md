@@ -75,7 +75,7 @@ Former numbers:
 - A new report under a former number is `not_in_fleet`.
 - The server doesn't start if a former number is any vessel's current one, or is listed twice.
 - Her reports under the new number go on from her last under any listed one. So a call or a crossing carries on through the change, and a report that's older than that last one is `late`.
-- Until she's next heard away from a pier, her calls are still logged under the old number. That shows only if it's taken off the list.
+- Until she's next heard between piers, with her departure logged, her calls are still logged under the old number. That shows only if it's taken off the list.
 - If the old number wasn't listed at the change, she counts as unheard across it. A call that was left open under it ends when her next begins, marked with `<`, unless the two are one call.
-- Calls that overlap under two of her numbers are all listed, and the sailings around them may be misread. If two sailings were assigned her departures of the same second, under different numbers, the matching ignores the later sailing's correction.
+- Calls can overlap under two of her numbers, if both were in use while neither was listed as former. They keep their logged departures, but the sailings around them may be misread, and the end that's shown for an open one may change until its own is logged. If two sailings were assigned her departures of the same second, under different numbers, the matching ignores the later sailing's correction.
 - Ties between boats, in CALLS' order and in the matching, go to the lower number, which for a renumbered boat is that of her first call.
