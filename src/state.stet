@@ -132,6 +132,12 @@ pub fn State.hear(edit self, mmsi: Mmsi, report: Report, piers: [Pier]) -> Verdi
 pub fn State.hear_all(edit self, reports: [Report], setup: Setup) -> List<Verdict> {
   claim if (old self).is_valid() { @is_valid() and @keeps_calls_of(old self) }
 
+  // A report moves the vessel that has its number now, and no other.
+  claim before State.hear(_, under, heard, _) {
+    under == heard.mmsi
+      or setup.vessels.any(vessel => vessel.mmsi == heard.mmsi and vessel.former_mmsis.has(under))
+  }
+
   renumbered = Map.of(setup.renumbered(), vessel => (vessel.mmsi, vessel))
   var verdicts = List<Verdict>()
   for report in reports {
