@@ -50,3 +50,83 @@ README.md or NOTES.md names all but the last of these. Each could still hurt a u
 - 60,000 damaged sentences with good checksums, odd time tags, a stranger's datagram, dates in the years 0 and 9999, odd reasons, a command with no login or no end of line, and mistyped configs.
 - Eight managers assigning one departure at once, 15 kills during corrections, and a second server on the same data. Data files that were cut short or had a bit changed were refused or lost nothing, and a linked data folder worked. A full disk wasn't tried.
 - A full year of 30 boats and 900 sailings a day, from 3.3 million reports. Its PUNCTUALITY took 5.5 s, or 14 s for eight managers at once, in 117 MB. No datagram was lost meanwhile.
+
+## 2027-01-07, second review, of 56e9931
+Four more bugs, all in how calls are matched to sailings. The code is the same as in the review above, and so are the conditions of each case. The config also has Üsküdar (41.0275, 29.0150), Beşiktaş (41.0410, 29.0075) and Ortaköy (41.0470, 29.0260). Each case lists its whole timetable, which is rostered to Moda unless it says otherwise. She is at Kadıköy from 07:55.
+
+### Bugs
+**1. On an out-and-back route, an outage makes a punctual boat late and has her skip piers.**
+
+    R1  Kadıköy 08:00  Üsküdar 08:15  Beşiktaş 08:22  Üsküdar 08:29  Kadıköy 08:44
+
+She keeps every time, and stays a minute at each middle pier. Her reports from 08:13:00 to 08:22:50 are lost.
+
+The two stops in the outage should be `not_seen` and the other three `on_time`. README.md allows `skipped` only if she was heard on the way where she would have made the stop, and her 08:29 departure is logged to the second. STOPS gives this, and `delivered` is 40.0 in place of 100.0:
+
+    Üsküdar 08:15:00 08:28:00 08:29:00 +14:00 late
+    Beşiktaş 08:22:00 - - - skipped
+    Üsküdar 08:29:00 - - - skipped
+
+A call can also go to a stop that's too late in the route, with no outage. Assigning her 08:00:00 departure changes neither of these:
+- **Going back for a pier.** The route is Kadıköy 08:00, Üsküdar 08:15, Beşiktaş 08:25, Ortaköy 08:35, Beşiktaş 08:45, Üsküdar 08:55, Kadıköy 09:10. She reaches Beşiktaş at 08:19, goes back to Üsküdar at 08:26, and makes the last four stops on time. NOTES.md says that such a boat can still complete her sailing. It reads `partial Moda - +0:00 - Üsküdar,Ortaköy,Beşiktaş,Kadıköy`: four skipped, though CALLS has all seven calls.
+- **One extra call.** The route is Kadıköy 08:00, Beşiktaş 08:25, Ortaköy 08:35, Üsküdar 08:55, Kadıköy 09:10. She keeps every time, and also calls at Üsküdar from 08:14 to 08:15. All five should be `on_time`. Beşiktaş and Ortaköy are `not_seen`, and Üsküdar is `-40:00 early`.
+
+**2. When two lines run 12 minutes late, one boat is shown as the other's substitute, and her own sailings vanish.**
+
+    U1  Kadıköy 07:48  Üsküdar 08:08   Suadiye
+    U2  Üsküdar 08:15  Karaköy 08:35   Suadiye
+    K1  Kadıköy 08:00  Karaköy 08:20   Moda
+
+Each boat runs her own sailings, heard all the way, with every time exactly 12 minutes late.
+
+All three should be `completed` by their own boats at `+12:00 +12:00`, for 0.0 percent. README.md keeps `not_seen` for a sailing that no boat was heard to run. The program gives 50.0 percent, and Moda's crossing has no sailing:
+
+    U1 07:48:00 not_seen - - - - -
+    K1 08:00:00 completed Suadiye Moda +0:00 +27:00 -
+    U2 08:15:00 not_seen - - - - -
+
+NOTES.md says that extra calls and late arrivals cost nothing, and names what that does to boats that swap or change lines. Here none did, and no call was missed, so it isn't the first review's bug either. It's right at 9 minutes late, and after `ASSIGN 2026-10-05 K1 Moda 08:12:00`.
+
+**3. A boat that returns to a middle pier "skips" the last one, where she then calls.**
+
+    L1  Kadıköy 08:00  Üsküdar 08:15  Beşiktaş 08:25  Ortaköy 08:35
+
+She leaves the first three on time, puts back to Üsküdar from 08:31 to 08:32, as for a sick passenger, and reaches Ortaköy at 08:42.
+
+It should be `completed Moda - +0:00 +7:00 -`. README.md says that a sailing is `completed` if a boat called at its first and last piers, and neither it nor NOTES.md says that going back ends one. It reads `partial Moda - +0:00 - Ortaköy`, and the late arrival is left out, so `percent` is 100.0. Assigning her 08:00:00 departure changes nothing.
+
+**4. After an unheard departure, a punctual run goes to another boat's earlier sailing, as 20 minutes late.**
+
+    K0  Kadıköy 07:40  Üsküdar 08:05  Karaköy 08:20   Suadiye, who is never heard
+    K1  Kadıköy 08:00  Üsküdar 08:25  Karaköy 08:40   Moda
+
+Moda keeps K1's times, and waits at Üsküdar from 08:18. Her reports from 07:55:40 to 08:00:00 are lost, so she departs at `<08:00:10`.
+
+K1 should be `completed Moda - - +0:00 -`, and K0 `not_seen`. By NOTES.md the least delayed wins and the rostered boat is preferred, and she left no pier early or late. The program gives this, for 0.0 percent:
+
+    K0 07:40:00 completed Moda Suadiye - +20:00 -
+    K1 08:00:00 not_seen - - - - -
+
+It's right without the outage, and once K0 is canceled.
+
+### For the owner to decide
+README.md or NOTES.md gives the rule behind each of the first four.
+1. **Should a logged late departure count, if her last call is then missed?** On the example's K1, Moda lay at Haydarpaşa from 08:03 to 08:34, and went unheard before Karaköy. That stop reads `08:04:00 08:03:00 08:34:00 -1:00 on_time`, and the day 100.0 percent.
+2. **Should piers that a relief boat served count as skipped?** On bug 3's L1, Moda stayed at Üsküdar, and Suadiye ran the rest on time. It reads `partial Moda - +0:00 - Beşiktaş,Ortaköy`, with no substitute and `delivered` 50.0.
+3. **Should a failed try at mooring time a middle pier?** She touched for 30 seconds at 08:15, moored again at 08:18 and left at the due 08:20. The stop is `-4:30 early`.
+4. **How should a boat be retired?** The server doesn't start without her while any sailing names her, even one whose `until` has passed. With those sailings deleted too, she's still in CALLS three months on, at the pier where she was switched off.
+5. **Should a stop that loses reports exit with 0?** With writes failing, SIGTERM dropped the 3,000 reports that were waiting. It logs "stopping with unsaved reports". NOTES.md names only a crash as losing them.
+6. **Do any receivers add to the standard line?** One with fields after its checksum (`*hh,r003,1791147620`) is `bad_checksum`. One whose tag has a fraction (`c:1791147610.250`), or that has two tag blocks, is `malformed`. Only STATS would show that such a receiver is of no use.
+
+### How often
+Each drawn day had three boats on five shared piers, with six sailings each, a quarter of them out and back. Every boat made every stop of her own sailings.
+- With each boat steadily 0 to 9 minutes late, all 200 days were right. At 11 to 20 minutes, 34 of 200 had a false substitute, a false skip or a sailing that wasn't `completed`.
+- With every boat on time and one outage of 2 to 40 minutes, 41 of 200 had a false skip, a false substitute, or a sailing outside the outage that wasn't `completed`. Of those, 19 showed bug 1, 29 a sailing that took a later one's call, and 7 both. So the first review's bug 1 is common, and it also gives false skips, when the outage hides the last two piers.
+
+### Tried, with nothing wrong
+- Failing writes, by a limit on file size in place of a full disk. Reads went on, CANCEL got `ERR try later`, and nothing was lost once the limit was lifted, or after a kill that followed.
+- A night sailing at `25:58`, live on the real clock, with each untagged report sent twice. It went from `pending` to `running` to `completed`, and ASSIGN took its dated departure.
+- One day of 30 sailings, which gave the same replies as types 2, 3, 18 and 19; with tags in milliseconds, two seconds off, and a repeater up to 150 seconds behind; and across 31 restarts that each renamed a pier and changed its radius.
+- Data from the first saved layout (2bd58e6), killed at five points of a call and a crossing, and carried on by this build.
+- One line to a datagram, at 800 a second, while a manager sent commands without pause. SIGTERM during a year's PUNCTUALITY kept the last report.
+- A timetable of 18,000 entries over 20 seasons, with 30 boats laid up on different days. It started in 0.7 s, and CALLS took 0.3 s.
