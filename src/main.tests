@@ -1845,3 +1845,156 @@ test "after any changes of number, at any time, the replies are as if she had al
     }
   })
 }
+
+// The tests below give their whole timetable, on the example's piers and three more.
+const uskudar_pier = Position { latitude: 24_616_500, longitude: 17_409_000 }
+const besiktas_pier = Position { latitude: 24_624_600, longitude: 17_404_500 }
+const ortakoy_pier = Position { latitude: 24_628_200, longitude: 17_415_600 }
+
+const more_piers = """
+  "piers": [
+    \{"name": "Üsküdar", "latitude": 41.0275, "longitude": 29.0150},
+    \{"name": "Beşiktaş", "latitude": 41.0410, "longitude": 29.0075},
+    \{"name": "Ortaköy", "latitude": 41.0470, "longitude": 29.0260},
+  """
+
+// Each sailing is a name, a vessel and a route, as `with_sailing` takes them.
+fn with_timetable(sailings: [(Str, Str, Str)], scenario: fn()) {
+  head = example_config().replace(`"piers": [`, more_piers)
+  var config: Text = "{head.cut_text(`"timetable"`).0}\"timetable\": []}"
+  for (name, vessel, route) in sailings { config = with_sailing(config, name, vessel, route) }
+  with_config(config.replace(",]", "]"), scenario)
+}
+
+fn october_sailings() -> List<Text> { copy ask("SAILINGS 2026-10-05")[2..] }
+
+// The reports from the first time to the last are lost.
+fn losing(fixes: [Fix], first: Str, last: Str) -> List<Fix> {
+  fixes.filter(fix => not (october_5(first) <= fix.at <= october_5(last)))
+}
+
+const three_crossings: [(Str, Str, Str)] = [
+  ("S1", "Moda", "Kadıköy 08:00 Karaköy 08:20"),
+  ("S2", "Moda", "Karaköy 08:25 Haydarpaşa 08:40"),
+  ("S3", "Moda", "Haydarpaşa 08:45 Karaköy 09:00"),
+]
+
+fn three_crossings_on_time() -> List<Fix> {
+  calling_at([
+    (kadikoy_pier, "07:55", "08:00"),
+    (karakoy_pier, "08:20", "08:25"),
+    (haydarpasa_pier, "08:40", "08:45"),
+    (karakoy_pier, "09:00", "09:05"),
+  ])
+}
+
+const only_s3: List<Text> = [
+  "S1 08:00:00 not_seen - - - - -",
+  "S2 08:25:00 not_seen - - - - -",
+  "S3 08:45:00 completed Moda - +0:00 +0:00 -",
+]
+
+test "a call that's missed in an outage or a swell doesn't cost a boat her next sailings" {
+  in_swell = three_crossings_on_time().map(fix => {
+    is_at_karakoy = october_5("08:20:00") <= fix.at < october_5("08:25:00")
+    if is_at_karakoy { Fix { ..fix, speed: 12 } } else { fix }
+  })
+
+  fixes = each(losing(three_crossings_on_time(), "08:19:00", "08:25:50"), in_swell)
+  with_timetable(three_crossings, () => {
+    broadcast(fixes)
+    expect october_sailings() == only_s3
+  })
+}
+
+test "nor does it if she's later on the next than on the first" {
+  fixes = calling_at([
+    (kadikoy_pier, "07:55", "08:01"),
+    (karakoy_pier, "08:21", "08:25"),
+    (haydarpasa_pier, "08:40", "08:47"),
+    (karakoy_pier, "09:02", "09:07"),
+  ])
+  with_timetable(three_crossings, () => {
+    broadcast(losing(fixes, "08:19:00", "08:25:50"))
+    expect row_of("S3") == "S3 08:45:00 completed Moda - +2:00 +2:00 -"
+  })
+}
+
+test "nor if the first was assigned, unless the next is canceled" {
+  with_timetable(three_crossings, () => {
+    broadcast(losing(three_crossings_on_time(), "08:19:00", "08:25:50"))
+    expect says("ASSIGN 2026-10-05 S1 Moda 08:00:00") == "OK 0"
+    expect october_sailings() == only_s3
+    expect says("CANCEL 2026-10-05 S3 fog") == "OK 0"
+    expect row_of("S1") == "S1 08:00:00 completed Moda - +0:00 - -"
+  })
+}
+
+test "a boat with no later sailing completes hers by way of an extra call" {
+  with_timetable(three_crossings[..1], () => {
+    broadcast(calling_at([
+      (kadikoy_pier, "07:55", "08:00"),
+      (haydarpasa_pier, "08:40", "08:45"),
+      (karakoy_pier, "09:00", "09:05"),
+    ]))
+    expect october_sailings() == ["S1 08:00:00 completed Moda - +0:00 +40:00 -"]
+  })
+}
+
+test "nor does an outage that begins and ends at one pier cost her the next sailing from there" {
+  sailings: List<(Str, Str, Str)> = [
+    ("S1", "Moda", "Kadıköy 08:00 Üsküdar 08:15 Beşiktaş 08:25"),
+    ("S2", "Moda", "Beşiktaş 08:30 Üsküdar 08:40"),
+    ("S3", "Moda", "Üsküdar 08:45 Beşiktaş 08:55"),
+  ]
+  fixes = calling_at([
+    (kadikoy_pier, "07:55", "08:00"),
+    (uskudar_pier, "08:14", "08:45"),
+    (besiktas_pier, "08:55", "09:00"),
+  ])
+  with_timetable(sailings, () => {
+    broadcast(losing(fixes, each("08:14:10", "08:14:40"), "08:41:00"))
+    expect row_of("S3") == "S3 08:45:00 completed Moda - +0:00 +0:00 -"
+  })
+
+  // This boat was heard to lie there all the while.
+  with_timetable(sailings, () => {
+    broadcast(fixes)
+    expect row_of("S1") == "S1 08:00:00 completed Moda - +0:00 +30:00 -"
+  })
+}
+
+const out_line = ("L1", "Moda", "Kadıköy 08:00 Üsküdar 08:15 Beşiktaş 08:25 Ortaköy 08:35")
+const back_line = ("L2", "Moda", "Ortaköy 08:40 Beşiktaş 08:50 Üsküdar 09:00 Kadıköy 09:15")
+
+// She keeps the times of those two, apart from these stays between her calls at Üsküdar.
+fn out_and_back(turn: [(Position, Str, Str)]) -> List<Fix> {
+  out: List<(Position, Str, Str)> = [
+    (kadikoy_pier, "07:55", "08:00"),
+    (uskudar_pier, "08:14", "08:15"),
+  ]
+  calling_at(out + turn + [(uskudar_pier, "08:59", "09:00"), (kadikoy_pier, "09:15", "09:20")])
+}
+
+test "an outage that hides a boat's turn doesn't have her skip the pier where she turned" {
+  fixes = out_and_back([
+    (besiktas_pier, "08:24", "08:25"),
+    (ortakoy_pier, "08:35", "08:40"),
+    (besiktas_pier, "08:49", "08:50"),
+  ])
+  with_timetable([out_line, back_line], () => {
+    broadcast(losing(fixes, "08:20:00", "08:45:00"))
+    expect october_sailings()
+      == ["L1 08:00:00 partial Moda - +0:00 - -", "L2 08:40:00 partial Moda - - +0:00 -"]
+  })
+}
+
+test "a boat that's heard to turn short skips that pier both ways" {
+  with_timetable([out_line, back_line], () => {
+    broadcast(out_and_back([(besiktas_pier, "08:49", "08:50")]))
+    expect october_sailings() == [
+      "L1 08:00:00 partial Moda - +0:00 - Ortaköy",
+      "L2 08:40:00 partial Moda - - +0:00 Ortaköy",
+    ]
+  })
+}
