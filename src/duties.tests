@@ -1,0 +1,152 @@
+// These tests draw whole duties, follow the boats report by report, and check the matching against
+// what the boats really did.
+import ./calls { Call, Logbook }
+import ./days
+import ./fleet { Mmsi }
+import ./geo { Fix, Position }
+import ./outcomes { Outcome }
+import ./piers { Pier }
+import ./setup { Setup }
+import ./sketch { day, noon }
+import ./timetable { Service, ServiceTime, Stop }
+import ./track { Track }
+
+// The piers are 2 km apart, so a boat that's stopped at one is never taken to be at another.
+type Place = a | b | c | d | e
+
+fn pier_of(place: Place) -> Pier {
+  Pier { name: place.name, latitude: 41.0 + 0.02 * F64(Int(place)), longitude: 29.0 }
+}
+
+fn position_of(place: Place) -> Position {
+  Position { latitude: 24_600_000 + 12_000 * Int(place), longitude: 17_400_000 }
+}
+
+const at_sea = Position { latitude: 24_500_000, longitude: 17_400_000 }
+
+// Times are in minutes after noon. A route has the time at which each stop is due.
+data Due { place: Place, minute: Int }
+data Stay { place: Place, from: Int, until: Int }
+data Outage { from: Minute, length: Length }
+type Minute = Int where 0 <= it <= 150
+type Length = Int where 2 <= it <= 60
+
+// A leg goes this many piers on, around the five, so that it never ends where it began.
+data Leg { hop: Hop, minutes: Crossing }
+data Plan { layover: Layover, legs: Legs }
+type Hop = Int where 1 <= it <= 4
+type Crossing = Int where 3 <= it <= 15
+type Layover = Int where 1 <= it <= 10
+type Legs = List<Leg> where 1 <= it.size <= 4
+
+// Each sailing begins where the one before it ended.
+fn routes_of(plans: [Plan]) -> List<List<Due>> {
+  var routes = List<List<Due>>(), due = Due { place: :a, minute: 0 }
+  for plan in plans {
+    due.minute += plan.layover
+    var route: List<Due> = [due]
+    for leg in plan.legs {
+      due = Due {
+        place: Place.all[(Int(due.place) + leg.hop) % 5],
+        minute: due.minute + leg.minutes,
+      }
+
+      route.push(due)
+    }
+
+    routes.push(route)
+  }
+
+  routes
+}
+
+// She leaves each pier when she's due to, and reaches a middle one a minute before that.
+fn keeping_to(routes: [List<Due>]) -> List<Stay> {
+  var stays: List<Stay> = [Stay { place: routes[0][0].place, from: -5, until: 0 }]
+  for route in routes {
+    stays[stays.size - 1].until = route[0].minute
+    for due in route[1..route.size - 1] {
+      stays.push(Stay { place: due.place, from: due.minute - 1, until: due.minute })
+    }
+
+    end = route[route.size - 1]
+    stays.push(Stay { place: end.place, from: end.minute, until: end.minute + 5 })
+  }
+
+  stays
+}
+
+fn Outage.hides(self, from: Int, until: Int) -> Bool { @from <= until and from < @from + @length }
+
+// She reports every 20 seconds.
+fn logbook_of(mmsi: Mmsi, stays: [Stay], outages: [Outage] = []) -> Logbook {
+  all_piers = Place.all.map(pier_of)
+  var track = Track.new(), logged = List<Call>()
+  for minute in stays[0].from..stays[stays.size - 1].until {
+    if outages.any(outage => outage.hides(minute, minute)) { continue }
+    stay = stays.first_where(each => each.from <= minute < each.until)
+    (position, speed) = if stay is some(at) { (position_of(at.place), 0) } else { (at_sea, 100) }
+    for second in [0s, 20s, 40s] {
+      news = track.advance(Fix { at: noon + 1m * minute + second, position, speed }, all_piers)
+      if news.departure is some(call) { logged[logged.size - 1] = call }
+      if news.arrival is some(call) { logged.push(call) }
+    }
+  }
+
+  Logbook { mmsi, calls: logged, last_heard: track.latest?.at, went_unheard: track.went_unheard }
+}
+
+// What managers read of each boat's sailings, in order, once they're over.
+fn shown(duties: [List<List<Due>>], logbooks: [Logbook]) -> List<List<Outcome>> {
+  var setup = Setup { receivers: [], vessels: [], piers: [], timetable: [] }
+  for boat, routes in duties {
+    setup.vessels.push(fleet.Vessel { name: "boat{boat}", mmsi: boat + 1 })
+    for at, route in routes {
+      stops = route.map(due => Stop {
+        pier: due.place.name,
+        time: ServiceTime { minutes: 720 + due.minute },
+      })
+
+      setup.timetable.push(Service { name: "s{boat}-{at}", vessel: "boat{boat}", stops })
+    }
+  }
+
+  day_before = day.plus_days(-1).map(each => days.draft(each, setup, [], Map(), noon + 12h))
+  all = days.draft(day, setup, logbooks, Map(), noon + 12h).settle(day_before)
+  List.filled_by(duties.size, boat => all.filter(each => each.sailing.rostered == boat + 1))
+}
+
+fn is_run_on_time(outcome: Outcome) -> Bool {
+  outcome.vessel == outcome.sailing.rostered and outcome.stops.all(stop => stop.delay == 0s)
+}
+
+test "when boats keep their timetables, no outage costs them a sailing that was heard end to end" (
+  plans: [[Plan; 5]; 2],
+  outages: [Outage; 2],
+) {
+  duties = plans.map(each => routes_of(each))
+  logbooks = List.filled_by(2, boat => logbook_of(boat + 1, keeping_to(duties[boat]), outages))
+  for boat, outcomes in shown(duties, logbooks) {
+    for at, route in duties[boat] {
+      (leaves, arrives) = (route[0].minute, route[route.size - 1].minute)
+      is_heard = not outages.any(outage => outage.hides(leaves - 1, arrives))
+      if is_heard { expect is_run_on_time(outcomes[at]) }
+    }
+  }
+}
+
+// Out along four piers and back, and then out again.
+fn shuttling() -> List<List<Due>> {
+  routes_of([1, 4, 1].map(hop => Plan {
+    layover: 5,
+    legs: List.filled(3, Leg { hop, minutes: 10 }),
+  }))
+}
+
+test "no outage that begins under way has a punctual boat skip a pier of her line" {
+  routes = shuttling()
+  stays = keeping_to(routes)
+  outage = Outage { from: each(7, 17, 27, 42), length: each(2..=45) }
+  outcomes = shown([routes], [logbook_of(1, stays, [outage])])[0]
+  expect outcomes.all(outcome => outcome.stops.all(stop => stop.mark is not :skipped))
+}
