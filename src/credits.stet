@@ -22,6 +22,8 @@ fn is_in_order(visits: [Visit]) -> Bool {
 
 pub fn Run.last(self) -> Visit { @visits[@visits.size - 1] }
 
+pub fn Run.calls(self) -> List<Size> { @visits.map(visit => visit.call) }
+
 pub fn Run.first_trip(self) -> Int { @visits[0].call }
 
 // One past its last trip.
@@ -32,6 +34,11 @@ pub fn Run.end_trip(self) -> Int {
 // Whether it has every trip of another run by the same vessel.
 pub fn Run.spans(self, other: Run) -> Bool {
   @first_trip() <= other.first_trip() and other.end_trip() <= @end_trip()
+}
+
+// Whether it has any trip of another run by the same vessel.
+pub fn Run.overlaps(self, other: Run) -> Bool {
+  @first_trip() < other.end_trip() and other.first_trip() < @end_trip()
 }
 
 pub type Credits {

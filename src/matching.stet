@@ -103,14 +103,7 @@ pub fn assign(
   }
 
   credits = assigned_runs(sailings, logbooks, now, rulings)
-  var matcher = Matcher { sailings, logbooks, now, callers: callers_by_pier(logbooks), credits }
-  for at, sailing in sailings {
-    if rulings.has(at) { continue }
-    logbook = logbooks.first_where(each => each.mmsi == sailing.rostered) else continue
-    own = matcher.best_by(logbook, at) else continue
-    matcher.own_runs.get_or_insert(sailing.rostered, []).push(own)
-  }
-
+  var matcher = Matcher.new(sailings, logbooks, now, rulings, credits)
   var waiting = Heap<Candidate>()
   for at in 0..sailings.size {
     if rulings.has(at) { continue }
@@ -149,13 +142,36 @@ fn assigned_runs(
     credits.reserve(at, logbooks[start.logbook].mmsi, start.visit.call)
   }
 
-  for at, sailing in sailings {
+  if not rulings.any((_, ruling) => ruling is :assigned(_)) { return credits }
+  matcher = Matcher.new(sailings, logbooks, now, rulings, credits)
+  for at in 0..sailings.size {
     some(:assigned(start)) = rulings.get(at) else continue
-    run = runs.run_from(start.visit, sailing, logbooks[start.logbook], credits, now) else continue
+    run = matcher.assigned_run(at, start) else continue
     if not credits.grant(at, run) { panic("a run ends before any trip that's taken") }
   }
 
   credits
+}
+
+fn Matcher.new(
+  sailings: [Sailing],
+  logbooks: [Logbook],
+  now: Moment,
+  rulings: Map<Int, Ruling>,
+  take credits: Credits,
+) -> Matcher {
+  var matcher = Matcher { sailings, logbooks, now, callers: callers_by_pier(logbooks), credits }
+
+  // The latest come first, since a run's cost depends on those of her later sailings.
+  in_order = List.filled_by(sailings.size, at => at).sorted_by(at => sailings[at].stops[0].due)
+  for at in reverse in_order {
+    if rulings.has(at) { continue }
+    logbook = logbooks.first_where(each => each.mmsi == sailings[at].rostered) else continue
+    own = matcher.best_by(logbook, at) else continue
+    matcher.own_runs.get_or_insert(logbook.mmsi, []).push(own)
+  }
+
+  matcher
 }
 
 fn callers_by_pier(logbooks: [Logbook]) -> Map<Name, List<Size>> {
@@ -191,26 +207,66 @@ fn Matcher.best_by(self, logbook: Logbook, at: Size) -> Candidate? {
   }
 
   sailing = @sailings[at]
-  candidates = runs.find(sailing, logbook, @credits, @now).map(run => {
-    cost = runs.cost(run, sailing, logbook)
-    Candidate {
-      sailing: at,
-      run,
-      cost: if run.mmsi == sailing.rostered { cost } else { @behind_own_runs(run, cost) },
-    }
-  })
+  candidates = runs.find(sailing, logbook, @credits, @now)
+    .map(run => Candidate { sailing: at, run, cost: @behind_own_runs(run, sailing, logbook) })
 
   candidates.min_by(candidate => candidate.cost)
 }
 
-// A boat that's late on a long sailing of its own may happen to keep a shorter one's times for part
-// of the way. That's no reason to break up the long one, which therefore gets to go first.
-fn Matcher.behind_own_runs(self, run: Run, cost: Duration) -> Duration {
-  var raised = cost
-  for own in @own_runs.get(run.mmsi) else return cost {
-    is_part = own.run.spans(run) and run.visits.size < own.run.visits.size
-    if is_part { raised = max(raised, own.cost + 1s) }
+// An assigned sailing doesn't wait its turn, so its run stops short of any that it would overreach.
+fn Matcher.assigned_run(self, at: Size, start: Start) -> Run? {
+  claim if result is some(run) {
+    run.visits[0] == start.visit
+      and runs.goes_on(run, @sailings[at], @logbooks[start.logbook], @now)
   }
 
-  raised
+  (sailing, logbook) = (@sailings[at], @logbooks[start.logbook])
+  var end = logbook.calls.size
+  loop {
+    run = try runs.run_from(start.visit, end, sailing, logbook, @credits, @now)
+    own_runs = @own_runs.get(run.mmsi) else return run
+    later = own_runs.first_where(own => @overreaches(run, sailing, own, logbook)) else return run
+    end = later.run.first_trip() + 1
+  }
+}
+
+// The run's cost, raised so that it waits for each of the boat's own runs that has a better right
+// to one of its trips. It can still have the trip if that sailing goes to another boat.
+fn Matcher.behind_own_runs(self, run: Run, sailing: Sailing, logbook: Logbook) -> Duration {
+  var cost = runs.cost(run, sailing, logbook)
+  for own in @own_runs.get(run.mmsi) else return cost {
+    if not run.overlaps(own.run) { continue }
+    is_covering = run.mmsi != sailing.rostered
+    if @overreaches(run, sailing, own, logbook) or (is_covering and is_part_of(run, own.run)) {
+      cost = max(cost, own.cost + 1s)
+    }
+  }
+
+  cost
+}
+
+// A boat that's late on a long sailing of its own may happen to keep a shorter one's times for part
+// of the way. That's no reason to break up the long one.
+fn is_part_of(run: Run, own: Run) -> Bool { own.spans(run) and run.visits.size < own.visits.size }
+
+// Whether the run reaches across a gap to take a trip of a later sailing of her own, though she
+// made every stop of that one and is nearer to its times.
+fn Matcher.overreaches(self, run: Run, sailing: Sailing, own: Candidate, logbook: Logbook) -> Bool {
+  (later, calls) = (@sailings[own.sailing], logbook.calls)
+  if later.stops[0].due <= sailing.stops[0].due or not runs.is_whole(own.run, later) {
+    return false
+  }
+
+  if not runs.reaches_into(run, own.run, calls) { return false }
+
+  // A gap says nothing about which of two sailings she ran, if the same calls make up each.
+  if runs.is_whole(run, sailing) and run.calls() == own.run.calls() { return false }
+
+  // They're compared where the run has taken a trip. A boat that left on the later one in good time
+  // is near to its times, however soon she arrived.
+  taken =
+    run.visits.first_where(visit => visit.call > own.run.first_trip()) else panic("they overlap")
+  kept = own.run.visits.last_where(visit => visit.call <= taken.call) else panic("it began before")
+  min(runs.time_off_at(kept, own.run, later, calls), runs.cost(own.run, later, logbook))
+    < runs.time_off_at(taken, run, sailing, calls)
 }

@@ -85,7 +85,7 @@ pub fn find(sailing: Sailing, logbook: Logbook, credits: Credits, now: Moment) -
         continue
       }
 
-      if run_from(first, sailing, logbook, credits, now) is some(run) { found.push(run) }
+      found.push(run_from(first, logbook.calls.size, sailing, logbook, credits, now) else continue)
     }
   }
 
@@ -95,7 +95,7 @@ pub fn find(sailing: Sailing, logbook: Logbook, credits: Credits, now: Moment) -
 // Of two runs that share a trip, one that includes the other is believed, or else the one that
 // serves more stops.
 fn explains_more(run: Run, other: Run) -> Bool {
-  if run.end_trip() <= other.first_trip() or other.end_trip() <= run.first_trip() { return false }
+  if not run.overlaps(other) { return false }
   if run.spans(other) != other.spans(run) { return run.spans(other) }
   run.visits.size > other.visits.size
 }
@@ -141,15 +141,16 @@ pub fn assigned_stop(sailing: Sailing, pier: Name, left: Moment) -> Size? {
 fn gap(stop: PlannedStop, at: Moment) -> Duration { max(at - stop.due, stop.due - at) }
 
 // The trip from the first call has to be this sailing's to take. The run ends before any later one
-// that's taken.
+// that's taken, and uses no call from `end` on.
 pub fn run_from(
   first: Visit,
+  end: Size,
   sailing: Sailing,
   logbook: Logbook,
   credits: Credits,
   now: Moment,
 ) -> Run? {
-  require first.stop < sailing.stops.size and first.call < logbook.calls.size
+  require first.stop < sailing.stops.size and first.call < end <= logbook.calls.size
 
   claim if result is some(run) {
     run.visits[0] == first and goes_on(run, sailing, logbook, now)
@@ -159,7 +160,7 @@ pub fn run_from(
   stops = sailing.stops
   var last = first
   var visits: List<Visit> = [last]
-  for at in first.call + 1..calls.size {
+  for at in first.call + 1..end {
     invariant visits.first() == first and visits.last() == last and keeps_to(visits, stops, calls)
 
     call = calls[at]
@@ -227,6 +228,36 @@ fn has_turned_back(stops: [PlannedStop], visits: [Visit], call: Call) -> Bool {
   was_passed = stops[first.stop..last.stop].any(stop => stop.pier == call.pier)
     and not visits.any(visit => stops[visit.stop].pier == call.pier)
   not is_mooring_again and not was_passed and stops.any(stop => stop.pier == call.pier)
+}
+
+pub fn is_whole(run: Run, sailing: Sailing) -> Bool { run.visits.size == sailing.stops.size }
+
+// Whether the run gets to a trip of another only across an outage, a missed stop or an extra call.
+pub fn reaches_into(run: Run, other: Run, calls: [Call]) -> Bool {
+  if not run.overlaps(other) { return false }
+  for leg in 0..run.visits.size - 1 {
+    (from, to) = (run.visits[leg], run.visits[leg + 1])
+    if from.call >= other.end_trip() { break }
+    if to.stop > from.stop + 1 or to.call > from.call + 1 or calls[to.call].follows_silence {
+      return true
+    }
+  }
+
+  false
+}
+
+// How far a call is from a stop's time. It goes by her departure if she was heard to go on from it.
+fn time_from(stop: PlannedStop, call: Call, goes_further: Bool) -> Duration {
+  if goes_further and call.departed is some(left) and left.unheard_since is none {
+    gap(stop, left.at)
+  } else {
+    gap(stop, call.arrived.at)
+  }
+}
+
+// How far from the sailing's time she was at one of the run's visits.
+pub fn time_off_at(visit: Visit, run: Run, sailing: Sailing, calls: [Call]) -> Duration {
+  time_from(sailing.stops[visit.stop], calls[visit.call], goes_further: visit != run.last())
 }
 
 fn misfit(timing: Timing, stop: PlannedStop) -> Duration {
