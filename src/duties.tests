@@ -27,7 +27,7 @@ const at_sea = Position { latitude: 24_500_000, longitude: 17_400_000 }
 // Times are in minutes after noon. A route has the time at which each stop is due.
 data Due { place: Place, minute: Int }
 data Stay { place: Place, from: Int, until: Int }
-data Outage { from: Minute, length: Length }
+data Outage { from: Int, length: Int }
 type Minute = Int where 0 <= it <= 150
 type Length = Int where 2 <= it <= 60
 
@@ -120,17 +120,35 @@ fn is_run_on_time(outcome: Outcome) -> Bool {
   outcome.vessel == outcome.sailing.rostered and outcome.stops.all(stop => stop.delay == 0s)
 }
 
-test "when boats keep their timetables, no outage costs them a sailing that was heard end to end" (
-  plans: [[Plan; 5]; 2],
-  outages: [Outage; 2],
-) {
-  duties = plans.map(each => routes_of(each))
-  logbooks = List.filled_by(2, boat => logbook_of(boat + 1, keeping_to(duties[boat]), outages))
+fn check_heard_sailings(duties: [List<List<Due>>], outages: [Outage]) {
+  logbooks =
+    List.filled_by(duties.size, boat => logbook_of(boat + 1, keeping_to(duties[boat]), outages))
   for boat, outcomes in shown(duties, logbooks) {
     for at, route in duties[boat] {
       (leaves, arrives) = (route[0].minute, route[route.size - 1].minute)
       is_heard = not outages.any(outage => outage.hides(leaves - 1, arrives))
       if is_heard { expect is_run_on_time(outcomes[at]) }
+    }
+  }
+}
+
+test "when boats keep their timetables, no outage costs them a sailing that was heard end to end" (
+  plans: [[Plan; 5]; 2],
+  drawn: [(Minute, Length); 2],
+) {
+  outages = drawn.map(((from, length)) => Outage { from, length })
+  check_heard_sailings(plans.map(each => routes_of(each)), outages)
+}
+
+test "nor does one that lasts from any of a boat's calls to any later one at that pier" (
+  plans: [Plan; 4],
+) {
+  routes = routes_of(plans)
+  stays = keeping_to(routes)
+  for at, first in stays {
+    for last in stays[at + 1..].filter(stay => stay.place == first.place) {
+      outage = Outage { from: first.until, length: last.until - 1 - first.until }
+      check_heard_sailings([routes], [outage])
     }
   }
 }
