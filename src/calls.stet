@@ -16,6 +16,8 @@ pub data Call {
   slowed_at: List<Name> = [],
   // The piers where it was heard slow before leaving its previous call. They may be jitter.
   strayed_to: List<Name> = [],
+  // It went unheard in the middle of its previous call, which may hide a round trip.
+  follows_silent_call: Bool = false,
 }
 
 // Whether any of the call falls in this period.

@@ -238,9 +238,8 @@ pub fn reaches_into(run: Run, other: Run, calls: [Call]) -> Bool {
   for leg in 0..run.visits.size - 1 {
     (from, to) = (run.visits[leg], run.visits[leg + 1])
     if from.call >= other.end_trip() { break }
-    if to.stop > from.stop + 1 or to.call > from.call + 1 or calls[to.call].follows_silence {
-      return true
-    }
+    is_outage = calls[to.call].follows_silence or (leg > 0 and calls[to.call].follows_silent_call)
+    if is_outage or to.stop > from.stop + 1 or to.call > from.call + 1 { return true }
   }
 
   false

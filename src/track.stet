@@ -47,6 +47,7 @@ pub type Track {
   // The piers where it has been heard slow since then, and before then. Its next call takes both.
   pub readonly slowed_at: List<Name> = [],
   strayed_to: List<Name> = [],
+  went_unheard_in_call: Bool = false,  // In its latest call. Its next takes this too.
 }
 
 pub Track is store.Row
@@ -289,6 +290,17 @@ pub fn Track.advance(edit self, fix: Fix, all_piers: [Pier]) -> News {
         and (old @went_unheard or is_after_silence(old @latest, fix)))
   }
 
+  // That gap, and any that came before it was alongside again, is in the middle of a call.
+  claim if result.arrival is some(call) {
+    call.follows_silent_call == old @went_unheard_in_call
+      and @went_unheard_in_call == is_after_silence(old @latest, fix)
+  } else {
+    @went_unheard_in_call
+      == (old @went_unheard_in_call
+        or (is_alongside(old @berth, fix)
+          and (old @went_unheard or is_after_silence(old @latest, fix))))
+  }
+
   claim if result.arrival is not none {
     @slowed_at.is_empty() and @strayed_to.is_empty() and not @went_unheard
   }
@@ -311,7 +323,7 @@ pub fn Track.advance(edit self, fix: Fix, all_piers: [Pier]) -> News {
   var departure: Call? = none
   if edit @berth is some(berth) { departure = berth.follow(fix, timing, @stop) }
   if @berth is some(berth) and berth.cast_off is none {
-    @restart_way()
+    @restart_way(timing)
   } else {
     @note_way(fix, timing, all_piers)
   }
@@ -332,6 +344,7 @@ pub fn Track.advance(edit self, fix: Fix, all_piers: [Pier]) -> News {
       follows_silence: had_gone_unheard,
       slowed_at: replace(edit @slowed_at, []),
       strayed_to: replace(edit @strayed_to, []),
+      follows_silent_call: replace(edit @went_unheard_in_call, timing.unheard_since is not none),
     }
 
     @berth = Berth { pier: stop.pier, call }
@@ -352,7 +365,8 @@ fn Track.note_way(edit self, fix: Fix, timing: Timing, all_piers: [Pier]) {
 }
 
 // The vessel is alongside, so it hadn't set out after all.
-fn Track.restart_way(edit self) {
+fn Track.restart_way(edit self, timing: Timing) {
+  if @went_unheard or timing.unheard_since is not none { @went_unheard_in_call = true }
   @went_unheard = false
   for pier in replace(edit @slowed_at, []) { @strayed_to.push_unique(pier) }
 }
