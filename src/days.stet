@@ -3,7 +3,7 @@
 import time
 import ./calls { Call, Logbook, Trip }
 import ./corrections { Departure, Standing }
-import ./credits { Visit }
+import ./credits { Credits, Run, Visit }
 import ./fleet { Mmsi, Name }
 import ./istanbul
 import ./matching { Ruling, Start }
@@ -81,13 +81,25 @@ pub fn draft(
     } else if credits.runs.get(at) is some(run) {
       logbook =
         logbooks.first_where(each => each.mmsi == run.mmsi) else panic("a run comes from a logbook")
-      judged.push(outcomes.of_run(sailing, run, logbook, now))
+      judged.push(outcomes.of_run(sailing, run, logbook, sails_on(run, logbook, credits), now))
     } else {
       judged.push(outcomes.without_run(sailing, now))
     }
   }
 
   Draft { day, now, sailings: judged }
+}
+
+// Whether a sailing has her trip from the pier where this run ended, after any more tries at
+// mooring.
+fn sails_on(run: Run, logbook: Logbook, credits: Credits) -> Bool {
+  last = run.last().call
+  for at in last..logbook.calls.size {
+    if logbook.calls[at].pier != logbook.calls[last].pier { break }
+    if credits.is_taken(run.mmsi, at) { return true }
+  }
+
+  false
 }
 
 fn ruling_on(sailing: Sailing, standing: Standing, setup: Setup, logbooks: [Logbook]) -> Ruling? {

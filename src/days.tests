@@ -59,6 +59,21 @@ test "the day's latest sailing may end two hours late" {
   expect statuses(0, services, "a:1000:1020 b:1199") == "night completed"
 }
 
+test "an untimed last stop puts the later piers in doubt, if she goes on from it on another sailing" {
+  setup = setup_of([
+    service("out", 1, [("a", 720), ("b", 730), ("c", 740)]),
+    service("back", 1, [("c", 745), ("b", 755), ("a", 765)]),
+  ])
+  (calls, mark) = each(
+    ("a:-5:0 ?b:34:35 a:45", "not_seen"),
+    ("a:-5:0 ?b:5<24:35 a:45", "not_seen"),
+    ("a:-5:0 ?b:30:31 b:34:35 a:45", "not_seen"),
+    ("a:-5:0 ?b:25:35 a:45", "skipped"),  // This stop is timed.
+    ("a:-5:0 ?b:34:35 x:45", "skipped"),  // This boat goes on on no sailing.
+  )
+  expect settled_on(0, setup, [logbook(1, calls)])[0].stops[2].mark.name == mark
+}
+
 fn listed(logbooks: [Logbook], settled: [Outcome] = []) -> List<Text> {
   matched_calls(day, logbooks, settled)
     .map(each => "{each.call.pier} {each.arrived_on else "-"} {each.departed_on else "-"}")

@@ -133,7 +133,14 @@ spec fn is_judged_by(stop: StopOutcome, timing: Timing?, is_arrival: Bool) -> Bo
   }
 }
 
-pub fn of_run(sailing: Sailing, run: Run, logbook: Logbook, now: Moment) -> Outcome {
+// `sails_on` says that the boat left the last pier that it served on another sailing.
+pub fn of_run(
+  sailing: Sailing,
+  run: Run,
+  logbook: Logbook,
+  sails_on: Bool,
+  now: Moment,
+) -> Outcome {
   require run.last().stop < sailing.stops.size and run.last().call < logbook.calls.size
 
   claim result.sailing == sailing and result.vessel == run.mmsi
@@ -159,6 +166,7 @@ pub fn of_run(sailing: Sailing, run: Run, logbook: Logbook, now: Moment) -> Outc
   claim every at in run.last().stop + 1..sailing.stops.size {
     deadline = sailing.stops[sailing.stops.size - 1].due + 2h
     has_doubt = has_doubt_after(logbook, run.last().call, sailing.stops[at].pier, deadline)
+      or (sails_on and result.stops[run.last().stop].mark is :untimed)
     result.stops[at].mark
       == if now <= deadline {
         :pending
@@ -200,19 +208,20 @@ pub fn of_run(sailing: Sailing, run: Run, logbook: Logbook, now: Moment) -> Outc
 
   is_over = now > runs.deadline(sailing)
   untimed_from = first_stop_after_outage(sailing, run, logbook.calls)
+
+  // The outage may have hidden the rest of the sailing, and this call be on her way back.
+  may_have_turned =
+    sails_on and visited(run.last(), sailing, run, logbook.calls, untimed_from).mark is :untimed
   stops = List.filled_by(sailing.stops.size, at => {
     planned = sailing.stops[at]
     if run.visits.first_where(visit => visit.stop == at) is some(visit) {
-      call = logbook.calls[visit.call]
-      if untimed_from is some(first) and at >= first {
-        return StopOutcome { planned, mark: :untimed, call }
-      }
-
-      return served(planned, call, is_end: visit == run.last() and not run.is_open)
+      return visited(visit, sailing, run, logbook.calls, untimed_from)
     }
 
     mark: Mark = if at > run.last().stop and not is_over {
       :pending
+    } else if at > run.last().stop and may_have_turned {
+      :not_seen
     } else if may_have_called(at, sailing, run, logbook)
         or has_called(planned, run, logbook.calls) {
       :not_seen
@@ -263,6 +272,21 @@ fn first_stop_after_outage(sailing: Sailing, run: Run, calls: [Call]) -> Size? {
   }
 
   none
+}
+
+fn visited(
+  visit: Visit,
+  sailing: Sailing,
+  run: Run,
+  calls: [Call],
+  untimed_from: Size?,
+) -> StopOutcome {
+  (planned, call) = (sailing.stops[visit.stop], calls[visit.call])
+  if untimed_from is some(first) and visit.stop >= first {
+    return StopOutcome { planned, mark: :untimed, call }
+  }
+
+  served(planned, call, is_end: visit == run.last() and not run.is_open)
 }
 
 // A stop is timed by its departure, except where the run ends.

@@ -7,7 +7,7 @@ fn outcome(calls: Str, now: Moment = noon + 24h, route: Str = "a:0 b:10 c:20") -
   logbook = sketch.logbook(1, calls)
   credits = matching.assign([sailing], [logbook], now)
   judged = if credits.runs.get(0) is some(run) {
-    of_run(sailing, run, logbook, now)
+    of_run(sailing, run, logbook, sails_on: false, now)
   } else {
     without_run(sailing, now)
   }
