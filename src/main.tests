@@ -1998,3 +1998,40 @@ test "a boat that's heard to turn short skips that pier both ways" {
     ]
   })
 }
+
+const two_lines: [(Str, Str, Str)] = [
+  ("U1", "Suadiye", "Kadıköy 07:48 Üsküdar 08:08"),
+  ("U2", "Suadiye", "Üsküdar 08:15 Karaköy 08:35"),
+  ("K1", "Moda", "Kadıköy 08:00 Karaköy 08:20"),
+]
+
+test "two lines that run late are no substitution, unless a manager says so" {
+  with_timetable(two_lines, () => {
+    broadcast(calling_at([(kadikoy_pier, "07:55", "08:12"), (karakoy_pier, "08:32", "08:37")]))
+    by_uskudar = calling_at([
+      (kadikoy_pier, "07:55", "08:00"),
+      (uskudar_pier, "08:20", "08:27"),
+      (karakoy_pier, "08:47", "08:52"),
+    ])
+    broadcast(by_uskudar, suadiye)
+    expect october_sailings() == [
+      "U1 07:48:00 completed Suadiye - +12:00 +12:00 -",
+      "K1 08:00:00 completed Moda - +12:00 +12:00 -",
+      "U2 08:15:00 completed Suadiye - +12:00 +12:00 -",
+    ]
+    expect october_figures() == "2026-10-05 3 0 0 0 0 0 0 0 6 0.0 0 0.0"
+
+    expect says("ASSIGN 2026-10-05 K1 Suadiye 08:00:00") == "OK 0"
+    expect row_of("K1") == "K1 08:00:00 completed Suadiye Moda +0:00 +27:00 -"
+  })
+}
+
+test "a boat that leaves her own line to run another is a substitute" {
+  with_timetable(two_lines, () => {
+    broadcast(
+      calling_at([(kadikoy_pier, "07:55", "08:00"), (karakoy_pier, "08:20", "08:25")]),
+      suadiye,
+    )
+    expect row_of("K1") == "K1 08:00:00 completed Suadiye Moda +0:00 +0:00 -"
+  })
+}

@@ -225,6 +225,10 @@ fn Matcher.assigned_run(self, at: Size, start: Start) -> Run? {
   loop {
     run = try runs.run_from(start.visit, end, sailing, logbook, @credits, @now)
     own_runs = @own_runs.get(run.mmsi) else return run
+
+    // A manager who says that she covered for another boat is believed, if she was heard all the
+    // way.
+    if run.mmsi != sailing.rostered and not runs.has_outage(run, logbook.calls) { return run }
     later = own_runs.first_where(own => @overreaches(run, sailing, own, logbook)) else return run
     end = later.run.first_trip() + 1
   }

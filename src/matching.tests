@@ -127,6 +127,13 @@ test "an assigned sailing gets all its trips, though others fit them better" {
   ) == ["-", "-", "1: [0, 1, 2]"]
 }
 
+test "a boat that's assigned another's sailing keeps her own later one only across an outage" {
+  (calls, covered, own) =
+    each(("a:-5:0 x:40:45 b:60", "1: [0, 2]", "-"), ("a:-5:0 ?x:40:45 b:60", "-", "1: [1, 2]"))
+  sailings = [sailing(2, "a:0 b:20"), sailing(1, "x:45 b:60")]
+  expect matched(sailings, [logbook(1, calls)], rulings: [(0, begun_by(0))]) == [covered, own]
+}
+
 test "an assigned run ends at the boat's next assigned departure, even one that leads nowhere" {
   (route, second_run) = each(("b:10 c:20", "1: [1, 2]"), ("b:10 d:20", "-"))
   expect matched(

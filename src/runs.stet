@@ -232,14 +232,24 @@ fn has_turned_back(stops: [PlannedStop], visits: [Visit], call: Call) -> Bool {
 
 pub fn is_whole(run: Run, sailing: Sailing) -> Bool { run.visits.size == sailing.stops.size }
 
+// Whether the boat went unheard on this run, since reaching the call before this one.
+fn follows_outage(at: Size, run: Run, calls: [Call]) -> Bool {
+  calls[at].follows_silence or (at - 1 > run.first_trip() and calls[at].follows_silent_call)
+}
+
+pub fn has_outage(run: Run, calls: [Call]) -> Bool {
+  any at in run.visits[0].call + 1..=run.last().call { follows_outage(at, run, calls) }
+}
+
 // Whether the run gets to a trip of another only across an outage, a missed stop or an extra call.
 pub fn reaches_into(run: Run, other: Run, calls: [Call]) -> Bool {
   if not run.overlaps(other) { return false }
   for leg in 0..run.visits.size - 1 {
     (from, to) = (run.visits[leg], run.visits[leg + 1])
     if from.call >= other.end_trip() { break }
-    is_outage = calls[to.call].follows_silence or (leg > 0 and calls[to.call].follows_silent_call)
-    if is_outage or to.stop > from.stop + 1 or to.call > from.call + 1 { return true }
+    if to.stop > from.stop + 1 or to.call > from.call + 1 or follows_outage(to.call, run, calls) {
+      return true
+    }
   }
 
   false
