@@ -2026,6 +2026,24 @@ test "two lines that run late are no substitution, unless a manager says so" {
   })
 }
 
+test "nor is a late boat a substitute on a sailing whose middle pier she passed" {
+  sailings: List<(Str, Str, Str)> = [
+    ("D1", "Suadiye", "Kadıköy 07:40 Karaköy 08:00"),
+    ("K1", "Moda", "Kadıköy 08:00 Haydarpaşa 08:04 Karaköy 08:20"),
+  ]
+  with_timetable(sailings, () => {
+    broadcast(k1_way("08:20"))
+    broadcast(
+      calling_at([(kadikoy_pier, "07:55", "08:00"), (karakoy_pier, "08:20", "08:25")]),
+      suadiye,
+    )
+    expect october_sailings() == [
+      "D1 07:40:00 completed Suadiye - +20:00 +20:00 -",
+      "K1 08:00:00 completed Moda - +20:00 +20:00 -",
+    ]
+  })
+}
+
 test "a boat that leaves her own line to run another is a substitute" {
   with_timetable(two_lines, () => {
     broadcast(
