@@ -1,6 +1,6 @@
 // These tests draw whole duties, follow the boats report by report, and check the matching against
 // what the boats really did.
-import ./calls { Call, Logbook }
+import ./calls { Call, Logbook, Trip }
 import ./days
 import ./fleet { Mmsi }
 import ./geo { Fix, Position }
@@ -167,4 +167,43 @@ test "no outage that begins under way has a punctual boat skip a pier of her lin
   outage = Outage { from: each(7, 17, 27, 42), length: each(2..=45) }
   outcomes = shown([routes], [logbook_of(1, stays, [outage])])[0]
   expect outcomes.all(outcome => outcome.stops.all(stop => stop.mark is not :skipped))
+}
+
+type Lateness = Int where 10 <= it <= 30
+
+fn is_rough_fit(outcome: Outcome) -> Bool {
+  outcome.stops.any(stop => stop.call is none) or outcome.trips.size >= outcome.stops.size
+}
+
+test "a boat that runs her own sailings, however late, loses none to a rough fit with another's" (
+  plans: [[Plan; 4]; 3],
+  lateness: [Lateness; 3],
+) {
+  duties = plans.map(each => routes_of(each))
+  logbooks = List.filled_by(3, boat => {
+    late = lateness[boat]
+    stays = keeping_to(duties[boat])
+    logbook_of(boat + 1, stays.map(stay => Stay {
+      ..stay,
+      from: stay.from + late,
+      until: stay.until + late,
+    }))
+  })
+
+  outcomes = shown(duties, logbooks)
+  rough = outcomes.flat_map(own => own.filter(each => each.is_substituted() and is_rough_fit(each)))
+  for boat, logbook in logbooks {
+    var first = 0
+    for outcome in outcomes[boat] {
+      end = first + outcome.stops.size - 1
+      trips = logbook.calls[first..end].map(call => Trip {
+        mmsi: logbook.mmsi,
+        from_call: call.arrived.at,
+      })
+
+      is_taken = rough.any(other => trips.any(trip => other.trips.has(trip)))
+      expect outcome.vessel is not none or not is_taken
+      first = end
+    }
+  }
 }
