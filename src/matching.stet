@@ -1,5 +1,7 @@
 // Decides which vessel ran each sailing. The likeliest pairing is settled first, then the likeliest
 // of what's left, and so on.
+part own_runs
+
 import ./calls { Logbook }
 import ./credits { Credits, Run, Visit }
 import ./fleet { Mmsi, Name }
@@ -12,10 +14,12 @@ pub type Ruling = canceled | assigned(Start)
 // The logbook of a sailing's boat, and the call in it whose departure began the sailing.
 pub data Start { logbook: Size, visit: Visit }
 
-data Candidate { sailing: Size, run: Run, cost: Duration }
+data Candidate { sailing: Size, logbook: Size, run: Run, cost: Duration }
 
 // Ties go to the earlier sailing, so that the answer is always the same.
 fn is_likelier(a: Candidate, b: Candidate) -> Bool { (a.cost, a.sailing) < (b.cost, b.sailing) }
+
+fn cheapest(candidates: [Candidate]) -> Candidate? { candidates.min_by(each => each.cost) }
 
 type Matcher {
   sailings: [Sailing],
@@ -24,8 +28,11 @@ type Matcher {
   callers: Map<Name, List<Size>>,  // The logbooks that have a call at each pier.
   credits: Credits,
 
-  // Each vessel's best runs of the sailings that it's rostered for.
+  // Each vessel's best runs of the sailings that it's rostered for, and all that have every stop.
   own_runs: Map<Mmsi, List<Candidate>> = Map(),
+  whole_runs: Map<Mmsi, List<Candidate>> = Map(),
+
+  turn: Duration = 0s,  // Whatever costs less than this has had its turn.
 }
 
 spec fn is_possible(
@@ -117,7 +124,12 @@ pub fn assign(
 
     invariant are_reserved(matcher.credits, sailings.size, logbooks, rulings)
 
-    if matcher.credits.grant(candidate.sailing, candidate.run) { continue }
+    matcher.turn = max(matcher.turn, candidate.cost)
+    if matcher.cost_in_turn(candidate) == candidate.cost
+        and matcher.credits.grant(candidate.sailing, candidate.run) {
+      continue
+    }
+
     if matcher.best(candidate.sailing) is some(next) { waiting.push(next, is_likelier) }
   }
 
@@ -161,14 +173,13 @@ fn Matcher.new(
   take credits: Credits,
 ) -> Matcher {
   var matcher = Matcher { sailings, logbooks, now, callers: callers_by_pier(logbooks), credits }
-
-  // The latest come first, since a run's cost depends on those of her later sailings.
-  in_order = List.filled_by(sailings.size, at => at).sorted_by(at => sailings[at].stops[0].due)
-  for at in reverse in_order {
+  for at, sailing in sailings {
     if rulings.has(at) { continue }
-    logbook = logbooks.first_where(each => each.mmsi == sailings[at].rostered) else continue
-    own = matcher.best_by(logbook, at) else continue
-    matcher.own_runs.get_or_insert(logbook.mmsi, []).push(own)
+    logbook = logbooks.find_where(each => each.mmsi == sailing.rostered) else continue
+    own = matcher.candidates(logbook, at)
+    matcher.own_runs.get_or_insert(sailing.rostered, []).push(cheapest(own) else continue)
+    whole = own.filter(each => runs.is_whole(each.run, sailing))
+    matcher.whole_runs.get_or_insert(sailing.rostered, []).extend(whole)
   }
 
   matcher
@@ -196,21 +207,25 @@ fn Matcher.best(self, at: Size) -> Candidate? {
   for stop in @sailings[at].stops { tried.extend(@callers.get(stop.pier) else continue) }
   tried.sort()
   tried.dedup()
-  tried.filter_map(each => @best_by(@logbooks[each], at)).min_by(candidate => candidate.cost)
+  candidates = tried.flat_map(each => @candidates(each, at))
+  cheapest(candidates.filter_map(each => Candidate { ..each, cost: try @cost_in_turn(each) }))
 }
 
-fn Matcher.best_by(self, logbook: Logbook, at: Size) -> Candidate? {
-  claim if result is some(best) {
-    best.sailing == at
-      and at < @sailings.size
-      and runs.could_be(best.run, @sailings[at], logbook, @now)
+fn Matcher.candidates(self, logbook: Size, at: Size) -> List<Candidate> {
+  claim every each in result {
+    each.sailing == at and is_possible(at, each.run, @sailings, @logbooks, @now)
   }
 
   sailing = @sailings[at]
-  candidates = runs.find(sailing, logbook, @credits, @now)
-    .map(run => Candidate { sailing: at, run, cost: @behind_own_runs(run, sailing, logbook) })
-
-  candidates.min_by(candidate => candidate.cost)
+  runs.find(sailing, @logbooks[logbook], @credits, @now).map(run => {
+    cost = runs.cost(run, sailing, @logbooks[logbook])
+    Candidate {
+      sailing: at,
+      logbook,
+      run,
+      cost: if run.mmsi == sailing.rostered { cost } else { @behind_own_runs(run, cost) },
+    }
+  })
 }
 
 // An assigned sailing doesn't wait its turn, so its run stops short of any that it would overreach.
@@ -224,53 +239,12 @@ fn Matcher.assigned_run(self, at: Size, start: Start) -> Run? {
   var end = logbook.calls.size
   loop {
     run = try runs.run_from(start.visit, end, sailing, logbook, @credits, @now)
-    own_runs = @own_runs.get(run.mmsi) else return run
 
     // A manager who says that she covered for another boat is believed, if she was heard all the
     // way.
     if run.mmsi != sailing.rostered and not runs.has_outage(run, logbook.calls) { return run }
-    later = own_runs.first_where(own => @overreaches(run, sailing, own, logbook)) else return run
+    own_runs = @own_runs.get(run.mmsi) else return run
+    later = own_runs.first_where(own => @overreaches(run, sailing, own)) else return run
     end = later.run.first_trip() + 1
   }
-}
-
-// The run's cost, raised so that it waits for each of the boat's own runs that has a better right
-// to one of its trips. It can still have the trip if that sailing goes to another boat.
-fn Matcher.behind_own_runs(self, run: Run, sailing: Sailing, logbook: Logbook) -> Duration {
-  var cost = runs.cost(run, sailing, logbook)
-  for own in @own_runs.get(run.mmsi) else return cost {
-    if not run.overlaps(own.run) { continue }
-    is_covering = run.mmsi != sailing.rostered
-    if @overreaches(run, sailing, own, logbook) or (is_covering and is_part_of(run, own.run)) {
-      cost = max(cost, own.cost + 1s)
-    }
-  }
-
-  cost
-}
-
-// A boat that's late on a long sailing of its own may happen to keep a shorter one's times for part
-// of the way. That's no reason to break up the long one.
-fn is_part_of(run: Run, own: Run) -> Bool { own.spans(run) and run.visits.size < own.visits.size }
-
-// Whether the run reaches across a gap to take a trip of a later sailing of her own, though she
-// made every stop of that one and is nearer to its times.
-fn Matcher.overreaches(self, run: Run, sailing: Sailing, own: Candidate, logbook: Logbook) -> Bool {
-  (later, calls) = (@sailings[own.sailing], logbook.calls)
-  if later.stops[0].due <= sailing.stops[0].due or not runs.is_whole(own.run, later) {
-    return false
-  }
-
-  if not runs.reaches_into(run, own.run, calls) { return false }
-
-  // A gap says nothing about which of two sailings she ran, if the same calls make up each.
-  if runs.is_whole(run, sailing) and run.calls() == own.run.calls() { return false }
-
-  // They're compared where the run has taken a trip. A boat that left on the later one in good time
-  // is near to its times, however soon she arrived.
-  taken =
-    run.visits.first_where(visit => visit.call > own.run.first_trip()) else panic("they overlap")
-  kept = own.run.visits.last_where(visit => visit.call <= taken.call) else panic("it began before")
-  min(runs.time_off_at(kept, own.run, later, calls), runs.cost(own.run, later, logbook))
-    < runs.time_off_at(taken, run, sailing, calls)
 }

@@ -93,6 +93,42 @@ test "a canceled long sailing doesn't take a boat's own short ones" {
   ) == ["-", "1: [0, 1]", "1: [1, 2]"]
 }
 
+test "a boat's own sailing goes before another's that she fits only with an extra call or a missed stop" {
+  route = each("a:20 c:40", "a:20 b:30 x:35 c:40", "x:10 a:20 b:30 c:40")
+  expect matched(
+    [sailing(2, route), sailing(1, "a:0 b:10"), sailing(1, "b:10 c:20")],
+    [logbook(1, "a:0:20 b:29:30 c:40")],
+  ) == ["-", "1: [0, 1]", "1: [1, 2]"]
+}
+
+test "such a fit doesn't get her trips even if her own sailings are misread" {
+  expect matched(
+    [sailing(2, "b:10 c:13"), sailing(1, "a:1 b:4 a:7"), sailing(1, "a:8 c:11 b:14")],
+    [logbook(1, "a:5:11 b:13:14 a:17:18 c:20:21 b:24")],
+  )[0] == "-"
+}
+
+test "nor if her own sailing fits an earlier trip as well, which isn't its to take" {
+  expect matched(
+    [sailing(1, "a:1 b:16"), sailing(1, "a:31 b:34"), sailing(2, "a:55 c:58 b:61")],
+    [logbook(1, "a:19:25 b:40:42 a:46:55 b:58")],
+  ) == ["1: [0, 1]", "1: [2, 3]", "-"]
+}
+
+test "a second try at mooring is no such extra call" {
+  expect matched(
+    [sailing(2, "a:20 b:30 c:40"), sailing(1, "a:0 b:10 c:20")],
+    [logbook(1, "a:0:20 b:27:28 b:29:30 c:40")],
+  ) == ["1: [0, 1, 3]", "-"]
+}
+
+test "her trips are free for such a fit if another boat ran her own sailing" {
+  expect matched(
+    [sailing(2, "a:30 b:40 c:50"), sailing(1, "a:0 c:20")],
+    [logbook(1, "a:0:30 c:50"), logbook(2, "a:-5:0 c:20")],
+  ) == ["1: [0, 1]", "2: [0, 1]"]
+}
+
 test "a departure that nobody heard goes to the sailing that its arrival fits" {
   expect matched(
     [sailing(1, "a:0 b:10"), sailing(1, "a:30 b:40")],

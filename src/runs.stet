@@ -232,6 +232,18 @@ fn has_turned_back(stops: [PlannedStop], visits: [Visit], call: Call) -> Bool {
 
 pub fn is_whole(run: Run, sailing: Sailing) -> Bool { run.visits.size == sailing.stops.size }
 
+// Stops that are still ahead of an open run aren't missed.
+fn missed_stops(run: Run, sailing: Sailing) -> Int {
+  (if run.is_open { run.last().stop + 1 } else { sailing.stops.size }) - run.visits.size
+}
+
+// Whether the run has a missed stop or an extra call. A second try at mooring is neither.
+pub fn is_rough(run: Run, sailing: Sailing, calls: [Call]) -> Bool {
+  missed_stops(run, sailing) > 0 or any at in run.visits[0].call + 1..run.last().call {
+    calls[at].pier != calls[at - 1].pier and not run.visits.any(visit => visit.call == at)
+  }
+}
+
 // Whether the boat went unheard on this run, since reaching the call before this one.
 fn follows_outage(at: Size, run: Run, calls: [Call]) -> Bool {
   calls[at].follows_silence or (at - 1 > run.first_trip() and calls[at].follows_silent_call)
@@ -287,7 +299,6 @@ pub fn cost(run: Run, sailing: Sailing, logbook: Logbook) -> Duration {
     misfit(left, sailing.stops[first.stop])
   }
 
-  stops_so_far = if run.is_open { run.last().stop + 1 } else { sailing.stops.size }
   vessel_cost = if run.mmsi == sailing.rostered { 0s } else { cost_of_substitute }
-  timing_cost + cost_of_missed_stop * (stops_so_far - run.visits.size) + vessel_cost
+  timing_cost + cost_of_missed_stop * missed_stops(run, sailing) + vessel_cost
 }
