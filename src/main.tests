@@ -2053,3 +2053,38 @@ test "a boat that leaves her own line to run another is a substitute" {
     expect row_of("K1") == "K1 08:00:00 completed Suadiye Moda +0:00 +0:00 -"
   })
 }
+
+// She keeps L1's first three times, and then makes these stays.
+fn after_besiktas(stays: [(Position, Str, Str)]) -> List<Fix> {
+  out: List<(Position, Str, Str)> = [
+    (kadikoy_pier, "07:55", "08:00"),
+    (uskudar_pier, "08:14", "08:15"),
+    (besiktas_pier, "08:24", "08:25"),
+  ]
+  calling_at(out + stays)
+}
+
+test "a boat that puts back to a middle pier and goes on completes her sailing, late" {
+  with_timetable([out_line], () => {
+    broadcast(after_besiktas([(uskudar_pier, "08:31", "08:32"), (ortakoy_pier, "08:42", "08:47")]))
+    expect october_sailings() == ["L1 08:00:00 completed Moda - +0:00 +7:00 -"]
+    expect october_calls()[3] == "Moda Üsküdar 08:31:00 08:32:00 - -"
+  })
+}
+
+test "one that goes back to where she began has ended it" {
+  with_timetable([out_line], () => {
+    broadcast(after_besiktas([(kadikoy_pier, "08:45", "08:46"), (ortakoy_pier, "09:10", "09:15")]))
+    expect october_sailings() == ["L1 08:00:00 partial Moda - +0:00 - Ortaköy"]
+  })
+}
+
+test "so has one that puts back and then runs a later sailing of her own" {
+  with_timetable([out_line, ("L3", "Moda", "Üsküdar 08:40 Ortaköy 08:50")], () => {
+    broadcast(after_besiktas([(uskudar_pier, "08:31", "08:40"), (ortakoy_pier, "08:50", "08:55")]))
+    expect october_sailings() == [
+      "L1 08:00:00 partial Moda - +0:00 - Ortaköy",
+      "L3 08:40:00 completed Moda - +0:00 +0:00 -",
+    ]
+  })
+}
