@@ -339,6 +339,27 @@ test "a boat runs a sailing from end to end, whichever piers it takes between, i
     and run.last().stop == 5
 }
 
+type Back = Int where 0 <= it <= 3
+
+test "a boat that makes every stop is credited with just those calls, wherever she puts back to" (
+  steps_back: [List<Back>; 5],
+  lateness: Lateness,
+) {
+  piers = ["first", "a", "b", "c", "d", "last"]
+  var made = List<Text>(), served = List<Size>()
+  for at, pier in piers {
+    served.push(made.size)
+    made.push(pier)
+    for back in (steps_back.get(at) else continue).first_items(3) {
+      if at - back > 0 { made.push(piers[at - back]) }
+    }
+  }
+
+  calls = List.filled_by(made.size, at => "{made[at]}:{lateness + 3 * at - 1}:{lateness + 3 * at}")
+  planned = sailing(1, "first:0 a:10 b:20 c:30 d:40 last:50")
+  expect assign([planned], [logbook(1, calls.join(" "))], noon + 24h).runs.get(0)?.calls() == served
+}
+
 type Nth = Int where 0 <= it <= 5
 
 // A sailing, and whether it's canceled or else which call's departure it's assigned, if that fits.
