@@ -169,7 +169,7 @@ pub fn run_from(
     if next_visit(stops, calls, last, at) is some(next) {
       last = next
       visits.push(last)
-    } else if has_turned_back(stops, visits, call) {
+    } else if has_turned_back(stops, calls, first, last, at) {
       break
     }
   }
@@ -220,15 +220,26 @@ fn is_second_try(stops: [PlannedStop], calls: [Call], last: Visit, next: Visit) 
   stops[last.stop..next.stop].any(stop => stop.pier == onward.pier)
 }
 
-// An extra call at a pier that's off the route doesn't end a run. Nor does a second try at mooring,
-// or going back for a pier that it passed. But a boat that's back where it began is starting again.
-fn has_turned_back(stops: [PlannedStop], visits: [Visit], call: Call) -> Bool {
-  (first, last) = (visits[0], visits[visits.size - 1])
-  is_mooring_again = last.stop > 0 and stops[last.stop].pier == call.pier
-  was_passed = stops[first.stop..last.stop].any(stop => stop.pier == call.pier)
-    and not visits.any(visit => stops[visit.stop].pier == call.pier)
-  not is_mooring_again and not was_passed and stops.any(stop => stop.pier == call.pier)
+// Whether a call that serves no stop ends the run. One that's off the route doesn't, and nor does a
+// second try at mooring, or going back to a middle pier. But a boat that's back where it began is
+// starting again.
+fn has_turned_back(
+  stops: [PlannedStop],
+  calls: [Call],
+  first: Visit,
+  last: Visit,
+  at: Size,
+) -> Bool {
+  pier = calls[at].pier
+  is_mooring_again = last.stop > 0 and calls[last.call + 1..=at].all(call => {
+    call.pier == stops[last.stop].pier or not has_pier(stops, call.pier)
+  })
+
+  is_middle = pier != stops[first.stop].pier and has_pier(stops[first.stop..=last.stop], pier)
+  has_pier(stops, pier) and not is_mooring_again and not is_middle
 }
+
+fn has_pier(stops: [PlannedStop], pier: Name) -> Bool { stops.any(stop => stop.pier == pier) }
 
 pub fn is_whole(run: Run, sailing: Sailing) -> Bool { run.visits.size == sailing.stops.size }
 

@@ -33,6 +33,11 @@ test "a boat that turns back starts again" {
   expect found(line, "a:-5:0 b:9:10 a:19:20 b:29:30 c:40") == ["01-", "234"]
 }
 
+test "coming back to where she began is no second try, if she has put back to another pier since" {
+  expect found("a:0 b:10 a:20 c:30", "a:-5:0 b:9:10 a:19:20 b:99:100 a:109:110 c:120")
+    == ["012-", "2345"]
+}
+
 test "a route may come to a pier twice" {
   ring = "a:0 b:10 c:20 b:30 a:40"
   expect found(ring, "a:0:15 b:24:25 c:34:35 b:44:45 a:55") == ["01234"]
