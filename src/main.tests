@@ -525,9 +525,7 @@ fn broadcast(fixes: [Fix], mmsi: Int = moda) {
 
 fn k1_row() -> Text { ask("SAILINGS 2026-10-05")[2] }
 
-fn k1_marks() -> Text {
-  ask("STOPS 2026-10-05 K1")[2..].map(row => "{row.cut_last(' ').1 else ""}").join(" ")
-}
+fn k1_marks() -> Text { marks_of("K1") }
 
 fn expect_haydarpasa_not_seen() {
   expect ask("STOPS 2026-10-05 K1")[3] == "Haydarpaşa 08:04:00 - - - not_seen"
@@ -2086,5 +2084,73 @@ test "so has one that puts back and then runs a later sailing of her own" {
       "L1 08:00:00 partial Moda - +0:00 - Ortaköy",
       "L3 08:40:00 completed Moda - +0:00 +0:00 -",
     ]
+  })
+}
+
+const round_trip =
+  ("R1", "Moda", "Kadıköy 08:00 Üsküdar 08:15 Beşiktaş 08:22 Üsküdar 08:29 Kadıköy 08:44")
+
+fn marks_of(sailing: Str) -> Text {
+  ask("STOPS 2026-10-05 {sailing}")[2..].map(row => "{row.cut_last(' ').1 else ""}").join(" ")
+}
+
+test "after an outage on an out-and-back route, a call serves the stop that it's nearest to" {
+  fixes = calling_at([
+    (kadikoy_pier, "07:55", "08:00"),
+    (uskudar_pier, "08:14", "08:15"),
+    (besiktas_pier, "08:21", "08:22"),
+    (uskudar_pier, "08:28", "08:29"),
+    (kadikoy_pier, "08:44", "08:49"),
+  ])
+  with_timetable([round_trip], () => {
+    broadcast(losing(fixes, "08:13:00", "08:22:50"))
+    if each(false, true) { expect says("ASSIGN 2026-10-05 R1 Moda 08:00:00") == "OK 0" }
+    expect marks_of("R1") == "on_time not_seen not_seen on_time on_time"
+    expect ask("STOPS 2026-10-05 R1")[5] == "Üsküdar 08:29:00 08:28:00 08:29:00 +0:00 on_time"
+  })
+}
+
+test "a boat that makes every stop late isn't taken to be on time for a later one" {
+  with_timetable([round_trip], () => {
+    broadcast(calling_at([
+      (kadikoy_pier, "07:55", "08:00"),
+      (uskudar_pier, "08:28", "08:29"),
+      (besiktas_pier, "08:35", "08:36"),
+      (uskudar_pier, "08:42", "08:43"),
+      (kadikoy_pier, "08:58", "09:03"),
+    ]))
+    expect ask("STOPS 2026-10-05 R1")[3..].map(row => row.ends_with(" +14:00 late")) == [true; 4]
+  })
+}
+
+test "an extra call at a later stop's pier doesn't serve that stop" {
+  route = "Kadıköy 08:00 Beşiktaş 08:25 Ortaköy 08:35 Üsküdar 08:55 Kadıköy 09:10"
+  with_timetable([("E1", "Moda", route)], () => {
+    broadcast(calling_at([
+      (kadikoy_pier, "07:55", "08:00"),
+      (uskudar_pier, "08:14", "08:15"),
+      (besiktas_pier, "08:24", "08:25"),
+      (ortakoy_pier, "08:34", "08:35"),
+      (uskudar_pier, "08:54", "08:55"),
+      (kadikoy_pier, "09:10", "09:15"),
+    ]))
+    expect marks_of("E1") == "on_time on_time on_time on_time on_time"
+  })
+}
+
+test "going back for a pier doesn't serve the route's return there" {
+  route = "Kadıköy 08:00 Üsküdar 08:15 Beşiktaş 08:25 Ortaköy 08:35 Beşiktaş 08:45 Üsküdar 08:55 Kadıköy 09:10"
+  with_timetable([("R2", "Moda", route)], () => {
+    broadcast(calling_at([
+      (kadikoy_pier, "07:55", "08:00"),
+      (besiktas_pier, "08:19", "08:20"),
+      (uskudar_pier, "08:26", "08:27"),
+      (ortakoy_pier, "08:34", "08:35"),
+      (besiktas_pier, "08:44", "08:45"),
+      (uskudar_pier, "08:54", "08:55"),
+      (kadikoy_pier, "09:10", "09:15"),
+    ]))
+    expect october_sailings() == ["R2 08:00:00 completed Moda - +0:00 +0:00 -"]
+    expect marks_of("R2") == "on_time not_seen early on_time on_time on_time on_time"
   })
 }
