@@ -360,6 +360,42 @@ test "a boat that makes every stop is credited with just those calls, wherever s
   expect assign([planned], [logbook(1, calls.join(" "))], noon + 24h).runs.get(0)?.calls() == served
 }
 
+// The most stops that these calls could serve in order, by trying every way.
+fn most_served(stops: [PlannedStop], calls: [Call]) -> Int {
+  if stops.is_empty() or calls.is_empty() { return 0 }
+  if stops[0].pier == calls[0].pier { return 1 + most_served(stops[1..], calls[1..]) }
+  max(most_served(stops[1..], calls), most_served(stops, calls[1..]))
+}
+
+type Short = Int where 1 <= it <= 12
+
+test "a boat's calls serve as many stops as they can, and each the nearest that this leaves it" (
+  route: [(Place, Short); 7],
+  made: [(Place, Short); 7],
+  by_manager: Bool,
+) {
+  start: List<PlannedStop> = [PlannedStop { pier: "first", due: noon }]
+  stops = start + stops_of(route.map(((place, gap)) => (place, Gap(gap))))
+  boat = keeping_to(1, start + stops_of(made.map(((place, gap)) => (place, Gap(gap)))))
+
+  // Second tries at mooring have rules of their own, which the tests above draw.
+  calls = boat.calls.filter(call => stops.any(stop => stop.pier == call.pier))
+  if calls.size < 2 or (any at in 1..calls.size { calls[at].pier == calls[at - 1].pier }) { return }
+
+  rulings: Map<Int, Ruling> = if by_manager { Map.of_pairs([(0, begun_by(0))]) } else { Map() }
+  planned = Sailing { day: sketch.day, name: "s", rostered: 1, stops }
+  run = assign([planned], [boat], noon + 24h, rulings).runs.get(0) else panic("she made two stops")
+  expect run.visits.size == most_served(stops, calls)
+  for at in 1..run.visits.size {
+    (call, next) = (boat.calls[run.visits[at].call], run.visits.get(at + 1))
+    timed = if next is not none and call.departed is some(left) { left.at } else { call.arrived.at }
+    choices = stops[run.visits[at - 1].stop + 1..(next?.stop else stops.size)].filter(
+      stop => stop.pier == call.pier
+    )
+    expect choices.min_by(stop => (stop.due - timed).seconds().abs()) == stops[run.visits[at].stop]
+  }
+}
+
 type Nth = Int where 0 <= it <= 5
 
 // A sailing, and whether it's canceled or else which call's departure it's assigned, if that fits.
