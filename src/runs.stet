@@ -1,4 +1,6 @@
 // Finds the runs of one vessel's calls that could be one sailing, and says how well each fits.
+part search
+
 import ./calls { Call, Logbook, Timing }
 import ./credits { Credits, Run, Visit }
 import ./fleet { Name }
@@ -62,7 +64,7 @@ pub spec fn could_be(run: Run, sailing: Sailing, logbook: Logbook, now: Moment) 
     and leaves_in_time(logbook.calls[run.visits[0].call], sailing.stops[run.visits[0].stop])
 }
 
-// Each run is as long as it can be, and uses no trip that's credited to another sailing.
+// Each run serves as many stops as it can, and uses no trip that's credited to another sailing.
 pub fn find(sailing: Sailing, logbook: Logbook, credits: Credits, now: Moment) -> List<Run> {
   claim every run in result { could_be(run, sailing, logbook, now) }
 
@@ -89,15 +91,19 @@ pub fn find(sailing: Sailing, logbook: Logbook, credits: Credits, now: Moment) -
     }
   }
 
-  found.filter(run => not found.any(other => explains_more(other, run)))
+  found.filter(run => not found.any(other => explains_more(other, run, sailing, logbook.calls)))
 }
 
-// Of two runs that share a trip, one that includes the other is believed, or else the one that
-// serves more stops.
-fn explains_more(run: Run, other: Run) -> Bool {
+// Of two runs that share a trip, the one that serves more stops is believed. Or else it's the one
+// that begins nearer in time with the same call, or that begins with an earlier one and includes
+// the other.
+fn explains_more(run: Run, other: Run, sailing: Sailing, calls: [Call]) -> Bool {
   if not run.overlaps(other) { return false }
-  if run.spans(other) != other.spans(run) { return run.spans(other) }
-  run.visits.size > other.visits.size
+  if run.visits.size != other.visits.size { return run.visits.size > other.visits.size }
+  (first, rival) = (run.visits[0], other.visits[0])
+  if first.call != rival.call { return run.spans(other) }
+  (time_off_at(first, run, sailing, calls), first.stop)
+    < (time_off_at(rival, other, sailing, calls), rival.stop)
 }
 
 spec fn time_off(stop: PlannedStop, left: Moment) -> Duration {
@@ -158,20 +164,14 @@ pub fn run_from(
 
   Logbook { mmsi, calls, .. } = logbook
   stops = sailing.stops
-  var last = first
+  search = Search { stops, logbook, credits, first, end, deadline: deadline(sailing) }
+  var last = first, known = Map<Visit, Size>()
   var visits: List<Visit> = [last]
-  for at in first.call + 1..end {
+  while search.best_after(last, edit known) is some(step) {
     invariant visits.first() == first and visits.last() == last and keeps_to(visits, stops, calls)
 
-    call = calls[at]
-    if last.stop == stops.size - 1 or call.arrived.at > deadline(sailing) { break }
-    if at - 1 > first.call and credits.is_taken(mmsi, at - 1) { break }
-    if next_visit(stops, calls, last, at) is some(next) {
-      last = next
-      visits.push(last)
-    } else if has_turned_back(stops, calls, first, last, at) {
-      break
-    }
+    last = step.visit
+    visits.push(last)
   }
 
   is_open = last.stop < stops.size - 1
@@ -196,50 +196,6 @@ fn is_left(stop: PlannedStop, call: Call) -> Bool {
 fn is_reached(stop: PlannedStop, call: Call) -> Bool {
   stop.pier == call.pier and stop.due - max_drift <= call.arrived.at <= stop.due + max_drift
 }
-
-// The stop after `last` that the call at this position serves, if any.
-fn next_visit(stops: [PlannedStop], calls: [Call], last: Visit, at: Size) -> Visit? {
-  skipped = try stops[last.stop + 1..].find_where(stop => is_reached(stop, calls[at]))
-  next = Visit { stop: last.stop + 1 + skipped, call: at }
-  if is_second_try(stops, calls, last, next) { none } else { next }
-}
-
-// A boat that's back at the pier it has just served may seem to have passed every stop until the
-// route's return there. But it's only mooring again if it was away for under half the planned time,
-// or if it goes on to one of those stops. At the route's end, where it goes next is no evidence.
-fn is_second_try(stops: [PlannedStop], calls: [Call], last: Visit, next: Visit) -> Bool {
-  call = calls[next.call]
-  if call.pier != stops[last.stop].pier { return false }
-  left = calls[last.call].departed else panic("only a vessel's latest call has no departure")
-  if (call.arrived.at - left.at) * 2 < stops[next.stop].due - stops[last.stop].due { return true }
-  if next.stop == stops.size - 1 { return false }
-  onward = calls[next.call..].first_where(later => {
-    later.pier != call.pier and stops.any(stop => is_reached(stop, later))
-  }) else return false
-
-  stops[last.stop..next.stop].any(stop => stop.pier == onward.pier)
-}
-
-// Whether a call that serves no stop ends the run. One that's off the route doesn't, and nor does a
-// second try at mooring, or going back to a middle pier. But a boat that's back where it began is
-// starting again.
-fn has_turned_back(
-  stops: [PlannedStop],
-  calls: [Call],
-  first: Visit,
-  last: Visit,
-  at: Size,
-) -> Bool {
-  pier = calls[at].pier
-  is_mooring_again = last.stop > 0 and calls[last.call + 1..=at].all(call => {
-    call.pier == stops[last.stop].pier or not has_pier(stops, call.pier)
-  })
-
-  is_middle = pier != stops[first.stop].pier and has_pier(stops[first.stop..=last.stop], pier)
-  has_pier(stops, pier) and not is_mooring_again and not is_middle
-}
-
-fn has_pier(stops: [PlannedStop], pier: Name) -> Bool { stops.any(stop => stop.pier == pier) }
 
 pub fn is_whole(run: Run, sailing: Sailing) -> Bool { run.visits.size == sailing.stops.size }
 

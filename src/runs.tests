@@ -41,9 +41,23 @@ test "coming back to where she began is no second try, if she has put back to an
 test "a route may come to a pier twice" {
   ring = "a:0 b:10 c:20 b:30 a:40"
   expect found(ring, "a:0:15 b:24:25 c:34:35 b:44:45 a:55") == ["01234"]
+}
 
-  // These serve as many stops, so it's left to their costs to choose.
-  expect found(ring, "b:25:30 a:40") == ["-0--1", "---01"]
+test "a call with a choice of stops serves the nearest in time, or the earlier on a tie" {
+  ring = "a:0 b:10 c:20 b:30 a:40"
+  expect found(ring, "a:-5:0 b:19:20 a:40") == ["01--2"]
+  expect found(ring, "a:-5:0 b:19:21 a:40") == ["0--12"]
+  expect found(ring, "b:15:20 a:40") == ["-0--1"]
+  expect found(ring, "b:15:21 a:40") == ["---01"]
+
+  // Where her run ends, or nobody heard her leave, it goes by her arrival.
+  expect found(ring, "a:-5:0 b:19:200") == ["01---"]
+  expect found(ring, "a:-5:0 b:19:20<35 a:40") == ["01--2"]
+}
+
+test "an extra call at the last pier doesn't end a run that can serve more stops" {
+  expect found(line, "a:-5:0 c:5:6 b:9:10 c:20") == ["023"]
+  expect found(line, "a:-5:0 c:20:25 b:34:35 a:45") == ["0-1"]
 }
 
 test "a run starts from 15 minutes early to an hour late, and may then lose another hour" {
