@@ -163,6 +163,14 @@ test "an assigned sailing gets all its trips, though others fit them better" {
   ) == ["-", "-", "1: [0, 1, 2]"]
 }
 
+test "an assigned run stops short of her later sailing that it would reach into" {
+  expect matched(
+    [sailing(1, "a:0 b:10 c:20"), sailing(1, "d:35 c:45")],
+    [logbook(1, "a:-5:0 b:9:10 d:30:35 c:45")],
+    rulings: [(0, begun_by(0))],
+  ) == ["1: [0, 1]", "1: [2, 3]"]
+}
+
 test "a boat that's assigned another's sailing keeps her own later one only across an outage" {
   (calls, covered, own) =
     each(("a:-5:0 x:40:45 b:60", "1: [0, 2]", "-"), ("a:-5:0 ?x:40:45 b:60", "-", "1: [1, 2]"))
@@ -401,7 +409,7 @@ type Nth = Int where 0 <= it <= 5
 // A sailing, and whether it's canceled or else which call's departure it's assigned, if that fits.
 data Corrected { rostered: Boat, steps: [(Place, Gap); 4], is_canceled: Bool, call: Nth? }
 
-test "assigned runs owe nothing to other sailings, and a canceled one may as well not be listed" (
+test "assigned runs owe nothing to any but her later sailings, and a canceled one may as well not be listed" (
   drawn: List<Corrected>,
   first: [(Place, Gap); 7],
   second: [(Place, Gap); 7],
@@ -427,12 +435,19 @@ test "assigned runs owe nothing to other sailings, and a canceled one may as wel
   }
 
   found = runs_of(all, logbooks, now)
-  for is_kept in [is_assigned, is_not_canceled] {
-    kept = List.filled_by(all.size, at => at).filter(at => is_kept(all[at].1))
-    expect runs_of(kept.map(at => all[at]), logbooks, now) == kept.map(at => found[at])
-  }
+  kept = List.filled_by(all.size, at => at).filter(at => all[at].1 is not some(:canceled))
+  expect runs_of(kept.map(at => all[at]), logbooks, now) == kept.map(at => found[at])
 
-  for at, (_, ruling) in all {
+  for at, (planned, ruling) in all {
+    if is_assigned(ruling) {
+      bearing = kept.filter(other => {
+        is_later = all[other].0.rostered == 1 and all[other].0.stops[0].due > planned.stops[0].due
+        other != at and (is_later or is_assigned(all[other].1))
+      })
+
+      expect runs_of([all[at]] + bearing.map(other => all[other]), logbooks, now)[0] == found[at]
+    }
+
     run = found[at] else continue
     own: Size? = if ruling is some(:assigned(start)) { start.visit.call } else { none }
     expect ruling is not some(:canceled)
@@ -444,8 +459,6 @@ test "assigned runs owe nothing to other sailings, and a canceled one may as wel
 }
 
 fn is_assigned(ruling: Ruling?) -> Bool { ruling is some(:assigned(_)) }
-
-fn is_not_canceled(ruling: Ruling?) -> Bool { ruling is not some(:canceled) }
 
 fn runs_of(listed: [(Sailing, Ruling?)], logbooks: [Logbook], now: Moment) -> List<Run?> {
   var rulings = Map<Int, Ruling>()
