@@ -28,7 +28,9 @@ type Matcher {
   callers: Map<Name, List<Size>>,  // The logbooks that have a call at each pier.
   credits: Credits,
 
-  // Each vessel's best runs of the sailings that it's rostered for, and all that have every stop.
+  // The uncorrected sailings that each vessel is rostered for, its best run of each, and all of its
+  // runs of them that have every stop.
+  duties: Map<Mmsi, List<Size>> = Map(),
   own_runs: Map<Mmsi, List<Candidate>> = Map(),
   whole_runs: Map<Mmsi, List<Candidate>> = Map(),
 
@@ -175,6 +177,7 @@ fn Matcher.new(
   var matcher = Matcher { sailings, logbooks, now, callers: callers_by_pier(logbooks), credits }
   for at, sailing in sailings {
     if rulings.has(at) { continue }
+    matcher.duties.get_or_insert(sailing.rostered, []).push(at)
     logbook = logbooks.find_where(each => each.mmsi == sailing.rostered) else continue
     own = matcher.candidates(logbook, at)
     matcher.own_runs.get_or_insert(sailing.rostered, []).push(cheapest(own) else continue)

@@ -129,6 +129,18 @@ test "her trips are free for such a fit if another boat ran her own sailing" {
   ) == ["1: [0, 1]", "2: [0, 1]"]
 }
 
+test "a boat that skips a pier doesn't serve it by the next sailings of her duty, or of one she covers" {
+  rostered = each(1, 2)
+  expect matched(
+    [
+      sailing(rostered, "a:0 b:10 c:20"),
+      sailing(rostered, "c:25 b:35"),
+      sailing(rostered, "b:40 c:50"),
+    ],
+    [logbook(1, "a:-5:0 c:20:26 b:36:41 c:51")],
+  ) == ["1: [0, 1]", "1: [1, 2]", "1: [2, 3]"]
+}
+
 test "a departure that nobody heard goes to the sailing that its arrival fits" {
   expect matched(
     [sailing(1, "a:0 b:10"), sailing(1, "a:30 b:40")],

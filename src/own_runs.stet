@@ -21,17 +21,31 @@ fn Matcher.cost_in_turn(self, candidate: Candidate) -> Duration? {
   if cost > @turn { return cost }
   (sailing, calls) = (@sailings[candidate.sailing], @logbooks[candidate.logbook].calls)
   is_rough_cover = run.mmsi != sailing.rostered and runs.is_rough(run, sailing, calls)
-  var last_rival: Duration? = none
-  for own in @whole_runs.get(run.mmsi) else return cost {
-    if not run.overlaps(own.run) or @is_accounted_for(own.sailing) { continue }
-    if is_rough_cover or @overreaches(run, sailing, own) {
-      last_rival = max(last_rival else own.cost, own.cost)
-    }
+  rivals = @whole_runs_of(run.mmsi)
+    .filter(own => run.overlaps(own.run) and not @is_accounted_for(own.sailing))
+    .filter(own => is_rough_cover or @overreaches(run, sailing, own))
+  last = (rivals + @later_covers(candidate)).map(rival => rival.cost).max() else return cost
+  if last >= @turn { return last + 1s }
+  if is_rough_cover and not rivals.is_empty() { none } else { cost }
+}
+
+fn Matcher.whole_runs_of(self, mmsi: Mmsi) -> [Candidate] { @whole_runs.get(mmsi) else return [] }
+
+// A substitute who seems to double back for a stop may be on the next sailings of the duty that
+// she's covering. Returns her runs of those that it would overreach.
+fn Matcher.later_covers(self, candidate: Candidate) -> List<Candidate> {
+  (run, sailing) = (candidate.run, @sailings[candidate.sailing])
+  if run.mmsi == sailing.rostered
+      or not runs.doubles_back(run, sailing, @logbooks[candidate.logbook].calls) {
+    return []
   }
 
-  rival = last_rival else return cost
-  if rival >= @turn { return rival + 1s }
-  if is_rough_cover { none } else { cost }
+  duty = @duties.get(sailing.rostered) else panic("it has this sailing")
+  duty
+    .filter(at => sailing.stops[0].due < @sailings[at].stops[0].due <= runs.deadline(sailing))
+    .filter(at => not @credits.runs.has(at))
+    .flat_map(at => @candidates(candidate.logbook, at))
+    .filter(cover => @overreaches(run, sailing, cover))
 }
 
 // Whether the sailing has gone to a substitute, or has every stop already.

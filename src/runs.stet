@@ -204,10 +204,21 @@ fn missed_stops(run: Run, sailing: Sailing) -> Int {
   (if run.is_open { run.last().stop + 1 } else { sailing.stops.size }) - run.visits.size
 }
 
-// Whether the run has a missed stop or an extra call. A second try at mooring is neither.
+// A second try at mooring isn't one.
+fn is_extra_call(at: Size, run: Run, calls: [Call]) -> Bool {
+  calls[at].pier != calls[at - 1].pier and not run.visits.any(visit => visit.call == at)
+}
+
+// Whether the run has a missed stop or an extra call.
 pub fn is_rough(run: Run, sailing: Sailing, calls: [Call]) -> Bool {
-  missed_stops(run, sailing) > 0 or any at in run.visits[0].call + 1..run.last().call {
-    calls[at].pier != calls[at - 1].pier and not run.visits.any(visit => visit.call == at)
+  missed_stops(run, sailing) > 0
+    or any at in run.visits[0].call + 1..run.last().call { is_extra_call(at, run, calls) }
+}
+
+// Whether the run has an extra call at one of the sailing's own piers.
+pub fn doubles_back(run: Run, sailing: Sailing, calls: [Call]) -> Bool {
+  any at in run.visits[0].call + 1..run.last().call {
+    is_extra_call(at, run, calls) and has_pier(sailing.stops, calls[at].pier)
   }
 }
 
