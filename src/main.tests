@@ -2154,3 +2154,35 @@ test "going back for a pier doesn't serve the route's return there" {
     expect marks_of("R2") == "on_time not_seen early on_time on_time on_time on_time"
   })
 }
+
+// She's at Kadıköy until 07:30 under her old number. Under the new one she sends these reports, and
+// then keeps K1's times. Returns her calls at Kadıköy, once the old number is listed.
+fn at_kadikoy_after(first_reports: [Fix]) -> List<Text> {
+  var rows = List<Text>()
+  with_config(example_config(), () => {
+    listing_late(lying("07:00:00", "07:30:00", kadikoy_pier), first_reports + k1_way("08:00"))
+    rows = october_calls().filter(row => row.contains("Kadıköy"))
+  })
+
+  rows
+}
+
+test "jitter gives a boat that was renumbered at her berth no second arrival" {
+  expect at_kadikoy_after(heard("07:54:50", kadikoy_pier, 13))
+    == ["Moda Kadıköy <07:00:00 08:00:00 - K1"]
+}
+
+fn coming_in(until: Str) -> List<Fix> {
+  halfway = Position { latitude: 24_604_350, longitude: 17_399_400 }
+  under_way("07:45:00", "07:55:00", halfway, kadikoy_pier).filter(fix => fix.at < october_5(until))
+}
+
+test "if she was heard under way under the new number, she has made two calls" {
+  expect at_kadikoy_after(coming_in(until: "07:55:00"))
+    == ["Moda Kadıköy <07:00:00 <07:55:00 - -", "Moda Kadıköy 07:55:00 08:00:00 - K1"]
+}
+
+test "so she has if she then went unheard before she arrived" {
+  expect at_kadikoy_after(coming_in(until: "07:50:00"))
+    == ["Moda Kadıköy <07:00:00 <07:55:00 - -", "Moda Kadıköy <07:55:00 08:00:00 - K1"]
+}
