@@ -117,6 +117,66 @@ fn around(calls: [Call], from: Moment, until: Moment) -> List<Call> {
   copy calls[first..end]
 }
 
+// A report from a boat that's moored at a, some seconds after the one before.
+data Stray { wait: Int, metres: Int, tenths: Int }
+type Pause = Int where 1 <= it <= 300
+type Drift = Int where -1_000 <= it <= 499  // Within a kilometre, and short of b.
+type Slow = Int where 0 <= it <= 30
+type Jitter = List<(Pause, Drift, Slow)> where it.size <= 5
+
+fn strays(jitter: Jitter) -> List<Stray> {
+  jitter.map(((wait, metres, tenths)) => Stray { wait, metres, tenths })
+}
+
+// Ways in which a report can be more than jitter.
+table Beyond | metres: Int | tenths: Int {
+  fast       | 0           | 31
+  far        | -1_001      | 0
+  elsewhere  | 600         | 15
+}
+
+// She takes number 2 at a, sends some reports, and is heard stopped there again. Her old number is
+// listed from the given one of those reports on. Returns how many calls she's shown to have made.
+fn calls_across_change(before: [Stray], after: [Stray], listed_from: Int) -> Int {
+  stopped = List.filled(3, Stray { wait: 10, metres: 0, tenths: 0 })
+  var state = State {}, setup = setup_for([:a, :b]), at = noon
+  for index, stray in stopped + before + after + stopped {
+    since_change = index - stopped.size - before.size
+    if since_change >= 0 { setup.vessels[0].mmsi = 2 }
+    if since_change >= listed_from { setup.vessels[0].former_mmsis = [1] }
+    at += 1s * stray.wait
+    position = Position {
+      latitude: 24_600_000 + stray.metres * 600_000 / 111_195,
+      longitude: 17_400_000 + index,
+    }
+
+    line = transmitter.sentence(setup.vessels[0].mmsi, Fix { at, position, speed: stray.tenths })
+    expect state.hear_all([ais.read(line, at)], setup) == [:counted]
+  }
+
+  setup.vessels[0].former_mmsis = [1]
+  state.logbooks(noon, at, setup)[0].calls.size
+}
+
+test "no jitter around a change of number gives a second arrival, whenever the old one is listed" (
+  before: Jitter,
+  after: Jitter,
+  listed_from: Minute,
+) {
+  expect calls_across_change(strays(before), strays(after), listed_from) == 1
+}
+
+test "she has made two calls if she was heard beyond jitter, and the old number was listed late" (
+  first: Jitter,
+  beyond: Beyond,
+  rest: Jitter,
+) {
+  // A stop among the first reports would be the rest of her stay.
+  moving = strays(first).map(stray => Stray { ..stray, tenths: max(stray.tenths, 11) })
+  wild: List<Stray> = [Stray { wait: 10, metres: beyond.metres, tenths: beyond.tenths }]
+  expect calls_across_change([], moving + wild + strays(rest), listed_from: 99) == 2
+}
+
 // The rest of this file draws a boat's day, report by report, and checks the marks of the stops
 // that it missed against those reports.
 
