@@ -18,6 +18,9 @@ pub data Call {
   strayed_to: List<Name> = [],
   // It went unheard in the middle of its previous call, which may hide a round trip.
   follows_silent_call: Bool = false,
+  // All that was heard under its number after this, until it arrived, would be jitter at this pier.
+  // Earlier builds didn't note it.
+  calm_since: Moment? = none,
 }
 
 // Whether any of the call falls in this period.
@@ -44,6 +47,7 @@ pub data Logbook {
   // slow. No call records these yet.
   went_unheard: Bool = false,
   slowed_at: List<Name> = [],
+  is_under_way: Bool = false,  // When it was last heard.
 }
 
 pub fn Logbook.update_names(edit self, renamings: Renamings) {
@@ -73,7 +77,8 @@ pub fn Logbook.joined(mmsi: Mmsi, parts: [Logbook]) -> Logbook {
 
   latest = parts.max_by(part => part.last_heard else Moment.epoch())
     else return Logbook { mmsi, calls: [], last_heard: none }
-  Logbook { ..latest, mmsi, calls: one_for_each_stay(with_ends(in_order(parts))) }
+  under_way = parts.filter_map(part => if part.is_under_way { part.last_heard } else { none })
+  Logbook { ..latest, mmsi, calls: one_for_each_stay(with_ends(in_order(parts), under_way)) }
 }
 
 fn in_order(parts: [Logbook]) -> List<Logged> {
@@ -96,7 +101,8 @@ spec fn is_ended_or_continued(calls: [Call], at: Int) -> Bool {
     or (calls[at + 1].departed is none and calls[at + 1].may_continue(calls[at]))
 }
 
-fn with_ends(logged: [Logged]) -> List<Call> {
+// `under_way` has the times at which any of her numbers was last heard, if she was then under way.
+fn with_ends(logged: [Logged], under_way: [Moment]) -> List<Call> {
   claim result.size == logged.size
   claim every at, each in logged { each.call.departed is none or result[at] == each.call }
   claim every at in 0..result.size { is_ended_or_continued(result, at) }
@@ -110,7 +116,8 @@ fn with_ends(logged: [Logged]) -> List<Call> {
     invariant every done in at..calls.size { is_ended_or_continued(calls, done) }
 
     if calls[at].departed is none {
-      calls[at].departed = end_of(calls[at], logged[at].last_heard, calls[..at], calls.get(at + 1))
+      calls[at].departed =
+        end_of(calls[at], logged[at].last_heard, calls[..at], calls.get(at + 1), under_way)
     }
   }
 
@@ -128,21 +135,34 @@ fn one_for_each_stay(calls: [Call]) -> List<Call> {
     invariant stays.last()?.pier == calls[..at].last()?.pier
       and stays.last()?.departed == calls[..at].last()?.departed
 
-    is_same_stay =
-      stays.last() is some(last) and last.departed == call.departed and call.may_continue(last)
+    is_same_stay = calls[..at].last() is some(last)
+      and last.departed == call.departed
+      and call.may_continue(last)
     if not is_same_stay { stays.push(call) }
   }
 
   stays
 }
 
-// A boat that's next heard at the same pier stayed there.
+// Whether nothing but jitter at its pier was heard under this call's number, since the earlier
+// began.
+fn Call.is_calm_since(self, earlier: Call) -> Bool {
+  (@calm_since else @arrived.unheard_since) is some(since) and since <= earlier.arrived.at
+}
+
+// Two calls that end together are one, unless she was heard to arrive for the second.
 fn Call.may_continue(self, earlier: Call) -> Bool {
-  @pier == earlier.pier and @arrived.unheard_since is not none
+  @pier == earlier.pier and (@arrived.unheard_since is not none or @is_calm_since(earlier))
 }
 
 // When she left a call that has no departure under its own number, if she has.
-fn end_of(open: Call, last_heard: Moment, earlier: [Call], next: Call?) -> Timing? {
+fn end_of(
+  open: Call,
+  last_heard: Moment,
+  earlier: [Call],
+  next: Call?,
+  under_way: [Moment],
+) -> Timing? {
   // She went back to an earlier number there, whose own call had seemed to go on meanwhile.
   resumed = earlier.last_where(call => {
     call.pier == open.pier and call.departed is some(left) and left.at > last_heard
@@ -150,6 +170,9 @@ fn end_of(open: Call, last_heard: Moment, earlier: [Call], next: Call?) -> Timin
 
   if resumed?.departed is some(left) and left.at <= (next?.arrived.at else left.at) { return left }
   following = try next
-  if following.may_continue(open) { return following.departed }
+  has_stayed = following.pier == open.pier
+    and following.is_calm_since(open)
+    and not under_way.any(at => open.arrived.at < at <= following.arrived.at)
+  if has_stayed { return following.departed }
   Timing { at: max(following.arrived.at, last_heard), unheard_since: last_heard }
 }

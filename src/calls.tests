@@ -25,6 +25,13 @@ test "otherwise it ends by her next arrival" {
   expect joining([("a:0", 5), ("a:10", 15)]) == calls("a:0:5<10 a:10")
 }
 
+test "so it does if an earlier build heard her under the new number before, and didn't note how" {
+  expect joining([("a:0", 5), ("a:7<15", 20)]) == calls("a:0:5<15 a:7<15")
+
+  // That build may have logged one departure for both, when she went back to the old number.
+  expect joining([("a:0:18", 30), ("a:7<15:18", 20)]) == calls("a:0:18")
+}
+
 test "a call that has its departure isn't joined to her next at that pier" {
   expect joining([("a:0:4", 5), ("a:-99<10", 15)]) == calls("a:0:4 a:-99<10")
 }

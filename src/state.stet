@@ -185,6 +185,7 @@ fn State.logbook(
     last_heard: track.latest?.at,
     went_unheard: track.went_unheard,
     slowed_at: track.slowed_at,
+    is_under_way: track.is_under_way(),
   }
 
   logbook.update_names(renamings)

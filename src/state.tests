@@ -175,6 +175,9 @@ test "she has made two calls if she was heard beyond jitter, and the old number 
   moving = strays(first).map(stray => Stray { ..stray, tenths: max(stray.tenths, 11) })
   wild: List<Stray> = [Stray { wait: 10, metres: beyond.metres, tenths: beyond.tenths }]
   expect calls_across_change([], moving + wild + strays(rest), listed_from: 99) == 2
+
+  // The same goes for her last reports under the old number, unless she's then alongside again.
+  expect calls_across_change(wild + moving, [], listed_from: 99) == 2
 }
 
 // The rest of this file draws a boat's day, report by report, and checks the marks of the stops

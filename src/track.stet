@@ -21,7 +21,10 @@ const max_gap_stopped = 4m
 const max_gap_moving = 90s
 
 // A stop that hasn't lasted long enough to be a call.
-pub data Stop { pier: Pier, began: Timing }
+pub data Stop { pier: Pier, began: Timing, calm_since: Moment? = none }
+
+// Every report after this time would be jitter, if the vessel were moored at this pier.
+pub data Calm { pier: Name, since: Moment }
 
 // A spell outside the pier's margin, which may yet turn out to be jitter.
 pub data Absence {
@@ -48,6 +51,9 @@ pub type Track {
   pub readonly slowed_at: List<Name> = [],
   strayed_to: List<Name> = [],
   went_unheard_in_call: Bool = false,  // In its latest call. Its next takes this too.
+
+  // Under another number, it may be moored at any pier where its last report would be jitter.
+  calms: List<Calm> = [],
 }
 
 pub Track is store.Row
@@ -59,6 +65,17 @@ pub fn Track.new() -> Track { Track {} }
 
 // Whether it has neither a call in progress, nor a stop that may become one.
 pub fn Track.is_between_piers(self) -> Bool { @berth is none and @stop is none }
+
+// Whether it was last heard doing more than jitter, or has been since it was last alongside.
+pub fn Track.is_under_way(self) -> Bool {
+  if (@latest?.speed else 0) > max_jitter_speed { return true }
+  berth = @berth else return false
+  left = berth.cast_off else return false
+  if calm_since(berth.pier, @calms) is some(since) { return since >= left.at }
+
+  // An earlier build noted no calms, so having none doesn't say that it's far away.
+  not @calms.is_empty() or (berth.absence?.is_beyond_jitter else false)
+}
 
 fn is_stopped(fix: Fix) -> Bool { fix.speed <= max_stopped_speed }
 
@@ -317,6 +334,7 @@ pub fn Track.advance(edit self, fix: Fix, all_piers: [Pier]) -> News {
   }
 
   timing = timing_of(fix, @latest)
+  heard_before = @latest?.at else Moment.epoch()
   @latest = fix
   had_gone_unheard = @went_unheard
 
@@ -326,6 +344,7 @@ pub fn Track.advance(edit self, fix: Fix, all_piers: [Pier]) -> News {
     @restart_way(timing)
   } else {
     @note_way(fix, timing, all_piers)
+    @calms = calms_after(@calms, heard_before, fix, all_piers)
   }
 
   if @berth is some(berth) and berth.absence is none {
@@ -336,11 +355,12 @@ pub fn Track.advance(edit self, fix: Fix, all_piers: [Pier]) -> News {
   if departure is not none { @berth = none }
 
   // A stop at the next pier may begin while the departure from this one is still in doubt.
-  @stop = next_stop(@stop, fix, timing, all_piers)
+  @stop = next_stop(@stop, fix, timing, @calms, all_piers)
   if @berth is none and @stop is some(stop) and stop.is_confirmed_by(fix) {
     call = Call {
       pier: stop.pier.name,
       arrived: stop.began,
+      calm_since: stop.calm_since,
       follows_silence: had_gone_unheard,
       slowed_at: replace(edit @slowed_at, []),
       strayed_to: replace(edit @strayed_to, []),
@@ -368,6 +388,7 @@ fn Track.note_way(edit self, fix: Fix, timing: Timing, all_piers: [Pier]) {
 fn Track.restart_way(edit self, timing: Timing) {
   if @went_unheard or timing.unheard_since is not none { @went_unheard_in_call = true }
   @went_unheard = false
+  @calms.clear()
   for pier in replace(edit @slowed_at, []) { @strayed_to.push_unique(pier) }
 }
 
@@ -402,10 +423,27 @@ fn Stop.is_confirmed_by(self, fix: Fix) -> Bool {
   is_stopped(fix) and is_near(@pier, fix) and fix.at - @began.at >= min_stop
 }
 
-fn next_stop(current: Stop?, fix: Fix, timing: Timing, all_piers: [Pier]) -> Stop? {
+fn next_stop(current: Stop?, fix: Fix, timing: Timing, calms: [Calm], all_piers: [Pier]) -> Stop? {
   if not is_stopped(fix) { return none }
   if current is some(stop) and is_near(stop.pier, fix) { return stop }
-  Stop { pier: try pier_at(fix, all_piers), began: timing }
+  pier = try pier_at(fix, all_piers)
+  Stop { pier, began: timing, calm_since: calm_since(pier, calms) }
+}
+
+// The piers where this report would be jitter, each with the last report that wouldn't have been.
+fn calms_after(calms: [Calm], heard_before: Moment, fix: Fix, all_piers: [Pier]) -> List<Calm> {
+  if fix.speed > max_jitter_speed { return [] }
+  inside = pier_at(fix, all_piers)
+  all_piers
+    .filter(
+      pier => (inside?.name else pier.name) == pier.name
+        and pier.metres_to(fix.position) <= max_jitter_distance
+    )
+    .map(pier => Calm { pier: pier.name, since: calm_since(pier, calms) else heard_before })
+}
+
+fn calm_since(pier: Pier, calms: [Calm]) -> Moment? {
+  calms.first_where(calm => pier.goes_by(calm.pier))?.since
 }
 
 fn pier_at(fix: Fix, all_piers: [Pier]) -> read Pier? {
