@@ -83,10 +83,15 @@ pub fn find(sailing: Sailing, logbook: Logbook, credits: Credits, now: Moment) -
     // A route may come to one pier twice, so a departure may fit several stops.
     for stop in 0..sailing.stops.size - 1 {
       first = Visit { stop, call: at }
-      if not is_left(sailing.stops[stop], call) or found.any(run => run.visits.has(first)) {
-        continue
-      }
+      if not is_left(sailing.stops[stop], call) { continue }
 
+      // There's no need to search from here if a run that has this trip is sure to explain more.
+      most = min(sailing.stops.size - stop, logbook.calls.size - at)
+      is_explained = found.any(run => {
+        (at < run.end_trip() and run.visits.size > most) or run.visits.has(first)
+      })
+
+      if is_explained { continue }
       found.push(run_from(first, logbook.calls.size, sailing, logbook, credits, now) else continue)
     }
   }
