@@ -1939,7 +1939,7 @@ test "a boat with no later sailing completes hers by way of an extra call" {
   })
 }
 
-test "nor does an outage that begins and ends at one pier cost her the next sailing from there" {
+test "an outage that begins and ends at one pier doesn't cost her the next sailing from there" {
   sailings: List<(Str, Str, Str)> = [
     ("S1", "Moda", "Kadıköy 08:00 Üsküdar 08:15 Beşiktaş 08:25"),
     ("S2", "Moda", "Beşiktaş 08:30 Üsküdar 08:40"),
