@@ -2155,6 +2155,107 @@ test "going back for a pier doesn't serve the route's return there" {
   })
 }
 
+const a1 = ("A1", "Moda", "Kadıköy 08:00 Üsküdar 08:15 Beşiktaş 08:25")
+const a2 = ("A2", "Moda", "Beşiktaş 08:30 Ortaköy 08:40 Üsküdar 08:50 Beşiktaş 09:00")
+const a1_past_uskudar = "A1 08:00:00 completed Moda - +0:00 +0:00 Üsküdar"
+
+// She keeps the times of those two, apart from her stays at these piers on each.
+fn a1_and_a2(skipping_on_a1: [Position], skipping_on_a2: [Position]) -> List<Fix> {
+  first: List<(Position, Str, Str)> = [
+    (kadikoy_pier, "07:55", "08:00"),
+    (uskudar_pier, "08:14", "08:15"),
+    (besiktas_pier, "08:25", "08:30"),
+  ]
+  second: List<(Position, Str, Str)> = [
+    (ortakoy_pier, "08:39", "08:40"),
+    (uskudar_pier, "08:49", "08:50"),
+    (besiktas_pier, "09:00", "09:05"),
+  ]
+  calling_at(
+    first.filter(stay => not skipping_on_a1.has(stay.0))
+      + second.filter(stay => not skipping_on_a2.has(stay.0))
+  )
+}
+
+test "a sailing that skipped a pier ends at its last, though she calls at that one on her next" {
+  with_timetable([a1, a2], () => {
+    broadcast(a1_and_a2(skipping_on_a1: [uskudar_pier], skipping_on_a2: [ortakoy_pier]))
+    if each(false, true) { expect says("ASSIGN 2026-10-05 A1 Moda 08:00:00") == "OK 0" }
+    expect october_sailings()
+      == [a1_past_uskudar, "A2 08:30:00 completed Moda - +0:00 +0:00 Ortaköy"]
+    expect october_figures() == "2026-10-05 2 0 0 0 0 2 5 0 0 100.0 0 71.4"
+  })
+}
+
+test "so does one whose call was missed in a swell" {
+  fixes = a1_and_a2(skipping_on_a1: [], skipping_on_a2: []).map(fix => {
+    is_in_swell = (fix.position == uskudar_pier and fix.at < october_5("08:15:00"))
+      or (fix.position == ortakoy_pier and fix.at < october_5("08:40:00"))
+    if is_in_swell { Fix { ..fix, speed: 12 } } else { fix }
+  })
+
+  with_timetable([a1, a2], () => {
+    broadcast(fixes)
+    expect october_sailings() == [
+      "A1 08:00:00 completed Moda - +0:00 +0:00 -",
+      "A2 08:30:00 completed Moda - +0:00 +0:00 -",
+    ]
+    expect marks_of("A1") == "on_time not_seen on_time"
+  })
+}
+
+test "it ends there if she goes on to cover another boat's sailing" {
+  with_timetable([a1, ("A2", "Suadiye", a2.2)], () => {
+    broadcast(a1_and_a2(skipping_on_a1: [uskudar_pier], skipping_on_a2: []))
+    expect october_sailings()
+      == [a1_past_uskudar, "A2 08:30:00 completed Moda Suadiye +0:00 +0:00 -"]
+  })
+}
+
+test "and if she goes on with no sailing" {
+  with_timetable([a1], () => {
+    broadcast(a1_and_a2(skipping_on_a1: [uskudar_pier], skipping_on_a2: [ortakoy_pier]))
+    expect october_sailings() == [a1_past_uskudar]
+  })
+}
+
+test "an early call at the last pier ends a sailing, unless her next is nearer to its own time" {
+  (at_uskudar, row) = each(
+    ("08:22", "A1 08:00:00 completed Moda - +0:00 -7:00 Üsküdar"),
+    ("08:21", "A1 08:00:00 completed Moda - +0:00 +5:00 -"),
+  )
+  with_timetable([a1], () => {
+    broadcast(calling_at([
+      (kadikoy_pier, "07:55", "08:00"),
+      (besiktas_pier, "08:18", "08:19"),
+      (uskudar_pier, at_uskudar, "08:23"),
+      (besiktas_pier, "08:30", "08:35"),
+    ]))
+    expect october_sailings() == [row]
+  })
+}
+
+test "one that's far too early is an extra call, even if she's never heard there again" {
+  e2 = ("E2", "Moda", "Kadıköy 08:00 Beşiktaş 08:25 Ortaköy 08:35 Üsküdar 08:55")
+  fixes = calling_at([
+    (kadikoy_pier, "07:55", "08:00"),
+    (uskudar_pier, "08:14", "08:15"),
+    (besiktas_pier, "08:24", "08:25"),
+    (ortakoy_pier, "08:34", "08:35"),
+    (uskudar_pier, "08:55", "09:00"),
+  ])
+  with_timetable([e2], () => {
+    broadcast(fixes)
+    expect marks_of("E2") == "on_time on_time on_time on_time"
+  })
+
+  with_timetable([e2], () => {
+    broadcast(losing(fixes, "08:40:00", "09:00:00"))
+    expect october_sailings() == ["E2 08:00:00 partial Moda - +0:00 - -"]
+    expect marks_of("E2") == "on_time on_time on_time not_seen"
+  })
+}
+
 // She's at Kadıköy until 07:30 under her old number. Under the new one she sends these reports, and
 // then keeps K1's times. Returns her calls at Kadıköy, once the old number is listed.
 fn at_kadikoy_after(first_reports: [Fix]) -> List<Text> {
