@@ -169,6 +169,46 @@ test "no outage that begins under way has a punctual boat skip a pier of her lin
   expect outcomes.all(outcome => outcome.stops.all(stop => stop.mark is not :skipped))
 }
 
+// Leaves out each leg that would come back to a pier, since the calls couldn't always show which
+// stop there was skipped.
+fn without_returns(layover: Layover, drawn: [Leg]) -> Plan {
+  var legs = List<Leg>(), reached: List<Int> = [0]
+  for leg in drawn {
+    next = (reached[reached.size - 1] + leg.hop) % 5
+    if reached.has(next) { continue }
+    reached.push(next)
+    legs.push(leg)
+  }
+
+  Plan { layover, legs }
+}
+
+test "a punctual boat that skips middle piers keeps every sailing, and skips just those" (
+  drawn: [(Layover, [Leg; 4]); 10],
+  passes: [[Bool; 3]; 10],
+) {
+  routes = routes_of(drawn.map(((layover, legs)) => without_returns(layover, legs)))
+  made = List.filled_by(routes.size, at => {
+    var route = copy routes[at]
+    for stop in reverse 1..route.size - 1 {
+      if passes[at][stop - 1] { _ = route.remove(stop) }
+    }
+
+    route
+  })
+
+  for at, outcome in shown([routes], [logbook_of(1, keeping_to(made))])[0] {
+    expect outcome.status is :completed
+    for stop, due in routes[at] {
+      if made[at].has(due) {
+        expect outcome.stops[stop].delay == 0s
+      } else {
+        expect outcome.stops[stop].mark is :skipped
+      }
+    }
+  }
+}
+
 type Lateness = Int where 10 <= it <= 30
 
 fn is_rough_fit(outcome: Outcome) -> Bool {

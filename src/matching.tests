@@ -380,16 +380,34 @@ test "a boat that makes every stop is credited with just those calls, wherever s
   expect assign([planned], [logbook(1, calls.join(" "))], noon + 24h).runs.get(0)?.calls() == served
 }
 
-// The most stops that these calls could serve in order, by trying every way.
-fn most_served(stops: [PlannedStop], calls: [Call]) -> Int {
-  if stops.is_empty() or calls.is_empty() { return 0 }
-  if stops[0].pier == calls[0].pier { return 1 + most_served(stops[1..], calls[1..]) }
-  max(most_served(stops[1..], calls), most_served(stops, calls[1..]))
+fn minutes_off(stop: PlannedStop, at: Moment) -> Int { (stop.due - at).seconds().abs() / 60 }
+
+// Whether the later visit is nearer to its time than any call at the last pier since the earlier.
+fn may_follow(from: Visit, to: Visit, stops: [PlannedStop], calls: [Call]) -> Bool {
+  end = stops[stops.size - 1]
+  calls[from.call + 1..to.call].filter(call => call.pier == end.pier).all(passed => {
+    minutes_off(stops[to.stop], calls[to.call].arrived.at) < minutes_off(end, passed.arrived.at)
+  })
+}
+
+// The most stops that these calls could serve in order from this visit on, by trying every way.
+fn most_served(from: Visit, stops: [PlannedStop], calls: [Call]) -> Int {
+  var most = 0
+  for stop in from.stop + 1..stops.size {
+    for call in from.call + 1..calls.size {
+      to = Visit { stop, call }
+      if stops[stop].pier == calls[call].pier and may_follow(from, to, stops, calls) {
+        most = max(most, most_served(to, stops, calls))
+      }
+    }
+  }
+
+  1 + most
 }
 
 type Short = Int where 1 <= it <= 12
 
-test "a boat's calls serve as many stops as they can, and each the nearest that this leaves it" (
+test "a boat's calls serve as many stops as passing the last pier allows, and each the nearest it can" (
   route: [(Place, Short); 7],
   made: [(Place, Short); 7],
   by_manager: Bool,
@@ -405,14 +423,20 @@ test "a boat's calls serve as many stops as they can, and each the nearest that 
   rulings: Map<Int, Ruling> = if by_manager { Map.of_pairs([(0, begun_by(0))]) } else { Map() }
   planned = Sailing { day: sketch.day, name: "s", rostered: 1, stops }
   run = assign([planned], [boat], noon + 24h, rulings).runs.get(0) else panic("she made two stops")
-  expect run.visits.size == most_served(stops, calls)
+  expect run.visits.size == most_served(run.visits[0], stops, boat.calls)
+
+  // She's taken to have joined partway only if that serves more.
+  outset = Visit { stop: 0, call: 0 }
+  expect run.visits[0] == outset or run.visits.size > most_served(outset, stops, boat.calls)
   for at in 1..run.visits.size {
-    (call, next) = (boat.calls[run.visits[at].call], run.visits.get(at + 1))
+    (before, visit, next) = (run.visits[at - 1], run.visits[at], run.visits.get(at + 1))
+    call = boat.calls[visit.call]
     timed = if next is not none and call.departed is some(left) { left.at } else { call.arrived.at }
-    choices = stops[run.visits[at - 1].stop + 1..(next?.stop else stops.size)].filter(
-      stop => stop.pier == call.pier
-    )
-    expect choices.min_by(stop => (stop.due - timed).seconds().abs()) == stops[run.visits[at].stop]
+    choices = List
+      .filled_by(next?.stop else stops.size, stop => Visit { ..visit, stop })
+      .filter(choice => choice.stop > before.stop and stops[choice.stop].pier == call.pier)
+      .filter(choice => may_follow(before, choice, stops, boat.calls))
+    expect choices.min_by(choice => minutes_off(stops[choice.stop], timed)) == visit
   }
 }
 

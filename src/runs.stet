@@ -40,6 +40,21 @@ spec fn keeps_to(visits: [Visit], stops: [PlannedStop], calls: [Call]) -> Bool {
   }
 }
 
+spec fn ends_at_new_pier(stops: [PlannedStop]) -> Bool {
+  every at in 0..stops.size - 1 { stops[at].pier != stops[stops.size - 1].pier }
+}
+
+// **A sailing ends at its last pier.** If its route comes there only once, any call there from
+// `from` until before `end` was made before the boat was due.
+spec fn is_not_ended(stops: [PlannedStop], calls: [Call], from: Int, end: Int) -> Bool {
+  last = stops[stops.size - 1]
+  if ends_at_new_pier(stops) {
+    every at in from..end {
+      calls[at].pier != last.pier or calls[at].arrived.at < last.due
+    }
+  }
+}
+
 spec fn is_at_two_piers(visits: [Visit], calls: [Call]) -> Bool {
   any visit in visits { calls[visit.call].pier != calls[visits[0].call].pier }
 }
@@ -49,9 +64,11 @@ spec fn has_just_set_out(run: Run) -> Bool {
 }
 
 // However it began, the boat called at a second pier of the sailing, or has just left the first.
+// She makes no trip of it once it has ended.
 pub spec fn goes_on(run: Run, sailing: Sailing, logbook: Logbook, now: Moment) -> Bool {
   run.mmsi == logbook.mmsi
     and keeps_to(run.visits, sailing.stops, logbook.calls)
+    and is_not_ended(sailing.stops, logbook.calls, run.first_trip() + 1, run.end_trip())
     and (is_at_two_piers(run.visits, logbook.calls) or has_just_set_out(run))
     and if run.is_open {
       now <= sailing.stops[sailing.stops.size - 1].due + 2h
@@ -174,6 +191,7 @@ pub fn run_from(
   var visits: List<Visit> = [last]
   while search.best_after(last, edit known) is some(step) {
     invariant visits.first() == first and visits.last() == last and keeps_to(visits, stops, calls)
+    invariant is_not_ended(stops, calls, first.call + 1, last.call)
 
     last = step.visit
     visits.push(last)

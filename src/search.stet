@@ -21,6 +21,7 @@ fn Search.best_after(self, last: Visit, edit known: Map<Visit, Size>) -> Step? {
     last.stop < visit.stop < @stops.size
       and last.call < visit.call < @logbook.calls.size
       and arrives_in_time(@logbook.calls[visit.call], @stops[visit.stop])
+      and is_not_ended(@stops, @logbook.calls, last.call + 1, visit.call)
   }
 
   var best: Step? = none
