@@ -55,9 +55,29 @@ test "a call with a choice of stops serves the nearest in time, or the earlier o
   expect found(ring, "a:-5:0 b:19:20<35 a:40") == ["01--2"]
 }
 
-test "an extra call at the last pier doesn't end a run that can serve more stops" {
+test "a call at the last pier is an extra one only if her next arrives nearer to its own time" {
   expect found(line, "a:-5:0 c:5:6 b:9:10 c:20") == ["023"]
   expect found(line, "a:-5:0 c:20:25 b:34:35 a:45") == ["0-1"]
+  expect found(line, "a:-5:0 c:13:15 b:16:40 c:50") == ["023"]
+  expect found(line, "a:-5:0 c:13:14 b:17:18 c:25")[0] == "0-1"
+}
+
+test "that holds for each such call, and before putting back" {
+  expect found(line, "a:-5:0 c:5:6 x:10:11 c:15:16 b:19:20 c:30")[0] == "0-1"
+  longer = "a:0 b:10 c:20 d:30"
+  expect found(longer, "a:-5:0 b:9:10 d:15:16 b:19:20 c:24:25 d:35") == ["0145"]
+  expect found(longer, "a:-5:0 b:9:10 d:25:26 b:29:30 c:34:35 d:45")[0] == "01-2"
+}
+
+test "a second try at mooring there counts for nothing, unless she's due by then" {
+  expect found(line, "a:-5:0 c:12:13 c:14:15 b:17:18 c:25") == ["034"]
+  expect found(line, "a:-5:0 c:5:6 c:20:21 b:24:25 c:35")[0] == "0-1"
+}
+
+test "a call at the last pier may serve an earlier stop there, or be a second try at that" {
+  twice = "a:0 c:10 b:20 c:30"
+  expect found(twice, "a:-5:0 c:30:31 b:40:41 c:50") == ["0123"]
+  expect found(twice, "a:-5:0 c:27:28 c:30:31 b:40:41 c:50") == ["0134"]
 }
 
 test "a run starts from 15 minutes early to an hour late, and may then lose another hour" {

@@ -14,7 +14,8 @@ type Search {
 data Step { visit: Visit, count: Size }
 
 // The next visit, of those that let the most stops be served. It's made by the earliest call that
-// can, at the stop that's nearest in time, or the earlier on a tie. `known` saves repeating the
+// can, at the stop that's nearest in time, or the earlier on a tie. But it has to be nearer to its
+// time than any call that it passes over is to ending the sailing. `known` saves repeating the
 // work.
 fn Search.best_after(self, last: Visit, edit known: Map<Visit, Size>) -> Step? {
   claim if result is some(Step { visit, .. }) {
@@ -24,14 +25,19 @@ fn Search.best_after(self, last: Visit, edit known: Map<Visit, Size>) -> Step? {
       and is_not_ended(@stops, @logbook.calls, last.call + 1, visit.call)
   }
 
+  last_stop = @stops[@stops.size - 1]
   var best: Step? = none
+  var to_beat: Duration? = none  // How early she was at the last pier, if she has been there.
   for at in last.call + 1..@end {
+    invariant is_not_ended(@stops, @logbook.calls, last.call + 1, at)
+
     if (best?.count else 0) >= min(@stops.size - 1 - last.stop, @end - at) { break }
     if @is_out_of_reach(at) { break }
-    is_second_try = @is_second_try(last, at)
+    (call, is_second_try) = (@logbook.calls[at], @is_second_try(last, at))
     for stop in last.stop + 1..@stops.size {
       if is_second_try or (best?.count else 0) > @stops.size - stop { break }
-      if not is_reached(@stops[stop], @logbook.calls[at]) { continue }
+      if not is_reached(@stops[stop], call) { continue }
+      if to_beat is some(limit) and gap(@stops[stop], call.arrived.at) >= limit { continue }
       visit = Visit { stop, call: at }
 
       // allow(may-not-terminate): each level is at a later stop of the route.
@@ -40,6 +46,14 @@ fn Search.best_after(self, last: Visit, edit known: Map<Visit, Size>) -> Step? {
     }
 
     if @has_turned_back(last, at) { break }
+    if is_second_try or call.pier != last_stop.pier { continue }
+
+    // No later call could be nearer to its time, so only an earlier stop can carry the run on.
+    if call.arrived.at >= last_stop.due { break }
+
+    // If she has only moored there again, it's the first try that times her arrival.
+    is_again = to_beat is not none and @logbook.calls[at - 1].pier == call.pier
+    if is_reached(last_stop, call) and not is_again { to_beat = gap(last_stop, call.arrived.at) }
   }
 
   best
