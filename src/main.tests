@@ -2219,6 +2219,18 @@ test "and if she goes on with no sailing" {
   })
 }
 
+test "it isn't begun again at the pier that she skipped, though she left its first one early" {
+  with_timetable([a1], () => {
+    broadcast(calling_at([
+      (kadikoy_pier, "07:45", "07:50"),
+      (besiktas_pier, "08:25", "08:30"),
+      (uskudar_pier, "08:39", "08:40"),
+      (besiktas_pier, "08:50", "08:55"),
+    ]))
+    expect october_sailings() == ["A1 08:00:00 completed Moda - -10:00 +0:00 Üsküdar"]
+  })
+}
+
 test "an early call at the last pier ends a sailing, unless her next is nearer to its own time" {
   (at_uskudar, row) = each(
     ("08:22", "A1 08:00:00 completed Moda - +0:00 -7:00 Üsküdar"),
