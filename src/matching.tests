@@ -380,6 +380,35 @@ test "a boat that makes every stop is credited with just those calls, wherever s
   expect assign([planned], [logbook(1, calls.join(" "))], noon + 24h).runs.get(0)?.calls() == served
 }
 
+type Leaving = Int where -15 <= it <= 60
+
+test "a boat that reaches her last pier once she's due has ended the sailing, whatever she does next" (
+  leaves: Leaving,
+  makes: [Bool; 3],
+  lateness: Lateness,
+  next: [(Place, Gap); 6],
+  by_manager: Bool,
+) {
+  var made: List<Text> = ["first:-30:{leaves}"], minute: Int = leaves
+  for at, pier in ["a", "b", "c"] {
+    minute += 3
+    if makes[at] { made.push("{pier}:{minute - 1}:{minute}") }
+  }
+
+  minute = max(minute + 3, 20 + lateness)
+  made.push("d:{minute}:{minute + 1}")
+  served = List.filled_by(made.size, at => at)
+  for (place, gap) in next {
+    minute += gap + 1
+    made.push("{place.name}:{minute}:{minute + 1}")
+  }
+
+  rulings: Map<Int, Ruling> = if by_manager { Map.of_pairs([(0, begun_by(0))]) } else { Map() }
+  planned = sailing(1, "first:0 a:5 b:10 c:15 d:20")
+  credits = assign([planned], [logbook(1, made.join(" "))], noon + 24h, rulings)
+  expect credits.runs.get(0)?.calls() == served
+}
+
 fn minutes_off(stop: PlannedStop, at: Moment) -> Int { (stop.due - at).seconds().abs() / 60 }
 
 // Whether the later visit is nearer to its time than any call at the last pier since the earlier.
@@ -425,9 +454,9 @@ test "a boat's calls serve as many stops as passing the last pier allows, and ea
   run = assign([planned], [boat], noon + 24h, rulings).runs.get(0) else panic("she made two stops")
   expect run.visits.size == most_served(run.visits[0], stops, boat.calls)
 
-  // She's taken to have joined partway only if that serves more.
-  outset = Visit { stop: 0, call: 0 }
-  expect run.visits[0] == outset or run.visits.size > most_served(outset, stops, boat.calls)
+  // She's taken to have joined partway only if that serves more, and she hadn't yet ended it.
+  outset = runs_of([(planned, begun_by(0))], [boat], noon + 24h)[0] else panic("she made two stops")
+  expect run == outset or (run.visits.size > outset.visits.size and run.overlaps(outset))
   for at in 1..run.visits.size {
     (before, visit, next) = (run.visits[at - 1], run.visits[at], run.visits.get(at + 1))
     call = boat.calls[visit.call]
