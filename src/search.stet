@@ -10,6 +10,16 @@ type Search {
   deadline: Moment,
 }
 
+fn Search.new(
+  first: Visit,
+  end: Size,
+  sailing: Sailing,
+  logbook: Logbook,
+  credits: Credits,
+) -> Search {
+  Search { stops: sailing.stops, logbook, credits, first, end, deadline: deadline(sailing) }
+}
+
 // A visit, and the most stops that can be served by it and those after it.
 data Step { visit: Visit, count: Size }
 
