@@ -1,9 +1,5 @@
 # Notes
 
-## Open questions
-- **Should an ASSIGN let a sailing take the trips of her own later one?** The ticket has an assigned sailing's later calls keep to the limit on that, and also has a correction come first. Here the limit holds, so a manager who means otherwise also cancels the later sailing. The exception is a boat that's assigned another's sailing, and was heard all the way.
-- **Should rule 15 outrank the rule that a stopped boat stays at her pier?** If an outage lasts from her lying at one pier to her lying at another within a kilometre, as from Kadıköy to Haydarpaşa, the second call isn't logged, and the sailing that it began is `partial` or `not_seen`. The owner settled that case as it behaves, so it's left as a limit.
-
 ## Rules that must always hold
 1. A broadcast heard by several receivers counts once.
 2. A sentence with a bad checksum moves no vessel.
@@ -19,7 +15,8 @@
 12. Once every correction is restored, every reply but CORRECTIONS is as if none had been made.
 13. Giving a boat a new number, with the old one listed, changes no reply about her past.
 14. A new report under a former number moves no vessel.
-15. When a boat keeps her timetable, an outage never costs her a sailing that she was heard to run from end to end.
+15. When a boat keeps her timetable, an outage never costs her a sailing that she was heard to run from end to end. The exception is an outage that lasts from her lying at one pier to her lying at another within a kilometre.
+16. On a route that comes to its last pier only once, a boat that's on the sailing and reaches that pier at or after its due time has ended it.
 
 ## Other rules
 Reports:
@@ -50,13 +47,16 @@ Sailings:
 - A sailing doesn't reach across an outage, a missed stop or an extra call to take the trips of a later one of her own, if she made every stop of that one and is nearer to its times. It can have them if that one is canceled or is run otherwise. An outage in the middle of a call counts, unless an earlier build logged it.
 - She's nearer if, at the first stop that the earlier sailing would reach by those trips, she's further from its time than she is from the later one's, or than she was late in leaving on the later one. If the same calls make every stop of both, the least delayed wins as usual.
 - A substitute's later sailings of the duty that she's covering are kept in the same way, but only from an unassigned run that has an extra call at one of its own piers.
+- A sailing passes over a call that could serve its last stop only if the next call that serves one of its stops is nearer to that stop's time than this call is to the last stop's. Both go by her arrival. Otherwise, and on a tie, it ends there, even if it's assigned or she's putting back.
+- A call that serves an earlier stop at that pier isn't passed over, and nor is a second try at it. If she calls at the last pier twice in a row before she's due, it's the first try that's compared. Of several calls there that it could end at, it ends at the first.
+- A sailing that has ended isn't begun again from a middle pier by her later calls, if she reached the last pier at or after its due time, or if only that call kept her from going on to serve more stops.
 - Within those limits, her calls serve as many of a sailing's stops as they can, in order. Where two calls could serve as many, the earlier does.
 - A call that still has a choice of stops serves the nearest in time, or the earlier on a tie. That goes by her departure, or by her arrival if the run ends there or the departure is marked with `<`.
 - Otherwise an extra call costs a boat nothing in the choice of boat, and nor does arriving late. So if two boats swap routes that have the same ends, each is shown on its own sailing, skipping a pier. And a boat that's moved to another line can be credited with its own sailing that didn't run, while those that it covered are `not_seen`, until a manager corrects them.
 - A boat's way, for telling `skipped` from `not_seen`, includes the reports that time the departure and the arrival. So a pier isn't skipped if the boat's next call is there, though too late for the sailing. And a boat that was last heard slow at a later pier hasn't skipped it, even while its departure is in doubt, unless it's then heard back at its berth.
 - A sailing has one boat, so one that changes boats partway is `partial`, and piers that only the other served may read `skipped`. Where it stops short, its last stop is timed by the arrival.
 - An extra call at a pier that's off the route doesn't spoil a sailing, and is listed with no sailing. Nor does a second try at mooring. The first pier is timed by the last try, and any other by the first.
-- A boat that goes back to a middle pier, which it passed or has served, can still complete its sailing. That call is an extra one, and doesn't time the stop. Going back to where she began, or to a pier that the route has only before that, ends her run, unless the call serves a later stop.
+- A boat that goes back to a middle pier, which it passed or has served, can still complete its sailing, unless it has ended at its last pier. That call is an extra one, and doesn't time the stop. Going back to where she began, or to a pier that the route has only before that, ends her run, unless the call serves a later stop.
 - A boat that leaves its first pier over 15 minutes early has skipped it, unless a manager assigned that departure.
 - A leg is measured from the logged departure, even if that's only when she was next heard. So an outage that begins while she's alongside, and hides a round trip, can make the sailing late.
 - A second try at mooring serves no stop, so it can be the spare call that makes another stop at that pier `not_seen`.
@@ -70,7 +70,7 @@ Corrections:
 - Any manager may cancel one sailing on one date, assign it a logged departure, or restore it. A sailing's new correction replaces its old one.
 - A canceled sailing has no boat and is left out of the matching, so other sailings may take its trips. PUNCTUALITY counts it only as `canceled`, and its stops count against `delivered`.
 - An assigned departure is from one of the sailing's stops but the last, within two hours of its due time either way, inclusive. It serves the nearest such stop in time, or the earlier on a tie. One that's marked with `<` goes by the time that's shown.
-- Her later calls serve later stops by the usual rules, and stop short of her own later sailing as the first open question says. The run ends at her next assigned departure at the latest. So if she tried twice to leave her first pier, it's the last try that has to be assigned.
+- Her later calls serve later stops by the usual rules, and stop short of her own later sailing, so a manager who means otherwise also cancels that one. A boat that's assigned another's sailing, and was heard all the way, doesn't stop short. The run ends at her next assigned departure at the latest. So if she tried twice to leave her first pier, it's the last try that has to be assigned.
 - Where her next assigned departure cuts a run short, a later pier of it may read `skipped`, although she called there on the other sailing.
 - Otherwise assigned sailings get their trips before all others, of any day. No other sailing gets the trip from an assigned departure, and no other boat gets its sailing, even if she serves no second pier and so it has no boat.
 - A departure is assigned to one sailing at most. Assigning it to that sailing again is accepted and listed, and so is canceling a sailing twice.
