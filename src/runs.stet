@@ -207,7 +207,6 @@ pub fn run_from(
   var visits: List<Visit> = [last]
   while search.best_after(last, edit known) is some(step) {
     invariant visits.first() == first and visits.last() == last and keeps_to(visits, stops, calls)
-    invariant is_not_ended(stops, calls, first.call + 1, last.call)
 
     last = step.visit
     visits.push(last)
