@@ -8,12 +8,13 @@ import server/scenarios {
 }
 import ./geo { Fix, Position, Speed }
 import ./istanbul
+import ./scenes/helpers/configs {
+  example, example_and_k3, harbor, moda, numbering, renaming, scheduling, suadiye, via_harem,
+}
 import ./transmitter
 
 with scenarios
 
-const moda = 271_000_001
-const suadiye = 271_000_002
 const kadikoy = Position { latitude: 24_595_800, longitude: 17_413_800 }
 
 // To keep voyages simple, the other piers are put due north of it.
@@ -469,12 +470,6 @@ test "a mistake in the config stops the server from starting" {
   )
 }
 
-// The tests below use the README's example, in which K1 is due at Kadıköy at 08:00, Haydarpaşa at
-// 08:04 and Karaköy at 08:20.
-const example_bytes: [u8] = embed "../example/config.json"
-
-fn example_config() -> Text { example_bytes.utf8_lossy() }
-
 const kadikoy_pier = Position { latitude: 24_595_680, longitude: 17_413_800 }
 const haydarpasa_pier = Position { latitude: 24_598_020, longitude: 17_410_800 }
 const karakoy_pier = Position { latitude: 24_613_020, longitude: 17_385_000 }
@@ -536,7 +531,7 @@ fn expect_haydarpasa_not_seen() {
 }
 
 test "a pier where a boat was once heard stopped isn't skipped, even across a restart" {
-  with_config(example_config(), () => {
+  with_config(example, () => {
     broadcast(to_haydarpasa() + heard("08:03:00", haydarpasa_pier, 0))
     if each(false, true) {
       power_loss()
@@ -552,7 +547,7 @@ test "a pier where a boat was once heard stopped isn't skipped, even across a re
 }
 
 test "a pier where a boat lay in a swell isn't skipped" {
-  with_config(example_config(), () => {
+  with_config(example, () => {
     var swell = lying("08:03:00", "08:05:00", haydarpasa_pier)
     for at, edit fix in swell {
       fix.speed = if at % 2 == 0 { 3 } else { 12 }
@@ -567,14 +562,14 @@ test "it takes two knots or less, inside the pier's radius, to put a skip in dou
   (metres_north, speed, mark) =
     each((0, 20, "not_seen"), (0, 21, "skipped"), (100, 0, "not_seen"), (110, 0, "skipped"))
   place = north_of(haydarpasa_pier, metres_north)
-  with_config(example_config(), () => {
+  with_config(example, () => {
     broadcast(to_haydarpasa() + heard("08:03:00", place, speed) + on_to_karakoy("08:03:10"))
     expect k1_marks() == "on_time {mark} on_time"
   })
 }
 
 test "a last pier where a boat was heard stopped isn't skipped" {
-  with_config(example_config(), () => {
+  with_config(example, () => {
     broadcast(
       to_haydarpasa()
         + lying("08:03:00", "08:04:00", haydarpasa_pier)
@@ -589,7 +584,7 @@ test "a last pier where a boat was heard stopped isn't skipped" {
 }
 
 test "a first pier where a boat was heard stopped isn't skipped" {
-  with_config(example_config(), () => {
+  with_config(example, () => {
     broadcast(
       lying("07:30:00", "07:35:00", karakoy_pier)
         + under_way("07:35:00", "07:57:00", karakoy_pier, kadikoy_pier)
@@ -604,7 +599,7 @@ test "a first pier where a boat was heard stopped isn't skipped" {
 }
 
 test "a wild report from before a boat left doesn't excuse a skip" {
-  with_config(example_config(), () => {
+  with_config(example, () => {
     fixes = to_haydarpasa().map(fix => {
       if fix.at == october_5("07:57:00") { Fix { ..fix, position: haydarpasa_pier } } else { fix }
     })
@@ -616,18 +611,8 @@ test "a wild report from before a boat left doesn't excuse a skip" {
 
 const harem_pier = Position { latitude: 24_606_000, longitude: 17_406_000 }
 
-// K1 also stops at Harem, at 08:12.
-fn config_with_harem() -> Text {
-  example_config()
-    .replace(
-      `{"name": "Karaköy"`,
-      `{"name": "Harem", "latitude": 41.0100, "longitude": 29.0100}, {"name": "Karaköy"`,
-    )
-    .replace(`"08:04"},`, `"08:04"}, {"pier": "Harem", "time": "08:12"},`)
-}
-
 test "slowing at one pier doesn't excuse skipping another" {
-  with_config(config_with_harem(), () => {
+  with_config(via_harem, () => {
     broadcast(to_haydarpasa() + heard("08:03:00", haydarpasa_pier, 0) + on_to_karakoy("08:06:00"))
     expect k1_marks() == "on_time not_seen skipped on_time"
     expect k1_row() == "K1 08:00:00 completed Moda - +0:00 +0:00 Harem"
@@ -646,14 +631,14 @@ fn past_karakoy_until(clock: Str) -> List<Fix> {
 
 test "a last pier that a boat was heard to pass is skipped, though it makes no next call" {
   (heard_until, mark) = each(("10:22:00", "skipped"), ("10:19:00", "not_seen"))
-  with_config(example_config(), () => {
+  with_config(example, () => {
     broadcast(past_karakoy_until(heard_until))
     expect k1_marks() == "on_time on_time {mark}"
   })
 }
 
 test "a boat that falls silent at a pier hasn't skipped the rest, unless it's heard there later" {
-  with_config(example_config(), () => {
+  with_config(example, () => {
     broadcast(to_haydarpasa() + lying("08:03:00", "08:04:00", haydarpasa_pier))
     expect k1_marks() == "on_time on_time not_seen"
     broadcast(heard("10:21:00", haydarpasa_pier, 0))
@@ -720,14 +705,14 @@ fn moored_with_strays(speed: Speed) -> List<Fix> {
 }
 
 test "stray reports of three knots or less don't give a moored boat a second arrival" {
-  with_config(example_config(), () => {
+  with_config(example, () => {
     broadcast(moored_with_strays(each(12, 30)))
     expect october_calls() == ["Moda Kadıköy <07:30:00 - - -"]
   })
 }
 
 test "a boat that's heard off its pier at over three knots has left it" {
-  with_config(example_config(), () => {
+  with_config(example, () => {
     broadcast(moored_with_strays(31))
     expect october_calls() == ["Moda Kadıköy <07:30:00 07:42:00 - -", "Moda Kadıköy 07:48:00 - - -"]
   })
@@ -736,7 +721,7 @@ test "a boat that's heard off its pier at over three knots has left it" {
 test "a boat that creeps to the next pier departs and arrives" {
   creeping = under_way("08:00:00", "08:08:00", kadikoy_pier, haydarpasa_pier)
     .map(fix => Fix { ..fix, speed: 25 })
-  with_config(example_config(), () => {
+  with_config(example, () => {
     broadcast(
       lying("07:55:00", "08:00:00", kadikoy_pier)
         + creeping
@@ -761,7 +746,7 @@ fn calling_at(stays: [(Position, Str, Str)]) -> List<Fix> {
 }
 
 test "a first pier that a boat left 61 minutes late isn't skipped" {
-  with_config(example_config(), () => {
+  with_config(example, () => {
     broadcast(calling_at([
       (kadikoy_pier, "07:55", "09:01"),
       (haydarpasa_pier, "09:03", "09:04"),
@@ -773,7 +758,7 @@ test "a first pier that a boat left 61 minutes late isn't skipped" {
 }
 
 test "a first pier that a boat left 16 minutes early is skipped" {
-  with_config(example_config(), () => {
+  with_config(example, () => {
     broadcast(calling_at([
       (kadikoy_pier, "07:40", "07:44"),
       (haydarpasa_pier, "07:50", "08:04"),
@@ -784,7 +769,7 @@ test "a first pier that a boat left 16 minutes early is skipped" {
 }
 
 test "a pier that a boat took out of order isn't skipped" {
-  with_config(config_with_harem(), () => {
+  with_config(via_harem, () => {
     broadcast(calling_at([
       (kadikoy_pier, "07:55", "08:00"),
       (harem_pier, "08:06", "08:07"),
@@ -807,7 +792,7 @@ fn slow_to_karakoy(heard_again: Str, arrives: Str) -> List<Fix> {
 }
 
 test "an outage that may hide a round trip doesn't make a sailing late" {
-  with_config(example_config(), () => {
+  with_config(example, () => {
     broadcast(slow_to_karakoy("09:05:00", "09:10"))
     expect ask("STOPS 2026-10-05 K1")[4] == "Karaköy 08:20:00 09:10:00 - - untimed"
     expect k1_row() == "K1 08:00:00 completed Moda - +0:00 - -"
@@ -819,7 +804,7 @@ test "an outage that may hide a round trip doesn't make a sailing late" {
 test "a boat is still late if she was heard all the way, or lost only 15 minutes" {
   (heard_again, arrives, delay) =
     each(("08:09:00", "09:10", "+50:00"), ("08:30:00", "08:35", "+15:00"))
-  with_config(example_config(), () => {
+  with_config(example, () => {
     broadcast(slow_to_karakoy(heard_again, arrives))
     expect ask("STOPS 2026-10-05 K1")[4] == "Karaköy 08:20:00 {arrives}:00 - {delay} late"
   })
@@ -833,7 +818,7 @@ fn hear_haydarpasa(clock: Str, repeats: Int) {
 }
 
 test "a repeater's late copy doesn't count again, even across a restart" {
-  with_config(example_config(), () => {
+  with_config(example, () => {
     hear_haydarpasa("08:03:00", repeats: 0)
     hear_haydarpasa(each("08:04:00", "08:05:59"), repeats: 1)
     expect stats() == ["counted 1", "duplicate 1"]
@@ -846,7 +831,7 @@ test "a repeater's late copy doesn't count again, even across a restart" {
 }
 
 test "a repeater's copy counts if it's the only one in three minutes" {
-  with_config(example_config(), () => {
+  with_config(example, () => {
     hear_haydarpasa("08:04:00", repeats: 1)
     expect stats() == ["counted 1"]
     hear_haydarpasa("08:07:00", repeats: 2)
@@ -881,7 +866,7 @@ fn untagged_at_kadikoy() -> Text {
 }
 
 test "with require_tags, an untagged report doesn't make an earlier tagged one late" {
-  with_config(requiring_tags(example_config()), () => {
+  with_config(requiring_tags(example), () => {
     forward("receiver", untagged_at_kadikoy())
     broadcast(heard("08:03:00", haydarpasa_pier, 0))
     expect stats() == ["counted 1", "untagged 1"]
@@ -889,7 +874,7 @@ test "with require_tags, an untagged report doesn't make an earlier tagged one l
 }
 
 test "without require_tags an untagged report is counted, and STATS still ends with that row" {
-  with_config(example_config(), () => {
+  with_config(example, () => {
     forward("receiver", untagged_at_kadikoy())
     expect stats() == ["counted 1"]
     expect ask("STATS").last() == "untagged 0"
@@ -928,26 +913,19 @@ test "with require_tags, no untagged reports change what managers read" (
   })
 }
 
-// Gives a pier a new name, in the timetable too, and lists the old one.
-fn renaming(config: Str, former: Str, current: Str) -> Text {
-  config
-    .replace(former, current)
-    .replace("\"name\": \"{current}\"", "\"name\": \"{current}\", \"former_names\": [\"{former}\"]")
-}
-
 fn restart_with(config: Str) {
   send_sigterm()
   write_file("config.json", config)
   start([])
 }
 
-fn config_with_gar() -> Text { renaming(example_config(), "Haydarpaşa", "Gar") }
+fn config_with_gar() -> Text { renaming(example, "Haydarpaşa", "Gar") }
 
 test "a renamed pier keeps its calls, whether they're over, in progress or just beginning" {
   fixes =
     to_haydarpasa() + lying("08:03:00", "08:04:00", haydarpasa_pier) + on_to_karakoy("08:04:00")
   renamed_at = october_5(each("08:30:00", "08:03:30", "08:03:00"))
-  with_config(example_config(), () => {
+  with_config(example, () => {
     broadcast(fixes.filter(fix => fix.at <= renamed_at))
     restart_with(config_with_gar())
     broadcast(fixes.filter(fix => fix.at > renamed_at))
@@ -955,13 +933,13 @@ test "a renamed pier keeps its calls, whether they're over, in progress or just 
     expect october_calls()[1] == "Moda Gar 08:03:00 08:04:00 K1 K1"
 
     // The log itself is as it was.
-    restart_with(example_config())
+    restart_with(example)
     expect october_calls()[1] == "Moda Haydarpaşa 08:03:00 08:04:00 K1 K1"
   })
 }
 
 test "a renamed pier keeps the note that a boat slowed there" {
-  with_config(example_config(), () => {
+  with_config(example, () => {
     broadcast(to_haydarpasa() + heard("08:03:00", haydarpasa_pier, 0) + on_to_karakoy("08:06:00"))
     restart_with(config_with_gar())
     expect ask("STOPS 2026-10-05 K1")[3] == "Gar 08:04:00 - - - not_seen"
@@ -969,7 +947,7 @@ test "a renamed pier keeps the note that a boat slowed there" {
 }
 
 test "a former name that's another pier's stops the server from starting" {
-  with_config(example_config(), () => {
+  with_config(example, () => {
     since = checkpoint()
     restart_with(config_with_gar().replace("Haydarpaşa", "Karaköy"))
     expect since.exit_codes() == [0, 2] and since.was_logged("Karaköy")
@@ -1027,7 +1005,7 @@ test "after any renaming, at any time, the replies are as if the piers had alway
   cut: u8,
   is_renamed: [Bool; 4],
 ) {
-  var renamed = config_with_harem(), always = config_with_harem()
+  var renamed = via_harem, always = via_harem
   for at, landing in Landing.all {
     if not is_renamed[at] { continue }
     renamed = renaming(renamed, landing.former, landing.current)
@@ -1037,7 +1015,7 @@ test "after any renaming, at any time, the replies are as if the piers had alway
   start: List<Move> = [:call(:first), :sail]
   fixes = moving(start + moves)
   (earlier, later) = (fixes.first_items(cut), fixes[min(Int(cut), fixes.size)..])
-  expect replies_across(config_with_harem(), earlier, renamed, later)
+  expect replies_across(via_harem, earlier, renamed, later)
     == replies_across(always, earlier, always, later)
 }
 
@@ -1049,7 +1027,7 @@ fn corrected(day: Str = "2026-10-05") -> List<Text> {
 }
 
 test "corrections are listed under their sailings' date, oldest first, and survive a power loss" {
-  with_config(example_config(), () => {
+  with_config(example, () => {
     expect says("CANCEL 2026-10-05 K2 fog") == "OK 0"
     wait(1m)
     expect ask("CANCEL 2026-10-05 K1 fog\nCANCEL 2030-01-01 K2 works\nRESTORE 2026-10-05 K2")
@@ -1069,7 +1047,7 @@ test "corrections are listed under their sailings' date, oldest first, and survi
 }
 
 test "one RESTORE withdraws a sailing's correction, however many that replaced" {
-  with_config(example_config(), () => {
+  with_config(example, () => {
     expect ask("CANCEL 2026-10-05 K1 fog\nCANCEL 2026-10-05 K1 wind") == ["OK 0", "OK 0"]
     expect says("RESTORE {each("2026-10-05 K2", "2026-10-06 K1")}") == "ERR nothing to restore"
     expect ask("RESTORE 2026-10-05 K1\nRESTORE 2026-10-05 K1") == ["OK 0", "ERR nothing to restore"]
@@ -1091,14 +1069,14 @@ test "a refused CANCEL or RESTORE isn't listed, and leaves the connection open" 
     ("RESTORE 2026-10-04", "wrong arguments"),
     ("CORRECTIONS", "wrong arguments"),
   )
-  with_config(example_config(), () => {
+  with_config(example, () => {
     expect says(command) == "ERR {refusal}"
     expect corrected("2026-10-04").is_empty()
   })
 }
 
 test "a correction that can't be saved is refused, and can be made later" {
-  with_config(example_config(), () => {
+  with_config(example, () => {
     set_disk_fault(:full)
     expect says("CANCEL 2026-10-05 K1 fog") == "ERR try later"
     expect says("CANCEL 2026-10-04 K1 fog") == "ERR no such sailing on that day"
@@ -1111,7 +1089,7 @@ test "a correction that can't be saved is refused, and can be made later" {
 }
 
 test "a correction keeps its maker's name, as one word, when the token has passed to another" {
-  with_config(example_config(), () => {
+  with_config(example, () => {
     expect says("CANCEL 2026-10-05 K1 fog") == "OK 0"
     send_sigterm()
     start(["TOKENS=Can Öz:{token}"])
@@ -1140,20 +1118,6 @@ fn k1_way(leaves: Str) -> List<Fix> {
   fixes.map(fix => Fix { ..fix, at: october_5("{leaves}:00") + (fix.at - october_5("08:00:00")) })
 }
 
-// Adds a daily sailing, whose route is written as "Kadıköy 08:08 Karaköy 08:28".
-fn with_sailing(config: Str, name: Str, vessel: Str, route: Str) -> Text {
-  stops = route.words().list().chunks(2).map(pair => {
-    json.object().put("pier", pair[0]).put("time", pair[1]).finish()
-  })
-
-  added = "\{\"name\": \"{name}\", \"vessel\": \"{vessel}\", \"stops\": [{stops.join(",")}]}"
-  config.replace(`"timetable": [`, "\"timetable\": [{added},")
-}
-
-fn config_with_k3() -> Text {
-  with_sailing(example_config(), "K3", "Suadiye", "Kadıköy 08:08 Haydarpaşa 08:12 Karaköy 08:28")
-}
-
 fn row_of(sailing: Str, day: Str = "2026-10-05") -> Text {
   ask("SAILINGS {day}").first_where(row => row.starts_with("{sailing} ")) else panic("not listed")
 }
@@ -1161,7 +1125,7 @@ fn row_of(sailing: Str, day: Str = "2026-10-05") -> Text {
 fn october_figures() -> Text { ask("PUNCTUALITY 2026-10-05 2026-10-05")[2] }
 
 test "a canceled sailing counts against what was delivered, until it's restored" {
-  with_config(example_config(), () => {
+  with_config(example, () => {
     broadcast(k1_way("08:00"))
     expect october_figures() == "2026-10-05 1 0 1 0 0 0 3 0 0 100.0 0 100.0"
     expect says("CANCEL 2026-10-05 K2 fog") == "OK 0"
@@ -1179,7 +1143,7 @@ test "a canceled sailing counts against what was delivered, until it's restored"
 }
 
 test "another sailing may take a canceled one's trips" {
-  with_config(config_with_k3(), () => {
+  with_config(example_and_k3, () => {
     broadcast(k1_way("08:09"))
     expect row_of("K1") == "K1 08:00:00 completed Moda - +9:00 +9:00 -"
     expect says("CANCEL 2026-10-05 K1 engine") == "OK 0"
@@ -1198,7 +1162,7 @@ test "so may the next day's" {
 }
 
 test "a future sailing that's canceled isn't open, and is in the total" {
-  with_config(example_config(), () => {
+  with_config(example, () => {
     expect says("CANCEL 2030-01-01 K1 works") == "OK 0"
     expect ask("PUNCTUALITY 2030-01-01 2030-01-02")[2..] == [
       "2030-01-01 0 0 0 1 0 0 0 0 0 - 1 0.0",
@@ -1214,7 +1178,7 @@ test "an assigned departure may be up to two hours late" {
     ("10:00", "OK 0", "completed Moda - +120:00 +120:00 -"),
     ("10:01", "ERR departure doesn't fit", "not_seen - - - - -"),
   )
-  with_config(example_config(), () => {
+  with_config(example, () => {
     broadcast(k1_way(leaves))
     expect row_of("K1") == "K1 08:00:00 not_seen - - - - -"
     expect says("ASSIGN 2026-10-05 K1 Moda {leaves}:00") == reply
@@ -1225,7 +1189,7 @@ test "an assigned departure may be up to two hours late" {
 
 // Each boat is on her own sailing, until a manager gives K1 to Suadiye.
 fn with_swapped_boats(scenario: fn()) {
-  with_config(config_with_k3(), () => {
+  with_config(example_and_k3, () => {
     broadcast(k1_way("08:01"), suadiye)
     broadcast(k1_way("08:09"))
     expect row_of("K1") == "K1 08:00:00 completed Moda - +9:00 +9:00 -"
@@ -1291,7 +1255,7 @@ test "a departure is free again once its sailing's correction is replaced or res
 
 test "a run ends at the boat's next assigned departure, whichever was assigned first" {
   (k1, h1) = ("ASSIGN 2026-10-05 K1 Moda 08:00:00", "ASSIGN 2026-10-05 H1 Moda 08:04:00")
-  config = with_sailing(example_config(), "H1", "Suadiye", "Haydarpaşa 08:04 Karaköy 08:20")
+  config = scheduling(example, ["H1 Suadiye: Haydarpaşa 08:04, Karaköy 08:20"])
   with_config(config, () => {
     broadcast(k1_way("08:00"))
     expect ask(each("{k1}\n{h1}", "{h1}\n{k1}")) == ["OK 0", "OK 0"]
@@ -1301,8 +1265,11 @@ test "a run ends at the boat's next assigned departure, whichever was assigned f
 }
 
 test "an assigned sailing takes its trip from the day before's" {
-  with_n1 = with_sailing(example_config(), "N1", "Moda", "Kadıköy 23:55 Karaköy 24:15")
-  with_config(with_sailing(with_n1, "N2", "Moda", "Kadıköy 00:10 Karaköy 00:30"), () => {
+  config = scheduling(example, [
+    "N1 Moda: Kadıköy 23:55, Karaköy 24:15",
+    "N2 Moda: Kadıköy 00:10, Karaköy 00:30",
+  ])
+  with_config(config, () => {
     fixes = calling_at([(kadikoy_pier, "11:50", "11:56"), (karakoy_pier, "12:16", "12:18")])
     broadcast(fixes.map(fix => Fix { ..fix, at: fix.at + 12h }))
     expect row_of("N1") == "N1 23:55:00 completed Moda - +1:00 +1:00 -"
@@ -1317,7 +1284,7 @@ test "an assigned sailing takes its trip from the day before's" {
 }
 
 test "a departure that nobody heard can be assigned, and stays untimed" {
-  with_config(example_config(), () => {
+  with_config(example, () => {
     broadcast(
       k1_way("06:30").filter(fix => not (october_5("06:26:00") < fix.at < october_5("06:31:00")))
     )
@@ -1328,10 +1295,10 @@ test "a departure that nobody heard can be assigned, and stays untimed" {
 }
 
 test "a correction follows a renamed pier and vessel, and is ignored once it doesn't fit" {
-  with_config(example_config(), () => {
+  with_config(example, () => {
     broadcast(k1_way("09:01"))
     expect says("ASSIGN 2026-10-05 K1 Moda 09:01:00") == "OK 0"
-    renamed = renaming(example_config().replace("Moda", "Fener"), "Kadıköy", "Rıhtım")
+    renamed = renaming(example.replace("Moda", "Fener"), "Kadıköy", "Rıhtım")
     restart_with(renamed)
     expect row_of("K1") == "K1 08:00:00 completed Fener - +61:00 +61:00 -"
     expect corrected() == ["ayse K1 assign - Fener 09:01:00"]
@@ -1347,9 +1314,9 @@ test "a correction follows a renamed pier and vessel, and is ignored once it doe
 
 test "a correction that the matching ignores still holds its departure, until it's restored" {
   config = each(
-    config_with_k3().replace(`"K1"`, `"K9"`),
-    config_with_k3().replace(`"mon", `, ""),
-    config_with_k3().replace("08:00", "05:00").replace("08:04", "05:04").replace("08:20", "05:20"),
+    example_and_k3.replace(`"K1"`, `"K9"`),
+    example_and_k3.replace(`"mon", `, ""),
+    example_and_k3.replace("08:00", "05:00").replace("08:04", "05:04").replace("08:20", "05:20"),
   )
   with_swapped_boats(() => {
     restart_with(config)
@@ -1364,10 +1331,10 @@ test "a correction that the matching ignores still holds its departure, until it
 
 test "a correction is ignored while its vessel is out of the fleet" {
   with_swapped_boats(() => {
-    restart_with(config_with_k3().replace("271000002", "271000003"))
+    restart_with(example_and_k3.replace("271000002", "271000003"))
     expect row_of("K1") == "K1 08:00:00 completed Moda - +9:00 +9:00 -"
     expect corrected() == ["ayse K1 assign - 271000002 08:01:00"]
-    restart_with(config_with_k3())
+    restart_with(example_and_k3)
     expect row_of("K1") == "K1 08:00:00 completed Suadiye Moda +1:00 +1:00 -"
   })
 }
@@ -1382,7 +1349,7 @@ fn try_asking(connection: Str, command: Str) -> Text? {
 }
 
 test "of managers who assign one departure at once, one gets it and the other is told so" {
-  with_config(config_with_k3(), () => {
+  with_config(example_and_k3, () => {
     broadcast(k1_way("08:09"))
     var replies = List<Text?>()
     simulate(only: [], () => {
@@ -1397,7 +1364,7 @@ test "of managers who assign one departure at once, one gets it and the other is
 }
 
 test "whatever fails, a correction that was answered OK is kept, and one that's listed is followed" {
-  with_config(config_with_k3(), () => {
+  with_config(example_and_k3, () => {
     broadcast(k1_way("08:09"))
     expect says("CANCEL 2026-10-05 K2 fog") == "OK 0"
     commands: List<Text> = ["ASSIGN 2026-10-05 K3 Moda 08:09:00", "RESTORE 2026-10-05 K2"]
@@ -1451,58 +1418,55 @@ fn calls_without_sailings() -> List<Text> {
 test "corrections agree with a plain list, change no call, and leave no trace once restored" (
   orders: Orders,
 ) {
-  with_config(
-    with_sailing(config_with_k3(), "H1", "Moda", "Haydarpaşa 08:04 Karaköy 08:20"),
-    () => {
-      broadcast(k1_way("08:01"), suadiye)
-      broadcast(k1_way("08:09"))
-      (replies, calls) = (october_replies(), calls_without_sailings())
-      var accepted = List<(Listed, Text)>()
-      for order in orders {
-        (sailing, command, row, refusal): (Listed, Text, Text, Text?) = match order {
-          :cancel(sailing) =>
-            (sailing, "CANCEL 2026-10-05 {sailing.title} fog", "cancel fog - -", none)
-          :restore(sailing) => {
-            is_corrected = latest_for(sailing, accepted) != restored
-            (
-              sailing,
-              "RESTORE 2026-10-05 {sailing.title}",
-              restored,
-              if is_corrected { none } else { "nothing to restore" },
-            )
-          }
-          :assign(sailing, left) => {
-            command = "ASSIGN 2026-10-05 {sailing.title} {left.words}"
-            (sailing, command, "assign - {left.words}", refusal_to_assign(sailing, left, accepted))
-          }
-          :crash => {
-            power_loss()
-            start([])
-            continue
-          }
-        }
-
-        expect says(command) == if refusal is some(reason) { "ERR {reason}" } else { "OK 0" }
-        if refusal is none { accepted.push((sailing, row)) }
-      }
-
-      expect corrected() == accepted.map(((sailing, row)) => "ayse {sailing.title} {row}")
-      expect calls_without_sailings() == calls
-      for sailing in Listed.all {
-        latest = latest_for(sailing, accepted)
-        expect row_of(sailing.title).contains(" canceled ") == latest.starts_with("cancel ")
-        if latest.words().list()[..] is ["assign", _, vessel, left] {
-          expect october_calls().any(
-            row => row.words().list()[..] is [boat, _, _, departed, _, departed_on]
-              and (boat, departed, departed_on) == (vessel, left, sailing.title)
+  with_config(scheduling(example_and_k3, ["H1 Moda: Haydarpaşa 08:04, Karaköy 08:20"]), () => {
+    broadcast(k1_way("08:01"), suadiye)
+    broadcast(k1_way("08:09"))
+    (replies, calls) = (october_replies(), calls_without_sailings())
+    var accepted = List<(Listed, Text)>()
+    for order in orders {
+      (sailing, command, row, refusal): (Listed, Text, Text, Text?) = match order {
+        :cancel(sailing) =>
+          (sailing, "CANCEL 2026-10-05 {sailing.title} fog", "cancel fog - -", none)
+        :restore(sailing) => {
+          is_corrected = latest_for(sailing, accepted) != restored
+          (
+            sailing,
+            "RESTORE 2026-10-05 {sailing.title}",
+            restored,
+            if is_corrected { none } else { "nothing to restore" },
           )
         }
+        :assign(sailing, left) => {
+          command = "ASSIGN 2026-10-05 {sailing.title} {left.words}"
+          (sailing, command, "assign - {left.words}", refusal_to_assign(sailing, left, accepted))
+        }
+        :crash => {
+          power_loss()
+          start([])
+          continue
+        }
       }
 
-      _ = ask(Listed.all.map(sailing => "RESTORE 2026-10-05 {sailing.title}").join("\n"))
-      expect october_replies() == replies
-    },
-  )
+      expect says(command) == if refusal is some(reason) { "ERR {reason}" } else { "OK 0" }
+      if refusal is none { accepted.push((sailing, row)) }
+    }
+
+    expect corrected() == accepted.map(((sailing, row)) => "ayse {sailing.title} {row}")
+    expect calls_without_sailings() == calls
+    for sailing in Listed.all {
+      latest = latest_for(sailing, accepted)
+      expect row_of(sailing.title).contains(" canceled ") == latest.starts_with("cancel ")
+      if latest.words().list()[..] is ["assign", _, vessel, left] {
+        expect october_calls().any(
+          row => row.words().list()[..] is [boat, _, _, departed, _, departed_on]
+            and (boat, departed, departed_on) == (vessel, left, sailing.title)
+        )
+      }
+    }
+
+    _ = ask(Listed.all.map(sailing => "RESTORE 2026-10-05 {sailing.title}").join("\n"))
+    expect october_replies() == replies
+  })
 }
 
 const restored = "restore - - -"
@@ -1519,11 +1483,6 @@ fn refusal_to_assign(sailing: Listed, left: Leaving, accepted: [(Listed, Text)])
   "departure assigned to {holder.title} on 2026-10-05"
 }
 
-// Gives the vessel that the config first had under `first` this number, and these former ones.
-fn numbering(config: Str, first: Int, current: Int, former: [Int]) -> Text {
-  config.replace("\"mmsi\": {first}", "\"mmsi\": {current}, \"former_mmsis\": {former}")
-}
-
 const new_moda = 271_000_008
 
 fn renumbered(config: Str) -> Text { numbering(config, moda, new_moda, [moda]) }
@@ -1538,10 +1497,10 @@ test "a former number that's in use, listed twice or no MMSI stops the server fr
     ("0", "", "former_mmsis"),
     ("1000000000", "", "former_mmsis"),
   )
-  config = example_config()
+  config = example
     .replace("271000002}", "271000002, \"former_mmsis\": [{of_suadiye}]}")
     .replace("271000001}", "271000008, \"former_mmsis\": [{of_moda}]}")
-  with_config(renumbered(example_config()), () => {
+  with_config(renumbered(example), () => {
     since = checkpoint()
     restart_with(config)
     expect since.exit_codes() == [0, 2] and since.was_logged(complaint)
@@ -1567,10 +1526,10 @@ fn history(day: Str = "2026-10-05") -> List<Text> {
 fn total_until(day: Str) -> Text { ask("PUNCTUALITY 2026-10-05 {day}").last() else "" }
 
 test "a boat keeps her past through two new numbers, and her old one is another ship's" {
-  with_config(example_config(), () => {
+  with_config(example, () => {
     broadcast(morning("08:00"))
     past = history()
-    restart_with(renumbered(example_config()))
+    restart_with(renumbered(example))
     expect history() == past
     expect row_of("K1") == "K1 08:00:00 completed Moda - +0:00 +0:00 -"
     expect october_calls()[2] == "Moda Karaköy 08:20:00 08:22:00 K1 -"
@@ -1586,7 +1545,7 @@ test "a boat keeps her past through two new numbers, and her old one is another 
     expect ask("FLEET")[2].starts_with("Moda 271000008 2026-10-06T08:26:00 ")
 
     former: List<Int> = each([moda, new_moda], [new_moda, moda])
-    restart_with(numbering(example_config(), moda, 271_000_009, former))
+    restart_with(numbering(example, moda, 271_000_009, former))
     expect ask("FLEET")[2].starts_with("Moda 271000009 2026-10-06T08:26:00 ")
     broadcast(morning("08:00", days_later: 2), 271_000_009)
     expect total_until("2026-10-07") == "total 3 0 3 0 0 0 9 0 0 100.0 0 100.0"
@@ -1595,15 +1554,15 @@ test "a boat keeps her past through two new numbers, and her old one is another 
 }
 
 test "a former number is hers while it's listed, even from some days after the change" {
-  unlisted = numbering(example_config(), moda, new_moda, [])
-  with_config(example_config(), () => {
+  unlisted = numbering(example, moda, new_moda, [])
+  with_config(example, () => {
     broadcast(morning("08:00"))
     restart_with(unlisted)
     broadcast(morning("08:02", days_later: 1), new_moda)
     expect row_of("K1") == "K1 08:00:00 completed 271000001 Moda +0:00 +0:00 -"
     apart = history() + history("2026-10-06")
 
-    restart_with(renumbered(example_config()))
+    restart_with(renumbered(example))
     expect total_until("2026-10-06") == "total 2 0 2 0 0 0 6 0 0 100.0 0 100.0"
     restart_with(unlisted)
     expect history() + history("2026-10-06") == apart
@@ -1612,7 +1571,7 @@ test "a former number is hers while it's listed, even from some days after the c
 
 test "a new number doesn't change which of two boats wins a tie" {
   // Both are substitutes on K1, and keep the same times.
-  config = example_config()
+  config = example
     .replace(`"vessel": "Moda"`, `"vessel": "Fener"`)
     .replace(`"vessels": [`, `"vessels": [{"name": "Fener", "mmsi": 271000003},`)
   (first, current) = each((moda, new_moda), (suadiye, 271_000_000))
@@ -1630,28 +1589,28 @@ test "a new number doesn't change which of two boats wins a tie" {
 // Moda's number changes between these reports, and the old one is only listed after them.
 fn listing_late(earlier: [Fix], later: [Fix]) {
   broadcast(earlier)
-  restart_with(numbering(example_config(), moda, new_moda, []))
+  restart_with(numbering(example, moda, new_moda, []))
   broadcast(later, new_moda)
-  restart_with(renumbered(example_config()))
+  restart_with(renumbered(example))
 }
 
 test "a boat that was renumbered at a pier has made one call there, once the old number is listed" {
   cut = october_5(each("07:58:00", "08:03:30", "08:21:00"))
   var always = List<Text>()
   fixes = morning("08:00") + morning("08:00", days_later: 3)
-  with_config(example_config(), () => {
+  with_config(example, () => {
     broadcast(fixes)
     always = history() + history("2026-10-06") + history("2026-10-08")
   })
 
-  with_config(example_config(), () => {
+  with_config(example, () => {
     listing_late(fixes.filter(fix => fix.at < cut), fixes.filter(fix => fix.at >= cut))
     expect history() + history("2026-10-06") + history("2026-10-08") == always
   })
 }
 
 test "a call that was left open under her old number ends by her next, and is listed no longer" {
-  with_config(example_config(), () => {
+  with_config(example, () => {
     listing_late(k1_way("08:00"), morning("08:00", days_later: 1) + morning("08:00", days_later: 2))
     expect october_calls()[2] == "Moda Karaköy 08:20:00 <2026-10-06T07:55:00 K1 -"
     expect ask("CALLS 2026-10-07")[2..].all(row => not row.contains("2026-10-05"))
@@ -1661,10 +1620,10 @@ test "a call that was left open under her old number ends by her next, and is li
 }
 
 test "a departure under a former number stays assigned, and can be assigned under her name" {
-  with_config(config_with_k3(), () => {
+  with_config(example_and_k3, () => {
     broadcast(morning("09:01"))
     expect says("ASSIGN 2026-10-05 K1 Moda 09:01:00") == "OK 0"
-    restart_with(renumbered(config_with_k3()))
+    restart_with(renumbered(example_and_k3))
     expect row_of("K1") == "K1 08:00:00 completed Moda - +61:00 +61:00 -"
     expect corrected() == ["ayse K1 assign - Moda 09:01:00"]
 
@@ -1675,7 +1634,7 @@ test "a departure under a former number stays assigned, and can be assigned unde
     expect row_of("K3") == assigned
 
     // That correction goes with the number that logged the departure.
-    restart_with(config_with_k3())
+    restart_with(example_and_k3)
     expect row_of("K3") == assigned
   })
 }
@@ -1687,15 +1646,15 @@ test "the departure that's shown for a call left open under a former number can 
     ("09:00:00", "09:01:00", "completed Moda Suadiye +53:00 +53:00 -"),
   )
   fixes = morning("09:01")
-  with_config(example_config(), () => {
+  with_config(example, () => {
     listing_late(
       fixes.filter(fix => fix.at < october_5("08:58:00")),
       fixes.filter(fix => fix.at >= october_5(heard_again)),
     )
-    restart_with(renumbered(config_with_k3()))
+    restart_with(renumbered(example_and_k3))
     expect says("ASSIGN 2026-10-05 K3 Moda {left}") == "OK 0"
     expect row_of("K3") == "K3 08:08:00 {row}"
-    restart_with(numbering(config_with_k3(), moda, 271_000_009, [moda, new_moda]))
+    restart_with(numbering(example_and_k3, moda, 271_000_009, [moda, new_moda]))
     expect row_of("K3") == "K3 08:08:00 {row}"
     expect says("ASSIGN 2026-10-05 K1 Moda {left}") == "ERR departure assigned to K3 on 2026-10-05"
   })
@@ -1703,13 +1662,13 @@ test "the departure that's shown for a call left open under a former number can 
 
 test "a trip that was logged and assigned under two of her numbers is credited once" {
   spare =
-    config_with_k3().replace(`"vessels": [`, `"vessels": [{"name": "Spare", "mmsi": 271000008},`)
+    example_and_k3.replace(`"vessels": [`, `"vessels": [{"name": "Spare", "mmsi": 271000008},`)
   with_config(spare, () => {
     broadcast(morning("08:05"), moda)
     broadcast(morning("08:05"), new_moda)
     expect ask("ASSIGN 2026-10-05 K3 Moda 08:05:00\nASSIGN 2026-10-05 K1 Spare 08:05:00")
       == ["OK 0", "OK 0"]
-    restart_with(renumbered(config_with_k3()))
+    restart_with(renumbered(example_and_k3))
     for _ in ["assigned", "restored"] {
       expect row_of("K1").starts_with("K1 08:00:00 completed Moda - +5:00 ")
       expect row_of("K3") == "K3 08:08:00 not_seen - - - - -"
@@ -1720,9 +1679,9 @@ test "a trip that was logged and assigned under two of her numbers is credited o
 
 test "a boat that's renumbered at a pier makes no second arrival, though her first reports stray" {
   fixes = moored_with_strays(30)
-  with_config(example_config(), () => {
+  with_config(example, () => {
     broadcast(fixes[..4])
-    restart_with(renumbered(example_config()))
+    restart_with(renumbered(example))
     broadcast(fixes[4..], new_moda)
     expect october_calls() == ["Moda Kadıköy <07:30:00 - - -"]
 
@@ -1733,25 +1692,25 @@ test "a boat that's renumbered at a pier makes no second arrival, though her fir
     expect row_of("K1") == "K1 08:00:00 completed Moda - +0:00 +0:00 -"
 
     // Her calls have been logged under the new number since she left.
-    restart_with(numbering(example_config(), moda, new_moda, []))
+    restart_with(numbering(example, moda, new_moda, []))
     expect october_calls().map(row => "{row.cut(' ').0}") == ["271000001", "Moda", "Moda"]
   })
 }
 
 test "a pier that she passed is skipped, though she was renumbered on the way" {
-  with_config(example_config(), () => {
+  with_config(example, () => {
     broadcast(to_haydarpasa())
-    restart_with(renumbered(example_config()))
+    restart_with(renumbered(example))
     broadcast(on_to_karakoy("08:03:00"), new_moda)
     expect k1_marks() == "on_time skipped on_time"
   })
 }
 
 test "a report under her new number is late if she has been heard since under the old" {
-  with_config(example_config(), () => {
+  with_config(example, () => {
     broadcast(morning("08:00"))
     past = history()
-    restart_with(renumbered(example_config()))
+    restart_with(renumbered(example))
     broadcast(lying("08:10:00", "08:11:00", kadikoy_pier), new_moda)
     expect stats() == ["late 6"] and history() == past
   })
@@ -1760,18 +1719,18 @@ test "a report under her new number is late if she has been heard since under th
 test "a boat can go back to a number that was left with an open call" {
   // The lent set is first heard at that pier, or at the next.
   heard_again = october_5(each("07:58:00", "08:03:00"))
-  with_config(example_config(), () => {
+  with_config(example, () => {
     listing_late(
       lying("07:50:00", "07:55:00", kadikoy_pier),
       morning("08:00").filter(fix => fix.at >= heard_again),
     )
     past = history()
-    restart_with(numbering(example_config(), moda, moda, [new_moda]))
+    restart_with(numbering(example, moda, moda, [new_moda]))
     broadcast(morning("08:00", days_later: 1), moda)
     expect history() == past
 
     // The lent set goes to another boat.
-    restart_with(numbering(example_config(), suadiye, new_moda, [suadiye]))
+    restart_with(numbering(example, suadiye, new_moda, [suadiye]))
     expect row_of("K1", "2026-10-06") == "K1 08:00:00 completed Moda - +0:00 +0:00 -"
     expect ask("CALLS 2026-10-06").size == 5
   })
@@ -1818,19 +1777,19 @@ test "after any changes of number, at any time, the replies are as if she had al
 
   spells.push(rest)
   var always = List<List<Text>>()
-  with_config(config_with_harem(), () => {
+  with_config(via_harem, () => {
     for spell in spells {
       broadcast(spell)
       always.push(replies_without_numbers())
     }
   })
 
-  with_config(config_with_harem(), () => {
+  with_config(via_harem, () => {
     broadcast(spells[0])
     for at, change in changes {
       current = numbers[change.number]
       former = numbers.filter(number => number != current)
-      restart_with(numbering(config_with_harem(), moda, current, former))
+      restart_with(numbering(via_harem, moda, current, former))
 
       // Other ships have her former numbers.
       for number in former {
@@ -1849,21 +1808,6 @@ const uskudar_pier = Position { latitude: 24_616_500, longitude: 17_409_000 }
 const besiktas_pier = Position { latitude: 24_624_600, longitude: 17_404_500 }
 const ortakoy_pier = Position { latitude: 24_628_200, longitude: 17_415_600 }
 
-const more_piers = """
-  "piers": [
-    \{"name": "Üsküdar", "latitude": 41.0275, "longitude": 29.0150},
-    \{"name": "Beşiktaş", "latitude": 41.0410, "longitude": 29.0075},
-    \{"name": "Ortaköy", "latitude": 41.0470, "longitude": 29.0260},
-  """
-
-// Each sailing is a name, a vessel and a route, as `with_sailing` takes them.
-fn with_timetable(sailings: [(Str, Str, Str)], scenario: fn()) {
-  head = example_config().replace(`"piers": [`, more_piers)
-  var config: Text = "{head.cut_text(`"timetable"`).0}\"timetable\": []}"
-  for (name, vessel, route) in sailings { config = with_sailing(config, name, vessel, route) }
-  with_config(config.replace(",]", "]"), scenario)
-}
-
 fn october_sailings() -> List<Text> { copy ask("SAILINGS 2026-10-05")[2..] }
 
 // The reports from the first time to the last are lost.
@@ -1871,10 +1815,10 @@ fn losing(fixes: [Fix], first: Str, last: Str) -> List<Fix> {
   fixes.filter(fix => not (october_5(first) <= fix.at <= october_5(last)))
 }
 
-const three_crossings: [(Str, Str, Str)] = [
-  ("S1", "Moda", "Kadıköy 08:00 Karaköy 08:20"),
-  ("S2", "Moda", "Karaköy 08:25 Haydarpaşa 08:40"),
-  ("S3", "Moda", "Haydarpaşa 08:45 Karaköy 09:00"),
+const three_crossings: List<Text> = [
+  "S1 Moda: Kadıköy 08:00, Karaköy 08:20",
+  "S2 Moda: Karaköy 08:25, Haydarpaşa 08:40",
+  "S3 Moda: Haydarpaşa 08:45, Karaköy 09:00",
 ]
 
 fn three_crossings_on_time() -> List<Fix> {
@@ -1899,7 +1843,7 @@ test "a call that's missed in an outage or a swell doesn't cost a boat her next 
   })
 
   fixes = each(losing(three_crossings_on_time(), "08:19:00", "08:25:50"), in_swell)
-  with_timetable(three_crossings, () => {
+  with_config(scheduling(harbor, three_crossings), () => {
     broadcast(fixes)
     expect october_sailings() == only_s3
   })
@@ -1912,14 +1856,14 @@ test "nor does it if she's later on the next than on the first" {
     (haydarpasa_pier, "08:40", "08:47"),
     (karakoy_pier, "09:02", "09:07"),
   ])
-  with_timetable(three_crossings, () => {
+  with_config(scheduling(harbor, three_crossings), () => {
     broadcast(losing(fixes, "08:19:00", "08:25:50"))
     expect row_of("S3") == "S3 08:45:00 completed Moda - +2:00 +2:00 -"
   })
 }
 
 test "nor if the first was assigned, unless the next is canceled" {
-  with_timetable(three_crossings, () => {
+  with_config(scheduling(harbor, three_crossings), () => {
     broadcast(losing(three_crossings_on_time(), "08:19:00", "08:25:50"))
     expect says("ASSIGN 2026-10-05 S1 Moda 08:00:00") == "OK 0"
     expect october_sailings() == only_s3
@@ -1929,7 +1873,7 @@ test "nor if the first was assigned, unless the next is canceled" {
 }
 
 test "a boat with no later sailing completes hers by way of an extra call" {
-  with_timetable(three_crossings[..1], () => {
+  with_config(scheduling(harbor, three_crossings[..1]), () => {
     broadcast(calling_at([
       (kadikoy_pier, "07:55", "08:00"),
       (haydarpasa_pier, "08:40", "08:45"),
@@ -1940,30 +1884,30 @@ test "a boat with no later sailing completes hers by way of an extra call" {
 }
 
 test "an outage that begins and ends at one pier doesn't cost her the next sailing from there" {
-  sailings: List<(Str, Str, Str)> = [
-    ("S1", "Moda", "Kadıköy 08:00 Üsküdar 08:15 Beşiktaş 08:25"),
-    ("S2", "Moda", "Beşiktaş 08:30 Üsküdar 08:40"),
-    ("S3", "Moda", "Üsküdar 08:45 Beşiktaş 08:55"),
+  sailings: List<Text> = [
+    "S1 Moda: Kadıköy 08:00, Üsküdar 08:15, Beşiktaş 08:25",
+    "S2 Moda: Beşiktaş 08:30, Üsküdar 08:40",
+    "S3 Moda: Üsküdar 08:45, Beşiktaş 08:55",
   ]
   fixes = calling_at([
     (kadikoy_pier, "07:55", "08:00"),
     (uskudar_pier, "08:14", "08:45"),
     (besiktas_pier, "08:55", "09:00"),
   ])
-  with_timetable(sailings, () => {
+  with_config(scheduling(harbor, sailings), () => {
     broadcast(losing(fixes, each("08:14:10", "08:14:40"), "08:41:00"))
     expect row_of("S3") == "S3 08:45:00 completed Moda - +0:00 +0:00 -"
   })
 
   // This boat was heard to lie there all the while.
-  with_timetable(sailings, () => {
+  with_config(scheduling(harbor, sailings), () => {
     broadcast(fixes)
     expect row_of("S1") == "S1 08:00:00 completed Moda - +0:00 +30:00 -"
   })
 }
 
-const out_line = ("L1", "Moda", "Kadıköy 08:00 Üsküdar 08:15 Beşiktaş 08:25 Ortaköy 08:35")
-const back_line = ("L2", "Moda", "Ortaköy 08:40 Beşiktaş 08:50 Üsküdar 09:00 Kadıköy 09:15")
+const out_line = "L1 Moda: Kadıköy 08:00, Üsküdar 08:15, Beşiktaş 08:25, Ortaköy 08:35"
+const back_line = "L2 Moda: Ortaköy 08:40, Beşiktaş 08:50, Üsküdar 09:00, Kadıköy 09:15"
 
 // She keeps the times of those two, apart from these stays between her calls at Üsküdar.
 fn out_and_back(turn: [(Position, Str, Str)]) -> List<Fix> {
@@ -1980,7 +1924,7 @@ test "an outage that hides a boat's turn doesn't have her skip the pier where sh
     (ortakoy_pier, "08:35", "08:40"),
     (besiktas_pier, "08:49", "08:50"),
   ])
-  with_timetable([out_line, back_line], () => {
+  with_config(scheduling(harbor, [out_line, back_line]), () => {
     broadcast(losing(fixes, "08:20:00", "08:45:00"))
     expect october_sailings()
       == ["L1 08:00:00 partial Moda - +0:00 - -", "L2 08:40:00 partial Moda - - +0:00 -"]
@@ -1988,7 +1932,7 @@ test "an outage that hides a boat's turn doesn't have her skip the pier where sh
 }
 
 test "a boat that's heard to turn short skips that pier both ways" {
-  with_timetable([out_line, back_line], () => {
+  with_config(scheduling(harbor, [out_line, back_line]), () => {
     broadcast(out_and_back([(besiktas_pier, "08:49", "08:50")]))
     expect october_sailings() == [
       "L1 08:00:00 partial Moda - +0:00 - Ortaköy",
@@ -1997,14 +1941,14 @@ test "a boat that's heard to turn short skips that pier both ways" {
   })
 }
 
-const two_lines: [(Str, Str, Str)] = [
-  ("U1", "Suadiye", "Kadıköy 07:48 Üsküdar 08:08"),
-  ("U2", "Suadiye", "Üsküdar 08:15 Karaköy 08:35"),
-  ("K1", "Moda", "Kadıköy 08:00 Karaköy 08:20"),
+const two_lines: List<Text> = [
+  "U1 Suadiye: Kadıköy 07:48, Üsküdar 08:08",
+  "U2 Suadiye: Üsküdar 08:15, Karaköy 08:35",
+  "K1 Moda: Kadıköy 08:00, Karaköy 08:20",
 ]
 
 test "two lines that run late are no substitution, unless a manager says so" {
-  with_timetable(two_lines, () => {
+  with_config(scheduling(harbor, two_lines), () => {
     broadcast(calling_at([(kadikoy_pier, "07:55", "08:12"), (karakoy_pier, "08:32", "08:37")]))
     by_uskudar = calling_at([
       (kadikoy_pier, "07:55", "08:00"),
@@ -2025,11 +1969,11 @@ test "two lines that run late are no substitution, unless a manager says so" {
 }
 
 test "nor is a late boat a substitute on a sailing whose middle pier she passed" {
-  sailings: List<(Str, Str, Str)> = [
-    ("D1", "Suadiye", "Kadıköy 07:40 Karaköy 08:00"),
-    ("K1", "Moda", "Kadıköy 08:00 Haydarpaşa 08:04 Karaköy 08:20"),
+  sailings: List<Text> = [
+    "D1 Suadiye: Kadıköy 07:40, Karaköy 08:00",
+    "K1 Moda: Kadıköy 08:00, Haydarpaşa 08:04, Karaköy 08:20",
   ]
-  with_timetable(sailings, () => {
+  with_config(scheduling(harbor, sailings), () => {
     broadcast(k1_way("08:20"))
     broadcast(
       calling_at([(kadikoy_pier, "07:55", "08:00"), (karakoy_pier, "08:20", "08:25")]),
@@ -2043,7 +1987,7 @@ test "nor is a late boat a substitute on a sailing whose middle pier she passed"
 }
 
 test "a boat that leaves her own line to run another is a substitute" {
-  with_timetable(two_lines, () => {
+  with_config(scheduling(harbor, two_lines), () => {
     broadcast(
       calling_at([(kadikoy_pier, "07:55", "08:00"), (karakoy_pier, "08:20", "08:25")]),
       suadiye,
@@ -2063,7 +2007,7 @@ fn after_besiktas(stays: [(Position, Str, Str)]) -> List<Fix> {
 }
 
 test "a boat that puts back to a middle pier and goes on completes her sailing, late" {
-  with_timetable([out_line], () => {
+  with_config(scheduling(harbor, [out_line]), () => {
     broadcast(after_besiktas([(uskudar_pier, "08:31", "08:32"), (ortakoy_pier, "08:42", "08:47")]))
     expect october_sailings() == ["L1 08:00:00 completed Moda - +0:00 +7:00 -"]
     expect october_calls()[3] == "Moda Üsküdar 08:31:00 08:32:00 - -"
@@ -2071,14 +2015,14 @@ test "a boat that puts back to a middle pier and goes on completes her sailing, 
 }
 
 test "one that goes back to where she began has ended it" {
-  with_timetable([out_line], () => {
+  with_config(scheduling(harbor, [out_line]), () => {
     broadcast(after_besiktas([(kadikoy_pier, "08:45", "08:46"), (ortakoy_pier, "09:10", "09:15")]))
     expect october_sailings() == ["L1 08:00:00 partial Moda - +0:00 - Ortaköy"]
   })
 }
 
 test "so has one that puts back and then runs a later sailing of her own" {
-  with_timetable([out_line, ("L3", "Moda", "Üsküdar 08:40 Ortaköy 08:50")], () => {
+  with_config(scheduling(harbor, [out_line, "L3 Moda: Üsküdar 08:40, Ortaköy 08:50"]), () => {
     broadcast(after_besiktas([(uskudar_pier, "08:31", "08:40"), (ortakoy_pier, "08:50", "08:55")]))
     expect october_sailings() == [
       "L1 08:00:00 partial Moda - +0:00 - Ortaköy",
@@ -2088,7 +2032,7 @@ test "so has one that puts back and then runs a later sailing of her own" {
 }
 
 const round_trip =
-  ("R1", "Moda", "Kadıköy 08:00 Üsküdar 08:15 Beşiktaş 08:22 Üsküdar 08:29 Kadıköy 08:44")
+  "R1 Moda: Kadıköy 08:00, Üsküdar 08:15, Beşiktaş 08:22, Üsküdar 08:29, Kadıköy 08:44"
 
 fn marks_of(sailing: Str) -> Text {
   ask("STOPS 2026-10-05 {sailing}")[2..].map(row => "{row.cut_last(' ').1 else ""}").join(" ")
@@ -2102,7 +2046,7 @@ test "after an outage on an out-and-back route, a call serves the stop that it's
     (uskudar_pier, "08:28", "08:29"),
     (kadikoy_pier, "08:44", "08:49"),
   ])
-  with_timetable([round_trip], () => {
+  with_config(scheduling(harbor, [round_trip]), () => {
     broadcast(losing(fixes, "08:13:00", "08:22:50"))
     if each(false, true) { expect says("ASSIGN 2026-10-05 R1 Moda 08:00:00") == "OK 0" }
     expect marks_of("R1") == "on_time not_seen not_seen on_time on_time"
@@ -2111,7 +2055,7 @@ test "after an outage on an out-and-back route, a call serves the stop that it's
 }
 
 test "a boat that makes every stop late isn't taken to be on time for a later one" {
-  with_timetable([round_trip], () => {
+  with_config(scheduling(harbor, [round_trip]), () => {
     broadcast(calling_at([
       (kadikoy_pier, "07:55", "08:00"),
       (uskudar_pier, "08:28", "08:29"),
@@ -2124,8 +2068,8 @@ test "a boat that makes every stop late isn't taken to be on time for a later on
 }
 
 test "an extra call at a later stop's pier doesn't serve that stop" {
-  route = "Kadıköy 08:00 Beşiktaş 08:25 Ortaköy 08:35 Üsküdar 08:55 Kadıköy 09:10"
-  with_timetable([("E1", "Moda", route)], () => {
+  e1 = "E1 Moda: Kadıköy 08:00, Beşiktaş 08:25, Ortaköy 08:35, Üsküdar 08:55, Kadıköy 09:10"
+  with_config(scheduling(harbor, [e1]), () => {
     broadcast(calling_at([
       (kadikoy_pier, "07:55", "08:00"),
       (uskudar_pier, "08:14", "08:15"),
@@ -2139,8 +2083,8 @@ test "an extra call at a later stop's pier doesn't serve that stop" {
 }
 
 test "going back for a pier doesn't serve the route's return there" {
-  route = "Kadıköy 08:00 Üsküdar 08:15 Beşiktaş 08:25 Ortaköy 08:35 Beşiktaş 08:45 Üsküdar 08:55 Kadıköy 09:10"
-  with_timetable([("R2", "Moda", route)], () => {
+  r2 = "R2 Moda: Kadıköy 08:00, Üsküdar 08:15, Beşiktaş 08:25, Ortaköy 08:35, Beşiktaş 08:45, Üsküdar 08:55, Kadıköy 09:10"
+  with_config(scheduling(harbor, [r2]), () => {
     broadcast(calling_at([
       (kadikoy_pier, "07:55", "08:00"),
       (besiktas_pier, "08:19", "08:20"),
@@ -2155,8 +2099,8 @@ test "going back for a pier doesn't serve the route's return there" {
   })
 }
 
-const a1 = ("A1", "Moda", "Kadıköy 08:00 Üsküdar 08:15 Beşiktaş 08:25")
-const a2 = ("A2", "Moda", "Beşiktaş 08:30 Ortaköy 08:40 Üsküdar 08:50 Beşiktaş 09:00")
+const a1 = "A1 Moda: Kadıköy 08:00, Üsküdar 08:15, Beşiktaş 08:25"
+const a2 = "A2 Moda: Beşiktaş 08:30, Ortaköy 08:40, Üsküdar 08:50, Beşiktaş 09:00"
 const a1_past_uskudar = "A1 08:00:00 completed Moda - +0:00 +0:00 Üsküdar"
 
 // She keeps the times of those two, apart from her stays at these piers on each.
@@ -2178,7 +2122,7 @@ fn a1_and_a2(skipping_on_a1: [Position], skipping_on_a2: [Position]) -> List<Fix
 }
 
 test "a sailing that skipped a pier ends at its last, though she calls at that one on her next" {
-  with_timetable([a1, a2], () => {
+  with_config(scheduling(harbor, [a1, a2]), () => {
     broadcast(a1_and_a2(skipping_on_a1: [uskudar_pier], skipping_on_a2: [ortakoy_pier]))
     if each(false, true) { expect says("ASSIGN 2026-10-05 A1 Moda 08:00:00") == "OK 0" }
     expect october_sailings()
@@ -2194,7 +2138,7 @@ test "so does one whose call was missed in a swell" {
     if is_in_swell { Fix { ..fix, speed: 12 } } else { fix }
   })
 
-  with_timetable([a1, a2], () => {
+  with_config(scheduling(harbor, [a1, a2]), () => {
     broadcast(fixes)
     expect october_sailings() == [
       "A1 08:00:00 completed Moda - +0:00 +0:00 -",
@@ -2205,7 +2149,7 @@ test "so does one whose call was missed in a swell" {
 }
 
 test "it ends there if she goes on to cover another boat's sailing" {
-  with_timetable([a1, ("A2", "Suadiye", a2.2)], () => {
+  with_config(scheduling(harbor, [a1, a2.replace("Moda", "Suadiye")]), () => {
     broadcast(a1_and_a2(skipping_on_a1: [uskudar_pier], skipping_on_a2: []))
     expect october_sailings()
       == [a1_past_uskudar, "A2 08:30:00 completed Moda Suadiye +0:00 +0:00 -"]
@@ -2213,14 +2157,14 @@ test "it ends there if she goes on to cover another boat's sailing" {
 }
 
 test "and if she goes on with no sailing" {
-  with_timetable([a1], () => {
+  with_config(scheduling(harbor, [a1]), () => {
     broadcast(a1_and_a2(skipping_on_a1: [uskudar_pier], skipping_on_a2: [ortakoy_pier]))
     expect october_sailings() == [a1_past_uskudar]
   })
 }
 
 test "it isn't begun again at the pier that she skipped, though she left its first one early" {
-  with_timetable([a1], () => {
+  with_config(scheduling(harbor, [a1]), () => {
     broadcast(calling_at([
       (kadikoy_pier, "07:45", "07:50"),
       (besiktas_pier, "08:25", "08:30"),
@@ -2236,7 +2180,7 @@ test "an early call at the last pier ends a sailing, unless her next is nearer t
     ("08:22", "A1 08:00:00 completed Moda - +0:00 -7:00 Üsküdar"),
     ("08:21", "A1 08:00:00 completed Moda - +0:00 +5:00 -"),
   )
-  with_timetable([a1], () => {
+  with_config(scheduling(harbor, [a1]), () => {
     broadcast(calling_at([
       (kadikoy_pier, "07:55", "08:00"),
       (besiktas_pier, "08:18", "08:19"),
@@ -2248,7 +2192,7 @@ test "an early call at the last pier ends a sailing, unless her next is nearer t
 }
 
 test "one that's far too early is an extra call, even if she's never heard there again" {
-  e2 = ("E2", "Moda", "Kadıköy 08:00 Beşiktaş 08:25 Ortaköy 08:35 Üsküdar 08:55")
+  e2 = "E2 Moda: Kadıköy 08:00, Beşiktaş 08:25, Ortaköy 08:35, Üsküdar 08:55"
   fixes = calling_at([
     (kadikoy_pier, "07:55", "08:00"),
     (uskudar_pier, "08:14", "08:15"),
@@ -2256,12 +2200,12 @@ test "one that's far too early is an extra call, even if she's never heard there
     (ortakoy_pier, "08:34", "08:35"),
     (uskudar_pier, "08:55", "09:00"),
   ])
-  with_timetable([e2], () => {
+  with_config(scheduling(harbor, [e2]), () => {
     broadcast(fixes)
     expect marks_of("E2") == "on_time on_time on_time on_time"
   })
 
-  with_timetable([e2], () => {
+  with_config(scheduling(harbor, [e2]), () => {
     broadcast(losing(fixes, "08:40:00", "09:00:00"))
     expect october_sailings() == ["E2 08:00:00 partial Moda - +0:00 - -"]
     expect marks_of("E2") == "on_time on_time on_time not_seen"
@@ -2272,7 +2216,7 @@ test "one that's far too early is an extra call, even if she's never heard there
 // then keeps K1's times. Returns her calls at Kadıköy, once the old number is listed.
 fn at_kadikoy_after(first_reports: [Fix]) -> List<Text> {
   var rows = List<Text>()
-  with_config(example_config(), () => {
+  with_config(example, () => {
     listing_late(lying("07:00:00", "07:30:00", kadikoy_pier), first_reports + k1_way("08:00"))
     rows = october_calls().filter(row => row.contains("Kadıköy"))
   })
