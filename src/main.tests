@@ -1,7 +1,6 @@
 // These tests run the real main on a simulated network, disk and clock.
 import json
 import tasks
-import time
 import server/scenarios {
   checkpoint, close, kill, power_loss, send_sigterm, set_disk_fault, start, udp_connect_to, wait,
   write_bytes, write_bytes_until, write_file,
@@ -10,6 +9,10 @@ import ./geo { Fix, Position, Speed }
 import ./istanbul
 import ./scenes/helpers/configs {
   example, example_and_k3, harbor, moda, numbering, renaming, scheduling, suadiye, via_harem,
+}
+import ./scenes/helpers/voyages {
+  Landing, Move, delayed, drawn_voyage, in_swell, k1_way, losing, moment, moored_with_strays,
+  on_to_karakoy, one_report, position_of, to_haydarpasa, voyage,
 }
 import ./transmitter
 
@@ -219,7 +222,7 @@ test "the fleet list shows where a ferry is moored" {
 
 // The tagged sentences of a ferry that reports every ten seconds, and stops at each place between
 // the two times, which are in minutes after noon.
-fn voyage(mmsi: Int, stops: [(Position, Int, Int)]) -> List<Text> {
+fn old_voyage(mmsi: Int, stops: [(Position, Int, Int)]) -> List<Text> {
   var lines = List<Text>()
   for index, (place, from, until) in stops {
     (next_place, next_from, _) = stops.get(index + 1) else (place, until, until)
@@ -244,7 +247,7 @@ fn forward_all(receiver: Str, lines: [Text]) {
   for some_lines in lines.chunks(15) { forward(receiver, some_lines.join("\r\n")) }
 }
 
-fn crossing() -> List<Text> { voyage(moda, [(kadikoy, -30, -28), (karakoy, -20, -19)]) }
+fn crossing() -> List<Text> { old_voyage(moda, [(kadikoy, -30, -28), (karakoy, -20, -19)]) }
 
 const crossing_calls: List<Text> = [
   "OK 3",
@@ -292,7 +295,7 @@ test "whatever fails, a call that was read is kept, and sending again doubles no
 
 test "a call that lasts overnight is listed on both days" {
   with_server(() => {
-    forward_all("receiver", voyage(moda, [(kadikoy, -722, -719), (karakoy, -710, -709)]))
+    forward_all("receiver", old_voyage(moda, [(kadikoy, -722, -719), (karakoy, -710, -709)]))
     expect ask("CALLS 2027-02-28")[2..] == ["Moda Kadıköy <23:58:00 2027-03-01T00:01:00 - N1"]
     expect ask("CALLS 2027-03-01")[2] == "Moda Kadıköy <2027-02-28T23:58:00 00:01:00 - N1"
   })
@@ -300,7 +303,7 @@ test "a call that lasts overnight is listed on both days" {
 
 test "a call that lasts overnight shows the next day's sailing on both days" {
   with_server(() => {
-    forward_all("receiver", voyage(suadiye, [(kadikoy, -722, -715), (karakoy, -705, -704)]))
+    forward_all("receiver", old_voyage(suadiye, [(kadikoy, -722, -715), (karakoy, -705, -704)]))
     expect ask("CALLS 2027-02-28")[2..] == ["Suadiye Kadıköy <23:58:00 2027-03-01T00:05:00 - N2"]
     expect ask("CALLS 2027-03-01")[2] == "Suadiye Kadıköy <2027-02-28T23:58:00 00:05:00 - N2"
   })
@@ -316,7 +319,7 @@ test "a mistake in a command leaves the connection open" {
 test "managers read a skipped pier and a substitute boat" {
   with_server(() => {
     forward_all("receiver", crossing())
-    forward_all("receiver", voyage(suadiye, [(karakoy, -12, -9), (kadikoy, -1, 0)]))
+    forward_all("receiver", old_voyage(suadiye, [(karakoy, -12, -9), (kadikoy, -1, 0)]))
     expect ask("SAILINGS 2027-03-01") == [
       "OK 5",
       "sailing due status vessel substitute_for departure_delay arrival_delay skipped",
@@ -338,7 +341,7 @@ test "managers read a skipped pier and a substitute boat" {
 
 test "a sailing is running between its piers" {
   with_server(() => {
-    lines = voyage(moda, [(kadikoy, -32, -30), (haydarpasa, -26, -25), (karakoy, -18, -17)])
+    lines = old_voyage(moda, [(kadikoy, -32, -30), (haydarpasa, -26, -25), (karakoy, -18, -17)])
     forward_all("receiver", lines[..60])
     expect ask("SAILINGS 2027-03-01")[3] == "K1 11:30:00 running Moda - +0:00 - -"
     forward_all("receiver", lines[60..])
@@ -348,7 +351,7 @@ test "a sailing is running between its piers" {
 
 test "a pier where a boat is still lying isn't listed as skipped" {
   with_server(() => {
-    forward_all("receiver", voyage(moda, [(kadikoy, -32, -30), (haydarpasa, -26, -25)]))
+    forward_all("receiver", old_voyage(moda, [(kadikoy, -32, -30), (haydarpasa, -26, -25)]))
     expect ask("STOPS 2027-03-01 K1")[3] == "Haydarpaşa 11:35:00 11:34:00 - - untimed"
     expect ask("SAILINGS 2027-03-01")[3] == "K1 11:30:00 running Moda - +0:00 - -"
   })
@@ -370,7 +373,7 @@ test "a vessel's calls are kept when it leaves the fleet, or its pier is renamed
 
 test "a trip at midnight is credited to one day's sailing only" {
   with_server(() => {
-    forward_all("receiver", voyage(moda, [(kadikoy, -722, -719), (karakoy, -710, -709)]))
+    forward_all("receiver", old_voyage(moda, [(kadikoy, -722, -719), (karakoy, -710, -709)]))
     expect ask("SAILINGS 2027-02-28")[5] == "N1 23:55:00 completed Moda - +6:00 +5:00 -"
     expect ask("SAILINGS 2027-03-01")[2] == "N2 00:05:00 not_seen - - - - -"
   })
@@ -428,10 +431,10 @@ test "the first and last dates can be asked about" {
 
 test "punctuality is added up by day and in total" {
   with_server(() => {
-    forward_all("receiver", voyage(moda, [(kadikoy, -1472, -1468), (haydarpasa, -1464, -1463)]))
-    forward_all("receiver", voyage(moda, [(kadikoy, -722, -719), (karakoy, -710, -709)]))
+    forward_all("receiver", old_voyage(moda, [(kadikoy, -1472, -1468), (haydarpasa, -1464, -1463)]))
+    forward_all("receiver", old_voyage(moda, [(kadikoy, -722, -719), (karakoy, -710, -709)]))
     forward_all("receiver", crossing())
-    forward_all("receiver", voyage(suadiye, [(karakoy, -12, -9), (kadikoy, -1, 0)]))
+    forward_all("receiver", old_voyage(suadiye, [(karakoy, -12, -9), (kadikoy, -1, 0)]))
     expect ask("PUNCTUALITY 2027-02-28 2027-03-02") == [
       "OK 5",
       "day completed partial not_seen open substituted skipped on_time early late percent canceled delivered",
@@ -470,47 +473,8 @@ test "a mistake in the config stops the server from starting" {
   )
 }
 
-const kadikoy_pier = Position { latitude: 24_595_680, longitude: 17_413_800 }
-const haydarpasa_pier = Position { latitude: 24_598_020, longitude: 17_410_800 }
-const karakoy_pier = Position { latitude: 24_613_020, longitude: 17_385_000 }
-
 fn north_of(pier: Position, metres: Int) -> Position {
   Position { ..pier, latitude: pier.latitude + metres * 54 / 10 }
-}
-
-fn october_5(clock: Str) -> Moment {
-  time.parse("2026-10-05T{clock}+03:00") else panic("not a time")
-}
-
-fn heard(clock: Str, position: Position, speed: Speed) -> List<Fix> {
-  [Fix { at: october_5(clock), position, speed }]
-}
-
-// A report every ten seconds, up to but not including `until`.
-fn under_way(from: Str, until: Str, origin: Position, goal: Position) -> List<Fix> {
-  count = (october_5(until) - october_5(from)).seconds() / 10
-  List.filled_by(count, step => Fix {
-    at: october_5(from) + 10s * step,
-    position: Position {
-      latitude: origin.latitude + (goal.latitude - origin.latitude) * step / count,
-      longitude: origin.longitude + (goal.longitude - origin.longitude) * step / count,
-    },
-    speed: 100,
-  })
-}
-
-fn lying(from: Str, until: Str, place: Position) -> List<Fix> {
-  under_way(from, until, place, place).map(fix => Fix { ..fix, speed: 0 })
-}
-
-fn to_haydarpasa() -> List<Fix> {
-  lying("07:55:00", "08:00:00", kadikoy_pier)
-    + under_way("08:00:00", "08:03:00", kadikoy_pier, haydarpasa_pier)
-}
-
-fn on_to_karakoy(from: Str) -> List<Fix> {
-  under_way(from, "08:20:00", haydarpasa_pier, karakoy_pier)
-    + lying("08:20:00", "08:22:00", karakoy_pier)
 }
 
 fn broadcast(fixes: [Fix], mmsi: Int = moda) {
@@ -532,13 +496,13 @@ fn expect_haydarpasa_not_seen() {
 
 test "a pier where a boat was once heard stopped isn't skipped, even across a restart" {
   with_config(example, () => {
-    broadcast(to_haydarpasa() + heard("08:03:00", haydarpasa_pier, 0))
+    broadcast(to_haydarpasa() + one_report("08:03", "Haydarpaşa"))
     if each(false, true) {
       power_loss()
       start([])
     }
 
-    broadcast(on_to_karakoy("08:06:00"))
+    broadcast(on_to_karakoy("08:06"))
     expect_haydarpasa_not_seen()
     power_loss()
     start([])
@@ -548,12 +512,12 @@ test "a pier where a boat was once heard stopped isn't skipped, even across a re
 
 test "a pier where a boat lay in a swell isn't skipped" {
   with_config(example, () => {
-    var swell = lying("08:03:00", "08:05:00", haydarpasa_pier)
+    var swell = voyage("Haydarpaşa 08:03-08:05")
     for at, edit fix in swell {
       fix.speed = if at % 2 == 0 { 3 } else { 12 }
     }
 
-    broadcast(to_haydarpasa() + swell + on_to_karakoy("08:05:00"))
+    broadcast(to_haydarpasa() + swell + on_to_karakoy("08:05"))
     expect_haydarpasa_not_seen()
   })
 }
@@ -561,9 +525,9 @@ test "a pier where a boat lay in a swell isn't skipped" {
 test "it takes two knots or less, inside the pier's radius, to put a skip in doubt" {
   (metres_north, speed, mark) =
     each((0, 20, "not_seen"), (0, 21, "skipped"), (100, 0, "not_seen"), (110, 0, "skipped"))
-  place = north_of(haydarpasa_pier, metres_north)
+  slowing = one_report("08:03", "Haydarpaşa", speed, metres_north)
   with_config(example, () => {
-    broadcast(to_haydarpasa() + heard("08:03:00", place, speed) + on_to_karakoy("08:03:10"))
+    broadcast(to_haydarpasa() + slowing + on_to_karakoy("08:03:10"))
     expect k1_marks() == "on_time {mark} on_time"
   })
 }
@@ -571,12 +535,9 @@ test "it takes two knots or less, inside the pier's radius, to put a skip in dou
 test "a last pier where a boat was heard stopped isn't skipped" {
   with_config(example, () => {
     broadcast(
-      to_haydarpasa()
-        + lying("08:03:00", "08:04:00", haydarpasa_pier)
-        + under_way("08:04:00", "08:20:00", haydarpasa_pier, karakoy_pier)
-        + heard("08:20:00", karakoy_pier, 0)
-        + under_way("08:23:00", "08:43:00", karakoy_pier, kadikoy_pier)
-        + lying("08:43:00", "08:45:00", kadikoy_pier)
+      voyage("Kadıköy 07:55-08:00, Haydarpaşa 08:03-08:04, Karaköy 08:20")
+        + one_report("08:20", "Karaköy")
+        + voyage("Karaköy 08:23, Kadıköy 08:43-08:45")
     )
     expect k1_marks() == "on_time on_time not_seen"
     expect k1_row() == "K1 08:00:00 partial Moda - +0:00 - -"
@@ -586,12 +547,9 @@ test "a last pier where a boat was heard stopped isn't skipped" {
 test "a first pier where a boat was heard stopped isn't skipped" {
   with_config(example, () => {
     broadcast(
-      lying("07:30:00", "07:35:00", karakoy_pier)
-        + under_way("07:35:00", "07:57:00", karakoy_pier, kadikoy_pier)
-        + heard("07:57:00", kadikoy_pier, 0)
-        + under_way("08:00:00", "08:03:00", kadikoy_pier, haydarpasa_pier)
-        + lying("08:03:00", "08:04:00", haydarpasa_pier)
-        + on_to_karakoy("08:04:00")
+      voyage("Karaköy 07:30-07:35, Kadıköy 07:57")
+        + one_report("07:57", "Kadıköy")
+        + voyage("Kadıköy 08:00, Haydarpaşa 08:03-08:04, Karaköy 08:20-08:22")
     )
     expect k1_marks() == "not_seen on_time on_time"
     expect k1_row() == "K1 08:00:00 partial Moda - - +0:00 -"
@@ -601,19 +559,21 @@ test "a first pier where a boat was heard stopped isn't skipped" {
 test "a wild report from before a boat left doesn't excuse a skip" {
   with_config(example, () => {
     fixes = to_haydarpasa().map(fix => {
-      if fix.at == october_5("07:57:00") { Fix { ..fix, position: haydarpasa_pier } } else { fix }
+      if fix.at == moment("07:57") {
+        Fix { ..fix, position: position_of("Haydarpaşa") }
+      } else {
+        fix
+      }
     })
 
-    broadcast(fixes + on_to_karakoy("08:03:00"))
+    broadcast(fixes + on_to_karakoy("08:03"))
     expect k1_marks() == "on_time skipped on_time"
   })
 }
 
-const harem_pier = Position { latitude: 24_606_000, longitude: 17_406_000 }
-
 test "slowing at one pier doesn't excuse skipping another" {
   with_config(via_harem, () => {
-    broadcast(to_haydarpasa() + heard("08:03:00", haydarpasa_pier, 0) + on_to_karakoy("08:06:00"))
+    broadcast(to_haydarpasa() + one_report("08:03", "Haydarpaşa") + on_to_karakoy("08:06"))
     expect k1_marks() == "on_time not_seen skipped on_time"
     expect k1_row() == "K1 08:00:00 completed Moda - +0:00 +0:00 Harem"
   })
@@ -621,12 +581,7 @@ test "slowing at one pier doesn't excuse skipping another" {
 
 // Moda calls at Haydarpaşa, passes Karaköy at speed, and lies at anchor off it until this time.
 fn past_karakoy_until(clock: Str) -> List<Fix> {
-  anchorage = Position { ..karakoy_pier, latitude: karakoy_pier.latitude + 6_000 }
-  to_haydarpasa()
-    + lying("08:03:00", "08:04:00", haydarpasa_pier)
-    + under_way("08:04:00", "08:20:00", haydarpasa_pier, karakoy_pier)
-    + under_way("08:20:00", "08:24:00", karakoy_pier, anchorage)
-    + lying("08:24:00", clock, anchorage)
+  voyage("Kadıköy 07:55-08:00, Haydarpaşa 08:03-08:04, Karaköy 08:20, anchorage 08:24-{clock}")
 }
 
 test "a last pier that a boat was heard to pass is skipped, though it makes no next call" {
@@ -639,9 +594,9 @@ test "a last pier that a boat was heard to pass is skipped, though it makes no n
 
 test "a boat that falls silent at a pier hasn't skipped the rest, unless it's heard there later" {
   with_config(example, () => {
-    broadcast(to_haydarpasa() + lying("08:03:00", "08:04:00", haydarpasa_pier))
+    broadcast(to_haydarpasa() + voyage("Haydarpaşa 08:03-08:04"))
     expect k1_marks() == "on_time on_time not_seen"
-    broadcast(heard("10:21:00", haydarpasa_pier, 0))
+    broadcast(one_report("10:21", "Haydarpaşa"))
     expect k1_marks() == "on_time on_time skipped"
   })
 }
@@ -649,8 +604,11 @@ test "a boat that falls silent at a pier hasn't skipped the rest, unless it's he
 test "a call that lasts for days shows both of its sailings on each of them" {
   with_server(() => {
     // K1 on 24 February, and K2 five days later.
-    forward_all("receiver", voyage(moda, [(kadikoy, -7_232, -7_230), (karakoy, -7_218, -7_217)]))
-    forward_all("receiver", voyage(moda, [(karakoy, -17, -15), (kadikoy, -7, -6)]))
+    forward_all("receiver", old_voyage(moda, [
+      (kadikoy, -7_232, -7_230),
+      (karakoy, -7_218, -7_217),
+    ]))
+    forward_all("receiver", old_voyage(moda, [(karakoy, -17, -15), (kadikoy, -7, -6)]))
     for day in ["2027-02-24", "2027-02-26", "2027-03-01"] {
       expect ask("CALLS {day}")
         .any(row => row.starts_with("Moda Karaköy ") and row.ends_with(" K1 K2"))
@@ -695,15 +653,6 @@ test "CALLS gives a call's sailings on every day of it, whenever they run and ho
 
 fn october_calls() -> List<Text> { copy ask("CALLS 2026-10-05")[2..] }
 
-// Moda reports from Kadıköy every three minutes, but twice from 250 m off, first at this speed.
-fn moored_with_strays(speed: Speed) -> List<Fix> {
-  List.filled_by(9, step => Fix {
-    at: october_5("07:30:00") + 3m * step,
-    position: north_of(kadikoy_pier, if step is 4 | 5 { 250 } else { 0 }),
-    speed: if step == 4 { speed } else { 0 },
-  })
-}
-
 test "stray reports of three knots or less don't give a moored boat a second arrival" {
   with_config(example, () => {
     broadcast(moored_with_strays(each(12, 30)))
@@ -719,39 +668,18 @@ test "a boat that's heard off its pier at over three knots has left it" {
 }
 
 test "a boat that creeps to the next pier departs and arrives" {
-  creeping = under_way("08:00:00", "08:08:00", kadikoy_pier, haydarpasa_pier)
-    .map(fix => Fix { ..fix, speed: 25 })
+  creeping = voyage("Kadıköy 07:55-08:00, Haydarpaşa 08:08-08:08:50")
+    .map(fix => Fix { ..fix, speed: min(fix.speed, 25) })
   with_config(example, () => {
-    broadcast(
-      lying("07:55:00", "08:00:00", kadikoy_pier)
-        + creeping
-        + lying("08:08:00", "08:08:50", haydarpasa_pier)
-    )
+    broadcast(creeping)
     expect october_calls()
       == ["Moda Kadıköy <07:55:00 08:00:00 - K1", "Moda Haydarpaşa 08:08:00 - K1 -"]
   })
 }
 
-// Moda lies at each pier between the two times, and is heard all the way from one to the next.
-fn calling_at(stays: [(Position, Str, Str)]) -> List<Fix> {
-  var fixes = List<Fix>()
-  for index, (pier, from, until) in stays {
-    fixes += lying("{from}:00", "{until}:00", pier)
-    if stays.get(index + 1) is some((next, arrives, _)) {
-      fixes += under_way("{until}:00", "{arrives}:00", pier, next)
-    }
-  }
-
-  fixes
-}
-
 test "a first pier that a boat left 61 minutes late isn't skipped" {
   with_config(example, () => {
-    broadcast(calling_at([
-      (kadikoy_pier, "07:55", "09:01"),
-      (haydarpasa_pier, "09:03", "09:04"),
-      (karakoy_pier, "09:20", "09:22"),
-    ]))
+    broadcast(voyage("Kadıköy 07:55-09:01, Haydarpaşa 09:03-09:04, Karaköy 09:20-09:22"))
     expect k1_marks() == "not_seen late late"
     expect k1_row() == "K1 08:00:00 partial Moda - - +60:00 -"
   })
@@ -759,23 +687,17 @@ test "a first pier that a boat left 61 minutes late isn't skipped" {
 
 test "a first pier that a boat left 16 minutes early is skipped" {
   with_config(example, () => {
-    broadcast(calling_at([
-      (kadikoy_pier, "07:40", "07:44"),
-      (haydarpasa_pier, "07:50", "08:04"),
-      (karakoy_pier, "08:20", "08:22"),
-    ]))
+    broadcast(voyage("Kadıköy 07:40-07:44, Haydarpaşa 07:50-08:04, Karaköy 08:20-08:22"))
     expect k1_marks() == "skipped on_time on_time"
   })
 }
 
 test "a pier that a boat took out of order isn't skipped" {
   with_config(via_harem, () => {
-    broadcast(calling_at([
-      (kadikoy_pier, "07:55", "08:00"),
-      (harem_pier, "08:06", "08:07"),
-      (haydarpasa_pier, "08:11", "08:12"),
-      (karakoy_pier, "08:24", "08:26"),
-    ]))
+    broadcast(voyage("""
+      Kadıköy 07:55-08:00, Harem 08:06-08:07,
+      Haydarpaşa 08:11-08:12, Karaköy 08:24-08:26
+      """))
     expect k1_marks() == "on_time not_seen early on_time"
     expect k1_row() == "K1 08:00:00 completed Moda - +0:00 +4:00 -"
   })
@@ -783,12 +705,8 @@ test "a pier that a boat took out of order isn't skipped" {
 
 // Moda leaves Haydarpaşa on time, and is unheard after 08:08:50 until `heard_again`.
 fn slow_to_karakoy(heard_again: Str, arrives: Str) -> List<Fix> {
-  fixes = calling_at([
-    (kadikoy_pier, "07:55", "08:00"),
-    (haydarpasa_pier, "08:03", "08:04"),
-    (karakoy_pier, arrives, "09:12"),
-  ])
-  fixes.filter(fix => fix.at <= october_5("08:08:50") or fix.at >= october_5(heard_again))
+  voyage("Kadıköy 07:55-08:00, Haydarpaşa 08:03-08:04, Karaköy {arrives}-09:12")
+    .filter(fix => fix.at <= moment("08:08:50") or fix.at >= moment(heard_again))
 }
 
 test "an outage that may hide a round trip doesn't make a sailing late" {
@@ -812,9 +730,9 @@ test "a boat is still late if she was heard all the way, or lost only 15 minutes
 
 // Moda's broadcast from Haydarpaşa at 08:03:00, as it's heard at this time.
 fn hear_haydarpasa(clock: Str, repeats: Int) {
-  fix = Fix { at: october_5("08:03:00"), position: haydarpasa_pier, speed: 0 }
+  fix = Fix { at: moment("08:03"), position: position_of("Haydarpaşa"), speed: 0 }
   line = transmitter.sentence(moda, fix, repeats, radio: 7 * repeats)
-  forward("receiver", transmitter.tagged(line, october_5(clock)))
+  forward("receiver", transmitter.tagged(line, moment(clock)))
 }
 
 test "a repeater's late copy doesn't count again, even across a restart" {
@@ -845,7 +763,7 @@ fn requiring_tags(config: Str) -> Text {
 
 test "with require_tags, an untagged receiver's backlog gives a moored boat no second arrival" {
   with_config(requiring_tags(config_json), () => {
-    forward_all("tagging", voyage(moda, [(kadikoy, -2, 0)]))
+    forward_all("tagging", old_voyage(moda, [(kadikoy, -2, 0)]))
 
     // Her approach, ten minutes ago.
     for step in 0..5 {
@@ -856,19 +774,19 @@ test "with require_tags, an untagged receiver's backlog gives a moored boat no s
     }
 
     wait(1m)
-    forward_all("tagging", voyage(moda, [(kadikoy, 1, 2)]).first_items(4))
+    forward_all("tagging", old_voyage(moda, [(kadikoy, 1, 2)]).first_items(4))
     expect ask("CALLS 2027-03-01")[2..] == ["Moda Kadıköy <11:58:00 - - -"]
   })
 }
 
 fn untagged_at_kadikoy() -> Text {
-  transmitter.sentence(moda, Fix { at: noon, position: kadikoy_pier, speed: 0 })
+  transmitter.sentence(moda, Fix { at: noon, position: position_of("Kadıköy"), speed: 0 })
 }
 
 test "with require_tags, an untagged report doesn't make an earlier tagged one late" {
   with_config(requiring_tags(example), () => {
     forward("receiver", untagged_at_kadikoy())
-    broadcast(heard("08:03:00", haydarpasa_pier, 0))
+    broadcast(one_report("08:03", "Haydarpaşa"))
     expect stats() == ["counted 1", "untagged 1"]
   })
 }
@@ -922,9 +840,8 @@ fn restart_with(config: Str) {
 fn config_with_gar() -> Text { renaming(example, "Haydarpaşa", "Gar") }
 
 test "a renamed pier keeps its calls, whether they're over, in progress or just beginning" {
-  fixes =
-    to_haydarpasa() + lying("08:03:00", "08:04:00", haydarpasa_pier) + on_to_karakoy("08:04:00")
-  renamed_at = october_5(each("08:30:00", "08:03:30", "08:03:00"))
+  fixes = k1_way("08:00")
+  renamed_at = moment(each("08:30:00", "08:03:30", "08:03:00"))
   with_config(example, () => {
     broadcast(fixes.filter(fix => fix.at <= renamed_at))
     restart_with(config_with_gar())
@@ -940,7 +857,7 @@ test "a renamed pier keeps its calls, whether they're over, in progress or just 
 
 test "a renamed pier keeps the note that a boat slowed there" {
   with_config(example, () => {
-    broadcast(to_haydarpasa() + heard("08:03:00", haydarpasa_pier, 0) + on_to_karakoy("08:06:00"))
+    broadcast(to_haydarpasa() + one_report("08:03", "Haydarpaşa") + on_to_karakoy("08:06"))
     restart_with(config_with_gar())
     expect ask("STOPS 2026-10-05 K1")[3] == "Gar 08:04:00 - - - not_seen"
   })
@@ -952,37 +869,6 @@ test "a former name that's another pier's stops the server from starting" {
     restart_with(config_with_gar().replace("Haydarpaşa", "Karaköy"))
     expect since.exit_codes() == [0, 2] and since.was_logged("Karaköy")
   })
-}
-
-table Landing | former: Str  | current: Str {
-  first       | "Kadıköy"    | "Rıhtım"
-  second      | "Haydarpaşa" | "Gar"
-  third       | "Harem"      | "Salacak"
-  last        | "Karaköy"    | "Galata"
-}
-
-// Each takes a minute, or ten seconds to touch a pier.
-type Move = call(Landing) | touch(Landing) | sail
-
-// Moda's reports from 07:59. She then lies at anchor until K1 is over.
-fn moving(moves: [Move]) -> List<Fix> {
-  piers = [kadikoy_pier, haydarpasa_pier, harem_pier, karakoy_pier]
-  anchorage = north_of(karakoy_pier, 2_000)
-  var fixes = List<Fix>(), at = october_5("07:59:00")
-  for move in moves {
-    (position, speed, count) = match move {
-      :call(landing) => (piers[Int(landing)], 0, 6)
-      :touch(landing) => (piers[Int(landing)], 0, 1)
-      :sail => (anchorage, 100, 6)
-    }
-
-    for _ in 0..count {
-      fixes.push(Fix { at, position, speed })
-      at += 10s
-    }
-  }
-
-  fixes + List.filled_by(48, step => Fix { at: at + 3m * step, position: anchorage, speed: 0 })
 }
 
 // What managers read after a restart that comes between these reports, and again at the end.
@@ -1012,8 +898,7 @@ test "after any renaming, at any time, the replies are as if the piers had alway
     always = always.replace(landing.former, landing.current)
   }
 
-  start: List<Move> = [:call(:first), :sail]
-  fixes = moving(start + moves)
+  fixes = drawn_voyage(moves)
   (earlier, later) = (fixes.first_items(cut), fixes[min(Int(cut), fixes.size)..])
   expect replies_across(via_harem, earlier, renamed, later)
     == replies_across(always, earlier, always, later)
@@ -1107,17 +992,6 @@ test "sailings on the first and last dates can be corrected" {
   })
 }
 
-// Kadıköy for the five minutes until she leaves, Haydarpaşa from 3 to 4 minutes after that, and
-// Karaköy from 20 minutes after it.
-fn k1_way(leaves: Str) -> List<Fix> {
-  fixes = calling_at([
-    (kadikoy_pier, "07:55", "08:00"),
-    (haydarpasa_pier, "08:03", "08:04"),
-    (karakoy_pier, "08:20", "08:22"),
-  ])
-  fixes.map(fix => Fix { ..fix, at: october_5("{leaves}:00") + (fix.at - october_5("08:00:00")) })
-}
-
 fn row_of(sailing: Str, day: Str = "2026-10-05") -> Text {
   ask("SAILINGS {day}").first_where(row => row.starts_with("{sailing} ")) else panic("not listed")
 }
@@ -1155,7 +1029,7 @@ test "another sailing may take a canceled one's trips" {
 
 test "so may the next day's" {
   with_server(() => {
-    forward_all("receiver", voyage(moda, [(kadikoy, -722, -719), (karakoy, -710, -709)]))
+    forward_all("receiver", old_voyage(moda, [(kadikoy, -722, -719), (karakoy, -710, -709)]))
     expect says("CANCEL 2027-02-28 N1 fog") == "OK 0"
     expect row_of("N2", "2027-03-01") == "N2 00:05:00 completed Moda Suadiye -4:00 -5:00 -"
   })
@@ -1270,8 +1144,7 @@ test "an assigned sailing takes its trip from the day before's" {
     "N2 Moda: Kadıköy 00:10, Karaköy 00:30",
   ])
   with_config(config, () => {
-    fixes = calling_at([(kadikoy_pier, "11:50", "11:56"), (karakoy_pier, "12:16", "12:18")])
-    broadcast(fixes.map(fix => Fix { ..fix, at: fix.at + 12h }))
+    broadcast(voyage("Kadıköy 23:50-23:56, Karaköy 24:16-24:18"))
     expect row_of("N1") == "N1 23:55:00 completed Moda - +1:00 +1:00 -"
     expect says("ASSIGN 2026-10-06 N2 Moda 2026-10-05T23:56:00") == "OK 0"
     expect row_of("N2", "2026-10-06") == "N2 00:10:00 completed Moda - -14:00 -14:00 -"
@@ -1285,9 +1158,7 @@ test "an assigned sailing takes its trip from the day before's" {
 
 test "a departure that nobody heard can be assigned, and stays untimed" {
   with_config(example, () => {
-    broadcast(
-      k1_way("06:30").filter(fix => not (october_5("06:26:00") < fix.at < october_5("06:31:00")))
-    )
+    broadcast(losing(k1_way("06:30"), "06:26:10", "06:30:50"))
     expect says("ASSIGN 2026-10-05 K1 Moda {each("<", "")}06:31:00") == "OK 0"
     expect ask("STOPS 2026-10-05 K1")[2] == "Kadıköy 08:00:00 <06:25:00 <06:31:00 - untimed"
     expect corrected() == ["ayse K1 assign - Moda 06:31:00"]
@@ -1510,12 +1381,12 @@ test "a former number that's in use, listed twice or no MMSI stops the server fr
 // She's heard heading south for two minutes after `k1_way`, so her last call has its departure.
 fn morning(leaves: Str, days_later: Int = 0) -> List<Fix> {
   south = List.filled_by(13, step => Fix {
-    at: october_5("{leaves}:00") + 22m + 10s * step,
-    position: north_of(karakoy_pier, -50 * (step + 1)),
+    at: moment(leaves) + 22m + 10s * step,
+    position: position_of("Karaköy", metres_north: -50 * (step + 1)),
     speed: 100,
   })
 
-  (k1_way(leaves) + south).map(fix => Fix { ..fix, at: fix.at + 24h * days_later })
+  delayed(k1_way(leaves) + south, 24h * days_later)
 }
 
 // What managers read about a day, apart from its corrections.
@@ -1536,7 +1407,7 @@ test "a boat keeps her past through two new numbers, and her old one is another 
     fleet = ask("FLEET")
     expect fleet[2].starts_with("Moda 271000008 2026-10-05T08:24:00 ")
 
-    broadcast(lying("12:00:00", "12:01:00", haydarpasa_pier), moda)
+    broadcast(voyage("Haydarpaşa 12:00-12:01"), moda)
     expect stats() == ["not_in_fleet 6"]
     expect history() == past and ask("FLEET") == fleet
 
@@ -1595,7 +1466,7 @@ fn listing_late(earlier: [Fix], later: [Fix]) {
 }
 
 test "a boat that was renumbered at a pier has made one call there, once the old number is listed" {
-  cut = october_5(each("07:58:00", "08:03:30", "08:21:00"))
+  cut = moment(each("07:58:00", "08:03:30", "08:21:00"))
   var always = List<Text>()
   fixes = morning("08:00") + morning("08:00", days_later: 3)
   with_config(example, () => {
@@ -1648,8 +1519,8 @@ test "the departure that's shown for a call left open under a former number can 
   fixes = morning("09:01")
   with_config(example, () => {
     listing_late(
-      fixes.filter(fix => fix.at < october_5("08:58:00")),
-      fixes.filter(fix => fix.at >= october_5(heard_again)),
+      fixes.filter(fix => fix.at < moment("08:58")),
+      fixes.filter(fix => fix.at >= moment(heard_again)),
     )
     restart_with(renumbered(example_and_k3))
     expect says("ASSIGN 2026-10-05 K3 Moda {left}") == "OK 0"
@@ -1701,7 +1572,7 @@ test "a pier that she passed is skipped, though she was renumbered on the way" {
   with_config(example, () => {
     broadcast(to_haydarpasa())
     restart_with(renumbered(example))
-    broadcast(on_to_karakoy("08:03:00"), new_moda)
+    broadcast(on_to_karakoy("08:03"), new_moda)
     expect k1_marks() == "on_time skipped on_time"
   })
 }
@@ -1711,17 +1582,17 @@ test "a report under her new number is late if she has been heard since under th
     broadcast(morning("08:00"))
     past = history()
     restart_with(renumbered(example))
-    broadcast(lying("08:10:00", "08:11:00", kadikoy_pier), new_moda)
+    broadcast(voyage("Kadıköy 08:10-08:11"), new_moda)
     expect stats() == ["late 6"] and history() == past
   })
 }
 
 test "a boat can go back to a number that was left with an open call" {
   // The lent set is first heard at that pier, or at the next.
-  heard_again = october_5(each("07:58:00", "08:03:00"))
+  heard_again = moment(each("07:58:00", "08:03:00"))
   with_config(example, () => {
     listing_late(
-      lying("07:50:00", "07:55:00", kadikoy_pier),
+      voyage("Kadıköy 07:50-07:55"),
       morning("08:00").filter(fix => fix.at >= heard_again),
     )
     past = history()
@@ -1741,7 +1612,7 @@ test "whatever fails as her track passes to her new number, sending again double
     lines = crossing()
     forward_all("receiver", lines[..6])
     restart_with(renumbered(config_json))
-    later = voyage(new_moda, [(kadikoy, -30, -28), (karakoy, -20, -19)])[6..]
+    later = old_voyage(new_moda, [(kadikoy, -30, -28), (karakoy, -20, -19)])[6..]
     simulate(() => forward("receiver", later.join("\n")))
 
     forward_all("receiver-again", later)
@@ -1765,8 +1636,7 @@ test "after any changes of number, at any time, the replies are as if she had al
   changes: [Change; 3],
 ) {
   numbers: List<Int> = [moda, new_moda, 271_000_000]
-  opening: List<Move> = [:call(:first), :sail]
-  var rest = moving(opening + moves), spells = List<List<Fix>>()
+  var rest = drawn_voyage(moves), spells = List<List<Fix>>()
 
   // She sways a little, since the same bits again would be a duplicate only under the same number.
   for at, edit fix in rest { fix.position.longitude += at % 19 }
@@ -1792,9 +1662,7 @@ test "after any changes of number, at any time, the replies are as if she had al
       restart_with(numbering(via_harem, moda, current, former))
 
       // Other ships have her former numbers.
-      for number in former {
-        broadcast(lying("11:00:00", "11:00:30", karakoy_pier), number)
-      }
+      for number in former { broadcast(voyage("Karaköy 11:00-11:00:30"), number) }
 
       expect replies_without_numbers() == always[at]
       broadcast(spells[at + 1], current)
@@ -1803,17 +1671,7 @@ test "after any changes of number, at any time, the replies are as if she had al
   })
 }
 
-// The tests below give their whole timetable, on the example's piers and three more.
-const uskudar_pier = Position { latitude: 24_616_500, longitude: 17_409_000 }
-const besiktas_pier = Position { latitude: 24_624_600, longitude: 17_404_500 }
-const ortakoy_pier = Position { latitude: 24_628_200, longitude: 17_415_600 }
-
 fn october_sailings() -> List<Text> { copy ask("SAILINGS 2026-10-05")[2..] }
-
-// The reports from the first time to the last are lost.
-fn losing(fixes: [Fix], first: Str, last: Str) -> List<Fix> {
-  fixes.filter(fix => not (october_5(first) <= fix.at <= october_5(last)))
-}
 
 const three_crossings: List<Text> = [
   "S1 Moda: Kadıköy 08:00, Karaköy 08:20",
@@ -1822,12 +1680,10 @@ const three_crossings: List<Text> = [
 ]
 
 fn three_crossings_on_time() -> List<Fix> {
-  calling_at([
-    (kadikoy_pier, "07:55", "08:00"),
-    (karakoy_pier, "08:20", "08:25"),
-    (haydarpasa_pier, "08:40", "08:45"),
-    (karakoy_pier, "09:00", "09:05"),
-  ])
+  voyage("""
+    Kadıköy 07:55-08:00, Karaköy 08:20-08:25,
+    Haydarpaşa 08:40-08:45, Karaköy 09:00-09:05
+    """)
 }
 
 const only_s3: List<Text> = [
@@ -1837,12 +1693,8 @@ const only_s3: List<Text> = [
 ]
 
 test "a call that's missed in an outage or a swell doesn't cost a boat her next sailings" {
-  in_swell = three_crossings_on_time().map(fix => {
-    is_at_karakoy = october_5("08:20:00") <= fix.at < october_5("08:25:00")
-    if is_at_karakoy { Fix { ..fix, speed: 12 } } else { fix }
-  })
-
-  fixes = each(losing(three_crossings_on_time(), "08:19:00", "08:25:50"), in_swell)
+  on_time = three_crossings_on_time()
+  fixes = each(losing(on_time, "08:19:00", "08:25:50"), in_swell(on_time, "08:20", "08:25"))
   with_config(scheduling(harbor, three_crossings), () => {
     broadcast(fixes)
     expect october_sailings() == only_s3
@@ -1850,12 +1702,10 @@ test "a call that's missed in an outage or a swell doesn't cost a boat her next 
 }
 
 test "nor does it if she's later on the next than on the first" {
-  fixes = calling_at([
-    (kadikoy_pier, "07:55", "08:01"),
-    (karakoy_pier, "08:21", "08:25"),
-    (haydarpasa_pier, "08:40", "08:47"),
-    (karakoy_pier, "09:02", "09:07"),
-  ])
+  fixes = voyage("""
+    Kadıköy 07:55-08:01, Karaköy 08:21-08:25,
+    Haydarpaşa 08:40-08:47, Karaköy 09:02-09:07
+    """)
   with_config(scheduling(harbor, three_crossings), () => {
     broadcast(losing(fixes, "08:19:00", "08:25:50"))
     expect row_of("S3") == "S3 08:45:00 completed Moda - +2:00 +2:00 -"
@@ -1874,11 +1724,7 @@ test "nor if the first was assigned, unless the next is canceled" {
 
 test "a boat with no later sailing completes hers by way of an extra call" {
   with_config(scheduling(harbor, three_crossings[..1]), () => {
-    broadcast(calling_at([
-      (kadikoy_pier, "07:55", "08:00"),
-      (haydarpasa_pier, "08:40", "08:45"),
-      (karakoy_pier, "09:00", "09:05"),
-    ]))
+    broadcast(voyage("Kadıköy 07:55-08:00, Haydarpaşa 08:40-08:45, Karaköy 09:00-09:05"))
     expect october_sailings() == ["S1 08:00:00 completed Moda - +0:00 +40:00 -"]
   })
 }
@@ -1889,11 +1735,7 @@ test "an outage that begins and ends at one pier doesn't cost her the next saili
     "S2 Moda: Beşiktaş 08:30, Üsküdar 08:40",
     "S3 Moda: Üsküdar 08:45, Beşiktaş 08:55",
   ]
-  fixes = calling_at([
-    (kadikoy_pier, "07:55", "08:00"),
-    (uskudar_pier, "08:14", "08:45"),
-    (besiktas_pier, "08:55", "09:00"),
-  ])
+  fixes = voyage("Kadıköy 07:55-08:00, Üsküdar 08:14-08:45, Beşiktaş 08:55-09:00")
   with_config(scheduling(harbor, sailings), () => {
     broadcast(losing(fixes, each("08:14:10", "08:14:40"), "08:41:00"))
     expect row_of("S3") == "S3 08:45:00 completed Moda - +0:00 +0:00 -"
@@ -1910,20 +1752,14 @@ const out_line = "L1 Moda: Kadıköy 08:00, Üsküdar 08:15, Beşiktaş 08:25, O
 const back_line = "L2 Moda: Ortaköy 08:40, Beşiktaş 08:50, Üsküdar 09:00, Kadıköy 09:15"
 
 // She keeps the times of those two, apart from these stays between her calls at Üsküdar.
-fn out_and_back(turn: [(Position, Str, Str)]) -> List<Fix> {
-  out: List<(Position, Str, Str)> = [
-    (kadikoy_pier, "07:55", "08:00"),
-    (uskudar_pier, "08:14", "08:15"),
-  ]
-  calling_at(out + turn + [(uskudar_pier, "08:59", "09:00"), (kadikoy_pier, "09:15", "09:20")])
+fn out_and_back(turn: Str) -> List<Fix> {
+  voyage(
+    "Kadıköy 07:55-08:00, Üsküdar 08:14-08:15, {turn}, Üsküdar 08:59-09:00, Kadıköy 09:15-09:20"
+  )
 }
 
 test "an outage that hides a boat's turn doesn't have her skip the pier where she turned" {
-  fixes = out_and_back([
-    (besiktas_pier, "08:24", "08:25"),
-    (ortakoy_pier, "08:35", "08:40"),
-    (besiktas_pier, "08:49", "08:50"),
-  ])
+  fixes = out_and_back("Beşiktaş 08:24-08:25, Ortaköy 08:35-08:40, Beşiktaş 08:49-08:50")
   with_config(scheduling(harbor, [out_line, back_line]), () => {
     broadcast(losing(fixes, "08:20:00", "08:45:00"))
     expect october_sailings()
@@ -1933,7 +1769,7 @@ test "an outage that hides a boat's turn doesn't have her skip the pier where sh
 
 test "a boat that's heard to turn short skips that pier both ways" {
   with_config(scheduling(harbor, [out_line, back_line]), () => {
-    broadcast(out_and_back([(besiktas_pier, "08:49", "08:50")]))
+    broadcast(out_and_back("Beşiktaş 08:49-08:50"))
     expect october_sailings() == [
       "L1 08:00:00 partial Moda - +0:00 - Ortaköy",
       "L2 08:40:00 partial Moda - - +0:00 Ortaköy",
@@ -1949,12 +1785,8 @@ const two_lines: List<Text> = [
 
 test "two lines that run late are no substitution, unless a manager says so" {
   with_config(scheduling(harbor, two_lines), () => {
-    broadcast(calling_at([(kadikoy_pier, "07:55", "08:12"), (karakoy_pier, "08:32", "08:37")]))
-    by_uskudar = calling_at([
-      (kadikoy_pier, "07:55", "08:00"),
-      (uskudar_pier, "08:20", "08:27"),
-      (karakoy_pier, "08:47", "08:52"),
-    ])
+    broadcast(voyage("Kadıköy 07:55-08:12, Karaköy 08:32-08:37"))
+    by_uskudar = voyage("Kadıköy 07:55-08:00, Üsküdar 08:20-08:27, Karaköy 08:47-08:52")
     broadcast(by_uskudar, suadiye)
     expect october_sailings() == [
       "U1 07:48:00 completed Suadiye - +12:00 +12:00 -",
@@ -1975,10 +1807,7 @@ test "nor is a late boat a substitute on a sailing whose middle pier she passed"
   ]
   with_config(scheduling(harbor, sailings), () => {
     broadcast(k1_way("08:20"))
-    broadcast(
-      calling_at([(kadikoy_pier, "07:55", "08:00"), (karakoy_pier, "08:20", "08:25")]),
-      suadiye,
-    )
+    broadcast(voyage("Kadıköy 07:55-08:00, Karaköy 08:20-08:25"), suadiye)
     expect october_sailings() == [
       "D1 07:40:00 completed Suadiye - +20:00 +20:00 -",
       "K1 08:00:00 completed Moda - +20:00 +20:00 -",
@@ -1988,27 +1817,19 @@ test "nor is a late boat a substitute on a sailing whose middle pier she passed"
 
 test "a boat that leaves her own line to run another is a substitute" {
   with_config(scheduling(harbor, two_lines), () => {
-    broadcast(
-      calling_at([(kadikoy_pier, "07:55", "08:00"), (karakoy_pier, "08:20", "08:25")]),
-      suadiye,
-    )
+    broadcast(voyage("Kadıköy 07:55-08:00, Karaköy 08:20-08:25"), suadiye)
     expect row_of("K1") == "K1 08:00:00 completed Suadiye Moda +0:00 +0:00 -"
   })
 }
 
 // She keeps L1's first three times, and then makes these stays.
-fn after_besiktas(stays: [(Position, Str, Str)]) -> List<Fix> {
-  out: List<(Position, Str, Str)> = [
-    (kadikoy_pier, "07:55", "08:00"),
-    (uskudar_pier, "08:14", "08:15"),
-    (besiktas_pier, "08:24", "08:25"),
-  ]
-  calling_at(out + stays)
+fn after_besiktas(stays: Str) -> List<Fix> {
+  voyage("Kadıköy 07:55-08:00, Üsküdar 08:14-08:15, Beşiktaş 08:24-08:25, {stays}")
 }
 
 test "a boat that puts back to a middle pier and goes on completes her sailing, late" {
   with_config(scheduling(harbor, [out_line]), () => {
-    broadcast(after_besiktas([(uskudar_pier, "08:31", "08:32"), (ortakoy_pier, "08:42", "08:47")]))
+    broadcast(after_besiktas("Üsküdar 08:31-08:32, Ortaköy 08:42-08:47"))
     expect october_sailings() == ["L1 08:00:00 completed Moda - +0:00 +7:00 -"]
     expect october_calls()[3] == "Moda Üsküdar 08:31:00 08:32:00 - -"
   })
@@ -2016,14 +1837,14 @@ test "a boat that puts back to a middle pier and goes on completes her sailing, 
 
 test "one that goes back to where she began has ended it" {
   with_config(scheduling(harbor, [out_line]), () => {
-    broadcast(after_besiktas([(kadikoy_pier, "08:45", "08:46"), (ortakoy_pier, "09:10", "09:15")]))
+    broadcast(after_besiktas("Kadıköy 08:45-08:46, Ortaköy 09:10-09:15"))
     expect october_sailings() == ["L1 08:00:00 partial Moda - +0:00 - Ortaköy"]
   })
 }
 
 test "so has one that puts back and then runs a later sailing of her own" {
   with_config(scheduling(harbor, [out_line, "L3 Moda: Üsküdar 08:40, Ortaköy 08:50"]), () => {
-    broadcast(after_besiktas([(uskudar_pier, "08:31", "08:40"), (ortakoy_pier, "08:50", "08:55")]))
+    broadcast(after_besiktas("Üsküdar 08:31-08:40, Ortaköy 08:50-08:55"))
     expect october_sailings() == [
       "L1 08:00:00 partial Moda - +0:00 - Ortaköy",
       "L3 08:40:00 completed Moda - +0:00 +0:00 -",
@@ -2039,13 +1860,10 @@ fn marks_of(sailing: Str) -> Text {
 }
 
 test "after an outage on an out-and-back route, a call serves the stop that it's nearest to" {
-  fixes = calling_at([
-    (kadikoy_pier, "07:55", "08:00"),
-    (uskudar_pier, "08:14", "08:15"),
-    (besiktas_pier, "08:21", "08:22"),
-    (uskudar_pier, "08:28", "08:29"),
-    (kadikoy_pier, "08:44", "08:49"),
-  ])
+  fixes = voyage("""
+    Kadıköy 07:55-08:00, Üsküdar 08:14-08:15, Beşiktaş 08:21-08:22,
+    Üsküdar 08:28-08:29, Kadıköy 08:44-08:49
+    """)
   with_config(scheduling(harbor, [round_trip]), () => {
     broadcast(losing(fixes, "08:13:00", "08:22:50"))
     if each(false, true) { expect says("ASSIGN 2026-10-05 R1 Moda 08:00:00") == "OK 0" }
@@ -2056,13 +1874,10 @@ test "after an outage on an out-and-back route, a call serves the stop that it's
 
 test "a boat that makes every stop late isn't taken to be on time for a later one" {
   with_config(scheduling(harbor, [round_trip]), () => {
-    broadcast(calling_at([
-      (kadikoy_pier, "07:55", "08:00"),
-      (uskudar_pier, "08:28", "08:29"),
-      (besiktas_pier, "08:35", "08:36"),
-      (uskudar_pier, "08:42", "08:43"),
-      (kadikoy_pier, "08:58", "09:03"),
-    ]))
+    broadcast(voyage("""
+      Kadıköy 07:55-08:00, Üsküdar 08:28-08:29, Beşiktaş 08:35-08:36,
+      Üsküdar 08:42-08:43, Kadıköy 08:58-09:03
+      """))
     expect ask("STOPS 2026-10-05 R1")[3..].map(row => row.ends_with(" +14:00 late")) == [true; 4]
   })
 }
@@ -2070,14 +1885,10 @@ test "a boat that makes every stop late isn't taken to be on time for a later on
 test "an extra call at a later stop's pier doesn't serve that stop" {
   e1 = "E1 Moda: Kadıköy 08:00, Beşiktaş 08:25, Ortaköy 08:35, Üsküdar 08:55, Kadıköy 09:10"
   with_config(scheduling(harbor, [e1]), () => {
-    broadcast(calling_at([
-      (kadikoy_pier, "07:55", "08:00"),
-      (uskudar_pier, "08:14", "08:15"),
-      (besiktas_pier, "08:24", "08:25"),
-      (ortakoy_pier, "08:34", "08:35"),
-      (uskudar_pier, "08:54", "08:55"),
-      (kadikoy_pier, "09:10", "09:15"),
-    ]))
+    broadcast(voyage("""
+      Kadıköy 07:55-08:00, Üsküdar 08:14-08:15, Beşiktaş 08:24-08:25,
+      Ortaköy 08:34-08:35, Üsküdar 08:54-08:55, Kadıköy 09:10-09:15
+      """))
     expect marks_of("E1") == "on_time on_time on_time on_time on_time"
   })
 }
@@ -2085,15 +1896,11 @@ test "an extra call at a later stop's pier doesn't serve that stop" {
 test "going back for a pier doesn't serve the route's return there" {
   r2 = "R2 Moda: Kadıköy 08:00, Üsküdar 08:15, Beşiktaş 08:25, Ortaköy 08:35, Beşiktaş 08:45, Üsküdar 08:55, Kadıköy 09:10"
   with_config(scheduling(harbor, [r2]), () => {
-    broadcast(calling_at([
-      (kadikoy_pier, "07:55", "08:00"),
-      (besiktas_pier, "08:19", "08:20"),
-      (uskudar_pier, "08:26", "08:27"),
-      (ortakoy_pier, "08:34", "08:35"),
-      (besiktas_pier, "08:44", "08:45"),
-      (uskudar_pier, "08:54", "08:55"),
-      (kadikoy_pier, "09:10", "09:15"),
-    ]))
+    broadcast(voyage("""
+      Kadıköy 07:55-08:00, Beşiktaş 08:19-08:20, Üsküdar 08:26-08:27,
+      Ortaköy 08:34-08:35, Beşiktaş 08:44-08:45, Üsküdar 08:54-08:55,
+      Kadıköy 09:10-09:15
+      """))
     expect october_sailings() == ["R2 08:00:00 completed Moda - +0:00 +0:00 -"]
     expect marks_of("R2") == "on_time not_seen early on_time on_time on_time on_time"
   })
@@ -2103,27 +1910,13 @@ const a1 = "A1 Moda: Kadıköy 08:00, Üsküdar 08:15, Beşiktaş 08:25"
 const a2 = "A2 Moda: Beşiktaş 08:30, Ortaköy 08:40, Üsküdar 08:50, Beşiktaş 09:00"
 const a1_past_uskudar = "A1 08:00:00 completed Moda - +0:00 +0:00 Üsküdar"
 
-// She keeps the times of those two, apart from her stays at these piers on each.
-fn a1_and_a2(skipping_on_a1: [Position], skipping_on_a2: [Position]) -> List<Fix> {
-  first: List<(Position, Str, Str)> = [
-    (kadikoy_pier, "07:55", "08:00"),
-    (uskudar_pier, "08:14", "08:15"),
-    (besiktas_pier, "08:25", "08:30"),
-  ]
-  second: List<(Position, Str, Str)> = [
-    (ortakoy_pier, "08:39", "08:40"),
-    (uskudar_pier, "08:49", "08:50"),
-    (besiktas_pier, "09:00", "09:05"),
-  ]
-  calling_at(
-    first.filter(stay => not skipping_on_a1.has(stay.0))
-      + second.filter(stay => not skipping_on_a2.has(stay.0))
-  )
-}
+// She keeps the times of those two, but skips Üsküdar on the first and Ortaköy on the second.
+const skipping_on_both =
+  "Kadıköy 07:55-08:00, Beşiktaş 08:25-08:30, Üsküdar 08:49-08:50, Beşiktaş 09:00-09:05"
 
 test "a sailing that skipped a pier ends at its last, though she calls at that one on her next" {
   with_config(scheduling(harbor, [a1, a2]), () => {
-    broadcast(a1_and_a2(skipping_on_a1: [uskudar_pier], skipping_on_a2: [ortakoy_pier]))
+    broadcast(voyage(skipping_on_both))
     if each(false, true) { expect says("ASSIGN 2026-10-05 A1 Moda 08:00:00") == "OK 0" }
     expect october_sailings()
       == [a1_past_uskudar, "A2 08:30:00 completed Moda - +0:00 +0:00 Ortaköy"]
@@ -2132,14 +1925,12 @@ test "a sailing that skipped a pier ends at its last, though she calls at that o
 }
 
 test "so does one whose call was missed in a swell" {
-  fixes = a1_and_a2(skipping_on_a1: [], skipping_on_a2: []).map(fix => {
-    is_in_swell = (fix.position == uskudar_pier and fix.at < october_5("08:15:00"))
-      or (fix.position == ortakoy_pier and fix.at < october_5("08:40:00"))
-    if is_in_swell { Fix { ..fix, speed: 12 } } else { fix }
-  })
-
+  fixes = voyage("""
+    Kadıköy 07:55-08:00, Üsküdar 08:14-08:15, Beşiktaş 08:25-08:30,
+    Ortaköy 08:39-08:40, Üsküdar 08:49-08:50, Beşiktaş 09:00-09:05
+    """)
   with_config(scheduling(harbor, [a1, a2]), () => {
-    broadcast(fixes)
+    broadcast(in_swell(in_swell(fixes, "08:14", "08:15"), "08:39", "08:40"))
     expect october_sailings() == [
       "A1 08:00:00 completed Moda - +0:00 +0:00 -",
       "A2 08:30:00 completed Moda - +0:00 +0:00 -",
@@ -2150,7 +1941,10 @@ test "so does one whose call was missed in a swell" {
 
 test "it ends there if she goes on to cover another boat's sailing" {
   with_config(scheduling(harbor, [a1, a2.replace("Moda", "Suadiye")]), () => {
-    broadcast(a1_and_a2(skipping_on_a1: [uskudar_pier], skipping_on_a2: []))
+    broadcast(voyage("""
+      Kadıköy 07:55-08:00, Beşiktaş 08:25-08:30, Ortaköy 08:39-08:40,
+      Üsküdar 08:49-08:50, Beşiktaş 09:00-09:05
+      """))
     expect october_sailings()
       == [a1_past_uskudar, "A2 08:30:00 completed Moda Suadiye +0:00 +0:00 -"]
   })
@@ -2158,19 +1952,17 @@ test "it ends there if she goes on to cover another boat's sailing" {
 
 test "and if she goes on with no sailing" {
   with_config(scheduling(harbor, [a1]), () => {
-    broadcast(a1_and_a2(skipping_on_a1: [uskudar_pier], skipping_on_a2: [ortakoy_pier]))
+    broadcast(voyage(skipping_on_both))
     expect october_sailings() == [a1_past_uskudar]
   })
 }
 
 test "it isn't begun again at the pier that she skipped, though she left its first one early" {
   with_config(scheduling(harbor, [a1]), () => {
-    broadcast(calling_at([
-      (kadikoy_pier, "07:45", "07:50"),
-      (besiktas_pier, "08:25", "08:30"),
-      (uskudar_pier, "08:39", "08:40"),
-      (besiktas_pier, "08:50", "08:55"),
-    ]))
+    broadcast(voyage("""
+      Kadıköy 07:45-07:50, Beşiktaş 08:25-08:30,
+      Üsküdar 08:39-08:40, Beşiktaş 08:50-08:55
+      """))
     expect october_sailings() == ["A1 08:00:00 completed Moda - -10:00 +0:00 Üsküdar"]
   })
 }
@@ -2181,25 +1973,20 @@ test "an early call at the last pier ends a sailing, unless her next is nearer t
     ("08:21", "A1 08:00:00 completed Moda - +0:00 +5:00 -"),
   )
   with_config(scheduling(harbor, [a1]), () => {
-    broadcast(calling_at([
-      (kadikoy_pier, "07:55", "08:00"),
-      (besiktas_pier, "08:18", "08:19"),
-      (uskudar_pier, at_uskudar, "08:23"),
-      (besiktas_pier, "08:30", "08:35"),
-    ]))
+    broadcast(voyage("""
+      Kadıköy 07:55-08:00, Beşiktaş 08:18-08:19,
+      Üsküdar {at_uskudar}-08:23, Beşiktaş 08:30-08:35
+      """))
     expect october_sailings() == [row]
   })
 }
 
 test "one that's far too early is an extra call, even if she's never heard there again" {
   e2 = "E2 Moda: Kadıköy 08:00, Beşiktaş 08:25, Ortaköy 08:35, Üsküdar 08:55"
-  fixes = calling_at([
-    (kadikoy_pier, "07:55", "08:00"),
-    (uskudar_pier, "08:14", "08:15"),
-    (besiktas_pier, "08:24", "08:25"),
-    (ortakoy_pier, "08:34", "08:35"),
-    (uskudar_pier, "08:55", "09:00"),
-  ])
+  fixes = voyage("""
+    Kadıköy 07:55-08:00, Üsküdar 08:14-08:15, Beşiktaş 08:24-08:25,
+    Ortaköy 08:34-08:35, Üsküdar 08:55-09:00
+    """)
   with_config(scheduling(harbor, [e2]), () => {
     broadcast(fixes)
     expect marks_of("E2") == "on_time on_time on_time on_time"
@@ -2217,7 +2004,7 @@ test "one that's far too early is an extra call, even if she's never heard there
 fn at_kadikoy_after(first_reports: [Fix]) -> List<Text> {
   var rows = List<Text>()
   with_config(example, () => {
-    listing_late(lying("07:00:00", "07:30:00", kadikoy_pier), first_reports + k1_way("08:00"))
+    listing_late(voyage("Kadıköy 07:00-07:30"), first_reports + k1_way("08:00"))
     rows = october_calls().filter(row => row.contains("Kadıköy"))
   })
 
@@ -2225,13 +2012,12 @@ fn at_kadikoy_after(first_reports: [Fix]) -> List<Text> {
 }
 
 test "jitter gives a boat that was renumbered at her berth no second arrival" {
-  expect at_kadikoy_after(heard("07:54:50", kadikoy_pier, 13))
+  expect at_kadikoy_after(one_report("07:54:50", "Kadıköy", speed: 13))
     == ["Moda Kadıköy <07:00:00 08:00:00 - K1"]
 }
 
 fn coming_in(until: Str) -> List<Fix> {
-  halfway = Position { latitude: 24_604_350, longitude: 17_399_400 }
-  under_way("07:45:00", "07:55:00", halfway, kadikoy_pier).filter(fix => fix.at < october_5(until))
+  voyage("midway 07:45, Kadıköy 07:55").filter(fix => fix.at < moment(until))
 }
 
 test "if she was heard under way under the new number, she has made two calls" {
