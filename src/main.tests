@@ -1,5 +1,4 @@
 // These tests run the real main on a simulated network, disk and clock.
-import json
 import tasks
 import server/scenarios {
   checkpoint, close, kill, power_loss, send_sigterm, set_disk_fault, start, udp_connect_to, wait,
@@ -8,54 +7,18 @@ import server/scenarios {
 import ./geo { Fix, Position, Speed }
 import ./istanbul
 import ./scenes/helpers/configs {
-  example, example_and_k3, harbor, moda, numbering, renaming, scheduling, suadiye, via_harem,
+  example, example_and_k3, harbor, moda, noon_and_night, numbering, renaming, scheduling, suadiye,
+  via_harem,
 }
 import ./scenes/helpers/voyages {
-  Landing, Move, delayed, drawn_voyage, in_swell, k1_way, losing, moment, moored_with_strays,
-  on_to_karakoy, one_report, position_of, to_haydarpasa, voyage,
+  Landing, Move, clock_of, today, delayed, drawn_voyage, in_swell, k1_way, losing, moment,
+  moored_with_strays, on_to_karakoy, one_report, position_of, to_haydarpasa, voyage,
 }
 import ./transmitter
 
 with scenarios
 
-const kadikoy = Position { latitude: 24_595_800, longitude: 17_413_800 }
-
-// To keep voyages simple, the other piers are put due north of it.
-const haydarpasa = Position { ..kadikoy, latitude: 24_601_800 }
-const karakoy = Position { ..kadikoy, latitude: 24_613_800 }
-
 const token = "0123456789abcdef0123456789abcdef"
-
-const config_json = """
-  \{
-    "receivers": ["127.0.0.1"],
-    "vessels": [\{"name": "Moda", "mmsi": 271000001}, \{"name": "Suadiye", "mmsi": 271000002}],
-    "piers": [
-      \{"name": "Kadıköy", "latitude": 40.993, "longitude": 29.023},
-      \{"name": "Haydarpaşa", "latitude": 41.003, "longitude": 29.023},
-      \{"name": "Karaköy", "latitude": 41.023, "longitude": 29.023}
-    ],
-    "timetable": [
-      \{"name": "K1", "vessel": "Moda", "stops": [
-        \{"pier": "Kadıköy", "time": "11:30"},
-        \{"pier": "Haydarpaşa", "time": "11:35"},
-        \{"pier": "Karaköy", "time": "11:42"}
-      ]},
-      \{"name": "K2", "vessel": "Moda", "stops": [
-        \{"pier": "Karaköy", "time": "11:45"},
-        \{"pier": "Kadıköy", "time": "11:53"}
-      ]},
-      \{"name": "N1", "vessel": "Moda", "stops": [
-        \{"pier": "Kadıköy", "time": "23:55"},
-        \{"pier": "Karaköy", "time": "24:05"}
-      ]},
-      \{"name": "N2", "vessel": "Suadiye", "stops": [
-        \{"pier": "Kadıköy", "time": "00:05"},
-        \{"pier": "Karaköy", "time": "00:15"}
-      ]}
-    ]
-  }
-  """
 
 const server_settings: [Str] = [
   "TOKENS=ayse:{token}",
@@ -69,14 +32,12 @@ const server_settings: [Str] = [
   "127.0.0.1:8090",
 ]
 
-fn with_config(text: Str, scenario: fn()) {
-  scenarios.run(main, settings: server_settings, files: [("config.json", text)], scenario)
+fn with_server(config: Str, scenario: fn()) {
+  scenarios.run(main, settings: server_settings, files: [("config.json", config)], scenario)
 }
 
-fn with_server(scenario: fn()) { with_config(config_json, scenario) }
-
-// The scene's clock starts just after this, which is 12:00 in Istanbul on Monday 2027-03-01.
-const noon = Moment.from_seconds(1_803_891_600)
+// The scene's clock starts just after this.
+const noon = moment("12:00", today)
 
 // Sends one datagram from the named receiver, and checks that nothing comes back.
 fn forward(receiver: Str, text: Str) {
@@ -85,7 +46,7 @@ fn forward(receiver: Str, text: Str) {
 }
 
 fn at_kadikoy(mmsi: Int, at: Moment) -> Text {
-  transmitter.sentence(mmsi, Fix { at, position: kadikoy, speed: 3 })
+  transmitter.sentence(mmsi, Fix { at, position: position_of("Kadıköy"), speed: 3 })
 }
 
 // Logs in on a new connection, sends the lines, and returns those that come back after the login's.
@@ -101,7 +62,7 @@ fn ask(commands: Str) -> List<Text> {
 }
 
 test "the fleet is listed before any of it has been heard" {
-  with_server(() => {
+  with_server(noon_and_night, () => {
     expect ask("FLEET") == [
       "OK 3",
       "vessel mmsi heard latitude longitude knots pier",
@@ -112,7 +73,7 @@ test "the fleet is listed before any of it has been heard" {
 }
 
 test "a line that isn't a command closes the connection" {
-  with_server(() => {
+  with_server(noon_and_night, () => {
     reply = write_bytes("manager", "LOGIN {token}\nHELLO\nFLEET\n", 1s)
     expect reply.bytes() == "OK 0\nERR unknown command\n"
     expect reply.is_closed()
@@ -120,7 +81,7 @@ test "a line that isn't a command closes the connection" {
 }
 
 test "a line that's too long is refused, and closes the connection" {
-  with_server(() => {
+  with_server(noon_and_night, () => {
     reply = write_bytes("manager", "LOGIN {token}\nFLEET{" ".repeat(1_024)}\nFLEET\n", 1s)
     expect reply.bytes() == "OK 0\nERR line too long\n"
     expect reply.is_closed()
@@ -128,7 +89,7 @@ test "a line that's too long is refused, and closes the connection" {
 }
 
 test "a shutdown doesn't wait for an idle manager" {
-  with_server(() => {
+  with_server(noon_and_night, () => {
     expect write_bytes("manager", "LOGIN {token}\n", 1s).bytes() == "OK 0\n"
     since = checkpoint()
     send_sigterm()
@@ -140,10 +101,10 @@ test "a shutdown doesn't wait for an idle manager" {
 fn stats() -> List<Text> { ask("STATS")[2..].filter(line => not line.ends_with(" 0")) }
 
 const unheard = "Moda 271000001 - - - - -"
-const heard_at_noon = "Moda 271000001 2027-03-01T12:00:00 40.99300 29.02300 0.3 -"
+const heard_at_noon = "Moda 271000001 2027-03-01T12:00:00 40.99280 29.02300 0.3 -"
 
 test "a broadcast that several receivers forward at once counts once" {
-  with_server(() => {
+  with_server(noon_and_night, () => {
     simulate(only: [], () => {
       _ = tasks.map_index(3, i => forward("receiver-{i}", "{at_kadikoy(moda, noon)}\r\n"))
     })
@@ -154,7 +115,7 @@ test "a broadcast that several receivers forward at once counts once" {
 }
 
 test "a copy that comes a minute late, after a restart, is still a duplicate" {
-  with_server(() => {
+  with_server(noon_and_night, () => {
     forward("near", at_kadikoy(moda, noon))
     power_loss()
     start([])
@@ -166,7 +127,7 @@ test "a copy that comes a minute late, after a restart, is still a duplicate" {
 }
 
 test "a bad checksum moves no vessel, and doesn't spoil the rest of its datagram" {
-  with_server(() => {
+  with_server(noon_and_night, () => {
     good = at_kadikoy(moda, noon)
     damaged = good.replace(",A,", ",B,")
     forward("receiver", damaged)
@@ -179,7 +140,7 @@ test "a bad checksum moves no vessel, and doesn't spoil the rest of its datagram
 }
 
 test "only the operator's receivers are believed" {
-  with_config(config_json.replace("127.0.0.1", "10.0.0.0/8"), () => {
+  with_server(noon_and_night.replace("127.0.0.1", "10.0.0.0/8"), () => {
     forward("stranger", at_kadikoy(moda, noon))
     expect ask("FLEET")[2] == unheard
     expect stats() == ["unknown_sender 1"]
@@ -187,7 +148,7 @@ test "only the operator's receivers are believed" {
 }
 
 test "reports wait out a full disk, and keep the time at which they were heard" {
-  with_server(() => {
+  with_server(noon_and_night, () => {
     set_disk_fault(:full)
     forward("receiver", at_kadikoy(moda, noon - 10s))
     forward("receiver", at_kadikoy(moda, noon))
@@ -202,7 +163,7 @@ test "reports wait out a full disk, and keep the time at which they were heard" 
 }
 
 test "a shutdown saves the reports that are waiting" {
-  with_server(() => {
+  with_server(noon_and_night, () => {
     set_disk_fault(:slow(1s))
     forward("receiver", at_kadikoy(moda, noon - 10s))
     forward("receiver", at_kadikoy(moda, noon))
@@ -214,40 +175,20 @@ test "a shutdown saves the reports that are waiting" {
 }
 
 test "the fleet list shows where a ferry is moored" {
-  with_server(() => {
+  with_server(noon_and_night, () => {
     for at in [noon - 20s, noon] { forward("receiver", at_kadikoy(moda, at)) }
     expect ask("FLEET")[2].ends_with(" Kadıköy")
   })
-}
-
-// The tagged sentences of a ferry that reports every ten seconds, and stops at each place between
-// the two times, which are in minutes after noon.
-fn old_voyage(mmsi: Int, stops: [(Position, Int, Int)]) -> List<Text> {
-  var lines = List<Text>()
-  for index, (place, from, until) in stops {
-    (next_place, next_from, _) = stops.get(index + 1) else (place, until, until)
-    for step in 6 * from..6 * next_from {
-      sailed = step - 6 * until
-      way = next_place.latitude - place.latitude
-      northing = if sailed < 0 { 0 } else { way * sailed / (6 * (next_from - until)) }
-      fix = Fix {
-        at: noon + 10s * step,
-        position: Position { ..place, latitude: place.latitude + northing },
-        speed: if sailed < 0 { 0 } else { 100 },
-      }
-
-      lines.push(transmitter.tagged(transmitter.sentence(mmsi, fix), fix.at))
-    }
-  }
-
-  lines
 }
 
 fn forward_all(receiver: Str, lines: [Text]) {
   for some_lines in lines.chunks(15) { forward(receiver, some_lines.join("\r\n")) }
 }
 
-fn crossing() -> List<Text> { old_voyage(moda, [(kadikoy, -30, -28), (karakoy, -20, -19)]) }
+// Today's K1, on which she passes right by Haydarpaşa.
+fn crossing() -> List<Fix> {
+  voyage("Kadıköy 11:30-11:32, Haydarpaşa 11:34:40, Karaköy 11:40-11:41", today)
+}
 
 const crossing_calls: List<Text> = [
   "OK 3",
@@ -257,9 +198,9 @@ const crossing_calls: List<Text> = [
 ]
 
 test "a crossing that three receivers hear is two calls, and the pier that it passes isn't one" {
-  with_server(() => {
+  with_server(noon_and_night, () => {
     simulate(only: [], () => {
-      _ = tasks.map_index(3, i => forward_all("receiver-{i}", crossing()))
+      _ = tasks.map_index(3, i => broadcast(crossing(), receiver: "receiver-{i}"))
     })
 
     expect ask("CALLS 2027-03-01") == crossing_calls
@@ -268,58 +209,58 @@ test "a crossing that three receivers hear is two calls, and the pier that it pa
 }
 
 test "a restart while a ferry is moored makes no second arrival" {
-  with_server(() => {
-    lines = crossing()
-    forward_all("receiver", lines[..6])
+  with_server(noon_and_night, () => {
+    fixes = crossing()
+    broadcast(fixes[..6])
     expect ask("CALLS 2027-03-01")[2] == "Moda Kadıköy <11:30:00 - - -"
     power_loss()
     start([])
-    forward_all("receiver", lines[6..])
+    broadcast(fixes[6..])
     expect ask("CALLS 2027-03-01") == crossing_calls
   })
 }
 
 test "whatever fails, a call that was read is kept, and sending again doubles nothing" {
-  with_server(() => {
-    lines = crossing()
-    forward_all("receiver", lines[..6])
+  with_server(noon_and_night, () => {
+    fixes = crossing()
+    broadcast(fixes[..6])
     expect ask("CALLS 2027-03-01").size == 3
-    simulate(() => forward("receiver", lines[6..].join("\n")))
+    simulate(() => forward("receiver", tagged_lines(fixes[6..]).join("\n")))
 
     expect ask("CALLS 2027-03-01")[2].starts_with("Moda Kadıköy <11:30:00 ")
-    forward_all("receiver-again", lines)
+    broadcast(fixes, receiver: "receiver-again")
     wait(10s)
     expect ask("CALLS 2027-03-01") == crossing_calls
   })
 }
 
 test "a call that lasts overnight is listed on both days" {
-  with_server(() => {
-    forward_all("receiver", old_voyage(moda, [(kadikoy, -722, -719), (karakoy, -710, -709)]))
+  with_server(noon_and_night, () => {
+    broadcast(voyage("Kadıköy 23:58-24:01, Karaköy 24:10-24:11", "2027-02-28"))
     expect ask("CALLS 2027-02-28")[2..] == ["Moda Kadıköy <23:58:00 2027-03-01T00:01:00 - N1"]
     expect ask("CALLS 2027-03-01")[2] == "Moda Kadıköy <2027-02-28T23:58:00 00:01:00 - N1"
   })
 }
 
 test "a call that lasts overnight shows the next day's sailing on both days" {
-  with_server(() => {
-    forward_all("receiver", old_voyage(suadiye, [(kadikoy, -722, -715), (karakoy, -705, -704)]))
+  with_server(noon_and_night, () => {
+    broadcast(voyage("Kadıköy 23:58-24:05, Karaköy 24:15-24:16", "2027-02-28"), suadiye)
     expect ask("CALLS 2027-02-28")[2..] == ["Suadiye Kadıköy <23:58:00 2027-03-01T00:05:00 - N2"]
     expect ask("CALLS 2027-03-01")[2] == "Suadiye Kadıköy <2027-02-28T23:58:00 00:05:00 - N2"
   })
 }
 
 test "a mistake in a command leaves the connection open" {
-  with_server(() => {
+  with_server(noon_and_night, () => {
     expect ask("CALLS\r\nCALLS 2027-02-30")
       == ["ERR wrong arguments", "ERR a date is written as 2027-03-01"]
   })
 }
 
 test "managers read a skipped pier and a substitute boat" {
-  with_server(() => {
-    forward_all("receiver", crossing())
-    forward_all("receiver", old_voyage(suadiye, [(karakoy, -12, -9), (kadikoy, -1, 0)]))
+  with_server(noon_and_night, () => {
+    broadcast(crossing())
+    broadcast(voyage("Karaköy 11:48-11:51, Kadıköy 11:59-12:00", today), suadiye)
     expect ask("SAILINGS 2027-03-01") == [
       "OK 5",
       "sailing due status vessel substitute_for departure_delay arrival_delay skipped",
@@ -340,30 +281,30 @@ test "managers read a skipped pier and a substitute boat" {
 }
 
 test "a sailing is running between its piers" {
-  with_server(() => {
-    lines = old_voyage(moda, [(kadikoy, -32, -30), (haydarpasa, -26, -25), (karakoy, -18, -17)])
-    forward_all("receiver", lines[..60])
+  with_server(noon_and_night, () => {
+    fixes = voyage("Kadıköy 11:28-11:30, Haydarpaşa 11:34-11:35, Karaköy 11:42-11:43", today)
+    broadcast(fixes[..60])
     expect ask("SAILINGS 2027-03-01")[3] == "K1 11:30:00 running Moda - +0:00 - -"
-    forward_all("receiver", lines[60..])
+    broadcast(fixes[60..])
     expect ask("SAILINGS 2027-03-01")[3] == "K1 11:30:00 completed Moda - +0:00 +0:00 -"
   })
 }
 
 test "a pier where a boat is still lying isn't listed as skipped" {
-  with_server(() => {
-    forward_all("receiver", old_voyage(moda, [(kadikoy, -32, -30), (haydarpasa, -26, -25)]))
+  with_server(noon_and_night, () => {
+    broadcast(voyage("Kadıköy 11:28-11:30, Haydarpaşa 11:34-11:35", today))
     expect ask("STOPS 2027-03-01 K1")[3] == "Haydarpaşa 11:35:00 11:34:00 - - untimed"
     expect ask("SAILINGS 2027-03-01")[3] == "K1 11:30:00 running Moda - +0:00 - -"
   })
 }
 
 test "a vessel's calls are kept when it leaves the fleet, or its pier is renamed" {
-  with_server(() => {
-    forward_all("receiver", crossing())
+  with_server(noon_and_night, () => {
+    broadcast(crossing())
     send_sigterm()
     write_file(
       "config.json",
-      config_json.replace("271000001", "271000003").replace("Karaköy", "Galata"),
+      noon_and_night.replace("271000001", "271000003").replace("Karaköy", "Galata"),
     )
     start([])
     expect ask("CALLS 2027-03-01")[2..]
@@ -372,44 +313,35 @@ test "a vessel's calls are kept when it leaves the fleet, or its pier is renamed
 }
 
 test "a trip at midnight is credited to one day's sailing only" {
-  with_server(() => {
-    forward_all("receiver", old_voyage(moda, [(kadikoy, -722, -719), (karakoy, -710, -709)]))
+  with_server(noon_and_night, () => {
+    broadcast(voyage("Kadıköy 23:58-24:01, Karaköy 24:10-24:11", "2027-02-28"))
     expect ask("SAILINGS 2027-02-28")[5] == "N1 23:55:00 completed Moda - +6:00 +5:00 -"
     expect ask("SAILINGS 2027-03-01")[2] == "N2 00:05:00 not_seen - - - - -"
   })
 }
 
-// The reports of a ferry that moors at a place, and is heard to leave at the given time.
-fn brief_stay(place: Position, leaves: Moment) -> List<Text> {
-  [(-30, 0, 0), (-10, 1, 0), (0, 1_500, 100), (30, 3_000, 100)].map(((second, northing, speed)) => {
-    position = Position { ..place, latitude: place.latitude + northing }
-    fix = Fix { at: leaves + 1s * second, position, speed }
-    transmitter.tagged(transmitter.sentence(moda, fix), fix.at)
-  })
+// She's heard for half a minute before she leaves the pier, and for a minute after. The time counts
+// from the day's midnight.
+fn heard_leaving(pier: Str, leaves: Duration, day: Str) -> List<Fix> {
+  voyage(
+    "{pier} {clock_of(leaves - 30s)}-{clock_of(leaves)}, anchorage {clock_of(leaves + 1m)}",
+    day,
+  )
 }
 
-// A daily crossing by Moda, which leaves this many minutes after midnight and takes 20.
-fn service(name: Str, origin: Str, goal: Str, leaves: Int) -> Text {
-  stops = [(origin, leaves), (goal, leaves + 20)].map(((pier, minutes)) => {
-    clock = "{(minutes / 60).zero_pad(2)}:{(minutes % 60).zero_pad(2)}"
-    json.object().put("pier", pier).put("time", clock).finish()
-  })
-
-  "\{\"name\": \"{name}\", \"vessel\": \"Moda\", \"stops\": [{stops.join(",")}]}"
-}
-
-fn config_with(services: [Text]) -> Text {
-  "{config_json.cut_text(`"timetable"`).0}\"timetable\": [{services.join(",")}]}"
+// A daily crossing by Moda, which leaves this long after midnight and takes 20 minutes.
+fn daily(name: Str, origin: Str, goal: Str, leaves: Duration) -> Text {
+  "{name} Moda: {origin} {clock_of(leaves).first_bytes(5)}, {goal} {clock_of(leaves + 20m).first_bytes(5)}"
 }
 
 test "a trip isn't credited on two days, even if their matchings differ all night" {
   // Each trip is 48 minutes late for one hourly sailing, or 12 early for the next, and those fit
   // equally well. So the trips all go one way or the other, depending on where a matching begins.
-  services = List.filled_by(24, hour => service("H{hour}", "Kadıköy", "Karaköy", 60 * hour))
-  with_config(config_with(services), () => {
+  sailings = List.filled_by(24, hour => daily("H{hour}", "Kadıköy", "Karaköy", 1h * hour))
+  with_server(scheduling(harbor, sailings), () => {
     for hour in 0..60 {
-      leaves = noon - 84h + 1h * hour + 48m  // From the start of 26 February.
-      forward_all("receiver", brief_stay(kadikoy, leaves) + brief_stay(karakoy, leaves + 20m))
+      (leaves, day) = (1h * hour + 48m, "2027-02-26")
+      broadcast(heard_leaving("Kadıköy", leaves, day) + heard_leaving("Karaköy", leaves + 20m, day))
     }
 
     expect ask("STOPS 2027-02-27 H23")[2] == "Kadıköy 23:00:00 <23:47:30 23:48:00 +48:00 late"
@@ -424,17 +356,18 @@ test "a trip isn't credited on two days, even if their matchings differ all nigh
 }
 
 test "the first and last dates can be asked about" {
-  with_server(() => {
+  with_server(noon_and_night, () => {
     expect ask("SAILINGS {each("0000-01-01", "9999-12-31")}")[0] == "OK 5"
   })
 }
 
 test "punctuality is added up by day and in total" {
-  with_server(() => {
-    forward_all("receiver", old_voyage(moda, [(kadikoy, -1472, -1468), (haydarpasa, -1464, -1463)]))
-    forward_all("receiver", old_voyage(moda, [(kadikoy, -722, -719), (karakoy, -710, -709)]))
-    forward_all("receiver", crossing())
-    forward_all("receiver", old_voyage(suadiye, [(karakoy, -12, -9), (kadikoy, -1, 0)]))
+  with_server(noon_and_night, () => {
+    broadcast(voyage("Kadıköy 11:28-11:32, Haydarpaşa 11:36-11:37", "2027-02-28"))
+    broadcast(voyage("anchorage 23:00-23:01", "2027-02-28"))  // Or she'd seem to lie there still.
+    broadcast(voyage("Kadıköy 23:58-24:01, Karaköy 24:10-24:11", "2027-02-28"))
+    broadcast(crossing())
+    broadcast(voyage("Karaköy 11:48-11:51, Kadıköy 11:59-12:00", today), suadiye)
     expect ask("PUNCTUALITY 2027-02-28 2027-03-02") == [
       "OK 5",
       "day completed partial not_seen open substituted skipped on_time early late percent canceled delivered",
@@ -447,7 +380,7 @@ test "punctuality is added up by day and in total" {
 }
 
 test "nothing is shown without the right token" {
-  with_server(() => {
+  with_server(noon_and_night, () => {
     (opening, refusal) = each(
       ("FLEET", "ERR log in first\n"),
       ("LOGIN", "ERR log in first\n"),
@@ -459,7 +392,7 @@ test "nothing is shown without the right token" {
 }
 
 test "a mistake in the config stops the server from starting" {
-  broken = config_json.replace("11:35", "11:25")
+  broken = noon_and_night.replace("11:35", "11:25")
   scenarios.run(
     main,
     autostart: false,
@@ -473,13 +406,13 @@ test "a mistake in the config stops the server from starting" {
   )
 }
 
-fn north_of(pier: Position, metres: Int) -> Position {
-  Position { ..pier, latitude: pier.latitude + metres * 54 / 10 }
+fn tagged_lines(fixes: [Fix], mmsi: Int = moda) -> List<Text> {
+  fixes.map(fix => transmitter.tagged(transmitter.sentence(mmsi, fix), fix.at))
 }
 
-fn broadcast(fixes: [Fix], mmsi: Int = moda) {
-  lines = fixes.map(fix => transmitter.tagged(transmitter.sentence(mmsi, fix), fix.at))
-  forward_all("receiver", lines)
+// A receiver hears the boat make these reports, and tags each with its time.
+fn broadcast(fixes: [Fix], mmsi: Int = moda, receiver: Str = "receiver") {
+  forward_all(receiver, tagged_lines(fixes, mmsi))
 }
 
 fn k1_row() -> Text { ask("SAILINGS 2026-10-05")[2] }
@@ -495,7 +428,7 @@ fn expect_haydarpasa_not_seen() {
 }
 
 test "a pier where a boat was once heard stopped isn't skipped, even across a restart" {
-  with_config(example, () => {
+  with_server(example, () => {
     broadcast(to_haydarpasa() + one_report("08:03", "Haydarpaşa"))
     if each(false, true) {
       power_loss()
@@ -511,7 +444,7 @@ test "a pier where a boat was once heard stopped isn't skipped, even across a re
 }
 
 test "a pier where a boat lay in a swell isn't skipped" {
-  with_config(example, () => {
+  with_server(example, () => {
     var swell = voyage("Haydarpaşa 08:03-08:05")
     for at, edit fix in swell {
       fix.speed = if at % 2 == 0 { 3 } else { 12 }
@@ -526,14 +459,14 @@ test "it takes two knots or less, inside the pier's radius, to put a skip in dou
   (metres_north, speed, mark) =
     each((0, 20, "not_seen"), (0, 21, "skipped"), (100, 0, "not_seen"), (110, 0, "skipped"))
   slowing = one_report("08:03", "Haydarpaşa", speed, metres_north)
-  with_config(example, () => {
+  with_server(example, () => {
     broadcast(to_haydarpasa() + slowing + on_to_karakoy("08:03:10"))
     expect k1_marks() == "on_time {mark} on_time"
   })
 }
 
 test "a last pier where a boat was heard stopped isn't skipped" {
-  with_config(example, () => {
+  with_server(example, () => {
     broadcast(
       voyage("Kadıköy 07:55-08:00, Haydarpaşa 08:03-08:04, Karaköy 08:20")
         + one_report("08:20", "Karaköy")
@@ -545,7 +478,7 @@ test "a last pier where a boat was heard stopped isn't skipped" {
 }
 
 test "a first pier where a boat was heard stopped isn't skipped" {
-  with_config(example, () => {
+  with_server(example, () => {
     broadcast(
       voyage("Karaköy 07:30-07:35, Kadıköy 07:57")
         + one_report("07:57", "Kadıköy")
@@ -557,7 +490,7 @@ test "a first pier where a boat was heard stopped isn't skipped" {
 }
 
 test "a wild report from before a boat left doesn't excuse a skip" {
-  with_config(example, () => {
+  with_server(example, () => {
     fixes = to_haydarpasa().map(fix => {
       if fix.at == moment("07:57") {
         Fix { ..fix, position: position_of("Haydarpaşa") }
@@ -572,7 +505,7 @@ test "a wild report from before a boat left doesn't excuse a skip" {
 }
 
 test "slowing at one pier doesn't excuse skipping another" {
-  with_config(via_harem, () => {
+  with_server(via_harem, () => {
     broadcast(to_haydarpasa() + one_report("08:03", "Haydarpaşa") + on_to_karakoy("08:06"))
     expect k1_marks() == "on_time not_seen skipped on_time"
     expect k1_row() == "K1 08:00:00 completed Moda - +0:00 +0:00 Harem"
@@ -586,14 +519,14 @@ fn past_karakoy_until(clock: Str) -> List<Fix> {
 
 test "a last pier that a boat was heard to pass is skipped, though it makes no next call" {
   (heard_until, mark) = each(("10:22:00", "skipped"), ("10:19:00", "not_seen"))
-  with_config(example, () => {
+  with_server(example, () => {
     broadcast(past_karakoy_until(heard_until))
     expect k1_marks() == "on_time on_time {mark}"
   })
 }
 
 test "a boat that falls silent at a pier hasn't skipped the rest, unless it's heard there later" {
-  with_config(example, () => {
+  with_server(example, () => {
     broadcast(to_haydarpasa() + voyage("Haydarpaşa 08:03-08:04"))
     expect k1_marks() == "on_time on_time not_seen"
     broadcast(one_report("10:21", "Haydarpaşa"))
@@ -602,13 +535,10 @@ test "a boat that falls silent at a pier hasn't skipped the rest, unless it's he
 }
 
 test "a call that lasts for days shows both of its sailings on each of them" {
-  with_server(() => {
+  with_server(noon_and_night, () => {
     // K1 on 24 February, and K2 five days later.
-    forward_all("receiver", old_voyage(moda, [
-      (kadikoy, -7_232, -7_230),
-      (karakoy, -7_218, -7_217),
-    ]))
-    forward_all("receiver", old_voyage(moda, [(karakoy, -17, -15), (kadikoy, -7, -6)]))
+    broadcast(voyage("Kadıköy 11:28-11:30, Karaköy 11:42-11:43", "2027-02-24"))
+    broadcast(voyage("Karaköy 11:43-11:45, Kadıköy 11:53-11:54", today))
     for day in ["2027-02-24", "2027-02-26", "2027-03-01"] {
       expect ask("CALLS {day}")
         .any(row => row.starts_with("Moda Karaköy ") and row.ends_with(" K1 K2"))
@@ -627,24 +557,24 @@ test "CALLS gives a call's sailings on every day of it, whenever they run and ho
   outward_late: Lateness,
   nights: Nights,
 ) {
-  midnight = noon - 12h - 24h * 7
-  set_out = midnight + 1m * (inward + inward_late)
-  leaves = midnight + 24h * nights + 1m * (outward + outward_late)
+  // She sets out on the day after this, or just before that begins.
+  eve = "2027-02-21"
+  set_out = 24h + 1m * (inward + inward_late)
+  leaves = 24h + 24h * nights + 1m * (outward + outward_late)
   arrives = set_out + 20m
-  services = [
-    service("In", "Kadıköy", "Karaköy", inward),
-    service("Out", "Karaköy", "Kadıköy", outward),
+  sailings = [
+    daily("In", "Kadıköy", "Karaköy", 1m * inward),
+    daily("Out", "Karaköy", "Kadıköy", 1m * outward),
   ]
-  with_config(config_with(services), () => {
-    mooring = brief_stay(karakoy, arrives + 30s).first_items(2)
-    forward_all(
-      "receiver",
-      brief_stay(kadikoy, set_out)
-        + mooring
-        + brief_stay(karakoy, leaves)
-        + brief_stay(kadikoy, leaves + 20m),
+  with_server(scheduling(harbor, sailings), () => {
+    broadcast(
+      heard_leaving("Kadıköy", set_out, eve)
+        + voyage("Karaköy {clock_of(arrives)}-{clock_of(arrives + 30s)}", eve)
+        + heard_leaving("Karaköy", leaves, eve)
+        + heard_leaving("Kadıköy", leaves + 20m, eve)
     )
-    for day in istanbul.date(arrives).through(istanbul.date(leaves)) {
+    midnight = moment("00:00", eve)
+    for day in istanbul.date(midnight + arrives).through(istanbul.date(midnight + leaves)) {
       expect ask("CALLS {day}")
         .any(row => row.starts_with("Moda Karaköy ") and row.ends_with(" In Out"))
     }
@@ -654,14 +584,14 @@ test "CALLS gives a call's sailings on every day of it, whenever they run and ho
 fn october_calls() -> List<Text> { copy ask("CALLS 2026-10-05")[2..] }
 
 test "stray reports of three knots or less don't give a moored boat a second arrival" {
-  with_config(example, () => {
+  with_server(example, () => {
     broadcast(moored_with_strays(each(12, 30)))
     expect october_calls() == ["Moda Kadıköy <07:30:00 - - -"]
   })
 }
 
 test "a boat that's heard off its pier at over three knots has left it" {
-  with_config(example, () => {
+  with_server(example, () => {
     broadcast(moored_with_strays(31))
     expect october_calls() == ["Moda Kadıköy <07:30:00 07:42:00 - -", "Moda Kadıköy 07:48:00 - - -"]
   })
@@ -670,7 +600,7 @@ test "a boat that's heard off its pier at over three knots has left it" {
 test "a boat that creeps to the next pier departs and arrives" {
   creeping = voyage("Kadıköy 07:55-08:00, Haydarpaşa 08:08-08:08:50")
     .map(fix => Fix { ..fix, speed: min(fix.speed, 25) })
-  with_config(example, () => {
+  with_server(example, () => {
     broadcast(creeping)
     expect october_calls()
       == ["Moda Kadıköy <07:55:00 08:00:00 - K1", "Moda Haydarpaşa 08:08:00 - K1 -"]
@@ -678,7 +608,7 @@ test "a boat that creeps to the next pier departs and arrives" {
 }
 
 test "a first pier that a boat left 61 minutes late isn't skipped" {
-  with_config(example, () => {
+  with_server(example, () => {
     broadcast(voyage("Kadıköy 07:55-09:01, Haydarpaşa 09:03-09:04, Karaköy 09:20-09:22"))
     expect k1_marks() == "not_seen late late"
     expect k1_row() == "K1 08:00:00 partial Moda - - +60:00 -"
@@ -686,14 +616,14 @@ test "a first pier that a boat left 61 minutes late isn't skipped" {
 }
 
 test "a first pier that a boat left 16 minutes early is skipped" {
-  with_config(example, () => {
+  with_server(example, () => {
     broadcast(voyage("Kadıköy 07:40-07:44, Haydarpaşa 07:50-08:04, Karaköy 08:20-08:22"))
     expect k1_marks() == "skipped on_time on_time"
   })
 }
 
 test "a pier that a boat took out of order isn't skipped" {
-  with_config(via_harem, () => {
+  with_server(via_harem, () => {
     broadcast(voyage("""
       Kadıköy 07:55-08:00, Harem 08:06-08:07,
       Haydarpaşa 08:11-08:12, Karaköy 08:24-08:26
@@ -710,7 +640,7 @@ fn slow_to_karakoy(heard_again: Str, arrives: Str) -> List<Fix> {
 }
 
 test "an outage that may hide a round trip doesn't make a sailing late" {
-  with_config(example, () => {
+  with_server(example, () => {
     broadcast(slow_to_karakoy("09:05:00", "09:10"))
     expect ask("STOPS 2026-10-05 K1")[4] == "Karaköy 08:20:00 09:10:00 - - untimed"
     expect k1_row() == "K1 08:00:00 completed Moda - +0:00 - -"
@@ -722,7 +652,7 @@ test "an outage that may hide a round trip doesn't make a sailing late" {
 test "a boat is still late if she was heard all the way, or lost only 15 minutes" {
   (heard_again, arrives, delay) =
     each(("08:09:00", "09:10", "+50:00"), ("08:30:00", "08:35", "+15:00"))
-  with_config(example, () => {
+  with_server(example, () => {
     broadcast(slow_to_karakoy(heard_again, arrives))
     expect ask("STOPS 2026-10-05 K1")[4] == "Karaköy 08:20:00 {arrives}:00 - {delay} late"
   })
@@ -736,7 +666,7 @@ fn hear_haydarpasa(clock: Str, repeats: Int) {
 }
 
 test "a repeater's late copy doesn't count again, even across a restart" {
-  with_config(example, () => {
+  with_server(example, () => {
     hear_haydarpasa("08:03:00", repeats: 0)
     hear_haydarpasa(each("08:04:00", "08:05:59"), repeats: 1)
     expect stats() == ["counted 1", "duplicate 1"]
@@ -749,7 +679,7 @@ test "a repeater's late copy doesn't count again, even across a restart" {
 }
 
 test "a repeater's copy counts if it's the only one in three minutes" {
-  with_config(example, () => {
+  with_server(example, () => {
     hear_haydarpasa("08:04:00", repeats: 1)
     expect stats() == ["counted 1"]
     hear_haydarpasa("08:07:00", repeats: 2)
@@ -762,19 +692,19 @@ fn requiring_tags(config: Str) -> Text {
 }
 
 test "with require_tags, an untagged receiver's backlog gives a moored boat no second arrival" {
-  with_config(requiring_tags(config_json), () => {
-    forward_all("tagging", old_voyage(moda, [(kadikoy, -2, 0)]))
+  with_server(requiring_tags(noon_and_night), () => {
+    broadcast(voyage("Kadıköy 11:58-12:00", today))
 
     // Her approach, ten minutes ago.
     for step in 0..5 {
-      position = north_of(kadikoy, 900 - 50 * step)
+      position = position_of("Kadıköy", metres_north: 900 - 50 * step)
       fix = Fix { at: noon - 10m + 10s * step, position, speed: 100 }
       forward("untagged", transmitter.sentence(moda, fix))
       wait(10s)
     }
 
     wait(1m)
-    forward_all("tagging", old_voyage(moda, [(kadikoy, 1, 2)]).first_items(4))
+    broadcast(voyage("Kadıköy 12:01-12:02", today).first_items(4))
     expect ask("CALLS 2027-03-01")[2..] == ["Moda Kadıköy <11:58:00 - - -"]
   })
 }
@@ -784,7 +714,7 @@ fn untagged_at_kadikoy() -> Text {
 }
 
 test "with require_tags, an untagged report doesn't make an earlier tagged one late" {
-  with_config(requiring_tags(example), () => {
+  with_server(requiring_tags(example), () => {
     forward("receiver", untagged_at_kadikoy())
     broadcast(one_report("08:03", "Haydarpaşa"))
     expect stats() == ["counted 1", "untagged 1"]
@@ -792,7 +722,7 @@ test "with require_tags, an untagged report doesn't make an earlier tagged one l
 }
 
 test "without require_tags an untagged report is counted, and STATS still ends with that row" {
-  with_config(example, () => {
+  with_server(example, () => {
     forward("receiver", untagged_at_kadikoy())
     expect stats() == ["counted 1"]
     expect ask("STATS").last() == "untagged 0"
@@ -807,15 +737,15 @@ data Untagged { is_ours: Bool, north: Northing, speed: Speed, second: u8, has_bl
 test "with require_tags, no untagged reports change what managers read" (
   noise: [List<Untagged>; 3],
 ) {
-  with_config(requiring_tags(config_json), () => {
-    lines = crossing()
-    for index, part in [lines[..6], lines[6..40], lines[40..]] {
-      forward_all("receiver", part)
+  with_server(requiring_tags(noon_and_night), () => {
+    fixes = crossing()
+    for index, part in [fixes[..6], fixes[6..40], fixes[40..]] {
+      broadcast(part)
       fleet = ask("FLEET")
       forward_all("untagged", noise[index].map(each => {
         fix = Fix {
           at: noon + 1s * each.second,
-          position: north_of(kadikoy, each.north),
+          position: position_of("Kadıköy", metres_north: each.north),
           speed: each.speed,
         }
 
@@ -842,7 +772,7 @@ fn config_with_gar() -> Text { renaming(example, "Haydarpaşa", "Gar") }
 test "a renamed pier keeps its calls, whether they're over, in progress or just beginning" {
   fixes = k1_way("08:00")
   renamed_at = moment(each("08:30:00", "08:03:30", "08:03:00"))
-  with_config(example, () => {
+  with_server(example, () => {
     broadcast(fixes.filter(fix => fix.at <= renamed_at))
     restart_with(config_with_gar())
     broadcast(fixes.filter(fix => fix.at > renamed_at))
@@ -856,7 +786,7 @@ test "a renamed pier keeps its calls, whether they're over, in progress or just 
 }
 
 test "a renamed pier keeps the note that a boat slowed there" {
-  with_config(example, () => {
+  with_server(example, () => {
     broadcast(to_haydarpasa() + one_report("08:03", "Haydarpaşa") + on_to_karakoy("08:06"))
     restart_with(config_with_gar())
     expect ask("STOPS 2026-10-05 K1")[3] == "Gar 08:04:00 - - - not_seen"
@@ -864,7 +794,7 @@ test "a renamed pier keeps the note that a boat slowed there" {
 }
 
 test "a former name that's another pier's stops the server from starting" {
-  with_config(example, () => {
+  with_server(example, () => {
     since = checkpoint()
     restart_with(config_with_gar().replace("Haydarpaşa", "Karaköy"))
     expect since.exit_codes() == [0, 2] and since.was_logged("Karaköy")
@@ -875,7 +805,7 @@ test "a former name that's another pier's stops the server from starting" {
 fn replies_across(first: Str, earlier: [Fix], second: Str, later: [Fix]) -> List<Text> {
   commands = ["FLEET", "CALLS 2026-10-05", "SAILINGS 2026-10-05", "STOPS 2026-10-05 K1"].join("\n")
   var replies = List<Text>()
-  with_config(first, () => {
+  with_server(first, () => {
     broadcast(earlier)
     restart_with(second)
     replies += ask(commands)
@@ -912,7 +842,7 @@ fn corrected(day: Str = "2026-10-05") -> List<Text> {
 }
 
 test "corrections are listed under their sailings' date, oldest first, and survive a power loss" {
-  with_config(example, () => {
+  with_server(example, () => {
     expect says("CANCEL 2026-10-05 K2 fog") == "OK 0"
     wait(1m)
     expect ask("CANCEL 2026-10-05 K1 fog\nCANCEL 2030-01-01 K2 works\nRESTORE 2026-10-05 K2")
@@ -932,7 +862,7 @@ test "corrections are listed under their sailings' date, oldest first, and survi
 }
 
 test "one RESTORE withdraws a sailing's correction, however many that replaced" {
-  with_config(example, () => {
+  with_server(example, () => {
     expect ask("CANCEL 2026-10-05 K1 fog\nCANCEL 2026-10-05 K1 wind") == ["OK 0", "OK 0"]
     expect says("RESTORE {each("2026-10-05 K2", "2026-10-06 K1")}") == "ERR nothing to restore"
     expect ask("RESTORE 2026-10-05 K1\nRESTORE 2026-10-05 K1") == ["OK 0", "ERR nothing to restore"]
@@ -954,14 +884,14 @@ test "a refused CANCEL or RESTORE isn't listed, and leaves the connection open" 
     ("RESTORE 2026-10-04", "wrong arguments"),
     ("CORRECTIONS", "wrong arguments"),
   )
-  with_config(example, () => {
+  with_server(example, () => {
     expect says(command) == "ERR {refusal}"
     expect corrected("2026-10-04").is_empty()
   })
 }
 
 test "a correction that can't be saved is refused, and can be made later" {
-  with_config(example, () => {
+  with_server(example, () => {
     set_disk_fault(:full)
     expect says("CANCEL 2026-10-05 K1 fog") == "ERR try later"
     expect says("CANCEL 2026-10-04 K1 fog") == "ERR no such sailing on that day"
@@ -974,7 +904,7 @@ test "a correction that can't be saved is refused, and can be made later" {
 }
 
 test "a correction keeps its maker's name, as one word, when the token has passed to another" {
-  with_config(example, () => {
+  with_server(example, () => {
     expect says("CANCEL 2026-10-05 K1 fog") == "OK 0"
     send_sigterm()
     start(["TOKENS=Can Öz:{token}"])
@@ -985,7 +915,7 @@ test "a correction keeps its maker's name, as one word, when the token has passe
 
 test "sailings on the first and last dates can be corrected" {
   day = each("0000-01-01", "9999-12-31")
-  with_server(() => {
+  with_server(noon_and_night, () => {
     expect says("CANCEL {day} N1 fog") == "OK 0"
     expect says("ASSIGN {day} N1 Moda {each("00:00:00", "23:59:59")}") == "ERR no such departure"
     expect corrected(day) == ["ayse N1 cancel fog - -"]
@@ -999,7 +929,7 @@ fn row_of(sailing: Str, day: Str = "2026-10-05") -> Text {
 fn october_figures() -> Text { ask("PUNCTUALITY 2026-10-05 2026-10-05")[2] }
 
 test "a canceled sailing counts against what was delivered, until it's restored" {
-  with_config(example, () => {
+  with_server(example, () => {
     broadcast(k1_way("08:00"))
     expect october_figures() == "2026-10-05 1 0 1 0 0 0 3 0 0 100.0 0 100.0"
     expect says("CANCEL 2026-10-05 K2 fog") == "OK 0"
@@ -1017,7 +947,7 @@ test "a canceled sailing counts against what was delivered, until it's restored"
 }
 
 test "another sailing may take a canceled one's trips" {
-  with_config(example_and_k3, () => {
+  with_server(example_and_k3, () => {
     broadcast(k1_way("08:09"))
     expect row_of("K1") == "K1 08:00:00 completed Moda - +9:00 +9:00 -"
     expect says("CANCEL 2026-10-05 K1 engine") == "OK 0"
@@ -1028,15 +958,15 @@ test "another sailing may take a canceled one's trips" {
 }
 
 test "so may the next day's" {
-  with_server(() => {
-    forward_all("receiver", old_voyage(moda, [(kadikoy, -722, -719), (karakoy, -710, -709)]))
+  with_server(noon_and_night, () => {
+    broadcast(voyage("Kadıköy 23:58-24:01, Karaköy 24:10-24:11", "2027-02-28"))
     expect says("CANCEL 2027-02-28 N1 fog") == "OK 0"
     expect row_of("N2", "2027-03-01") == "N2 00:05:00 completed Moda Suadiye -4:00 -5:00 -"
   })
 }
 
 test "a future sailing that's canceled isn't open, and is in the total" {
-  with_config(example, () => {
+  with_server(example, () => {
     expect says("CANCEL 2030-01-01 K1 works") == "OK 0"
     expect ask("PUNCTUALITY 2030-01-01 2030-01-02")[2..] == [
       "2030-01-01 0 0 0 1 0 0 0 0 0 - 1 0.0",
@@ -1052,7 +982,7 @@ test "an assigned departure may be up to two hours late" {
     ("10:00", "OK 0", "completed Moda - +120:00 +120:00 -"),
     ("10:01", "ERR departure doesn't fit", "not_seen - - - - -"),
   )
-  with_config(example, () => {
+  with_server(example, () => {
     broadcast(k1_way(leaves))
     expect row_of("K1") == "K1 08:00:00 not_seen - - - - -"
     expect says("ASSIGN 2026-10-05 K1 Moda {leaves}:00") == reply
@@ -1063,7 +993,7 @@ test "an assigned departure may be up to two hours late" {
 
 // Each boat is on her own sailing, until a manager gives K1 to Suadiye.
 fn with_swapped_boats(scenario: fn()) {
-  with_config(example_and_k3, () => {
+  with_server(example_and_k3, () => {
     broadcast(k1_way("08:01"), suadiye)
     broadcast(k1_way("08:09"))
     expect row_of("K1") == "K1 08:00:00 completed Moda - +9:00 +9:00 -"
@@ -1130,7 +1060,7 @@ test "a departure is free again once its sailing's correction is replaced or res
 test "a run ends at the boat's next assigned departure, whichever was assigned first" {
   (k1, h1) = ("ASSIGN 2026-10-05 K1 Moda 08:00:00", "ASSIGN 2026-10-05 H1 Moda 08:04:00")
   config = scheduling(example, ["H1 Suadiye: Haydarpaşa 08:04, Karaköy 08:20"])
-  with_config(config, () => {
+  with_server(config, () => {
     broadcast(k1_way("08:00"))
     expect ask(each("{k1}\n{h1}", "{h1}\n{k1}")) == ["OK 0", "OK 0"]
     expect row_of("H1") == "H1 08:04:00 completed Moda Suadiye +0:00 +0:00 -"
@@ -1143,7 +1073,7 @@ test "an assigned sailing takes its trip from the day before's" {
     "N1 Moda: Kadıköy 23:55, Karaköy 24:15",
     "N2 Moda: Kadıköy 00:10, Karaköy 00:30",
   ])
-  with_config(config, () => {
+  with_server(config, () => {
     broadcast(voyage("Kadıköy 23:50-23:56, Karaköy 24:16-24:18"))
     expect row_of("N1") == "N1 23:55:00 completed Moda - +1:00 +1:00 -"
     expect says("ASSIGN 2026-10-06 N2 Moda 2026-10-05T23:56:00") == "OK 0"
@@ -1157,7 +1087,7 @@ test "an assigned sailing takes its trip from the day before's" {
 }
 
 test "a departure that nobody heard can be assigned, and stays untimed" {
-  with_config(example, () => {
+  with_server(example, () => {
     broadcast(losing(k1_way("06:30"), "06:26:10", "06:30:50"))
     expect says("ASSIGN 2026-10-05 K1 Moda {each("<", "")}06:31:00") == "OK 0"
     expect ask("STOPS 2026-10-05 K1")[2] == "Kadıköy 08:00:00 <06:25:00 <06:31:00 - untimed"
@@ -1166,7 +1096,7 @@ test "a departure that nobody heard can be assigned, and stays untimed" {
 }
 
 test "a correction follows a renamed pier and vessel, and is ignored once it doesn't fit" {
-  with_config(example, () => {
+  with_server(example, () => {
     broadcast(k1_way("09:01"))
     expect says("ASSIGN 2026-10-05 K1 Moda 09:01:00") == "OK 0"
     renamed = renaming(example.replace("Moda", "Fener"), "Kadıköy", "Rıhtım")
@@ -1220,7 +1150,7 @@ fn try_asking(connection: Str, command: Str) -> Text? {
 }
 
 test "of managers who assign one departure at once, one gets it and the other is told so" {
-  with_config(example_and_k3, () => {
+  with_server(example_and_k3, () => {
     broadcast(k1_way("08:09"))
     var replies = List<Text?>()
     simulate(only: [], () => {
@@ -1235,7 +1165,7 @@ test "of managers who assign one departure at once, one gets it and the other is
 }
 
 test "whatever fails, a correction that was answered OK is kept, and one that's listed is followed" {
-  with_config(example_and_k3, () => {
+  with_server(example_and_k3, () => {
     broadcast(k1_way("08:09"))
     expect says("CANCEL 2026-10-05 K2 fog") == "OK 0"
     commands: List<Text> = ["ASSIGN 2026-10-05 K3 Moda 08:09:00", "RESTORE 2026-10-05 K2"]
@@ -1289,7 +1219,7 @@ fn calls_without_sailings() -> List<Text> {
 test "corrections agree with a plain list, change no call, and leave no trace once restored" (
   orders: Orders,
 ) {
-  with_config(scheduling(example_and_k3, ["H1 Moda: Haydarpaşa 08:04, Karaköy 08:20"]), () => {
+  with_server(scheduling(example_and_k3, ["H1 Moda: Haydarpaşa 08:04, Karaköy 08:20"]), () => {
     broadcast(k1_way("08:01"), suadiye)
     broadcast(k1_way("08:09"))
     (replies, calls) = (october_replies(), calls_without_sailings())
@@ -1371,7 +1301,7 @@ test "a former number that's in use, listed twice or no MMSI stops the server fr
   config = example
     .replace("271000002}", "271000002, \"former_mmsis\": [{of_suadiye}]}")
     .replace("271000001}", "271000008, \"former_mmsis\": [{of_moda}]}")
-  with_config(renumbered(example), () => {
+  with_server(renumbered(example), () => {
     since = checkpoint()
     restart_with(config)
     expect since.exit_codes() == [0, 2] and since.was_logged(complaint)
@@ -1397,7 +1327,7 @@ fn history(day: Str = "2026-10-05") -> List<Text> {
 fn total_until(day: Str) -> Text { ask("PUNCTUALITY 2026-10-05 {day}").last() else "" }
 
 test "a boat keeps her past through two new numbers, and her old one is another ship's" {
-  with_config(example, () => {
+  with_server(example, () => {
     broadcast(morning("08:00"))
     past = history()
     restart_with(renumbered(example))
@@ -1426,7 +1356,7 @@ test "a boat keeps her past through two new numbers, and her old one is another 
 
 test "a former number is hers while it's listed, even from some days after the change" {
   unlisted = numbering(example, moda, new_moda, [])
-  with_config(example, () => {
+  with_server(example, () => {
     broadcast(morning("08:00"))
     restart_with(unlisted)
     broadcast(morning("08:02", days_later: 1), new_moda)
@@ -1446,7 +1376,7 @@ test "a new number doesn't change which of two boats wins a tie" {
     .replace(`"vessel": "Moda"`, `"vessel": "Fener"`)
     .replace(`"vessels": [`, `"vessels": [{"name": "Fener", "mmsi": 271000003},`)
   (first, current) = each((moda, new_moda), (suadiye, 271_000_000))
-  with_config(config, () => {
+  with_server(config, () => {
     broadcast(morning("08:00"), moda)
     broadcast(morning("08:00"), suadiye)
     past = history()
@@ -1469,19 +1399,19 @@ test "a boat that was renumbered at a pier has made one call there, once the old
   cut = moment(each("07:58:00", "08:03:30", "08:21:00"))
   var always = List<Text>()
   fixes = morning("08:00") + morning("08:00", days_later: 3)
-  with_config(example, () => {
+  with_server(example, () => {
     broadcast(fixes)
     always = history() + history("2026-10-06") + history("2026-10-08")
   })
 
-  with_config(example, () => {
+  with_server(example, () => {
     listing_late(fixes.filter(fix => fix.at < cut), fixes.filter(fix => fix.at >= cut))
     expect history() + history("2026-10-06") + history("2026-10-08") == always
   })
 }
 
 test "a call that was left open under her old number ends by her next, and is listed no longer" {
-  with_config(example, () => {
+  with_server(example, () => {
     listing_late(k1_way("08:00"), morning("08:00", days_later: 1) + morning("08:00", days_later: 2))
     expect october_calls()[2] == "Moda Karaköy 08:20:00 <2026-10-06T07:55:00 K1 -"
     expect ask("CALLS 2026-10-07")[2..].all(row => not row.contains("2026-10-05"))
@@ -1491,7 +1421,7 @@ test "a call that was left open under her old number ends by her next, and is li
 }
 
 test "a departure under a former number stays assigned, and can be assigned under her name" {
-  with_config(example_and_k3, () => {
+  with_server(example_and_k3, () => {
     broadcast(morning("09:01"))
     expect says("ASSIGN 2026-10-05 K1 Moda 09:01:00") == "OK 0"
     restart_with(renumbered(example_and_k3))
@@ -1517,7 +1447,7 @@ test "the departure that's shown for a call left open under a former number can 
     ("09:00:00", "09:01:00", "completed Moda Suadiye +53:00 +53:00 -"),
   )
   fixes = morning("09:01")
-  with_config(example, () => {
+  with_server(example, () => {
     listing_late(
       fixes.filter(fix => fix.at < moment("08:58")),
       fixes.filter(fix => fix.at >= moment(heard_again)),
@@ -1534,7 +1464,7 @@ test "the departure that's shown for a call left open under a former number can 
 test "a trip that was logged and assigned under two of her numbers is credited once" {
   spare =
     example_and_k3.replace(`"vessels": [`, `"vessels": [{"name": "Spare", "mmsi": 271000008},`)
-  with_config(spare, () => {
+  with_server(spare, () => {
     broadcast(morning("08:05"), moda)
     broadcast(morning("08:05"), new_moda)
     expect ask("ASSIGN 2026-10-05 K3 Moda 08:05:00\nASSIGN 2026-10-05 K1 Spare 08:05:00")
@@ -1550,7 +1480,7 @@ test "a trip that was logged and assigned under two of her numbers is credited o
 
 test "a boat that's renumbered at a pier makes no second arrival, though her first reports stray" {
   fixes = moored_with_strays(30)
-  with_config(example, () => {
+  with_server(example, () => {
     broadcast(fixes[..4])
     restart_with(renumbered(example))
     broadcast(fixes[4..], new_moda)
@@ -1569,7 +1499,7 @@ test "a boat that's renumbered at a pier makes no second arrival, though her fir
 }
 
 test "a pier that she passed is skipped, though she was renumbered on the way" {
-  with_config(example, () => {
+  with_server(example, () => {
     broadcast(to_haydarpasa())
     restart_with(renumbered(example))
     broadcast(on_to_karakoy("08:03"), new_moda)
@@ -1578,7 +1508,7 @@ test "a pier that she passed is skipped, though she was renumbered on the way" {
 }
 
 test "a report under her new number is late if she has been heard since under the old" {
-  with_config(example, () => {
+  with_server(example, () => {
     broadcast(morning("08:00"))
     past = history()
     restart_with(renumbered(example))
@@ -1590,7 +1520,7 @@ test "a report under her new number is late if she has been heard since under th
 test "a boat can go back to a number that was left with an open call" {
   // The lent set is first heard at that pier, or at the next.
   heard_again = moment(each("07:58:00", "08:03:00"))
-  with_config(example, () => {
+  with_server(example, () => {
     listing_late(
       voyage("Kadıköy 07:50-07:55"),
       morning("08:00").filter(fix => fix.at >= heard_again),
@@ -1608,11 +1538,10 @@ test "a boat can go back to a number that was left with an open call" {
 }
 
 test "whatever fails as her track passes to her new number, sending again doubles nothing" {
-  with_server(() => {
-    lines = crossing()
-    forward_all("receiver", lines[..6])
-    restart_with(renumbered(config_json))
-    later = old_voyage(new_moda, [(kadikoy, -30, -28), (karakoy, -20, -19)])[6..]
+  with_server(noon_and_night, () => {
+    broadcast(crossing()[..6])
+    restart_with(renumbered(noon_and_night))
+    later = tagged_lines(crossing()[6..], new_moda)
     simulate(() => forward("receiver", later.join("\n")))
 
     forward_all("receiver-again", later)
@@ -1647,14 +1576,14 @@ test "after any changes of number, at any time, the replies are as if she had al
 
   spells.push(rest)
   var always = List<List<Text>>()
-  with_config(via_harem, () => {
+  with_server(via_harem, () => {
     for spell in spells {
       broadcast(spell)
       always.push(replies_without_numbers())
     }
   })
 
-  with_config(via_harem, () => {
+  with_server(via_harem, () => {
     broadcast(spells[0])
     for at, change in changes {
       current = numbers[change.number]
@@ -1695,7 +1624,7 @@ const only_s3: List<Text> = [
 test "a call that's missed in an outage or a swell doesn't cost a boat her next sailings" {
   on_time = three_crossings_on_time()
   fixes = each(losing(on_time, "08:19:00", "08:25:50"), in_swell(on_time, "08:20", "08:25"))
-  with_config(scheduling(harbor, three_crossings), () => {
+  with_server(scheduling(harbor, three_crossings), () => {
     broadcast(fixes)
     expect october_sailings() == only_s3
   })
@@ -1706,14 +1635,14 @@ test "nor does it if she's later on the next than on the first" {
     Kadıköy 07:55-08:01, Karaköy 08:21-08:25,
     Haydarpaşa 08:40-08:47, Karaköy 09:02-09:07
     """)
-  with_config(scheduling(harbor, three_crossings), () => {
+  with_server(scheduling(harbor, three_crossings), () => {
     broadcast(losing(fixes, "08:19:00", "08:25:50"))
     expect row_of("S3") == "S3 08:45:00 completed Moda - +2:00 +2:00 -"
   })
 }
 
 test "nor if the first was assigned, unless the next is canceled" {
-  with_config(scheduling(harbor, three_crossings), () => {
+  with_server(scheduling(harbor, three_crossings), () => {
     broadcast(losing(three_crossings_on_time(), "08:19:00", "08:25:50"))
     expect says("ASSIGN 2026-10-05 S1 Moda 08:00:00") == "OK 0"
     expect october_sailings() == only_s3
@@ -1723,7 +1652,7 @@ test "nor if the first was assigned, unless the next is canceled" {
 }
 
 test "a boat with no later sailing completes hers by way of an extra call" {
-  with_config(scheduling(harbor, three_crossings[..1]), () => {
+  with_server(scheduling(harbor, three_crossings[..1]), () => {
     broadcast(voyage("Kadıköy 07:55-08:00, Haydarpaşa 08:40-08:45, Karaköy 09:00-09:05"))
     expect october_sailings() == ["S1 08:00:00 completed Moda - +0:00 +40:00 -"]
   })
@@ -1736,13 +1665,13 @@ test "an outage that begins and ends at one pier doesn't cost her the next saili
     "S3 Moda: Üsküdar 08:45, Beşiktaş 08:55",
   ]
   fixes = voyage("Kadıköy 07:55-08:00, Üsküdar 08:14-08:45, Beşiktaş 08:55-09:00")
-  with_config(scheduling(harbor, sailings), () => {
+  with_server(scheduling(harbor, sailings), () => {
     broadcast(losing(fixes, each("08:14:10", "08:14:40"), "08:41:00"))
     expect row_of("S3") == "S3 08:45:00 completed Moda - +0:00 +0:00 -"
   })
 
   // This boat was heard to lie there all the while.
-  with_config(scheduling(harbor, sailings), () => {
+  with_server(scheduling(harbor, sailings), () => {
     broadcast(fixes)
     expect row_of("S1") == "S1 08:00:00 completed Moda - +0:00 +30:00 -"
   })
@@ -1760,7 +1689,7 @@ fn out_and_back(turn: Str) -> List<Fix> {
 
 test "an outage that hides a boat's turn doesn't have her skip the pier where she turned" {
   fixes = out_and_back("Beşiktaş 08:24-08:25, Ortaköy 08:35-08:40, Beşiktaş 08:49-08:50")
-  with_config(scheduling(harbor, [out_line, back_line]), () => {
+  with_server(scheduling(harbor, [out_line, back_line]), () => {
     broadcast(losing(fixes, "08:20:00", "08:45:00"))
     expect october_sailings()
       == ["L1 08:00:00 partial Moda - +0:00 - -", "L2 08:40:00 partial Moda - - +0:00 -"]
@@ -1768,7 +1697,7 @@ test "an outage that hides a boat's turn doesn't have her skip the pier where sh
 }
 
 test "a boat that's heard to turn short skips that pier both ways" {
-  with_config(scheduling(harbor, [out_line, back_line]), () => {
+  with_server(scheduling(harbor, [out_line, back_line]), () => {
     broadcast(out_and_back("Beşiktaş 08:49-08:50"))
     expect october_sailings() == [
       "L1 08:00:00 partial Moda - +0:00 - Ortaköy",
@@ -1784,7 +1713,7 @@ const two_lines: List<Text> = [
 ]
 
 test "two lines that run late are no substitution, unless a manager says so" {
-  with_config(scheduling(harbor, two_lines), () => {
+  with_server(scheduling(harbor, two_lines), () => {
     broadcast(voyage("Kadıköy 07:55-08:12, Karaköy 08:32-08:37"))
     by_uskudar = voyage("Kadıköy 07:55-08:00, Üsküdar 08:20-08:27, Karaköy 08:47-08:52")
     broadcast(by_uskudar, suadiye)
@@ -1805,7 +1734,7 @@ test "nor is a late boat a substitute on a sailing whose middle pier she passed"
     "D1 Suadiye: Kadıköy 07:40, Karaköy 08:00",
     "K1 Moda: Kadıköy 08:00, Haydarpaşa 08:04, Karaköy 08:20",
   ]
-  with_config(scheduling(harbor, sailings), () => {
+  with_server(scheduling(harbor, sailings), () => {
     broadcast(k1_way("08:20"))
     broadcast(voyage("Kadıköy 07:55-08:00, Karaköy 08:20-08:25"), suadiye)
     expect october_sailings() == [
@@ -1816,7 +1745,7 @@ test "nor is a late boat a substitute on a sailing whose middle pier she passed"
 }
 
 test "a boat that leaves her own line to run another is a substitute" {
-  with_config(scheduling(harbor, two_lines), () => {
+  with_server(scheduling(harbor, two_lines), () => {
     broadcast(voyage("Kadıköy 07:55-08:00, Karaköy 08:20-08:25"), suadiye)
     expect row_of("K1") == "K1 08:00:00 completed Suadiye Moda +0:00 +0:00 -"
   })
@@ -1828,7 +1757,7 @@ fn after_besiktas(stays: Str) -> List<Fix> {
 }
 
 test "a boat that puts back to a middle pier and goes on completes her sailing, late" {
-  with_config(scheduling(harbor, [out_line]), () => {
+  with_server(scheduling(harbor, [out_line]), () => {
     broadcast(after_besiktas("Üsküdar 08:31-08:32, Ortaköy 08:42-08:47"))
     expect october_sailings() == ["L1 08:00:00 completed Moda - +0:00 +7:00 -"]
     expect october_calls()[3] == "Moda Üsküdar 08:31:00 08:32:00 - -"
@@ -1836,14 +1765,14 @@ test "a boat that puts back to a middle pier and goes on completes her sailing, 
 }
 
 test "one that goes back to where she began has ended it" {
-  with_config(scheduling(harbor, [out_line]), () => {
+  with_server(scheduling(harbor, [out_line]), () => {
     broadcast(after_besiktas("Kadıköy 08:45-08:46, Ortaköy 09:10-09:15"))
     expect october_sailings() == ["L1 08:00:00 partial Moda - +0:00 - Ortaköy"]
   })
 }
 
 test "so has one that puts back and then runs a later sailing of her own" {
-  with_config(scheduling(harbor, [out_line, "L3 Moda: Üsküdar 08:40, Ortaköy 08:50"]), () => {
+  with_server(scheduling(harbor, [out_line, "L3 Moda: Üsküdar 08:40, Ortaköy 08:50"]), () => {
     broadcast(after_besiktas("Üsküdar 08:31-08:40, Ortaköy 08:50-08:55"))
     expect october_sailings() == [
       "L1 08:00:00 partial Moda - +0:00 - Ortaköy",
@@ -1864,7 +1793,7 @@ test "after an outage on an out-and-back route, a call serves the stop that it's
     Kadıköy 07:55-08:00, Üsküdar 08:14-08:15, Beşiktaş 08:21-08:22,
     Üsküdar 08:28-08:29, Kadıköy 08:44-08:49
     """)
-  with_config(scheduling(harbor, [round_trip]), () => {
+  with_server(scheduling(harbor, [round_trip]), () => {
     broadcast(losing(fixes, "08:13:00", "08:22:50"))
     if each(false, true) { expect says("ASSIGN 2026-10-05 R1 Moda 08:00:00") == "OK 0" }
     expect marks_of("R1") == "on_time not_seen not_seen on_time on_time"
@@ -1873,7 +1802,7 @@ test "after an outage on an out-and-back route, a call serves the stop that it's
 }
 
 test "a boat that makes every stop late isn't taken to be on time for a later one" {
-  with_config(scheduling(harbor, [round_trip]), () => {
+  with_server(scheduling(harbor, [round_trip]), () => {
     broadcast(voyage("""
       Kadıköy 07:55-08:00, Üsküdar 08:28-08:29, Beşiktaş 08:35-08:36,
       Üsküdar 08:42-08:43, Kadıköy 08:58-09:03
@@ -1884,7 +1813,7 @@ test "a boat that makes every stop late isn't taken to be on time for a later on
 
 test "an extra call at a later stop's pier doesn't serve that stop" {
   e1 = "E1 Moda: Kadıköy 08:00, Beşiktaş 08:25, Ortaköy 08:35, Üsküdar 08:55, Kadıköy 09:10"
-  with_config(scheduling(harbor, [e1]), () => {
+  with_server(scheduling(harbor, [e1]), () => {
     broadcast(voyage("""
       Kadıköy 07:55-08:00, Üsküdar 08:14-08:15, Beşiktaş 08:24-08:25,
       Ortaköy 08:34-08:35, Üsküdar 08:54-08:55, Kadıköy 09:10-09:15
@@ -1895,7 +1824,7 @@ test "an extra call at a later stop's pier doesn't serve that stop" {
 
 test "going back for a pier doesn't serve the route's return there" {
   r2 = "R2 Moda: Kadıköy 08:00, Üsküdar 08:15, Beşiktaş 08:25, Ortaköy 08:35, Beşiktaş 08:45, Üsküdar 08:55, Kadıköy 09:10"
-  with_config(scheduling(harbor, [r2]), () => {
+  with_server(scheduling(harbor, [r2]), () => {
     broadcast(voyage("""
       Kadıköy 07:55-08:00, Beşiktaş 08:19-08:20, Üsküdar 08:26-08:27,
       Ortaköy 08:34-08:35, Beşiktaş 08:44-08:45, Üsküdar 08:54-08:55,
@@ -1915,7 +1844,7 @@ const skipping_on_both =
   "Kadıköy 07:55-08:00, Beşiktaş 08:25-08:30, Üsküdar 08:49-08:50, Beşiktaş 09:00-09:05"
 
 test "a sailing that skipped a pier ends at its last, though she calls at that one on her next" {
-  with_config(scheduling(harbor, [a1, a2]), () => {
+  with_server(scheduling(harbor, [a1, a2]), () => {
     broadcast(voyage(skipping_on_both))
     if each(false, true) { expect says("ASSIGN 2026-10-05 A1 Moda 08:00:00") == "OK 0" }
     expect october_sailings()
@@ -1929,7 +1858,7 @@ test "so does one whose call was missed in a swell" {
     Kadıköy 07:55-08:00, Üsküdar 08:14-08:15, Beşiktaş 08:25-08:30,
     Ortaköy 08:39-08:40, Üsküdar 08:49-08:50, Beşiktaş 09:00-09:05
     """)
-  with_config(scheduling(harbor, [a1, a2]), () => {
+  with_server(scheduling(harbor, [a1, a2]), () => {
     broadcast(in_swell(in_swell(fixes, "08:14", "08:15"), "08:39", "08:40"))
     expect october_sailings() == [
       "A1 08:00:00 completed Moda - +0:00 +0:00 -",
@@ -1940,7 +1869,7 @@ test "so does one whose call was missed in a swell" {
 }
 
 test "it ends there if she goes on to cover another boat's sailing" {
-  with_config(scheduling(harbor, [a1, a2.replace("Moda", "Suadiye")]), () => {
+  with_server(scheduling(harbor, [a1, a2.replace("Moda", "Suadiye")]), () => {
     broadcast(voyage("""
       Kadıköy 07:55-08:00, Beşiktaş 08:25-08:30, Ortaköy 08:39-08:40,
       Üsküdar 08:49-08:50, Beşiktaş 09:00-09:05
@@ -1951,14 +1880,14 @@ test "it ends there if she goes on to cover another boat's sailing" {
 }
 
 test "and if she goes on with no sailing" {
-  with_config(scheduling(harbor, [a1]), () => {
+  with_server(scheduling(harbor, [a1]), () => {
     broadcast(voyage(skipping_on_both))
     expect october_sailings() == [a1_past_uskudar]
   })
 }
 
 test "it isn't begun again at the pier that she skipped, though she left its first one early" {
-  with_config(scheduling(harbor, [a1]), () => {
+  with_server(scheduling(harbor, [a1]), () => {
     broadcast(voyage("""
       Kadıköy 07:45-07:50, Beşiktaş 08:25-08:30,
       Üsküdar 08:39-08:40, Beşiktaş 08:50-08:55
@@ -1972,7 +1901,7 @@ test "an early call at the last pier ends a sailing, unless her next is nearer t
     ("08:22", "A1 08:00:00 completed Moda - +0:00 -7:00 Üsküdar"),
     ("08:21", "A1 08:00:00 completed Moda - +0:00 +5:00 -"),
   )
-  with_config(scheduling(harbor, [a1]), () => {
+  with_server(scheduling(harbor, [a1]), () => {
     broadcast(voyage("""
       Kadıköy 07:55-08:00, Beşiktaş 08:18-08:19,
       Üsküdar {at_uskudar}-08:23, Beşiktaş 08:30-08:35
@@ -1987,12 +1916,12 @@ test "one that's far too early is an extra call, even if she's never heard there
     Kadıköy 07:55-08:00, Üsküdar 08:14-08:15, Beşiktaş 08:24-08:25,
     Ortaköy 08:34-08:35, Üsküdar 08:55-09:00
     """)
-  with_config(scheduling(harbor, [e2]), () => {
+  with_server(scheduling(harbor, [e2]), () => {
     broadcast(fixes)
     expect marks_of("E2") == "on_time on_time on_time on_time"
   })
 
-  with_config(scheduling(harbor, [e2]), () => {
+  with_server(scheduling(harbor, [e2]), () => {
     broadcast(losing(fixes, "08:40:00", "09:00:00"))
     expect october_sailings() == ["E2 08:00:00 partial Moda - +0:00 - -"]
     expect marks_of("E2") == "on_time on_time on_time not_seen"
@@ -2003,7 +1932,7 @@ test "one that's far too early is an extra call, even if she's never heard there
 // then keeps K1's times. Returns her calls at Kadıköy, once the old number is listed.
 fn at_kadikoy_after(first_reports: [Fix]) -> List<Text> {
   var rows = List<Text>()
-  with_config(example, () => {
+  with_server(example, () => {
     listing_late(voyage("Kadıköy 07:00-07:30"), first_reports + k1_way("08:00"))
     rows = october_calls().filter(row => row.contains("Kadıköy"))
   })

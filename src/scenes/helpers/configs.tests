@@ -45,6 +45,15 @@ pub const via_harem: Text = scheduling(harbor, [
 pub const example_and_k3: Text =
   scheduling(example, ["K3 Suadiye: Kadıköy 08:08, Haydarpaşa 08:12, Karaköy 08:28"])
 
+// For scenes that depend on the server's clock, which starts at noon. K1 and K2 aren't over by
+// then.
+pub const noon_and_night: Text = scheduling(harbor, [
+  "K1 Moda: Kadıköy 11:30, Haydarpaşa 11:35, Karaköy 11:42",
+  "K2 Moda: Karaköy 11:45, Kadıköy 11:53",
+  "N1 Moda: Kadıköy 23:55, Karaköy 24:05",
+  "N2 Suadiye: Kadıköy 00:05, Karaköy 00:15",
+])
+
 // Gives a pier a new name, in the timetable too, and lists the old one.
 pub fn renaming(config: Str, former: Str, current: Str) -> Text {
   config
