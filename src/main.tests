@@ -6,6 +6,10 @@ import server/scenarios {
 }
 import ./geo { Fix, Position, Speed }
 import ./istanbul
+import ./scenes/helpers/clients {
+  ask, broadcast, calls_on, corrections_on, figures_on, forward, forward_all, marks_of, row_of,
+  rows, sailings_on, says, stats, stops_of, tagged_lines, token,
+}
 import ./scenes/helpers/configs {
   example, example_and_k3, harbor, moda, noon_and_night, numbering, renaming, scheduling, suadiye,
   via_harem,
@@ -17,8 +21,6 @@ import ./scenes/helpers/voyages {
 import ./transmitter
 
 with scenarios
-
-const token = "0123456789abcdef0123456789abcdef"
 
 const server_settings: [Str] = [
   "TOKENS=ayse:{token}",
@@ -39,26 +41,8 @@ fn with_server(config: Str, scenario: fn()) {
 // The scene's clock starts just after this.
 const noon = moment("12:00", today)
 
-// Sends one datagram from the named receiver, and checks that nothing comes back.
-fn forward(receiver: Str, text: Str) {
-  udp_connect_to(receiver, 10110)
-  expect write_bytes(receiver, text, 100ms).bytes().is_empty()
-}
-
 fn at_kadikoy(mmsi: Int, at: Moment) -> Text {
   transmitter.sentence(mmsi, Fix { at, position: position_of("Kadıköy"), speed: 3 })
-}
-
-// Logs in on a new connection, sends the lines, and returns those that come back after the login's.
-fn ask(commands: Str) -> List<Text> {
-  reply =
-    write_bytes_until("manager", "LOGIN {token}\n{commands}\nQUIT\n", 10s, sent => sent.is_closed())
-  expect reply.is_closed()
-  close("manager")
-  text = reply.bytes().utf8_lossy()
-  expect text.starts_with("OK 0\n") and text.ends_with("\nOK 0\n")
-  lines = text.lines()
-  lines[1..lines.size - 1].map(line => "{line}")
 }
 
 test "the fleet is listed before any of it has been heard" {
@@ -97,9 +81,6 @@ test "a shutdown doesn't wait for an idle manager" {
   })
 }
 
-// Returns the lines of STATS that aren't zero.
-fn stats() -> List<Text> { ask("STATS")[2..].filter(line => not line.ends_with(" 0")) }
-
 const unheard = "Moda 271000001 - - - - -"
 const heard_at_noon = "Moda 271000001 2027-03-01T12:00:00 40.99280 29.02300 0.3 -"
 
@@ -109,7 +90,7 @@ test "a broadcast that several receivers forward at once counts once" {
       _ = tasks.map_index(3, i => forward("receiver-{i}", "{at_kadikoy(moda, noon)}\r\n"))
     })
 
-    expect ask("FLEET")[2] == heard_at_noon
+    expect rows("FLEET")[0] == heard_at_noon
     expect stats() == ["counted 1", "duplicate 2"]
   })
 }
@@ -121,7 +102,7 @@ test "a copy that comes a minute late, after a restart, is still a duplicate" {
     start([])
     wait(1m)
     forward("far", at_kadikoy(moda, noon))
-    expect ask("FLEET")[2] == heard_at_noon
+    expect rows("FLEET")[0] == heard_at_noon
     expect stats() == ["duplicate 1"]
   })
 }
@@ -131,10 +112,10 @@ test "a bad checksum moves no vessel, and doesn't spoil the rest of its datagram
     good = at_kadikoy(moda, noon)
     damaged = good.replace(",A,", ",B,")
     forward("receiver", damaged)
-    expect ask("FLEET")[2] == unheard
+    expect rows("FLEET")[0] == unheard
 
     forward("receiver", "{damaged}\r\nnoise\n\n{at_kadikoy(271_999_999, noon)}\r\n{good}")
-    expect ask("FLEET")[2] == heard_at_noon
+    expect rows("FLEET")[0] == heard_at_noon
     expect stats() == ["counted 1", "not_in_fleet 1", "malformed 1", "bad_checksum 2"]
   })
 }
@@ -142,7 +123,7 @@ test "a bad checksum moves no vessel, and doesn't spoil the rest of its datagram
 test "only the operator's receivers are believed" {
   with_server(noon_and_night.replace("127.0.0.1", "10.0.0.0/8"), () => {
     forward("stranger", at_kadikoy(moda, noon))
-    expect ask("FLEET")[2] == unheard
+    expect rows("FLEET")[0] == unheard
     expect stats() == ["unknown_sender 1"]
   })
 }
@@ -153,11 +134,11 @@ test "reports wait out a full disk, and keep the time at which they were heard" 
     forward("receiver", at_kadikoy(moda, noon - 10s))
     forward("receiver", at_kadikoy(moda, noon))
     wait(5m)
-    expect ask("FLEET")[2] == unheard
+    expect rows("FLEET")[0] == unheard
 
     set_disk_fault(:ok)
     wait(1m)
-    expect ask("FLEET")[2] == heard_at_noon
+    expect rows("FLEET")[0] == heard_at_noon
     expect stats() == ["counted 2"]
   })
 }
@@ -170,19 +151,15 @@ test "a shutdown saves the reports that are waiting" {
     send_sigterm()
     set_disk_fault(:ok)
     start([])
-    expect ask("FLEET")[2] == heard_at_noon
+    expect rows("FLEET")[0] == heard_at_noon
   })
 }
 
 test "the fleet list shows where a ferry is moored" {
   with_server(noon_and_night, () => {
     for at in [noon - 20s, noon] { forward("receiver", at_kadikoy(moda, at)) }
-    expect ask("FLEET")[2].ends_with(" Kadıköy")
+    expect rows("FLEET")[0].ends_with(" Kadıköy")
   })
-}
-
-fn forward_all(receiver: Str, lines: [Text]) {
-  for some_lines in lines.chunks(15) { forward(receiver, some_lines.join("\r\n")) }
 }
 
 // Today's K1, on which she passes right by Haydarpaşa.
@@ -212,7 +189,7 @@ test "a restart while a ferry is moored makes no second arrival" {
   with_server(noon_and_night, () => {
     fixes = crossing()
     broadcast(fixes[..6])
-    expect ask("CALLS 2027-03-01")[2] == "Moda Kadıköy <11:30:00 - - -"
+    expect calls_on(today)[0] == "Moda Kadıköy <11:30:00 - - -"
     power_loss()
     start([])
     broadcast(fixes[6..])
@@ -227,7 +204,7 @@ test "whatever fails, a call that was read is kept, and sending again doubles no
     expect ask("CALLS 2027-03-01").size == 3
     simulate(() => forward("receiver", tagged_lines(fixes[6..]).join("\n")))
 
-    expect ask("CALLS 2027-03-01")[2].starts_with("Moda Kadıköy <11:30:00 ")
+    expect calls_on(today)[0].starts_with("Moda Kadıköy <11:30:00 ")
     broadcast(fixes, receiver: "receiver-again")
     wait(10s)
     expect ask("CALLS 2027-03-01") == crossing_calls
@@ -237,16 +214,16 @@ test "whatever fails, a call that was read is kept, and sending again doubles no
 test "a call that lasts overnight is listed on both days" {
   with_server(noon_and_night, () => {
     broadcast(voyage("Kadıköy 23:58-24:01, Karaköy 24:10-24:11", "2027-02-28"))
-    expect ask("CALLS 2027-02-28")[2..] == ["Moda Kadıköy <23:58:00 2027-03-01T00:01:00 - N1"]
-    expect ask("CALLS 2027-03-01")[2] == "Moda Kadıköy <2027-02-28T23:58:00 00:01:00 - N1"
+    expect calls_on("2027-02-28") == ["Moda Kadıköy <23:58:00 2027-03-01T00:01:00 - N1"]
+    expect calls_on(today)[0] == "Moda Kadıköy <2027-02-28T23:58:00 00:01:00 - N1"
   })
 }
 
 test "a call that lasts overnight shows the next day's sailing on both days" {
   with_server(noon_and_night, () => {
     broadcast(voyage("Kadıköy 23:58-24:05, Karaköy 24:15-24:16", "2027-02-28"), suadiye)
-    expect ask("CALLS 2027-02-28")[2..] == ["Suadiye Kadıköy <23:58:00 2027-03-01T00:05:00 - N2"]
-    expect ask("CALLS 2027-03-01")[2] == "Suadiye Kadıköy <2027-02-28T23:58:00 00:05:00 - N2"
+    expect calls_on("2027-02-28") == ["Suadiye Kadıköy <23:58:00 2027-03-01T00:05:00 - N2"]
+    expect calls_on(today)[0] == "Suadiye Kadıköy <2027-02-28T23:58:00 00:05:00 - N2"
   })
 }
 
@@ -284,17 +261,17 @@ test "a sailing is running between its piers" {
   with_server(noon_and_night, () => {
     fixes = voyage("Kadıköy 11:28-11:30, Haydarpaşa 11:34-11:35, Karaköy 11:42-11:43", today)
     broadcast(fixes[..60])
-    expect ask("SAILINGS 2027-03-01")[3] == "K1 11:30:00 running Moda - +0:00 - -"
+    expect row_of("K1", today) == "K1 11:30:00 running Moda - +0:00 - -"
     broadcast(fixes[60..])
-    expect ask("SAILINGS 2027-03-01")[3] == "K1 11:30:00 completed Moda - +0:00 +0:00 -"
+    expect row_of("K1", today) == "K1 11:30:00 completed Moda - +0:00 +0:00 -"
   })
 }
 
 test "a pier where a boat is still lying isn't listed as skipped" {
   with_server(noon_and_night, () => {
     broadcast(voyage("Kadıköy 11:28-11:30, Haydarpaşa 11:34-11:35", today))
-    expect ask("STOPS 2027-03-01 K1")[3] == "Haydarpaşa 11:35:00 11:34:00 - - untimed"
-    expect ask("SAILINGS 2027-03-01")[3] == "K1 11:30:00 running Moda - +0:00 - -"
+    expect stops_of("K1", today)[1] == "Haydarpaşa 11:35:00 11:34:00 - - untimed"
+    expect row_of("K1", today) == "K1 11:30:00 running Moda - +0:00 - -"
   })
 }
 
@@ -307,7 +284,7 @@ test "a vessel's calls are kept when it leaves the fleet, or its pier is renamed
       noon_and_night.replace("271000001", "271000003").replace("Karaköy", "Galata"),
     )
     start([])
-    expect ask("CALLS 2027-03-01")[2..]
+    expect calls_on(today)
       == ["271000001 Kadıköy <11:30:00 11:32:00 - -", "271000001 Karaköy 11:40:00 - - -"]
   })
 }
@@ -315,8 +292,8 @@ test "a vessel's calls are kept when it leaves the fleet, or its pier is renamed
 test "a trip at midnight is credited to one day's sailing only" {
   with_server(noon_and_night, () => {
     broadcast(voyage("Kadıköy 23:58-24:01, Karaköy 24:10-24:11", "2027-02-28"))
-    expect ask("SAILINGS 2027-02-28")[5] == "N1 23:55:00 completed Moda - +6:00 +5:00 -"
-    expect ask("SAILINGS 2027-03-01")[2] == "N2 00:05:00 not_seen - - - - -"
+    expect row_of("N1", "2027-02-28") == "N1 23:55:00 completed Moda - +6:00 +5:00 -"
+    expect row_of("N2", today) == "N2 00:05:00 not_seen - - - - -"
   })
 }
 
@@ -344,13 +321,13 @@ test "a trip isn't credited on two days, even if their matchings differ all nigh
       broadcast(heard_leaving("Kadıköy", leaves, day) + heard_leaving("Karaköy", leaves + 20m, day))
     }
 
-    expect ask("STOPS 2027-02-27 H23")[2] == "Kadıköy 23:00:00 <23:47:30 23:48:00 +48:00 late"
-    expect ask("STOPS 2027-02-28 H0")[2] == "Kadıköy 00:00:00 - - - not_seen"
-    expect ask("STOPS 2027-02-28 H1")[2] == "Kadıköy 01:00:00 <00:47:30 00:48:00 -12:00 early"
+    expect stops_of("H23", "2027-02-27")[0] == "Kadıköy 23:00:00 <23:47:30 23:48:00 +48:00 late"
+    expect stops_of("H0", "2027-02-28")[0] == "Kadıköy 00:00:00 - - - not_seen"
+    expect stops_of("H1", "2027-02-28")[0] == "Kadıköy 01:00:00 <00:47:30 00:48:00 -12:00 early"
 
     // CALLS and PUNCTUALITY agree with those, for each of the boat's 60 trips.
     expect ask("CALLS 2027-02-27").last() == "Moda Kadıköy <23:47:30 23:48:00 - H23"
-    expect ask("CALLS 2027-02-28")[2] == "Moda Karaköy <00:07:30 00:08:00 H23 -"
+    expect calls_on("2027-02-28")[0] == "Moda Karaköy <00:07:30 00:08:00 H23 -"
     expect ask("PUNCTUALITY 2027-02-26 2027-02-28")[5].starts_with("total 60 0 12 ")
   })
 }
@@ -406,25 +383,11 @@ test "a mistake in the config stops the server from starting" {
   )
 }
 
-fn tagged_lines(fixes: [Fix], mmsi: Int = moda) -> List<Text> {
-  fixes.map(fix => transmitter.tagged(transmitter.sentence(mmsi, fix), fix.at))
-}
-
-// A receiver hears the boat make these reports, and tags each with its time.
-fn broadcast(fixes: [Fix], mmsi: Int = moda, receiver: Str = "receiver") {
-  forward_all(receiver, tagged_lines(fixes, mmsi))
-}
-
-fn k1_row() -> Text { ask("SAILINGS 2026-10-05")[2] }
-
-fn k1_marks() -> Text { marks_of("K1") }
-
 fn expect_haydarpasa_not_seen() {
-  expect ask("STOPS 2026-10-05 K1")[3] == "Haydarpaşa 08:04:00 - - - not_seen"
-  expect k1_row() == "K1 08:00:00 completed Moda - +0:00 +0:00 -"
-  expect ask("PUNCTUALITY 2026-10-05 2026-10-05")[2] == "2026-10-05 1 0 1 0 0 0 2 0 0 100.0 0 100.0"
-  expect ask("CALLS 2026-10-05")[2..]
-    == ["Moda Kadıköy <07:55:00 08:00:00 - K1", "Moda Karaköy 08:20:00 - K1 -"]
+  expect stops_of("K1")[1] == "Haydarpaşa 08:04:00 - - - not_seen"
+  expect row_of("K1") == "K1 08:00:00 completed Moda - +0:00 +0:00 -"
+  expect figures_on() == "2026-10-05 1 0 1 0 0 0 2 0 0 100.0 0 100.0"
+  expect calls_on() == ["Moda Kadıköy <07:55:00 08:00:00 - K1", "Moda Karaköy 08:20:00 - K1 -"]
 }
 
 test "a pier where a boat was once heard stopped isn't skipped, even across a restart" {
@@ -461,7 +424,7 @@ test "it takes two knots or less, inside the pier's radius, to put a skip in dou
   slowing = one_report("08:03", "Haydarpaşa", speed, metres_north)
   with_server(example, () => {
     broadcast(to_haydarpasa() + slowing + on_to_karakoy("08:03:10"))
-    expect k1_marks() == "on_time {mark} on_time"
+    expect marks_of("K1") == "on_time {mark} on_time"
   })
 }
 
@@ -472,8 +435,8 @@ test "a last pier where a boat was heard stopped isn't skipped" {
         + one_report("08:20", "Karaköy")
         + voyage("Karaköy 08:23, Kadıköy 08:43-08:45")
     )
-    expect k1_marks() == "on_time on_time not_seen"
-    expect k1_row() == "K1 08:00:00 partial Moda - +0:00 - -"
+    expect marks_of("K1") == "on_time on_time not_seen"
+    expect row_of("K1") == "K1 08:00:00 partial Moda - +0:00 - -"
   })
 }
 
@@ -484,8 +447,8 @@ test "a first pier where a boat was heard stopped isn't skipped" {
         + one_report("07:57", "Kadıköy")
         + voyage("Kadıköy 08:00, Haydarpaşa 08:03-08:04, Karaköy 08:20-08:22")
     )
-    expect k1_marks() == "not_seen on_time on_time"
-    expect k1_row() == "K1 08:00:00 partial Moda - - +0:00 -"
+    expect marks_of("K1") == "not_seen on_time on_time"
+    expect row_of("K1") == "K1 08:00:00 partial Moda - - +0:00 -"
   })
 }
 
@@ -500,15 +463,15 @@ test "a wild report from before a boat left doesn't excuse a skip" {
     })
 
     broadcast(fixes + on_to_karakoy("08:03"))
-    expect k1_marks() == "on_time skipped on_time"
+    expect marks_of("K1") == "on_time skipped on_time"
   })
 }
 
 test "slowing at one pier doesn't excuse skipping another" {
   with_server(via_harem, () => {
     broadcast(to_haydarpasa() + one_report("08:03", "Haydarpaşa") + on_to_karakoy("08:06"))
-    expect k1_marks() == "on_time not_seen skipped on_time"
-    expect k1_row() == "K1 08:00:00 completed Moda - +0:00 +0:00 Harem"
+    expect marks_of("K1") == "on_time not_seen skipped on_time"
+    expect row_of("K1") == "K1 08:00:00 completed Moda - +0:00 +0:00 Harem"
   })
 }
 
@@ -521,16 +484,16 @@ test "a last pier that a boat was heard to pass is skipped, though it makes no n
   (heard_until, mark) = each(("10:22:00", "skipped"), ("10:19:00", "not_seen"))
   with_server(example, () => {
     broadcast(past_karakoy_until(heard_until))
-    expect k1_marks() == "on_time on_time {mark}"
+    expect marks_of("K1") == "on_time on_time {mark}"
   })
 }
 
 test "a boat that falls silent at a pier hasn't skipped the rest, unless it's heard there later" {
   with_server(example, () => {
     broadcast(to_haydarpasa() + voyage("Haydarpaşa 08:03-08:04"))
-    expect k1_marks() == "on_time on_time not_seen"
+    expect marks_of("K1") == "on_time on_time not_seen"
     broadcast(one_report("10:21", "Haydarpaşa"))
-    expect k1_marks() == "on_time on_time skipped"
+    expect marks_of("K1") == "on_time on_time skipped"
   })
 }
 
@@ -581,19 +544,17 @@ test "CALLS gives a call's sailings on every day of it, whenever they run and ho
   })
 }
 
-fn october_calls() -> List<Text> { copy ask("CALLS 2026-10-05")[2..] }
-
 test "stray reports of three knots or less don't give a moored boat a second arrival" {
   with_server(example, () => {
     broadcast(moored_with_strays(each(12, 30)))
-    expect october_calls() == ["Moda Kadıköy <07:30:00 - - -"]
+    expect calls_on() == ["Moda Kadıköy <07:30:00 - - -"]
   })
 }
 
 test "a boat that's heard off its pier at over three knots has left it" {
   with_server(example, () => {
     broadcast(moored_with_strays(31))
-    expect october_calls() == ["Moda Kadıköy <07:30:00 07:42:00 - -", "Moda Kadıköy 07:48:00 - - -"]
+    expect calls_on() == ["Moda Kadıköy <07:30:00 07:42:00 - -", "Moda Kadıköy 07:48:00 - - -"]
   })
 }
 
@@ -602,23 +563,22 @@ test "a boat that creeps to the next pier departs and arrives" {
     .map(fix => Fix { ..fix, speed: min(fix.speed, 25) })
   with_server(example, () => {
     broadcast(creeping)
-    expect october_calls()
-      == ["Moda Kadıköy <07:55:00 08:00:00 - K1", "Moda Haydarpaşa 08:08:00 - K1 -"]
+    expect calls_on() == ["Moda Kadıköy <07:55:00 08:00:00 - K1", "Moda Haydarpaşa 08:08:00 - K1 -"]
   })
 }
 
 test "a first pier that a boat left 61 minutes late isn't skipped" {
   with_server(example, () => {
     broadcast(voyage("Kadıköy 07:55-09:01, Haydarpaşa 09:03-09:04, Karaköy 09:20-09:22"))
-    expect k1_marks() == "not_seen late late"
-    expect k1_row() == "K1 08:00:00 partial Moda - - +60:00 -"
+    expect marks_of("K1") == "not_seen late late"
+    expect row_of("K1") == "K1 08:00:00 partial Moda - - +60:00 -"
   })
 }
 
 test "a first pier that a boat left 16 minutes early is skipped" {
   with_server(example, () => {
     broadcast(voyage("Kadıköy 07:40-07:44, Haydarpaşa 07:50-08:04, Karaköy 08:20-08:22"))
-    expect k1_marks() == "skipped on_time on_time"
+    expect marks_of("K1") == "skipped on_time on_time"
   })
 }
 
@@ -628,8 +588,8 @@ test "a pier that a boat took out of order isn't skipped" {
       Kadıköy 07:55-08:00, Harem 08:06-08:07,
       Haydarpaşa 08:11-08:12, Karaköy 08:24-08:26
       """))
-    expect k1_marks() == "on_time not_seen early on_time"
-    expect k1_row() == "K1 08:00:00 completed Moda - +0:00 +4:00 -"
+    expect marks_of("K1") == "on_time not_seen early on_time"
+    expect row_of("K1") == "K1 08:00:00 completed Moda - +0:00 +4:00 -"
   })
 }
 
@@ -642,10 +602,9 @@ fn slow_to_karakoy(heard_again: Str, arrives: Str) -> List<Fix> {
 test "an outage that may hide a round trip doesn't make a sailing late" {
   with_server(example, () => {
     broadcast(slow_to_karakoy("09:05:00", "09:10"))
-    expect ask("STOPS 2026-10-05 K1")[4] == "Karaköy 08:20:00 09:10:00 - - untimed"
-    expect k1_row() == "K1 08:00:00 completed Moda - +0:00 - -"
-    expect ask("PUNCTUALITY 2026-10-05 2026-10-05")[2]
-      == "2026-10-05 1 0 1 0 0 0 2 0 0 100.0 0 100.0"
+    expect stops_of("K1")[2] == "Karaköy 08:20:00 09:10:00 - - untimed"
+    expect row_of("K1") == "K1 08:00:00 completed Moda - +0:00 - -"
+    expect figures_on() == "2026-10-05 1 0 1 0 0 0 2 0 0 100.0 0 100.0"
   })
 }
 
@@ -654,7 +613,7 @@ test "a boat is still late if she was heard all the way, or lost only 15 minutes
     each(("08:09:00", "09:10", "+50:00"), ("08:30:00", "08:35", "+15:00"))
   with_server(example, () => {
     broadcast(slow_to_karakoy(heard_again, arrives))
-    expect ask("STOPS 2026-10-05 K1")[4] == "Karaköy 08:20:00 {arrives}:00 - {delay} late"
+    expect stops_of("K1")[2] == "Karaköy 08:20:00 {arrives}:00 - {delay} late"
   })
 }
 
@@ -674,7 +633,7 @@ test "a repeater's late copy doesn't count again, even across a restart" {
     start([])
     hear_haydarpasa("08:05:00", repeats: 3)
     expect stats() == ["duplicate 1"]
-    expect october_calls().is_empty()
+    expect calls_on().is_empty()
   })
 }
 
@@ -705,7 +664,7 @@ test "with require_tags, an untagged receiver's backlog gives a moored boat no s
 
     wait(1m)
     broadcast(voyage("Kadıköy 12:01-12:02", today).first_items(4))
-    expect ask("CALLS 2027-03-01")[2..] == ["Moda Kadıköy <11:58:00 - - -"]
+    expect calls_on(today) == ["Moda Kadıköy <11:58:00 - - -"]
   })
 }
 
@@ -776,12 +735,12 @@ test "a renamed pier keeps its calls, whether they're over, in progress or just 
     broadcast(fixes.filter(fix => fix.at <= renamed_at))
     restart_with(config_with_gar())
     broadcast(fixes.filter(fix => fix.at > renamed_at))
-    expect ask("STOPS 2026-10-05 K1")[3] == "Gar 08:04:00 08:03:00 08:04:00 +0:00 on_time"
-    expect october_calls()[1] == "Moda Gar 08:03:00 08:04:00 K1 K1"
+    expect stops_of("K1")[1] == "Gar 08:04:00 08:03:00 08:04:00 +0:00 on_time"
+    expect calls_on()[1] == "Moda Gar 08:03:00 08:04:00 K1 K1"
 
     // The log itself is as it was.
     restart_with(example)
-    expect october_calls()[1] == "Moda Haydarpaşa 08:03:00 08:04:00 K1 K1"
+    expect calls_on()[1] == "Moda Haydarpaşa 08:03:00 08:04:00 K1 K1"
   })
 }
 
@@ -789,7 +748,7 @@ test "a renamed pier keeps the note that a boat slowed there" {
   with_server(example, () => {
     broadcast(to_haydarpasa() + one_report("08:03", "Haydarpaşa") + on_to_karakoy("08:06"))
     restart_with(config_with_gar())
-    expect ask("STOPS 2026-10-05 K1")[3] == "Gar 08:04:00 - - - not_seen"
+    expect stops_of("K1")[1] == "Gar 08:04:00 - - - not_seen"
   })
 }
 
@@ -834,13 +793,6 @@ test "after any renaming, at any time, the replies are as if the piers had alway
     == replies_across(always, earlier, always, later)
 }
 
-fn says(commands: Str) -> Text { ask(commands).join("\n") }
-
-// The rows of CORRECTIONS, without the times at which they were made.
-fn corrected(day: Str = "2026-10-05") -> List<Text> {
-  ask("CORRECTIONS {day}")[2..].map(row => "{row.cut(' ').1 else ""}")
-}
-
 test "corrections are listed under their sailings' date, oldest first, and survive a power loss" {
   with_server(example, () => {
     expect says("CANCEL 2026-10-05 K2 fog") == "OK 0"
@@ -856,8 +808,8 @@ test "corrections are listed under their sailings' date, oldest first, and survi
       "2027-03-01T12:01:00 ayse K1 cancel fog - -",
       "2027-03-01T12:01:00 ayse K2 restore - - -",
     ]
-    expect corrected("2030-01-01") == ["ayse K2 cancel works - -"]
-    expect corrected("2026-10-06").is_empty()
+    expect corrections_on("2030-01-01") == ["ayse K2 cancel works - -"]
+    expect corrections_on("2026-10-06").is_empty()
   })
 }
 
@@ -886,7 +838,7 @@ test "a refused CANCEL or RESTORE isn't listed, and leaves the connection open" 
   )
   with_server(example, () => {
     expect says(command) == "ERR {refusal}"
-    expect corrected("2026-10-04").is_empty()
+    expect corrections_on("2026-10-04").is_empty()
   })
 }
 
@@ -895,11 +847,11 @@ test "a correction that can't be saved is refused, and can be made later" {
     set_disk_fault(:full)
     expect says("CANCEL 2026-10-05 K1 fog") == "ERR try later"
     expect says("CANCEL 2026-10-04 K1 fog") == "ERR no such sailing on that day"
-    expect corrected().is_empty()
+    expect corrections_on().is_empty()
     set_disk_fault(:ok)
     wait(1m)
     expect says("CANCEL 2026-10-05 K1 wind") == "OK 0"
-    expect corrected() == ["ayse K1 cancel wind - -"]
+    expect corrections_on() == ["ayse K1 cancel wind - -"]
   })
 }
 
@@ -909,7 +861,7 @@ test "a correction keeps its maker's name, as one word, when the token has passe
     send_sigterm()
     start(["TOKENS=Can Öz:{token}"])
     expect says("RESTORE 2026-10-05 K1") == "OK 0"
-    expect corrected() == ["ayse K1 cancel fog - -", "Can_Öz K1 restore - - -"]
+    expect corrections_on() == ["ayse K1 cancel fog - -", "Can_Öz K1 restore - - -"]
   })
 }
 
@@ -918,31 +870,24 @@ test "sailings on the first and last dates can be corrected" {
   with_server(noon_and_night, () => {
     expect says("CANCEL {day} N1 fog") == "OK 0"
     expect says("ASSIGN {day} N1 Moda {each("00:00:00", "23:59:59")}") == "ERR no such departure"
-    expect corrected(day) == ["ayse N1 cancel fog - -"]
+    expect corrections_on(day) == ["ayse N1 cancel fog - -"]
   })
 }
-
-fn row_of(sailing: Str, day: Str = "2026-10-05") -> Text {
-  ask("SAILINGS {day}").first_where(row => row.starts_with("{sailing} ")) else panic("not listed")
-}
-
-fn october_figures() -> Text { ask("PUNCTUALITY 2026-10-05 2026-10-05")[2] }
 
 test "a canceled sailing counts against what was delivered, until it's restored" {
   with_server(example, () => {
     broadcast(k1_way("08:00"))
-    expect october_figures() == "2026-10-05 1 0 1 0 0 0 3 0 0 100.0 0 100.0"
+    expect figures_on() == "2026-10-05 1 0 1 0 0 0 3 0 0 100.0 0 100.0"
     expect says("CANCEL 2026-10-05 K2 fog") == "OK 0"
     kill()
     start([])
-    expect october_figures() == "2026-10-05 1 0 0 0 0 0 3 0 0 100.0 1 60.0"
+    expect figures_on() == "2026-10-05 1 0 0 0 0 0 3 0 0 100.0 1 60.0"
     expect row_of("K2") == "K2 08:30:00 canceled - - - - -"
-    expect ask("STOPS 2026-10-05 K2")[2..]
-      == ["Karaköy 08:30:00 - - - canceled", "Kadıköy 08:50:00 - - - canceled"]
+    expect stops_of("K2") == ["Karaköy 08:30:00 - - - canceled", "Kadıköy 08:50:00 - - - canceled"]
     expect row_of("K2", "2026-10-06") == "K2 08:30:00 not_seen - - - - -"
     expect says("RESTORE 2026-10-05 K2") == "OK 0"
-    expect october_figures() == "2026-10-05 1 0 1 0 0 0 3 0 0 100.0 0 100.0"
-    expect corrected() == ["ayse K2 cancel fog - -", "ayse K2 restore - - -"]
+    expect figures_on() == "2026-10-05 1 0 1 0 0 0 3 0 0 100.0 0 100.0"
+    expect corrections_on() == ["ayse K2 cancel fog - -", "ayse K2 restore - - -"]
   })
 }
 
@@ -953,7 +898,7 @@ test "another sailing may take a canceled one's trips" {
     expect says("CANCEL 2026-10-05 K1 engine") == "OK 0"
     expect row_of("K1") == "K1 08:00:00 canceled - - - - -"
     expect row_of("K3") == "K3 08:08:00 completed Moda Suadiye +1:00 +1:00 -"
-    expect october_calls()[1] == "Moda Haydarpaşa 08:12:00 08:13:00 K3 K3"
+    expect calls_on()[1] == "Moda Haydarpaşa 08:12:00 08:13:00 K3 K3"
   })
 }
 
@@ -961,14 +906,14 @@ test "so may the next day's" {
   with_server(noon_and_night, () => {
     broadcast(voyage("Kadıköy 23:58-24:01, Karaköy 24:10-24:11", "2027-02-28"))
     expect says("CANCEL 2027-02-28 N1 fog") == "OK 0"
-    expect row_of("N2", "2027-03-01") == "N2 00:05:00 completed Moda Suadiye -4:00 -5:00 -"
+    expect row_of("N2", today) == "N2 00:05:00 completed Moda Suadiye -4:00 -5:00 -"
   })
 }
 
 test "a future sailing that's canceled isn't open, and is in the total" {
   with_server(example, () => {
     expect says("CANCEL 2030-01-01 K1 works") == "OK 0"
-    expect ask("PUNCTUALITY 2030-01-01 2030-01-02")[2..] == [
+    expect rows("PUNCTUALITY 2030-01-01 2030-01-02") == [
       "2030-01-01 0 0 0 1 0 0 0 0 0 - 1 0.0",
       "2030-01-02 0 0 0 2 0 0 0 0 0 - 0 -",
       "total 0 0 0 3 0 0 0 0 0 - 1 0.0",
@@ -987,7 +932,8 @@ test "an assigned departure may be up to two hours late" {
     expect row_of("K1") == "K1 08:00:00 not_seen - - - - -"
     expect says("ASSIGN 2026-10-05 K1 Moda {leaves}:00") == reply
     expect row_of("K1") == "K1 08:00:00 {row}"
-    expect corrected() == if reply == "OK 0" { ["ayse K1 assign - Moda {leaves}:00"] } else { [] }
+    expect corrections_on()
+      == if reply == "OK 0" { ["ayse K1 assign - Moda {leaves}:00"] } else { [] }
   })
 }
 
@@ -1007,8 +953,8 @@ test "assigning one of two swapped boats puts the other right too" {
   with_swapped_boats(() => {
     expect row_of("K1") == "K1 08:00:00 completed Suadiye Moda +1:00 +1:00 -"
     expect row_of("K3") == "K3 08:08:00 completed Moda Suadiye +1:00 +1:00 -"
-    expect october_calls()[0] == "Suadiye Kadıköy <07:56:00 08:01:00 - K1"
-    expect october_figures() == "2026-10-05 2 0 1 0 2 0 6 0 0 100.0 0 100.0"
+    expect calls_on()[0] == "Suadiye Kadıköy <07:56:00 08:01:00 - K1"
+    expect figures_on() == "2026-10-05 2 0 1 0 2 0 6 0 0 100.0 0 100.0"
   })
 }
 
@@ -1037,7 +983,7 @@ test "a refused command gets the first refusal that applies, and changes nothing
       expect says("ASSIGN 2026-10-05 K9 Moda {left}") == "ERR wrong arguments"
     }
 
-    expect corrected() == ["ayse K1 assign - Suadiye 08:01:00"]
+    expect corrections_on() == ["ayse K1 assign - Suadiye 08:01:00"]
     expect row_of("K1") == "K1 08:00:00 completed Suadiye Moda +1:00 +1:00 -"
   })
 }
@@ -1079,8 +1025,8 @@ test "an assigned sailing takes its trip from the day before's" {
     expect says("ASSIGN 2026-10-06 N2 Moda 2026-10-05T23:56:00") == "OK 0"
     expect row_of("N2", "2026-10-06") == "N2 00:10:00 completed Moda - -14:00 -14:00 -"
     expect row_of("N1") == "N1 23:55:00 not_seen - - - - -"
-    expect october_calls() == ["Moda Kadıköy <23:50:00 23:56:00 - N2"]
-    expect corrected("2026-10-06") == ["ayse N2 assign - Moda 2026-10-05T23:56:00"]
+    expect calls_on() == ["Moda Kadıköy <23:50:00 23:56:00 - N2"]
+    expect corrections_on("2026-10-06") == ["ayse N2 assign - Moda 2026-10-05T23:56:00"]
     expect says("ASSIGN 2026-10-05 N1 Moda 23:56:00")
       == "ERR departure assigned to N2 on 2026-10-06"
   })
@@ -1090,8 +1036,8 @@ test "a departure that nobody heard can be assigned, and stays untimed" {
   with_server(example, () => {
     broadcast(losing(k1_way("06:30"), "06:26:10", "06:30:50"))
     expect says("ASSIGN 2026-10-05 K1 Moda {each("<", "")}06:31:00") == "OK 0"
-    expect ask("STOPS 2026-10-05 K1")[2] == "Kadıköy 08:00:00 <06:25:00 <06:31:00 - untimed"
-    expect corrected() == ["ayse K1 assign - Moda 06:31:00"]
+    expect stops_of("K1")[0] == "Kadıköy 08:00:00 <06:25:00 <06:31:00 - untimed"
+    expect corrections_on() == ["ayse K1 assign - Moda 06:31:00"]
   })
 }
 
@@ -1102,13 +1048,13 @@ test "a correction follows a renamed pier and vessel, and is ignored once it doe
     renamed = renaming(example.replace("Moda", "Fener"), "Kadıköy", "Rıhtım")
     restart_with(renamed)
     expect row_of("K1") == "K1 08:00:00 completed Fener - +61:00 +61:00 -"
-    expect corrected() == ["ayse K1 assign - Fener 09:01:00"]
+    expect corrections_on() == ["ayse K1 assign - Fener 09:01:00"]
     if each(false, true) { expect says("ASSIGN 2026-10-05 K1 Fener 09:01:00") == "OK 0" }
 
-    listed = corrected()
+    listed = corrections_on()
     restart_with(renamed.replace("08:0", "12:0").replace("08:20", "12:20"))
     expect row_of("K1") == "K1 12:00:00 not_seen - - - - -"
-    expect corrected() == listed
+    expect corrections_on() == listed
     expect says("RESTORE 2026-10-05 K1") == "OK 0"
   })
 }
@@ -1134,7 +1080,7 @@ test "a correction is ignored while its vessel is out of the fleet" {
   with_swapped_boats(() => {
     restart_with(example_and_k3.replace("271000002", "271000003"))
     expect row_of("K1") == "K1 08:00:00 completed Moda - +9:00 +9:00 -"
-    expect corrected() == ["ayse K1 assign - 271000002 08:01:00"]
+    expect corrections_on() == ["ayse K1 assign - 271000002 08:01:00"]
     restart_with(example_and_k3)
     expect row_of("K1") == "K1 08:00:00 completed Suadiye Moda +1:00 +1:00 -"
   })
@@ -1160,7 +1106,7 @@ test "of managers who assign one departure at once, one gets it and the other is
 
     winner = if replies[0] == "OK 0" { "K1" } else { "K3" }
     expect replies.has("OK 0") and replies.has("ERR departure assigned to {winner} on 2026-10-05")
-    expect corrected() == ["ayse {winner} assign - Moda 08:09:00"]
+    expect corrections_on() == ["ayse {winner} assign - Moda 08:09:00"]
   })
 }
 
@@ -1178,7 +1124,7 @@ test "whatever fails, a correction that was answered OK is kept, and one that's 
     power_loss()
     start([])
 
-    listed = corrected()
+    listed = corrections_on()
     is_assigned = listed.has("ayse K3 assign - Moda 08:09:00")
     is_restored = listed.has("ayse K2 restore - - -")
     expect listed[0] == "ayse K2 cancel fog - -"
@@ -1213,7 +1159,7 @@ fn october_replies() -> List<Text> {
 }
 
 fn calls_without_sailings() -> List<Text> {
-  october_calls().map(row => row.words().list()[..4].join(" "))
+  calls_on().map(row => row.words().list()[..4].join(" "))
 }
 
 test "corrections agree with a plain list, change no call, and leave no trace once restored" (
@@ -1252,13 +1198,13 @@ test "corrections agree with a plain list, change no call, and leave no trace on
       if refusal is none { accepted.push((sailing, row)) }
     }
 
-    expect corrected() == accepted.map(((sailing, row)) => "ayse {sailing.title} {row}")
+    expect corrections_on() == accepted.map(((sailing, row)) => "ayse {sailing.title} {row}")
     expect calls_without_sailings() == calls
     for sailing in Listed.all {
       latest = latest_for(sailing, accepted)
       expect row_of(sailing.title).contains(" canceled ") == latest.starts_with("cancel ")
       if latest.words().list()[..] is ["assign", _, vessel, left] {
-        expect october_calls().any(
+        expect calls_on().any(
           row => row.words().list()[..] is [boat, _, _, departed, _, departed_on]
             and (boat, departed, departed_on) == (vessel, left, sailing.title)
         )
@@ -1333,7 +1279,7 @@ test "a boat keeps her past through two new numbers, and her old one is another 
     restart_with(renumbered(example))
     expect history() == past
     expect row_of("K1") == "K1 08:00:00 completed Moda - +0:00 +0:00 -"
-    expect october_calls()[2] == "Moda Karaköy 08:20:00 08:22:00 K1 -"
+    expect calls_on()[2] == "Moda Karaköy 08:20:00 08:22:00 K1 -"
     fleet = ask("FLEET")
     expect fleet[2].starts_with("Moda 271000008 2026-10-05T08:24:00 ")
 
@@ -1343,11 +1289,11 @@ test "a boat keeps her past through two new numbers, and her old one is another 
 
     broadcast(morning("08:02", days_later: 1), new_moda)
     expect row_of("K1", "2026-10-06") == "K1 08:00:00 completed Moda - +2:00 +2:00 -"
-    expect ask("FLEET")[2].starts_with("Moda 271000008 2026-10-06T08:26:00 ")
+    expect rows("FLEET")[0].starts_with("Moda 271000008 2026-10-06T08:26:00 ")
 
     former: List<Int> = each([moda, new_moda], [new_moda, moda])
     restart_with(numbering(example, moda, 271_000_009, former))
-    expect ask("FLEET")[2].starts_with("Moda 271000009 2026-10-06T08:26:00 ")
+    expect rows("FLEET")[0].starts_with("Moda 271000009 2026-10-06T08:26:00 ")
     broadcast(morning("08:00", days_later: 2), 271_000_009)
     expect total_until("2026-10-07") == "total 3 0 3 0 0 0 9 0 0 100.0 0 100.0"
     expect history() == past
@@ -1413,8 +1359,8 @@ test "a boat that was renumbered at a pier has made one call there, once the old
 test "a call that was left open under her old number ends by her next, and is listed no longer" {
   with_server(example, () => {
     listing_late(k1_way("08:00"), morning("08:00", days_later: 1) + morning("08:00", days_later: 2))
-    expect october_calls()[2] == "Moda Karaköy 08:20:00 <2026-10-06T07:55:00 K1 -"
-    expect ask("CALLS 2026-10-07")[2..].all(row => not row.contains("2026-10-05"))
+    expect calls_on()[2] == "Moda Karaköy 08:20:00 <2026-10-06T07:55:00 K1 -"
+    expect calls_on("2026-10-07").all(row => not row.contains("2026-10-05"))
     expect ask("CALLS 2026-10-09").size == 2
     expect total_until("2026-10-07").starts_with("total 3 0 3 0 0 0 ")
   })
@@ -1426,7 +1372,7 @@ test "a departure under a former number stays assigned, and can be assigned unde
     expect says("ASSIGN 2026-10-05 K1 Moda 09:01:00") == "OK 0"
     restart_with(renumbered(example_and_k3))
     expect row_of("K1") == "K1 08:00:00 completed Moda - +61:00 +61:00 -"
-    expect corrected() == ["ayse K1 assign - Moda 09:01:00"]
+    expect corrections_on() == ["ayse K1 assign - Moda 09:01:00"]
 
     to_k3 = "ASSIGN 2026-10-05 K3 Moda 09:01:00"
     expect says(to_k3) == "ERR departure assigned to K1 on 2026-10-05"
@@ -1484,17 +1430,17 @@ test "a boat that's renumbered at a pier makes no second arrival, though her fir
     broadcast(fixes[..4])
     restart_with(renumbered(example))
     broadcast(fixes[4..], new_moda)
-    expect october_calls() == ["Moda Kadıköy <07:30:00 - - -"]
+    expect calls_on() == ["Moda Kadıköy <07:30:00 - - -"]
 
     power_loss()
     start([])
     broadcast(morning("08:00"), new_moda)
-    expect october_calls()[0] == "Moda Kadıköy <07:30:00 08:00:00 - K1"
+    expect calls_on()[0] == "Moda Kadıköy <07:30:00 08:00:00 - K1"
     expect row_of("K1") == "K1 08:00:00 completed Moda - +0:00 +0:00 -"
 
     // Her calls have been logged under the new number since she left.
     restart_with(numbering(example, moda, new_moda, []))
-    expect october_calls().map(row => "{row.cut(' ').0}") == ["271000001", "Moda", "Moda"]
+    expect calls_on().map(row => "{row.cut(' ').0}") == ["271000001", "Moda", "Moda"]
   })
 }
 
@@ -1503,7 +1449,7 @@ test "a pier that she passed is skipped, though she was renumbered on the way" {
     broadcast(to_haydarpasa())
     restart_with(renumbered(example))
     broadcast(on_to_karakoy("08:03"), new_moda)
-    expect k1_marks() == "on_time skipped on_time"
+    expect marks_of("K1") == "on_time skipped on_time"
   })
 }
 
@@ -1557,7 +1503,7 @@ type Which = Int where 0 <= it <= 2
 
 // Every reply about the day, with FLEET's numbers left out.
 fn replies_without_numbers() -> List<Text> {
-  history() + ask("FLEET")[2..].map(row => row.words().list()[2..].join(" "))
+  history() + rows("FLEET").map(row => row.words().list()[2..].join(" "))
 }
 
 test "after any changes of number, at any time, the replies are as if she had always had one" (
@@ -1600,8 +1546,6 @@ test "after any changes of number, at any time, the replies are as if she had al
   })
 }
 
-fn october_sailings() -> List<Text> { copy ask("SAILINGS 2026-10-05")[2..] }
-
 const three_crossings: List<Text> = [
   "S1 Moda: Kadıköy 08:00, Karaköy 08:20",
   "S2 Moda: Karaköy 08:25, Haydarpaşa 08:40",
@@ -1626,7 +1570,7 @@ test "a call that's missed in an outage or a swell doesn't cost a boat her next 
   fixes = each(losing(on_time, "08:19:00", "08:25:50"), in_swell(on_time, "08:20", "08:25"))
   with_server(scheduling(harbor, three_crossings), () => {
     broadcast(fixes)
-    expect october_sailings() == only_s3
+    expect sailings_on() == only_s3
   })
 }
 
@@ -1645,7 +1589,7 @@ test "nor if the first was assigned, unless the next is canceled" {
   with_server(scheduling(harbor, three_crossings), () => {
     broadcast(losing(three_crossings_on_time(), "08:19:00", "08:25:50"))
     expect says("ASSIGN 2026-10-05 S1 Moda 08:00:00") == "OK 0"
-    expect october_sailings() == only_s3
+    expect sailings_on() == only_s3
     expect says("CANCEL 2026-10-05 S3 fog") == "OK 0"
     expect row_of("S1") == "S1 08:00:00 completed Moda - +0:00 - -"
   })
@@ -1654,7 +1598,7 @@ test "nor if the first was assigned, unless the next is canceled" {
 test "a boat with no later sailing completes hers by way of an extra call" {
   with_server(scheduling(harbor, three_crossings[..1]), () => {
     broadcast(voyage("Kadıköy 07:55-08:00, Haydarpaşa 08:40-08:45, Karaköy 09:00-09:05"))
-    expect october_sailings() == ["S1 08:00:00 completed Moda - +0:00 +40:00 -"]
+    expect sailings_on() == ["S1 08:00:00 completed Moda - +0:00 +40:00 -"]
   })
 }
 
@@ -1691,7 +1635,7 @@ test "an outage that hides a boat's turn doesn't have her skip the pier where sh
   fixes = out_and_back("Beşiktaş 08:24-08:25, Ortaköy 08:35-08:40, Beşiktaş 08:49-08:50")
   with_server(scheduling(harbor, [out_line, back_line]), () => {
     broadcast(losing(fixes, "08:20:00", "08:45:00"))
-    expect october_sailings()
+    expect sailings_on()
       == ["L1 08:00:00 partial Moda - +0:00 - -", "L2 08:40:00 partial Moda - - +0:00 -"]
   })
 }
@@ -1699,7 +1643,7 @@ test "an outage that hides a boat's turn doesn't have her skip the pier where sh
 test "a boat that's heard to turn short skips that pier both ways" {
   with_server(scheduling(harbor, [out_line, back_line]), () => {
     broadcast(out_and_back("Beşiktaş 08:49-08:50"))
-    expect october_sailings() == [
+    expect sailings_on() == [
       "L1 08:00:00 partial Moda - +0:00 - Ortaköy",
       "L2 08:40:00 partial Moda - - +0:00 Ortaköy",
     ]
@@ -1717,12 +1661,12 @@ test "two lines that run late are no substitution, unless a manager says so" {
     broadcast(voyage("Kadıköy 07:55-08:12, Karaköy 08:32-08:37"))
     by_uskudar = voyage("Kadıköy 07:55-08:00, Üsküdar 08:20-08:27, Karaköy 08:47-08:52")
     broadcast(by_uskudar, suadiye)
-    expect october_sailings() == [
+    expect sailings_on() == [
       "U1 07:48:00 completed Suadiye - +12:00 +12:00 -",
       "K1 08:00:00 completed Moda - +12:00 +12:00 -",
       "U2 08:15:00 completed Suadiye - +12:00 +12:00 -",
     ]
-    expect october_figures() == "2026-10-05 3 0 0 0 0 0 0 0 6 0.0 0 0.0"
+    expect figures_on() == "2026-10-05 3 0 0 0 0 0 0 0 6 0.0 0 0.0"
 
     expect says("ASSIGN 2026-10-05 K1 Suadiye 08:00:00") == "OK 0"
     expect row_of("K1") == "K1 08:00:00 completed Suadiye Moda +0:00 +27:00 -"
@@ -1737,7 +1681,7 @@ test "nor is a late boat a substitute on a sailing whose middle pier she passed"
   with_server(scheduling(harbor, sailings), () => {
     broadcast(k1_way("08:20"))
     broadcast(voyage("Kadıköy 07:55-08:00, Karaköy 08:20-08:25"), suadiye)
-    expect october_sailings() == [
+    expect sailings_on() == [
       "D1 07:40:00 completed Suadiye - +20:00 +20:00 -",
       "K1 08:00:00 completed Moda - +20:00 +20:00 -",
     ]
@@ -1759,22 +1703,22 @@ fn after_besiktas(stays: Str) -> List<Fix> {
 test "a boat that puts back to a middle pier and goes on completes her sailing, late" {
   with_server(scheduling(harbor, [out_line]), () => {
     broadcast(after_besiktas("Üsküdar 08:31-08:32, Ortaköy 08:42-08:47"))
-    expect october_sailings() == ["L1 08:00:00 completed Moda - +0:00 +7:00 -"]
-    expect october_calls()[3] == "Moda Üsküdar 08:31:00 08:32:00 - -"
+    expect sailings_on() == ["L1 08:00:00 completed Moda - +0:00 +7:00 -"]
+    expect calls_on()[3] == "Moda Üsküdar 08:31:00 08:32:00 - -"
   })
 }
 
 test "one that goes back to where she began has ended it" {
   with_server(scheduling(harbor, [out_line]), () => {
     broadcast(after_besiktas("Kadıköy 08:45-08:46, Ortaköy 09:10-09:15"))
-    expect october_sailings() == ["L1 08:00:00 partial Moda - +0:00 - Ortaköy"]
+    expect sailings_on() == ["L1 08:00:00 partial Moda - +0:00 - Ortaköy"]
   })
 }
 
 test "so has one that puts back and then runs a later sailing of her own" {
   with_server(scheduling(harbor, [out_line, "L3 Moda: Üsküdar 08:40, Ortaköy 08:50"]), () => {
     broadcast(after_besiktas("Üsküdar 08:31-08:40, Ortaköy 08:50-08:55"))
-    expect october_sailings() == [
+    expect sailings_on() == [
       "L1 08:00:00 partial Moda - +0:00 - Ortaköy",
       "L3 08:40:00 completed Moda - +0:00 +0:00 -",
     ]
@@ -1783,10 +1727,6 @@ test "so has one that puts back and then runs a later sailing of her own" {
 
 const round_trip =
   "R1 Moda: Kadıköy 08:00, Üsküdar 08:15, Beşiktaş 08:22, Üsküdar 08:29, Kadıköy 08:44"
-
-fn marks_of(sailing: Str) -> Text {
-  ask("STOPS 2026-10-05 {sailing}")[2..].map(row => "{row.cut_last(' ').1 else ""}").join(" ")
-}
 
 test "after an outage on an out-and-back route, a call serves the stop that it's nearest to" {
   fixes = voyage("""
@@ -1797,7 +1737,7 @@ test "after an outage on an out-and-back route, a call serves the stop that it's
     broadcast(losing(fixes, "08:13:00", "08:22:50"))
     if each(false, true) { expect says("ASSIGN 2026-10-05 R1 Moda 08:00:00") == "OK 0" }
     expect marks_of("R1") == "on_time not_seen not_seen on_time on_time"
-    expect ask("STOPS 2026-10-05 R1")[5] == "Üsküdar 08:29:00 08:28:00 08:29:00 +0:00 on_time"
+    expect stops_of("R1")[3] == "Üsküdar 08:29:00 08:28:00 08:29:00 +0:00 on_time"
   })
 }
 
@@ -1807,7 +1747,7 @@ test "a boat that makes every stop late isn't taken to be on time for a later on
       Kadıköy 07:55-08:00, Üsküdar 08:28-08:29, Beşiktaş 08:35-08:36,
       Üsküdar 08:42-08:43, Kadıköy 08:58-09:03
       """))
-    expect ask("STOPS 2026-10-05 R1")[3..].map(row => row.ends_with(" +14:00 late")) == [true; 4]
+    expect stops_of("R1")[1..].map(row => row.ends_with(" +14:00 late")) == [true; 4]
   })
 }
 
@@ -1830,7 +1770,7 @@ test "going back for a pier doesn't serve the route's return there" {
       Ortaköy 08:34-08:35, Beşiktaş 08:44-08:45, Üsküdar 08:54-08:55,
       Kadıköy 09:10-09:15
       """))
-    expect october_sailings() == ["R2 08:00:00 completed Moda - +0:00 +0:00 -"]
+    expect sailings_on() == ["R2 08:00:00 completed Moda - +0:00 +0:00 -"]
     expect marks_of("R2") == "on_time not_seen early on_time on_time on_time on_time"
   })
 }
@@ -1847,9 +1787,8 @@ test "a sailing that skipped a pier ends at its last, though she calls at that o
   with_server(scheduling(harbor, [a1, a2]), () => {
     broadcast(voyage(skipping_on_both))
     if each(false, true) { expect says("ASSIGN 2026-10-05 A1 Moda 08:00:00") == "OK 0" }
-    expect october_sailings()
-      == [a1_past_uskudar, "A2 08:30:00 completed Moda - +0:00 +0:00 Ortaköy"]
-    expect october_figures() == "2026-10-05 2 0 0 0 0 2 5 0 0 100.0 0 71.4"
+    expect sailings_on() == [a1_past_uskudar, "A2 08:30:00 completed Moda - +0:00 +0:00 Ortaköy"]
+    expect figures_on() == "2026-10-05 2 0 0 0 0 2 5 0 0 100.0 0 71.4"
   })
 }
 
@@ -1860,7 +1799,7 @@ test "so does one whose call was missed in a swell" {
     """)
   with_server(scheduling(harbor, [a1, a2]), () => {
     broadcast(in_swell(in_swell(fixes, "08:14", "08:15"), "08:39", "08:40"))
-    expect october_sailings() == [
+    expect sailings_on() == [
       "A1 08:00:00 completed Moda - +0:00 +0:00 -",
       "A2 08:30:00 completed Moda - +0:00 +0:00 -",
     ]
@@ -1874,15 +1813,14 @@ test "it ends there if she goes on to cover another boat's sailing" {
       Kadıköy 07:55-08:00, Beşiktaş 08:25-08:30, Ortaköy 08:39-08:40,
       Üsküdar 08:49-08:50, Beşiktaş 09:00-09:05
       """))
-    expect october_sailings()
-      == [a1_past_uskudar, "A2 08:30:00 completed Moda Suadiye +0:00 +0:00 -"]
+    expect sailings_on() == [a1_past_uskudar, "A2 08:30:00 completed Moda Suadiye +0:00 +0:00 -"]
   })
 }
 
 test "and if she goes on with no sailing" {
   with_server(scheduling(harbor, [a1]), () => {
     broadcast(voyage(skipping_on_both))
-    expect october_sailings() == [a1_past_uskudar]
+    expect sailings_on() == [a1_past_uskudar]
   })
 }
 
@@ -1892,7 +1830,7 @@ test "it isn't begun again at the pier that she skipped, though she left its fir
       Kadıköy 07:45-07:50, Beşiktaş 08:25-08:30,
       Üsküdar 08:39-08:40, Beşiktaş 08:50-08:55
       """))
-    expect october_sailings() == ["A1 08:00:00 completed Moda - -10:00 +0:00 Üsküdar"]
+    expect sailings_on() == ["A1 08:00:00 completed Moda - -10:00 +0:00 Üsküdar"]
   })
 }
 
@@ -1906,7 +1844,7 @@ test "an early call at the last pier ends a sailing, unless her next is nearer t
       Kadıköy 07:55-08:00, Beşiktaş 08:18-08:19,
       Üsküdar {at_uskudar}-08:23, Beşiktaş 08:30-08:35
       """))
-    expect october_sailings() == [row]
+    expect sailings_on() == [row]
   })
 }
 
@@ -1923,7 +1861,7 @@ test "one that's far too early is an extra call, even if she's never heard there
 
   with_server(scheduling(harbor, [e2]), () => {
     broadcast(losing(fixes, "08:40:00", "09:00:00"))
-    expect october_sailings() == ["E2 08:00:00 partial Moda - +0:00 - -"]
+    expect sailings_on() == ["E2 08:00:00 partial Moda - +0:00 - -"]
     expect marks_of("E2") == "on_time on_time on_time not_seen"
   })
 }
@@ -1931,13 +1869,13 @@ test "one that's far too early is an extra call, even if she's never heard there
 // She's at Kadıköy until 07:30 under her old number. Under the new one she sends these reports, and
 // then keeps K1's times. Returns her calls at Kadıköy, once the old number is listed.
 fn at_kadikoy_after(first_reports: [Fix]) -> List<Text> {
-  var rows = List<Text>()
+  var listed = List<Text>()
   with_server(example, () => {
     listing_late(voyage("Kadıköy 07:00-07:30"), first_reports + k1_way("08:00"))
-    rows = october_calls().filter(row => row.contains("Kadıköy"))
+    listed = calls_on().filter(row => row.contains("Kadıköy"))
   })
 
-  rows
+  listed
 }
 
 test "jitter gives a boat that was renumbered at her berth no second arrival" {
