@@ -20,12 +20,12 @@ test "a call that was left open goes on, if she's next heard at that pier" {
   expect joining([("a:0", 5), ("a:-99<10", 15), ("a:-99<20:30", 31)]) == calls("a:0:30")
 }
 
-test "otherwise it ends by her next arrival" {
+test "a call that was left open ends by her next arrival, if that's elsewhere or she was heard to come" {
   expect joining([("a:0", 5), ("b:-99<10", 15)]) == calls("a:0:5<10 b:-99<10")
   expect joining([("a:0", 5), ("a:10", 15)]) == calls("a:0:5<10 a:10")
 }
 
-test "so it does if an earlier build heard her under the new number before, and didn't note how" {
+test "an open call isn't joined to her next, if an earlier build heard her between and didn't note how" {
   expect joining([("a:0", 5), ("a:7<15", 20)]) == calls("a:0:5<15 a:7<15")
 
   // That build may have logged one departure for both, when she went back to the old number.

@@ -134,7 +134,7 @@ test "on a line that never stops, no departure is credited twice, on whatever da
   check_days(duties, first_hour: if runs_past_midnight { 6 } else { 0 })
 }
 
-test "nor is one when every trip fits two sailings equally well" {
+test "no departure is credited twice when every trip fits two sailings equally well" {
   check_days(
     [Duty { first_hour: each(0, 10, 30), lateness: 48, missed: [] }],
     first_hour: each(0, 6),

@@ -140,7 +140,7 @@ test "when boats keep their timetables, no outage costs them a sailing that was 
   check_heard_sailings(plans.map(each => routes_of(each)), outages)
 }
 
-test "nor does one that lasts from any of a boat's calls to any later one at that pier" (
+test "an outage from one call to a later one at that pier costs a boat no sailing that was heard" (
   plans: [Plan; 4],
 ) {
   routes = routes_of(plans)

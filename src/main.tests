@@ -680,7 +680,7 @@ test "with require_tags, an untagged report doesn't make an earlier tagged one l
   })
 }
 
-test "without require_tags an untagged report is counted, and STATS still ends with that row" {
+test "without require_tags an untagged report is counted, and STATS still has its untagged row" {
   with_server(example, () => {
     forward("receiver", untagged_at_kadikoy())
     expect stats() == ["counted 1"]
@@ -902,7 +902,7 @@ test "another sailing may take a canceled one's trips" {
   })
 }
 
-test "so may the next day's" {
+test "the next day's sailing may take a canceled sailing's trips" {
   with_server(noon_and_night, () => {
     broadcast(voyage("Kadıköy 23:58-24:01, Karaköy 24:10-24:11", "2027-02-28"))
     expect says("CANCEL 2027-02-28 N1 fog") == "OK 0"
@@ -1444,7 +1444,7 @@ test "a boat that's renumbered at a pier makes no second arrival, though her fir
   })
 }
 
-test "a pier that she passed is skipped, though she was renumbered on the way" {
+test "a pier that a boat passed is skipped, though she was renumbered on the way" {
   with_server(example, () => {
     broadcast(to_haydarpasa())
     restart_with(renumbered(example))
@@ -1453,7 +1453,7 @@ test "a pier that she passed is skipped, though she was renumbered on the way" {
   })
 }
 
-test "a report under her new number is late if she has been heard since under the old" {
+test "a report under a boat's new number is late if she has been heard since under the old" {
   with_server(example, () => {
     broadcast(morning("08:00"))
     past = history()
@@ -1574,7 +1574,7 @@ test "a call that's missed in an outage or a swell doesn't cost a boat her next 
   })
 }
 
-test "nor does it if she's later on the next than on the first" {
+test "a missed call doesn't cost a boat her next sailing, though she's later on that than on the first" {
   fixes = voyage("""
     Kadıköy 07:55-08:01, Karaköy 08:21-08:25,
     Haydarpaşa 08:40-08:47, Karaköy 09:02-09:07
@@ -1585,7 +1585,7 @@ test "nor does it if she's later on the next than on the first" {
   })
 }
 
-test "nor if the first was assigned, unless the next is canceled" {
+test "a missed call on an assigned sailing doesn't cost a boat her next, unless that's canceled" {
   with_server(scheduling(harbor, three_crossings), () => {
     broadcast(losing(three_crossings_on_time(), "08:19:00", "08:25:50"))
     expect says("ASSIGN 2026-10-05 S1 Moda 08:00:00") == "OK 0"
@@ -1673,7 +1673,7 @@ test "two lines that run late are no substitution, unless a manager says so" {
   })
 }
 
-test "nor is a late boat a substitute on a sailing whose middle pier she passed" {
+test "a late boat is no substitute on a sailing whose middle pier she passed" {
   sailings: List<Text> = [
     "D1 Suadiye: Kadıköy 07:40, Karaköy 08:00",
     "K1 Moda: Kadıköy 08:00, Haydarpaşa 08:04, Karaköy 08:20",
@@ -1708,14 +1708,14 @@ test "a boat that puts back to a middle pier and goes on completes her sailing, 
   })
 }
 
-test "one that goes back to where she began has ended it" {
+test "a boat that goes back to where she began has ended her sailing" {
   with_server(scheduling(harbor, [out_line]), () => {
     broadcast(after_besiktas("Kadıköy 08:45-08:46, Ortaköy 09:10-09:15"))
     expect sailings_on() == ["L1 08:00:00 partial Moda - +0:00 - Ortaköy"]
   })
 }
 
-test "so has one that puts back and then runs a later sailing of her own" {
+test "a boat that puts back and then runs a later sailing of her own has ended the first" {
   with_server(scheduling(harbor, [out_line, "L3 Moda: Üsküdar 08:40, Ortaköy 08:50"]), () => {
     broadcast(after_besiktas("Üsküdar 08:31-08:40, Ortaköy 08:50-08:55"))
     expect sailings_on() == [
@@ -1792,7 +1792,7 @@ test "a sailing that skipped a pier ends at its last, though she calls at that o
   })
 }
 
-test "so does one whose call was missed in a swell" {
+test "a sailing whose middle call was missed in a swell ends at its last pier" {
   fixes = voyage("""
     Kadıköy 07:55-08:00, Üsküdar 08:14-08:15, Beşiktaş 08:25-08:30,
     Ortaköy 08:39-08:40, Üsküdar 08:49-08:50, Beşiktaş 09:00-09:05
@@ -1807,7 +1807,7 @@ test "so does one whose call was missed in a swell" {
   })
 }
 
-test "it ends there if she goes on to cover another boat's sailing" {
+test "a sailing ends at its last pier if the boat goes on to cover another's" {
   with_server(scheduling(harbor, [a1, a2.replace("Moda", "Suadiye")]), () => {
     broadcast(voyage("""
       Kadıköy 07:55-08:00, Beşiktaş 08:25-08:30, Ortaköy 08:39-08:40,
@@ -1817,14 +1817,14 @@ test "it ends there if she goes on to cover another boat's sailing" {
   })
 }
 
-test "and if she goes on with no sailing" {
+test "a sailing ends at its last pier if the boat goes on with no sailing" {
   with_server(scheduling(harbor, [a1]), () => {
     broadcast(voyage(skipping_on_both))
     expect sailings_on() == [a1_past_uskudar]
   })
 }
 
-test "it isn't begun again at the pier that she skipped, though she left its first one early" {
+test "an ended sailing isn't begun again at the pier that she skipped, though she left its first early" {
   with_server(scheduling(harbor, [a1]), () => {
     broadcast(voyage("""
       Kadıköy 07:45-07:50, Beşiktaş 08:25-08:30,
@@ -1848,7 +1848,7 @@ test "an early call at the last pier ends a sailing, unless her next is nearer t
   })
 }
 
-test "one that's far too early is an extra call, even if she's never heard there again" {
+test "a call at the last pier that's far too early is an extra one, even if she's never heard there again" {
   e2 = "E2 Moda: Kadıköy 08:00, Beşiktaş 08:25, Ortaköy 08:35, Üsküdar 08:55"
   fixes = voyage("""
     Kadıköy 07:55-08:00, Üsküdar 08:14-08:15, Beşiktaş 08:24-08:25,
@@ -1887,12 +1887,12 @@ fn coming_in(until: Str) -> List<Fix> {
   voyage("midway 07:45, Kadıköy 07:55").filter(fix => fix.at < moment(until))
 }
 
-test "if she was heard under way under the new number, she has made two calls" {
+test "a renumbered boat that was heard under way before she was back at her berth has made two calls" {
   expect at_kadikoy_after(coming_in(until: "07:55:00"))
     == ["Moda Kadıköy <07:00:00 <07:55:00 - -", "Moda Kadıköy 07:55:00 08:00:00 - K1"]
 }
 
-test "so she has if she then went unheard before she arrived" {
+test "a renumbered boat that was heard under way has made two calls, though her arrival was unheard" {
   expect at_kadikoy_after(coming_in(until: "07:50:00"))
     == ["Moda Kadıköy <07:00:00 <07:55:00 - -", "Moda Kadıköy <07:55:00 08:00:00 - K1"]
 }

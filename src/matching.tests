@@ -51,7 +51,7 @@ test "two boats that swap duties are each other's substitutes" {
   ) == ["2: [0, 1]", "1: [0, 1]"]
 }
 
-test "so are two that swap round trips from one pier" {
+test "two boats that swap round trips from one pier are each other's substitutes" {
   expect matched(
     [sailing(1, "a:0 b:10 a:20"), sailing(2, "a:0 c:10 a:20")],
     [logbook(1, "a:-5:0 c:9:10 a:20"), logbook(2, "a:-5:0 b:9:10 a:20")],
@@ -101,28 +101,28 @@ test "a boat's own sailing goes before another's that she fits only with an extr
   ) == ["-", "1: [0, 1]", "1: [1, 2]"]
 }
 
-test "such a fit doesn't get her trips even if her own sailings are misread" {
+test "a rough fit with another boat's sailing doesn't get her trips, even if her own are misread" {
   expect matched(
     [sailing(2, "b:10 c:13"), sailing(1, "a:1 b:4 a:7"), sailing(1, "a:8 c:11 b:14")],
     [logbook(1, "a:5:11 b:13:14 a:17:18 c:20:21 b:24")],
   )[0] == "-"
 }
 
-test "nor if her own sailing fits an earlier trip as well, which isn't its to take" {
+test "a rough fit doesn't get her own sailing's trips, though that fits an earlier, taken trip as well" {
   expect matched(
     [sailing(1, "a:1 b:16"), sailing(1, "a:31 b:34"), sailing(2, "a:55 c:58 b:61")],
     [logbook(1, "a:19:25 b:40:42 a:46:55 b:58")],
   ) == ["1: [0, 1]", "1: [2, 3]", "-"]
 }
 
-test "a second try at mooring is no such extra call" {
+test "a repeat call at one pier doesn't make a fit with another boat's sailing rough" {
   expect matched(
     [sailing(2, "a:20 b:30 c:40"), sailing(1, "a:0 b:10 c:20")],
     [logbook(1, "a:0:20 b:27:28 b:29:30 c:40")],
   ) == ["1: [0, 1, 3]", "-"]
 }
 
-test "her trips are free for such a fit if another boat ran her own sailing" {
+test "a rough fit with another boat's sailing gets her trips if a substitute ran her own" {
   expect matched(
     [sailing(2, "a:30 b:40 c:50"), sailing(1, "a:0 c:20")],
     [logbook(1, "a:0:30 c:50"), logbook(2, "a:-5:0 c:20")],
@@ -199,7 +199,7 @@ test "an assigned run ends at the boat's next assigned departure, even one that 
   ) == ["1: [0, 1]", second_run]
 }
 
-test "if she serves no second pier, no other boat gets the sailing and no other sailing her trip" {
+test "if an assigned boat serves no second pier, no other gets the sailing and no other sailing her trip" {
   expect matched(
     [sailing(2, "a:0 b:10"), sailing(1, "a:0 c:10"), sailing(1, "c:15 a:25")],
     [logbook(1, "a:-5:0 c:10:15 a:25"), logbook(2, "a:-5:0 b:10")],

@@ -62,14 +62,14 @@ test "a call at the last pier is an extra one only if her next arrives nearer to
   expect found(line, "a:-5:0 c:13:14 b:17:18 c:25") == ["0-1"]
 }
 
-test "that holds for each such call, and before putting back" {
+test "each early call at the last pier may end the sailing, even if the boat then puts back" {
   expect found(line, "a:-5:0 c:5:6 x:10:11 c:15:16 b:19:20 c:30") == ["0-1"]
   longer = "a:0 b:10 c:20 d:30"
   expect found(longer, "a:-5:0 b:9:10 d:15:16 b:19:20 c:24:25 d:35") == ["0145"]
   expect found(longer, "a:-5:0 b:9:10 d:25:26 b:29:30 c:34:35 d:45") == ["01-2"]
 }
 
-test "a second try at mooring there counts for nothing, unless she's due by then" {
+test "a repeat call at the last pier counts for nothing, unless she's due by then" {
   expect found(line, "a:-5:0 c:12:13 c:14:15 b:17:18 c:25") == ["034"]
   expect found(line, "a:-5:0 c:5:6 c:20:21 b:24:25 c:35") == ["0-1"]
 }
@@ -80,7 +80,7 @@ test "a run that ended early leaves a later one to compete, if it couldn't have 
   expect found(line, "a:-20:-15 c:-5:-4 a:50:61 b:70:70 c:80") == ["0-1", "-34"]
 }
 
-test "one that ended when it was due doesn't, even if it made every stop" {
+test "a run that ended when it was due leaves no later one to compete, even if it made every stop" {
   expect found(line, "a:-20:-10 b:4:5 c:20:25 b:34:35 c:45") == ["012"]
 }
 
@@ -136,7 +136,7 @@ test "an assigned departure is from any stop but the last, within two hours eith
   expect stop_served(line, each("c", "x"), 20m) is none
 }
 
-test "of several stops that fit, it serves the nearest in time, or the earlier on a tie" {
+test "an assigned departure that fits several stops serves the nearest in time, or the earlier on a tie" {
   laps = "a:0 b:10 a:20 b:30 a:40"
   expect stop_served(laps, "a", 10m) == 0
   expect stop_served(laps, "a", each(10m + 1s, 40m, 140m)) == 2

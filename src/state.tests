@@ -166,7 +166,7 @@ test "no jitter around a change of number gives a second arrival, whenever the o
   expect calls_across_change(strays(before), strays(after), listed_from) == 1
 }
 
-test "she has made two calls if she was heard beyond jitter, and the old number was listed late" (
+test "a boat that's heard beyond jitter has made two calls, if her old number was listed late" (
   first: Jitter,
   beyond: Beyond,
   rest: Jitter,
@@ -409,14 +409,14 @@ fn marks(steps: [Step]) -> Text {
   stops.map(stop => if stop.call is none { stop.mark.name } else { "called" }).join(" ")
 }
 
-test "the way begins with the report that times the departure" {
+test "a boat's way to a stop begins with the report that times her departure" {
   expect marks([:call(:a), :report_stopped(:b), :sail, :call(:d)])
     == "called not_seen skipped called"
   expect marks([:call(:a), :report_stopped(:b), :call(:a), :sail, :call(:d)])
     == "called skipped skipped called"
 }
 
-test "being slow at a pier on another part of the way excuses nothing" {
+test "being slow at a pier on another part of the way doesn't excuse skipping it" {
   expect marks([:call(:a), :report_stopped(:c), :sail, :call(:b), :sail, :call(:d)])
     == "called called skipped called"
   expect marks([:call(:a), :sail, :call(:c), :sail, :report_stopped(:b), :call(:d)])
@@ -434,7 +434,7 @@ test "a boat that was last heard slow at a pier hasn't skipped it, unless it's b
   expect marks(steps + [:report_stopped(:b)]) == "called called skipped skipped"
 }
 
-test "a silence that begins once the boat has arrived excuses nothing" {
+test "a silence that begins once the boat has arrived doesn't excuse a skip" {
   steps: List<Step> = [:call(:a), :sail, :report_stopped(:d), :silence, :silence]
   expect marks(steps + [:call(:d)]) == "called skipped skipped called"
 

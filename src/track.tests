@@ -115,7 +115,7 @@ test "no jitter makes a second arrival" (jitter: List<(u8, Jitter)>) {
 type Stray = Int where -1_000 <= it <= 299  // Within a kilometre, and short of the next pier.
 type Slow = Speed where it <= 30
 
-test "nor do any reports of three knots or less, within a kilometre and inside no other pier" (
+test "no reports of three knots or less, within a kilometre and inside no other pier, make a second arrival" (
   strays: List<(u8, Stray, Slow)>,
 ) {
   var reports = List<(Int, Int, Int)>(), second = 0
