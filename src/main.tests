@@ -1,10 +1,10 @@
 // These tests run the real main on a simulated network, disk and clock.
 import tasks
 import server/scenarios {
-  checkpoint, close, kill, power_loss, send_sigterm, set_disk_fault, start, udp_connect_to, wait,
-  write_bytes, write_bytes_until, write_file,
+  checkpoint, close, kill, power_loss, send_sigterm, set_disk_fault, start, wait, write_bytes,
+  write_bytes_until, write_file,
 }
-import ./geo { Fix, Position, Speed }
+import ./geo { Fix }
 import ./istanbul
 import ./scenes/helpers/clients {
   ask, broadcast, calls_on, corrections_on, figures_on, forward, forward_all, marks_of, row_of,
@@ -15,10 +15,10 @@ import ./scenes/helpers/configs {
   via_harem,
 }
 import ./scenes/helpers/voyages {
-  Landing, Move, clock_of, today, delayed, drawn_voyage, in_swell, k1_way, losing, moment,
-  moored_with_strays, on_to_karakoy, one_report, position_of, to_haydarpasa, voyage,
+  Landing, Move, clock_of, crossing, crossing_calls, delayed, drawn_voyage, in_swell, k1_way,
+  losing, moment, moored_with_strays, on_to_karakoy, one_report, position_of, to_haydarpasa, today,
+  voyage,
 }
-import ./transmitter
 
 with scenarios
 
@@ -34,42 +34,8 @@ const server_settings: [Str] = [
   "127.0.0.1:8090",
 ]
 
-fn with_server(config: Str, scenario: fn()) {
+pub fn with_server(config: Str, scenario: fn()) {
   scenarios.run(main, settings: server_settings, files: [("config.json", config)], scenario)
-}
-
-// The scene's clock starts just after this.
-const noon = moment("12:00", today)
-
-fn at_kadikoy(mmsi: Int, at: Moment) -> Text {
-  transmitter.sentence(mmsi, Fix { at, position: position_of("Kadıköy"), speed: 3 })
-}
-
-test "the fleet is listed before any of it has been heard" {
-  with_server(noon_and_night, () => {
-    expect ask("FLEET") == [
-      "OK 3",
-      "vessel mmsi heard latitude longitude knots pier",
-      "Moda 271000001 - - - - -",
-      "Suadiye 271000002 - - - - -",
-    ]
-  })
-}
-
-test "a line that isn't a command closes the connection" {
-  with_server(noon_and_night, () => {
-    reply = write_bytes("manager", "LOGIN {token}\nHELLO\nFLEET\n", 1s)
-    expect reply.bytes() == "OK 0\nERR unknown command\n"
-    expect reply.is_closed()
-  })
-}
-
-test "a line that's too long is refused, and closes the connection" {
-  with_server(noon_and_night, () => {
-    reply = write_bytes("manager", "LOGIN {token}\nFLEET{" ".repeat(1_024)}\nFLEET\n", 1s)
-    expect reply.bytes() == "OK 0\nERR line too long\n"
-    expect reply.is_closed()
-  })
 }
 
 test "a shutdown doesn't wait for an idle manager" {
@@ -80,99 +46,6 @@ test "a shutdown doesn't wait for an idle manager" {
     expect since.exit_codes() == [0] and checkpoint().at - since.at < 1000
   })
 }
-
-const unheard = "Moda 271000001 - - - - -"
-const heard_at_noon = "Moda 271000001 2027-03-01T12:00:00 40.99280 29.02300 0.3 -"
-
-test "a broadcast that several receivers forward at once counts once" {
-  with_server(noon_and_night, () => {
-    simulate(only: [], () => {
-      _ = tasks.map_index(3, i => forward("receiver-{i}", "{at_kadikoy(moda, noon)}\r\n"))
-    })
-
-    expect rows("FLEET")[0] == heard_at_noon
-    expect stats() == ["counted 1", "duplicate 2"]
-  })
-}
-
-test "a copy that comes a minute late, after a restart, is still a duplicate" {
-  with_server(noon_and_night, () => {
-    forward("near", at_kadikoy(moda, noon))
-    power_loss()
-    start([])
-    wait(1m)
-    forward("far", at_kadikoy(moda, noon))
-    expect rows("FLEET")[0] == heard_at_noon
-    expect stats() == ["duplicate 1"]
-  })
-}
-
-test "a bad checksum moves no vessel, and doesn't spoil the rest of its datagram" {
-  with_server(noon_and_night, () => {
-    good = at_kadikoy(moda, noon)
-    damaged = good.replace(",A,", ",B,")
-    forward("receiver", damaged)
-    expect rows("FLEET")[0] == unheard
-
-    forward("receiver", "{damaged}\r\nnoise\n\n{at_kadikoy(271_999_999, noon)}\r\n{good}")
-    expect rows("FLEET")[0] == heard_at_noon
-    expect stats() == ["counted 1", "not_in_fleet 1", "malformed 1", "bad_checksum 2"]
-  })
-}
-
-test "only the operator's receivers are believed" {
-  with_server(noon_and_night.replace("127.0.0.1", "10.0.0.0/8"), () => {
-    forward("stranger", at_kadikoy(moda, noon))
-    expect rows("FLEET")[0] == unheard
-    expect stats() == ["unknown_sender 1"]
-  })
-}
-
-test "reports wait out a full disk, and keep the time at which they were heard" {
-  with_server(noon_and_night, () => {
-    set_disk_fault(:full)
-    forward("receiver", at_kadikoy(moda, noon - 10s))
-    forward("receiver", at_kadikoy(moda, noon))
-    wait(5m)
-    expect rows("FLEET")[0] == unheard
-
-    set_disk_fault(:ok)
-    wait(1m)
-    expect rows("FLEET")[0] == heard_at_noon
-    expect stats() == ["counted 2"]
-  })
-}
-
-test "a shutdown saves the reports that are waiting" {
-  with_server(noon_and_night, () => {
-    set_disk_fault(:slow(1s))
-    forward("receiver", at_kadikoy(moda, noon - 10s))
-    forward("receiver", at_kadikoy(moda, noon))
-    send_sigterm()
-    set_disk_fault(:ok)
-    start([])
-    expect rows("FLEET")[0] == heard_at_noon
-  })
-}
-
-test "the fleet list shows where a ferry is moored" {
-  with_server(noon_and_night, () => {
-    for at in [noon - 20s, noon] { forward("receiver", at_kadikoy(moda, at)) }
-    expect rows("FLEET")[0].ends_with(" Kadıköy")
-  })
-}
-
-// Today's K1, on which she passes right by Haydarpaşa.
-fn crossing() -> List<Fix> {
-  voyage("Kadıköy 11:30-11:32, Haydarpaşa 11:34:40, Karaköy 11:40-11:41", today)
-}
-
-const crossing_calls: List<Text> = [
-  "OK 3",
-  "vessel pier arrived departed arrived_on departed_on",
-  "Moda Kadıköy <11:30:00 11:32:00 - K1",
-  "Moda Karaköy 11:40:00 - K1 -",
-]
 
 test "a crossing that three receivers hear is two calls, and the pier that it passes isn't one" {
   with_server(noon_and_night, () => {
@@ -224,13 +97,6 @@ test "a call that lasts overnight shows the next day's sailing on both days" {
     broadcast(voyage("Kadıköy 23:58-24:05, Karaköy 24:15-24:16", "2027-02-28"), suadiye)
     expect calls_on("2027-02-28") == ["Suadiye Kadıköy <23:58:00 2027-03-01T00:05:00 - N2"]
     expect calls_on(today)[0] == "Suadiye Kadıköy <2027-02-28T23:58:00 00:05:00 - N2"
-  })
-}
-
-test "a mistake in a command leaves the connection open" {
-  with_server(noon_and_night, () => {
-    expect ask("CALLS\r\nCALLS 2027-02-30")
-      == ["ERR wrong arguments", "ERR a date is written as 2027-03-01"]
   })
 }
 
@@ -332,12 +198,6 @@ test "a trip isn't credited on two days, even if their matchings differ all nigh
   })
 }
 
-test "the first and last dates can be asked about" {
-  with_server(noon_and_night, () => {
-    expect ask("SAILINGS {each("0000-01-01", "9999-12-31")}")[0] == "OK 5"
-  })
-}
-
 test "punctuality is added up by day and in total" {
   with_server(noon_and_night, () => {
     broadcast(voyage("Kadıköy 11:28-11:32, Haydarpaşa 11:36-11:37", "2027-02-28"))
@@ -353,18 +213,6 @@ test "punctuality is added up by day and in total" {
       "2027-03-02 0 0 0 4 0 0 0 0 0 - 0 -",
       "total 3 1 3 5 1 1 5 0 3 62.5 0 55.5",
     ]
-  })
-}
-
-test "nothing is shown without the right token" {
-  with_server(noon_and_night, () => {
-    (opening, refusal) = each(
-      ("FLEET", "ERR log in first\n"),
-      ("LOGIN", "ERR log in first\n"),
-      ("LOGIN {token}0", "ERR wrong token\n"),
-    )
-    reply = write_bytes("stranger", "{opening}\nFLEET\n", 1s)
-    expect reply.bytes() == refusal and reply.is_closed()
   })
 }
 
@@ -617,110 +465,7 @@ test "a boat is still late if she was heard all the way, or lost only 15 minutes
   })
 }
 
-// Moda's broadcast from Haydarpaşa at 08:03:00, as it's heard at this time.
-fn hear_haydarpasa(clock: Str, repeats: Int) {
-  fix = Fix { at: moment("08:03"), position: position_of("Haydarpaşa"), speed: 0 }
-  line = transmitter.sentence(moda, fix, repeats, radio: 7 * repeats)
-  forward("receiver", transmitter.tagged(line, moment(clock)))
-}
-
-test "a repeater's late copy doesn't count again, even across a restart" {
-  with_server(example, () => {
-    hear_haydarpasa("08:03:00", repeats: 0)
-    hear_haydarpasa(each("08:04:00", "08:05:59"), repeats: 1)
-    expect stats() == ["counted 1", "duplicate 1"]
-    power_loss()
-    start([])
-    hear_haydarpasa("08:05:00", repeats: 3)
-    expect stats() == ["duplicate 1"]
-    expect calls_on().is_empty()
-  })
-}
-
-test "a repeater's copy counts if it's the only one in three minutes" {
-  with_server(example, () => {
-    hear_haydarpasa("08:04:00", repeats: 1)
-    expect stats() == ["counted 1"]
-    hear_haydarpasa("08:07:00", repeats: 2)
-    expect stats() == ["counted 2"]
-  })
-}
-
-fn requiring_tags(config: Str) -> Text {
-  config.replace(`"receivers"`, `"require_tags": true, "receivers"`)
-}
-
-test "with require_tags, an untagged receiver's backlog gives a moored boat no second arrival" {
-  with_server(requiring_tags(noon_and_night), () => {
-    broadcast(voyage("Kadıköy 11:58-12:00", today))
-
-    // Her approach, ten minutes ago.
-    for step in 0..5 {
-      position = position_of("Kadıköy", metres_north: 900 - 50 * step)
-      fix = Fix { at: noon - 10m + 10s * step, position, speed: 100 }
-      forward("untagged", transmitter.sentence(moda, fix))
-      wait(10s)
-    }
-
-    wait(1m)
-    broadcast(voyage("Kadıköy 12:01-12:02", today).first_items(4))
-    expect calls_on(today) == ["Moda Kadıköy <11:58:00 - - -"]
-  })
-}
-
-fn untagged_at_kadikoy() -> Text {
-  transmitter.sentence(moda, Fix { at: noon, position: position_of("Kadıköy"), speed: 0 })
-}
-
-test "with require_tags, an untagged report doesn't make an earlier tagged one late" {
-  with_server(requiring_tags(example), () => {
-    forward("receiver", untagged_at_kadikoy())
-    broadcast(one_report("08:03", "Haydarpaşa"))
-    expect stats() == ["counted 1", "untagged 1"]
-  })
-}
-
-test "without require_tags an untagged report is counted, and STATS still has its untagged row" {
-  with_server(example, () => {
-    forward("receiver", untagged_at_kadikoy())
-    expect stats() == ["counted 1"]
-    expect ask("STATS").last() == "untagged 0"
-  })
-}
-
-type Northing = Int where -500 <= it <= 4_000  // In metres from Kadıköy.
-
-// A report with no time tag, though it may have a tag block that names its receiver.
-data Untagged { is_ours: Bool, north: Northing, speed: Speed, second: u8, has_block: Bool }
-
-test "with require_tags, no untagged reports change what managers read" (
-  noise: [List<Untagged>; 3],
-) {
-  with_server(requiring_tags(noon_and_night), () => {
-    fixes = crossing()
-    for index, part in [fixes[..6], fixes[6..40], fixes[40..]] {
-      broadcast(part)
-      fleet = ask("FLEET")
-      forward_all("untagged", noise[index].map(each => {
-        fix = Fix {
-          at: noon + 1s * each.second,
-          position: position_of("Kadıköy", metres_north: each.north),
-          speed: each.speed,
-        }
-
-        line = transmitter.sentence(if each.is_ours { moda } else { 271_999_999 }, fix)
-        if each.has_block { "\\{transmitter.sealed("s:moda")}\\{line}" } else { line }
-      }))
-
-      expect ask("FLEET") == fleet
-    }
-
-    expect ask("CALLS 2027-03-01") == crossing_calls
-    expect ask("STATS").last() == "untagged {noise.sum(part => part.count(each => each.is_ours))}"
-  })
-}
-
-fn restart_with(config: Str) {
+pub fn restart_with(config: Str) {
   send_sigterm()
   write_file("config.json", config)
   start([])

@@ -116,6 +116,18 @@ pub fn to_haydarpasa() -> List<Fix> { voyage("Kadıköy 07:55-08:00, Haydarpaşa
 
 pub fn on_to_karakoy(from: Str) -> List<Fix> { voyage("Haydarpaşa {from}, Karaköy 08:20-08:22") }
 
+// The K1 of `noon_and_night`, on which she passes right by Haydarpaşa.
+pub fn crossing() -> List<Fix> {
+  voyage("Kadıköy 11:30-11:32, Haydarpaşa 11:34:40, Karaköy 11:40-11:41", today)
+}
+
+pub const crossing_calls: List<Text> = [
+  "OK 3",
+  "vessel pier arrived departed arrived_on departed_on",
+  "Moda Kadıköy <11:30:00 11:32:00 - K1",
+  "Moda Karaköy 11:40:00 - K1 -",
+]
+
 // She reports from Kadıköy every three minutes, but twice from 250 m off, first at this speed.
 pub fn moored_with_strays(speed: Speed) -> List<Fix> {
   List.filled_by(9, step => Fix {
