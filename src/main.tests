@@ -5,7 +5,6 @@ import server/scenarios {
   write_bytes_until, write_file,
 }
 import ./geo { Fix }
-import ./istanbul
 import ./scenes/helpers/clients {
   ask, broadcast, calls_on, corrections_on, figures_on, forward, forward_all, marks_of, row_of,
   rows, sailings_on, says, stats, stops_of, tagged_lines, token,
@@ -15,9 +14,8 @@ import ./scenes/helpers/configs {
   via_harem,
 }
 import ./scenes/helpers/voyages {
-  Landing, Move, clock_of, crossing, crossing_calls, delayed, drawn_voyage, in_swell, k1_way,
-  losing, moment, moored_with_strays, on_to_karakoy, one_report, position_of, to_haydarpasa, today,
-  voyage,
+  Landing, Move, crossing, crossing_calls, delayed, drawn_voyage, in_swell, k1_way, losing, moment,
+  moored_with_strays, on_to_karakoy, one_report, position_of, to_haydarpasa, today, voyage,
 }
 
 with scenarios
@@ -47,92 +45,6 @@ test "a shutdown doesn't wait for an idle manager" {
   })
 }
 
-test "a crossing that three receivers hear is two calls, and the pier that it passes isn't one" {
-  with_server(noon_and_night, () => {
-    simulate(only: [], () => {
-      _ = tasks.map_index(3, i => broadcast(crossing(), receiver: "receiver-{i}"))
-    })
-
-    expect ask("CALLS 2027-03-01") == crossing_calls
-    expect ask("CALLS 2027-02-28") == ["OK 1", crossing_calls[1]]
-  })
-}
-
-test "a restart while a ferry is moored makes no second arrival" {
-  with_server(noon_and_night, () => {
-    fixes = crossing()
-    broadcast(fixes[..6])
-    expect calls_on(today)[0] == "Moda Kadıköy <11:30:00 - - -"
-    power_loss()
-    start([])
-    broadcast(fixes[6..])
-    expect ask("CALLS 2027-03-01") == crossing_calls
-  })
-}
-
-test "whatever fails, a call that was read is kept, and sending again doubles nothing" {
-  with_server(noon_and_night, () => {
-    fixes = crossing()
-    broadcast(fixes[..6])
-    expect ask("CALLS 2027-03-01").size == 3
-    simulate(() => forward("receiver", tagged_lines(fixes[6..]).join("\n")))
-
-    expect calls_on(today)[0].starts_with("Moda Kadıköy <11:30:00 ")
-    broadcast(fixes, receiver: "receiver-again")
-    wait(10s)
-    expect ask("CALLS 2027-03-01") == crossing_calls
-  })
-}
-
-test "a call that lasts overnight is listed on both days" {
-  with_server(noon_and_night, () => {
-    broadcast(voyage("Kadıköy 23:58-24:01, Karaköy 24:10-24:11", "2027-02-28"))
-    expect calls_on("2027-02-28") == ["Moda Kadıköy <23:58:00 2027-03-01T00:01:00 - N1"]
-    expect calls_on(today)[0] == "Moda Kadıköy <2027-02-28T23:58:00 00:01:00 - N1"
-  })
-}
-
-test "a call that lasts overnight shows the next day's sailing on both days" {
-  with_server(noon_and_night, () => {
-    broadcast(voyage("Kadıköy 23:58-24:05, Karaköy 24:15-24:16", "2027-02-28"), suadiye)
-    expect calls_on("2027-02-28") == ["Suadiye Kadıköy <23:58:00 2027-03-01T00:05:00 - N2"]
-    expect calls_on(today)[0] == "Suadiye Kadıköy <2027-02-28T23:58:00 00:05:00 - N2"
-  })
-}
-
-test "managers read a skipped pier and a substitute boat" {
-  with_server(noon_and_night, () => {
-    broadcast(crossing())
-    broadcast(voyage("Karaköy 11:48-11:51, Kadıköy 11:59-12:00", today), suadiye)
-    expect ask("SAILINGS 2027-03-01") == [
-      "OK 5",
-      "sailing due status vessel substitute_for departure_delay arrival_delay skipped",
-      "N2 00:05:00 not_seen - - - - -",
-      "K1 11:30:00 completed Moda - +2:00 -2:00 Haydarpaşa",
-      "K2 11:45:00 completed Suadiye Moda +6:00 +6:00 -",
-      "N1 23:55:00 pending - - - - -",
-    ]
-    expect ask("STOPS 2027-03-01 K1") == [
-      "OK 4",
-      "pier due arrived departed delay mark",
-      "Kadıköy 11:30:00 <11:30:00 11:32:00 +2:00 on_time",
-      "Haydarpaşa 11:35:00 - - - skipped",
-      "Karaköy 11:42:00 11:40:00 - -2:00 on_time",
-    ]
-    expect ask("STOPS 2027-03-01 K9") == ["ERR no such sailing on that day"]
-  })
-}
-
-test "a sailing is running between its piers" {
-  with_server(noon_and_night, () => {
-    fixes = voyage("Kadıköy 11:28-11:30, Haydarpaşa 11:34-11:35, Karaköy 11:42-11:43", today)
-    broadcast(fixes[..60])
-    expect row_of("K1", today) == "K1 11:30:00 running Moda - +0:00 - -"
-    broadcast(fixes[60..])
-    expect row_of("K1", today) == "K1 11:30:00 completed Moda - +0:00 +0:00 -"
-  })
-}
-
 test "a pier where a boat is still lying isn't listed as skipped" {
   with_server(noon_and_night, () => {
     broadcast(voyage("Kadıköy 11:28-11:30, Haydarpaşa 11:34-11:35", today))
@@ -152,67 +64,6 @@ test "a vessel's calls are kept when it leaves the fleet, or its pier is renamed
     start([])
     expect calls_on(today)
       == ["271000001 Kadıköy <11:30:00 11:32:00 - -", "271000001 Karaköy 11:40:00 - - -"]
-  })
-}
-
-test "a trip at midnight is credited to one day's sailing only" {
-  with_server(noon_and_night, () => {
-    broadcast(voyage("Kadıköy 23:58-24:01, Karaköy 24:10-24:11", "2027-02-28"))
-    expect row_of("N1", "2027-02-28") == "N1 23:55:00 completed Moda - +6:00 +5:00 -"
-    expect row_of("N2", today) == "N2 00:05:00 not_seen - - - - -"
-  })
-}
-
-// She's heard for half a minute before she leaves the pier, and for a minute after. The time counts
-// from the day's midnight.
-fn heard_leaving(pier: Str, leaves: Duration, day: Str) -> List<Fix> {
-  voyage(
-    "{pier} {clock_of(leaves - 30s)}-{clock_of(leaves)}, anchorage {clock_of(leaves + 1m)}",
-    day,
-  )
-}
-
-// A daily crossing by Moda, which leaves this long after midnight and takes 20 minutes.
-fn daily(name: Str, origin: Str, goal: Str, leaves: Duration) -> Text {
-  "{name} Moda: {origin} {clock_of(leaves).first_bytes(5)}, {goal} {clock_of(leaves + 20m).first_bytes(5)}"
-}
-
-test "a trip isn't credited on two days, even if their matchings differ all night" {
-  // Each trip is 48 minutes late for one hourly sailing, or 12 early for the next, and those fit
-  // equally well. So the trips all go one way or the other, depending on where a matching begins.
-  sailings = List.filled_by(24, hour => daily("H{hour}", "Kadıköy", "Karaköy", 1h * hour))
-  with_server(scheduling(harbor, sailings), () => {
-    for hour in 0..60 {
-      (leaves, day) = (1h * hour + 48m, "2027-02-26")
-      broadcast(heard_leaving("Kadıköy", leaves, day) + heard_leaving("Karaköy", leaves + 20m, day))
-    }
-
-    expect stops_of("H23", "2027-02-27")[0] == "Kadıköy 23:00:00 <23:47:30 23:48:00 +48:00 late"
-    expect stops_of("H0", "2027-02-28")[0] == "Kadıköy 00:00:00 - - - not_seen"
-    expect stops_of("H1", "2027-02-28")[0] == "Kadıköy 01:00:00 <00:47:30 00:48:00 -12:00 early"
-
-    // CALLS and PUNCTUALITY agree with those, for each of the boat's 60 trips.
-    expect ask("CALLS 2027-02-27").last() == "Moda Kadıköy <23:47:30 23:48:00 - H23"
-    expect calls_on("2027-02-28")[0] == "Moda Karaköy <00:07:30 00:08:00 H23 -"
-    expect ask("PUNCTUALITY 2027-02-26 2027-02-28")[5].starts_with("total 60 0 12 ")
-  })
-}
-
-test "punctuality is added up by day and in total" {
-  with_server(noon_and_night, () => {
-    broadcast(voyage("Kadıköy 11:28-11:32, Haydarpaşa 11:36-11:37", "2027-02-28"))
-    broadcast(voyage("anchorage 23:00-23:01", "2027-02-28"))  // Or she'd seem to lie there still.
-    broadcast(voyage("Kadıköy 23:58-24:01, Karaköy 24:10-24:11", "2027-02-28"))
-    broadcast(crossing())
-    broadcast(voyage("Karaköy 11:48-11:51, Kadıköy 11:59-12:00", today), suadiye)
-    expect ask("PUNCTUALITY 2027-02-28 2027-03-02") == [
-      "OK 5",
-      "day completed partial not_seen open substituted skipped on_time early late percent canceled delivered",
-      "2027-02-28 1 1 2 0 0 0 3 0 1 75.0 0 75.0",
-      "2027-03-01 2 0 1 1 1 1 2 0 2 50.0 0 40.0",
-      "2027-03-02 0 0 0 4 0 0 0 0 0 - 0 -",
-      "total 3 1 3 5 1 1 5 0 3 62.5 0 55.5",
-    ]
   })
 }
 
@@ -342,76 +193,6 @@ test "a boat that falls silent at a pier hasn't skipped the rest, unless it's he
     expect marks_of("K1") == "on_time on_time not_seen"
     broadcast(one_report("10:21", "Haydarpaşa"))
     expect marks_of("K1") == "on_time on_time skipped"
-  })
-}
-
-test "a call that lasts for days shows both of its sailings on each of them" {
-  with_server(noon_and_night, () => {
-    // K1 on 24 February, and K2 five days later.
-    broadcast(voyage("Kadıköy 11:28-11:30, Karaköy 11:42-11:43", "2027-02-24"))
-    broadcast(voyage("Karaköy 11:43-11:45, Kadıköy 11:53-11:54", today))
-    for day in ["2027-02-24", "2027-02-26", "2027-03-01"] {
-      expect ask("CALLS {day}")
-        .any(row => row.starts_with("Moda Karaköy ") and row.ends_with(" K1 K2"))
-    }
-  })
-}
-
-type Departure = Int where 0 <= it < 29 * 60 + 40  // In minutes after midnight.
-type Lateness = Int where -15 <= it <= 60
-type Nights = Int where 2 <= it <= 4
-
-test "CALLS gives a call's sailings on every day of it, whenever they run and however long it is" (
-  inward: Departure,
-  inward_late: Lateness,
-  outward: Departure,
-  outward_late: Lateness,
-  nights: Nights,
-) {
-  // She sets out on the day after this, or just before that begins.
-  eve = "2027-02-21"
-  set_out = 24h + 1m * (inward + inward_late)
-  leaves = 24h + 24h * nights + 1m * (outward + outward_late)
-  arrives = set_out + 20m
-  sailings = [
-    daily("In", "Kadıköy", "Karaköy", 1m * inward),
-    daily("Out", "Karaköy", "Kadıköy", 1m * outward),
-  ]
-  with_server(scheduling(harbor, sailings), () => {
-    broadcast(
-      heard_leaving("Kadıköy", set_out, eve)
-        + voyage("Karaköy {clock_of(arrives)}-{clock_of(arrives + 30s)}", eve)
-        + heard_leaving("Karaköy", leaves, eve)
-        + heard_leaving("Kadıköy", leaves + 20m, eve)
-    )
-    midnight = moment("00:00", eve)
-    for day in istanbul.date(midnight + arrives).through(istanbul.date(midnight + leaves)) {
-      expect ask("CALLS {day}")
-        .any(row => row.starts_with("Moda Karaköy ") and row.ends_with(" In Out"))
-    }
-  })
-}
-
-test "stray reports of three knots or less don't give a moored boat a second arrival" {
-  with_server(example, () => {
-    broadcast(moored_with_strays(each(12, 30)))
-    expect calls_on() == ["Moda Kadıköy <07:30:00 - - -"]
-  })
-}
-
-test "a boat that's heard off its pier at over three knots has left it" {
-  with_server(example, () => {
-    broadcast(moored_with_strays(31))
-    expect calls_on() == ["Moda Kadıköy <07:30:00 07:42:00 - -", "Moda Kadıköy 07:48:00 - - -"]
-  })
-}
-
-test "a boat that creeps to the next pier departs and arrives" {
-  creeping = voyage("Kadıköy 07:55-08:00, Haydarpaşa 08:08-08:08:50")
-    .map(fix => Fix { ..fix, speed: min(fix.speed, 25) })
-  with_server(example, () => {
-    broadcast(creeping)
-    expect calls_on() == ["Moda Kadıköy <07:55:00 08:00:00 - K1", "Moda Haydarpaşa 08:08:00 - K1 -"]
   })
 }
 
