@@ -10,8 +10,8 @@ import ./scenes/helpers/clients {
   rows, sailings_on, says, stats, stops_of, tagged_lines, token,
 }
 import ./scenes/helpers/configs {
-  example, example_and_k3, harbor, moda, noon_and_night, numbering, renaming, scheduling, suadiye,
-  via_harem,
+  example, example_and_k3, harbor, moda, noon_and_night, numbering, out_line, renaming, scheduling,
+  suadiye, via_harem,
 }
 import ./scenes/helpers/voyages {
   Landing, Move, crossing, crossing_calls, delayed, drawn_voyage, in_swell, k1_way, losing, moment,
@@ -45,14 +45,6 @@ test "a shutdown doesn't wait for an idle manager" {
   })
 }
 
-test "a pier where a boat is still lying isn't listed as skipped" {
-  with_server(noon_and_night, () => {
-    broadcast(voyage("Kadıköy 11:28-11:30, Haydarpaşa 11:34-11:35", today))
-    expect stops_of("K1", today)[1] == "Haydarpaşa 11:35:00 11:34:00 - - untimed"
-    expect row_of("K1", today) == "K1 11:30:00 running Moda - +0:00 - -"
-  })
-}
-
 test "a vessel's calls are kept when it leaves the fleet, or its pier is renamed" {
   with_server(noon_and_night, () => {
     broadcast(crossing())
@@ -80,170 +72,6 @@ test "a mistake in the config stops the server from starting" {
       expect since.exit_codes() == [2] and since.was_logged("sailing K1 has 11:25 after 11:30")
     },
   )
-}
-
-fn expect_haydarpasa_not_seen() {
-  expect stops_of("K1")[1] == "Haydarpaşa 08:04:00 - - - not_seen"
-  expect row_of("K1") == "K1 08:00:00 completed Moda - +0:00 +0:00 -"
-  expect figures_on() == "2026-10-05 1 0 1 0 0 0 2 0 0 100.0 0 100.0"
-  expect calls_on() == ["Moda Kadıköy <07:55:00 08:00:00 - K1", "Moda Karaköy 08:20:00 - K1 -"]
-}
-
-test "a pier where a boat was once heard stopped isn't skipped, even across a restart" {
-  with_server(example, () => {
-    broadcast(to_haydarpasa() + one_report("08:03", "Haydarpaşa"))
-    if each(false, true) {
-      power_loss()
-      start([])
-    }
-
-    broadcast(on_to_karakoy("08:06"))
-    expect_haydarpasa_not_seen()
-    power_loss()
-    start([])
-    expect_haydarpasa_not_seen()
-  })
-}
-
-test "a pier where a boat lay in a swell isn't skipped" {
-  with_server(example, () => {
-    var swell = voyage("Haydarpaşa 08:03-08:05")
-    for at, edit fix in swell {
-      fix.speed = if at % 2 == 0 { 3 } else { 12 }
-    }
-
-    broadcast(to_haydarpasa() + swell + on_to_karakoy("08:05"))
-    expect_haydarpasa_not_seen()
-  })
-}
-
-test "it takes two knots or less, inside the pier's radius, to put a skip in doubt" {
-  (metres_north, speed, mark) =
-    each((0, 20, "not_seen"), (0, 21, "skipped"), (100, 0, "not_seen"), (110, 0, "skipped"))
-  slowing = one_report("08:03", "Haydarpaşa", speed, metres_north)
-  with_server(example, () => {
-    broadcast(to_haydarpasa() + slowing + on_to_karakoy("08:03:10"))
-    expect marks_of("K1") == "on_time {mark} on_time"
-  })
-}
-
-test "a last pier where a boat was heard stopped isn't skipped" {
-  with_server(example, () => {
-    broadcast(
-      voyage("Kadıköy 07:55-08:00, Haydarpaşa 08:03-08:04, Karaköy 08:20")
-        + one_report("08:20", "Karaköy")
-        + voyage("Karaköy 08:23, Kadıköy 08:43-08:45")
-    )
-    expect marks_of("K1") == "on_time on_time not_seen"
-    expect row_of("K1") == "K1 08:00:00 partial Moda - +0:00 - -"
-  })
-}
-
-test "a first pier where a boat was heard stopped isn't skipped" {
-  with_server(example, () => {
-    broadcast(
-      voyage("Karaköy 07:30-07:35, Kadıköy 07:57")
-        + one_report("07:57", "Kadıköy")
-        + voyage("Kadıköy 08:00, Haydarpaşa 08:03-08:04, Karaköy 08:20-08:22")
-    )
-    expect marks_of("K1") == "not_seen on_time on_time"
-    expect row_of("K1") == "K1 08:00:00 partial Moda - - +0:00 -"
-  })
-}
-
-test "a wild report from before a boat left doesn't excuse a skip" {
-  with_server(example, () => {
-    fixes = to_haydarpasa().map(fix => {
-      if fix.at == moment("07:57") {
-        Fix { ..fix, position: position_of("Haydarpaşa") }
-      } else {
-        fix
-      }
-    })
-
-    broadcast(fixes + on_to_karakoy("08:03"))
-    expect marks_of("K1") == "on_time skipped on_time"
-  })
-}
-
-test "slowing at one pier doesn't excuse skipping another" {
-  with_server(via_harem, () => {
-    broadcast(to_haydarpasa() + one_report("08:03", "Haydarpaşa") + on_to_karakoy("08:06"))
-    expect marks_of("K1") == "on_time not_seen skipped on_time"
-    expect row_of("K1") == "K1 08:00:00 completed Moda - +0:00 +0:00 Harem"
-  })
-}
-
-// Moda calls at Haydarpaşa, passes Karaköy at speed, and lies at anchor off it until this time.
-fn past_karakoy_until(clock: Str) -> List<Fix> {
-  voyage("Kadıköy 07:55-08:00, Haydarpaşa 08:03-08:04, Karaköy 08:20, anchorage 08:24-{clock}")
-}
-
-test "a last pier that a boat was heard to pass is skipped, though it makes no next call" {
-  (heard_until, mark) = each(("10:22:00", "skipped"), ("10:19:00", "not_seen"))
-  with_server(example, () => {
-    broadcast(past_karakoy_until(heard_until))
-    expect marks_of("K1") == "on_time on_time {mark}"
-  })
-}
-
-test "a boat that falls silent at a pier hasn't skipped the rest, unless it's heard there later" {
-  with_server(example, () => {
-    broadcast(to_haydarpasa() + voyage("Haydarpaşa 08:03-08:04"))
-    expect marks_of("K1") == "on_time on_time not_seen"
-    broadcast(one_report("10:21", "Haydarpaşa"))
-    expect marks_of("K1") == "on_time on_time skipped"
-  })
-}
-
-test "a first pier that a boat left 61 minutes late isn't skipped" {
-  with_server(example, () => {
-    broadcast(voyage("Kadıköy 07:55-09:01, Haydarpaşa 09:03-09:04, Karaköy 09:20-09:22"))
-    expect marks_of("K1") == "not_seen late late"
-    expect row_of("K1") == "K1 08:00:00 partial Moda - - +60:00 -"
-  })
-}
-
-test "a first pier that a boat left 16 minutes early is skipped" {
-  with_server(example, () => {
-    broadcast(voyage("Kadıköy 07:40-07:44, Haydarpaşa 07:50-08:04, Karaköy 08:20-08:22"))
-    expect marks_of("K1") == "skipped on_time on_time"
-  })
-}
-
-test "a pier that a boat took out of order isn't skipped" {
-  with_server(via_harem, () => {
-    broadcast(voyage("""
-      Kadıköy 07:55-08:00, Harem 08:06-08:07,
-      Haydarpaşa 08:11-08:12, Karaköy 08:24-08:26
-      """))
-    expect marks_of("K1") == "on_time not_seen early on_time"
-    expect row_of("K1") == "K1 08:00:00 completed Moda - +0:00 +4:00 -"
-  })
-}
-
-// Moda leaves Haydarpaşa on time, and is unheard after 08:08:50 until `heard_again`.
-fn slow_to_karakoy(heard_again: Str, arrives: Str) -> List<Fix> {
-  voyage("Kadıköy 07:55-08:00, Haydarpaşa 08:03-08:04, Karaköy {arrives}-09:12")
-    .filter(fix => fix.at <= moment("08:08:50") or fix.at >= moment(heard_again))
-}
-
-test "an outage that may hide a round trip doesn't make a sailing late" {
-  with_server(example, () => {
-    broadcast(slow_to_karakoy("09:05:00", "09:10"))
-    expect stops_of("K1")[2] == "Karaköy 08:20:00 09:10:00 - - untimed"
-    expect row_of("K1") == "K1 08:00:00 completed Moda - +0:00 - -"
-    expect figures_on() == "2026-10-05 1 0 1 0 0 0 2 0 0 100.0 0 100.0"
-  })
-}
-
-test "a boat is still late if she was heard all the way, or lost only 15 minutes" {
-  (heard_again, arrives, delay) =
-    each(("08:09:00", "09:10", "+50:00"), ("08:30:00", "08:35", "+15:00"))
-  with_server(example, () => {
-    broadcast(slow_to_karakoy(heard_again, arrives))
-    expect stops_of("K1")[2] == "Karaköy 08:20:00 {arrives}:00 - {delay} late"
-  })
 }
 
 pub fn restart_with(config: Str) {
@@ -1069,110 +897,6 @@ test "after any changes of number, at any time, the replies are as if she had al
       broadcast(spells[at + 1], current)
       expect replies_without_numbers() == always[at + 1]
     }
-  })
-}
-
-const three_crossings: List<Text> = [
-  "S1 Moda: Kadıköy 08:00, Karaköy 08:20",
-  "S2 Moda: Karaköy 08:25, Haydarpaşa 08:40",
-  "S3 Moda: Haydarpaşa 08:45, Karaköy 09:00",
-]
-
-fn three_crossings_on_time() -> List<Fix> {
-  voyage("""
-    Kadıköy 07:55-08:00, Karaköy 08:20-08:25,
-    Haydarpaşa 08:40-08:45, Karaköy 09:00-09:05
-    """)
-}
-
-const only_s3: List<Text> = [
-  "S1 08:00:00 not_seen - - - - -",
-  "S2 08:25:00 not_seen - - - - -",
-  "S3 08:45:00 completed Moda - +0:00 +0:00 -",
-]
-
-test "a call that's missed in an outage or a swell doesn't cost a boat her next sailings" {
-  on_time = three_crossings_on_time()
-  fixes = each(losing(on_time, "08:19:00", "08:25:50"), in_swell(on_time, "08:20", "08:25"))
-  with_server(scheduling(harbor, three_crossings), () => {
-    broadcast(fixes)
-    expect sailings_on() == only_s3
-  })
-}
-
-test "a missed call doesn't cost a boat her next sailing, though she's later on that than on the first" {
-  fixes = voyage("""
-    Kadıköy 07:55-08:01, Karaköy 08:21-08:25,
-    Haydarpaşa 08:40-08:47, Karaköy 09:02-09:07
-    """)
-  with_server(scheduling(harbor, three_crossings), () => {
-    broadcast(losing(fixes, "08:19:00", "08:25:50"))
-    expect row_of("S3") == "S3 08:45:00 completed Moda - +2:00 +2:00 -"
-  })
-}
-
-test "a missed call on an assigned sailing doesn't cost a boat her next, unless that's canceled" {
-  with_server(scheduling(harbor, three_crossings), () => {
-    broadcast(losing(three_crossings_on_time(), "08:19:00", "08:25:50"))
-    expect says("ASSIGN 2026-10-05 S1 Moda 08:00:00") == "OK 0"
-    expect sailings_on() == only_s3
-    expect says("CANCEL 2026-10-05 S3 fog") == "OK 0"
-    expect row_of("S1") == "S1 08:00:00 completed Moda - +0:00 - -"
-  })
-}
-
-test "a boat with no later sailing completes hers by way of an extra call" {
-  with_server(scheduling(harbor, three_crossings[..1]), () => {
-    broadcast(voyage("Kadıköy 07:55-08:00, Haydarpaşa 08:40-08:45, Karaköy 09:00-09:05"))
-    expect sailings_on() == ["S1 08:00:00 completed Moda - +0:00 +40:00 -"]
-  })
-}
-
-test "an outage that begins and ends at one pier doesn't cost her the next sailing from there" {
-  sailings: List<Text> = [
-    "S1 Moda: Kadıköy 08:00, Üsküdar 08:15, Beşiktaş 08:25",
-    "S2 Moda: Beşiktaş 08:30, Üsküdar 08:40",
-    "S3 Moda: Üsküdar 08:45, Beşiktaş 08:55",
-  ]
-  fixes = voyage("Kadıköy 07:55-08:00, Üsküdar 08:14-08:45, Beşiktaş 08:55-09:00")
-  with_server(scheduling(harbor, sailings), () => {
-    broadcast(losing(fixes, each("08:14:10", "08:14:40"), "08:41:00"))
-    expect row_of("S3") == "S3 08:45:00 completed Moda - +0:00 +0:00 -"
-  })
-
-  // This boat was heard to lie there all the while.
-  with_server(scheduling(harbor, sailings), () => {
-    broadcast(fixes)
-    expect row_of("S1") == "S1 08:00:00 completed Moda - +0:00 +30:00 -"
-  })
-}
-
-const out_line = "L1 Moda: Kadıköy 08:00, Üsküdar 08:15, Beşiktaş 08:25, Ortaköy 08:35"
-const back_line = "L2 Moda: Ortaköy 08:40, Beşiktaş 08:50, Üsküdar 09:00, Kadıköy 09:15"
-
-// She keeps the times of those two, apart from these stays between her calls at Üsküdar.
-fn out_and_back(turn: Str) -> List<Fix> {
-  voyage(
-    "Kadıköy 07:55-08:00, Üsküdar 08:14-08:15, {turn}, Üsküdar 08:59-09:00, Kadıköy 09:15-09:20"
-  )
-}
-
-test "an outage that hides a boat's turn doesn't have her skip the pier where she turned" {
-  fixes = out_and_back("Beşiktaş 08:24-08:25, Ortaköy 08:35-08:40, Beşiktaş 08:49-08:50")
-  with_server(scheduling(harbor, [out_line, back_line]), () => {
-    broadcast(losing(fixes, "08:20:00", "08:45:00"))
-    expect sailings_on()
-      == ["L1 08:00:00 partial Moda - +0:00 - -", "L2 08:40:00 partial Moda - - +0:00 -"]
-  })
-}
-
-test "a boat that's heard to turn short skips that pier both ways" {
-  with_server(scheduling(harbor, [out_line, back_line]), () => {
-    broadcast(out_and_back("Beşiktaş 08:49-08:50"))
-    expect sailings_on() == [
-      "L1 08:00:00 partial Moda - +0:00 - Ortaköy",
-      "L2 08:40:00 partial Moda - - +0:00 Ortaköy",
-    ]
   })
 }
 

@@ -54,6 +54,9 @@ pub const noon_and_night: Text = scheduling(harbor, [
   "N2 Suadiye: Kadıköy 00:05, Karaköy 00:15",
 ])
 
+// A sailing with two middle piers, to add to `harbor`.
+pub const out_line = "L1 Moda: Kadıköy 08:00, Üsküdar 08:15, Beşiktaş 08:25, Ortaköy 08:35"
+
 // Gives a pier a new name, in the timetable too, and lists the old one.
 pub fn renaming(config: Str, former: Str, current: Str) -> Text {
   config
