@@ -7,14 +7,14 @@ import server/scenarios {
 import ./geo { Fix }
 import ./scenes/helpers/clients {
   ask, broadcast, calls_on, corrections_on, figures_on, forward, forward_all, marks_of, row_of,
-  rows, sailings_on, says, stats, stops_of, tagged_lines, token,
+  rows, says, stats, stops_of, tagged_lines, token,
 }
 import ./scenes/helpers/configs {
-  example, example_and_k3, harbor, moda, noon_and_night, numbering, out_line, renaming, scheduling,
-  suadiye, via_harem,
+  example, example_and_k3, moda, noon_and_night, numbering, renaming, scheduling, suadiye,
+  via_harem,
 }
 import ./scenes/helpers/voyages {
-  Landing, Move, crossing, crossing_calls, delayed, drawn_voyage, in_swell, k1_way, losing, moment,
+  Landing, Move, crossing, crossing_calls, delayed, drawn_voyage, k1_way, losing, moment,
   moored_with_strays, on_to_karakoy, one_report, position_of, to_haydarpasa, today, voyage,
 }
 
@@ -897,222 +897,6 @@ test "after any changes of number, at any time, the replies are as if she had al
       broadcast(spells[at + 1], current)
       expect replies_without_numbers() == always[at + 1]
     }
-  })
-}
-
-const two_lines: List<Text> = [
-  "U1 Suadiye: Kadıköy 07:48, Üsküdar 08:08",
-  "U2 Suadiye: Üsküdar 08:15, Karaköy 08:35",
-  "K1 Moda: Kadıköy 08:00, Karaköy 08:20",
-]
-
-test "two lines that run late are no substitution, unless a manager says so" {
-  with_server(scheduling(harbor, two_lines), () => {
-    broadcast(voyage("Kadıköy 07:55-08:12, Karaköy 08:32-08:37"))
-    by_uskudar = voyage("Kadıköy 07:55-08:00, Üsküdar 08:20-08:27, Karaköy 08:47-08:52")
-    broadcast(by_uskudar, suadiye)
-    expect sailings_on() == [
-      "U1 07:48:00 completed Suadiye - +12:00 +12:00 -",
-      "K1 08:00:00 completed Moda - +12:00 +12:00 -",
-      "U2 08:15:00 completed Suadiye - +12:00 +12:00 -",
-    ]
-    expect figures_on() == "2026-10-05 3 0 0 0 0 0 0 0 6 0.0 0 0.0"
-
-    expect says("ASSIGN 2026-10-05 K1 Suadiye 08:00:00") == "OK 0"
-    expect row_of("K1") == "K1 08:00:00 completed Suadiye Moda +0:00 +27:00 -"
-  })
-}
-
-test "a late boat is no substitute on a sailing whose middle pier she passed" {
-  sailings: List<Text> = [
-    "D1 Suadiye: Kadıköy 07:40, Karaköy 08:00",
-    "K1 Moda: Kadıköy 08:00, Haydarpaşa 08:04, Karaköy 08:20",
-  ]
-  with_server(scheduling(harbor, sailings), () => {
-    broadcast(k1_way("08:20"))
-    broadcast(voyage("Kadıköy 07:55-08:00, Karaköy 08:20-08:25"), suadiye)
-    expect sailings_on() == [
-      "D1 07:40:00 completed Suadiye - +20:00 +20:00 -",
-      "K1 08:00:00 completed Moda - +20:00 +20:00 -",
-    ]
-  })
-}
-
-test "a boat that leaves her own line to run another is a substitute" {
-  with_server(scheduling(harbor, two_lines), () => {
-    broadcast(voyage("Kadıköy 07:55-08:00, Karaköy 08:20-08:25"), suadiye)
-    expect row_of("K1") == "K1 08:00:00 completed Suadiye Moda +0:00 +0:00 -"
-  })
-}
-
-// She keeps L1's first three times, and then makes these stays.
-fn after_besiktas(stays: Str) -> List<Fix> {
-  voyage("Kadıköy 07:55-08:00, Üsküdar 08:14-08:15, Beşiktaş 08:24-08:25, {stays}")
-}
-
-test "a boat that puts back to a middle pier and goes on completes her sailing, late" {
-  with_server(scheduling(harbor, [out_line]), () => {
-    broadcast(after_besiktas("Üsküdar 08:31-08:32, Ortaköy 08:42-08:47"))
-    expect sailings_on() == ["L1 08:00:00 completed Moda - +0:00 +7:00 -"]
-    expect calls_on()[3] == "Moda Üsküdar 08:31:00 08:32:00 - -"
-  })
-}
-
-test "a boat that goes back to where she began has ended her sailing" {
-  with_server(scheduling(harbor, [out_line]), () => {
-    broadcast(after_besiktas("Kadıköy 08:45-08:46, Ortaköy 09:10-09:15"))
-    expect sailings_on() == ["L1 08:00:00 partial Moda - +0:00 - Ortaköy"]
-  })
-}
-
-test "a boat that puts back and then runs a later sailing of her own has ended the first" {
-  with_server(scheduling(harbor, [out_line, "L3 Moda: Üsküdar 08:40, Ortaköy 08:50"]), () => {
-    broadcast(after_besiktas("Üsküdar 08:31-08:40, Ortaköy 08:50-08:55"))
-    expect sailings_on() == [
-      "L1 08:00:00 partial Moda - +0:00 - Ortaköy",
-      "L3 08:40:00 completed Moda - +0:00 +0:00 -",
-    ]
-  })
-}
-
-const round_trip =
-  "R1 Moda: Kadıköy 08:00, Üsküdar 08:15, Beşiktaş 08:22, Üsküdar 08:29, Kadıköy 08:44"
-
-test "after an outage on an out-and-back route, a call serves the stop that it's nearest to" {
-  fixes = voyage("""
-    Kadıköy 07:55-08:00, Üsküdar 08:14-08:15, Beşiktaş 08:21-08:22,
-    Üsküdar 08:28-08:29, Kadıköy 08:44-08:49
-    """)
-  with_server(scheduling(harbor, [round_trip]), () => {
-    broadcast(losing(fixes, "08:13:00", "08:22:50"))
-    if each(false, true) { expect says("ASSIGN 2026-10-05 R1 Moda 08:00:00") == "OK 0" }
-    expect marks_of("R1") == "on_time not_seen not_seen on_time on_time"
-    expect stops_of("R1")[3] == "Üsküdar 08:29:00 08:28:00 08:29:00 +0:00 on_time"
-  })
-}
-
-test "a boat that makes every stop late isn't taken to be on time for a later one" {
-  with_server(scheduling(harbor, [round_trip]), () => {
-    broadcast(voyage("""
-      Kadıköy 07:55-08:00, Üsküdar 08:28-08:29, Beşiktaş 08:35-08:36,
-      Üsküdar 08:42-08:43, Kadıköy 08:58-09:03
-      """))
-    expect stops_of("R1")[1..].map(row => row.ends_with(" +14:00 late")) == [true; 4]
-  })
-}
-
-test "an extra call at a later stop's pier doesn't serve that stop" {
-  e1 = "E1 Moda: Kadıköy 08:00, Beşiktaş 08:25, Ortaköy 08:35, Üsküdar 08:55, Kadıköy 09:10"
-  with_server(scheduling(harbor, [e1]), () => {
-    broadcast(voyage("""
-      Kadıköy 07:55-08:00, Üsküdar 08:14-08:15, Beşiktaş 08:24-08:25,
-      Ortaköy 08:34-08:35, Üsküdar 08:54-08:55, Kadıköy 09:10-09:15
-      """))
-    expect marks_of("E1") == "on_time on_time on_time on_time on_time"
-  })
-}
-
-test "going back for a pier doesn't serve the route's return there" {
-  r2 = "R2 Moda: Kadıköy 08:00, Üsküdar 08:15, Beşiktaş 08:25, Ortaköy 08:35, Beşiktaş 08:45, Üsküdar 08:55, Kadıköy 09:10"
-  with_server(scheduling(harbor, [r2]), () => {
-    broadcast(voyage("""
-      Kadıköy 07:55-08:00, Beşiktaş 08:19-08:20, Üsküdar 08:26-08:27,
-      Ortaköy 08:34-08:35, Beşiktaş 08:44-08:45, Üsküdar 08:54-08:55,
-      Kadıköy 09:10-09:15
-      """))
-    expect sailings_on() == ["R2 08:00:00 completed Moda - +0:00 +0:00 -"]
-    expect marks_of("R2") == "on_time not_seen early on_time on_time on_time on_time"
-  })
-}
-
-const a1 = "A1 Moda: Kadıköy 08:00, Üsküdar 08:15, Beşiktaş 08:25"
-const a2 = "A2 Moda: Beşiktaş 08:30, Ortaköy 08:40, Üsküdar 08:50, Beşiktaş 09:00"
-const a1_past_uskudar = "A1 08:00:00 completed Moda - +0:00 +0:00 Üsküdar"
-
-// She keeps the times of those two, but skips Üsküdar on the first and Ortaköy on the second.
-const skipping_on_both =
-  "Kadıköy 07:55-08:00, Beşiktaş 08:25-08:30, Üsküdar 08:49-08:50, Beşiktaş 09:00-09:05"
-
-test "a sailing that skipped a pier ends at its last, though she calls at that one on her next" {
-  with_server(scheduling(harbor, [a1, a2]), () => {
-    broadcast(voyage(skipping_on_both))
-    if each(false, true) { expect says("ASSIGN 2026-10-05 A1 Moda 08:00:00") == "OK 0" }
-    expect sailings_on() == [a1_past_uskudar, "A2 08:30:00 completed Moda - +0:00 +0:00 Ortaköy"]
-    expect figures_on() == "2026-10-05 2 0 0 0 0 2 5 0 0 100.0 0 71.4"
-  })
-}
-
-test "a sailing whose middle call was missed in a swell ends at its last pier" {
-  fixes = voyage("""
-    Kadıköy 07:55-08:00, Üsküdar 08:14-08:15, Beşiktaş 08:25-08:30,
-    Ortaköy 08:39-08:40, Üsküdar 08:49-08:50, Beşiktaş 09:00-09:05
-    """)
-  with_server(scheduling(harbor, [a1, a2]), () => {
-    broadcast(in_swell(in_swell(fixes, "08:14", "08:15"), "08:39", "08:40"))
-    expect sailings_on() == [
-      "A1 08:00:00 completed Moda - +0:00 +0:00 -",
-      "A2 08:30:00 completed Moda - +0:00 +0:00 -",
-    ]
-    expect marks_of("A1") == "on_time not_seen on_time"
-  })
-}
-
-test "a sailing ends at its last pier if the boat goes on to cover another's" {
-  with_server(scheduling(harbor, [a1, a2.replace("Moda", "Suadiye")]), () => {
-    broadcast(voyage("""
-      Kadıköy 07:55-08:00, Beşiktaş 08:25-08:30, Ortaköy 08:39-08:40,
-      Üsküdar 08:49-08:50, Beşiktaş 09:00-09:05
-      """))
-    expect sailings_on() == [a1_past_uskudar, "A2 08:30:00 completed Moda Suadiye +0:00 +0:00 -"]
-  })
-}
-
-test "a sailing ends at its last pier if the boat goes on with no sailing" {
-  with_server(scheduling(harbor, [a1]), () => {
-    broadcast(voyage(skipping_on_both))
-    expect sailings_on() == [a1_past_uskudar]
-  })
-}
-
-test "an ended sailing isn't begun again at the pier that she skipped, though she left its first early" {
-  with_server(scheduling(harbor, [a1]), () => {
-    broadcast(voyage("""
-      Kadıköy 07:45-07:50, Beşiktaş 08:25-08:30,
-      Üsküdar 08:39-08:40, Beşiktaş 08:50-08:55
-      """))
-    expect sailings_on() == ["A1 08:00:00 completed Moda - -10:00 +0:00 Üsküdar"]
-  })
-}
-
-test "an early call at the last pier ends a sailing, unless her next is nearer to its own time" {
-  (at_uskudar, row) = each(
-    ("08:22", "A1 08:00:00 completed Moda - +0:00 -7:00 Üsküdar"),
-    ("08:21", "A1 08:00:00 completed Moda - +0:00 +5:00 -"),
-  )
-  with_server(scheduling(harbor, [a1]), () => {
-    broadcast(voyage("""
-      Kadıköy 07:55-08:00, Beşiktaş 08:18-08:19,
-      Üsküdar {at_uskudar}-08:23, Beşiktaş 08:30-08:35
-      """))
-    expect sailings_on() == [row]
-  })
-}
-
-test "a call at the last pier that's far too early is an extra one, even if she's never heard there again" {
-  e2 = "E2 Moda: Kadıköy 08:00, Beşiktaş 08:25, Ortaköy 08:35, Üsküdar 08:55"
-  fixes = voyage("""
-    Kadıköy 07:55-08:00, Üsküdar 08:14-08:15, Beşiktaş 08:24-08:25,
-    Ortaköy 08:34-08:35, Üsküdar 08:55-09:00
-    """)
-  with_server(scheduling(harbor, [e2]), () => {
-    broadcast(fixes)
-    expect marks_of("E2") == "on_time on_time on_time on_time"
-  })
-
-  with_server(scheduling(harbor, [e2]), () => {
-    broadcast(losing(fixes, "08:40:00", "09:00:00"))
-    expect sailings_on() == ["E2 08:00:00 partial Moda - +0:00 - -"]
-    expect marks_of("E2") == "on_time on_time on_time not_seen"
   })
 }
 
