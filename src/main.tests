@@ -1,20 +1,17 @@
 // These tests run the real main on a simulated network, disk and clock.
-import tasks
 import server/scenarios {
-  checkpoint, close, kill, power_loss, send_sigterm, set_disk_fault, start, wait, write_bytes,
-  write_bytes_until, write_file,
+  checkpoint, power_loss, send_sigterm, start, wait, write_bytes, write_file,
 }
 import ./geo { Fix }
 import ./scenes/helpers/clients {
-  ask, broadcast, calls_on, corrections_on, figures_on, forward, forward_all, marks_of, row_of,
-  rows, says, stats, stops_of, tagged_lines, token,
+  ask, broadcast, calls_on, corrections_on, forward, forward_all, marks_of, row_of, rows, says,
+  stats, stops_of, tagged_lines, token,
 }
 import ./scenes/helpers/configs {
-  example, example_and_k3, moda, noon_and_night, numbering, renaming, scheduling, suadiye,
-  via_harem,
+  example, example_and_k3, moda, noon_and_night, numbering, renaming, suadiye, via_harem,
 }
 import ./scenes/helpers/voyages {
-  Landing, Move, crossing, crossing_calls, delayed, drawn_voyage, k1_way, losing, moment,
+  Landing, Move, crossing, crossing_calls, delayed, drawn_voyage, k1_way, moment,
   moored_with_strays, on_to_karakoy, one_report, position_of, to_haydarpasa, today, voyage,
 }
 
@@ -145,443 +142,6 @@ test "after any renaming, at any time, the replies are as if the piers had alway
   (earlier, later) = (fixes.first_items(cut), fixes[min(Int(cut), fixes.size)..])
   expect replies_across(via_harem, earlier, renamed, later)
     == replies_across(always, earlier, always, later)
-}
-
-test "corrections are listed under their sailings' date, oldest first, and survive a power loss" {
-  with_server(example, () => {
-    expect says("CANCEL 2026-10-05 K2 fog") == "OK 0"
-    wait(1m)
-    expect ask("CANCEL 2026-10-05 K1 fog\nCANCEL 2030-01-01 K2 works\nRESTORE 2026-10-05 K2")
-      == ["OK 0", "OK 0", "OK 0"]
-    power_loss()
-    start([])
-    expect ask("CORRECTIONS 2026-10-05") == [
-      "OK 4",
-      "made manager sailing action reason vessel departed",
-      "2027-03-01T12:00:00 ayse K2 cancel fog - -",
-      "2027-03-01T12:01:00 ayse K1 cancel fog - -",
-      "2027-03-01T12:01:00 ayse K2 restore - - -",
-    ]
-    expect corrections_on("2030-01-01") == ["ayse K2 cancel works - -"]
-    expect corrections_on("2026-10-06").is_empty()
-  })
-}
-
-test "one RESTORE withdraws a sailing's correction, however many that replaced" {
-  with_server(example, () => {
-    expect ask("CANCEL 2026-10-05 K1 fog\nCANCEL 2026-10-05 K1 wind") == ["OK 0", "OK 0"]
-    expect says("RESTORE {each("2026-10-05 K2", "2026-10-06 K1")}") == "ERR nothing to restore"
-    expect ask("RESTORE 2026-10-05 K1\nRESTORE 2026-10-05 K1") == ["OK 0", "ERR nothing to restore"]
-  })
-}
-
-test "a refused CANCEL or RESTORE isn't listed, and leaves the connection open" {
-  (command, refusal) = each(
-    ("CANCEL 2026-10-04 K1 fog", "no such sailing on that day"),
-    ("CANCEL 2026-10-04 K,2 fog", "no such sailing on that day"),
-    ("CANCEL 2026-10-04 K2", "wrong arguments"),
-    ("CANCEL 2026-10-04 K2 thick fog", "wrong arguments"),
-    ("CANCEL 2026-10-04 K1 fog,wind", "wrong arguments"),
-    ("CANCEL 2026-10-04 K2 -", "wrong arguments"),
-    ("CANCEL 2026-10-04 K2 {"f".repeat(65)}", "wrong arguments"),
-    ("CANCEL 2026-10-32 K2 fog", "a date is written as 2027-03-01"),
-    ("RESTORE 2026-10-04 K1", "nothing to restore"),
-    ("RESTORE 2026-10-04 {"K".repeat(1_000)}", "nothing to restore"),
-    ("RESTORE 2026-10-04", "wrong arguments"),
-    ("CORRECTIONS", "wrong arguments"),
-  )
-  with_server(example, () => {
-    expect says(command) == "ERR {refusal}"
-    expect corrections_on("2026-10-04").is_empty()
-  })
-}
-
-test "a correction that can't be saved is refused, and can be made later" {
-  with_server(example, () => {
-    set_disk_fault(:full)
-    expect says("CANCEL 2026-10-05 K1 fog") == "ERR try later"
-    expect says("CANCEL 2026-10-04 K1 fog") == "ERR no such sailing on that day"
-    expect corrections_on().is_empty()
-    set_disk_fault(:ok)
-    wait(1m)
-    expect says("CANCEL 2026-10-05 K1 wind") == "OK 0"
-    expect corrections_on() == ["ayse K1 cancel wind - -"]
-  })
-}
-
-test "a correction keeps its maker's name, as one word, when the token has passed to another" {
-  with_server(example, () => {
-    expect says("CANCEL 2026-10-05 K1 fog") == "OK 0"
-    send_sigterm()
-    start(["TOKENS=Can Öz:{token}"])
-    expect says("RESTORE 2026-10-05 K1") == "OK 0"
-    expect corrections_on() == ["ayse K1 cancel fog - -", "Can_Öz K1 restore - - -"]
-  })
-}
-
-test "sailings on the first and last dates can be corrected" {
-  day = each("0000-01-01", "9999-12-31")
-  with_server(noon_and_night, () => {
-    expect says("CANCEL {day} N1 fog") == "OK 0"
-    expect says("ASSIGN {day} N1 Moda {each("00:00:00", "23:59:59")}") == "ERR no such departure"
-    expect corrections_on(day) == ["ayse N1 cancel fog - -"]
-  })
-}
-
-test "a canceled sailing counts against what was delivered, until it's restored" {
-  with_server(example, () => {
-    broadcast(k1_way("08:00"))
-    expect figures_on() == "2026-10-05 1 0 1 0 0 0 3 0 0 100.0 0 100.0"
-    expect says("CANCEL 2026-10-05 K2 fog") == "OK 0"
-    kill()
-    start([])
-    expect figures_on() == "2026-10-05 1 0 0 0 0 0 3 0 0 100.0 1 60.0"
-    expect row_of("K2") == "K2 08:30:00 canceled - - - - -"
-    expect stops_of("K2") == ["Karaköy 08:30:00 - - - canceled", "Kadıköy 08:50:00 - - - canceled"]
-    expect row_of("K2", "2026-10-06") == "K2 08:30:00 not_seen - - - - -"
-    expect says("RESTORE 2026-10-05 K2") == "OK 0"
-    expect figures_on() == "2026-10-05 1 0 1 0 0 0 3 0 0 100.0 0 100.0"
-    expect corrections_on() == ["ayse K2 cancel fog - -", "ayse K2 restore - - -"]
-  })
-}
-
-test "another sailing may take a canceled one's trips" {
-  with_server(example_and_k3, () => {
-    broadcast(k1_way("08:09"))
-    expect row_of("K1") == "K1 08:00:00 completed Moda - +9:00 +9:00 -"
-    expect says("CANCEL 2026-10-05 K1 engine") == "OK 0"
-    expect row_of("K1") == "K1 08:00:00 canceled - - - - -"
-    expect row_of("K3") == "K3 08:08:00 completed Moda Suadiye +1:00 +1:00 -"
-    expect calls_on()[1] == "Moda Haydarpaşa 08:12:00 08:13:00 K3 K3"
-  })
-}
-
-test "the next day's sailing may take a canceled sailing's trips" {
-  with_server(noon_and_night, () => {
-    broadcast(voyage("Kadıköy 23:58-24:01, Karaköy 24:10-24:11", "2027-02-28"))
-    expect says("CANCEL 2027-02-28 N1 fog") == "OK 0"
-    expect row_of("N2", today) == "N2 00:05:00 completed Moda Suadiye -4:00 -5:00 -"
-  })
-}
-
-test "a future sailing that's canceled isn't open, and is in the total" {
-  with_server(example, () => {
-    expect says("CANCEL 2030-01-01 K1 works") == "OK 0"
-    expect rows("PUNCTUALITY 2030-01-01 2030-01-02") == [
-      "2030-01-01 0 0 0 1 0 0 0 0 0 - 1 0.0",
-      "2030-01-02 0 0 0 2 0 0 0 0 0 - 0 -",
-      "total 0 0 0 3 0 0 0 0 0 - 1 0.0",
-    ]
-  })
-}
-
-test "an assigned departure may be up to two hours late" {
-  (leaves, reply, row) = each(
-    ("09:01", "OK 0", "completed Moda - +61:00 +61:00 -"),
-    ("10:00", "OK 0", "completed Moda - +120:00 +120:00 -"),
-    ("10:01", "ERR departure doesn't fit", "not_seen - - - - -"),
-  )
-  with_server(example, () => {
-    broadcast(k1_way(leaves))
-    expect row_of("K1") == "K1 08:00:00 not_seen - - - - -"
-    expect says("ASSIGN 2026-10-05 K1 Moda {leaves}:00") == reply
-    expect row_of("K1") == "K1 08:00:00 {row}"
-    expect corrections_on()
-      == if reply == "OK 0" { ["ayse K1 assign - Moda {leaves}:00"] } else { [] }
-  })
-}
-
-// Each boat is on her own sailing, until a manager gives K1 to Suadiye.
-fn with_swapped_boats(scenario: fn()) {
-  with_server(example_and_k3, () => {
-    broadcast(k1_way("08:01"), suadiye)
-    broadcast(k1_way("08:09"))
-    expect row_of("K1") == "K1 08:00:00 completed Moda - +9:00 +9:00 -"
-    expect row_of("K3") == "K3 08:08:00 completed Suadiye - -7:00 -7:00 -"
-    expect says("ASSIGN 2026-10-05 K1 Suadiye 08:01:00") == "OK 0"
-    scenario()
-  })
-}
-
-test "assigning one of two swapped boats puts the other right too" {
-  with_swapped_boats(() => {
-    expect row_of("K1") == "K1 08:00:00 completed Suadiye Moda +1:00 +1:00 -"
-    expect row_of("K3") == "K3 08:08:00 completed Moda Suadiye +1:00 +1:00 -"
-    expect calls_on()[0] == "Suadiye Kadıköy <07:56:00 08:01:00 - K1"
-    expect figures_on() == "2026-10-05 2 0 1 0 2 0 6 0 0 100.0 0 100.0"
-  })
-}
-
-test "a refused command gets the first refusal that applies, and changes nothing" {
-  with_swapped_boats(() => {
-    for (command, refusal) in [
-      ("ASSIGN 2026-10-05 K3 Suadiye 08:01:00", "departure assigned to K1 on 2026-10-05"),
-      ("ASSIGN 2026-10-05 K3 Moda 08:09:01", "no such departure"),
-      ("ASSIGN 2026-10-05 K2 Moda 08:09:00", "departure doesn't fit"),
-      ("ASSIGN 2026-10-05 K3 Fener 08:09:00", "no such vessel"),
-      ("CANCEL 2026-10-04 K1 fog", "no such sailing on that day"),
-      ("RESTORE 2026-10-05 K3", "nothing to restore"),
-      ("ASSIGN 2026-10-05 K9 Fener 08:09:01", "no such sailing on that day"),
-      ("ASSIGN 2026-10-05 K2 Suadiye 08:01:00", "departure doesn't fit"),
-      ("ASSIGN 2026-10-05 K2 Moda 08:29:00", "no such departure"),  // That's her arrival.
-      ("ASSIGN 2026-10-05 K1 Moda", "wrong arguments"),
-      ("ASSIGN 2026-10-5 K1 Moda 08:09:00", "a date is written as 2027-03-01"),
-    ] {
-      expect says(command) == "ERR {refusal}"
-    }
-
-    for left in [
-      "08:09", "8:09:00", "24:09:00", "08:09:00.000", "<<08:09:00", "<", "T08:09:00",
-      "2026-10-05T08:09:00",
-    ] {
-      expect says("ASSIGN 2026-10-05 K9 Moda {left}") == "ERR wrong arguments"
-    }
-
-    expect corrections_on() == ["ayse K1 assign - Suadiye 08:01:00"]
-    expect row_of("K1") == "K1 08:00:00 completed Suadiye Moda +1:00 +1:00 -"
-  })
-}
-
-test "a departure is free again once its sailing's correction is replaced or restored" {
-  with_swapped_boats(() => {
-    expect says("ASSIGN 2026-10-05 K1 Suadiye <08:01:00") == "OK 0"
-    expect says(
-      each(
-        "CANCEL 2026-10-05 K1 fog",
-        "ASSIGN 2026-10-05 K1 Moda 08:09:00",
-        "RESTORE 2026-10-05 K1",
-      )
-    ) == "OK 0"
-    expect says("ASSIGN 2026-10-05 K3 Suadiye 08:01:00") == "OK 0"
-    expect row_of("K3") == "K3 08:08:00 completed Suadiye - -7:00 -7:00 -"
-  })
-}
-
-test "a run ends at the boat's next assigned departure, whichever was assigned first" {
-  (k1, h1) = ("ASSIGN 2026-10-05 K1 Moda 08:00:00", "ASSIGN 2026-10-05 H1 Moda 08:04:00")
-  config = scheduling(example, ["H1 Suadiye: Haydarpaşa 08:04, Karaköy 08:20"])
-  with_server(config, () => {
-    broadcast(k1_way("08:00"))
-    expect ask(each("{k1}\n{h1}", "{h1}\n{k1}")) == ["OK 0", "OK 0"]
-    expect row_of("H1") == "H1 08:04:00 completed Moda Suadiye +0:00 +0:00 -"
-    expect row_of("K1") == "K1 08:00:00 partial Moda - +0:00 - -"
-  })
-}
-
-test "an assigned sailing takes its trip from the day before's" {
-  config = scheduling(example, [
-    "N1 Moda: Kadıköy 23:55, Karaköy 24:15",
-    "N2 Moda: Kadıköy 00:10, Karaköy 00:30",
-  ])
-  with_server(config, () => {
-    broadcast(voyage("Kadıköy 23:50-23:56, Karaköy 24:16-24:18"))
-    expect row_of("N1") == "N1 23:55:00 completed Moda - +1:00 +1:00 -"
-    expect says("ASSIGN 2026-10-06 N2 Moda 2026-10-05T23:56:00") == "OK 0"
-    expect row_of("N2", "2026-10-06") == "N2 00:10:00 completed Moda - -14:00 -14:00 -"
-    expect row_of("N1") == "N1 23:55:00 not_seen - - - - -"
-    expect calls_on() == ["Moda Kadıköy <23:50:00 23:56:00 - N2"]
-    expect corrections_on("2026-10-06") == ["ayse N2 assign - Moda 2026-10-05T23:56:00"]
-    expect says("ASSIGN 2026-10-05 N1 Moda 23:56:00")
-      == "ERR departure assigned to N2 on 2026-10-06"
-  })
-}
-
-test "a departure that nobody heard can be assigned, and stays untimed" {
-  with_server(example, () => {
-    broadcast(losing(k1_way("06:30"), "06:26:10", "06:30:50"))
-    expect says("ASSIGN 2026-10-05 K1 Moda {each("<", "")}06:31:00") == "OK 0"
-    expect stops_of("K1")[0] == "Kadıköy 08:00:00 <06:25:00 <06:31:00 - untimed"
-    expect corrections_on() == ["ayse K1 assign - Moda 06:31:00"]
-  })
-}
-
-test "a correction follows a renamed pier and vessel, and is ignored once it doesn't fit" {
-  with_server(example, () => {
-    broadcast(k1_way("09:01"))
-    expect says("ASSIGN 2026-10-05 K1 Moda 09:01:00") == "OK 0"
-    renamed = renaming(example.replace("Moda", "Fener"), "Kadıköy", "Rıhtım")
-    restart_with(renamed)
-    expect row_of("K1") == "K1 08:00:00 completed Fener - +61:00 +61:00 -"
-    expect corrections_on() == ["ayse K1 assign - Fener 09:01:00"]
-    if each(false, true) { expect says("ASSIGN 2026-10-05 K1 Fener 09:01:00") == "OK 0" }
-
-    listed = corrections_on()
-    restart_with(renamed.replace("08:0", "12:0").replace("08:20", "12:20"))
-    expect row_of("K1") == "K1 12:00:00 not_seen - - - - -"
-    expect corrections_on() == listed
-    expect says("RESTORE 2026-10-05 K1") == "OK 0"
-  })
-}
-
-test "a correction that the matching ignores still holds its departure, until it's restored" {
-  config = each(
-    example_and_k3.replace(`"K1"`, `"K9"`),
-    example_and_k3.replace(`"mon", `, ""),
-    example_and_k3.replace("08:00", "05:00").replace("08:04", "05:04").replace("08:20", "05:20"),
-  )
-  with_swapped_boats(() => {
-    restart_with(config)
-    replies = ask("SAILINGS 2026-10-05\nCALLS 2026-10-05")
-    assignment = "ASSIGN 2026-10-05 K3 Suadiye 08:01:00"
-    expect says(assignment) == "ERR departure assigned to K1 on 2026-10-05"
-    expect says("RESTORE 2026-10-05 K1") == "OK 0"
-    expect ask("SAILINGS 2026-10-05\nCALLS 2026-10-05") == replies
-    expect says(assignment) == "OK 0"
-  })
-}
-
-test "a correction is ignored while its vessel is out of the fleet" {
-  with_swapped_boats(() => {
-    restart_with(example_and_k3.replace("271000002", "271000003"))
-    expect row_of("K1") == "K1 08:00:00 completed Moda - +9:00 +9:00 -"
-    expect corrections_on() == ["ayse K1 assign - 271000002 08:01:00"]
-    restart_with(example_and_k3)
-    expect row_of("K1") == "K1 08:00:00 completed Suadiye Moda +1:00 +1:00 -"
-  })
-}
-
-// As `ask`, but the server may fail meanwhile. Returns its reply to the one command, if it gave
-// one.
-fn try_asking(connection: Str, command: Str) -> Text? {
-  lines = "LOGIN {token}\n{command}\nQUIT\n"
-  reply = write_bytes_until(connection, lines, 10s, sent => sent.is_closed())
-  close(connection)
-  "{try reply.bytes().utf8_lossy().lines().get(1)}"
-}
-
-test "of managers who assign one departure at once, one gets it and the other is told so" {
-  with_server(example_and_k3, () => {
-    broadcast(k1_way("08:09"))
-    var replies = List<Text?>()
-    simulate(only: [], () => {
-      replies =
-        tasks.map(["K1", "K3"], name => try_asking(name, "ASSIGN 2026-10-05 {name} Moda 08:09:00"))
-    })
-
-    winner = if replies[0] == "OK 0" { "K1" } else { "K3" }
-    expect replies.has("OK 0") and replies.has("ERR departure assigned to {winner} on 2026-10-05")
-    expect corrections_on() == ["ayse {winner} assign - Moda 08:09:00"]
-  })
-}
-
-test "whatever fails, a correction that was answered OK is kept, and one that's listed is followed" {
-  with_server(example_and_k3, () => {
-    broadcast(k1_way("08:09"))
-    expect says("CANCEL 2026-10-05 K2 fog") == "OK 0"
-    commands: List<Text> = ["ASSIGN 2026-10-05 K3 Moda 08:09:00", "RESTORE 2026-10-05 K2"]
-    var replies = List<Text?>()
-    simulate(() => {
-      replies = tasks.map_index(2, at => try_asking("m{at}", commands[at]))
-    })
-
-    expect says("CANCEL 2026-10-06 K2 fog") == "OK 0"
-    power_loss()
-    start([])
-
-    listed = corrections_on()
-    is_assigned = listed.has("ayse K3 assign - Moda 08:09:00")
-    is_restored = listed.has("ayse K2 restore - - -")
-    expect listed[0] == "ayse K2 cancel fog - -"
-      and listed.size == 1 + [is_assigned, is_restored].count(is_so => is_so)
-    expect (is_assigned or replies[0] != "OK 0") and (is_restored or replies[1] != "OK 0")
-    expect row_of("K3").contains(" completed ") == is_assigned
-    expect row_of("K2").contains(" canceled ") != is_restored
-  })
-}
-
-table Listed | title: Str {
-  k1         | "K1"
-  k2         | "K2"
-  k3         | "K3"
-  h1         | "H1"
-}
-
-// The departures of the two boats below, and the sailings that each fits.
-table Leaving   | words: Str         | fits: Str {
-  suadiye_first | "Suadiye 08:01:00" | "K1 K3"
-  moda_first    | "Moda 08:09:00"    | "K1 K3"
-  moda_second   | "Moda 08:13:00"    | "K1 K3 H1"
-}
-
-type Order = cancel(Listed) | assign(Listed, Leaving) | restore(Listed) | crash
-type Orders = List<Order> where it.size <= 12
-
-// Every reply but CORRECTIONS. STATS is left out too, since it starts again after a crash.
-fn october_replies() -> List<Text> {
-  stops = Listed.all.map(sailing => "STOPS 2026-10-05 {sailing.title}").join("\n")
-  ask("FLEET\nCALLS 2026-10-05\nSAILINGS 2026-10-05\nPUNCTUALITY 2026-10-04 2026-10-06\n{stops}")
-}
-
-fn calls_without_sailings() -> List<Text> {
-  calls_on().map(row => row.words().list()[..4].join(" "))
-}
-
-test "corrections agree with a plain list, change no call, and leave no trace once restored" (
-  orders: Orders,
-) {
-  with_server(scheduling(example_and_k3, ["H1 Moda: Haydarpaşa 08:04, Karaköy 08:20"]), () => {
-    broadcast(k1_way("08:01"), suadiye)
-    broadcast(k1_way("08:09"))
-    (replies, calls) = (october_replies(), calls_without_sailings())
-    var accepted = List<(Listed, Text)>()
-    for order in orders {
-      (sailing, command, row, refusal): (Listed, Text, Text, Text?) = match order {
-        :cancel(sailing) =>
-          (sailing, "CANCEL 2026-10-05 {sailing.title} fog", "cancel fog - -", none)
-        :restore(sailing) => {
-          is_corrected = latest_for(sailing, accepted) != restored
-          (
-            sailing,
-            "RESTORE 2026-10-05 {sailing.title}",
-            restored,
-            if is_corrected { none } else { "nothing to restore" },
-          )
-        }
-        :assign(sailing, left) => {
-          command = "ASSIGN 2026-10-05 {sailing.title} {left.words}"
-          (sailing, command, "assign - {left.words}", refusal_to_assign(sailing, left, accepted))
-        }
-        :crash => {
-          power_loss()
-          start([])
-          continue
-        }
-      }
-
-      expect says(command) == if refusal is some(reason) { "ERR {reason}" } else { "OK 0" }
-      if refusal is none { accepted.push((sailing, row)) }
-    }
-
-    expect corrections_on() == accepted.map(((sailing, row)) => "ayse {sailing.title} {row}")
-    expect calls_without_sailings() == calls
-    for sailing in Listed.all {
-      latest = latest_for(sailing, accepted)
-      expect row_of(sailing.title).contains(" canceled ") == latest.starts_with("cancel ")
-      if latest.words().list()[..] is ["assign", _, vessel, left] {
-        expect calls_on().any(
-          row => row.words().list()[..] is [boat, _, _, departed, _, departed_on]
-            and (boat, departed, departed_on) == (vessel, left, sailing.title)
-        )
-      }
-    }
-
-    _ = ask(Listed.all.map(sailing => "RESTORE 2026-10-05 {sailing.title}").join("\n"))
-    expect october_replies() == replies
-  })
-}
-
-const restored = "restore - - -"
-
-fn latest_for(sailing: Listed, accepted: [(Listed, Text)]) -> Text {
-  accepted.last_where(each => each.0 == sailing)?.1 else restored
-}
-
-fn refusal_to_assign(sailing: Listed, left: Leaving, accepted: [(Listed, Text)]) -> Text? {
-  if not left.fits.contains(sailing.title) { return "departure doesn't fit" }
-  holder = try Listed.all.first_where(
-    other => other != sailing and latest_for(other, accepted).ends_with(left.words)
-  )
-  "departure assigned to {holder.title} on 2026-10-05"
 }
 
 const new_moda = 271_000_008

@@ -38,6 +38,15 @@ pub fn ask(commands: Str) -> List<Text> {
   lines[1..lines.size - 1].map(line => "{line}")
 }
 
+// As `ask`, but the server may fail meanwhile. Returns its reply to the one command, if it gave
+// one.
+pub fn try_asking(connection: Str, command: Str) -> Text? {
+  lines = "LOGIN {token}\n{command}\nQUIT\n"
+  reply = write_bytes_until(connection, lines, 10s, sent => sent.is_closed())
+  close(connection)
+  "{try reply.bytes().utf8_lossy().lines().get(1)}"
+}
+
 pub fn says(commands: Str) -> Text { ask(commands).join("\n") }
 
 // A reply's rows, without its status and its headings.
