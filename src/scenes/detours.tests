@@ -76,7 +76,10 @@ test "an extra call at a later stop's pier doesn't serve that stop" {
 }
 
 test "going back for a pier doesn't serve the route's return there" {
-  r2 = "R2 Moda: Kadıköy 08:00, Üsküdar 08:15, Beşiktaş 08:25, Ortaköy 08:35, Beşiktaş 08:45, Üsküdar 08:55, Kadıköy 09:10"
+  r2 = """
+    R2 Moda: Kadıköy 08:00, Üsküdar 08:15, Beşiktaş 08:25, Ortaköy 08:35,
+    Beşiktaş 08:45, Üsküdar 08:55, Kadıköy 09:10
+    """
   with_server(scheduling(harbor, [r2]), () => {
     broadcast(voyage("""
       Kadıköy 07:55-08:00, Beşiktaş 08:19-08:20, Üsküdar 08:26-08:27,

@@ -11,7 +11,7 @@ const a1 = "A1 Moda: Kadıköy 08:00, Üsküdar 08:15, Beşiktaş 08:25"
 const a2 = "A2 Moda: Beşiktaş 08:30, Ortaköy 08:40, Üsküdar 08:50, Beşiktaş 09:00"
 const a1_past_uskudar = "A1 08:00:00 completed Moda - +0:00 +0:00 Üsküdar"
 
-// She keeps the times of those two, but skips Üsküdar on the first and Ortaköy on the second.
+// She keeps the times of A1 and A2, but skips Üsküdar on the first and Ortaköy on the second.
 const skipping_on_both =
   "Kadıköy 07:55-08:00, Beşiktaş 08:25-08:30, Üsküdar 08:49-08:50, Beşiktaş 09:00-09:05"
 
@@ -56,7 +56,7 @@ test "a sailing ends at its last pier if the boat goes on with no sailing" {
   })
 }
 
-test "an ended sailing isn't begun again at the pier that she skipped, though she left its first early" {
+test "an ended sailing isn't begun again at a pier that she skipped, though she set out early" {
   with_server(scheduling(harbor, [a1]), () => {
     broadcast(voyage("""
       Kadıköy 07:45-07:50, Beşiktaş 08:25-08:30,
@@ -80,7 +80,7 @@ test "an early call at the last pier ends a sailing, unless her next is nearer t
   })
 }
 
-test "a call at the last pier that's far too early is an extra one, even if she's never heard there again" {
+test "a far too early call at the last pier is an extra one, even if she isn't heard there again" {
   e2 = "E2 Moda: Kadıköy 08:00, Beşiktaş 08:25, Ortaköy 08:35, Üsküdar 08:55"
   fixes = voyage("""
     Kadıköy 07:55-08:00, Üsküdar 08:14-08:15, Beşiktaş 08:24-08:25,

@@ -20,7 +20,8 @@ fn heard_leaving(pier: Str, leaves: Duration, day: Str) -> List<Fix> {
 
 // A daily crossing by Moda, which leaves this long after midnight and takes 20 minutes.
 fn daily(name: Str, origin: Str, goal: Str, leaves: Duration) -> Text {
-  "{name} Moda: {origin} {clock_of(leaves).first_bytes(5)}, {goal} {clock_of(leaves + 20m).first_bytes(5)}"
+  due = [leaves, leaves + 20m].map(at => clock_of(at))
+  "{name} Moda: {origin} {due[0].trim_suffix(":00")}, {goal} {due[1].trim_suffix(":00")}"
 }
 
 test "a call that lasts overnight is listed on both days" {
