@@ -1,5 +1,5 @@
 // What a boat is credited with when her reports are lost for a while.
-import server/scenarios
+import server/scenarios { kill, start }
 import /src/geo { Fix }
 import /src/main { with_server }
 import ./helpers/clients { broadcast, figures_on, row_of, sailings_on, says, stops_of }
@@ -60,7 +60,7 @@ test "a call that's missed in an outage or a swell doesn't cost a boat her next 
   })
 }
 
-test "a missed call doesn't cost a boat her next sailing, though she's later on that than on the first" {
+test "a missed call doesn't cost a boat her next sailing, though she's later on that one" {
   fixes = voyage("""
     Kadıköy 07:55-08:01, Karaköy 08:21-08:25,
     Haydarpaşa 08:40-08:47, Karaköy 09:02-09:07
@@ -88,28 +88,48 @@ test "a boat with no later sailing completes hers by way of an extra call" {
   })
 }
 
+const back_to_uskudar: List<Text> = [
+  "S1 Moda: Kadıköy 08:00, Üsküdar 08:15, Beşiktaş 08:25",
+  "S2 Moda: Beşiktaş 08:30, Üsküdar 08:40",
+  "S3 Moda: Üsküdar 08:45, Beşiktaş 08:55",
+]
+
+fn waiting_at_uskudar() -> List<Fix> {
+  voyage("Kadıköy 07:55-08:00, Üsküdar 08:14-08:45, Beşiktaş 08:55-09:00")
+}
+
 test "an outage that begins and ends at one pier doesn't cost her the next sailing from there" {
-  sailings: List<Text> = [
-    "S1 Moda: Kadıköy 08:00, Üsküdar 08:15, Beşiktaş 08:25",
-    "S2 Moda: Beşiktaş 08:30, Üsküdar 08:40",
-    "S3 Moda: Üsküdar 08:45, Beşiktaş 08:55",
-  ]
-  fixes = voyage("Kadıköy 07:55-08:00, Üsküdar 08:14-08:45, Beşiktaş 08:55-09:00")
-  with_server(scheduling(harbor, sailings), () => {
+  fixes = waiting_at_uskudar()
+  with_server(scheduling(harbor, back_to_uskudar), () => {
     broadcast(losing(fixes, each("08:14:10", "08:14:40"), "08:41:00"))
     expect row_of("S3") == "S3 08:45:00 completed Moda - +0:00 +0:00 -"
   })
 
   // This boat was heard to lie there all the while.
-  with_server(scheduling(harbor, sailings), () => {
+  with_server(scheduling(harbor, back_to_uskudar), () => {
     broadcast(fixes)
     expect row_of("S1") == "S1 08:00:00 completed Moda - +0:00 +30:00 -"
   })
 }
 
+test "an outage in the middle of a call still counts after the server is killed in that call" {
+  fixes = losing(waiting_at_uskudar(), "08:15:00", "08:41:00")
+  with_server(scheduling(harbor, back_to_uskudar), () => {
+    broadcast(fixes.filter(fix => fix.at < moment("08:43")))
+    kill()
+    start([])
+    broadcast(fixes.filter(fix => fix.at >= moment("08:43")))
+    expect sailings_on() == [
+      "S1 08:00:00 partial Moda - +0:00 - -",
+      "S2 08:30:00 not_seen - - - - -",
+      "S3 08:45:00 completed Moda - +0:00 +0:00 -",
+    ]
+  })
+}
+
 const back_line = "L2 Moda: Ortaköy 08:40, Beşiktaş 08:50, Üsküdar 09:00, Kadıköy 09:15"
 
-// She keeps the times of those two, apart from these stays between her calls at Üsküdar.
+// She keeps the times of L1 and L2, apart from these stays between her calls at Üsküdar.
 fn out_and_back(turn: Str) -> List<Fix> {
   voyage(
     "Kadıköy 07:55-08:00, Üsküdar 08:14-08:15, {turn}, Üsküdar 08:59-09:00, Kadıköy 09:15-09:20"

@@ -105,6 +105,19 @@ test "a bad checksum moves no vessel, and doesn't spoil the rest of its datagram
   })
 }
 
+test "a line with fields after its checksum, two tag blocks or a fraction of a second is refused" {
+  line = at_kadikoy(moda, noon)
+  with_server(example, () => {
+    forward_all("receiver", [
+      "{line},r003,1791147620",
+      transmitter.tagged(transmitter.tagged(line, noon), noon),
+      "\\{transmitter.sealed("c:{noon.seconds()}.250")}\\{line}",
+    ])
+    expect stats() == ["malformed 2", "bad_checksum 1"]
+    expect rows("FLEET")[0] == unheard
+  })
+}
+
 test "only the operator's receivers are believed" {
   with_server(noon_and_night.replace("127.0.0.1", "10.0.0.0/8"), () => {
     forward("stranger", at_kadikoy(moda, noon))

@@ -7,7 +7,7 @@ import ./helpers/clients {
   stats, tagged_lines,
 }
 import ./helpers/configs {
-  example, example_and_k3, moda, noon_and_night, numbering, suadiye, via_harem,
+  example, example_and_k3, moda, noon_and_night, numbering, renaming, suadiye, via_harem,
 }
 import ./helpers/voyages {
   Move, crossing, crossing_calls, delayed, drawn_voyage, k1_way, moment, moored_with_strays,
@@ -291,16 +291,30 @@ test "jitter gives a boat that was renumbered at her berth no second arrival" {
     == ["Moda Kadıköy <07:00:00 08:00:00 - K1"]
 }
 
+test "jitter gives a renumbered boat no second arrival, though her pier is renamed meanwhile" {
+  renamed = renaming(example, "Kadıköy", "Rıhtım")
+  with_server(example, () => {
+    broadcast(voyage("Kadıköy 07:00-07:30"))
+    restart_with(numbering(example, moda, new_moda, []))
+    broadcast(one_report("07:54:50", "Kadıköy", speed: 13), new_moda)
+    restart_with(numbering(renamed, moda, new_moda, []))
+    broadcast(k1_way("08:00"), new_moda)
+    restart_with(renumbered(renamed))
+    expect calls_on().filter(row => row.contains("Rıhtım"))
+      == ["Moda Rıhtım <07:00:00 08:00:00 - K1"]
+  })
+}
+
 fn coming_in(until: Str) -> List<Fix> {
   voyage("midway 07:45, Kadıköy 07:55").filter(fix => fix.at < moment(until))
 }
 
-test "a renumbered boat that was heard under way before she was back at her berth has made two calls" {
+test "a renumbered boat that was heard under way, and then at her berth, has made two calls" {
   expect at_kadikoy_after(coming_in(until: "07:55:00"))
     == ["Moda Kadıköy <07:00:00 <07:55:00 - -", "Moda Kadıköy 07:55:00 08:00:00 - K1"]
 }
 
-test "a renumbered boat that was heard under way has made two calls, though her arrival was unheard" {
+test "a renumbered boat that was heard under way, and then arrived unheard, has made two calls" {
   expect at_kadikoy_after(coming_in(until: "07:50:00"))
     == ["Moda Kadıköy <07:00:00 <07:55:00 - -", "Moda Kadıköy <07:55:00 08:00:00 - K1"]
 }
