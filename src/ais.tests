@@ -1,6 +1,5 @@
+import ./sketch { noon }
 import ./transmitter { raw_sentence, sealed, tagged }
-
-const noon = Moment.from_seconds(1_803_902_400)
 
 fn summary(line: Str) -> Text {
   Report { mmsi, fix, .. } = read(line, noon + 55s)

@@ -1,69 +1,27 @@
 import ./corrections { Action }
-import ./fleet
-import ./sketch { day, logbook, noon }
-import ./timetable { Service, ServiceTime, Stop }
+import ./sketch { day, day_at, logbook, noon, sailing, settled, setup_of }
 
-// A daily sailing of vessel 1 or 2. Its times are minutes after midnight.
-fn service(name: Str, vessel: Mmsi, route: [(Str, Int)]) -> Service {
-  stops = route.map(((pier, minutes)) => Stop { pier, time: ServiceTime { minutes } })
-  Service { name, vessel: "boat{vessel}", stops }
-}
-
-fn setup_of(services: [Service]) -> Setup {
-  vessels = [1, 2].map(mmsi => fleet.Vessel { name: "boat{mmsi}", mmsi })
-  Setup { receivers: [], vessels, piers: [], timetable: services }
-}
-
-fn day_at(offset: Int) -> time.Date { day.plus_days(offset) else panic("it's near 2027") }
-
-// Each draft sees only the calls of its own period, as it does in the server.
-fn draft_on(offset: Int, setup: Setup, logbooks: [Logbook], standing: Standing = Map()) -> Draft {
-  (from, until) = period(day_at(offset))
-  seen = logbooks.map(whole => {
-    first = max(whole.calls.count(call => call.arrived.at < from) - 1, 0)
-    end = min(whole.calls.count(call => call.arrived.at < until) + 1, whole.calls.size)
-    Logbook { ..whole, calls: whole.calls[first..end] }
-  })
-
-  draft(day_at(offset), setup, seen, standing, noon + 1_000h)
-}
-
-fn settled_on(
-  offset: Int,
-  setup: Setup,
-  logbooks: [Logbook],
-  standing: Standing = Map(),
-) -> List<Outcome> {
-  draft_on(offset, setup, logbooks, standing)
-    .settle(draft_on(offset - 1, setup, logbooks, standing))
-}
-
-fn statuses(offset: Int, services: [Service], calls: Str) -> Text {
-  settled = settled_on(offset, setup_of(services), [logbook(1, calls)])
-  settled.map(outcome => "{outcome.sailing.name} {outcome.status.name}").join(", ")
+fn statuses(offset: Int, sailings: [Sailing], calls: Str) -> Text {
+  settled(setup_of(sailings), [logbook(1, calls)], offset)
+    .map(outcome => "{outcome.sailing.name} {outcome.status.name}")
+    .join(", ")
 }
 
 test "a trip near midnight goes to the sailing that it fits best, on either day" {
-  services = [
-    service("first", 1, [("a", 5), ("b", 15)]),
-    service("last", 1, [("a", 1_435), ("b", 1_445)]),
-  ]
-  expect statuses(0, services, "a:700:716 b:726") == "first not_seen, last completed"
-  expect statuses(1, services, "a:700:716 b:726") == "first not_seen, last not_seen"
-  expect statuses(0, services, "a:700:725 b:735") == "first not_seen, last not_seen"
-  expect statuses(1, services, "a:700:725 b:735") == "first completed, last not_seen"
+  sailings = [sailing(1, "a:-715 b:-705", "first"), sailing(1, "a:715 b:725", "last")]
+  expect statuses(0, sailings, "a:700:716 b:726") == "first not_seen, last completed"
+  expect statuses(1, sailings, "a:700:716 b:726") == "first not_seen, last not_seen"
+  expect statuses(0, sailings, "a:700:725 b:735") == "first not_seen, last not_seen"
+  expect statuses(1, sailings, "a:700:725 b:735") == "first completed, last not_seen"
 }
 
 test "the day's latest sailing may end two hours late" {
-  services = [service("night", 1, [("a", 29 * 60), ("b", 29 * 60 + 59)])]
-  expect statuses(0, services, "a:1000:1020 b:1199") == "night completed"
+  sailings = [sailing(1, "a:1020 b:1079", "night")]
+  expect statuses(0, sailings, "a:1000:1020 b:1199") == "night completed"
 }
 
 test "an untimed last stop puts the later piers in doubt, if she goes on from it on another sailing" {
-  setup = setup_of([
-    service("out", 1, [("a", 720), ("b", 730), ("c", 740)]),
-    service("back", 1, [("c", 745), ("b", 755), ("a", 765)]),
-  ])
+  setup = setup_of([sailing(1, "a:0 b:10 c:20", "out"), sailing(1, "c:25 b:35 a:45", "back")])
   (calls, mark) = each(
     ("a:-5:0 ?b:34:35 a:45", "not_seen"),
     ("a:-5:0 ?b:5<24:35 a:45", "not_seen"),
@@ -71,11 +29,11 @@ test "an untimed last stop puts the later piers in doubt, if she goes on from it
     ("a:-5:0 ?b:25:35 a:45", "skipped"),  // This stop is timed.
     ("a:-5:0 ?b:34:35 x:45", "skipped"),  // This boat goes on on no sailing.
   )
-  expect settled_on(0, setup, [logbook(1, calls)])[0].stops[2].mark.name == mark
+  expect settled(setup, [logbook(1, calls)])[0].stops[2].mark.name == mark
 }
 
-fn listed(logbooks: [Logbook], settled: [Outcome] = []) -> List<Text> {
-  matched_calls(day, logbooks, settled)
+fn listed(logbooks: [Logbook], sailings: [Outcome] = []) -> List<Text> {
+  matched_calls(day, logbooks, sailings)
     .map(each => "{each.call.pier} {each.arrived_on else "-"} {each.departed_on else "-"}")
 }
 
@@ -86,10 +44,9 @@ test "a day lists the calls that fall in it, in order of arrival" {
 }
 
 test "a boat that's still at a pier hasn't departed on its sailing" {
-  setup = setup_of([service("s", 1, [("a", 720), ("b", 730), ("c", 740)])])
+  setup = setup_of([sailing(1, "a:0 b:10 c:20")])
   logbooks = [logbook(1, "a:-5:0 b:9")]
-  settled = draft(day, setup, logbooks, Map(), noon + 10m).settle(draft_on(-1, setup, logbooks))
-  expect listed(logbooks, settled) == ["a - s", "b s -"]
+  expect listed(logbooks, settled(setup, logbooks, now: noon + 10m)) == ["a - s", "b s -"]
 }
 
 type Lateness = Int where 44 <= it <= 50  // At 48 minutes, it fits the next sailing just as well.
@@ -110,16 +67,22 @@ fn logbook_of(mmsi: Mmsi, duty: Duty) -> Logbook {
   logbook(mmsi, calls.join(" "))
 }
 
-fn check_days(duties: [Duty], first_hour: Int) {
-  services = List.filled_by(24, at => {
-    leaves = 60 * (first_hour + at)
-    service("s{at}", 1, [("a", leaves), ("b", leaves + 20)])
+// Vessel 1 is rostered to cross at each of 24 hours.
+fn hourly_from(first_hour: Int) -> Setup {
+  sailings = List.filled_by(24, at => {
+    leaves = 60 * (first_hour + at) - 720
+    sailing(1, "a:{leaves} b:{leaves + 20}", "s{at}")
   })
 
+  setup_of(sailings, boats: 2)
+}
+
+fn check_days(duties: [Duty], first_hour: Int) {
+  setup = hourly_from(first_hour)
   logbooks = List.filled_by(duties.size, at => logbook_of(at + 1, duties[at]))
   var departures = Set<(Mmsi, Moment)>()
   for offset in -1..=4 {
-    for outcome in settled_on(offset, setup_of(services), logbooks) {
+    for outcome in settled(setup, logbooks, offset) {
       if outcome.vessel is some(mmsi) and outcome.stops[0].call?.departed is some(left) {
         expect departures.add((mmsi, left.at))
       }
@@ -143,12 +106,12 @@ test "no departure is credited twice when every trip fits two sailings equally w
 
 test "an assigned departure is found at either end of its day's reach" {
   (leaves, left, calls) =
-    each((0, -840, "a:-5000:-840 b:-839"), (29 * 60 + 58, 1_198, "a:0:1198 b:1199"))
-  setup = setup_of([service("s", 2, [("a", leaves), ("b", leaves + 1)])])
+    each((-720, -840, "a:-5000:-840 b:-839"), (1_078, 1_198, "a:0:1198 b:1199"))
+  setup = setup_of([sailing(2, "a:{leaves} b:{leaves + 1}")], boats: 2)
   standing: Standing =
     Map.of_pairs([((day, "s"), :assign(Departure { mmsi: 1, at: noon + 1m * left }))])
   logbooks = [logbook(1, calls)]
-  expect settled_on(0, setup, logbooks, standing)[0].status is :completed
+  expect settled(setup, logbooks, standing: standing)[0].status is :completed
   expect reached_by_calls(istanbul.date(noon + 1m * left), logbooks).has(day)
 }
 
@@ -166,11 +129,7 @@ test "whatever is corrected around midnight, each day's replies follow it and sh
   runs_past_midnight: Bool,
 ) {
   first_hour = if runs_past_midnight { 6 } else { 0 }
-  setup = setup_of(List.filled_by(24, at => {
-    leaves = 60 * (first_hour + at)
-    service("s{at}", 1, [("a", leaves), ("b", leaves + 20)])
-  }))
-
+  setup = hourly_from(first_hour)
   logbooks = List.filled_by(2, at => logbook_of(at + 1, duties[at]))
   var standing: Standing = Map()
   for each in drawn {
@@ -189,7 +148,7 @@ test "whatever is corrected around midnight, each day's replies follow it and sh
 
   var trips = Set<Trip>()
   for offset in 0..=3 {
-    for outcome in settled_on(offset, setup, logbooks, standing) {
+    for outcome in settled(setup, logbooks, offset, standing) {
       for trip in outcome.trips { expect trips.add(trip) }
       action = standing.get((outcome.sailing.day, outcome.sailing.name))
       expect (outcome.status is :canceled) == (action is some(:cancel(_)))

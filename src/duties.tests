@@ -1,28 +1,19 @@
 // These tests draw whole duties, follow the boats report by report, and check the matching against
 // what the boats really did.
 import ./calls { Call, Logbook, Trip }
-import ./days
 import ./fleet { Mmsi }
-import ./geo { Fix, Position }
+import ./geo { Fix }
 import ./outcomes { Outcome }
-import ./piers { Pier }
-import ./setup { Setup }
-import ./sketch { day, noon }
-import ./timetable { Service, ServiceTime, Stop }
+import ./sketch { along, noon, pier_along, sailing, settled, setup_of }
+import ./timetable { Sailing }
 import ./track { Track }
 
 // The piers are 2 km apart, so a boat that's stopped at one is never taken to be at another.
 type Place = a | b | c | d | e
 
-fn pier_of(place: Place) -> Pier {
-  Pier { name: place.name, latitude: 41.0 + 0.02 * F64(Int(place)), longitude: 29.0 }
-}
+fn Place.metres(self) -> Int { 2_000 * Int(self) }
 
-fn position_of(place: Place) -> Position {
-  Position { latitude: 24_600_000 + 12_000 * Int(place), longitude: 17_400_000 }
-}
-
-const at_sea = Position { latitude: 24_500_000, longitude: 17_400_000 }
+const at_sea = along(-18_000)
 
 // Times are in minutes after noon. A route has the time at which each stop is due.
 data Due { place: Place, minute: Int }
@@ -80,12 +71,12 @@ fn Outage.hides(self, from: Int, until: Int) -> Bool { @from <= until and from <
 
 // She reports every 20 seconds.
 fn logbook_of(mmsi: Mmsi, stays: [Stay], outages: [Outage] = []) -> Logbook {
-  all_piers = Place.all.map(pier_of)
+  all_piers = Place.all.map(place => pier_along(place.name, place.metres()))
   var track = Track.new(), logged = List<Call>()
   for minute in stays[0].from..stays[stays.size - 1].until {
     if outages.any(outage => outage.hides(minute, minute)) { continue }
     stay = stays.first_where(each => each.from <= minute < each.until)
-    (position, speed) = if stay is some(at) { (position_of(at.place), 0) } else { (at_sea, 100) }
+    (position, speed) = if stay is some(at) { (along(at.place.metres()), 0) } else { (at_sea, 100) }
     for second in [0s, 20s, 40s] {
       news = track.advance(Fix { at: noon + 1m * minute + second, position, speed }, all_piers)
       if news.departure is some(call) { logged[logged.size - 1] = call }
@@ -98,21 +89,15 @@ fn logbook_of(mmsi: Mmsi, stays: [Stay], outages: [Outage] = []) -> Logbook {
 
 // What managers read of each boat's sailings, in order, once they're over.
 fn shown(duties: [List<List<Due>>], logbooks: [Logbook]) -> List<List<Outcome>> {
-  var setup = Setup { receivers: [], vessels: [], piers: [], timetable: [] }
+  var sailings = List<Sailing>()
   for boat, routes in duties {
-    setup.vessels.push(fleet.Vessel { name: "boat{boat}", mmsi: boat + 1 })
     for at, route in routes {
-      stops = route.map(due => Stop {
-        pier: due.place.name,
-        time: ServiceTime { minutes: 720 + due.minute },
-      })
-
-      setup.timetable.push(Service { name: "s{boat}-{at}", vessel: "boat{boat}", stops })
+      stops = route.map(due => "{due.place.name}:{due.minute}")
+      sailings.push(sailing(boat + 1, stops.join(" "), "s{boat}-{at}"))
     }
   }
 
-  day_before = day.plus_days(-1).map(each => days.draft(each, setup, [], Map(), noon + 12h))
-  all = days.draft(day, setup, logbooks, Map(), noon + 12h).settle(day_before)
+  all = settled(setup_of(sailings, boats: duties.size), logbooks)
   List.filled_by(duties.size, boat => all.filter(each => each.sailing.rostered == boat + 1))
 }
 

@@ -1,8 +1,7 @@
 import ./ais
 import ./geo { Fix, Position }
+import ./sketch { noon }
 import ./transmitter
-
-const noon = Moment.from_seconds(1_803_902_400)
 
 // A moored vessel's report, heard at once. Its bits differ only by its second and these two fields.
 fn report(at: Moment, radio: Int, repeats: Int = 0) -> Report {

@@ -1,11 +1,9 @@
 import ./ais
 import ./days
-import ./fleet
-import ./geo { Fix, Position }
+import ./geo { Fix }
 import ./outcomes { Outcome }
 import ./setup { Setup }
-import ./sketch { day, noon }
-import ./timetable
+import ./sketch { along, around, day, far_future, noon, pier_along, sailing, settled, setup_of }
 import ./transmitter
 
 // The first two tests break the rules in `State.rules` on purpose, which the server never does.
@@ -63,7 +61,7 @@ test "a logbook has its vessel's calls in the period, and the nearest on either 
     state.vessels.put(mmsi, state.vessel(mmsi))
   }
 
-  logbooks = state.logbooks(noon + 1m * first, noon + 1m * (first + length), setup_for([:a, :b]))
+  logbooks = state.logbooks(noon + 1m * first, noon + 1m * (first + length), setup_of([]))
   expect logbooks.map(each => each.mmsi)
     == [1, 2, 3].filter(mmsi => logged.any(row => row.0 == mmsi))
   for logbook in logbooks {
@@ -87,7 +85,7 @@ test "a period's calls, and the nearest on either side, are joined as they are i
   first: Minute,
   length: Minute,
 ) {
-  var state = State {}, setup = setup_for([:a, :b])
+  var state = State {}, setup = setup_of([])
   setup.vessels[0].former_mmsis = [2, 3]
   for minute, stay in stays {
     at = noon + 1m * minute
@@ -109,12 +107,6 @@ test "a period's calls, and the nearest on either side, are joined as they are i
   whole = state.logbooks(noon, noon + 1h, setup)[0].calls
   expect around(state.logbooks(from, until, setup)[0].calls, from, until)
     == around(whole, from, until)
-}
-
-fn around(calls: [Call], from: Moment, until: Moment) -> List<Call> {
-  first = max(calls.count(call => call.arrived.at < from) - 1, 0)
-  end = min(calls.count(call => call.arrived.at < until) + 1, calls.size)
-  copy calls[first..end]
 }
 
 // A report from a boat that's moored at a, some seconds after the one before.
@@ -139,17 +131,14 @@ table Beyond | metres: Int | tenths: Int {
 // listed from the given one of those reports on. Returns how many calls she's shown to have made.
 fn calls_across_change(before: [Stray], after: [Stray], listed_from: Int) -> Int {
   stopped = List.filled(3, Stray { wait: 10, metres: 0, tenths: 0 })
-  var state = State {}, setup = setup_for([:a, :b]), at = noon
+  var setup = setup_of([], piers: [pier_along("a", 0), pier_along("b", 600)])
+  var state = State {}, at = noon
   for index, stray in stopped + before + after + stopped {
     since_change = index - stopped.size - before.size
     if since_change >= 0 { setup.vessels[0].mmsi = 2 }
     if since_change >= listed_from { setup.vessels[0].former_mmsis = [1] }
     at += 1s * stray.wait
-    position = Position {
-      latitude: 24_600_000 + stray.metres * 600_000 / 111_195,
-      longitude: 17_400_000 + index,
-    }
-
+    position = along(stray.metres, sway: index)
     line = transmitter.sentence(setup.vessels[0].mmsi, Fix { at, position, speed: stray.tenths })
     expect state.hear_all([ais.read(line, at)], setup) == [:counted]
   }
@@ -213,8 +202,6 @@ type Step = call(Place) | report(Place, Spot, Pace) | report_stopped(Place) | sa
 data Leg { before: Steps, calls: Bool, after: Steps }
 type Steps = List<Step> where it.size <= 4
 
-const far_future = noon + 1_000h
-
 data Heard { at: Moment, metres: Int, tenths: Int }
 
 fn reports_of(steps: [Step]) -> List<Heard> {
@@ -240,42 +227,28 @@ fn reports_of(steps: [Step]) -> List<Heard> {
   reports
 }
 
-fn setup_for(route: [Place]) -> Setup {
-  stops = List.filled_by(route.size, at => timetable.Stop {
-    pier: route[at].name,
-    time: timetable.ServiceTime { minutes: 12 * 60 + 3 * at },
+// One boat is due at the route's piers three minutes apart, from noon and then each half hour.
+fn setup_for(route: [Place], laps: Size = 1) -> Setup {
+  sailings = List.filled_by(laps, lap => {
+    stops = List.filled_by(route.size, at => "{route[at].name}:{30 * lap + 3 * at}")
+    sailing(1, stops.join(" "), "s{lap}")
   })
 
-  Setup {
-    receivers: [],
-    vessels: [fleet.Vessel { name: "boat", mmsi: 1 }],
-    piers: Place.all.map(place => Pier {
-      name: place.name,
-      latitude: 41.0 + F64(place.metres) / 111_195.0,
-      longitude: 29.0,
-    }),
-    timetable: [timetable.Service { name: "s", vessel: "boat", stops }],
-  }
+  setup_of(sailings, piers: Place.all.map(place => pier_along(place.name, place.metres)))
 }
 
 // What managers are shown once the sailing is over, and the boat's calls.
 fn shown(reports: [Heard], setup: Setup) -> (Outcome, List<Call>) {
   var state = State {}
   for index, heard in reports {
-    // It sways a little to the east, so that no report repeats the bits of another.
-    position = Position {
-      latitude: 24_600_000 + heard.metres * 600_000 / 111_195,
-      longitude: 17_400_000 + index % 19,
-    }
-
+    position = along(heard.metres, sway: index % 19)
     line = transmitter.sentence(1, Fix { at: heard.at, position, speed: heard.tenths })
     expect state.hear(1, ais.read(line, heard.at), setup.piers) is :counted
   }
 
   (from, until) = days.period(day)
   logbooks = state.logbooks(from, until, setup)
-  day_before = day.plus_days(-1).map(each => days.draft(each, setup, logbooks, Map(), noon + 12h))
-  sailings = days.draft(day, setup, logbooks, Map(), noon + 12h).settle(day_before)
+  sailings = settled(setup, logbooks)
   (sailings[0], days.matched_calls(day, logbooks, sailings).map(each => each.call))
 }
 
@@ -493,16 +466,7 @@ test "no outage that begins under way makes a punctual boat late" (onset: Onset,
     return
   }
 
-  var setup = setup_for([:a, :b, :c, :d])
-  for lap in 1..4 {
-    stops = setup.timetable[0].stops.map(stop => timetable.Stop {
-      ..stop,
-      time: timetable.ServiceTime { minutes: stop.time.minutes + 30 * lap },
-    })
-
-    setup.timetable.push(timetable.Service { name: "s{lap}", vessel: "boat", stops })
-  }
-
+  setup = setup_for([:a, :b, :c, :d], laps: 4)
   expect shown(before + after, setup).0.stops.all(stop => stop.mark is not :late)
 }
 

@@ -1,15 +1,10 @@
-import ./geo { Position, Speed }
-
-const noon = Moment.from_seconds(1_803_891_600)
+import ./geo { Speed }
+import ./sketch { along, noon }
 
 // The piers lie on a line that runs north from `south`. `next_door` is 400 m along it.
 const south = Pier { name: "south", latitude: 41.0, longitude: 29.0 }
 const next_door = Pier { name: "next_door", latitude: 41.0036, longitude: 29.0 }
 const north = Pier { name: "north", latitude: 41.027, longitude: 29.0 }  // At 3,000 m.
-
-fn along(metres: Int) -> Position {
-  Position { latitude: 24_600_000 + metres * 600_000 / 111_195, longitude: 17_400_000 }
-}
 
 fn seconds(timing: Timing) -> Text {
   "{if timing.unheard_since is none { "" } else { "<" }}{(timing.at - noon).seconds()}"

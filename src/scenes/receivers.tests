@@ -3,6 +3,7 @@ import tasks
 import server/scenarios { power_loss, send_sigterm, set_disk_fault, start, wait }
 import /src/geo { Fix, Speed }
 import /src/main { with_server }
+import /src/sketch { noon }
 import /src/transmitter
 import ./helpers/clients { ask, broadcast, calls_on, forward, forward_all, rows, stats }
 import ./helpers/configs { example, moda, noon_and_night }
@@ -11,9 +12,6 @@ import ./helpers/voyages {
 }
 
 with scenarios
-
-// The scene's clock starts just after this.
-const noon = moment("12:00", today)
 
 fn at_kadikoy(mmsi: Int, at: Moment) -> Text {
   transmitter.sentence(mmsi, Fix { at, position: position_of("Kadıköy"), speed: 3 })
