@@ -1,6 +1,6 @@
-// Decides which vessel ran each sailing. The likeliest pairing is settled first, then the likeliest
-// of what's left, and so on.
-part own_runs
+// Decides which vessel ran each sailing. The runs that could be one take turns, the least delayed
+// first, and each gets its sailing unless its trips have gone or precedence.stet holds it back.
+part precedence
 
 import ./calls { Logbook }
 import ./credits { Credits, Run, Visit }
@@ -14,12 +14,17 @@ pub type Ruling = canceled | assigned(Start)
 // The logbook of a sailing's boat, and the call in it whose departure began the sailing.
 pub data Start { logbook: Size, visit: Visit }
 
-data Candidate { sailing: Size, logbook: Size, run: Run, cost: Duration }
+// A run that could be a sailing. `delay` is how late she counts as being on it, which is her
+// weighted delay unless the run is part of a longer one of her own.
+data Candidate { sailing: Size, logbook: Size, run: Run, delay: Duration }
+
+// A sailing's best candidate. Its turn is its delay, unless it has to wait for a rival.
+data Queued { candidate: Candidate, turn: Duration }
 
 // Ties go to the earlier sailing, so that the answer is always the same.
-fn is_likelier(a: Candidate, b: Candidate) -> Bool { (a.cost, a.sailing) < (b.cost, b.sailing) }
-
-fn cheapest(candidates: [Candidate]) -> Candidate? { candidates.min_by(each => each.cost) }
+fn goes_first(a: Queued, b: Queued) -> Bool {
+  (a.turn, a.candidate.sailing) < (b.turn, b.candidate.sailing)
+}
 
 type Matcher {
   sailings: [Sailing],
@@ -31,10 +36,10 @@ type Matcher {
   // The uncorrected sailings that each vessel is rostered for, its best run of each, and all of its
   // runs of them that have every stop.
   duties: Map<Mmsi, List<Size>> = Map(),
-  own_runs: Map<Mmsi, List<Candidate>> = Map(),
-  whole_runs: Map<Mmsi, List<Candidate>> = Map(),
+  best_own_runs: Map<Mmsi, List<Candidate>> = Map(),
+  whole_own_runs: Map<Mmsi, List<Candidate>> = Map(),
 
-  turn: Duration = 0s,  // Whatever costs less than this has had its turn.
+  turn: Duration = 0s,  // Every turn before this one is over.
 }
 
 spec fn is_possible(
@@ -113,26 +118,30 @@ pub fn assign(
 
   credits = assigned_runs(sailings, logbooks, now, rulings)
   var matcher = Matcher.new(sailings, logbooks, now, rulings, credits)
-  var waiting = Heap<Candidate>()
+  var waiting = Heap<Queued>()
   for at in 0..sailings.size {
     if rulings.has(at) { continue }
-    if matcher.best(at) is some(candidate) { waiting.push(candidate, is_likelier) }
+    if matcher.best(at) is some(first) { waiting.push(first, goes_first) }
   }
 
-  while waiting.pop(is_likelier) is some(candidate) {
-    invariant every each in waiting.items() {
+  // `best` queues only a run that may go as things stand, or one whose turn is still to come. So a
+  // sailing comes back only if another has been settled meanwhile, or the turn has moved on. There
+  // are only so many sailings and so many runs' turns, so this ends.
+  while waiting.pop(goes_first) is some(Queued { candidate, turn }) {
+    invariant every queued in waiting.items() {
+      each = queued.candidate
       not rulings.has(each.sailing) and is_possible(each.sailing, each.run, sailings, logbooks, now)
     }
 
     invariant are_reserved(matcher.credits, sailings.size, logbooks, rulings)
 
-    matcher.turn = max(matcher.turn, candidate.cost)
-    if matcher.cost_in_turn(candidate) == candidate.cost
+    matcher.turn = max(matcher.turn, turn)
+    if matcher.right_of(candidate) is :go
         and matcher.credits.grant(candidate.sailing, candidate.run) {
       continue
     }
 
-    if matcher.best(candidate.sailing) is some(next) { waiting.push(next, is_likelier) }
+    if matcher.best(candidate.sailing) is some(next) { waiting.push(next, goes_first) }
   }
 
   matcher.credits
@@ -180,9 +189,10 @@ fn Matcher.new(
     matcher.duties.get_or_insert(sailing.rostered, []).push(at)
     logbook = logbooks.find_where(each => each.mmsi == sailing.rostered) else continue
     own = matcher.candidates(logbook, at)
-    matcher.own_runs.get_or_insert(sailing.rostered, []).push(cheapest(own) else continue)
+    least_delayed = own.min_by(each => each.delay) else continue
+    matcher.best_own_runs.get_or_insert(sailing.rostered, []).push(least_delayed)
     whole = own.filter(each => runs.is_whole(each.run, sailing))
-    matcher.whole_runs.get_or_insert(sailing.rostered, []).extend(whole)
+    matcher.whole_own_runs.get_or_insert(sailing.rostered, []).extend(whole)
   }
 
   matcher
@@ -201,8 +211,8 @@ fn callers_by_pier(logbooks: [Logbook]) -> Map<Name, List<Size>> {
 }
 
 // Only a vessel that called at one of the sailing's piers can have run it. Ties go to the first.
-fn Matcher.best(self, at: Size) -> Candidate? {
-  claim if result is some(best) {
+fn Matcher.best(self, at: Size) -> Queued? {
+  claim if result?.candidate is some(best) {
     best.sailing == at and is_possible(best.sailing, best.run, @sailings, @logbooks, @now)
   }
 
@@ -211,7 +221,19 @@ fn Matcher.best(self, at: Size) -> Candidate? {
   tried.sort()
   tried.dedup()
   candidates = tried.flat_map(each => @candidates(each, at))
-  cheapest(candidates.filter_map(each => Candidate { ..each, cost: try @cost_in_turn(each) }))
+  candidates
+    .filter_map(candidate => Queued { candidate, turn: try @turn_of(candidate) })
+    .min_by(each => each.turn)
+}
+
+// Returns none if it's refused. Nothing is held against it until its own turn has come.
+fn Matcher.turn_of(self, candidate: Candidate) -> Duration? {
+  if candidate.delay > @turn { return candidate.delay }
+  match @right_of(candidate) {
+    :go => candidate.delay
+    :wait_until(turn) => turn
+    :refused => none
+  }
 }
 
 fn Matcher.candidates(self, logbook: Size, at: Size) -> List<Candidate> {
@@ -221,17 +243,21 @@ fn Matcher.candidates(self, logbook: Size, at: Size) -> List<Candidate> {
 
   sailing = @sailings[at]
   runs.find(sailing, @logbooks[logbook], @credits, @now).map(run => {
-    cost = runs.cost(run, sailing, @logbooks[logbook])
+    delay = runs.weighted_delay(run, sailing, @logbooks[logbook])
     Candidate {
       sailing: at,
       logbook,
       run,
-      cost: if run.mmsi == sailing.rostered { cost } else { @behind_own_runs(run, cost) },
+      delay: if run.mmsi == sailing.rostered {
+        delay
+      } else {
+        @delay_behind_longer_runs(run, delay)
+      },
     }
   })
 }
 
-// An assigned sailing doesn't wait its turn, so its run stops short of any that it would overreach.
+// The run from an assigned departure, which stops short of any of her own that it would overreach.
 fn Matcher.assigned_run(self, at: Size, start: Start) -> Run? {
   claim if result is some(run) {
     run.visits[0] == start.visit
@@ -239,15 +265,13 @@ fn Matcher.assigned_run(self, at: Size, start: Start) -> Run? {
   }
 
   (sailing, logbook) = (@sailings[at], @logbooks[start.logbook])
+
+  // A shorter run may serve its stops by other calls, and so overreach another. Each try has fewer
+  // calls to use than the one before, so this ends.
   var end = logbook.calls.size
   loop {
     run = try runs.run_from(start.visit, end, sailing, logbook, @credits, @now)
-
-    // A manager who says that she covered for another boat is believed, if she was heard all the
-    // way.
-    if run.mmsi != sailing.rostered and not runs.has_outage(run, logbook.calls) { return run }
-    own_runs = @own_runs.get(run.mmsi) else return run
-    later = own_runs.first_where(own => @overreaches(run, sailing, own)) else return run
-    end = later.run.first_trip() + 1
+    last_call = @call_to_stop_at(run, sailing, logbook) else return run
+    end = last_call + 1
   }
 }

@@ -13,8 +13,8 @@ pub const max_drift = 2h
 
 // A ferry is often late and seldom leaves early, so a minute early counts as this many late.
 const weight_of_earliness = 4
-const cost_of_missed_stop = 5m
-const cost_of_substitute = 10m
+const delay_for_missed_stop = 5m
+const delay_for_substitute = 10m
 
 // After this, no call can be part of the sailing.
 pub fn deadline(sailing: Sailing) -> Moment {
@@ -305,16 +305,17 @@ fn misfit(timing: Timing, stop: PlannedStop) -> Duration {
   }
 }
 
-// How unlikely it is that the run was this sailing, as a delay that would be just as unlikely.
-pub fn cost(run: Run, sailing: Sailing, logbook: Logbook) -> Duration {
+// How badly the run fits the sailing, as a delay in leaving that would be just as unlikely. If
+// nobody heard her leave, it goes by her next arrival.
+pub fn weighted_delay(run: Run, sailing: Sailing, logbook: Logbook) -> Duration {
   first = run.visits[0]
   left = logbook.calls[first.call].departed else panic("a run begins with a departure")
-  timing_cost = if left.unheard_since is not none and run.visits.get(1) is some(second) {
+  for_timing = if left.unheard_since is not none and run.visits.get(1) is some(second) {
     misfit(logbook.calls[second.call].arrived, sailing.stops[second.stop])
   } else {
     misfit(left, sailing.stops[first.stop])
   }
 
-  vessel_cost = if run.mmsi == sailing.rostered { 0s } else { cost_of_substitute }
-  timing_cost + cost_of_missed_stop * missed_stops(run, sailing) + vessel_cost
+  for_vessel = if run.mmsi == sailing.rostered { 0s } else { delay_for_substitute }
+  for_timing + delay_for_missed_stop * missed_stops(run, sailing) + for_vessel
 }

@@ -112,17 +112,17 @@ test "a boat may join a long sailing hours after it began" {
   expect found("a:0 b:120 c:130", "b:170:180 c:190") == ["-01"]
 }
 
-fn minutes_of_cost(calls: Str, now: Moment = noon + 24h) -> Int {
+fn weighted_minutes(calls: Str, now: Moment = noon + 24h) -> Int {
   (sailing, logbook) = (sketch.sailing(1, line), sketch.logbook(1, calls))
-  cost(find(sailing, logbook, Credits.new(), now)[0], sailing, logbook).seconds() / 60
+  weighted_delay(find(sailing, logbook, Credits.new(), now)[0], sailing, logbook).seconds() / 60
 }
 
-test "a minute early costs four late, and a missed pier five, but not one that's still ahead" {
-  expect minutes_of_cost("a:-5:3 b:9:10 c:20") == 3
-  expect minutes_of_cost("a:-5:-3 b:9:10 c:20") == 12
-  expect minutes_of_cost("a:-5:0 c:20") == 5
-  expect minutes_of_cost("a:-5:0 b:9") == 5
-  expect minutes_of_cost("a:-5:0 b:9", noon + 10m) == 0
+test "a minute early counts as four late, and a missed pier five, but not one that's still ahead" {
+  expect weighted_minutes("a:-5:3 b:9:10 c:20") == 3
+  expect weighted_minutes("a:-5:-3 b:9:10 c:20") == 12
+  expect weighted_minutes("a:-5:0 c:20") == 5
+  expect weighted_minutes("a:-5:0 b:9") == 5
+  expect weighted_minutes("a:-5:0 b:9", noon + 10m) == 0
 }
 
 fn stop_served(route: Str, pier: Name, left: Duration) -> Int? {
