@@ -28,6 +28,9 @@ pub fn Call.overlaps(self, from: Moment, until: Moment) -> Bool {
   @arrived.at < until and (@departed?.at else from) >= from
 }
 
+// **A repeat call** is at the same pier as the call just before it.
+pub fn is_repeat(calls: [Call], at: Size) -> Bool { calls[at].pier == calls[at - 1].pier }
+
 // Whether the vessel may have made a call that wasn't logged, at this pier, on its way here.
 pub fn Call.may_follow_call_at(self, pier: Name) -> Bool {
   @follows_silence or @slowed_at.has(pier)

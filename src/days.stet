@@ -1,7 +1,7 @@
 // Sets one day's calls beside its timetable. This is worked out afresh for each request, so that a
 // correction to the timetable also corrects the figures.
 import time
-import ./calls { Call, Logbook, Trip }
+import ./calls { Call, Logbook, Trip, is_repeat }
 import ./corrections { Departure, Standing }
 import ./credits { Credits, Run, Visit }
 import ./fleet { Mmsi, Name }
@@ -90,12 +90,11 @@ pub fn draft(
   Draft { day, now, sailings: judged }
 }
 
-// Whether a sailing has her trip from the pier where this run ended, after any more tries at
-// mooring.
+// Whether a sailing has her trip from the pier where this run ended, after any repeat calls.
 fn sails_on(run: Run, logbook: Logbook, credits: Credits) -> Bool {
   last = run.last().call
   for at in last..logbook.calls.size {
-    if logbook.calls[at].pier != logbook.calls[last].pier { break }
+    if at > last and not is_repeat(logbook.calls, at) { break }
     if credits.is_taken(run.mmsi, at) { return true }
   }
 

@@ -218,14 +218,14 @@ test "a boat that has just left on an assigned departure is running that sailing
 
 type Place = a | b | c | d
 type Boat = Int where 1 <= it <= 2
-type Gap = Int where 1 <= it <= 20
+type Interval = Int where 1 <= it <= 20
 type Legs = Int where 1 <= it <= 5
 
 // Lays the steps end to end from noon, without repeating a pier.
-fn stops_of(steps: [(Place, Gap)]) -> List<PlannedStop> {
+fn stops_of(steps: [(Place, Interval)]) -> List<PlannedStop> {
   var stops = List<PlannedStop>(), due = noon
-  for (place, gap) in steps {
-    due = due + 1m * (gap + 1)
+  for (place, interval) in steps {
+    due = due + 1m * (interval + 1)
     if stops.last() is some(last) and last.pier == place.name { continue }
     stops.push(PlannedStop { pier: place.name, due })
   }
@@ -245,8 +245,8 @@ fn keeping_to(mmsi: Mmsi, stops: [PlannedStop]) -> Logbook {
 }
 
 test "a fleet that keeps to its timetable has every sailing whole, by its own boat" (
-  first: List<(Place, Gap)>,
-  second: List<(Place, Gap)>,
+  first: List<(Place, Interval)>,
+  second: List<(Place, Interval)>,
   length: Legs,
 ) {
   var sailings = List<Sailing>(), logbooks = List<Logbook>()
@@ -271,9 +271,9 @@ test "a fleet that keeps to its timetable has every sailing whole, by its own bo
 }
 
 test "whatever the boats do, runs follow their routes and no departure is used twice" (
-  routes: List<(Boat, [(Place, Gap); 3])>,
-  first: List<(Place, Gap)>,
-  second: List<(Place, Gap)>,
+  routes: List<(Boat, [(Place, Interval); 3])>,
+  first: List<(Place, Interval)>,
+  second: List<(Place, Interval)>,
   minutes: u8,
 ) {
   sailings = routes.filter_map(((rostered, steps)) => {
@@ -321,7 +321,7 @@ fn making_every_stop(stops: [PlannedStop], lateness: Lateness, detours: [Detour]
 }
 
 test "a boat that makes every stop is credited with them all, whatever its route and detours" (
-  steps: [(Place, Gap); 7],
+  steps: [(Place, Interval); 7],
   lateness: Lateness,
   drawn: [Detour; 7],
 ) {
@@ -386,7 +386,7 @@ test "a boat that reaches her last pier once she's due has ended the sailing, wh
   leaves: Leaving,
   makes: [Bool; 3],
   lateness: Lateness,
-  next: [(Place, Gap); 6],
+  next: [(Place, Interval); 6],
   by_manager: Bool,
 ) {
   var made: List<Text> = ["first:-30:{leaves}"], minute: Int = leaves
@@ -398,8 +398,8 @@ test "a boat that reaches her last pier once she's due has ended the sailing, wh
   minute = max(minute + 3, 20 + lateness)
   made.push("d:{minute}:{minute + 1}")
   served = List.filled_by(made.size, at => at)
-  for (place, gap) in next {
-    minute += gap + 1
+  for (place, interval) in next {
+    minute += interval + 1
     made.push("{place.name}:{minute}:{minute + 1}")
   }
 
@@ -442,8 +442,9 @@ test "a boat's calls serve as many stops as passing the last pier allows, and ea
   by_manager: Bool,
 ) {
   start: List<PlannedStop> = [PlannedStop { pier: "first", due: noon }]
-  stops = start + stops_of(route.map(((place, gap)) => (place, Gap(gap))))
-  boat = keeping_to(1, start + stops_of(made.map(((place, gap)) => (place, Gap(gap)))))
+  stops = start + stops_of(route.map(((place, interval)) => (place, Interval(interval))))
+  boat =
+    keeping_to(1, start + stops_of(made.map(((place, interval)) => (place, Interval(interval)))))
 
   // Second tries at mooring have rules of their own, which the tests above draw.
   calls = boat.calls.filter(call => stops.any(stop => stop.pier == call.pier))
@@ -472,12 +473,12 @@ test "a boat's calls serve as many stops as passing the last pier allows, and ea
 type Nth = Int where 0 <= it <= 5
 
 // A sailing, and whether it's canceled or else which call's departure it's assigned, if that fits.
-data Corrected { rostered: Boat, steps: [(Place, Gap); 4], is_canceled: Bool, call: Nth? }
+data Corrected { rostered: Boat, steps: [(Place, Interval); 4], is_canceled: Bool, call: Nth? }
 
 test "assigned runs owe nothing to any but her later sailings, and a canceled one may as well not be listed" (
   drawn: List<Corrected>,
-  first: [(Place, Gap); 7],
-  second: [(Place, Gap); 7],
+  first: [(Place, Interval); 7],
+  second: [(Place, Interval); 7],
   minutes: u8,
 ) {
   logbooks = [keeping_to(1, stops_of(first)), keeping_to(2, stops_of(second))]

@@ -180,12 +180,12 @@ pub fn of_run(
   claim every index, visit in run.visits {
     (stop, call) = (result.stops[visit.stop], logbook.calls[visit.call])
     is_end = index == run.visits.size - 1 and not run.is_open
-    follows_outage = any leg in 0..index {
+    follows_long_unheard_leg = any leg in 0..index {
       is_long_and_unheard(run.visits[leg], run.visits[leg + 1], sailing, logbook.calls)
     }
 
     stop.call == call
-      and if follows_outage {
+      and if follows_long_unheard_leg {
         stop.delay is none and stop.mark is :untimed
       } else {
         is_judged_by(stop, if is_end { call.arrived } else { call.departed }, is_end)
@@ -207,9 +207,9 @@ pub fn of_run(
     == (run.visits[0].stop == 0 and run.last().stop == sailing.stops.size - 1)
 
   is_over = now > runs.deadline(sailing)
-  untimed_from = first_stop_after_outage(sailing, run, logbook.calls)
+  untimed_from = end_of_long_unheard_leg(sailing, run, logbook.calls)
 
-  // The outage may have hidden the rest of the sailing, and this call be on her way back.
+  // The silence may have hidden the rest of the sailing, and this call be on her way back.
   may_have_turned =
     sails_on and visited(run.last(), sailing, run, logbook.calls, untimed_from).mark is :untimed
   stops = List.filled_by(sailing.stops.size, at => {
@@ -246,8 +246,9 @@ pub fn of_run(
   Outcome { sailing, status, vessel: run.mmsi, stops, trips }
 }
 
-// From this stop on, the boat may have been on a later sailing.
-fn first_stop_after_outage(sailing: Sailing, run: Run, calls: [Call]) -> Size? {
+// The stop that ends the first leg on which the boat went unheard under way and lost much time.
+// From there on, she may have been on a later sailing.
+fn end_of_long_unheard_leg(sailing: Sailing, run: Run, calls: [Call]) -> Size? {
   require run.last().stop < sailing.stops.size and run.last().call < calls.size
 
   claim every leg in 0..run.visits.size - 1 {

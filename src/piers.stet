@@ -4,7 +4,7 @@ import ./fleet { Name }
 import ./geo { Position }
 
 // A ferry arrives within a pier's radius, but is still there until it's this many metres outside.
-// The gap between the two circles absorbs jitter.
+// The ring between the two circles absorbs jitter.
 pub const margin = 100
 
 pub type DegreesNorth = F64 where -90.0 <= it <= 90.0

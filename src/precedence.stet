@@ -82,8 +82,8 @@ fn Matcher.is_nearer_to(self, rival: Candidate, run: Run, sailing: Sailing) -> B
     run.visits.first_where(visit => visit.call > rival.run.first_trip()) else panic("they overlap")
   kept =
     rival.run.visits.last_where(visit => visit.call <= taken.call) else panic("it began before")
-  off_this = runs.time_off_at(taken, run, sailing, calls)
-  off_rival = runs.time_off_at(kept, rival.run, @sailings[rival.sailing], calls)
+  off_this = runs.visit_deviation(taken, run, sailing, calls)
+  off_rival = runs.visit_deviation(kept, rival.run, @sailings[rival.sailing], calls)
 
   // She's near to the rival's times if she left on it with little delay, however soon she arrived.
   off_rival < off_this or rival.delay < off_this
@@ -110,7 +110,7 @@ fn Matcher.overreached_covers(self, candidate: Candidate) -> List<Candidate> {
 // one that the rival begins with, and the run has a trip from there or later.
 fn Matcher.call_to_stop_at(self, run: Run, sailing: Sailing, logbook: Logbook) -> Size? {
   // A manager who says that she covered for another boat is believed, if she was heard all the way.
-  if run.mmsi != sailing.rostered and not runs.has_outage(run, logbook.calls) { return none }
+  if run.mmsi != sailing.rostered and not runs.has_silence(run, logbook.calls) { return none }
   own_runs = try @best_own_runs.get(run.mmsi)
   rival = try own_runs.first_where(own => @overreaches(run, sailing, own))
   rival.run.visits[0].call

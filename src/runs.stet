@@ -1,7 +1,7 @@
 // Finds the runs of one vessel's calls that could be one sailing, and says how well each fits.
 part search
 
-import ./calls { Call, Logbook, Timing }
+import ./calls { Call, Logbook, Timing, is_repeat }
 import ./credits { Credits, Run, Visit }
 import ./fleet { Name }
 import ./timetable { PlannedStop, Sailing }
@@ -140,8 +140,8 @@ fn explains_more(run: Run, other: Run, sailing: Sailing, calls: [Call]) -> Bool 
   if run.visits.size != other.visits.size { return run.visits.size > other.visits.size }
   (first, rival) = (run.visits[0], other.visits[0])
   if first.call != rival.call { return run.spans(other) }
-  (time_off_at(first, run, sailing, calls), first.stop)
-    < (time_off_at(rival, other, sailing, calls), rival.stop)
+  (visit_deviation(first, run, sailing, calls), first.stop)
+    < (visit_deviation(rival, other, sailing, calls), rival.stop)
 }
 
 spec fn time_off(stop: PlannedStop, left: Moment) -> Duration {
@@ -174,15 +174,19 @@ pub fn assigned_stop(sailing: Sailing, pier: Name, left: Moment) -> Size? {
 
   var nearest: Size? = none
   for at, stop in sailing.stops[..sailing.stops.size - 1] {
-    if stop.pier != pier or gap(stop, left) > max_drift { continue }
-    if nearest is some(best) and gap(sailing.stops[best], left) <= gap(stop, left) { continue }
+    if stop.pier != pier or deviation(stop, left) > max_drift { continue }
+    if nearest is some(best) and deviation(sailing.stops[best], left) <= deviation(stop, left) {
+      continue
+    }
+
     nearest = at
   }
 
   nearest
 }
 
-fn gap(stop: PlannedStop, at: Moment) -> Duration { max(at - stop.due, stop.due - at) }
+// How far a time is from when the stop is due, either way.
+fn deviation(stop: PlannedStop, at: Moment) -> Duration { max(at - stop.due, stop.due - at) }
 
 // The trip from the first call has to be this sailing's to take. The run ends before any later one
 // that's taken, and uses no call from `end` on.
@@ -242,9 +246,9 @@ fn missed_stops(run: Run, sailing: Sailing) -> Int {
   (if run.is_open { run.last().stop + 1 } else { sailing.stops.size }) - run.visits.size
 }
 
-// A second try at mooring isn't one.
+// A spare call serves no stop of the run. **An extra call** is a spare one that's no repeat.
 fn is_extra_call(at: Size, run: Run, calls: [Call]) -> Bool {
-  calls[at].pier != calls[at - 1].pier and not run.visits.any(visit => visit.call == at)
+  not is_repeat(calls, at) and not run.visits.any(visit => visit.call == at)
 }
 
 // Whether the run has a missed stop or an extra call.
@@ -260,41 +264,41 @@ pub fn doubles_back(run: Run, sailing: Sailing, calls: [Call]) -> Bool {
   }
 }
 
-// Whether the boat went unheard on this run, since reaching the call before this one.
-fn follows_outage(at: Size, run: Run, calls: [Call]) -> Bool {
+// Whether the boat went unheard on her way to this call, or in the middle of the one before. A
+// silence in the run's first call came before it began, and doesn't count.
+fn follows_any_silence(at: Size, run: Run, calls: [Call]) -> Bool {
   calls[at].follows_silence or (at - 1 > run.first_trip() and calls[at].follows_silent_call)
 }
 
-pub fn has_outage(run: Run, calls: [Call]) -> Bool {
-  any at in run.visits[0].call + 1..=run.last().call { follows_outage(at, run, calls) }
+pub fn has_silence(run: Run, calls: [Call]) -> Bool {
+  any at in run.visits[0].call + 1..=run.last().call { follows_any_silence(at, run, calls) }
 }
 
-// Whether the run gets to a trip of another only across an outage, a missed stop or an extra call.
-pub fn reaches_into(run: Run, other: Run, calls: [Call]) -> Bool {
-  if not run.overlaps(other) { return false }
-  for leg in 0..run.visits.size - 1 {
-    (from, to) = (run.visits[leg], run.visits[leg + 1])
-    if from.call >= other.end_trip() { break }
-    if to.stop > from.stop + 1 or to.call > from.call + 1 or follows_outage(to.call, run, calls) {
-      return true
-    }
-  }
+// **A break** between two visits is a missed stop, a silence or any spare call, even a repeat.
+fn is_break(from: Visit, to: Visit, run: Run, calls: [Call]) -> Bool {
+  to.stop > from.stop + 1 or to.call > from.call + 1 or follows_any_silence(to.call, run, calls)
+}
 
-  false
+// Whether the run shares a trip with another, and has a break before that one ends.
+pub fn reaches_into(run: Run, other: Run, calls: [Call]) -> Bool {
+  run.overlaps(other) and any leg in 0..run.visits.size - 1 {
+    (from, to) = (run.visits[leg], run.visits[leg + 1])
+    from.call < other.end_trip() and is_break(from, to, run, calls)
+  }
 }
 
 // How far a call is from a stop's time. It goes by her departure if she was heard to go on from it.
-fn time_from(stop: PlannedStop, call: Call, goes_further: Bool) -> Duration {
+fn call_deviation(stop: PlannedStop, call: Call, goes_further: Bool) -> Duration {
   if goes_further and call.departed is some(left) and left.unheard_since is none {
-    gap(stop, left.at)
+    deviation(stop, left.at)
   } else {
-    gap(stop, call.arrived.at)
+    deviation(stop, call.arrived.at)
   }
 }
 
 // How far from the sailing's time she was at one of the run's visits.
-pub fn time_off_at(visit: Visit, run: Run, sailing: Sailing, calls: [Call]) -> Duration {
-  time_from(sailing.stops[visit.stop], calls[visit.call], goes_further: visit != run.last())
+pub fn visit_deviation(visit: Visit, run: Run, sailing: Sailing, calls: [Call]) -> Duration {
+  call_deviation(sailing.stops[visit.stop], calls[visit.call], goes_further: visit != run.last())
 }
 
 fn misfit(timing: Timing, stop: PlannedStop) -> Duration {

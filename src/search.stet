@@ -47,7 +47,7 @@ fn Search.best_after(self, last: Visit, edit known: Map<Visit, Size>) -> Step? {
     for stop in last.stop + 1..@stops.size {
       if is_second_try or (best?.count else 0) > @stops.size - stop { break }
       if not is_reached(@stops[stop], call) { continue }
-      if to_beat is some(limit) and gap(@stops[stop], call.arrived.at) >= limit { continue }
+      if to_beat is some(limit) and deviation(@stops[stop], call.arrived.at) >= limit { continue }
       visit = Visit { stop, call: at }
 
       // allow(may-not-terminate): each level is at a later stop of the route.
@@ -62,8 +62,10 @@ fn Search.best_after(self, last: Visit, edit known: Map<Visit, Size>) -> Step? {
     if call.arrived.at >= last_stop.due { break }
 
     // If she has only moored there again, it's the first try that times her arrival.
-    is_again = to_beat is not none and @logbook.calls[at - 1].pier == call.pier
-    if is_reached(last_stop, call) and not is_again { to_beat = gap(last_stop, call.arrived.at) }
+    is_again = to_beat is not none and is_repeat(@logbook.calls, at)
+    if is_reached(last_stop, call) and not is_again {
+      to_beat = deviation(last_stop, call.arrived.at)
+    }
   }
 
   best
@@ -82,8 +84,8 @@ fn Search.is_better(self, step: Step, rival: Step) -> Bool {
   if step.count != rival.count { return step.count > rival.count }
   (call, goes_further) = (@logbook.calls[step.visit.call], step.count > 1)
   step.visit.call == rival.visit.call
-    and time_from(@stops[step.visit.stop], call, goes_further)
-      < time_from(@stops[rival.visit.stop], call, goes_further)
+    and call_deviation(@stops[step.visit.stop], call, goes_further)
+      < call_deviation(@stops[rival.visit.stop], call, goes_further)
 }
 
 // Whether the call is too late for the sailing, or the trip to it is another's.
@@ -101,9 +103,10 @@ fn Search.is_back(self, last: Visit, at: Size) -> Bool {
     )
 }
 
-// A boat that's back at the pier it has just served may seem to have passed every stop until the
-// route's return there. But it's only mooring again if it was away for under half the planned time,
-// or if it goes on to one of those stops. At the route's end, where it goes next is no evidence.
+// **A second try** at mooring serves no stop. A boat that's back at the pier it has just served may
+// seem to have passed every stop until the route's return there. But it's only mooring again if it
+// was away for under half the planned time, or if it goes on to one of those stops. At the route's
+// end, where it goes next is no evidence. Unlike a repeat call, it may follow one off the route.
 fn Search.is_second_try(self, last: Visit, at: Size) -> Bool {
   if not @is_back(last, at) { return false }
   (calls, call) = (@logbook.calls[..], @logbook.calls[at])

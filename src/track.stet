@@ -16,9 +16,10 @@ const min_absence = 30s
 const max_jitter_distance = 1_000
 const max_jitter_speed = 30
 
-// A vessel counts as unheard after these gaps. A moored one reports only every three minutes.
-const max_gap_stopped = 4m
-const max_gap_moving = 90s
+// A vessel counts as unheard if its reports are further apart than this. A moored one reports only
+// every three minutes.
+const max_interval_stopped = 4m
+const max_interval_moving = 90s
 
 // A stop that hasn't lasted long enough to be a call.
 pub data Stop { pier: Pier, began: Timing, calm_since: Moment? = none }
@@ -85,8 +86,11 @@ fn is_near(pier: Pier, fix: Fix) -> Bool {
 
 fn timing_of(fix: Fix, previous: Fix?) -> Timing {
   before = previous else return Timing { at: fix.at, unheard_since: Moment.epoch() }
-  max_gap = if is_stopped(before) { max_gap_stopped } else { max_gap_moving }
-  Timing { at: fix.at, unheard_since: if fix.at - before.at > max_gap { before.at } else { none } }
+  max_interval = if is_stopped(before) { max_interval_stopped } else { max_interval_moving }
+  Timing {
+    at: fix.at,
+    unheard_since: if fix.at - before.at > max_interval { before.at } else { none },
+  }
 }
 
 spec fn is_within(pier: Pier, fix: Fix, metres: Int) -> Bool {
@@ -297,8 +301,9 @@ pub fn Track.advance(edit self, fix: Fix, all_piers: [Pier]) -> News {
         or (is_alongside(old @berth, fix) and (old @slowed_at).has(name)))
   }
 
-  // **Silence.** A gap in its reports counts from when it was last alongside. The next call takes
-  // the note, but not for a gap that ends with this report, since the vessel had arrived by then.
+  // **Silence.** It counts from when the vessel was last alongside. The next call takes
+  // the note, but not for a silence that ends with this report, since the vessel had arrived by
+  // then.
   claim if result.arrival is some(call) {
     call.follows_silence == old @went_unheard
   } else {
@@ -307,7 +312,7 @@ pub fn Track.advance(edit self, fix: Fix, all_piers: [Pier]) -> News {
         and (old @went_unheard or is_after_silence(old @latest, fix)))
   }
 
-  // That gap, and any that came before it was alongside again, is in the middle of a call.
+  // That silence, and any that came before it was alongside again, is in the middle of a call.
   claim if result.arrival is some(call) {
     call.follows_silent_call == old @went_unheard_in_call
       and @went_unheard_in_call == is_after_silence(old @latest, fix)

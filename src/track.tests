@@ -96,8 +96,8 @@ type Jitter = position(Wander, Creep) | position_and_speed(Sway, Speed)
 
 test "no jitter makes a second arrival" (jitter: List<(u8, Jitter)>) {
   var reports = List<(Int, Int, Int)>(), second = 0
-  for (gap, each) in jitter {
-    second += 1 + Int(gap)
+  for (interval, each) in jitter {
+    second += 1 + Int(interval)
     match each {
       :position(metres, speed) => reports.push((second, metres, speed))
       :position_and_speed(metres, speed) => reports.push((second, metres, speed))
@@ -114,8 +114,8 @@ test "no reports of three knots or less, within a kilometre and inside no other 
   strays: List<(u8, Stray, Slow)>,
 ) {
   var reports = List<(Int, Int, Int)>(), second = 0
-  for (gap, metres, speed) in strays {
-    second += 1 + Int(gap)
+  for (interval, metres, speed) in strays {
+    second += 1 + Int(interval)
     reports.push((second, metres, speed))
   }
 
@@ -149,11 +149,11 @@ test "a boat departs exactly when the rule says, whichever four of a few reports
     (-1_000, 30),
     (-1_001, 0),
   ]
-  gap = each(10, 19, 20)
+  interval = each(10, 19, 20)
   var reports = List<(Int, Int, Int)>()
   for step in 1..=4 {
     (metres, speed) = few[each(0..few.size)]
-    reports.push((gap * step, metres, speed))
+    reports.push((interval * step, metres, speed))
     expect after_mooring(reports).any(line => line.starts_with("left south"))
       == has_departed(reports)
     if has_departed(reports) { return }
@@ -212,15 +212,15 @@ test "a silence on the way is noted, though the times are exact" {
 }
 
 test "a boat is unheard after 90 seconds, or four minutes if it was stopped" {
-  (speed, gap, mark) =
+  (speed, interval, mark) =
     each((11, 90, ""), (11, 91, " unheard"), (10, 240, ""), (10, 241, " unheard"))
   expect after_mooring([
     (10, 250, 90),
     (40, 600, speed),
-    (40 + gap, 2_800, 90),
-    (60 + gap, 3_000, 0),
-    (80 + gap, 3_000, 0),
-  ]) == ["left south 10", "at north {60 + gap}{mark}"]
+    (40 + interval, 2_800, 90),
+    (60 + interval, 3_000, 0),
+    (80 + interval, 3_000, 0),
+  ]) == ["left south 10", "at north {60 + interval}{mark}"]
 }
 
 test "a call ends even if its pier has been taken out of the config" {
