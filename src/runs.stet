@@ -1,5 +1,5 @@
 // Finds the runs of one vessel's calls that could be one sailing, and says how well each fits.
-part search
+part endings, search
 
 import ./calls { Call, Logbook, Timing, is_repeat }
 import ./credits { Credits, Run, Visit }
@@ -115,21 +115,9 @@ pub fn find(sailing: Sailing, logbook: Logbook, credits: Credits, now: Moment) -
 
   kept =
     found.filter(run => not found.any(other => explains_more(other, run, sailing, logbook.calls)))
-  kept.filter(run => not kept.any(ended => resumes(run, ended, sailing, logbook, credits)))
-}
-
-// Whether the run takes the sailing up again partway, after another has ended it: she had reached
-// the last pier once she was due, or only that call kept the other from going on to serve more.
-fn resumes(run: Run, ended: Run, sailing: Sailing, logbook: Logbook, credits: Credits) -> Bool {
-  (first, end, start) = (ended.visits[0], ended.last(), run.visits[0])
-  if end.stop < sailing.stops.size - 1 or start.call <= end.call { return false }
-  before = ended.visits.find_last_where(visit => visit.stop < start.stop) else return false
-  if logbook.calls[end.call].arrived.at >= sailing.stops[end.stop].due { return true }
-
-  search = Search.new(first, logbook.calls.size, sailing, logbook, credits)
-  before + 1 + run.visits.size > ended.visits.size and every at in end.call..start.call {
-    not search.has_turned_back(ended.visits[before], at) and not search.is_out_of_reach(at + 1)
-  }
+  kept.filter(
+    run => not kept.any(ended => is_resumed_by(ended, run, sailing, logbook.calls, credits))
+  )
 }
 
 // Of two runs that share a trip, the one that serves more stops is believed. Or else it's the one
@@ -206,7 +194,7 @@ pub fn run_from(
 
   Logbook { mmsi, calls, .. } = logbook
   stops = sailing.stops
-  search = Search.new(first, end, sailing, logbook, credits)
+  search = Search { stops, logbook, credits, first, end, deadline: deadline(sailing) }
   var last = first, known = Map<Visit, Size>()
   var visits: List<Visit> = [last]
   while search.best_after(last, edit known) is some(step) {
