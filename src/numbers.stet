@@ -28,7 +28,7 @@ fn State.joined_logbook(
   // Past the period, a number may have the rest of her stay, her next call and the one that ends
   // it.
   parts = @numbers_of(vessel).map(mmsi => @logbook(mmsi, from, until, renamings, margin: 3))
-  Logbook.joined(vessel.mmsi, parts)
+  joining.join(vessel.mmsi, parts)
 }
 
 // Returns the number to log her new report under. That's the one she was last heard under, so that

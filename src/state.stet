@@ -10,6 +10,7 @@ import ./corrections { Action, Command, Correction, Departure, Refusal, Standing
 import ./fleet { Mmsi, Name }
 import ./geo { Fix }
 import ./hearings { Hearings, Verdict }
+import ./joining
 import ./piers { Pier, Renamings }
 import ./runs
 import ./setup { Setup }

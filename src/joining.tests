@@ -1,45 +1,45 @@
 import ./sketch { logbook, noon }
 
 // Each part is one number's calls, as `logbook` takes them, and the minute when it was last heard.
-fn joining(parts: [(Str, Int)]) -> List<Call> {
+fn joined_calls(parts: [(Str, Int)]) -> List<Call> {
   logbooks =
     parts.map(((text, minute)) => Logbook { ..logbook(1, text), last_heard: noon + 1m * minute })
-  Logbook.joined(1, logbooks).calls
+  join(1, logbooks).calls
 }
 
-fn calls(text: Str) -> List<Call> { logbook(1, text).calls }
+fn calls_of(text: Str) -> List<Call> { logbook(1, text).calls }
 
 test "the calls under a boat's numbers are put in order of arrival" {
-  expect joining([("b:10:11", 12), ("a:0:1 c:20", 25)]) == calls("a:0:1 b:10:11 c:20")
-  expect joining([]).is_empty()
+  expect joined_calls([("b:10:11", 12), ("a:0:1 c:20", 25)]) == calls_of("a:0:1 b:10:11 c:20")
+  expect joined_calls([]).is_empty()
 }
 
 test "a call that was left open goes on, if she's next heard at that pier" {
-  expect joining([("a:0", 5), ("a:-99<10:15 b:20", 25)]) == calls("a:0:15 b:20")
-  expect joining([("a:0", 5), ("a:-99<10", 15), ("a:-99<20", 25)]) == calls("a:0")
-  expect joining([("a:0", 5), ("a:-99<10", 15), ("a:-99<20:30", 31)]) == calls("a:0:30")
+  expect joined_calls([("a:0", 5), ("a:-99<10:15 b:20", 25)]) == calls_of("a:0:15 b:20")
+  expect joined_calls([("a:0", 5), ("a:-99<10", 15), ("a:-99<20", 25)]) == calls_of("a:0")
+  expect joined_calls([("a:0", 5), ("a:-99<10", 15), ("a:-99<20:30", 31)]) == calls_of("a:0:30")
 }
 
 test "a call that was left open ends by her next arrival, if that's elsewhere or she was heard to come" {
-  expect joining([("a:0", 5), ("b:-99<10", 15)]) == calls("a:0:5<10 b:-99<10")
-  expect joining([("a:0", 5), ("a:10", 15)]) == calls("a:0:5<10 a:10")
+  expect joined_calls([("a:0", 5), ("b:-99<10", 15)]) == calls_of("a:0:5<10 b:-99<10")
+  expect joined_calls([("a:0", 5), ("a:10", 15)]) == calls_of("a:0:5<10 a:10")
 }
 
 test "an open call isn't joined to her next, if an earlier build heard her between and didn't note how" {
-  expect joining([("a:0", 5), ("a:7<15", 20)]) == calls("a:0:5<15 a:7<15")
+  expect joined_calls([("a:0", 5), ("a:7<15", 20)]) == calls_of("a:0:5<15 a:7<15")
 
   // That build may have logged one departure for both, when she went back to the old number.
-  expect joining([("a:0:18", 30), ("a:7<15:18", 20)]) == calls("a:0:18")
+  expect joined_calls([("a:0:18", 30), ("a:7<15:18", 20)]) == calls_of("a:0:18")
 }
 
 test "a call that has its departure isn't joined to her next at that pier" {
-  expect joining([("a:0:4", 5), ("a:-99<10", 15)]) == calls("a:0:4 a:-99<10")
+  expect joined_calls([("a:0:4", 5), ("a:-99<10", 15)]) == calls_of("a:0:4 a:-99<10")
 }
 
 test "a call ends when she leaves it under a number that she has gone back to" {
-  expect joining([("a:0:50 b:60", 65), ("a:-99<10:15 b:20:25 a:30", 35)])
-    == calls("a:0:50 a:-99<10:15 b:20:25 a:30:50 b:60")
-  expect joining([("a:0:50", 51), ("a:-99<10", 15)]) == calls("a:0:50")
+  expect joined_calls([("a:0:50 b:60", 65), ("a:-99<10:15 b:20:25 a:30", 35)])
+    == calls_of("a:0:50 a:-99<10:15 b:20:25 a:30:50 b:60")
+  expect joined_calls([("a:0:50", 51), ("a:-99<10", 15)]) == calls_of("a:0:50")
 }
 
 // The minutes before one call and in it, its pier, and whether its arrival is uncertain.
@@ -71,7 +71,7 @@ test "however her numbers overlap, no time that was heard is lost, and only her 
   parts: [Part; 3],
 ) {
   logbooks = parts.map(part => logbook_of(part))
-  joined = Logbook.joined(1, logbooks).calls
+  joined = join(1, logbooks).calls
   for at, call in joined {
     expect if call.departed is some(left) {
       call.arrived.at < left.at
