@@ -20,7 +20,7 @@ pub fn join(mmsi: Mmsi, parts: [Logbook]) -> Logbook {
   latest = parts.max_by(part => part.last_heard else Moment.epoch())
     else return Logbook { mmsi, calls: [], last_heard: none }
   under_way = parts.filter_map(part => if part.is_under_way { part.last_heard } else { none })
-  Logbook { ..latest, mmsi, calls: one_for_each_stay(with_ends(in_order(parts), under_way)) }
+  Logbook { ..latest, mmsi, calls: one_for_each_stay(in_order(parts), under_way) }
 }
 
 fn in_order(parts: [Logbook]) -> List<Logged> {
@@ -36,86 +36,82 @@ fn in_order(parts: [Logbook]) -> List<Logged> {
     .sorted_by(each => each.call.arrived.at)
 }
 
-// A call is open at the end only if all that follow it go on with it.
-spec fn is_ended_or_continued(calls: [Call], at: Int) -> Bool {
-  calls[at].departed is not none
-    or at == calls.size - 1
-    or (calls[at + 1].departed is none and may_continue(calls[at + 1], calls[at]))
-}
+// What the log shows of her between two calls in a row.
+type Between =
+  | stayed  // They're at one pier, and she was heard to do nothing but jitter between them.
+  | may_have_stayed  // They're at one pier, and the second's own number wasn't heard to arrive.
+  | moved
 
 // `under_way` has the times at which any of her numbers was last heard, if she was then under way.
-fn with_ends(logged: [Logged], under_way: [Moment]) -> List<Call> {
-  claim result.size == logged.size
-  claim every at, each in logged { each.call.departed is none or result[at] == each.call }
-  claim every at in 0..result.size { is_ended_or_continued(result, at) }
+fn between(earlier: Call, later: Call, under_way: [Moment]) -> Between {
+  claim if result is not :moved { earlier.pier == later.pier }
 
-  var calls = logged.map(each => each.call)
+  if earlier.pier != later.pier { return :moved }
+
+  // This covers only the later call's own number. `under_way` speaks for the others.
+  is_calm = (later.calm_since else later.arrived.unheard_since) is some(since)
+    and since <= earlier.arrived.at
+  if is_calm and not under_way.any(at => earlier.arrived.at < at <= later.arrived.at) {
+    return :stayed
+  }
+
+  if is_calm or later.arrived.unheard_since is not none { :may_have_stayed } else { :moved }
+}
+
+// Ends each call that was left open, and makes one of any two that end together, unless she moved
+// between them. It works backwards, since an open call's end comes from the call after it.
+fn one_for_each_stay(logged: [Logged], under_way: [Moment]) -> List<Call> {
+  claim every each in logged {
+    each.call.departed is none or has_departure(result, each.call)
+  }
+
+  claim every at in 0..result.size - 1 { result[at].departed is not none }
+
+  var latest_first = List<Call>()
   for at in reverse 0..logged.size {
-    invariant every any_at, each in logged {
-      each.call.departed is none or calls[any_at] == each.call
+    invariant every done in at + 1..logged.size {
+      logged[done].call.departed is none or has_departure(latest_first, logged[done].call)
     }
 
-    invariant every done in at..calls.size { is_ended_or_continued(calls, done) }
+    invariant every done in 1..latest_first.size { latest_first[done].departed is not none }
 
-    if calls[at].departed is none {
-      calls[at].departed =
-        end_of(calls[at], logged[at].last_heard, calls[..at], calls.get(at + 1), under_way)
+    next: read Call? = latest_first.last()
+    link = if next is some(later) { between(logged[at].call, later, under_way) } else { :moved }
+    call = with_end(logged[at], logged[..at], next, link)
+    if link is not :moved and call.departed == next?.departed {
+      latest_first[latest_first.size - 1] = call
+    } else {
+      latest_first.push(call)
     }
   }
 
-  calls
+  latest_first.reversed()
 }
 
-fn one_for_each_stay(calls: [Call]) -> List<Call> {
-  claim every call in calls { has_departure(result, call) }
-  claim if every at in 0..calls.size { is_ended_or_continued(calls, at) } {
-    every at in 0..result.size - 1 { result[at].departed is not none }
+// Gives a departure to a call that has none under its own number, if she has left it.
+fn with_end(logged: Logged, earlier: [Logged], next: read Call?, link: Between) -> Call {
+  claim result == Call { ..logged.call, departed: result.departed }
+  claim logged.call.departed is none or result == logged.call
+
+  // It stays open only if it's her last, or her next is the rest of it.
+  claim if result.departed is none and next is some(later) {
+    link is :stayed and later.departed is none
   }
 
-  var stays = List<Call>()
-  for at, call in calls {
-    invariant stays.last()?.pier == calls[..at].last()?.pier
-      and stays.last()?.departed == calls[..at].last()?.departed
+  Logged { call, last_heard } = logged
+  if call.departed is not none { return call }
 
-    is_same_stay = calls[..at].last() is some(last)
-      and last.departed == call.departed
-      and may_continue(call, last)
-    if not is_same_stay { stays.push(call) }
-  }
-
-  stays
-}
-
-// Whether nothing but jitter at its pier was heard under the call's number, since the earlier
-// began.
-fn is_calm_since(call: Call, earlier: Call) -> Bool {
-  (call.calm_since else call.arrived.unheard_since) is some(since) and since <= earlier.arrived.at
-}
-
-// Two calls that end together are one, unless she was heard to arrive for the second.
-fn may_continue(call: Call, earlier: Call) -> Bool {
-  call.pier == earlier.pier
-    and (call.arrived.unheard_since is not none or is_calm_since(call, earlier))
-}
-
-// When she left a call that has no departure under its own number, if she has.
-fn end_of(
-  open: Call,
-  last_heard: Moment,
-  earlier: [Call],
-  next: Call?,
-  under_way: [Moment],
-) -> Timing? {
   // She went back to an earlier number there, whose own call had seemed to go on meanwhile.
-  resumed = earlier.last_where(call => {
-    call.pier == open.pier and call.departed is some(left) and left.at > last_heard
+  resumed = earlier.last_where(each => {
+    each.call.pier == call.pier and each.call.departed is some(left) and left.at > last_heard
   })
 
-  if resumed?.departed is some(left) and left.at <= (next?.arrived.at else left.at) { return left }
-  following = try next
-  has_stayed = following.pier == open.pier
-    and is_calm_since(following, open)
-    and not under_way.any(at => open.arrived.at < at <= following.arrived.at)
-  if has_stayed { return following.departed }
-  Timing { at: max(following.arrived.at, last_heard), unheard_since: last_heard }
+  if resumed?.call.departed is some(left) and left.at <= (next?.arrived.at else left.at) {
+    return Call { ..call, departed: left }
+  }
+
+  later = next else return call
+  if link is :stayed { return Call { ..call, departed: later.departed } }
+  unheard = Timing { at: max(later.arrived.at, last_heard), unheard_since: last_heard }
+  Call { ..call, departed: unheard }
 }
