@@ -1,4 +1,5 @@
 // A call is one stay of one vessel at one pier, and a logbook lists a vessel's calls.
+import server/store
 import ./fleet { Mmsi, Name }
 import ./piers { Renamings }
 
@@ -10,17 +11,25 @@ pub data Call {
   pier: Name,
   arrived: Timing,
   departed: Timing? = none,
-  // It went unheard on its way here, so a call may have been missed.
-  follows_silence: Bool = false,
-  // The piers where it was heard slow, from leaving its previous call to reaching this one.
+
+  // The notes of its way here, from leaving its previous call: whether it went unheard, and the
+  // piers where it was heard slow. `Track` gathers these and the next two, under the same names.
+  went_unheard: Bool = false,
   slowed_at: List<Name> = [],
-  // The piers where it was heard slow before leaving its previous call. They may be jitter.
+
+  // The same from the middle of its previous call. Those piers may be jitter, and that silence may
+  // hide a round trip.
   strayed_to: List<Name> = [],
-  // It went unheard in the middle of its previous call, which may hide a round trip.
-  follows_silent_call: Bool = false,
+  went_unheard_before_leaving: Bool = false,
+
   // All that was heard under its number after this, until it arrived, would be jitter at this pier.
   // Earlier builds didn't note it.
   calm_since: Moment? = none,
+}
+
+// Saved calls keep the names that these fields first had.
+pub Call is store.Row {
+  went_unheard as "follows_silence", went_unheard_before_leaving as "follows_silent_call"
 }
 
 // Whether any of the call falls in this period.
@@ -30,11 +39,6 @@ pub fn Call.overlaps(self, from: Moment, until: Moment) -> Bool {
 
 // **A repeat call** is at the same pier as the call just before it.
 pub fn is_repeat(calls: [Call], at: Size) -> Bool { calls[at].pier == calls[at - 1].pier }
-
-// Whether the vessel may have made a call that wasn't logged, at this pier, on its way here.
-pub fn Call.may_follow_call_at(self, pier: Name) -> Bool {
-  @follows_silence or @slowed_at.has(pier)
-}
 
 // A vessel's passage from one call to the next. It's known by when the first of them began, which
 // is the same in any logbook that has it.
@@ -46,11 +50,22 @@ pub data Logbook {
   mmsi: Mmsi,
   calls: List<Call>,
   last_heard: Moment?,
-  // Since it was last alongside: whether it has gone unheard, and the piers where it has been heard
-  // slow. No call records these yet.
+  // The notes of its way since it was last alongside, which no call has yet.
   went_unheard: Bool = false,
   slowed_at: List<Name> = [],
   is_under_way: Bool = false,  // When it was last heard.
+}
+
+// Whether the vessel may have made a call at this pier that wasn't logged, on its way to the given
+// call. One past its last stands for the way that it has come since.
+pub fn Logbook.may_hide_call(self, pier: Name, on_way_to: Size) -> Bool {
+  (went_unheard, slowed_at) = if @calls.get(on_way_to) is some(call) {
+    (call.went_unheard, call.slowed_at[..])
+  } else {
+    (@went_unheard, @slowed_at[..])
+  }
+
+  went_unheard or slowed_at.has(pier)
 }
 
 pub fn Logbook.update_names(edit self, renamings: Renamings) {

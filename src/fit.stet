@@ -34,7 +34,7 @@ pub fn doubles_back(run: Run, sailing: Sailing, calls: [Call]) -> Bool {
 // Whether the boat went unheard on her way to this call, or in the middle of the one before. A
 // silence in the run's first call came before it began, and doesn't count.
 fn follows_any_silence(at: Size, run: Run, calls: [Call]) -> Bool {
-  calls[at].follows_silence or (at - 1 > run.first_trip() and calls[at].follows_silent_call)
+  calls[at].went_unheard or (at - 1 > run.first_trip() and calls[at].went_unheard_before_leaving)
 }
 
 pub fn has_silence(run: Run, calls: [Call]) -> Bool {

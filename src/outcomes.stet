@@ -78,7 +78,7 @@ pub fn canceled(sailing: Sailing) -> Outcome {
 
 // Whether the boat went unheard, or was heard slow at the pier, on its way to this call.
 spec fn has_doubt_before(call: Call, pier: Name) -> Bool {
-  call.follows_silence or call.slowed_at.has(pier)
+  call.went_unheard or call.slowed_at.has(pier)
 }
 
 // The same from leaving one call to reaching a later one, with any extra calls between them.
@@ -115,7 +115,7 @@ spec fn missed(stop: PlannedStop, run: Run, calls: [Call], has_doubt: Bool) -> M
 // Whether the boat went unheard between serving these two stops, and took over 15 minutes longer
 // than the timetable allows.
 spec fn is_long_and_unheard(from: Visit, to: Visit, sailing: Sailing, calls: [Call]) -> Bool {
-  (any at in from.call + 1..=to.call { calls[at].follows_silence })
+  (any at in from.call + 1..=to.call { calls[at].went_unheard })
     and calls[from.call].departed is some(left)
     and calls[to.call].arrived.at - left.at
       > sailing.stops[to.stop].due - sailing.stops[from.stop].due + 15m
@@ -266,7 +266,7 @@ fn end_of_long_unheard_leg(sailing: Sailing, run: Run, calls: [Call]) -> Size? {
 
   for leg in 0..run.visits.size - 1 {
     (from, to) = (run.visits[leg], run.visits[leg + 1])
-    if not calls[from.call + 1..=to.call].any(call => call.follows_silence) { continue }
+    if not calls[from.call + 1..=to.call].any(call => call.went_unheard) { continue }
     left = calls[from.call].departed else panic("only a vessel's latest call has no departure")
     planned = sailing.stops[to.stop].due - sailing.stops[from.stop].due
     if calls[to.call].arrived.at - left.at > planned + max_unheard_loss { return to.stop }
@@ -312,17 +312,17 @@ fn mark_for(delay: Duration, is_arrival: Bool) -> Mark {
 fn may_have_called(stop: Size, sailing: Sailing, run: Run, logbook: Logbook) -> Bool {
   (pier, calls) = (sailing.stops[stop].pier, logbook.calls)
   before = run.visits.last_where(visit => visit.stop < stop)
-    else return calls[run.visits[0].call].may_follow_call_at(pier)
+    else return logbook.may_hide_call(pier, run.visits[0].call)
   if run.visits.first_where(visit => visit.stop > stop) is some(after) {
     // This way includes the time that it spent at any extra calls.
-    way = calls[before.call + 1..=after.call]
-    return way.any(call => call.may_follow_call_at(pier))
-      or way[1..].any(call => call.strayed_to.has(pier))
+    return (any at in before.call + 1..=after.call { logbook.may_hide_call(pier, at) })
+      or calls[before.call + 2..=after.call].any(call => call.strayed_to.has(pier))
   }
 
-  if calls.get(before.call + 1) is some(next) { return next.may_follow_call_at(pier) }
+  // With no next call, she also has to have been heard until the sailing was over.
   last_heard = logbook.last_heard else panic("a vessel that has called was heard")
-  last_heard <= runs.deadline(sailing) or logbook.went_unheard or logbook.slowed_at.has(pier)
+  is_cut_off = before.call == calls.size - 1 and last_heard <= runs.deadline(sailing)
+  is_cut_off or logbook.may_hide_call(pier, before.call + 1)
 }
 
 // Whether the boat was at this stop's pier, between its due time and the run's last arrival, in a

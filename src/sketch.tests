@@ -46,7 +46,7 @@ pub fn logbook(mmsi: Mmsi, text: Str) -> Logbook {
       pier: parts[0],
       arrived: timing(parts[1]),
       departed: parts.get(2).map(part => timing(part)),
-      follows_silence: word.starts_with("?"),
+      went_unheard: word.starts_with("?"),
     }
   })
 

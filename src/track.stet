@@ -51,13 +51,14 @@ pub type Track {
   // The piers where it has been heard slow since then, and before then. Its next call takes both.
   pub readonly slowed_at: List<Name> = [],
   strayed_to: List<Name> = [],
-  went_unheard_in_call: Bool = false,  // In its latest call. Its next takes this too.
+  went_unheard_before_leaving: Bool = false,  // In its latest call. Its next takes this too.
 
   // Under another number, it may be moored at any pier where its last report would be jitter.
   calms: List<Calm> = [],
 }
 
-pub Track is store.Row
+// Saved tracks keep the name that this field first had.
+pub Track is store.Row { went_unheard_before_leaving as "went_unheard_in_call" }
 
 // The calls that one report ended and began.
 pub data News { departure: Call?, arrival: Call? }
@@ -305,7 +306,7 @@ pub fn Track.advance(edit self, fix: Fix, all_piers: [Pier]) -> News {
   // the note, but not for a silence that ends with this report, since the vessel had arrived by
   // then.
   claim if result.arrival is some(call) {
-    call.follows_silence == old @went_unheard
+    call.went_unheard == old @went_unheard
   } else {
     @went_unheard
       == (not is_alongside(old @berth, fix)
@@ -314,11 +315,11 @@ pub fn Track.advance(edit self, fix: Fix, all_piers: [Pier]) -> News {
 
   // That silence, and any that came before it was alongside again, is in the middle of a call.
   claim if result.arrival is some(call) {
-    call.follows_silent_call == old @went_unheard_in_call
-      and @went_unheard_in_call == is_after_silence(old @latest, fix)
+    call.went_unheard_before_leaving == old @went_unheard_before_leaving
+      and @went_unheard_before_leaving == is_after_silence(old @latest, fix)
   } else {
-    @went_unheard_in_call
-      == (old @went_unheard_in_call
+    @went_unheard_before_leaving
+      == (old @went_unheard_before_leaving
         or (is_alongside(old @berth, fix)
           and (old @went_unheard or is_after_silence(old @latest, fix))))
   }
@@ -366,10 +367,13 @@ pub fn Track.advance(edit self, fix: Fix, all_piers: [Pier]) -> News {
       pier: stop.pier.name,
       arrived: stop.began,
       calm_since: stop.calm_since,
-      follows_silence: had_gone_unheard,
+      went_unheard: had_gone_unheard,
       slowed_at: replace(edit @slowed_at, []),
       strayed_to: replace(edit @strayed_to, []),
-      follows_silent_call: replace(edit @went_unheard_in_call, timing.unheard_since is not none),
+      went_unheard_before_leaving: replace(
+        edit @went_unheard_before_leaving,
+        timing.unheard_since is not none,
+      ),
     }
 
     @berth = Berth { pier: stop.pier, call }
@@ -391,7 +395,7 @@ fn Track.note_way(edit self, fix: Fix, timing: Timing, all_piers: [Pier]) {
 
 // The vessel is alongside, so it hadn't set out after all.
 fn Track.restart_way(edit self, timing: Timing) {
-  if @went_unheard or timing.unheard_since is not none { @went_unheard_in_call = true }
+  if @went_unheard or timing.unheard_since is not none { @went_unheard_before_leaving = true }
   @went_unheard = false
   @calms.clear()
   for pier in replace(edit @slowed_at, []) { @strayed_to.push_unique(pier) }

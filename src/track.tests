@@ -22,7 +22,7 @@ fn log_of(reports: [(Int, Int, Int)]) -> List<Text> {
 
     if news.arrival is some(call) {
       log.push(
-        "at {call.pier} {seconds(call.arrived)}{if call.follows_silence { " unheard" } else { "" }}"
+        "at {call.pier} {seconds(call.arrived)}{if call.went_unheard { " unheard" } else { "" }}"
       )
     }
   }
