@@ -64,7 +64,7 @@ fn State.number_for(edit self, report: Report, vessel: fleet.Vessel, piers: [Pie
 // Has one number go on from where another was last heard, and ends any call that it had open at
 // `left`. Returns false, and changes nothing, if that would put its log out of order.
 fn State.pass_track(edit self, from: Mmsi, to: Mmsi, left: Timing?) -> Bool {
-  require @track(from).is_between_piers()
+  proved require @track(from).is_between_piers()
 
   claim if (old self).is_valid() { @is_valid() and @keeps_calls_of(old self) }
   claim if result {
