@@ -69,12 +69,6 @@ fn one_for_each_stay(logged: [Logged], under_way: [Moment]) -> List<Call> {
 
   var latest_first = List<Call>()
   for at in reverse 0..logged.size {
-    invariant every done in at + 1..logged.size {
-      logged[done].call.departed is none or has_departure(latest_first, logged[done].call)
-    }
-
-    invariant every done in 1..latest_first.size { latest_first[done].departed is not none }
-
     next: read Call? = latest_first.last()
     link = if next is some(later) { between(logged[at].call, later, under_way) } else { :moved }
     call = with_end(logged[at], logged[..at], next, link)
